@@ -1,0 +1,26 @@
+// These tests break each rule in `State.rules` on purpose. The routes never do, so nothing else
+// would notice if a rule were weakened or removed.
+
+// Returns whether the rules let this member make the edit. Ann's member id is "ann-id".
+fn is_allowed(before: State, member_id: Str, make_edit: fn(edit State)) -> Bool {
+  role = if member_id == "operator" { operator_role } else { 0 }
+  var after = copy before, tx = saved_state.fake_tx(member_id, Moment.epoch(), role)
+  make_edit(edit after)
+  saved_state.run_rules(before, after, edit tx)
+  tx.broken_rule is none
+}
+
+fn with_traders() -> State {
+  var state = State {}
+  state.traders.insert("ann-id", Trader { name: "ann" })
+  state.traders.insert("bo-id", Trader { name: "bo" })
+  state
+}
+
+test "only the operator adds a trader, and none is renamed or removed" {
+  (before, cy) = (with_traders(), Trader { name: "cy" })
+  expect is_allowed(before, "operator", state => state.traders.insert("cy-id", cy))
+  expect not is_allowed(before, "ann-id", state => state.traders.insert("cy-id", cy))
+  expect not is_allowed(before, "operator", state => state.traders.put("ann-id", cy))
+  expect not is_allowed(before, "operator", state => state.traders.remove("ann-id"))
+}

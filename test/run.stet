@@ -1,0 +1,55 @@
+// A check of the built server, with real sockets and files. It runs in an empty folder, with the
+// program's path in PROGRAM, a free port in PORT, and its address in URL.
+import exec
+import json { Json }
+import settings
+import unix
+import web
+
+data Login is Json { name: Text, password: Text }
+data Session is Json { token: Text }
+
+const password = "a long password"
+
+// Starts the server, and waits until it says that it's ready.
+fn start() -> exec.Child {
+  program = settings.program("PROGRAM") else panic("PROGRAM isn't set")
+  options = exec.Start {
+    output: :pipe,
+    error: :inherit,
+    overrides: exec.any_environment(),
+    settings: [
+      exec.EnvVar { name: "OPERATOR_NAME", value: "operator" },
+      exec.EnvVar { name: "OPERATOR_PASSWORD", value: password },
+    ],
+  }
+
+  :started(server) = exec.start(program, options) else panic("the server didn't start")
+  if Exec.stream(server, :output)?.next() is none { panic("the server didn't start") }
+  server
+}
+
+fn log_in(name: Str) -> web.Client {
+  url = settings.url("URL") else panic("URL isn't set")
+  var api = web.Client { site: web.site(url) }
+  token = api.post_json<Session>("/login", json.encode(Login { name, password })).token
+  api.auth = web.bearer_from_secret(copy token, url)
+  api
+}
+
+fn main() {
+  var server = start()
+  operator = log_in("operator")
+  _ = operator.post("/traders", :json(json.encode(Login { name: "ann", password })))
+
+  // The trader is really on the disk.
+  _ = exec.stop(server, :kill, 0s)
+  server = start()
+  _ = log_in("ann")
+
+  // On Windows, :term is a kill.
+  stopped = exec.stop(server, :term, 10s)
+  if stopped is not :exited(0) and Process.system() is not :windows {
+    panic("the server didn't stop cleanly")
+  }
+}
