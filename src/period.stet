@@ -1,0 +1,162 @@
+// Decides every trader's flow in one period, given their flows in the period before.
+import ./sharing { Bid, Share, covers_share }
+
+// Megawatts, which are positive in the link's forward direction and negative in reverse.
+pub type Flow = Int where -100_000 <= it <= 100_000
+pub type Megawatts = Int where 0 <= it <= 100_000
+
+pub data Capacity { forward: Megawatts, reverse: Megawatts }
+
+// How far the signed flow may rise or fall from one period to the next.
+pub data Ramp { up: Megawatts, down: Megawatts }
+
+pub type Limit = ramp_up | ramp_down | forward_capacity | reverse_capacity
+
+pub data Position { previous: Flow, requested: Flow, share: Share }
+
+// `flows` is in the order of the positions. `breached` is the reason for every cut in the period.
+pub data Outcome { link: Flow, flows: List<Flow>, breached: Limit? }
+
+pub fn Capacity.holds(self, flow: Int) -> Bool { -@reverse <= flow <= @forward }
+
+// Returns whether one step from `previous` can bring the link within this capacity.
+pub fn Capacity.is_reachable(self, previous: Int, ramp: Ramp) -> Bool {
+  -@reverse - ramp.up <= previous <= @forward + ramp.down
+}
+
+pub table Limit.megawatts(self, capacity: Capacity, ramp: Ramp) -> Megawatts {
+  :ramp_up          | _ | _ => ramp.up
+  :ramp_down        | _ | _ => ramp.down
+  :forward_capacity | _ | _ => capacity.forward
+  :reverse_capacity | _ | _ => capacity.reverse
+}
+
+// How much of this limit a flow uses. It's negative for one that makes room for others.
+fn Limit.load(self, previous: Flow, flow: Flow) -> Int {
+  match self {
+    :ramp_up => flow - previous
+    :ramp_down => previous - flow
+    :forward_capacity => flow
+    :reverse_capacity => -flow
+  }
+}
+
+// The claims' own version of `load`, so that one slip can't change both.
+pub spec fn usage(limit: Limit, previous: Int, flow: Int) -> Int {
+  start = if limit is :ramp_up | :ramp_down { previous } else { 0 }
+  if limit is :ramp_up | :forward_capacity { flow - start } else { start - flow }
+}
+
+pub spec fn is_within_limits(previous: Int, flow: Int, capacity: Capacity, ramp: Ramp) -> Bool {
+  -capacity.reverse <= flow <= capacity.forward and -ramp.down <= flow - previous <= ramp.up
+}
+
+// Returns the link's allowed flow, and the limit that kept it from `requested`. If that breaks two
+// limits, only the tighter is named, since keeping to it keeps to both. The ramp wins a tie.
+fn limit_link(previous: Int, requested: Int, capacity: Capacity, ramp: Ramp) -> (Int, Limit?) {
+  (highest, lowest) = (previous + ramp.up, previous - ramp.down)
+  if requested > highest and highest <= capacity.forward { return (highest, :ramp_up) }
+  if requested < lowest and lowest >= -capacity.reverse { return (lowest, :ramp_down) }
+  if requested > capacity.forward { return (capacity.forward, :forward_capacity) }
+  if requested < -capacity.reverse { return (-capacity.reverse, :reverse_capacity) }
+  (requested, none)
+}
+
+// What the traders who push against a limit have to share: the limit, and what the others free.
+pub spec fn room_under(limit: Limit, megawatts: Int, positions: [Position]) -> Int {
+  megawatts + positions.sum(p => max(-usage(limit, p.previous, p.requested), 0))
+}
+
+// Says that a trader who eases the limit isn't cut. Anyone else loses only what pushes against it,
+// and keeps at least their share of the room.
+pub spec fn is_fair(limit: Limit, p: Position, flow: Int, room: Int, all_shares: Int) -> Bool {
+  (asked, kept) = (usage(limit, p.previous, p.requested), usage(limit, p.previous, flow))
+  flow == p.requested or (0 <= kept < asked and covers_share(kept, room, p.share, all_shares))
+}
+
+// Says all that's promised of one period.
+pub spec fn is_settled(
+  outcome: Outcome,
+  positions: [Position],
+  capacity: Capacity,
+  ramp: Ramp,
+) -> Bool {
+  (previous, requested) = (positions.sum(p => p.previous), positions.sum(p => p.requested))
+  outcome.flows.size == positions.size
+    and outcome.flows.sum() == outcome.link
+    and is_within_limits(previous, outcome.link, capacity, ramp)
+    and match outcome.breached {
+      none => every i, p in positions { outcome.flows[i] == p.requested }
+      some(limit) => {
+        megawatts = limit.megawatts(capacity, ramp)
+        room = room_under(limit, megawatts, positions)
+        usage(limit, previous, requested) > megawatts
+          and usage(limit, previous, outcome.link) == megawatts
+          and every i, p in positions {
+            is_fair(limit, p, outcome.flows[i], room, positions.sum(other => other.share))
+          }
+      }
+    }
+}
+
+pub fn settle(positions: [Position], capacity: Capacity, ramp: Ramp) -> Outcome {
+  proved require -capacity.reverse - ramp.up
+    <= positions.sum(p => p.previous)
+    <= capacity.forward + ramp.down
+  claim is_settled(result, positions, capacity, ramp)
+
+  // A change that eases the breached ramp limit is never trimmed on account of that limit.
+  claim every i, p in positions {
+    if result.breached == :ramp_up and p.requested <= p.previous { result.flows[i] == p.requested }
+  }
+
+  claim every i, p in positions {
+    if result.breached == :ramp_down and p.requested >= p.previous {
+      result.flows[i] == p.requested
+    }
+  }
+
+  // Nobody is given a flow that they neither had nor asked for, except to bring it toward 0.
+  claim every i, p in positions {
+    min(0, min(p.previous, p.requested)) <= result.flows[i] <= max(0, max(p.previous, p.requested))
+  }
+
+  (previous, requested) =
+    (positions.sum(p => Int(p.previous)), positions.sum(p => Int(p.requested)))
+  (link, breached) = limit_link(previous, requested, capacity, ramp)
+  flows = match breached {
+    none => positions.map(p => p.requested)
+    some(limit) => trim(positions, limit, limit.megawatts(capacity, ramp))
+  }
+
+  Outcome { link, flows, breached }
+}
+
+// Cuts the traders who push against `limit`, until together with the others they use exactly
+// `megawatts` of it.
+fn trim(positions: [Position], limit: Limit, megawatts: Megawatts) -> List<Flow> {
+  spec previous = positions.sum(p => p.previous)
+  proved require usage(limit, previous, positions.sum(p => p.requested)) > megawatts
+  claim result.size == positions.size and usage(limit, previous, result.sum()) == megawatts
+  claim every i, p in positions {
+    is_fair(
+      limit,
+      p,
+      result[i],
+      room_under(limit, megawatts, positions),
+      positions.sum(other => other.share),
+    )
+  }
+
+  bids =
+    positions.map(p => Bid { wanted: max(limit.load(p.previous, p.requested), 0), share: p.share })
+  freed = positions.sum(p => max(-limit.load(p.previous, p.requested), 0))
+  granted = sharing.share_out(megawatts + freed, bids)
+  List.filled_by(positions.size, i => {
+    cut = bids[i].wanted - granted[i]
+    Flow(match limit {
+      :ramp_up | :forward_capacity => positions[i].requested - cut
+      :ramp_down | :reverse_capacity => positions[i].requested + cut
+    })
+  })
+}
