@@ -1,0 +1,145 @@
+// Works forward through a day, settling each period from the one before.
+import ./period { Capacity, Flow, Outcome, Position, Ramp, is_settled, is_within_limits }
+import ./sharing { Share }
+
+// `capacities` has one item for each period. The last period's flow also has to be within
+// `closing`, so that the next day can follow on from it.
+pub data Limits { capacities: List<Capacity>, ramp: Ramp, closing: Capacity }
+  where not capacities.is_empty()
+
+// One trader's flow in the last period of the day before, and what they ask for in each of today's.
+pub data Wish { opening: Flow, requested: List<Flow>, share: Share }
+
+// `usable` is the period's capacity, or less if the link has to ramp toward a lower one.
+pub data Period { positions: List<Position>, usable: Capacity, outcome: Outcome }
+
+pub const any_flow = Capacity { forward: 100_000, reverse: 100_000 }
+
+// Returns the flows from which one step can bring the link within `target`.
+fn one_step_from(target: Capacity, ramp: Ramp) -> Capacity {
+  Capacity {
+    forward: min(target.forward + ramp.down, any_flow.forward),
+    reverse: min(target.reverse + ramp.up, any_flow.reverse),
+  }
+}
+
+pub spec fn is_inside(flow: Int, capacity: Capacity) -> Bool {
+  -capacity.reverse <= flow <= capacity.forward
+}
+
+// Says that the link could carry these flows, one for each period, after a flow of `opening`.
+pub spec fn is_safe(flows: [Int], opening: Int, limits: Limits) -> Bool {
+  flows.size == limits.capacities.size
+    and is_inside(flows[flows.size - 1], limits.closing)
+    and every t, flow in flows {
+      is_within_limits(
+        if t == 0 { opening } else { flows[t - 1] },
+        flow,
+        limits.capacities[t],
+        limits.ramp,
+      )
+    }
+}
+
+// Says that `usable[t]` is as much of period t's capacity as leaves a way to the next period's.
+pub spec fn is_usable_at(usable: [Capacity], t: Int, limits: Limits) -> Bool {
+  is_last = t == usable.size - 1
+  forward = if is_last { limits.closing.forward } else { usable[t + 1].forward + limits.ramp.down }
+  backward = if is_last { limits.closing.reverse } else { usable[t + 1].reverse + limits.ramp.up }
+  usable[t].forward == min(limits.capacities[t].forward, forward)
+    and usable[t].reverse == min(limits.capacities[t].reverse, backward)
+}
+
+// Working only forward would meet a drop in capacity too late to ramp down for it. So this first
+// works backward, to find the flows in each period from which the rest of the day is possible.
+pub fn Limits.usable(self) -> List<Capacity> {
+  claim result.size == @capacities.size
+  claim every t in 0..result.size { is_usable_at(result, t, self) }
+
+  var usable = copy @capacities, allowed_by_next = @closing
+  for t, capacity in reverse @capacities {
+    invariant usable.size == @capacities.size
+    invariant allowed_by_next
+      == if t == usable.size { @closing } else { one_step_from(usable[t], @ramp) }
+    invariant every later in t..usable.size { is_usable_at(usable, later, self) }
+
+    usable[t] = Capacity {
+      forward: min(capacity.forward, allowed_by_next.forward),
+      reverse: min(capacity.reverse, allowed_by_next.reverse),
+    }
+
+    allowed_by_next = one_step_from(usable[t], @ramp)
+  }
+
+  usable
+}
+
+// Returns the flows that the day before may end with.
+pub fn Limits.opening_range(self) -> Capacity { one_step_from(@usable()[0], @ramp) }
+
+// Looking ahead rules out only what's impossible: every safe schedule is within the usable
+// capacities, and starts within the opening range.
+pub proof fn only_the_impossible_is_ruled_out(limits: Limits, opening: Flow, flows: [Int]) {
+  require is_safe(flows, opening, limits)
+  claim every t, flow in flows { is_inside(flow, limits.usable()[t]) }
+  claim is_inside(opening, limits.opening_range())
+}
+
+// Says that period `t` starts from each trader's flow in the period before, and their request.
+pub spec fn follows_on(periods: [Period], t: Int, wishes: [Wish]) -> Bool {
+  periods[t].positions.size == wishes.size and every i, wish in wishes {
+    position = periods[t].positions[i]
+    position.requested == wish.requested[t]
+      and position.share == wish.share
+      and position.previous == if t == 0 { wish.opening } else { periods[t - 1].outcome.flows[i] }
+  }
+}
+
+// Returns none if no schedule can get from the traders' opening flows to the day's capacity in
+// time.
+pub fn schedule(wishes: [Wish], limits: Limits) -> List<Period>? {
+  require every wish in wishes { wish.requested.size == limits.capacities.size }
+  spec opening = wishes.sum(wish => wish.opening)
+  claim (result is not none) == is_inside(opening, limits.opening_range())
+  claim if result is some(periods) { is_safe(periods.map(p => p.outcome.link), opening, limits) }
+  claim if result is some(periods) {
+    every t, p in periods {
+      is_settled(p.outcome, p.positions, p.usable, limits.ramp)
+        and p.usable == limits.usable()[t]
+        and follows_on(periods, t, wishes)
+    }
+  }
+
+  var flows = wishes.map(wish => wish.opening), periods = List<Period>()
+  if not limits.opening_range().holds(flows.sum(flow => Int(flow))) { return none }
+
+  capacities = limits.usable()
+  for t, usable in capacities {
+    invariant periods.size == t and flows.size == wishes.size
+    invariant flows
+      == if t == 0 { wishes.map(wish => wish.opening) } else { periods[t - 1].outcome.flows }
+    invariant flows.sum() == if t == 0 { opening } else { periods[t - 1].outcome.link }
+    invariant if t < capacities.size {
+      is_inside(flows.sum(), one_step_from(capacities[t], limits.ramp))
+    }
+
+    invariant every done, p in periods {
+      previous = if done == 0 { opening } else { periods[done - 1].outcome.link }
+      p.usable == capacities[done]
+        and is_within_limits(previous, p.outcome.link, p.usable, limits.ramp)
+    }
+
+    invariant every p in periods { is_settled(p.outcome, p.positions, p.usable, limits.ramp) }
+    invariant every done in 0..t { follows_on(periods, done, wishes) }
+
+    positions = List.filled_by(wishes.size, i => {
+      Position { previous: flows[i], requested: wishes[i].requested[t], share: wishes[i].share }
+    })
+
+    outcome = period.settle(positions, usable, limits.ramp)
+    flows = outcome.flows
+    periods.push(Period { positions, usable, outcome })
+  }
+
+  periods
+}

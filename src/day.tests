@@ -1,0 +1,33 @@
+fn limits_of(forward: [period.Megawatts], closing: Capacity = any_flow) -> Limits {
+  Limits {
+    capacities: forward.map(megawatts => Capacity { forward: megawatts, reverse: 500 }),
+    ramp: Ramp { up: 100, down: 200 },
+    closing,
+  }
+}
+
+// Returns the link's flows, when one trader asks for the same flow all day.
+fn link_flows(opening: Flow, requested: Flow, limits: Limits) -> List<Flow>? {
+  wish = Wish { opening, requested: List.filled(limits.capacities.size, requested), share: 1 }
+  schedule([wish], limits).map(periods => periods.map(p => p.outcome.link))
+}
+
+test "a trimmed trader catches up, starting from the previous day's flow" {
+  expect link_flows(50, 300, limits_of([600, 600, 600, 600])) == some([150, 250, 300, 300])
+  expect link_flows(300, -600, limits_of([600; 5])) == some([100, -100, -300, -500, -500])
+}
+
+test "the link ramps down in time for an outage, and up again after it" {
+  limits = limits_of([600, 600, 600, 600, 0, 600])
+  expect link_flows(600, 600, limits) == some([600, 600, 400, 200, 0, 100])
+}
+
+test "the day ends where the next one can start" {
+  limits = limits_of([600, 600, 600], Capacity { forward: 250, reverse: 0 })
+  expect link_flows(600, 600, limits) == some([600, 450, 250])
+}
+
+test "a capacity that can't be reached in time has no schedule" {
+  expect link_flows(400, 0, limits_of([600, 0])) == some([200, 0])
+  expect link_flows(401, 0, limits_of([600, 0])) is none
+}
