@@ -51,3 +51,62 @@ test "a trader can replace the password that the operator gave them" with scenar
     expect anonymous().post("/login", `{"name":"ann","password":"only ann knows"}`).status() == 200
   })
 }
+
+const tomorrow = "/days/2027-03-02"
+
+const usual_terms = `{"period_minutes":60,"capacity":{"forward":600,"reverse":500},"reductions":[],`
+  + `"ramp":{"up":100,"down":100},"shares":{"ann":3,"bo":1}}`
+
+fn terms_with_reduction(reduction: Str) -> Text { usual_terms.replace("[]", "[{reduction}]") }
+
+data People { operator: TestClient, ann: TestClient, bo: TestClient }
+
+// Runs a scene in which Ann and Bo are traders, and tomorrow has the usual terms.
+fn with_market(scene: fn(People)) {
+  with_server(() => {
+    operator = log_in("operator")
+    (ann, bo) = (add_trader(operator, "ann"), add_trader(operator, "bo"))
+    expect operator.put(tomorrow, usual_terms).status() == 200
+    scene(People { operator, ann, bo })
+  })
+}
+
+test "the operator sets a day's terms, and traders read them" with scenarios {
+  with_market((People { operator, ann, .. }) => {
+    shown = ann.get(tomorrow)
+    expect shown.json_at("terms") == usual_terms
+    expect shown.int_at("periods") == 24
+      and shown.text_at("starts_at") == "2027-03-01T23:00:00.000Z"
+    expect operator.put("/days/2027-03-28", usual_terms).int_at("periods") == 23
+
+    expect ann.put(tomorrow, usual_terms).status() == 403
+    expect anonymous().get(tomorrow).status() == 401
+    expect ann.get("/days/2027-03-03").status() == 404
+    expect operator.put("/days/2027-02-30", usual_terms).status() == 404
+    expect operator.put("/days/9999-12-31", usual_terms).status() == 404
+  })
+}
+
+test "bad terms are refused" with scenarios {
+  with_market((People { operator, .. }) => {
+    expect is_refused(
+      operator.put(tomorrow, usual_terms.replace("bo", "cy")),
+      400,
+      "unknown_trader",
+    )
+    too_late = terms_with_reduction(`{"first_period":24,"last_period":25,"forward":0}`)
+    expect is_refused(operator.put(tomorrow, too_late), 400, "no_such_period")
+
+    for bad in [
+      usual_terms.replace(":60,", ":45,"),
+      usual_terms.replace("600", "-1"),
+      usual_terms.replace("600", "600.5"),
+      usual_terms.replace(":3,", ":-3,"),
+      terms_with_reduction(`{"first_period":3,"last_period":2,"forward":0}`),
+    ] {
+      expect operator.put(tomorrow, bad).status() == 400
+    }
+
+    expect operator.get(tomorrow).json_at("terms") == usual_terms
+  })
+}

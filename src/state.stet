@@ -2,6 +2,8 @@
 // synced to a log on disk before its response is sent.
 import server/saved_state { Tx }
 import server/store
+import ./calendar { Day }
+import ./terms { Terms }
 
 pub const operator_role = 1
 
@@ -22,6 +24,7 @@ pub TraderIndexes is store.Indexes<Text, Trader> {
 pub type State {
   // By member id. The operator is a member too, but isn't in this table.
   pub traders: store.Table<Text, Trader, store.InMemory, TraderIndexes> = store.Table(),
+  pub terms: store.Table<Day, Terms> = store.Table(),
 }
 
 pub State is store.Tables
@@ -34,10 +37,13 @@ pub State is saved_state.Stored {
   // This runs after every change, whichever route made it. If a rule is broken, nothing is saved.
   fn rules(before: State, after: State, edit tx: Tx) {
     // A new table won't compile until it's listed here.
-    State { traders } = after
+    State { traders, terms } = after
     is_operator = tx.role >= operator_role
 
     only_added = traders.all_changes(before.traders, (_, was, _) => is_operator and was is none)
     tx.guard_rule("only the operator adds a trader, and none is renamed or removed", only_added)
+
+    operator_sets_terms = terms.all_changes(before.terms, (_, _, _) => is_operator)
+    tx.guard_rule("only the operator sets terms", operator_sets_terms)
   }
 }

@@ -1,5 +1,16 @@
 // These tests break each rule in `State.rules` on purpose. The routes never do, so nothing else
 // would notice if a rule were weakened or removed.
+import time
+import ./period { Capacity, Ramp }
+
+const monday: Day = time.Date { year: 2027, month: 3, day: 1 }
+
+const hourly = Terms {
+  period_minutes: 60,
+  capacity: Capacity { forward: 150, reverse: 120 },
+  ramp: Ramp { up: 100, down: 80 },
+  shares: Map.of_pairs([("ann", 1), ("bo", 1)]),
+}
 
 // Returns whether the rules let this member make the edit. Ann's member id is "ann-id".
 fn is_allowed(before: State, member_id: Str, make_edit: fn(edit State)) -> Bool {
@@ -23,4 +34,9 @@ test "only the operator adds a trader, and none is renamed or removed" {
   expect not is_allowed(before, "ann-id", state => state.traders.insert("cy-id", cy))
   expect not is_allowed(before, "operator", state => state.traders.put("ann-id", cy))
   expect not is_allowed(before, "operator", state => state.traders.remove("ann-id"))
+}
+
+test "only the operator sets terms" {
+  expect is_allowed(with_traders(), "operator", state => state.terms.put(monday, hourly))
+  expect not is_allowed(with_traders(), "ann-id", state => state.terms.put(monday, hourly))
 }

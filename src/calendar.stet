@@ -1,0 +1,20 @@
+// Delivery days run from midnight to midnight in Central European Time, as the power market's do.
+import time
+import zone
+
+// The range only keeps a day's neighbors inside the calendar.
+pub type Day = time.Date where 1 <= it.year <= 9998
+
+pub type PeriodMinutes = Int where it == 15 or it == 30 or it == 60, "must be 15, 30 or 60"
+
+const market_zone = zone.parse_posix("CET-1CEST,M3.5.0,M10.5.0/3") else panic("it's a valid rule")
+
+pub fn day_after(day: Day) -> time.Date { day.plus_days(1) else panic("a Day has neighbors") }
+pub fn day_before(day: Day) -> time.Date { day.plus_days(-1) else panic("a Day has neighbors") }
+
+pub fn start_of(date: time.Date) -> Moment { market_zone.start_of_day(date) }
+
+// A day has 23 or 25 hours when the clocks change.
+pub fn period_count(day: Day, minutes: PeriodMinutes) -> Int {
+  (start_of(day_after(day)) - start_of(day)).seconds() / (minutes * 60)
+}
