@@ -1,7 +1,7 @@
 // These tests run the real server on a simulated network, disk and clock, which starts on
 // 2027-03-01 just after 09:00 UTC.
 import json
-import server/scenarios { Reply, TestClient, anonymous, as_user, kill, start }
+import server/scenarios { Reply, TestClient, anonymous, as_user, hour, kill, start, wait }
 
 fn with_server(scene: fn()) {
   scenarios.run(
@@ -108,5 +108,56 @@ test "bad terms are refused" with scenarios {
     }
 
     expect operator.get(tomorrow).json_at("terms") == usual_terms
+  })
+}
+
+// Asks for these flows in a 24-period day's first periods, and for the last of them in the rest.
+fn nominate(trader: TestClient, day: Str, first: [Int]) -> Reply {
+  flows = List.filled_by(24, t => first[min(t, first.size - 1)])
+  trader.put("{day}/nomination", json.object().put("flows", flows).finish())
+}
+
+test "a trader's latest nomination is kept, and only they see it" with scenarios {
+  with_market((People { operator, ann, bo }) => {
+    expect nominate(ann, tomorrow, [100]).status() == 200
+    expect nominate(ann, tomorrow, [-40, 70]).status() == 200
+
+    kill()
+    start([])
+    shown = ann.get("{tomorrow}/nomination")
+    expect shown.int_at("flows.0") == -40 and shown.int_at("flows.23") == 70
+    expect bo.get("{tomorrow}/nomination").status() == 404
+    expect is_refused(nominate(operator, tomorrow, [1]), 403, "not_a_trader")
+  })
+}
+
+test "bad nominations are refused" with scenarios {
+  with_market((People { operator, ann, .. }) => {
+    expect is_refused(
+      ann.put("{tomorrow}/nomination", `{"flows":[1,2]}`),
+      400,
+      "wrong_period_count",
+    )
+    expect nominate(ann, tomorrow, [100_001]).status() == 400
+    expect nominate(ann, "/days/2027-03-03", [1]).status() == 404
+    expect is_refused(nominate(add_trader(operator, "cy"), tomorrow, [1]), 403, "not_listed")
+  })
+}
+
+test "nominations close when the day starts" with scenarios {
+  with_market((People { ann, .. }) => {
+    wait(13 * hour + 50m)
+    expect nominate(ann, tomorrow, [1]).status() == 200
+    wait(10m)
+    expect is_refused(nominate(ann, tomorrow, [2]), 409, "closed")
+  })
+}
+
+test "new terms can't strand a nomination" with scenarios {
+  with_market((People { operator, bo, .. }) => {
+    expect nominate(bo, tomorrow, [1]).status() == 200
+    expect is_refused(operator.put(tomorrow, usual_terms.replace(":60,", ":15,")), 409, "nominated")
+    expect is_refused(operator.put(tomorrow, usual_terms.replace(`,"bo":1`, "")), 409, "nominated")
+    expect operator.put(tomorrow, usual_terms.replace(`"ann":3,"bo":1`, `"bo":0`)).status() == 200
   })
 }

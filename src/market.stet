@@ -1,7 +1,9 @@
 // The steps of a day, as edits to the stored data. Each refuses a request that it can't carry out.
 import error
+import server/private_rows { Private }
+import ./access { Viewer }
 import ./calendar { Day }
-import ./state { State }
+import ./state { Nomination, State }
 import ./terms { Terms }
 
 pub fn terms_for(state: State, day: Day) -> Terms {
@@ -22,5 +24,43 @@ pub fn set_terms(edit state: State, day: Day, take terms: Terms) {
     code: "no_such_period",
   )
 
+  // New terms mustn't strand a nomination that has been accepted.
+  for (_, name) in state.nominations.all().under(day).keys() {
+    if terms.period_minutes != terms_for(state, day).period_minutes {
+      fail error.conflict("Traders have nominated, so the periods can't change.", code: "nominated")
+    }
+
+    if not terms.shares.has(name) {
+      fail error.conflict(
+        "A trader who has nominated needs a share, even if it's 0.",
+        code: "nominated",
+      )
+    }
+  }
+
   state.terms.put(day, terms)
+}
+
+pub fn nominate(
+  edit state: State,
+  trader: Viewer,
+  day: Day,
+  take nomination: Nomination,
+  now: Moment,
+) {
+  terms = terms_for(state, day)
+  if not terms.shares.has(trader.name()) {
+    fail error.forbidden("You aren't listed in that day's shares.", code: "not_listed")
+  }
+
+  if now >= calendar.start_of(day) { fail error.conflict("That day has started.", code: "closed") }
+
+  period_count = terms.period_count(day)
+  error.check(
+    nomination.flows.size == period_count,
+    "That day needs {period_count} flows, one for each period.",
+    code: "wrong_period_count",
+  )
+
+  state.nominations.put((day, trader.name()), Private(trader.name(), nomination))
 }

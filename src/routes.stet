@@ -1,10 +1,13 @@
 // The routes for a delivery day.
+import error
 import json { Json }
 import server/http { Request, Response, SignedIn, Staff }
 import server/verbs { Verbs }
+import ./access
 import ./calendar { Day }
 import ./market
-import ./state { database, State }
+import ./period { Flow }
+import ./state { database, Nomination, State }
 import ./terms { Terms }
 
 pub fn add_routes(edit router: http.Router<Text>) {
@@ -12,6 +15,8 @@ pub fn add_routes(edit router: http.Router<Text>) {
 
   // allow(mass-assignment): the operator is meant to set every field of the terms
   router.write("PUT /days/:day", set_terms)
+  router.read("GET /days/:day/nomination", show_nomination)
+  router.write("PUT /days/:day/nomination", nominate)
 }
 
 data DayResponse is Json { day: Day, starts_at: Moment, periods: Int, terms: Terms }
@@ -29,5 +34,24 @@ fn set_terms(operator: Staff<Text>, request: Request, day: Day, terms: Terms) ->
   database.write(request, operator, (state, _) => {
     market.set_terms(edit state, day, terms)
     http.json_of(200, describe_day(state, day))
+  })
+}
+
+data NewNomination is Json { flows: List<Flow> }
+data NominationResponse is Json { day: Day, trader: Text, flows: List<Flow> }
+
+fn show_nomination(caller: SignedIn<Text>, request: Request, day: Day) -> NominationResponse {
+  database.read(request, state => {
+    trader = access.viewer_for(state, caller)
+    stored = error.found(state.nominations.get((day, trader.name())))
+    NominationResponse { day, trader: trader.name(), flows: error.found(trader.read(stored)).flows }
+  })
+}
+
+fn nominate(caller: SignedIn<Text>, request: Request, day: Day, new: NewNomination) -> Response {
+  database.write(request, caller, (state, tx) => {
+    trader = access.viewer_for(state, caller)
+    market.nominate(edit state, trader, day, Nomination { flows: new.flows }, tx.now)
+    http.json_of(200, NominationResponse { day, trader: trader.name(), flows: new.flows })
   })
 }

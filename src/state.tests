@@ -40,3 +40,21 @@ test "only the operator sets terms" {
   expect is_allowed(with_traders(), "operator", state => state.terms.put(monday, hourly))
   expect not is_allowed(with_traders(), "ann-id", state => state.terms.put(monday, hourly))
 }
+
+fn nominate(edit state: State, name: Str, owner: Str) {
+  state.nominations.put((monday, name), Private(owner, Nomination { flows: List.filled(24, 10) }))
+}
+
+test "only its trader changes a nomination, and none is removed" {
+  var before = with_traders()
+  expect is_allowed(before, "ann-id", state => nominate(edit state, "ann", "ann"))
+  expect not is_allowed(
+    before,
+    each("bo-id", "operator"),
+    state => nominate(edit state, "ann", "ann"),
+  )
+  expect not is_allowed(before, "ann-id", state => nominate(edit state, "ann", "bo"))
+
+  nominate(edit before, "ann", "ann")
+  expect not is_allowed(before, "ann-id", state => state.nominations.remove((monday, "ann")))
+}

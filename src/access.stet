@@ -1,0 +1,27 @@
+// Who may see what. Private rows are only opened through these functions.
+import error
+import server/http { SignedIn }
+import server/private_rows { Private, Reader }
+import ./state { State }
+
+// The trader who is asking. The field is private, so that handlers can't read a row themselves.
+pub check Viewer { reader: Reader }
+
+pub fn viewer_for(state: State, caller: SignedIn<Text>) -> Viewer {
+  claim if succeeds {
+    state.traders.row(caller.id) is some(trader) and result.reader.owner == trader.name
+  }
+
+  trader = state.traders.get(caller.id)
+    else fail error.forbidden("Only a trader can do that.", code: "not_a_trader")
+  Viewer { reader: private_rows.read_as(trader.name) }
+}
+
+pub fn Viewer.name(self) -> Str { @reader.owner }
+
+// Returns none if the row is another trader's.
+pub fn Viewer.read<T: Copy + Owned>(self, stored: Private<T>) -> T? {
+  claim if result is not none { stored.owner == @reader.owner }
+
+  stored.read(@reader)
+}
