@@ -1,6 +1,6 @@
 // Who may see what. Private rows are only opened through these functions.
 import error
-import server/http { SignedIn }
+import server/http { SignedIn, Staff }
 import server/private_rows { Private, Reader }
 import ./state { State }
 
@@ -24,4 +24,9 @@ pub fn Viewer.read<T: Copy + Owned>(self, stored: Private<T>) -> T? {
   claim if result is not none { stored.owner == @reader.owner }
 
   stored.read(@reader)
+}
+
+// The operator may read every trader's rows.
+pub fn read_as_operator<T: Copy + Owned>(_operator: Staff<Text>, stored: Private<T>) -> T {
+  stored.read(private_rows.read_as(stored.owner)) else panic("an owner can read their row")
 }

@@ -18,3 +18,8 @@ pub fn start_of(date: time.Date) -> Moment { market_zone.start_of_day(date) }
 pub fn period_count(day: Day, minutes: PeriodMinutes) -> Int {
   (start_of(day_after(day)) - start_of(day)).seconds() / (minutes * 60)
 }
+
+// `index` is 0 for the day's first period.
+pub fn period_start(day: Day, minutes: PeriodMinutes, index: Int) -> Moment {
+  start_of(day) + 1m * (minutes * index)
+}

@@ -15,8 +15,9 @@ import ./accounts
 import ./routes
 import ./state { database, operator_role }
 
-// A trader's rows can only be read for that trader. That takes this claim and those in access.stet.
-claim never uses private_rows.read_as except [access.viewer_for]
+// A trader's rows can only be read for that trader or the operator. That takes this claim and
+// those in access.stet.
+claim never uses private_rows.read_as except [access.viewer_for, access.read_as_operator]
 
 fn add_routes(edit router: http.Router<Text>) {
   accounts.add_routes(edit router)

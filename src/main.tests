@@ -161,3 +161,67 @@ test "new terms can't strand a nomination" with scenarios {
     expect operator.put(tomorrow, usual_terms.replace(`"ann":3,"bo":1`, `"bo":0`)).status() == 200
   })
 }
+
+const second_day = "/days/2027-03-03"
+const third_day = "/days/2027-03-04"
+
+fn clear(operator: TestClient, day: Str) -> Reply { operator.post("{day}/clear", "") }
+
+// Returns a field of each of these periods, which are counted from 0.
+fn column(report: Reply, field: Str, from: Int, to: Int) -> List<Int> {
+  List.filled_by(to - from, i => report.int_at("periods.{from + i}.{field}"))
+}
+
+test "clearing publishes the link's schedule, and makes the day final" with scenarios {
+  with_market((People { operator, ann, bo }) => {
+    expect nominate(ann, tomorrow, [400]).status() == 200
+    expect nominate(bo, tomorrow, [-150]).status() == 200
+    expect operator.get("{tomorrow}/link").status() == 404
+    expect clear(ann, tomorrow).status() == 403
+
+    link = clear(operator, tomorrow)
+    expect column(link, "flow", 0, 4) == [100, 200, 250, 250]
+    expect link.text_at("periods.1.limited_by") == "ramp_up"
+    expect link.text_at("periods.1.starts_at") == "2027-03-02T00:00:00.000Z"
+    expect operator.get("{tomorrow}/link").body == link.body
+    expect ann.get(tomorrow).json_at("is_cleared") == "true"
+
+    expect is_refused(clear(operator, tomorrow), 409, "cleared")
+    expect is_refused(nominate(ann, tomorrow, [1]), 409, "cleared")
+    expect is_refused(operator.put(each(tomorrow, "/days/2027-03-01"), usual_terms), 409, "cleared")
+  })
+}
+
+test "the ramp limit applies across midnight, even to a trader who is no longer listed"
+    with scenarios {
+  with_market((People { operator, ann, .. }) => {
+    expect nominate(ann, tomorrow, [250]).status() == 200
+    expect clear(operator, tomorrow).status() == 200
+    expect operator.put(second_day, usual_terms.replace(`"ann":3,`, "")).status() == 200
+    expect is_refused(clear(operator, second_day), 409, "too_early")
+
+    wait(24 * hour)
+    expect column(clear(operator, second_day), "flow", 0, 4) == [150, 50, 0, 0]
+  })
+}
+
+test "days are cleared in order, and one is only skipped when nobody has a flow" with scenarios {
+  with_market((People { operator, ann, bo }) => {
+    // The link's own flow is 0, but each trader's isn't.
+    expect nominate(ann, tomorrow, [50]).status() == 200
+    expect nominate(bo, tomorrow, [-50]).status() == 200
+    for day in [third_day, "/days/2027-03-06"] {
+      expect operator.put(day, usual_terms).status() == 200
+    }
+
+    wait(96 * hour)
+    expect is_refused(clear(operator, third_day), 409, "out_of_order")
+    expect clear(operator, tomorrow).status() == 200
+    expect is_refused(clear(operator, third_day), 409, "out_of_order")
+
+    expect operator.put(second_day, usual_terms).status() == 200
+    for day in [second_day, third_day, "/days/2027-03-06"] {
+      expect clear(operator, day).status() == 200
+    }
+  })
+}

@@ -1,4 +1,4 @@
-// The steps of a day, as edits to the stored data. Each refuses a request that it can't carry out.
+// What the operator and the traders can do before a day is cleared.
 import error
 import server/private_rows { Private }
 import ./access { Viewer }
@@ -10,7 +10,14 @@ pub fn terms_for(state: State, day: Day) -> Terms {
   state.terms.get(day) else fail error.not_found("The operator hasn't set terms for that day.")
 }
 
+pub fn check_not_cleared(state: State, day: Day) {
+  if state.is_final(day) {
+    fail error.conflict("That day, or a later one, has been cleared.", code: "cleared")
+  }
+}
+
 pub fn set_terms(edit state: State, day: Day, take terms: Terms) {
+  check_not_cleared(state, day)
   error.check(
     terms.shares.all((name, _) => state.traders.find(it => it.name, name) is not none),
     "One of the shares is for a name that isn't a trader's.",
@@ -53,6 +60,7 @@ pub fn nominate(
     fail error.forbidden("You aren't listed in that day's shares.", code: "not_listed")
   }
 
+  check_not_cleared(state, day)
   if now >= calendar.start_of(day) { fail error.conflict("That day has started.", code: "closed") }
 
   period_count = terms.period_count(day)

@@ -5,8 +5,10 @@ import server/http { Request, Response, SignedIn, Staff }
 import server/verbs { Verbs }
 import ./access
 import ./calendar { Day }
+import ./clearing
 import ./market
 import ./period { Flow }
+import ./reports { LinkReport }
 import ./state { database, Nomination, State }
 import ./terms { Terms }
 
@@ -17,13 +19,27 @@ pub fn add_routes(edit router: http.Router<Text>) {
   router.write("PUT /days/:day", set_terms)
   router.read("GET /days/:day/nomination", show_nomination)
   router.write("PUT /days/:day/nomination", nominate)
+  router.write("POST /days/:day/clear", clear)
+  router.read("GET /days/:day/link", show_link)
 }
 
-data DayResponse is Json { day: Day, starts_at: Moment, periods: Int, terms: Terms }
+data DayResponse is Json {
+  day: Day,
+  starts_at: Moment,
+  periods: Int,
+  is_cleared: Bool,
+  terms: Terms,
+}
 
 fn describe_day(state: State, day: Day) -> DayResponse {
   terms = market.terms_for(state, day)
-  DayResponse { day, starts_at: calendar.start_of(day), periods: terms.period_count(day), terms }
+  DayResponse {
+    day,
+    starts_at: calendar.start_of(day),
+    periods: terms.period_count(day),
+    is_cleared: state.link.has(day),
+    terms,
+  }
 }
 
 fn show_day(_: SignedIn<Text>, request: Request, day: Day) -> DayResponse {
@@ -54,4 +70,15 @@ fn nominate(caller: SignedIn<Text>, request: Request, day: Day, new: NewNominati
     market.nominate(edit state, trader, day, Nomination { flows: new.flows }, tx.now)
     http.json_of(200, NominationResponse { day, trader: trader.name(), flows: new.flows })
   })
+}
+
+fn clear(operator: Staff<Text>, request: Request, day: Day) -> Response {
+  database.write(request, operator, (state, tx) => {
+    clearing.clear(edit state, operator, day, tx.now)
+    http.json_of(200, reports.for_link(state, day))
+  })
+}
+
+fn show_link(_: Staff<Text>, request: Request, day: Day) -> LinkReport {
+  database.read(request, state => reports.for_link(state, day))
 }

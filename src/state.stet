@@ -4,7 +4,7 @@ import server/private_rows { Private }
 import server/saved_state { Tx }
 import server/store
 import ./calendar { Day }
-import ./period { Flow }
+import ./period { Capacity, Flow, Limit }
 import ./terms { Terms }
 
 pub const operator_role = 1
@@ -26,16 +26,35 @@ pub TraderIndexes is store.Indexes<Text, Trader> {
 // The flow that a trader asks for in each period of a day.
 pub data Nomination { flows: List<Flow> }
 
+// What a trader was allowed on a day. `opening` is their flow at the end of the day before.
+pub data Schedule { opening: Flow, requested: List<Flow>, allowed: List<Flow> }
+  where not allowed.is_empty() and allowed.size == requested.size
+
+pub fn Schedule.closing(self) -> Flow { @allowed[@allowed.size - 1] }
+
+// `requested` is the traders' net request. See day.Period and period.Outcome for the rest.
+pub data LinkPeriod { requested: Int, flow: Flow, usable: Capacity, breached: Limit? }
+pub data LinkSchedule { cleared_at: Moment, periods: List<LinkPeriod> } where not periods.is_empty()
+
+pub fn LinkSchedule.closing(self) -> Flow { @periods[@periods.size - 1].flow }
+
 pub type State {
   // By member id. The operator is a member too, but isn't in this table.
   pub traders: store.Table<Text, Trader, store.InMemory, TraderIndexes> = store.Table(),
   pub terms: store.Table<Day, Terms> = store.Table(),
+  pub link: store.Table<Day, LinkSchedule> = store.Table(),  // A day is here once it's cleared.
 
-  // By day and trader's name, who is also the row's owner.
+  // These are by day and trader's name, who is also the row's owner.
   pub nominations: store.Table<(Day, Text), Private<Nomination>> = store.Table(),
+  pub schedules: store.Table<(Day, Text), Private<Schedule>> = store.Table(),
 }
 
 pub State is store.Tables
+
+pub fn State.last_cleared(self) -> Day? { @link.all().reversed().limit(1).keys().first() }
+
+// Days are cleared in order, so one that was skipped is final too.
+pub fn State.is_final(self, day: Day) -> Bool { @last_cleared() is some(last) and day <= last }
 
 pub const database = saved_state.Database<State>.new()
 
@@ -45,7 +64,7 @@ pub State is saved_state.Stored {
   // This runs after every change, whichever route made it. If a rule is broken, nothing is saved.
   fn rules(before: State, after: State, edit tx: Tx) {
     // A new table won't compile until it's listed here.
-    State { traders, terms, nominations } = after
+    State { traders, terms, link, nominations, schedules } = after
     is_operator = tx.role >= operator_role
 
     only_added = traders.all_changes(before.traders, (_, was, _) => is_operator and was is none)
@@ -59,5 +78,18 @@ pub State is saved_state.Stored {
     })
 
     tx.guard_rule("only its trader changes a nomination, and none is removed", own_nominations)
+
+    operator_clears = link.all_changes(before.link, (_, _, _) => is_operator)
+      and schedules.all_changes(before.schedules, ((day, name), _, row) => {
+        link.has(day) and row?.owner == name
+      })
+
+    tx.guard_rule("the operator clears a day, and each trader owns their schedule", operator_clears)
+
+    stays_final = terms.all_changes(before.terms, (day, _, _) => not before.is_final(day))
+      and link.all_changes(before.link, (day, _, _) => not before.is_final(day))
+      and nominations.all_changes(before.nominations, ((day, _), _, _) => not before.is_final(day))
+      and schedules.all_changes(before.schedules, ((day, _), _, _) => not before.is_final(day))
+    tx.guard_rule("nothing about a cleared day changes", stays_final)
   }
 }

@@ -58,3 +58,51 @@ test "only its trader changes a nomination, and none is removed" {
   nominate(edit before, "ann", "ann")
   expect not is_allowed(before, "ann-id", state => state.nominations.remove((monday, "ann")))
 }
+
+// Saves a cleared day on which Ann has these flows first, and then keeps the last of them.
+fn publish(edit state: State, day: Day, first: [Flow]) {
+  flows = List.filled_by(24, t => first[min(t, first.size - 1)])
+  periods =
+    flows.map(flow => LinkPeriod { requested: flow, flow, usable: hourly.capacity, breached: none })
+  state.terms.put(day, hourly)
+  state.link.put(day, LinkSchedule { cleared_at: Moment.epoch(), periods })
+  state.schedules.put((day, "ann"), Private("ann", Schedule {
+    opening: 0,
+    requested: flows,
+    allowed: flows,
+  }))
+}
+
+test "the operator clears a day, and each trader owns their schedule" {
+  var before = with_traders()
+  before.terms.put(monday, hourly)
+  expect is_allowed(before, "operator", state => publish(edit state, monday, [10]))
+  expect not is_allowed(before, "ann-id", state => publish(edit state, monday, [10]))
+
+  idle = Schedule { opening: 0, requested: List.filled(24, 0), allowed: List.filled(24, 0) }
+  expect not is_allowed(
+    before,
+    "operator",
+    state => state.schedules.put((monday, "bo"), Private("bo", idle)),
+  )
+  expect not is_allowed(before, "operator", state => {
+    publish(edit state, monday, [10])
+    state.schedules.put((monday, "bo"), Private("ann", idle))
+  })
+}
+
+test "nothing about a cleared day changes" {
+  var before = with_traders()
+  publish(edit before, monday, [10])
+  expect not is_allowed(before, "operator", state => publish(edit state, monday, [20]))
+  expect not is_allowed(before, "operator", state => state.terms.remove(monday))
+  expect not is_allowed(before, "operator", state => state.link.remove(monday))
+  expect not is_allowed(before, "ann-id", state => nominate(edit state, "ann", "ann"))
+
+  idle = Schedule { opening: 0, requested: List.filled(24, 0), allowed: List.filled(24, 0) }
+  expect not is_allowed(
+    before,
+    "operator",
+    state => state.schedules.put((monday, "bo"), Private("bo", idle)),
+  )
+}
