@@ -225,3 +225,50 @@ test "days are cleared in order, and one is only skipped when nobody has a flow"
     }
   })
 }
+
+// Returns a period's cut as "megawatts reason limit".
+fn cut_in(schedule: Reply, t: Int) -> Text {
+  cut = "periods.{t}.cut"
+  (megawatts, limit) = (schedule.int_at("{cut}.megawatts"), schedule.int_at("{cut}.limit"))
+  reason = schedule.text_at("{cut}.reason")
+  "{megawatts} {reason} {limit}"
+}
+
+test "each trader gets their schedule, with a reason for every cut" with scenarios {
+  with_market((People { operator, ann, bo }) => {
+    expect nominate(ann, tomorrow, [200, 300, 300, 0]).status() == 200
+    expect nominate(bo, tomorrow, [100, -50]).status() == 200
+    expect ann.get("{tomorrow}/schedule").status() == 404
+    expect clear(operator, tomorrow).status() == 200
+
+    (anns, bos) = (ann.get("{tomorrow}/schedule"), bo.get("{tomorrow}/schedule"))
+    expect column(anns, "allowed", 0, 6) == [75, 250, 300, 200, 100, 0]
+    expect column(bos, "allowed", 0, 3) == [25, -50, -50]
+    expect cut_in(anns, 0) == "125 ramp_up 100" and cut_in(bos, 0) == "75 ramp_up 100"
+    expect cut_in(anns, 3) == "200 ramp_down 100"
+    expect not anns.json_at("periods.2").contains("cut")
+      and not bos.json_at("periods.1").contains("cut")
+
+    expect operator.get("{tomorrow}/schedules/ann").body == anns.body
+    expect operator.get("{tomorrow}/schedules/cy").status() == 404
+    expect bo.get("{tomorrow}/schedules/ann").status() == 403
+  })
+}
+
+test "a cut says whether it's for this period's capacity or a later one's" with scenarios {
+  with_market((People { operator, ann, .. }) => {
+    (sign, direction) = each((1, "forward"), (-1, "reverse"))
+    outage = `{"first_period":4,"last_period":4,"WAY":50}`
+    terms = terms_with_reduction(outage.replace("WAY", direction))
+    expect operator.put(tomorrow, terms).status() == 200
+    expect nominate(ann, tomorrow, [200 * sign]).status() == 200
+    expect clear(operator, tomorrow).text_at("periods.2.limited_by")
+      == "upcoming_{direction}_capacity"
+
+    schedule = ann.get("{tomorrow}/schedule")
+    expect column(schedule, "allowed", 0, 6)
+      == [100, 200, 150, 50, 150, 200].map(flow => flow * sign)
+    expect cut_in(schedule, 2) == "50 upcoming_{direction}_capacity 150"
+    expect cut_in(schedule, 3) == "150 {direction}_capacity 50"
+  })
+}

@@ -8,7 +8,7 @@ import ./calendar { Day }
 import ./clearing
 import ./market
 import ./period { Flow }
-import ./reports { LinkReport }
+import ./reports { LinkReport, TraderReport }
 import ./state { database, Nomination, State }
 import ./terms { Terms }
 
@@ -21,6 +21,8 @@ pub fn add_routes(edit router: http.Router<Text>) {
   router.write("PUT /days/:day/nomination", nominate)
   router.write("POST /days/:day/clear", clear)
   router.read("GET /days/:day/link", show_link)
+  router.read("GET /days/:day/schedule", show_own_schedule)
+  router.read("GET /days/:day/schedules/:trader", show_schedule)
 }
 
 data DayResponse is Json {
@@ -81,4 +83,21 @@ fn clear(operator: Staff<Text>, request: Request, day: Day) -> Response {
 
 fn show_link(_: Staff<Text>, request: Request, day: Day) -> LinkReport {
   database.read(request, state => reports.for_link(state, day))
+}
+
+fn show_own_schedule(caller: SignedIn<Text>, request: Request, day: Day) -> TraderReport {
+  database.read(request, state => {
+    trader = access.viewer_for(state, caller)
+    link = reports.link_schedule(state, day)
+    schedule = error.found(trader.read(error.found(state.schedules.get((day, trader.name())))))
+    reports.for_trader(day, market.terms_for(state, day), link, trader.name(), schedule)
+  })
+}
+
+fn show_schedule(operator: Staff<Text>, request: Request, day: Day, trader: Str) -> TraderReport {
+  database.read(request, state => {
+    link = reports.link_schedule(state, day)
+    schedule = access.read_as_operator(operator, error.found(state.schedules.get((day, trader))))
+    reports.for_trader(day, market.terms_for(state, day), link, trader, schedule)
+  })
 }
