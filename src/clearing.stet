@@ -4,7 +4,7 @@ import server/http { Staff }
 import server/private_rows { Private }
 import ./access
 import ./calendar { Day }
-import ./day as daily { Limits, Period, Wish }
+import ./day as daily { Period, Wish }
 import ./market
 import ./period { Flow }
 import ./state { LinkPeriod, LinkSchedule, Schedule, State }
@@ -28,9 +28,8 @@ pub fn clear(edit state: State, operator: Staff<Text>, day: Day, now: Moment) {
     share: terms.shares.get(name) else 0,
   })
 
-  limits = Limits { capacities: terms.capacities(day), ramp: terms.ramp, closing: daily.any_flow }
-  periods = daily.schedule(wishes, limits)
-    else fail error.conflict("The link can't ramp to that capacity in time.", code: "unreachable")
+  periods = daily.schedule(wishes, market.limits_for(state, day))
+    else panic("terms that can't be reached are refused when they're set")
 
   state.link.insert(day, LinkSchedule {
     cleared_at: now,

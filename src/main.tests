@@ -272,3 +272,41 @@ test "a cut says whether it's for this period's capacity or a later one's" with 
     expect cut_in(schedule, 3) == "150 {direction}_capacity 50"
   })
 }
+
+test "a day ramps down in time for an outage on a later day" with scenarios {
+  with_market((People { operator, ann, .. }) => {
+    // The second day can only shed 24 times 10 MW, and the third starts from at most 100.
+    expect operator.put(second_day, usual_terms.replace(`"down":100`, `"down":10`)).status() == 200
+    expect operator.put(third_day, usual_terms.replace("600", "0")).status() == 200
+    expect nominate(ann, tomorrow, [600]).status() == 200
+    expect column(clear(operator, tomorrow), "flow", 20, 24) == [600, 540, 440, 340]
+    expect cut_in(ann.get("{tomorrow}/schedule"), 23) == "260 upcoming_forward_capacity 340"
+
+    wait(48 * hour)
+    expect clear(operator, second_day).int_at("periods.23.flow") == 100
+    expect clear(operator, third_day).int_at("periods.0.flow") == 0
+  })
+}
+
+test "terms that the link can't reach from its published flow are refused" with scenarios {
+  with_market((People { operator, ann, .. }) => {
+    expect nominate(ann, tomorrow, [600]).status() == 200
+    expect clear(operator, tomorrow).status() == 200
+    expect is_refused(
+      operator.put(second_day, usual_terms.replace("600", "499")),
+      409,
+      "unreachable",
+    )
+    expect operator.get(second_day).status() == 404
+    expect operator.put(second_day, usual_terms.replace("600", "500")).status() == 200
+
+    // A later day's terms can be out of reach too.
+    expect operator.put(second_day, usual_terms.replace(`"down":100`, `"down":10`)).status() == 200
+    expect is_refused(
+      operator.put(third_day, usual_terms.replace("600", "259")),
+      409,
+      "unreachable",
+    )
+    expect operator.put(third_day, usual_terms.replace("600", "260")).status() == 200
+  })
+}

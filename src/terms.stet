@@ -1,6 +1,7 @@
 // What the operator sets for a day.
 import json { Json }
 import ./calendar { Day, PeriodMinutes }
+import ./day as daily { Limits }
 import ./period { Capacity, Megawatts, Ramp }
 import ./sharing { Share }
 
@@ -55,6 +56,7 @@ pub fn Terms.capacity_in(self, number: Int) -> Capacity {
   capacity
 }
 
-pub fn Terms.capacities(self, day: Day) -> List<Capacity> {
-  List.filled_by(@period_count(day), index => @capacity_in(index + 1))
+pub fn Terms.limits(self, day: Day, closing: Capacity) -> Limits {
+  capacities = List.filled_by(@period_count(day), index => @capacity_in(index + 1))
+  Limits { capacities, ramp: @ramp, closing }
 }
