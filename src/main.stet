@@ -15,9 +15,13 @@ import ./accounts
 import ./routes
 import ./state { database, operator_role }
 
-// A trader's rows can only be read for that trader or the operator. That takes this claim and
-// those in access.stet.
-claim never uses private_rows.read_as except [access.viewer_for, access.read_as_operator]
+// A trader's rows can only be read for that trader, for the operator or by the store's rules.
+// That takes this claim and those in access.stet.
+claim never uses private_rows.read_as except [
+  access.viewer_for,
+  access.read_as_operator,
+  state.State.rules,
+]
 
 fn add_routes(edit router: http.Router<Text>) {
   accounts.add_routes(edit router)

@@ -38,6 +38,14 @@ pub data LinkSchedule { cleared_at: Moment, periods: List<LinkPeriod> } where no
 
 pub fn LinkSchedule.closing(self) -> Flow { @periods[@periods.size - 1].flow }
 
+fn LinkSchedule.is_sum_of(self, traders_flows: [List<Flow>]) -> Bool {
+  for t, period in @periods {
+    if traders_flows.sum(flows => Int(flows[t])) != period.flow { return false }
+  }
+
+  true
+}
+
 pub type State {
   // By member id. The operator is a member too, but isn't in this table.
   pub traders: store.Table<Text, Trader, store.InMemory, TraderIndexes> = store.Table(),
@@ -55,6 +63,29 @@ pub fn State.last_cleared(self) -> Day? { @link.all().reversed().limit(1).keys()
 
 // Days are cleared in order, so one that was skipped is final too.
 pub fn State.is_final(self, day: Day) -> Bool { @last_cleared() is some(last) and day <= last }
+
+// Nothing flows on a day that has no schedule.
+fn State.is_within_limits(self, day: Day) -> Bool {
+  terms = @terms.get(day) else return false
+  published = @link.get(day) else return false
+  if published.periods.size != terms.period_count(day) { return false }
+
+  var previous: Flow = 0
+  if Day.of(calendar.day_before(day)) is some(eve) and @link.get(eve) is some(earlier) {
+    previous = earlier.closing()
+  }
+
+  for t, period in published.periods {
+    if not terms.capacity_in(t + 1).holds(period.flow) { return false }
+    if period.flow - previous > terms.ramp.up or previous - period.flow > terms.ramp.down {
+      return false
+    }
+
+    previous = period.flow
+  }
+
+  true
+}
 
 pub const database = saved_state.Database<State>.new()
 
@@ -91,5 +122,21 @@ pub State is saved_state.Stored {
       and nominations.all_changes(before.nominations, ((day, _), _, _) => not before.is_final(day))
       and schedules.all_changes(before.schedules, ((day, _), _, _) => not before.is_final(day))
     tx.guard_rule("nothing about a cleared day changes", stays_final)
+
+    // The scheduling is proved. These two also cover the code that feeds it and saves its answer.
+    within_limits = link.all_changes(before.link, (day, _, _) => after.is_within_limits(day))
+    tx.guard_rule("the link keeps to its capacity and ramp limits", within_limits)
+
+    adds_up = link.all_changes(before.link, (day, _, _) => {
+      allowed = schedules.all().under(day).values().map(stored => {
+        schedule =
+          stored.read(private_rows.read_as(stored.owner)) else panic("an owner can read their row")
+        schedule.allowed
+      })
+
+      link.get(day) is some(published) and published.is_sum_of(allowed)
+    })
+
+    tx.guard_rule("the traders' flows add up to the link's", adds_up)
   }
 }

@@ -106,3 +106,26 @@ test "nothing about a cleared day changes" {
     state => state.schedules.put((monday, "bo"), Private("bo", idle)),
   )
 }
+
+test "the link keeps to its capacity and ramp limits" {
+  var before = with_traders()
+  expect is_allowed(before, "operator", state => publish(edit state, monday, [
+    100, 150, 70, -10, -90, -120,
+  ]))
+  bad: List<List<Flow>> = [[101], [-81], [0, 101], [100, 19], [100, 151], [-80, -121]]
+  for flows in bad {
+    expect not is_allowed(before, "operator", state => publish(edit state, monday, flows))
+  }
+
+  tuesday: Day = time.Date { year: 2027, month: 3, day: 2 }
+  publish(edit before, monday, [100])
+  expect is_allowed(before, "operator", state => publish(edit state, tuesday, [20]))
+  expect not is_allowed(before, "operator", state => publish(edit state, tuesday, [19]))
+}
+
+test "the traders' flows add up to the link's" {
+  expect not is_allowed(with_traders(), "operator", state => {
+    publish(edit state, monday, [0, 1, 0])
+    state.schedules.remove((monday, "ann"))
+  })
+}
