@@ -1,7 +1,11 @@
 // These tests run the real server on a simulated network, disk and clock, which starts on
 // 2027-03-01 just after 09:00 UTC.
 import json
+import tasks
+import server/access_test { Customer }
+import server/request_search
 import server/scenarios { Reply, TestClient, anonymous, as_user, hour, kill, start, wait }
+import server/two_worlds
 
 fn with_server(scene: fn()) {
   scenarios.run(
@@ -309,4 +313,106 @@ test "terms that the link can't reach from its published flow are refused" with 
     )
     expect operator.put(third_day, usual_terms.replace("600", "260")).status() == 200
   })
+}
+
+test "a nomination that races with clearing is either scheduled or refused" with scenarios {
+  with_market((People { operator, ann, bo }) => {
+    statuses = simulate(only: [], () => tasks.map_index(4, i => match i {
+      0 => nominate(ann, tomorrow, [30]).status()
+      1 => nominate(bo, tomorrow, [30]).status()
+      else => clear(operator, tomorrow).status()
+    }))
+
+    expect statuses[2..].sorted() == [200, 409]
+    for i, trader in [ann, bo] {
+      allowed = trader.get("{tomorrow}/schedule").int_at("periods.0.allowed")
+      expect (statuses[i], allowed) is (200, 30) | (409, 0)
+    }
+  })
+}
+
+// This runs many times, with a crash, a power loss or a bad disk at each step in turn.
+test "whatever fails, a day is cleared whole or not at all" with scenarios {
+  with_market((People { operator, ann, bo }) => {
+    for trader in [ann, bo] { expect nominate(trader, tomorrow, [500]).status() == 200 }
+    retrying = operator.with_header("idempotency-key", "clear")
+    reply = simulate(() => clear(retrying, tomorrow))
+
+    status = operator.get("{tomorrow}/link").status()
+    if reply.end is :status(200) { expect status == 200 }
+    for trader in [ann, bo] { expect trader.get("{tomorrow}/schedule").status() == status }
+
+    expect clear(retrying, tomorrow).status() == 200
+    expect ann.get("{tomorrow}/schedule").int_at("periods.0.allowed") == 75
+    expect bo.get("{tomorrow}/schedule").int_at("periods.0.allowed") == 25
+  })
+}
+
+test "no other trader can tell what Ann has nominated" with scenarios {
+  two_worlds.run(with_server, worlds => {
+    operator = log_in("operator")
+    (ann, bo) = (add_trader(operator, "ann"), add_trader(operator, "bo"))
+    expect operator.put(tomorrow, usual_terms).status() == 200
+    _ = worlds.secretly(owner: ann, outsiders: [bo, anonymous()], () => nominate(ann, tomorrow, [
+      70,
+    ]))
+  })
+}
+
+// Both customers trade on the same days, so their accounts and the terms come first. The scene
+// starts two days on, so that some days can be cleared and others are still open.
+fn with_two_customers(scene: fn()) {
+  with_server(() => {
+    (operator, names) = (log_in("operator"), access_test.names)
+    for name in names {
+      expect operator.post("/traders", login_body(name)).status() == 201
+    }
+
+    terms = usual_terms.replace("ann", names[0]).replace("bo", names[1])
+    for date in 2..=6 {
+      expect operator.put("/days/2027-03-0{date}", terms).status() == 200
+    }
+
+    for name in names {
+      expect nominate(log_in(name), tomorrow, [300]).status() == 200
+    }
+
+    wait(48 * hour)
+    scene()
+  })
+}
+
+fn set_up_customer(name: Str) -> Customer {
+  change = json.object().put("password", "{name} password").put("new_password", "{name} password")
+  expect log_in(name).post("/password", change.finish()).status() == 200
+
+  (operator, trader, spare) = (log_in("operator"), log_in(name), log_in(name))
+  for date in 5..=6 {
+    expect nominate(trader, "/days/2027-03-0{date}", [-200]).status() == 200
+  }
+
+  // The key gives the second customer's set-up the first one's answer.
+  expect clear(operator.with_header("idempotency-key", "clear"), tomorrow).status() == 200
+  expect trader.get("{tomorrow}/schedule").status() == 200
+  Customer {
+    people: [trader],
+    staff: [operator],
+    staff_only: [
+      "/traders", "PUT /days/:day", "/days/:day/clear", "/days/:day/link",
+      "/days/:day/schedules/:trader",
+    ],
+    leavers: [(spare, spare.new_request("POST", "/logout", ""))],
+  }
+}
+
+// Every trader may read a day's terms, which list the others' names and shares.
+test "each route keeps traders apart" with scenarios {
+  set_time_limit(5m)
+  access_test.run(with_two_customers, set_up_customer, [:shared("GET /days/:day")])
+}
+
+// This sends generated requests, and fails if one breaks a rule in state.stet or causes a panic.
+test "no sequence of requests breaks a rule" (seed: request_search.Seed) with scenarios {
+  set_time_limit(5m)
+  request_search.run(with_two_customers, seed, set_up_customer)
 }
