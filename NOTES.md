@@ -15,3 +15,19 @@
 5. Every cut has a true reason: the requests broke the limit that it names, and the link is run right up to that limit.
 6. A trader who is cut still gets at least their share of the room.
 7. Only a trader can change their own request, no other trader can read it or their schedule, and a published schedule never changes.
+
+## Other rules that a user would notice
+- If the net request breaks both the ramp limit and the capacity, the tighter one is the reason for every cut in that period, and the ramp wins a tie. A capacity cut can fall on a trader who is easing the ramp.
+- An odd megawatt goes to the largest remainder, and among equals to the first name in alphabetical order.
+- Traders with a share of 0 divide equally whatever the others leave.
+- Only a trader who is listed in a day's shares may nominate for it. One who submits nothing asks for 0. One who isn't listed, but has a flow from the day before, asks for 0 with a share of 0. Anyone else has no schedule that day.
+- The step across midnight is held to the new day's ramp limit.
+- A nomination can be replaced until submissions close. To withdraw it, a trader sends zeros.
+- Terms can be replaced until the day is cleared. Once someone has nominated, the period length is fixed, and that trader can't be dropped from the shares, though their share can be 0.
+- Where capacity reductions overlap, the lowest applies.
+- Nothing is cleared automatically. The operator can clear a day from the start of the day before, and can still set terms for a missed day and clear it later.
+- Days that have terms are cleared in order. A day without terms can be skipped only if every trader ended the last cleared day at 0, and can't be given terms afterward.
+- Every trader can read a day's terms, including the others' names and shares.
+- Only the operator adds traders, and chooses their first password. Accounts aren't removed. To bar a trader, leave them out of the shares.
+- A day's terms list at most 200 traders and 200 reductions. A flow or a limit is at most 100,000 MW, and a share at most 1,000,000. A trader's name is 1 to 40 lower-case letters, digits or hyphens.
+- Every day's data is kept, in memory as well as on disk.

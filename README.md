@@ -1,3 +1,88 @@
 # Power Link Ramp Allowance
 
-An HTTP service that shares an undersea power link's ramp limit among traders. SPEC.md describes it.
+An HTTP service that shares an undersea power link's ramp limit among traders. The operator sets a day's capacity, ramp limits and shares. Traders nominate the flows that they want. The operator then clears the day, and each trader gets an allowed schedule with a reason for every cut.
+
+## Run it
+    stet build
+    OPERATOR_NAME=operator OPERATOR_PASSWORD='a long password' tmp/main
+
+It listens on 127.0.0.1:8080 and keeps its data in data/. Set HOST, PORT or DATA to change those. In another shell, with curl, jq and GNU date:
+
+```sh
+api=127.0.0.1:8080
+day=$api/days/$(TZ=Europe/Stockholm date -d 'tomorrow 12:00' +%F)
+log_in() { curl -s $api/login --json "{\"name\":\"$1\",\"password\":\"a long password\"}" | jq -r .token; }
+as() { token=$1; shift; curl -s -H "Authorization: Bearer $token" "$@"; }
+
+operator=$(log_in operator)
+as $operator $api/traders --json '{"name": "ann", "password": "a long password"}'
+as $operator $api/traders --json '{"name": "bo", "password": "a long password"}'
+periods=$(as $operator -X PUT $day --json '{
+  "period_minutes": 60,
+  "capacity": {"forward": 600, "reverse": 600},
+  "reductions": [{"first_period": 12, "last_period": 14, "forward": 0}],
+  "ramp": {"up": 100, "down": 100},
+  "shares": {"ann": 3, "bo": 1}
+}' | jq .periods)
+
+ann=$(log_in ann) bo=$(log_in bo)
+as $ann -X PUT $day/nomination --json "$(jq -n "{flows: [range($periods) | 400]}")"
+as $bo -X PUT $day/nomination --json "$(jq -n "{flows: [range($periods) | -150]}")"
+as $operator -X POST $day/clear
+as $ann $day/schedule | jq '.periods[0] | {requested, allowed, cut}'
+```
+Bo's 150 MW in reverse makes room for Ann, so she gets 250 MW at once, though the link only moves by 100:
+```json
+{
+  "requested": 400,
+  "allowed": 250,
+  "cut": {
+    "megawatts": 150,
+    "reason": "ramp_up",
+    "limit": 100,
+    "explanation": "Together, the requests would have raised the flow faster than the ramp limit allows."
+  }
+}
+```
+
+## Routes
+| Route | Who | What it does |
+|-|-|-|
+| `POST /login` | anyone | Takes `name` and `password`, and returns a bearer `token` |
+| `POST /logout` | signed in | Ends the session |
+| `POST /password` | signed in | Takes `password` and `new_password`, and returns a new `token` |
+| `POST /traders` | operator | Adds a trader, from `name` and `password` |
+| `PUT /days/:day` | operator | Sets or replaces the day's terms |
+| `GET /days/:day` | signed in | The terms, the number of periods, and whether the day is cleared |
+| `PUT`, `GET /days/:day/nomination` | trader | Their own `flows`, one for each period |
+| `POST /days/:day/clear` | operator | Works out and publishes the schedules, for good |
+| `GET /days/:day/schedule` | trader | Their own allowed flows and cuts |
+| `GET /days/:day/schedules/:trader` | operator | The same, for any trader |
+| `GET /days/:day/link` | operator | The link's flow, and what limited it |
+| `GET /healthz` | anyone | Whether the server is up |
+
+Flows are whole megawatts, positive forward and negative in reverse. `ramp.up` limits a rise in that signed flow from one period to the next, and `ramp.down` a fall. A day runs from midnight to midnight in Central European Time, in periods of 15, 30 or 60 minutes that are numbered from 1. Shares are relative weights. A refusal has an `error` code and a `message`, and a write can be retried safely with an `idempotency-key` header.
+
+## How a period is settled
+Requests are netted. If the net flow fits, everyone gets what they asked for. If not, the link runs exactly at the tightest limit. Traders who ease that limit get all they asked for, which adds to the room. The others divide the room by share, and what one doesn't need goes to the rest.
+
+| A cut's `reason` | What was divided |
+|-|-|
+| `ramp_up`, `ramp_down` | The changes from each trader's allowed flow in the period before |
+| `forward_capacity`, `reverse_capacity` | The flows themselves |
+| `upcoming_forward_capacity`, `upcoming_reverse_capacity` | The same, because the link has to ramp in time for a lower capacity later that day, or on a following day whose terms are set |
+
+## What's proved, and what's only tested
+**Proved of the scheduling** (src/day.stet, src/period.stet and src/sharing.stet), for any limits, requests and opening flows that it's given:
+- The link stays within capacity and the ramp limits, including the step from the opening flow.
+- Traders' whole megawatts add up exactly to the link's flow.
+- A change that eases the breached ramp limit is never trimmed on account of that limit.
+- Nobody is cut unless the net request breaks a limit, and the link then runs exactly at that limit. Looking ahead lowers the capacity only by flows from which no safe schedule could go on.
+- A trader who is cut keeps at least their share of the room, rounded down. A ramp cut leaves them between their previous flow and their request, and a capacity cut between 0 and their request.
+- From a link flow of up to 100,000 MW, it gives up only if no safe schedule exists. The proofs don't rule out a panic, which would fail the request and save nothing.
+
+**Also proved:** a line of a trader's schedule shows a cut exactly when its allowed and requested flows differ. A stored nomination or schedule can only be opened for its trader, for the operator, or by the store's own checks. That trusts sign-in and the store.
+
+**Checked on every write** (src/state.stet): a saved day keeps to its terms and to the step from the previous saved day, and its traders' flows add up. Nothing about a cleared day changes. Only the operator sets terms and clears, and only its trader changes a nomination.
+
+**Only tested:** that unused shares are passed on in proportion, and who gets an odd megawatt, against a slow model. Finding each trader's nomination, share and opening flow for the scheduling, and looking ahead across days. The name and wording of a cut's reason. The calendar, deadlines and the order of days. Crashes, races, and the largest day (test/run.stet).
