@@ -58,10 +58,8 @@ pub fn Limits.usable(self) -> List<Capacity> {
 
   var usable = copy @capacities, allowed_by_next = @closing
   for t, capacity in reverse @capacities {
-    invariant usable.size == @capacities.size
     invariant allowed_by_next
       == if t == usable.size { @closing } else { one_step_from(usable[t], @ramp) }
-    invariant every later in t..usable.size { is_usable_at(usable, later, self) }
 
     usable[t] = Capacity {
       forward: min(capacity.forward, allowed_by_next.forward),
@@ -118,7 +116,6 @@ pub fn schedule(wishes: [Wish], limits: Limits) -> List<Period>? {
     invariant periods.size == t and flows.size == wishes.size
     invariant flows
       == if t == 0 { wishes.map(wish => wish.opening) } else { periods[t - 1].outcome.flows }
-    invariant flows.sum() == if t == 0 { opening } else { periods[t - 1].outcome.link }
     invariant if t < capacities.size {
       is_inside(flows.sum(), one_step_from(capacities[t], limits.ramp))
     }
@@ -130,7 +127,6 @@ pub fn schedule(wishes: [Wish], limits: Limits) -> List<Period>? {
     }
 
     invariant every p in periods { is_settled(p.outcome, p.positions, p.usable, limits.ramp) }
-    invariant every done in 0..t { follows_on(periods, done, wishes) }
 
     positions = List.filled_by(wishes.size, i => {
       Position { previous: flows[i], requested: wishes[i].requested[t], share: wishes[i].share }

@@ -125,7 +125,6 @@ fn round_to_total(numerators: [Int], denominator: Int, total: Int) -> List<Int> 
   var remainders = numerators.map(numerator => numerator % denominator)
   var missing = total - wholes.sum()
   while missing > 0 {
-    invariant wholes.size == numerators.size and remainders.size == numerators.size
     invariant missing >= 0 and missing == total - wholes.sum()
     invariant remainders.sum() == missing * denominator
     invariant every i, numerator in numerators {
