@@ -115,9 +115,9 @@ test "bad terms are refused" with scenarios {
   })
 }
 
-// Asks for these flows in a 24-period day's first periods, and for the last of them in the rest.
-fn nominate(trader: TestClient, day: Str, first: [Int]) -> Reply {
-  flows = List.filled_by(24, t => first[min(t, first.size - 1)])
+// Asks for these flows in a day's first periods, and for the last of them in the rest.
+fn nominate(trader: TestClient, day: Str, first: [Int], periods: Size = 24) -> Reply {
+  flows = List.filled_by(periods, t => first[min(t, first.size - 1)])
   trader.put("{day}/nomination", json.object().put("flows", flows).finish())
 }
 
@@ -274,6 +274,93 @@ test "a cut says whether it's for this period's capacity or a later one's" with 
       == [100, 200, 150, 50, 150, 200].map(flow => flow * sign)
     expect cut_in(schedule, 2) == "50 upcoming_{direction}_capacity 150"
     expect cut_in(schedule, 3) == "150 {direction}_capacity 50"
+  })
+}
+
+test "a ramp cut names the limit for its own direction" with scenarios {
+  with_market((People { operator, ann, .. }) => {
+    expect operator.put(tomorrow, usual_terms.replace(`"down":100`, `"down":60`)).status() == 200
+    expect nominate(ann, tomorrow, [150, 0]).status() == 200
+    expect clear(operator, tomorrow).status() == 200
+
+    schedule = ann.get("{tomorrow}/schedule")
+    expect cut_in(schedule, 0) == "50 ramp_up 100" and cut_in(schedule, 1) == "40 ramp_down 60"
+  })
+}
+
+test "each trader starts from their own flow, so an easing change at midnight is kept"
+    with scenarios {
+  with_market((People { operator, ann, bo }) => {
+    expect operator.put(second_day, usual_terms).status() == 200
+    expect nominate(ann, tomorrow, [200]).status() == 200
+    expect nominate(bo, tomorrow, [-120]).status() == 200
+    expect nominate(ann, second_day, [150]).status() == 200
+    expect nominate(bo, second_day, [200]).status() == 200
+    wait(24 * hour)
+    for day in [tomorrow, second_day] { expect clear(operator, day).status() == 200 }
+
+    (anns, bos) = (ann.get("{second_day}/schedule"), bo.get("{second_day}/schedule"))
+    expect anns.int_at("opening") == 200 and bos.int_at("opening") == -120
+    expect column(anns, "allowed", 0, 3) == [150, 150, 150]
+    expect column(bos, "allowed", 0, 3) == [30, 130, 200]
+  })
+}
+
+test "an odd megawatt goes to the first name, however the shares are listed" with scenarios {
+  with_market((People { operator, ann, bo }) => {
+    terms = usual_terms.replace(`"ann":3,"bo":1`, each(`"ann":1,"bo":1`, `"bo":1,"ann":1`))
+    expect operator.put(tomorrow, terms.replace(`"up":100`, `"up":101`)).status() == 200
+    for trader in [bo, ann] { expect nominate(trader, tomorrow, [300]).status() == 200 }
+    expect clear(operator, tomorrow).status() == 200
+
+    expect ann.get("{tomorrow}/schedule").int_at("periods.0.allowed") == 51
+    expect bo.get("{tomorrow}/schedule").int_at("periods.0.allowed") == 50
+  })
+}
+
+test "a trader who is no longer listed gets only the ramp that the others leave" with scenarios {
+  with_market((People { operator, ann, bo }) => {
+    for trader in [ann, bo] { expect nominate(trader, tomorrow, [250]).status() == 200 }
+    expect operator.put(second_day, usual_terms.replace(`"ann":3,`, "")).status() == 200
+    wait(24 * hour)
+    for day in [tomorrow, second_day] { expect clear(operator, day).status() == 200 }
+
+    expect column(bo.get("{second_day}/schedule"), "allowed", 0, 5) == [150, 50, 0, 0, 0]
+    expect column(ann.get("{second_day}/schedule"), "allowed", 0, 5) == [250, 250, 200, 100, 0]
+  })
+}
+
+test "the link's report shows the net request, and the capacity that could be used" with scenarios {
+  with_market((People { operator, ann, bo }) => {
+    terms = terms_with_reduction(`{"first_period":3,"last_period":3,"forward":50,"reverse":20}`)
+    expect operator.put(tomorrow, terms).status() == 200
+    expect nominate(ann, tomorrow, [400]).status() == 200
+    expect nominate(bo, tomorrow, [-150, -100]).status() == 200
+
+    link = clear(operator, tomorrow)
+    expect column(link, "requested", 0, 4) == [250, 300, 300, 300]
+    expect column(link, "flow", 0, 4) == [100, 150, 50, 150]
+    expect column(link, "usable_capacity.forward", 0, 4) == [250, 150, 50, 600]
+    expect column(link, "usable_capacity.reverse", 0, 4) == [220, 120, 20, 500]
+  })
+}
+
+test "both reports time their periods by the day's terms, even as the clocks change"
+    with scenarios {
+  with_market((People { operator, ann, .. }) => {
+    (minutes, count, last_start) = each((15, 92, "21:45"), (30, 46, "21:30"), (60, 23, "21:00"))
+    day = "/days/2027-03-28"
+    expect operator.put(day, usual_terms.replace(":60,", ":{minutes},")).status() == 200
+    expect nominate(ann, day, [10], count).status() == 200
+    wait(26 * 24 * hour)
+    expect clear(operator, tomorrow).status() == 200
+
+    for report in [clear(operator, day), ann.get("{day}/schedule")] {
+      expect column(report, "period", 0, report.int_at("periods.size"))
+        == List.filled_by(count, t => t + 1)
+      expect report.text_at("periods.0.starts_at") == "2027-03-27T23:00:00.000Z"
+      expect report.text_at("periods.{count - 1}.starts_at") == "2027-03-28T{last_start}:00.000Z"
+    }
   })
 }
 
