@@ -1,11 +1,17 @@
 // These tests run the real server on a simulated network, disk and clock, which starts on
 // 2027-03-01 just after 09:00 UTC.
 import json
+import random { Rng }
 import tasks
 import server/access_test { Customer }
 import server/request_search
 import server/scenarios { Reply, TestClient, anonymous, as_user, hour, kill, start, wait }
 import server/two_worlds
+import ./calendar { PeriodMinutes }
+import ./market_model { Market }
+import ./period { Capacity, Flow, Megawatts, Ramp }
+import ./sharing { Share }
+import ./terms { PeriodNumber, Reduction, Terms }
 
 fn with_server(scene: fn()) {
   scenarios.run(
@@ -168,6 +174,8 @@ test "new terms can't strand a nomination" with scenarios {
 
 const second_day = "/days/2027-03-03"
 const third_day = "/days/2027-03-04"
+
+fn path_of(date: Int) -> Text { "/days/2027-03-{date.zero_pad(2)}" }
 
 fn clear(operator: TestClient, day: Str) -> Reply { operator.post("{day}/clear", "") }
 
@@ -379,6 +387,26 @@ test "a day ramps down in time for an outage on a later day" with scenarios {
   })
 }
 
+test "the link ramps for as many days as it takes to reach an outage" with scenarios {
+  with_market((People { operator, ann, .. }) => {
+    sign = each(1, -1)
+    slow = usual_terms.replace("100", "1")
+    outage = slow.replace("600", "0").replace("500", "0")
+    for date in each([3, 4, 5, 6, 7], [7, 6, 5, 4, 3], [6, 3, 7, 4, 5]) {
+      expect operator.put(path_of(date), if date == 7 { outage } else { slow }).status() == 200
+    }
+
+    for date in 2..=7 {
+      expect nominate(ann, path_of(date), [500 * sign]).status() == 200
+    }
+
+    wait(5 * 24 * hour)
+    for i, closing in [97, 73, 49, 25, 1, 0] {
+      expect clear(operator, path_of(2 + i)).int_at("periods.23.flow") == closing * sign
+    }
+  })
+}
+
 test "terms that the link can't reach from its published flow are refused" with scenarios {
   with_market((People { operator, ann, .. }) => {
     expect nominate(ann, tomorrow, [600]).status() == 200
@@ -502,4 +530,132 @@ test "each route keeps traders apart" with scenarios {
 test "no sequence of requests breaks a rule" (seed: request_search.Seed) with scenarios {
   set_time_limit(5m)
   request_search.run(with_two_customers, seed, set_up_customer)
+}
+
+// The rest plays several days on the server and on a slow model, and compares every answer.
+
+const last_date = 7
+
+fn code_of(reply: Reply) -> Text {
+  if reply.status() == 200 { "ok" } else { reply.text_at("error") }
+}
+
+fn pick(edit rng: Rng, choices: [Megawatts]) -> Megawatts { choices[rng.below(choices.size)] }
+
+// The ramps are so slow that it can take more than a day to reach a lower capacity.
+fn random_terms(edit rng: Rng) -> Terms {
+  var terms = Terms {
+    period_minutes: PeriodMinutes(pick(edit rng, [15, 30, 60, 60, 60, 60])),
+    capacity: Capacity {
+      forward: pick(edit rng, [0, 9, 30, 40]),
+      reverse: pick(edit rng, [0, 8, 31, 39]),
+    },
+    ramp: Ramp { up: pick(edit rng, [0, 1, 1, 3, 8]), down: pick(edit rng, [0, 1, 1, 2, 7]) },
+    shares: Map(),
+  }
+
+  count = market_model.period_count(terms)
+  terms.reductions = List.filled_by(rng.below(3), _ => {
+    first = 1 + rng.below(count)
+    Reduction {
+      first_period: PeriodNumber(first),
+      last_period: PeriodNumber(min(first + rng.below(6), count)),
+      forward: if rng.below(3) == 0 { none } else { pick(edit rng, [0, 5, 35]) },
+      reverse: if rng.below(3) == 0 { none } else { pick(edit rng, [0, 6, 35]) },
+    }
+  })
+
+  var listed = market_model.traders.filter(_ => rng.below(5) > 0)
+  rng.shuffle(edit listed)
+  terms.shares = Map.of(listed, name => (name, Share(pick(edit rng, [0, 1, 1, 3]))))
+  terms
+}
+
+// A request changes a few times in a day.
+fn random_flows(edit rng: Rng, count: Size) -> List<Flow> {
+  var flow: Flow = 0
+  List.filled_by(count, t => {
+    if t == 0 or rng.below(10) == 0 { flow = Flow(rng.below(61) - 30) }
+    flow
+  })
+}
+
+// `traders` is in the order of the model's.
+data Replay { operator: TestClient, traders: List<TestClient>, model: Market = Market {} }
+
+fn Replay.set_terms(edit self, date: Int, terms: Terms) {
+  expect code_of(@operator.put(path_of(date), json.encode(terms))) == @model.set_terms(date, terms)
+}
+
+fn Replay.clear(edit self, date: Int) {
+  expect code_of(clear(@operator, path_of(date))) == @model.clear(date)
+}
+
+fn Replay.wait_a_day(edit self) {
+  wait(24 * hour)
+  @model.today += 1
+}
+
+fn Replay.take_random_step(edit self, edit rng: Rng) {
+  date = (max(@model.last_cleared, 1) + pick(edit rng, [0, 1, 1, 1, 2, 2, 3])).clamp(2, last_date)
+  match rng.below(20) {
+    0..=7 => @set_terms(date, random_terms(edit rng))
+    8..=14 => for i, name in market_model.traders {
+      if rng.below(4) == 0 { continue }
+      count = @model.terms.get(date).map(terms => market_model.period_count(terms)) else 24
+      flows = random_flows(edit rng, count)
+      reply = nominate(@traders[i], path_of(date), flows.map(flow => Int(flow)), count)
+      expect code_of(reply) == @model.nominate(date, name, flows)
+    }
+    15..=16 => @clear(date)
+
+    // Time seldom runs ahead of clearing, or most nominations would be too late.
+    17..=18 => if @model.today < @model.last_cleared or rng.below(8) == 0 { @wait_a_day() }
+    else => {
+      kill()
+      start([])
+    }
+  }
+}
+
+// Whatever terms were accepted, the operator can clear each day in turn. A day that has none gets a
+// ramp that's wide enough for any flow.
+fn Replay.clear_the_rest(edit self) {
+  for date in max(@model.last_cleared + 1, 2)..=last_date {
+    if @model.today < date { @wait_a_day() }
+    if not @model.terms.has(date) {
+      @set_terms(date, json.decode<Terms>(usual_terms.replace("600", "9").replace("500", "9")))
+    }
+
+    @clear(date)
+    expect @model.last_cleared == date
+  }
+}
+
+fn Replay.compare_reports(self) {
+  for date, published in @model.published {
+    link = @operator.get("{path_of(date)}/link")
+    expect json.decode<market_model.LinkReport>(link.body) == published.link
+    for i, name in market_model.traders {
+      shown = @traders[i].get("{path_of(date)}/schedule")
+      expect @operator.get("{path_of(date)}/schedules/{name}").body == shown.body
+      match published.schedules.first_where(report => report.trader == name) {
+        some(report) => expect json.decode<market_model.TraderReport>(shown.body) == report
+        none => expect shown.status() == 404
+      }
+    }
+  }
+}
+
+test "six days agree with the model, whatever order their terms are set in" (seed: u32)
+    with scenarios {
+  set_time_limit(5m)
+  with_server(() => {
+    operator = log_in("operator")
+    traders = market_model.traders.map(name => add_trader(operator, name))
+    var replay = Replay { operator, traders }, rng = random.new(seed)
+    for _ in 0..120 { replay.take_random_step(edit rng) }
+    replay.clear_the_rest()
+    replay.compare_reports()
+  })
 }

@@ -1,0 +1,172 @@
+// A slow model of the whole market, written from NOTES.md. It calls none of the code. A date is a
+// day of March 2027, before the clocks change.
+import json { Json }
+import time
+import ./day { Limits, Wish }
+import ./day_model
+import ./period { Capacity, Flow, Megawatts }
+import ./terms { Terms }
+
+// In alphabetical order.
+pub const traders: List<Text> = ["ann", "bo", "cy"]
+
+pub data LinkReport is Json { traders: List<Text>, periods: List<LinkLine> }
+
+pub data LinkLine {
+  period: Int,
+  starts_at: Moment,
+  requested: Int,
+  flow: Int,
+  usable_capacity: Capacity,
+  limited_by: Text?,
+}
+
+pub data TraderReport is Json { trader: Text, opening: Int, periods: List<TraderLine> }
+pub data TraderLine { period: Int, starts_at: Moment, requested: Int, allowed: Int, cut: Cut? }
+pub data Cut { megawatts: Int, reason: Text, limit: Int }
+pub data Published { link: LinkReport, schedules: List<TraderReport> }
+
+pub data Market {
+  today: Int = 1,
+  terms: Map<Int, Terms> = Map(),
+  nominations: Map<(Int, Text), List<Flow>> = Map(),
+  published: Map<Int, Published> = Map(),
+  last_cleared: Int = 0,
+}
+
+// The flow that a trader ended the last cleared day with.
+fn Market.flow_of(self, name: Str) -> Int {
+  last = @published.get(@last_cleared) else return 0
+  schedule = last.schedules.first_where(report => report.trader == name) else return 0
+  schedule.periods[schedule.periods.size - 1].allowed
+}
+
+pub fn period_count(terms: Terms) -> Size { 24 * 60 / terms.period_minutes }
+
+fn capacities(terms: Terms) -> List<Capacity> {
+  var all = List.filled(period_count(terms), terms.capacity)
+  for reduction in terms.reductions {
+    for edit capacity in all[reduction.first_period - 1..reduction.last_period] {
+      if reduction.forward is some(lower) and lower < capacity.forward { capacity.forward = lower }
+      if reduction.reverse is some(lower) and lower < capacity.reverse { capacity.reverse = lower }
+    }
+  }
+
+  all
+}
+
+// `flows` is in rising order.
+fn span_of(flows: [Int]) -> Capacity {
+  Capacity { forward: Megawatts(flows[flows.size - 1]), reverse: Megawatts(-flows[0]) }
+}
+
+fn Market.limits(self, date: Int) -> Limits {
+  terms = @terms[date]
+  Limits { capacities: capacities(terms), ramp: terms.ramp, closing: @possible_openings(date + 1) }
+}
+
+fn Market.possible_openings(self, date: Int) -> Capacity {
+  terms = @terms.get(date) else return Capacity { forward: 100_000, reverse: 100_000 }
+  first = span_of(day_model.possible_flows(@limits(date))[0])
+  Capacity {
+    forward: Megawatts(first.forward + terms.ramp.down),
+    reverse: Megawatts(first.reverse + terms.ramp.up),
+  }
+}
+
+// This and the other actions return "ok", or the code of the refusal.
+pub fn Market.set_terms(edit self, date: Int, terms: Terms) -> Text {
+  if date <= @last_cleared { return "cleared" }
+  for name in traders {
+    flows = @nominations.get((date, name)) else continue
+    if flows.size != period_count(terms) or not terms.shares.has(name) { return "nominated" }
+  }
+
+  var changed = copy self
+  changed.terms[date] = terms
+  (flow, range) =
+    (traders.sum(name => @flow_of(name)), changed.possible_openings(@last_cleared + 1))
+  if flow > range.forward or flow < -range.reverse { return "unreachable" }
+  self = changed
+  "ok"
+}
+
+pub fn Market.nominate(edit self, date: Int, name: Text, flows: List<Flow>) -> Text {
+  terms = @terms.get(date) else return "not_found"
+  if not terms.shares.has(name) { return "not_listed" }
+  if date <= @last_cleared { return "cleared" }
+  if date <= @today { return "closed" }
+  if flows.size != period_count(terms) { return "wrong_period_count" }
+  @nominations[(date, name)] = flows
+  "ok"
+}
+
+pub fn Market.clear(edit self, date: Int) -> Text {
+  if not @terms.has(date) { return "not_found" }
+  if date <= @last_cleared { return "cleared" }
+  if date > @today + 1 { return "too_early" }
+  for skipped in @last_cleared + 1..date {
+    if @terms.has(skipped) or traders.any(name => @flow_of(name) != 0) { return "out_of_order" }
+  }
+
+  @published[date] = @reports(date)
+  @last_cleared = date
+  "ok"
+}
+
+// Names what held the link at `flow` in period `t`, and gives that limit's megawatts.
+fn limit_at(limits: Limits, t: Int, previous: Int, flow: Int, requested: Int) -> (Text, Int) {
+  if flow < requested {
+    if flow - previous == limits.ramp.up { return ("ramp_up", flow - previous) }
+    if flow == limits.capacities[t].forward { return ("forward_capacity", flow) }
+    ("upcoming_forward_capacity", flow)
+  } else {
+    if previous - flow == limits.ramp.down { return ("ramp_down", previous - flow) }
+    if -flow == limits.capacities[t].reverse { return ("reverse_capacity", -flow) }
+    ("upcoming_reverse_capacity", -flow)
+  }
+}
+
+fn Market.reports(self, date: Int) -> Published {
+  (terms, limits) = (@terms[date], @limits(date))
+  names = traders.filter(name => terms.shares.has(name) or @flow_of(name) != 0)
+  wishes = names.map(name => Wish {
+    opening: Flow(@flow_of(name)),
+    requested: @nominations.get((date, name)) else List<Flow>.filled(period_count(terms), 0),
+    share: terms.shares.get(name) else 0,
+  })
+
+  allowed = day_model.schedule(wishes, limits) else panic("accepted terms can be reached")
+  midnight = time.Date { year: 2027, month: 3, day: 1 }.start_of_day() + 24h * (date - 1) - 1h
+  var link = LinkReport { traders: names, periods: [] }
+  var schedules =
+    names.map(trader => TraderReport { trader, opening: @flow_of(trader), periods: [] })
+  var previous = names.sum(name => @flow_of(name))
+  for t, possible in day_model.possible_flows(limits) {
+    starts_at = midnight + 1m * (t * terms.period_minutes)
+    (flow, net_request) = (allowed[t].sum(), wishes.sum(wish => Int(wish.requested[t])))
+    (reason, limit) = limit_at(limits, t, previous, flow, net_request)
+    previous = flow
+    link.periods.push(LinkLine {
+      period: t + 1,
+      starts_at,
+      requested: net_request,
+      flow,
+      usable_capacity: span_of(possible),
+      limited_by: if flow == net_request { none } else { reason },
+    })
+
+    for i, wish in wishes {
+      megawatts = (wish.requested[t] - allowed[t][i]).abs()
+      schedules[i].periods.push(TraderLine {
+        period: t + 1,
+        starts_at,
+        requested: wish.requested[t],
+        allowed: allowed[t][i],
+        cut: if megawatts == 0 { none } else { Cut { megawatts, reason, limit } },
+      })
+    }
+  }
+
+  Published { link, schedules }
+}
