@@ -36,15 +36,33 @@ pub Terms is Json
 
 pub fn Terms.period_count(self, day: Day) -> Int { calendar.period_count(day, @period_minutes) }
 
-// Where reductions overlap, the lowest applies.
+// Says that `capacity` is what the operator set for this period. In each direction, it's the lowest
+// of the day's capacity and the reductions that cover the period.
+pub spec fn Terms.is_capacity_in(self, number: Int, capacity: Capacity) -> Bool {
+  covering = @reductions.filter(r => r.first_period <= number <= r.last_period)
+  capacity.forward <= @capacity.forward
+    and capacity.reverse <= @capacity.reverse
+    and (every r in covering {
+      if r.forward is some(limit) { capacity.forward <= limit }
+    })
+    and (every r in covering {
+      if r.reverse is some(limit) { capacity.reverse <= limit }
+    })
+    and (capacity.forward == @capacity.forward
+      or any r in covering { r.forward == capacity.forward })
+    and (capacity.reverse == @capacity.reverse
+      or any r in covering { r.reverse == capacity.reverse })
+}
+
+// Says that `limits` has this day's periods, capacities and ramp limits.
+pub spec fn Terms.matches(self, day: Day, limits: Limits) -> Bool {
+  limits.capacities.size == @period_count(day)
+    and limits.ramp == @ramp
+    and every t, capacity in limits.capacities { @is_capacity_in(t + 1, capacity) }
+}
+
 pub fn Terms.capacity_in(self, number: Int) -> Capacity {
-  claim result.forward <= @capacity.forward and result.reverse <= @capacity.reverse
-  claim every reduction in @reductions {
-    if reduction.first_period <= number <= reduction.last_period {
-      (if reduction.forward is some(limit) { result.forward <= limit })
-        and (if reduction.reverse is some(limit) { result.reverse <= limit })
-    }
-  }
+  claim @is_capacity_in(number, result)
 
   var capacity = @capacity
   for reduction in @reductions {
@@ -57,6 +75,8 @@ pub fn Terms.capacity_in(self, number: Int) -> Capacity {
 }
 
 pub fn Terms.limits(self, day: Day, closing: Capacity) -> Limits {
+  claim @matches(day, result) and result.closing == closing
+
   capacities = List.filled_by(@period_count(day), index => @capacity_in(index + 1))
   Limits { capacities, ramp: @ramp, closing }
 }
