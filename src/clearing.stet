@@ -5,6 +5,7 @@ import server/private_rows { Private }
 import ./access
 import ./calendar { Day }
 import ./day as daily { Period, Wish }
+import ./look_ahead
 import ./market
 import ./period { Flow }
 import ./state { LinkPeriod, LinkSchedule, Schedule, State }
@@ -28,7 +29,7 @@ pub fn clear(edit state: State, operator: Staff<Text>, day: Day, now: Moment) {
     share: terms.shares.get(name) else 0,
   })
 
-  periods = daily.schedule(wishes, market.limits_for(state, day))
+  periods = daily.schedule(wishes, look_ahead.limits_for(state, day))
     else panic("terms that can't be reached are refused when they're set")
 
   state.link.insert(day, LinkSchedule {

@@ -83,6 +83,32 @@ pub proof fn only_the_impossible_is_ruled_out(limits: Limits, opening: Flow, flo
   claim is_inside(opening, limits.opening_range())
 }
 
+// The link's flows, if it ramps from `opening` toward 0 as fast as it may.
+pub spec fn toward_zero(opening: Int, ramp: Ramp, count: Int) -> [Int] {
+  claim result.size == max(count, 0)
+  claim every t, flow in result {
+    flow == step_toward_zero(if t == 0 { opening } else { result[t - 1] }, ramp)
+  }
+
+  if count <= 0 { return [] }
+  earlier = toward_zero(opening, ramp, count - 1)
+  earlier + [step_toward_zero(earlier.last() else opening, ramp)]
+}
+
+spec fn step_toward_zero(flow: Int, ramp: Ramp) -> Int {
+  if flow > 0 { max(flow - ramp.down, 0) } else { min(flow + ramp.up, 0) }
+}
+
+// From every flow in the opening range, there's a safe schedule.
+pub proof fn the_rest_is_possible(limits: Limits, opening: Int) {
+  require is_inside(opening, limits.opening_range())
+
+  spec flows = toward_zero(opening, limits.ramp, limits.capacities.size)
+  claim is_safe(flows, opening, limits)
+
+  prove every t in 0..flows.size { is_inside(flows[t], limits.usable()[t]) }
+}
+
 // Says that period `t` starts from each trader's flow in the period before, and their request.
 pub spec fn follows_on(periods: [Period], t: Int, wishes: [Wish]) -> Bool {
   periods[t].positions.size == wishes.size and every i, wish in wishes {

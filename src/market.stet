@@ -3,7 +3,7 @@ import error
 import server/private_rows { Private }
 import ./access { Viewer }
 import ./calendar { Day }
-import ./day as daily { Limits }
+import ./look_ahead
 import ./state { Nomination, State }
 import ./terms { Terms }
 
@@ -47,39 +47,12 @@ pub fn set_terms(edit state: State, day: Day, take terms: Terms) {
   }
 
   state.terms.put(day, terms)
-  if not can_follow_on(state) {
+  if not look_ahead.can_follow_on(state) {
     fail error.conflict(
       "The link can't ramp from its published flow to that capacity in time.",
       code: "unreachable",
     )
   }
-}
-
-// Returns whether the days that are still open can be scheduled from the last published flow.
-fn can_follow_on(state: State) -> Bool {
-  last = state.last_cleared() else return true
-  next = next_with_terms(state, last) else return true
-  published = state.link.get(last) else panic("a cleared day has a schedule")
-  limits_for(state, next).opening_range().holds(published.closing())
-}
-
-fn next_with_terms(state: State, day: Day) -> Day? {
-  next = try Day.of(calendar.day_after(day))
-  if state.terms.has(next) { next } else { none }
-}
-
-// A day has to end where the following days can start, as far ahead as their terms are set without
-// a gap.
-pub fn limits_for(state: State, day: Day) -> Limits {
-  var following = List<Day>()
-  while next_with_terms(state, following.last() else day) is some(next) { following.push(next) }
-
-  var closing = daily.any_flow
-  for later in reverse following {
-    closing = terms_for(state, later).limits(later, closing).opening_range()
-  }
-
-  terms_for(state, day).limits(day, closing)
 }
 
 pub fn nominate(

@@ -1,7 +1,7 @@
 // What the operator sets for a day.
 import json { Json }
 import ./calendar { Day, PeriodMinutes }
-import ./day as daily { Limits }
+import ./day as daily { Limits, is_inside, is_safe }
 import ./period { Capacity, Megawatts, Ramp }
 import ./sharing { Share }
 
@@ -79,4 +79,33 @@ pub fn Terms.limits(self, day: Day, closing: Capacity) -> Limits {
 
   capacities = List.filled_by(@period_count(day), index => @capacity_in(index + 1))
   Limits { capacities, ramp: @ramp, closing }
+}
+
+// Says that this flow is within the day's capacity, and every reduction that covers the period.
+pub spec fn Terms.has_room_for(self, number: Int, flow: Int) -> Bool {
+  is_inside(flow, @capacity) and every r in @reductions {
+    if r.first_period <= number <= r.last_period {
+      (if r.forward is some(limit) { flow <= limit })
+        and (if r.reverse is some(limit) { -flow <= limit })
+    }
+  }
+}
+
+// Says that these terms let the link carry `flows`, one for each period, after a flow of `opening`.
+pub spec fn Terms.allow(self, day: Day, opening: Int, flows: [Int]) -> Bool {
+  flows.size == @period_count(day) and flows.size > 0 and every t, flow in flows {
+    step = flow - if t == 0 { opening } else { flows[t - 1] }
+    @has_room_for(t + 1, flow) and -@ramp.down <= step <= @ramp.up
+  }
+}
+
+// What's safe under a day's limits is just what its terms allow, if it ends in the closing range.
+pub proof fn safe_is_allowed(terms: Terms, day: Day, limits: Limits, opening: Int, flows: [Int]) {
+  require terms.matches(day, limits)
+  claim is_safe(flows, opening, limits)
+    == (terms.allow(day, opening, flows) and is_inside(flows[flows.size - 1], limits.closing))
+
+  prove every t in 0..min(flows.size, limits.capacities.size) {
+    is_inside(flows[t], limits.capacities[t]) == terms.has_room_for(t + 1, flows[t])
+  }
 }
