@@ -26,6 +26,12 @@ pub fn Viewer.read<T: Copy + Owned>(self, stored: Private<T>) -> T? {
   stored.read(@reader)
 }
 
+// What a row holds, if it exists. Only claims can call this.
+pub spec fn contents<T: Copy + Owned>(row: Private<T>?) -> T? {
+  stored = try row
+  stored.read(private_rows.read_as(stored.owner))
+}
+
 // The operator may read every trader's rows.
 pub fn read_as_operator<T: Copy + Owned>(_operator: Staff<Text>, stored: Private<T>) -> T {
   stored.read(private_rows.read_as(stored.owner)) else panic("an owner can read their row")

@@ -7,28 +7,46 @@ import ./calendar { Day }
 import ./day as daily { Period, Wish }
 import ./look_ahead
 import ./market
-import ./period { Flow }
 import ./state { LinkPeriod, LinkSchedule, Schedule, State }
+import ./wishes { gather_wishes, running_flow, running_flows }
 
-pub fn clear(edit state: State, operator: Staff<Text>, day: Day, now: Moment) {
-  terms = market.terms_for(state, day)
+// Says that it's this day's turn. Nothing flows on a day with no schedule, so one can only be
+// skipped if it has no terms and nobody has a flow.
+spec fn may_clear(state: State, day: Day, now: Moment) -> Bool {
+  not state.is_final(day)
+    and now >= calendar.start_of(calendar.day_before(day))
+    and (every earlier: Day {
+      if earlier < day and state.terms.row(earlier) is not none { state.is_final(earlier) }
+    })
+    and (state.last_cleared() is some(last) and last == calendar.day_before(day)
+      or every name: Text { running_flow(state, name) == 0 })
+}
+
+fn check_turn(state: State, operator: Staff<Text>, day: Day, now: Moment) {
+  claim succeeds == may_clear(state, day, now)
+
   market.check_not_cleared(state, day)
   if now < calendar.start_of(calendar.day_before(day)) {
     fail error.conflict("A day can't be cleared until the day before.", code: "too_early")
   }
 
-  // A trader who isn't listed today still has to be ramped down from yesterday's flow.
-  openings = opening_flows(state, operator, day)
-  names = Set.of(terms.shares.keys() + openings.keys()).keys().sorted()
-  wishes = names.map(name => Wish {
-    opening: openings.get(name) else 0,
-    requested: match state.nominations.get((day, name)) {
-      some(stored) => access.read_as_operator(operator, stored).flows
-      none => List<Flow>.filled(terms.period_count(day), 0)
-    },
-    share: terms.shares.get(name) else 0,
-  })
+  // This reads a key for every day, since a proof can't follow a walk over a range of dates.
+  if state.terms.all().keys().any(earlier => earlier < day and not state.is_final(earlier)) {
+    fail error.conflict("An earlier day has to be cleared first.", code: "out_of_order")
+  }
 
+  last = state.last_cleared() else return
+  if last != calendar.day_before(day) and not running_flows(state, operator).is_empty() {
+    fail error.conflict("Flows are running, so no day can be skipped.", code: "out_of_order")
+  }
+}
+
+pub fn clear(edit state: State, operator: Staff<Text>, day: Day, now: Moment) {
+  claim succeeds == ((old state).terms.row(day) is not none and may_clear(old state, day, now))
+
+  terms = market.terms_for(state, day)
+  check_turn(state, operator, day, now)
+  (names, wishes) = gather_wishes(state, operator, day, terms)
   periods = daily.schedule(wishes, look_ahead.limits_for(state, day))
     else panic("terms that can't be reached are refused when they're set")
 
@@ -55,27 +73,4 @@ fn link_period(settled: Period) -> LinkPeriod {
     usable: settled.usable,
     breached: settled.outcome.breached,
   }
-}
-
-// Returns the flows that are running as `day` starts, by trader. Fails if they aren't known yet.
-fn opening_flows(state: State, operator: Staff<Text>, day: Day) -> Map<Text, Flow> {
-  last_cleared = state.last_cleared()
-  earlier = state.terms.all().before(day).reversed().limit(1).keys().first()
-  if earlier != last_cleared {
-    fail error.conflict("An earlier day has to be cleared first.", code: "out_of_order")
-  }
-
-  var flows = Map<Text, Flow>()
-  previous = last_cleared else return flows
-  for row in state.schedules.all().under(previous) {
-    closing = access.read_as_operator(operator, row.value()).closing()
-    if closing != 0 { flows[row.key().1] = closing }
-  }
-
-  // Nothing flows on a day with no schedule, so one can only be skipped if nobody has a flow.
-  if previous != calendar.day_before(day) and not flows.is_empty() {
-    fail error.conflict("Flows are running, so no day can be skipped.", code: "out_of_order")
-  }
-
-  flows
 }
