@@ -4,11 +4,51 @@ import server/http { Staff }
 import server/private_rows { Private }
 import ./access
 import ./calendar { Day }
-import ./day as daily { Period, Wish }
-import ./look_ahead
+import ./day as daily { Limits, Period, Wish, is_schedule }
+import ./look_ahead { is_closing_range }
 import ./market
 import ./state { LinkPeriod, LinkSchedule, Schedule, State }
-import ./wishes { gather_wishes, running_flow, running_flows }
+import ./wishes { are_wishes, gather_wishes, running_flow, running_flows, takes_part }
+import ./terms { Terms }
+
+pub fn clear(edit state: State, operator: Staff<Text>, day: Day, now: Moment) {
+  claim succeeds == ((old state).terms.row(day) is not none and may_clear(old state, day, now))
+  claim if succeeds {
+    any clearing: Clearing {
+      clearing.follows_from(old state, day) and clearing.is_published(state, day)
+    }
+  }
+
+  claim every name: Text {
+    if succeeds
+        and (old state).terms.row(day) is some(offered)
+        and takes_part(old state, offered, name) {
+      state.link.row(day) is some(link)
+        and access.contents(state.schedules.row((day, name))) is some(schedule)
+        and is_unharmed(running_flow(old state, name), schedule, link)
+    }
+  }
+
+  terms = market.terms_for(state, day)
+  check_turn(state, operator, day, now)
+  clearing = work_out(state, operator, day, terms)
+    else panic("terms that can't be reached are refused when they're set")
+  publish(edit state, day, clearing, now)
+}
+
+// Says that a trader who ended the day before at `flow` is cut only where a limit is named, and
+// never for a ramp limit that their change eases, even at midnight.
+spec fn is_unharmed(flow: Int, schedule: Schedule, link: LinkSchedule) -> Bool {
+  schedule.allowed.size == link.periods.size and every t, period in link.periods {
+    change = schedule.requested[t] - if t == 0 { flow } else { schedule.allowed[t - 1] }
+    schedule.allowed[t] == schedule.requested[t] or match period.breached {
+      none => false
+      some(:ramp_up) => change > 0
+      some(:ramp_down) => change < 0
+      some(:forward_capacity | :reverse_capacity) => true
+    }
+  }
+}
 
 // Says that it's this day's turn. Nothing flows on a day with no schedule, so one can only be
 // skipped if it has no terms and nobody has a flow.
@@ -41,15 +81,58 @@ fn check_turn(state: State, operator: Staff<Text>, day: Day, now: Moment) {
   }
 }
 
-pub fn clear(edit state: State, operator: Staff<Text>, day: Day, now: Moment) {
-  claim succeeds == ((old state).terms.row(day) is not none and may_clear(old state, day, now))
+// `wishes`, and each period's flows, are in the order of `names`.
+data Clearing { names: List<Text>, wishes: List<Wish>, limits: Limits, periods: List<Period> }
 
-  terms = market.terms_for(state, day)
-  check_turn(state, operator, day, now)
+// Says that this is the schedule for the stored terms, nominations and running flows.
+spec fn Clearing.follows_from(self, state: State, day: Day) -> Bool {
+  state.terms.row(day) is some(terms)
+    and are_wishes(state, day, terms, @names, @wishes)
+    and terms.matches(day, @limits)
+    and is_closing_range(state.terms, day, @limits.closing)
+    and is_schedule(@periods, @wishes, @limits)
+}
+
+fn work_out(state: State, operator: Staff<Text>, day: Day, terms: Terms) -> Clearing? {
+  proved require identical(state.terms.row(day), some(terms))
+  claim if result is some(clearing) { clearing.follows_from(state, day) }
+
   (names, wishes) = gather_wishes(state, operator, day, terms)
-  periods = daily.schedule(wishes, look_ahead.limits_for(state, day))
-    else panic("terms that can't be reached are refused when they're set")
+  limits = look_ahead.limits_for(state, day)
+  periods = try daily.schedule(wishes, limits)
+  Clearing { names, wishes, limits, periods }
+}
 
+spec fn Clearing.is_link_schedule(self, link: LinkSchedule) -> Bool {
+  link.periods.size == @periods.size and every t, p in @periods {
+    saved = link.periods[t]
+    saved.requested == p.positions.sum(position => position.requested)
+      and saved.flow == p.outcome.link
+      and saved.usable == p.usable
+      and saved.breached == p.outcome.breached
+  }
+}
+
+spec fn Clearing.is_schedule_of(self, i: Int, schedule: Schedule) -> Bool {
+  schedule.opening == @wishes[i].opening
+    and schedule.requested == @wishes[i].requested
+    and schedule.allowed.size == @periods.size
+    and every t, p in @periods { schedule.allowed[t] == p.outcome.flows[i] }
+}
+
+spec fn Clearing.is_published(self, state: State, day: Day) -> Bool {
+  state.link.row(day) is some(link) and @is_link_schedule(link) and every i, name in @names {
+    access.contents(state.schedules.row((day, name))) is some(schedule)
+      and @is_schedule_of(i, schedule)
+  }
+}
+
+fn publish(edit state: State, day: Day, clearing: Clearing, now: Moment) {
+  proved require clearing.wishes.size == clearing.names.size
+  proved require every p in clearing.periods { p.outcome.flows.size == clearing.names.size }
+  claim clearing.is_published(state, day)
+
+  Clearing { names, wishes, periods, .. } = clearing
   state.link.insert(day, LinkSchedule {
     cleared_at: now,
     periods: periods.map(p => link_period(p)),

@@ -119,20 +119,25 @@ pub spec fn follows_on(periods: [Period], t: Int, wishes: [Wish]) -> Bool {
   }
 }
 
+// Says all that's promised of one day.
+pub spec fn is_schedule(periods: [Period], wishes: [Wish], limits: Limits) -> Bool {
+  is_safe(periods.map(p => p.outcome.link), wishes.sum(wish => wish.opening), limits)
+    and (every wish in wishes { wish.requested.size == periods.size })
+    and (every p in periods { p.outcome.flows.size == wishes.size })
+    and every t, p in periods {
+      is_settled(p.outcome, p.positions, p.usable, limits.ramp)
+        and p.usable == limits.usable()[t]
+        and follows_on(periods, t, wishes)
+    }
+}
+
 // Returns none if no schedule can get from the traders' opening flows to the day's capacity in
 // time.
 pub fn schedule(wishes: [Wish], limits: Limits) -> List<Period>? {
   require every wish in wishes { wish.requested.size == limits.capacities.size }
   spec opening = wishes.sum(wish => wish.opening)
   claim (result is not none) == is_inside(opening, limits.opening_range())
-  claim if result is some(periods) { is_safe(periods.map(p => p.outcome.link), opening, limits) }
-  claim if result is some(periods) {
-    every t, p in periods {
-      is_settled(p.outcome, p.positions, p.usable, limits.ramp)
-        and p.usable == limits.usable()[t]
-        and follows_on(periods, t, wishes)
-    }
-  }
+  claim if result is some(periods) { is_schedule(periods, wishes, limits) }
 
   var flows = wishes.map(wish => wish.opening), periods = List<Period>()
   if not limits.opening_range().holds(flows.sum(flow => Int(flow))) { return none }

@@ -52,8 +52,12 @@ pub spec fn is_wish_of(state: State, day: Day, terms: Terms, name: Text, wish: W
     }
 }
 
-// Says that `names` has just those who take part in the day, and `wishes` what each of them wants.
 // A trader who isn't listed today still has to be ramped down from yesterday's flow.
+pub spec fn takes_part(state: State, terms: Terms, name: Text) -> Bool {
+  terms.shares.has(name) or running_flow(state, name) != 0
+}
+
+// Says that `names` has just those who take part in the day, and `wishes` what each of them wants.
 pub spec fn are_wishes(
   state: State,
   day: Day,
@@ -62,9 +66,7 @@ pub spec fn are_wishes(
   wishes: [Wish],
 ) -> Bool {
   is_alphabetical(names)
-    and (every name: Text {
-      names.has(name) == (terms.shares.has(name) or running_flow(state, name) != 0)
-    })
+    and (every name: Text { names.has(name) == takes_part(state, terms, name) })
     and wishes.size == names.size
     and every i, name in names { is_wish_of(state, day, terms, name, wishes[i]) }
 }
