@@ -1,5 +1,8 @@
 // Clearing turns a day's nominations into published schedules, which are final.
+part proofs/clearing
+
 import error
+import time
 import server/http { Staff }
 import server/private_rows { Private }
 import ./access
@@ -7,15 +10,18 @@ import ./calendar { Day }
 import ./day as daily { Limits, Period, Wish, is_schedule }
 import ./look_ahead { is_closing_range }
 import ./market
+import ./soundness { is_sound, lists_every_flow, published_flow }
 import ./state { LinkPeriod, LinkSchedule, Schedule, State }
 import ./wishes { are_wishes, gather_wishes, running_flow, running_flows, takes_part }
-import ./terms { Terms }
+import ./terms { Terms, safe_is_allowed }
 
 pub fn clear(edit state: State, operator: Staff<Text>, day: Day, now: Moment) {
   claim succeeds == ((old state).terms.row(day) is not none and may_clear(old state, day, now))
   claim if succeeds {
     any clearing: Clearing {
-      clearing.follows_from(old state, day) and clearing.is_published(state, day)
+      clearing.follows_from(old state, day)
+        and clearing.is_published(state, day)
+        and clearing.is_only_change(old state, state, day)
     }
   }
 
@@ -29,11 +35,20 @@ pub fn clear(edit state: State, operator: Staff<Text>, day: Day, now: Moment) {
     }
   }
 
+  claim if is_sound(old state) { is_sound(state) }
+  claim if succeeds and is_sound(old state) {
+    state.terms.row(day) is some(offered)
+      and state.link.row(day) is some(link)
+      and offered.allow(day, published_flow(old state), link.periods.map(p => p.flow))
+  }
+
   terms = market.terms_for(state, day)
   check_turn(state, operator, day, now)
   clearing = work_out(state, operator, day, terms)
     else panic("terms that can't be reached are refused when they're set")
   publish(edit state, day, clearing, now)
+  proof nobody_is_harmed(old state, state, day, clearing)
+  proof if is_sound(old state) { stays_sound(old state, state, day, terms, clearing) }
 }
 
 // Says that a trader who ended the day before at `flow` is cut only where a limit is named, and
@@ -50,16 +65,20 @@ spec fn is_unharmed(flow: Int, schedule: Schedule, link: LinkSchedule) -> Bool {
   }
 }
 
-// Says that it's this day's turn. Nothing flows on a day with no schedule, so one can only be
-// skipped if it has no terms and nobody has a flow.
+// Says that it's this day's turn.
 spec fn may_clear(state: State, day: Day, now: Moment) -> Bool {
   not state.is_final(day)
     and now >= calendar.start_of(calendar.day_before(day))
     and (every earlier: Day {
       if earlier < day and state.terms.row(earlier) is not none { state.is_final(earlier) }
     })
-    and (state.last_cleared() is some(last) and last == calendar.day_before(day)
-      or every name: Text { running_flow(state, name) == 0 })
+    and skips_no_flow(state, day)
+}
+
+// Nothing flows on a day with no schedule, so one can only be skipped if nobody has a flow.
+spec fn skips_no_flow(state: State, day: Day) -> Bool {
+  state.last_published() is some(last) and last == calendar.day_before(day)
+    or every name: Text { running_flow(state, name) == 0 }
 }
 
 fn check_turn(state: State, operator: Staff<Text>, day: Day, now: Moment) {
@@ -97,8 +116,16 @@ fn work_out(state: State, operator: Staff<Text>, day: Day, terms: Terms) -> Clea
   proved require identical(state.terms.row(day), some(terms))
   claim if result is some(clearing) { clearing.follows_from(state, day) }
 
+  // Terms that were accepted can be reached, whatever order they were set in.
+  claim if is_sound(state) and skips_no_flow(state, day) { result is not none }
+
   (names, wishes) = gather_wishes(state, operator, day, terms)
   limits = look_ahead.limits_for(state, day)
+  proof if is_sound(state) and skips_no_flow(state, day) {
+    openings_add_up(state, day, terms, names, wishes)
+    is_in_reach(state, day, terms, limits)
+  }
+
   periods = try daily.schedule(wishes, limits)
   Clearing { names, wishes, limits, periods }
 }
@@ -127,10 +154,19 @@ spec fn Clearing.is_published(self, state: State, day: Day) -> Bool {
   }
 }
 
+spec fn Clearing.is_only_change(self, before: State, after: State, day: Day) -> Bool {
+  identical(after, State { ..before, link: after.link, schedules: after.schedules })
+    and after.link.differs_only_at(before.link, day)
+    and every key: (Day, Text) {
+      key.0 == day and @names.has(key.1)
+        or identical(after.schedules.row(key), before.schedules.row(key))
+    }
+}
+
 fn publish(edit state: State, day: Day, clearing: Clearing, now: Moment) {
   proved require clearing.wishes.size == clearing.names.size
   proved require every p in clearing.periods { p.outcome.flows.size == clearing.names.size }
-  claim clearing.is_published(state, day)
+  claim clearing.is_published(state, day) and clearing.is_only_change(old state, state, day)
 
   Clearing { names, wishes, periods, .. } = clearing
   state.link.insert(day, LinkSchedule {

@@ -20,7 +20,7 @@ pub spec fn can_go_on(all_terms: store.Table<Day, Terms>, day: Day, flow: Int) -
 
 // Says that the days that are still open can be scheduled from the last published flow.
 pub spec fn has_way_forward(state: State) -> Bool {
-  if state.last_cleared() is some(last) and state.link.row(last) is some(published) {
+  if state.last_published() is some(last) and state.link.row(last) is some(published) {
     can_go_on(state.terms, last, published.closing())
   }
 }
@@ -74,7 +74,7 @@ fn closing_range(state: State, day: Day) -> Capacity {
 }
 
 // A day may end with just the flows that the next can start from.
-proof fn one_day_back(
+pub proof fn one_day_back(
   all_terms: store.Table<Day, Terms>,
   day: Day,
   next: Day,

@@ -4,6 +4,7 @@ import server/private_rows { Private }
 import ./access { Viewer }
 import ./calendar { Day }
 import ./look_ahead
+import ./soundness { is_sound }
 import ./state { Nomination, State }
 import ./terms { Terms }
 
@@ -18,6 +19,8 @@ pub fn check_not_cleared(state: State, day: Day) {
 }
 
 pub fn set_terms(edit state: State, day: Day, take terms: Terms) {
+  claim if succeeds and is_sound(old state) { is_sound(state) }
+
   check_not_cleared(state, day)
   error.check(
     terms.shares.all((name, _) => state.traders.find(it => it.name, name) is not none),
@@ -33,7 +36,11 @@ pub fn set_terms(edit state: State, day: Day, take terms: Terms) {
   )
 
   // New terms mustn't strand a nomination that has been accepted.
-  for (_, name) in state.nominations.all().under(day).keys() {
+  nominated = state.nominations.all().under(day).keys()
+  for done, (_, name) in nominated {
+    invariant every key in nominated[..done] { terms.shares.has(key.1) }
+    invariant done == 0 or state.terms.row(day)?.period_minutes == terms.period_minutes
+
     if terms.period_minutes != terms_for(state, day).period_minutes {
       fail error.conflict("Traders have nominated, so the periods can't change.", code: "nominated")
     }
@@ -62,6 +69,13 @@ pub fn nominate(
   take nomination: Nomination,
   now: Moment,
 ) {
+  claim if succeeds {
+    access.contents(state.nominations.row((day, trader.name()))) == some(old nomination)
+  }
+
+  claim state.nominations.differs_only_at(old state.nominations, (day, trader.name()))
+  claim if is_sound(old state) { is_sound(state) }
+
   terms = terms_for(state, day)
   if not terms.shares.has(trader.name()) {
     fail error.forbidden("You aren't listed in that day's shares.", code: "not_listed")

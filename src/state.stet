@@ -5,6 +5,7 @@ import server/saved_state { Tx }
 import server/store
 import ./calendar { Day }
 import ./period { Capacity, Flow, Limit }
+import ./soundness
 import ./terms { Terms }
 
 pub const operator_role = 1
@@ -59,7 +60,14 @@ pub type State {
 
 pub State is store.Tables
 
-pub fn State.last_cleared(self) -> Day? { @link.all().reversed().limit(1).keys().first() }
+// The claims' version of `last_cleared`, which a proof knows to return.
+pub spec fn State.last_published(self) -> Day? { @link.entries().last().map(entry => entry.0) }
+
+pub fn State.last_cleared(self) -> Day? {
+  claim result == @last_published()
+
+  @link.all().reversed().limit(1).keys().first()
+}
 
 // Days are cleared in order, so one that was skipped is final too.
 pub fn State.is_final(self, day: Day) -> Bool { @last_cleared() is some(last) and day <= last }
@@ -138,5 +146,10 @@ pub State is saved_state.Stored {
     })
 
     tx.guard_rule("the traders' flows add up to the link's", adds_up)
+
+    // Only the tests that break a rule on purpose skip this proof.
+    if not tx.skips_proof {
+      proved require if soundness.is_sound(before) { soundness.is_sound(after) }
+    }
   }
 }

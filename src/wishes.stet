@@ -9,7 +9,8 @@ import ./terms { Terms }
 
 // The flow that a trader ended the last cleared day with.
 pub spec fn running_flow(state: State, name: Text) -> Int {
-  last = state.last_cleared() else return 0
+  if name.size > Size.max_items() { return 0 }  // Only a proof's text can be that long.
+  last = state.last_published() else return 0
   schedule = access.contents(state.schedules.row((last, name))) else return 0
   schedule.allowed[schedule.allowed.size - 1]
 }

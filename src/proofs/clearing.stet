@@ -1,0 +1,89 @@
+// The lemmas behind the claims in clearing.stet.
+part of clearing
+
+// The day is scheduled from the flow that was published for the link.
+proof fn openings_add_up(state: State, day: Day, terms: Terms, names: List<Text>, wishes: [Wish]) {
+  require soundness.running_flows_add_up(state),
+    are_wishes(state, day, terms, names, wishes),
+    names.size <= 1 << 48
+  claim wishes.sum(wish => wish.opening) == published_flow(state)
+
+  prove lists_every_flow(state, names)
+  prove wishes.sum(wish => wish.opening) == names.sum(name => running_flow(state, name))
+}
+
+// The day follows one that looked ahead to it, or else it starts from 0.
+proof fn is_in_reach(state: State, day: Day, terms: Terms, limits: Limits) {
+  require is_sound(state), skips_no_flow(state, day), identical(state.terms.row(day), some(terms))
+  require terms.matches(day, limits), is_closing_range(state.terms, day, limits.closing)
+  claim daily.is_inside(published_flow(state), limits.opening_range())
+
+  if state.last_published() is some(last) and last == calendar.day_before(day) {
+    time.epoch_day_round_trip(day)
+    time.date_round_trip_from_day(day.day_number() - 1)
+    look_ahead.one_day_back(state.terms, last, day, terms, limits)
+  } else {
+    prove lists_every_flow(state, [])
+    prove published_flow(state) == 0
+  }
+}
+
+// The cleared day becomes the last, and it ends in its closing range.
+proof fn stays_sound(before: State, after: State, day: Day, terms: Terms, clearing: Clearing) {
+  require is_sound(before), not before.is_final(day), identical(before.terms.row(day), some(terms))
+  require clearing.follows_from(before, day),
+    clearing.is_published(after, day),
+    clearing.is_only_change(before, after, day)
+  claim is_sound(after)
+  claim after.link.row(day) is some(link)
+    and terms.allow(day, published_flow(before), link.periods.map(p => p.flow))
+
+  spec last = clearing.periods[clearing.periods.size - 1].outcome
+  openings_add_up(before, day, terms, clearing.names, clearing.wishes)
+  prove after.link.row(day) is some(link)
+    and link.periods.map(p => p.flow) == clearing.periods.map(p => p.outcome.link)
+  safe_is_allowed(
+    terms,
+    day,
+    clearing.limits,
+    published_flow(before),
+    clearing.periods.map(p => p.outcome.link),
+  )
+
+  prove after.last_published() == some(day)
+  prove published_flow(after) == last.link
+  prove look_ahead.has_way_forward(after)
+  prove every i, name in clearing.names { running_flow(after, name) == last.flows[i] }
+  prove clearing.names.map(name => running_flow(after, name)) == last.flows
+  prove clearing.names.sum(name => running_flow(after, name)) == last.flows.sum()
+  prove lists_every_flow(after, clearing.names)
+  prove every names: List<Text> {
+    if lists_every_flow(after, names) { names.sum(name => running_flow(after, name)) == last.link }
+  } by {
+    soundness.same_total(after, names, clearing.names)
+  }
+
+  prove soundness.nominations_fit(after)
+  prove soundness.only_cleared_days_have_schedules(after)
+}
+
+proof fn nobody_is_harmed(before: State, after: State, day: Day, clearing: Clearing) {
+  require clearing.follows_from(before, day), clearing.is_published(after, day)
+  claim every i, name in clearing.names {
+    after.link.row(day) is some(link)
+      and access.contents(after.schedules.row((day, name))) is some(schedule)
+      and is_unharmed(running_flow(before, name), schedule, link)
+  } by {
+    if after.link.row(day) is some(saved_link)
+        and access.contents(after.schedules.row((day, name))) is some(saved) {
+      trader_is_unharmed(clearing, i, saved, saved_link)
+    }
+  }
+}
+
+proof fn trader_is_unharmed(clearing: Clearing, i: Int, schedule: Schedule, link: LinkSchedule) {
+  require is_schedule(clearing.periods, clearing.wishes, clearing.limits),
+    0 <= i < clearing.wishes.size
+  require clearing.is_schedule_of(i, schedule), clearing.is_link_schedule(link)
+  claim is_unharmed(clearing.wishes[i].opening, schedule, link)
+}
