@@ -47,6 +47,16 @@ pub spec fn usage(limit: Limit, previous: Int, flow: Int) -> Int {
   if limit is :ramp_up | :forward_capacity { flow - start } else { start - flow }
 }
 
+// The claims' own version of `megawatts`, for the same reason.
+pub spec fn allowance(limit: Limit, capacity: Capacity, ramp: Ramp) -> Int {
+  match limit {
+    :ramp_up => ramp.up
+    :ramp_down => ramp.down
+    :forward_capacity => capacity.forward
+    :reverse_capacity => capacity.reverse
+  }
+}
+
 pub spec fn is_within_limits(previous: Int, flow: Int, capacity: Capacity, ramp: Ramp) -> Bool {
   -capacity.reverse <= flow <= capacity.forward and -ramp.down <= flow - previous <= ramp.up
 }
@@ -88,7 +98,7 @@ pub spec fn is_settled(
     and match outcome.breached {
       none => every i, p in positions { outcome.flows[i] == p.requested }
       some(limit) => {
-        megawatts = limit.megawatts(capacity, ramp)
+        megawatts = allowance(limit, capacity, ramp)
         room = room_under(limit, megawatts, positions)
         usage(limit, previous, requested) > megawatts
           and usage(limit, previous, outcome.link) == megawatts

@@ -3,7 +3,7 @@ import error
 import json { Json }
 import ./calendar { Day }
 import ./market
-import ./period { Capacity, Flow, Limit, Megawatts }
+import ./period { Capacity, Flow, Limit, Megawatts, Ramp, allowance }
 import ./state { LinkPeriod, LinkSchedule, Schedule, State }
 import ./terms { Terms }
 
@@ -28,6 +28,27 @@ fn reason_for(limit: Limit, usable: Capacity, capacity: Capacity) -> Reason {
   }
 }
 
+// Says that `reason` names the limit that this period breached, and `megawatts` is that limit.
+// `capacity` is what the operator set for the period.
+spec fn is_true_reason(
+  reason: Reason,
+  megawatts: Int,
+  period: LinkPeriod,
+  capacity: Capacity,
+  ramp: Ramp,
+) -> Bool {
+  match reason {
+    :ramp_up => period.breached == :ramp_up and megawatts == ramp.up
+    :ramp_down => period.breached == :ramp_down and megawatts == ramp.down
+    :forward_capacity | :upcoming_forward_capacity => period.breached == :forward_capacity
+      and megawatts == period.usable.forward
+      and (reason == :upcoming_forward_capacity) == (megawatts < capacity.forward)
+    :reverse_capacity | :upcoming_reverse_capacity => period.breached == :reverse_capacity
+      and megawatts == period.usable.reverse
+      and (reason == :upcoming_reverse_capacity) == (megawatts < capacity.reverse)
+  }
+}
+
 pub fn link_schedule(state: State, day: Day) -> LinkSchedule {
   state.link.get(day) else fail error.not_found("That day hasn't been cleared.")
 }
@@ -48,7 +69,34 @@ pub data LinkLine {
   limited_by: Reason?,
 }
 
+spec fn LinkLine.shows(self, day: Day, terms: Terms, t: Int, saved: LinkPeriod) -> Bool {
+  @period == t + 1
+    and @starts_at == calendar.period_start(day, terms.period_minutes, t)
+    and (@requested, @flow, @usable_capacity) == (saved.requested, saved.flow, saved.usable)
+    and match (@limited_by, saved.breached) {
+      (none, none) => true
+      (some(reason), some(limit)) => is_true_reason(
+        reason,
+        allowance(limit, saved.usable, terms.ramp),
+        saved,
+        terms.capacity_in(t + 1),
+        terms.ramp,
+      )
+      else => false
+    }
+}
+
 pub fn for_link(state: State, day: Day) -> LinkReport {
+  claim succeeds == (state.link.row(day) is not none and state.terms.row(day) is not none)
+  claim if succeeds
+      and state.link.row(day) is some(saved)
+      and state.terms.row(day) is some(offered) {
+    result.day == day
+      and result.cleared_at == saved.cleared_at
+      and result.periods.size == saved.periods.size
+      and every t, line in result.periods { line.shows(day, offered, t, saved.periods[t]) }
+  }
+
   (link, terms) = (link_schedule(state, day), market.terms_for(state, day))
   LinkReport {
     day,
@@ -86,6 +134,25 @@ pub fn for_trader(
     line.requested == schedule.requested[t]
       and line.allowed == schedule.allowed[t]
       and (line.cut is none) == (line.allowed == line.requested)
+  }
+
+  claim result.day == day and result.trader == trader and result.opening == schedule.opening
+  claim every t, line in result.periods {
+    line.period == t + 1 and line.starts_at == calendar.period_start(day, terms.period_minutes, t)
+  }
+
+  claim every t, line in result.periods {
+    if line.cut is some(cut) {
+      cut.megawatts == max(line.requested - line.allowed, line.allowed - line.requested)
+        and is_true_reason(
+          cut.reason,
+          cut.limit,
+          link.periods[t],
+          terms.capacity_in(t + 1),
+          terms.ramp,
+        )
+        and cut.explanation == cut.reason.explanation
+    }
   }
 
   periods = List.filled_by(schedule.allowed.size, t => {
