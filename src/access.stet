@@ -2,6 +2,7 @@
 import error
 import server/http { SignedIn, Staff }
 import server/private_rows { Private, Reader }
+import server/saved_state { Tx }
 import ./state { State }
 
 // The trader who is asking. The field is private, so that handlers can't read a row themselves.
@@ -12,7 +13,20 @@ pub fn viewer_for(state: State, caller: SignedIn<Text>) -> Viewer {
     state.traders.row(caller.id) is some(trader) and result.reader.owner == trader.name
   }
 
-  trader = state.traders.get(caller.id)
+  trader_with_id(state, caller.id)
+}
+
+// The same inside a change, where the store's rules judge by `tx.user_id`.
+pub fn writer_for(state: State, tx: Tx) -> Viewer {
+  claim if succeeds {
+    state.traders.row(tx.user_id) is some(trader) and result.reader.owner == trader.name
+  }
+
+  trader_with_id(state, tx.user_id)
+}
+
+fn trader_with_id(state: State, member_id: Str) -> Viewer {
+  trader = state.traders.get(member_id)
     else fail error.forbidden("Only a trader can do that.", code: "not_a_trader")
   Viewer { reader: private_rows.read_as(trader.name) }
 }

@@ -150,6 +150,7 @@ spec fn Clearing.is_schedule_of(self, i: Int, schedule: Schedule) -> Bool {
 spec fn Clearing.is_published(self, state: State, day: Day) -> Bool {
   state.link.row(day) is some(link) and @is_link_schedule(link) and every i, name in @names {
     access.contents(state.schedules.row((day, name))) is some(schedule)
+      and state.schedules.row((day, name))?.owner == name
       and @is_schedule_of(i, schedule)
   }
 }

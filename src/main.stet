@@ -19,6 +19,7 @@ import ./state { database, operator_role }
 // That takes this claim and those in access.stet.
 claim never uses private_rows.read_as except [
   access.viewer_for,
+  access.writer_for,
   access.read_as_operator,
   state.State.rules,
 ]

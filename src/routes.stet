@@ -68,7 +68,7 @@ fn show_nomination(caller: SignedIn<Text>, request: Request, day: Day) -> Nomina
 
 fn nominate(caller: SignedIn<Text>, request: Request, day: Day, new: NewNomination) -> Response {
   database.write(request, caller, (state, tx) => {
-    trader = access.viewer_for(state, caller)
+    trader = access.writer_for(state, tx)
     market.nominate(edit state, trader, day, Nomination { flows: new.flows }, tx.now)
     http.json_of(200, NominationResponse { day, trader: trader.name(), flows: new.flows })
   })

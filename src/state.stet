@@ -107,29 +107,39 @@ pub State is saved_state.Stored {
     is_operator = tx.role >= operator_role
 
     only_added = traders.all_changes(before.traders, (_, was, _) => is_operator and was is none)
-    tx.guard_rule("only the operator adds a trader, and none is renamed or removed", only_added)
+    kept_only_added =
+      tx.keeps_rule("only the operator adds a trader, and none is renamed or removed", only_added)
+    proved require kept_only_added
 
     operator_sets_terms = terms.all_changes(before.terms, (_, _, _) => is_operator)
-    tx.guard_rule("only the operator sets terms", operator_sets_terms)
+    kept_operator_sets_terms = tx.keeps_rule("only the operator sets terms", operator_sets_terms)
+    proved require kept_operator_sets_terms
 
     own_nominations = nominations.all_changes(before.nominations, ((_, name), _, row) => {
       traders.get(tx.user_id)?.name == name and row?.owner == name
     })
 
-    tx.guard_rule("only its trader changes a nomination, and none is removed", own_nominations)
+    kept_own_nominations =
+      tx.keeps_rule("only its trader changes a nomination, and none is removed", own_nominations)
+    proved require kept_own_nominations
 
     operator_clears = link.all_changes(before.link, (_, _, _) => is_operator)
       and schedules.all_changes(before.schedules, ((day, name), _, row) => {
         link.has(day) and row?.owner == name
       })
 
-    tx.guard_rule("the operator clears a day, and each trader owns their schedule", operator_clears)
+    kept_operator_clears = tx.keeps_rule(
+      "the operator clears a day, and each trader owns their schedule",
+      operator_clears,
+    )
+    proved require kept_operator_clears
 
     stays_final = terms.all_changes(before.terms, (day, _, _) => not before.is_final(day))
       and link.all_changes(before.link, (day, _, _) => not before.is_final(day))
       and nominations.all_changes(before.nominations, ((day, _), _, _) => not before.is_final(day))
       and schedules.all_changes(before.schedules, ((day, _), _, _) => not before.is_final(day))
-    tx.guard_rule("nothing about a cleared day changes", stays_final)
+    kept_stays_final = tx.keeps_rule("nothing about a cleared day changes", stays_final)
+    proved require kept_stays_final
 
     // The scheduling is proved. These two also cover the code that feeds it and saves its answer.
     within_limits = link.all_changes(before.link, (day, _, _) => after.is_within_limits(day))
