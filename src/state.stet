@@ -95,6 +95,22 @@ fn State.is_within_limits(self, day: Day) -> Bool {
   true
 }
 
+// Only the rules may call this.
+fn opened(stored: Private<Schedule>) -> Schedule {
+  stored.read(private_rows.read_as(stored.owner)) else panic("an owner can read their row")
+}
+
+// Picks a flow from each of a day's schedules, and returns those that aren't 0, by trader.
+fn State.nonzero_flows(self, day: Day, pick: fn(Schedule) -> Flow) -> Map<Text, Flow> {
+  var flows = Map<Text, Flow>()
+  for row in @schedules.all().under(day) {
+    flow = pick(opened(row.value()))
+    if flow != 0 { flows[row.key().1] = flow }
+  }
+
+  flows
+}
+
 pub const database = saved_state.Database<State>.new()
 
 pub State is saved_state.Stored {
@@ -141,21 +157,28 @@ pub State is saved_state.Stored {
     kept_stays_final = tx.keeps_rule("nothing about a cleared day changes", stays_final)
     proved require kept_stays_final
 
-    // The scheduling is proved. These two also cover the code that feeds it and saves its answer.
+    // `clear` is proved to keep these three. They also cover any other code that publishes a day.
     within_limits = link.all_changes(before.link, (day, _, _) => after.is_within_limits(day))
     tx.guard_rule("the link keeps to its capacity and ramp limits", within_limits)
 
     adds_up = link.all_changes(before.link, (day, _, _) => {
-      allowed = schedules.all().under(day).values().map(stored => {
-        schedule =
-          stored.read(private_rows.read_as(stored.owner)) else panic("an owner can read their row")
-        schedule.allowed
-      })
-
+      allowed = schedules.all().under(day).values().map(stored => opened(stored).allowed)
       link.get(day) is some(published) and published.is_sum_of(allowed)
     })
 
     tx.guard_rule("the traders' flows add up to the link's", adds_up)
+
+    carried_over = link.all_changes(before.link, (day, _, _) => {
+      running = match before.last_cleared() {
+        some(last) => before.nonzero_flows(last, schedule => schedule.closing())
+        none => Map<Text, Flow>()
+      }
+
+      after.nonzero_flows(day, schedule => schedule.opening) == running
+        and (running.is_empty() or before.last_cleared() == Day.of(calendar.day_before(day)))
+    })
+
+    tx.guard_rule("each trader starts a day with the flow that they had at midnight", carried_over)
 
     // Only the tests that break a rule on purpose skip this proof.
     if not tx.skips_proof {

@@ -4,6 +4,8 @@ import time
 import ./period { Capacity, Ramp }
 
 const monday: Day = time.Date { year: 2027, month: 3, day: 1 }
+const tuesday: Day = time.Date { year: 2027, month: 3, day: 2 }
+const wednesday: Day = time.Date { year: 2027, month: 3, day: 3 }
 
 const hourly = Terms {
   period_minutes: 60,
@@ -60,14 +62,14 @@ test "only its trader changes a nomination, and none is removed" {
 }
 
 // Saves a cleared day on which Ann has these flows first, and then keeps the last of them.
-fn publish(edit state: State, day: Day, first: [Flow]) {
+fn publish(edit state: State, day: Day, first: [Flow], opening: Flow = 0) {
   flows = List.filled_by(24, t => first[min(t, first.size - 1)])
   periods =
     flows.map(flow => LinkPeriod { requested: flow, flow, usable: hourly.capacity, breached: none })
   state.terms.put(day, hourly)
   state.link.put(day, LinkSchedule { cleared_at: Moment.epoch(), periods })
   state.schedules.put((day, "ann"), Private("ann", Schedule {
-    opening: 0,
+    opening,
     requested: flows,
     allowed: flows,
   }))
@@ -117,15 +119,37 @@ test "the link keeps to its capacity and ramp limits" {
     expect not is_allowed(before, "operator", state => publish(edit state, monday, flows))
   }
 
-  tuesday: Day = time.Date { year: 2027, month: 3, day: 2 }
   publish(edit before, monday, [100])
-  expect is_allowed(before, "operator", state => publish(edit state, tuesday, [20]))
-  expect not is_allowed(before, "operator", state => publish(edit state, tuesday, [19]))
+  expect is_allowed(before, "operator", state => publish(edit state, tuesday, [20], opening: 100))
+  expect not is_allowed(
+    before,
+    "operator",
+    state => publish(edit state, tuesday, [19], opening: 100),
+  )
 }
 
 test "the traders' flows add up to the link's" {
   expect not is_allowed(with_traders(), "operator", state => {
     publish(edit state, monday, [0, 1, 0])
     state.schedules.remove((monday, "ann"))
+  })
+}
+
+test "each trader starts a day with the flow that they had at midnight" {
+  var before = with_traders()
+  expect not is_allowed(before, "operator", state => publish(edit state, monday, [10], opening: 1))
+
+  publish(edit before, monday, [30, 10])
+  expect is_allowed(before, "operator", state => publish(edit state, tuesday, [0], opening: 10))
+  bad: List<(Day, Flow)> = [(tuesday, 0), (tuesday, 30), (wednesday, 0), (wednesday, 10)]
+  for (day, opening) in bad {
+    expect not is_allowed(before, "operator", state => publish(edit state, day, [0], opening))
+  }
+
+  // The link's total is right, but Bo starts with Ann's flow.
+  swapped = Schedule { opening: 10, requested: List.filled(24, 0), allowed: List.filled(24, 0) }
+  expect not is_allowed(before, "operator", state => {
+    publish(edit state, tuesday, [0])
+    state.schedules.put((tuesday, "bo"), Private("bo", swapped))
   })
 }
