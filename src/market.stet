@@ -18,12 +18,28 @@ pub fn check_not_cleared(state: State, day: Day) {
   }
 }
 
+// Says that nothing is wrong with these terms, unless the link can't reach them.
+spec fn are_acceptable(state: State, day: Day, terms: Terms) -> Bool {
+  not state.is_final(day)
+    and (every name, _ in terms.shares { is_trader(state, name) })
+    and (every reduction in terms.reductions { reduction.last_period <= terms.period_count(day) })
+    and strands_nobody(state, day, terms)
+}
+
+fn is_trader(state: State, name: Text) -> Bool {
+  state.traders.find(it => it.name, name) is not none
+}
+
 pub fn set_terms(edit state: State, day: Day, take terms: Terms) {
+  spec is_acceptable = are_acceptable(old state, day, old terms)
+  claim succeeds == (is_acceptable and look_ahead.has_way_forward(state))
+  claim if is_acceptable { identical(state.terms.row(day), some(old terms)) }
+  claim state.terms.differs_only_at(old state.terms, day)
   claim if succeeds and is_sound(old state) { is_sound(state) }
 
   check_not_cleared(state, day)
   error.check(
-    terms.shares.all((name, _) => state.traders.find(it => it.name, name) is not none),
+    terms.shares.all((name, _) => is_trader(state, name)),
     "One of the shares is for a name that isn't a trader's.",
     code: "unknown_trader",
   )
@@ -35,13 +51,35 @@ pub fn set_terms(edit state: State, day: Day, take terms: Terms) {
     code: "no_such_period",
   )
 
-  // New terms mustn't strand a nomination that has been accepted.
+  check_nominations(state, day, terms)
+  state.terms.put(day, terms)
+  if not look_ahead.can_follow_on(state) {
+    fail error.conflict(
+      "The link can't ramp from its published flow to that capacity in time.",
+      code: "unreachable",
+    )
+  }
+}
+
+spec fn strands_nobody(state: State, day: Day, terms: Terms) -> Bool {
+  every name: Text {
+    if state.nominations.row((day, name)) is not none {
+      terms.shares.has(name) and state.terms.row(day)?.period_minutes == terms.period_minutes
+    }
+  }
+}
+
+// New terms mustn't strand a nomination that has been accepted.
+fn check_nominations(state: State, day: Day, terms: Terms) {
+  claim succeeds == strands_nobody(state, day, terms)
+
   nominated = state.nominations.all().under(day).keys()
   for done, (_, name) in nominated {
     invariant every key in nominated[..done] { terms.shares.has(key.1) }
     invariant done == 0 or state.terms.row(day)?.period_minutes == terms.period_minutes
 
-    if terms.period_minutes != terms_for(state, day).period_minutes {
+    prove state.nominations.row((day, name)) is not none
+    if terms.period_minutes != state.terms.get(day)?.period_minutes {
       fail error.conflict("Traders have nominated, so the periods can't change.", code: "nominated")
     }
 
@@ -52,14 +90,6 @@ pub fn set_terms(edit state: State, day: Day, take terms: Terms) {
       )
     }
   }
-
-  state.terms.put(day, terms)
-  if not look_ahead.can_follow_on(state) {
-    fail error.conflict(
-      "The link can't ramp from its published flow to that capacity in time.",
-      code: "unreachable",
-    )
-  }
 }
 
 pub fn nominate(
@@ -69,6 +99,12 @@ pub fn nominate(
   take nomination: Nomination,
   now: Moment,
 ) {
+  claim succeeds
+    == (state.terms.row(day) is some(offered)
+      and offered.shares.has(trader.name())
+      and not state.is_final(day)
+      and now < calendar.start_of(day)
+      and (old nomination).flows.size == offered.period_count(day))
   claim if succeeds {
     access.contents(state.nominations.row((day, trader.name()))) == some(old nomination)
   }
