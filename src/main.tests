@@ -474,6 +474,26 @@ test "no other trader can tell what Ann has nominated" with scenarios {
   })
 }
 
+test "clearing tells no other trader about Ann's flows, if they aren't cut" with scenarios {
+  two_worlds.run(with_server, worlds => {
+    operator = log_in("operator")
+    (ann, bo) = (add_trader(operator, "ann"), add_trader(operator, "bo"))
+    unlisted = add_trader(operator, "cy")
+    expect operator.put(tomorrow, usual_terms).status() == 200
+    expect nominate(bo, tomorrow, [-10]).status() == 200
+
+    // Ann breaches the ramp limit in only one of the worlds.
+    _ = worlds.secretly_either(
+      owner: ann,
+      outsiders: [bo, unlisted, anonymous()],
+      () => nominate(ann, tomorrow, [20]),
+      () => nominate(ann, tomorrow, [500]),
+    )
+    expect clear(operator, tomorrow).status() == 200
+    worlds.also_get(["{tomorrow}/schedule", "{tomorrow}/schedules/ann", "{tomorrow}/link"])
+  })
+}
+
 // Both customers trade on the same days, so their accounts and the terms come first. The scene
 // starts two days on, so that some days can be cleared and others are still open.
 fn with_two_customers(scene: fn()) {

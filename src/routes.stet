@@ -12,6 +12,7 @@ import ./reports { LinkReport, TraderReport }
 import ./state { database, Nomination, State }
 import ./terms { Terms }
 
+// privacy.stet lists each GET that a trader may call.
 pub fn add_routes(edit router: http.Router<Text>) {
   router.read("GET /days/:day", show_day)
 
@@ -25,7 +26,7 @@ pub fn add_routes(edit router: http.Router<Text>) {
   router.read("GET /days/:day/schedules/:trader", show_schedule)
 }
 
-data DayResponse is Json {
+pub data DayResponse is Json {
   day: Day,
   starts_at: Moment,
   periods: Int,
@@ -33,7 +34,7 @@ data DayResponse is Json {
   terms: Terms,
 }
 
-fn describe_day(state: State, day: Day) -> DayResponse {
+pub fn describe_day(state: State, day: Day) -> DayResponse {
   terms = market.terms_for(state, day)
   DayResponse {
     day,
@@ -56,14 +57,16 @@ fn set_terms(operator: Staff<Text>, request: Request, day: Day, terms: Terms) ->
 }
 
 data NewNomination is Json { flows: List<Flow> }
-data NominationResponse is Json { day: Day, trader: Text, flows: List<Flow> }
+pub data NominationResponse is Json { day: Day, trader: Text, flows: List<Flow> }
 
 fn show_nomination(caller: SignedIn<Text>, request: Request, day: Day) -> NominationResponse {
-  database.read(request, state => {
-    trader = access.viewer_for(state, caller)
-    stored = error.found(state.nominations.get((day, trader.name())))
-    NominationResponse { day, trader: trader.name(), flows: error.found(trader.read(stored)).flows }
-  })
+  database.read(request, state => own_nomination(state, caller, day))
+}
+
+pub fn own_nomination(state: State, caller: SignedIn<Text>, day: Day) -> NominationResponse {
+  trader = access.viewer_for(state, caller)
+  stored = error.found(state.nominations.get((day, trader.name())))
+  NominationResponse { day, trader: trader.name(), flows: error.found(trader.read(stored)).flows }
 }
 
 fn nominate(caller: SignedIn<Text>, request: Request, day: Day, new: NewNomination) -> Response {
@@ -86,12 +89,14 @@ fn show_link(_: Staff<Text>, request: Request, day: Day) -> LinkReport {
 }
 
 fn show_own_schedule(caller: SignedIn<Text>, request: Request, day: Day) -> TraderReport {
-  database.read(request, state => {
-    trader = access.viewer_for(state, caller)
-    link = reports.link_schedule(state, day)
-    schedule = error.found(trader.read(error.found(state.schedules.get((day, trader.name())))))
-    reports.for_trader(day, market.terms_for(state, day), link, trader.name(), schedule)
-  })
+  database.read(request, state => own_schedule(state, caller, day))
+}
+
+pub fn own_schedule(state: State, caller: SignedIn<Text>, day: Day) -> TraderReport {
+  trader = access.viewer_for(state, caller)
+  link = reports.link_schedule(state, day)
+  schedule = error.found(trader.read(error.found(state.schedules.get((day, trader.name())))))
+  reports.for_trader(day, market.terms_for(state, day), link, trader.name(), schedule)
 }
 
 fn show_schedule(operator: Staff<Text>, request: Request, day: Day, trader: Str) -> TraderReport {
