@@ -282,6 +282,8 @@ test "a cut says whether it's for this period's capacity or a later one's" with 
       == [100, 200, 150, 50, 150, 200].map(flow => flow * sign)
     expect cut_in(schedule, 2) == "50 upcoming_{direction}_capacity 150"
     expect cut_in(schedule, 3) == "150 {direction}_capacity 50"
+    expect schedule.text_at("periods.2.cut.explanation").contains("{direction} capacity in a later")
+    expect schedule.text_at("periods.3.cut.explanation").contains("over the link's {direction}")
   })
 }
 
@@ -293,6 +295,8 @@ test "a ramp cut names the limit for its own direction" with scenarios {
 
     schedule = ann.get("{tomorrow}/schedule")
     expect cut_in(schedule, 0) == "50 ramp_up 100" and cut_in(schedule, 1) == "40 ramp_down 60"
+    expect schedule.text_at("periods.0.cut.explanation").contains("raised the flow faster")
+    expect schedule.text_at("periods.1.cut.explanation").contains("lowered the flow faster")
   })
 }
 
