@@ -6,15 +6,17 @@
 - **How is capacity shared?** The spec only describes sharing the ramp. We share capacity in the same way and by the same shares, so holding a flow earlier in the day gives no right to keep it.
 - **What was the flow before the first day?** We take it to be 0, so the service has to start on a link that's at rest.
 - **When do submissions close?** The spec has no gate time. They close when the operator clears the day, or when the day starts if that's sooner.
+- **May a trader work out the others' flows from their own cut?** A cut names the limit that the link ran at, so it gives away the others' combined flow, or its change. With two traders, that's the other one's. We took the reason for every cut to outrank that secret.
 
 ## Rules that must always hold
 1. The link's flow never exceeds its capacity, in either direction.
 2. The link's flow never changes by more than the ramp limit, including the step from the previous day.
 3. Traders' whole megawatts add up exactly to the link's flow.
-4. A change that eases the breached ramp limit is never trimmed on account of that limit.
+4. A change that eases the breached ramp limit is never trimmed on account of that limit. At midnight, a trader's change is from the flow that they themselves ended the day with.
 5. Every cut has a true reason: the requests broke the limit that it names, and the link is run right up to that limit.
 6. A trader who is cut still gets at least their share of the room.
 7. Only a trader can change their own request, no other trader can read it or their schedule, and a published schedule never changes.
+8. Terms that were accepted can always be reached when their day is cleared.
 
 ## Other rules that a user would notice
 - If the net request breaks both the ramp limit and the capacity, the tighter one is the reason for every cut in that period, and the ramp wins a tie. A capacity cut can fall on a trader who is easing the ramp.

@@ -79,10 +79,30 @@ Requests are netted. If the net flow fits, everyone gets what they asked for. If
 - A change that eases the breached ramp limit is never trimmed on account of that limit.
 - Nobody is cut unless the net request breaks a limit, and the link then runs exactly at that limit. Looking ahead lowers the capacity only by flows from which no safe schedule could go on.
 - A trader who is cut keeps at least their share of the room, rounded down. A ramp cut leaves them between their previous flow and their request, and a capacity cut between 0 and their request.
-- From a link flow of up to 100,000 MW, it gives up only if no safe schedule exists. The proofs don't rule out a panic, which would fail the request and save nothing.
+- From a link flow of up to 100,000 MW, it gives up only if no safe schedule exists.
 
-**Also proved:** a line of a trader's schedule shows a cut exactly when its allowed and requested flows differ. A stored nomination or schedule can only be opened for its trader, for the operator, or by the store's own checks. That trusts sign-in and the store.
+**Proved of clearing** (src/clearing.stet, src/wishes.stet, src/look_ahead.stet and src/terms.stet), which carries those promises from the stored terms to the saved schedules:
+- The scheduling gets exactly the capacities and ramp limits that the operator set.
+- It gets everyone who is listed or still has a flow, in alphabetical order. Each has their own nomination, share and closing flow from the day before, or 0 where they have none.
+- A day may end with any flow from which the following days' terms can be kept, as far ahead as they're set without a gap, and with no other.
+- What's saved for the link and for each trader is what was worked out. So the saved flows keep to the terms, and an easing change isn't trimmed for the ramp, even at midnight.
+- Accepted terms can always be reached when their day is cleared, in whatever order they were set and replaced.
 
-**Checked on every write** (src/state.stet): a saved day keeps to its terms and to the step from the previous saved day, and its traders' flows add up. Nothing about a cleared day changes. Only the operator sets terms and clears, and only its trader changes a nomination.
+That last point, and the link's step across midnight, rest on the facts about stored data in src/soundness.stet. They're proved to hold on a new server and after every route, but aren't checked when data is loaded.
 
-**Only tested:** that unused shares are passed on in proportion, and who gets an odd megawatt, against a slow model. Finding each trader's nomination, share and opening flow for the scheduling, and looking ahead across days. The name and wording of a cut's reason. The calendar, deadlines and the order of days. Crashes, races, and the largest day (test/run.stet).
+**Also proved:**
+- Terms, nominations and clearings are accepted exactly when they meet the market's rules (src/market.stet and src/clearing.stet). Terms that are otherwise valid are refused only if no schedule could reach them.
+- Each period in a report shows what was saved. A trader's shows a cut exactly when their allowed and requested flows differ, with its size, and the name and megawatts of the limit that was breached (src/reports.stet).
+- On every route, only the operator adds traders, sets terms and clears, only its trader changes a nomination, and nothing about a cleared day changes (src/state.stet).
+- A stored nomination or schedule can only be opened for its trader, for the operator, or by the store's own checks. Changing one makes no difference to what another trader can GET, including a refusal (src/privacy.stet). That covers the three routes listed there, and not timing, writes or clearing. A trader who is cut does learn something of the others' combined flow.
+
+**Where the proofs stop:** they trust sign-in and the store, and take the calendar's day lengths and times as given. They leave out the few lines of each handler that pass the request on and pick the rows to report, and the JSON. They don't rule out other panics, which would fail the request and save nothing.
+
+**Checked on every write** (src/state.stet), whichever code makes it: a saved day keeps to its terms and to the step from the previous day, its traders' flows add up, and each trader opens with the flow that they closed with. The rules on who changes what are checked again too.
+
+**Only tested:**
+- That unused shares are passed on in proportion, who gets an odd megawatt, and that the ramp wins a tie with capacity, against a slow model of a day.
+- The handlers and their JSON, against a slow model of the market over six days, with terms set in any order and crashes in between.
+- The calendar, looking up a trader by name, each refusal's code, and the wording of a cut's explanation.
+- That another trader's writes reveal no nomination, and that clearing reveals none to a trader who isn't cut.
+- Crashes, races, and the largest day (test/run.stet).

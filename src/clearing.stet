@@ -12,8 +12,8 @@ import ./look_ahead { is_closing_range }
 import ./market
 import ./soundness { is_sound, lists_every_flow, published_flow }
 import ./state { LinkPeriod, LinkSchedule, Schedule, State }
-import ./wishes { are_wishes, gather_wishes, running_flow, running_flows, takes_part }
 import ./terms { Terms, safe_is_allowed }
+import ./wishes { are_wishes, gather_wishes, running_flow, running_flows, takes_part }
 
 pub fn clear(edit state: State, operator: Staff<Text>, day: Day, now: Moment) {
   claim succeeds == ((old state).terms.row(day) is not none and may_clear(old state, day, now))
@@ -25,6 +25,7 @@ pub fn clear(edit state: State, operator: Staff<Text>, day: Day, now: Moment) {
     }
   }
 
+  // These are about the saved rows alone, however they were worked out.
   claim every name: Text {
     if succeeds
         and (old state).terms.row(day) is some(offered)
@@ -155,6 +156,7 @@ spec fn Clearing.is_published(self, state: State, day: Day) -> Bool {
   }
 }
 
+// Says that only this day's link schedule, and its traders' schedules, have changed.
 spec fn Clearing.is_only_change(self, before: State, after: State, day: Day) -> Bool {
   identical(after, State { ..before, link: after.link, schedules: after.schedules })
     and after.link.differs_only_at(before.link, day)
