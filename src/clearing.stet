@@ -2,7 +2,6 @@
 part proofs/clearing
 
 import error
-import time
 import server/http { Staff }
 import server/private_rows { Private }
 import ./access

@@ -55,7 +55,6 @@ fn closing_range(state: State, day: Day) -> Capacity {
 
   var days: List<Day> = [day]
   while next_with_terms(state, days[days.size - 1]) is some(next) {
-    invariant days.size > 0 and days[0] == day
     invariant every i in 1..days.size { next_with_terms(state, days[i - 1]) == some(days[i]) }
 
     days.push(next)
@@ -100,7 +99,6 @@ pub proof fn one_day_back(
       }
     }
   } by {
-    safe_is_allowed(terms, next, limits, flow, flows)
     daily.only_the_impossible_is_ruled_out(limits, flow, flows)
   }
 }

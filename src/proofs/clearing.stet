@@ -7,9 +7,6 @@ proof fn openings_add_up(state: State, day: Day, terms: Terms, names: List<Text>
     are_wishes(state, day, terms, names, wishes),
     names.size <= 1 << 48
   claim wishes.sum(wish => wish.opening) == published_flow(state)
-
-  prove lists_every_flow(state, names)
-  prove wishes.sum(wish => wish.opening) == names.sum(name => running_flow(state, name))
 }
 
 // The day follows one that looked ahead to it, or else it starts from 0.
@@ -19,12 +16,10 @@ proof fn is_in_reach(state: State, day: Day, terms: Terms, limits: Limits) {
   claim daily.is_inside(published_flow(state), limits.opening_range())
 
   if state.last_published() is some(last) and last == calendar.day_before(day) {
-    time.epoch_day_round_trip(day)
-    time.date_round_trip_from_day(day.day_number() - 1)
     look_ahead.one_day_back(state.terms, last, day, terms, limits)
   } else {
     prove lists_every_flow(state, [])
-    prove published_flow(state) == 0
+    prove published_flow(state) == 0  // Nobody has a flow, so neither has the link.
   }
 }
 
@@ -54,17 +49,11 @@ proof fn stays_sound(before: State, after: State, day: Day, terms: Terms, cleari
   prove published_flow(after) == last.link
   prove look_ahead.has_way_forward(after)
   prove every i, name in clearing.names { running_flow(after, name) == last.flows[i] }
-  prove clearing.names.map(name => running_flow(after, name)) == last.flows
-  prove clearing.names.sum(name => running_flow(after, name)) == last.flows.sum()
-  prove lists_every_flow(after, clearing.names)
   prove every names: List<Text> {
     if lists_every_flow(after, names) { names.sum(name => running_flow(after, name)) == last.link }
   } by {
     soundness.same_total(after, names, clearing.names)
   }
-
-  prove soundness.nominations_fit(after)
-  prove soundness.only_cleared_days_have_schedules(after)
 }
 
 proof fn nobody_is_harmed(before: State, after: State, day: Day, clearing: Clearing) {
