@@ -29,8 +29,8 @@ pub data Terms is Json {
 pub const largest_flow = 100_000
 const password = "a long password"
 
-// Starts the server, and waits until it says that it's ready.
-pub fn start() -> exec.Child {
+// Starts the server, and waits until it says that it's ready. `memory` is its memory limit.
+pub fn start(memory: Setting = "1G") -> exec.Child {
   program = settings.program("PROGRAM") else panic("PROGRAM isn't set")
   options = exec.Start {
     output: :pipe,
@@ -39,6 +39,7 @@ pub fn start() -> exec.Child {
     settings: [
       exec.EnvVar { name: "OPERATOR_NAME", value: "operator" },
       exec.EnvVar { name: "OPERATOR_PASSWORD", value: password },
+      exec.EnvVar { name: "STET_MEMORY", value: memory },
     ],
   }
 
