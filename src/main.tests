@@ -498,6 +498,47 @@ test "clearing tells no other trader about Ann's flows, if they aren't cut" with
   })
 }
 
+// Has Ann write under this idempotency key, which has to work unless she's over a limit. A route
+// that isn't listed here has to refuse her.
+fn write_as_ann(ann: TestClient, method: Str, route: Str, key: Str) {
+  client = match route {
+    "/login" => anonymous()
+    "/logout" | "/password" => log_in("ann")  // These end the session.
+    else => ann
+  }
+
+  keyed = client.with_header("idempotency-key", key)
+  reply = match route {
+    "/login" => keyed.post(route, login_body("ann"))
+    "/logout" => keyed.post(route, "")
+    "/password" => keyed.post(route, `{"password":"ann password","new_password":"ann password"}`)
+    "/days/:day/nomination" => nominate(keyed, tomorrow, [-100_000], 96)
+    else => {
+      expect keyed.call(method, route.replace(":day", "2027-03-02"), "").status() == 403
+      return
+    }
+  }
+
+  expect reply.status() is 200 | 204 | 429
+}
+
+test "however often a trader writes, on any route, the stored data soon stops growing"
+    with scenarios {
+  set_time_limit(5m)
+  with_market((People { operator, ann, .. }) => {
+    expect operator.put(tomorrow, usual_terms.replace(":60,", ":15,")).status() == 200
+    writes = scenarios.served_routes().filter(((method, _)) => method != "GET")
+    (method, route) = writes[each(0..writes.size)]
+    for i in 0..1_050 { write_as_ann(ann, method, route, "early-{i}") }
+
+    rows = scenarios.stored_rows()
+    expect rows.sum(row => row.key.size + row.value.size) < 2_000_000
+
+    for i in 0..50 { write_as_ann(ann, method, route, "late-{i}") }
+    expect scenarios.stored_rows().size == rows.size
+  })
+}
+
 // Both customers trade on the same days, so their accounts and the terms come first. The scene
 // starts two days on, so that some days can be cleared and others are still open.
 fn with_two_customers(scene: fn()) {
