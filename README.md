@@ -61,7 +61,7 @@ Bo's 150 MW in reverse makes room for Ann, so she gets 250 MW at once, though th
 | `GET /days/:day/link` | operator | The link's flow, and what limited it |
 | `GET /healthz` | anyone | Whether the server is up |
 
-Flows are whole megawatts, positive forward and negative in reverse. `ramp.up` limits a rise in that signed flow from one period to the next, and `ramp.down` a fall. A day runs from midnight to midnight in Central European Time, in periods of 15, 30 or 60 minutes that are numbered from 1. Shares are relative weights. A refusal has an `error` code and a `message`, and a write can be retried safely with an `idempotency-key` header.
+Flows are whole megawatts, positive forward and negative in reverse. `ramp.up` limits a rise in that signed flow from one period to the next, and `ramp.down` a fall. A day runs from midnight to midnight in Central European Time, in periods of 15, 30 or 60 minutes that are numbered from 1. Shares are relative weights. A refusal has an `error` code and a `message`, and a write can be retried safely with an `idempotency-key` header. A caller may use 1,000 keys in 24 hours. After that a new key gets 429, but a write without one still works.
 
 ## How a period is settled
 Requests are netted. If the net flow fits, everyone gets what they asked for. If not, the link runs exactly at the tightest limit. Traders who ease that limit get all they asked for, which adds to the room. The others divide the room by share, and what one doesn't need goes to the rest.
@@ -106,3 +106,4 @@ That last point, and the link's step across midnight, rest on the facts about st
 - The calendar, looking up a trader by name, each refusal's code, and the wording of a cut's explanation.
 - That another trader's writes reveal no nomination, and that clearing reveals none to a trader who isn't cut.
 - Crashes, races, and the largest day (test/run.stet).
+- That a trader's repeated writes don't pile up in the store, and that ten traders' can't shut out another (test/flood.stet).

@@ -25,6 +25,10 @@ claim never uses private_rows.read_as except [
   state.State.rules,
 ]
 
+// Each key is kept in memory for a day, with its response. At the default of 100,000, a few traders
+// could fill the memory, and then nobody could nominate.
+const store_options = saved_state.Options { max_idempotency_keys_per_caller: 1_000 }
+
 fn add_routes(edit router: http.Router<Text>) {
   accounts.add_routes(edit router)
   routes.add_routes(edit router)
@@ -44,7 +48,7 @@ fn main() {
 
   // Check the settings first, since opening the data may upgrade it, and that can't be undone.
   http_config.validate(host)
-  with saved_state.Store = database.open() {
+  with saved_state.Store = database.open(store_options) {
     members.add_admin_from_env("OPERATOR_NAME", "OPERATOR_PASSWORD", database, operator_role)
     cores.each(config.core_count(port), _ => {
       http.serve(

@@ -3,6 +3,7 @@
 import json
 import random { Rng }
 import tasks
+import time
 import server/access_test { Customer }
 import server/request_search
 import server/scenarios { Reply, TestClient, anonymous, as_user, hour, kill, start, wait }
@@ -536,6 +537,42 @@ test "however often a trader writes, on any route, the stored data soon stops gr
 
     for i in 0..50 { write_as_ann(ann, method, route, "late-{i}") }
     expect scenarios.stored_rows().size == rows.size
+  })
+}
+
+test "a year of terms and nominations fits in a day's idempotency keys, twice over" with scenarios {
+  set_time_limit(5m)
+  with_market((People { operator, ann, .. }) => {
+    for i in 0..2 * 366 {
+      date = time.Date { year: 2027, month: 3, day: 2 }.plus_days(i % 366) else panic("it's 2027")
+      terms = operator.with_header("idempotency-key", "{i}").put("/days/{date}", usual_terms)
+      expect terms.status() == 200
+
+      periods = Size(terms.int_at("periods"))
+      keyed = ann.with_header("idempotency-key", "{i}")
+      expect nominate(keyed, "/days/{date}", [i], periods).status() == 200
+    }
+  })
+}
+
+test "a trader who runs out of idempotency keys can still retry, and nominate without one"
+    with scenarios {
+  set_time_limit(5m)
+  with_market((People { operator, ann, bo }) => {
+    for i in 0..1_000 {
+      expect nominate(ann.with_header("idempotency-key", "{i}"), tomorrow, [i]).status() == 200
+    }
+
+    one_more = ann.with_header("idempotency-key", "one more")
+    expect is_refused(nominate(one_more, tomorrow, [1]), 429, "too_many")
+    expect nominate(ann, tomorrow, [2]).status() == 200
+    expect nominate(ann.with_header("idempotency-key", "7"), tomorrow, [7]).int_at("flows.0") == 7
+    expect ann.get("{tomorrow}/nomination").int_at("flows.0") == 2
+    expect nominate(bo.with_header("idempotency-key", "one more"), tomorrow, [3]).status() == 200
+
+    expect operator.put(third_day, usual_terms).status() == 200
+    wait(25 * hour)
+    expect nominate(one_more, third_day, [4]).status() == 200
   })
 }
 
