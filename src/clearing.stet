@@ -24,6 +24,8 @@ pub fn clear(edit state: State, operator: Staff<Text>, day: Day, now: Moment) {
     }
   }
 
+  claim if succeeds { state.link.row(day)?.cleared_at == now }
+
   // These are about the saved rows alone, however they were worked out.
   claim every name: Text {
     if succeeds
@@ -169,6 +171,7 @@ fn publish(edit state: State, day: Day, clearing: Clearing, now: Moment) {
   proved require clearing.wishes.size == clearing.names.size
   proved require every p in clearing.periods { p.outcome.flows.size == clearing.names.size }
   claim clearing.is_published(state, day) and clearing.is_only_change(old state, state, day)
+  claim state.link.row(day)?.cleared_at == now
 
   Clearing { names, wishes, periods, .. } = clearing
   state.link.insert(day, LinkSchedule {

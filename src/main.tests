@@ -194,6 +194,7 @@ test "clearing publishes the link's schedule, and makes the day final" with scen
 
     link = clear(operator, tomorrow)
     expect column(link, "flow", 0, 4) == [100, 200, 250, 250]
+    expect link.is_time_near("cleared_at", 0s)
     expect link.text_at("periods.1.limited_by") == "ramp_up"
     expect link.text_at("periods.1.starts_at") == "2027-03-02T00:00:00.000Z"
     expect operator.get("{tomorrow}/link").body == link.body

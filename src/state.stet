@@ -70,7 +70,12 @@ pub fn State.last_cleared(self) -> Day? {
 }
 
 // Days are cleared in order, so one that was skipped is final too.
-pub fn State.is_final(self, day: Day) -> Bool { @last_cleared() is some(last) and day <= last }
+pub fn State.is_final(self, day: Day) -> Bool {
+  // The rules and the other claims call this too, so they wouldn't notice a slip in it.
+  claim result == any cleared: Day { @link.row(cleared) is not none and day <= cleared }
+
+  @last_cleared() is some(last) and day <= last
+}
 
 // Nothing flows on a day that has no schedule.
 fn State.is_within_limits(self, day: Day) -> Bool {
