@@ -500,6 +500,25 @@ test "clearing tells no other trader about Ann's flows, if they aren't cut" with
   })
 }
 
+test "a cut doesn't tell a trader how much more the others asked for" with scenarios {
+  two_worlds.run(with_server, worlds => {
+    operator = log_in("operator")
+    (ann, bo) = (add_trader(operator, "ann"), add_trader(operator, "bo"))
+    expect operator.put(tomorrow, usual_terms).status() == 200
+    expect nominate(bo, tomorrow, [900]).status() == 200
+
+    // In both worlds, the two of them are held to their shares of the ramp and then the capacity.
+    _ = worlds.secretly_either(
+      owner: ann,
+      outsiders: [bo],
+      () => nominate(ann, tomorrow, [700]),
+      () => nominate(ann, tomorrow, [800]),
+    )
+    expect clear(operator, tomorrow).status() == 200
+    worlds.also_get(["{tomorrow}/schedule"])
+  })
+}
+
 // Has Ann write under this idempotency key, which has to work unless she's over a limit. A route
 // that isn't listed here has to refuse her.
 fn write_as_ann(ann: TestClient, method: Str, route: Str, key: Str) {
