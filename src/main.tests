@@ -436,6 +436,20 @@ test "terms that the link can't reach from its published flow are refused" with 
   })
 }
 
+test "looking ahead stops at a day with no terms, which then has to bridge the gap" with scenarios {
+  with_market((People { operator, ann, .. }) => {
+    expect operator.put(third_day, usual_terms.replace("600", "0")).status() == 200
+    expect nominate(ann, tomorrow, [600]).status() == 200
+    expect clear(operator, tomorrow).int_at("periods.23.flow") == 600
+
+    // The second day's own capacity is in reach, but its ramp is too slow for the third's.
+    refusal = operator.put(second_day, usual_terms.replace(`"down":100`, `"down":20`))
+    expect is_refused(refusal, 409, "unreachable")
+    expect refusal.text_at("message").contains("or a later day's")
+    expect operator.put(second_day, usual_terms.replace(`"down":100`, `"down":21`)).status() == 200
+  })
+}
+
 test "a nomination that races with clearing is either scheduled or refused" with scenarios {
   with_market((People { operator, ann, bo }) => {
     statuses = simulate(only: [], () => tasks.map_index(4, i => match i {
