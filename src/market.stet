@@ -55,7 +55,7 @@ pub fn set_terms(edit state: State, day: Day, take terms: Terms) {
   state.terms.put(day, terms)
   if not look_ahead.can_follow_on(state) {
     fail error.conflict(
-      "The link can't ramp from its published flow to that capacity in time.",
+      "The link couldn't ramp from its published flow in time for this or a later day's capacity.",
       code: "unreachable",
     )
   }
