@@ -6,7 +6,7 @@ An HTTP service that shares an undersea power link's ramp limit among traders. T
     stet build
     OPERATOR_NAME=operator OPERATOR_PASSWORD='a long password' tmp/main
 
-It listens on 127.0.0.1:8080 and keeps its data in data/. Set HOST, PORT or DATA to change those. In another shell, with curl, jq and GNU date:
+It listens on 127.0.0.1:8080 and keeps its data in data/. Set HOST, PORT or DATA to change those. Allow it memory for every day that it has stored, and up to about 1.3 MB for each trader's idempotency keys. In another shell, with curl, jq and GNU date:
 
 ```sh
 api=127.0.0.1:8080
@@ -94,7 +94,7 @@ That last point, and the link's step across midnight, rest on the facts about st
 - Terms, nominations and clearings are accepted exactly when they meet the market's rules (src/market.stet and src/clearing.stet). Terms that are otherwise valid are refused only if no schedule could reach them.
 - Each period in a report shows what was saved. A trader's shows a cut exactly when their allowed and requested flows differ, with its size, and the name and megawatts of the limit that was breached (src/reports.stet).
 - On every route, only the operator adds traders, sets terms and clears, only its trader changes a nomination, and nothing about a cleared day changes (src/state.stet).
-- A stored nomination or schedule can only be opened for its trader, for the operator, or by the store's own checks. Changing one makes no difference to what another trader can GET, including a refusal (src/privacy.stet). That covers the three routes listed there, and not timing, writes or clearing. A trader who is cut does learn something of the others' combined flow.
+- A stored nomination or schedule can only be opened for its trader, for the operator, or by the store's own checks. Changing one makes no difference to what another trader can GET, including a refusal (src/privacy.stet). That covers the three routes listed there, and not timing, writes or clearing. A trader does learn something of the others' combined flow from their own schedule, even if they aren't cut.
 
 **Where the proofs stop:** they trust sign-in and the store, and take the calendar's day lengths and times as given. They leave out the few lines of each handler that pass the request on and pick the rows to report, and the JSON. They don't rule out other panics, which would fail the request and save nothing.
 
@@ -104,6 +104,6 @@ That last point, and the link's step across midnight, rest on the facts about st
 - That unused shares are passed on in proportion, who gets an odd megawatt, and that the ramp wins a tie with capacity, against a slow model of a day.
 - The handlers and their JSON, against a slow model of the market over six days, with terms set in any order and crashes in between.
 - The calendar, looking up a trader by name, each refusal's code, and the wording of a cut's explanation.
-- That another trader's writes reveal no nomination, and that clearing reveals none to a trader who isn't cut.
+- That another trader's writes reveal no nomination, and that clearing shows a trader no more of the others' requests than their own allowed flows and cuts imply.
 - Crashes, races, and the largest day (test/run.stet).
 - That a trader's repeated writes don't pile up in the store, and that ten traders' can't shut out another (test/flood.stet).
