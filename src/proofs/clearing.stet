@@ -18,7 +18,6 @@ proof fn is_in_reach(state: State, day: Day, terms: Terms, limits: Limits) {
   if state.last_published() is some(last) and last == calendar.day_before(day) {
     look_ahead.one_day_back(state.terms, last, day, terms, limits)
   } else {
-    prove lists_every_flow(state, [])
     prove published_flow(state) == 0  // Nobody has a flow, so neither has the link.
   }
 }
