@@ -27,7 +27,7 @@
 - The step across midnight is held to the new day's ramp limit.
 - Traders may nominate for any later day that has terms, until it's cleared or starts. Until then, a nomination can be replaced. To withdraw it, a trader sends zeros.
 - Terms can be replaced until the day is cleared. Once someone has nominated, the period length is fixed, and that trader can't be dropped from the shares, even if they're suspended. Their share can be 0.
-- A day's terms may have a list `suspended`, which is empty if it's left out, as in data from before it existed. Each name has to be in that day's shares and come only once, or the terms get 400. Everyone who can read the terms sees the list as it was given.
+- A day's terms may have a list `suspended`, which is empty if it's left out, as in data from before it existed. Each name has to be in that day's shares and come only once, or the terms get 400 `bad_suspension`. Everyone who can read the terms sees the list as it was given.
 - A suspension is for that day alone. The operator sets or lifts it by replacing the terms.
 - A suspended trader who nominates for that day gets 403 `suspended`, ahead of `cleared`, `closed` and `wrong_period_count`. An earlier nomination is kept, they can still read it, and it counts again if the suspension is lifted before clearing.
 - At clearing, a suspended trader asks for 0 in every period with a share of 0, and the reports show that request. Any flow from the day before is ramped down by the usual rules. They still get a schedule, and every trader's schedule says whether they were `suspended`.

@@ -68,6 +68,11 @@ const tomorrow = "/days/2027-03-02"
 const usual_terms = `{"period_minutes":60,"capacity":{"forward":600,"reverse":500},"reductions":[],`
   + `"ramp":{"up":100,"down":100},"shares":{"ann":3,"bo":1}}`
 
+// Adds the list to these terms. A reply always shows one, even if it's empty.
+fn suspending(names: [Text], terms: Str) -> Text {
+  terms.trim_suffix("}") + `,"suspended":` + json.encode(names) + "}"
+}
+
 fn terms_with_reduction(reduction: Str) -> Text { usual_terms.replace("[]", "[{reduction}]") }
 
 data People { operator: TestClient, ann: TestClient, bo: TestClient }
@@ -85,7 +90,7 @@ fn with_market(scene: fn(People)) {
 test "the operator sets a day's terms, and traders read them" with scenarios {
   with_market((People { operator, ann, .. }) => {
     shown = ann.get(tomorrow)
-    expect shown.json_at("terms") == usual_terms
+    expect shown.json_at("terms") == suspending([], usual_terms)
     expect shown.int_at("periods") == 24
       and shown.text_at("starts_at") == "2027-03-01T23:00:00.000Z"
     expect operator.put("/days/2027-03-28", usual_terms).int_at("periods") == 23
@@ -118,7 +123,7 @@ test "bad terms are refused" with scenarios {
       expect operator.put(tomorrow, bad).status() == 400
     }
 
-    expect operator.get(tomorrow).json_at("terms") == usual_terms
+    expect operator.get(tomorrow).json_at("terms") == suspending([], usual_terms)
   })
 }
 
@@ -480,6 +485,49 @@ test "whatever fails, a day is cleared whole or not at all" with scenarios {
     expect clear(retrying, tomorrow).status() == 200
     expect ann.get("{tomorrow}/schedule").int_at("periods.0.allowed") == 75
     expect bo.get("{tomorrow}/schedule").int_at("periods.0.allowed") == 25
+  })
+}
+
+const equal_terms = usual_terms.replace("500", "600").replace(`"ann":3`, `"ann":1`)
+
+fn suspend(operator: TestClient, day: Str, names: [Text]) -> Reply {
+  operator.put(day, suspending(names, equal_terms))
+}
+
+test "the terms show everyone who is suspended, in the order given" with scenarios {
+  with_market((People { operator, ann, bo }) => {
+    expect suspend(ann, tomorrow, ["bo"]).status() == 403
+    expect suspend(operator, tomorrow, ["bo", "ann"]).json_at("terms.suspended") == `["bo","ann"]`
+    for reader in [operator, ann, bo, add_trader(operator, "cy")] {
+      expect reader.get(tomorrow).json_at("terms.suspended") == `["bo","ann"]`
+    }
+  })
+}
+
+test "terms can't suspend a trader who isn't in the shares, or name one twice" with scenarios {
+  with_market((People { operator, .. }) => {
+    _ = add_trader(operator, "cy")
+    bad: List<List<Text>> = [["cy"], ["ann", "Bo"], [""], ["bo", "bo"], ["bo", "ann", "bo"]]
+    for names in bad {
+      expect is_refused(suspend(operator, tomorrow, names), 400, "bad_suspension")
+      expect operator.get(tomorrow).json_at("terms") == suspending([], usual_terms)
+    }
+  })
+}
+
+test "a suspended trader's nomination can't be stranded, and clearing makes a suspension final"
+    with scenarios {
+  with_market((People { operator, bo, .. }) => {
+    terms = suspending(["bo"], equal_terms)
+    expect nominate(bo, tomorrow, [600]).status() == 200
+    expect operator.put(tomorrow, terms).status() == 200
+    for stranding in [equal_terms.replace(`,"bo":1`, ""), terms.replace(":60,", ":30,")] {
+      expect is_refused(operator.put(tomorrow, stranding), 409, "nominated")
+    }
+
+    expect clear(operator, tomorrow).status() == 200
+    expect is_refused(operator.put(tomorrow, equal_terms), 409, "cleared")
+    expect operator.get(tomorrow).json_at("terms") == terms
   })
 }
 

@@ -23,6 +23,7 @@ spec fn are_acceptable(state: State, day: Day, terms: Terms) -> Bool {
   not state.is_final(day)
     and (every name, _ in terms.shares { is_trader(state, name) })
     and (every reduction in terms.reductions { reduction.last_period <= terms.period_count(day) })
+    and suspends_listed_traders_once(terms)
     and strands_nobody(state, day, terms)
 }
 
@@ -51,12 +52,36 @@ pub fn set_terms(edit state: State, day: Day, take terms: Terms) {
     code: "no_such_period",
   )
 
+  check_suspended(terms)
   check_nominations(state, day, terms)
   state.terms.put(day, terms)
   if not look_ahead.can_follow_on(state) {
     fail error.conflict(
       "The link couldn't ramp from its published flow in time for this or a later day's capacity.",
       code: "unreachable",
+    )
+  }
+}
+
+spec fn suspends_listed_traders_once(terms: Terms) -> Bool {
+  every i, name in terms.suspended {
+    terms.shares.has(name) and not terms.suspended[..i].has(name)
+  }
+}
+
+fn check_suspended(terms: Terms) {
+  claim succeeds == suspends_listed_traders_once(terms)
+
+  for i, name in terms.suspended {
+    error.check(
+      terms.shares.has(name),
+      "A suspended trader has to be listed in that day's shares.",
+      code: "bad_suspension",
+    )
+    error.check(
+      terms.suspended.find(name) == i,
+      "A suspended trader can only be named once.",
+      code: "bad_suspension",
     )
   }
 }

@@ -30,6 +30,7 @@ pub data Terms {
   reductions: Reductions = [],
   ramp: Ramp,
   shares: Shares,
+  suspended: List<Text> = [],  // Traders' names, in the order that the operator gave them.
 }
 
 pub Terms is Json

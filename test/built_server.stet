@@ -12,7 +12,7 @@ import web
 data Login is Json { name: Text, password: Text }
 data Session is Json { token: Text }
 
-pub data Day is Json { periods: Int }
+pub data Day is Json { periods: Int, terms: Terms }
 pub data Nomination is Json { flows: List<Int> }
 pub data Reduction { first_period: Int, last_period: Int, forward: Int, reverse: Int }
 pub data Capacity { forward: Int, reverse: Int }
@@ -24,6 +24,7 @@ pub data Terms is Json {
   reductions: List<Reduction>,
   ramp: Ramp,
   shares: Map<Text, Int>,
+  suspended: List<Text>,
 }
 
 pub const largest_flow = 100_000

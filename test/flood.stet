@@ -31,6 +31,7 @@ fn main() {
     reductions: [],
     ramp: Ramp { up: 100, down: 100 },
     shares: Map.of(names, name => (name, 1)),
+    suspended: [],
   }))
 
   // When memory is short, the store holds some back for callers who have used few keys. The second

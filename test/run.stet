@@ -21,6 +21,7 @@ fn largest_terms(names: [Text]) -> Terms {
     }),
     ramp: Ramp { up: 30_000, down: 30_000 },
     shares: Map.of_pairs(List.filled_by(names.size, i => (names[i], 1_000_000 - i * 5_000))),
+    suspended: [],
   }
 }
 

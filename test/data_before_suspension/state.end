@@ -1,0 +1,2 @@
+
+3220567582 8209 20 2 4184
