@@ -190,6 +190,11 @@ fn column(report: Reply, field: Str, from: Int, to: Int) -> List<Int> {
   List.filled_by(to - from, i => report.int_at("periods.{from + i}.{field}"))
 }
 
+// Returns whether this field has these flows in a day's first hours, and then the last of them.
+fn has_flows(report: Reply, field: Str, first: [Int]) -> Bool {
+  column(report, field, 0, 24) == List.filled_by(24, t => first[min(t, first.size - 1)])
+}
+
 test "clearing publishes the link's schedule, and makes the day final" with scenarios {
   with_market((People { operator, ann, bo }) => {
     expect nominate(ann, tomorrow, [400]).status() == 200
@@ -528,6 +533,50 @@ test "a suspended trader's nomination can't be stranded, and clearing makes a su
     expect clear(operator, tomorrow).status() == 200
     expect is_refused(operator.put(tomorrow, equal_terms), 409, "cleared")
     expect operator.get(tomorrow).json_at("terms") == terms
+  })
+}
+
+test "a suspended trader can't nominate for that day, and lifting it restores what they had sent"
+    with scenarios {
+  with_market((People { operator, ann, bo }) => {
+    expect nominate(ann, tomorrow, [400]).status() == 200
+    expect nominate(bo, tomorrow, [-150]).status() == 200
+    expect suspend(operator, tomorrow, ["bo"]).status() == 200
+    expect is_refused(nominate(bo, tomorrow, [0]), 403, "suspended")
+    expect is_refused(nominate(bo, tomorrow, [0], 23), 403, "suspended")
+    expect operator.put(second_day, equal_terms).status() == 200
+    expect nominate(bo, second_day, [0]).status() == 200
+
+    expect operator.put(tomorrow, equal_terms).json_at("terms.suspended") == "[]"
+    expect clear(operator, tomorrow).status() == 200
+    expect has_flows(bo.get("{tomorrow}/schedule"), "allowed", [-150])
+    expect has_flows(ann.get("{tomorrow}/schedule"), "allowed", [250, 350, 400])
+  })
+}
+
+test "a suspended trader is told so, even once the day has started or been cleared" with scenarios {
+  with_market((People { operator, ann, bo }) => {
+    wait(24 * hour)
+    expect suspend(operator, tomorrow, ["bo"]).status() == 200
+    expect is_refused(nominate(ann, tomorrow, [1]), 409, "closed")
+    expect is_refused(nominate(bo, tomorrow, [1]), 403, "suspended")
+
+    expect clear(operator, tomorrow).status() == 200
+    expect is_refused(nominate(ann, tomorrow, [1]), 409, "cleared")
+    expect is_refused(nominate(bo, tomorrow, [1]), 403, "suspended")
+  })
+}
+
+test "retrying a nomination from before the suspension gets the first reply, and changes nothing"
+    with scenarios {
+  with_market((People { operator, bo, .. }) => {
+    retrying = bo.with_header("idempotency-key", "first")
+    expect nominate(retrying, tomorrow, [600]).status() == 200
+    expect nominate(bo, tomorrow, [50]).status() == 200
+    expect suspend(operator, tomorrow, ["bo"]).status() == 200
+
+    expect nominate(retrying, tomorrow, [600]).int_at("flows.0") == 600
+    expect bo.get("{tomorrow}/nomination").int_at("flows.0") == 50
   })
 }
 

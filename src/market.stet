@@ -127,6 +127,7 @@ pub fn nominate(
   claim succeeds
     == (state.terms.row(day) is some(offered)
       and offered.shares.has(trader.name())
+      and not offered.suspended.has(trader.name())
       and not state.is_final(day)
       and now < calendar.start_of(day)
       and (old nomination).flows.size == offered.period_count(day))
@@ -140,6 +141,10 @@ pub fn nominate(
   terms = terms_for(state, day)
   if not terms.shares.has(trader.name()) {
     fail error.forbidden("You aren't listed in that day's shares.", code: "not_listed")
+  }
+
+  if terms.suspended.has(trader.name()) {
+    fail error.forbidden("You're suspended for that day.", code: "suspended")
   }
 
   check_not_cleared(state, day)
