@@ -580,6 +580,75 @@ test "retrying a nomination from before the suspension gets the first reply, and
   })
 }
 
+test "a suspended trader asks for 0, and keeps their nomination" with scenarios {
+  with_market((People { operator, ann, bo }) => {
+    expect nominate(ann, tomorrow, [200]).status() == 200
+    expect nominate(bo, tomorrow, [600]).status() == 200
+    expect suspend(operator, tomorrow, ["bo"]).status() == 200
+    expect has_flows(clear(operator, tomorrow), "requested", [200])
+
+    (anns, bos) = (ann.get("{tomorrow}/schedule"), bo.get("{tomorrow}/schedule"))
+    expect has_flows(anns, "allowed", [100, 200]) and cut_in(anns, 0) == "100 ramp_up 100"
+    expect anns.json_at("suspended") == "false" and bos.json_at("suspended") == "true"
+    expect has_flows(bos, "requested", [0]) and has_flows(bos, "allowed", [0])
+    expect not bos.body.contains("cut")
+    expect operator.get("{tomorrow}/schedules/bo").body == bos.body
+    expect bo.get("{tomorrow}/nomination").json_at("flows") == json.encode(List.filled(24, 600))
+  })
+}
+
+test "a suspended trader makes no room for the others, even after a restart" with scenarios {
+  with_market((People { operator, ann, bo }) => {
+    expect nominate(ann, tomorrow, [400]).status() == 200
+    expect nominate(bo, tomorrow, [-150]).status() == 200
+    expect suspend(operator, tomorrow, ["bo"]).status() == 200
+
+    kill()
+    start([])
+    expect clear(operator, tomorrow).status() == 200
+    expect has_flows(ann.get("{tomorrow}/schedule"), "allowed", [100, 200, 300, 400])
+  })
+}
+
+// Clears a day that ends with Ann at 200 and Bo at 400, and then a second on which he's suspended.
+fn suspend_bo_while_he_flows(people: People, anns_request: Int) {
+  People { operator, ann, bo } = people
+  for (day, request) in [(tomorrow, 200), (second_day, anns_request)] {
+    expect operator.put(day, equal_terms).status() == 200
+    expect nominate(ann, day, [request]).status() == 200
+    expect nominate(bo, day, [400]).status() == 200
+  }
+
+  expect clear(operator, tomorrow).status() == 200
+  published = bo.get("{tomorrow}/schedule")
+  expect suspend(operator, second_day, ["bo"]).status() == 200
+  wait(24 * hour)
+  expect clear(operator, second_day).status() == 200
+  expect bo.get("{tomorrow}/schedule").body == published.body
+}
+
+test "a suspended trader's flow from the day before is ramped down" with scenarios {
+  with_market(people => {
+    suspend_bo_while_he_flows(people, 250)
+    People { operator, ann, bo } = people
+    (anns, bos) = (ann.get("{second_day}/schedule"), bo.get("{second_day}/schedule"))
+    expect has_flows(anns, "allowed", [250]) and not anns.body.contains("cut")
+    expect bos.int_at("opening") == 400 and has_flows(bos, "allowed", [250, 150, 50, 0])
+    for t, cut in [250, 150, 50] { expect cut_in(bos, t) == "{cut} ramp_down 100" }
+    expect has_flows(operator.get("{second_day}/link"), "flow", [500, 400, 300, 250])
+    expect bo.get("{tomorrow}/schedule").json_at("suspended") == "false"
+  })
+}
+
+test "a suspended trader gets only the ramp that the others leave" with scenarios {
+  with_market(people => {
+    suspend_bo_while_he_flows(people, 0)
+    People { ann, bo, .. } = people
+    expect has_flows(ann.get("{second_day}/schedule"), "allowed", [100, 0])
+    expect has_flows(bo.get("{second_day}/schedule"), "allowed", [400, 400, 300, 200, 100, 0])
+  })
+}
+
 test "no other trader can tell what Ann has nominated" with scenarios {
   two_worlds.run(with_server, worlds => {
     operator = log_in("operator")

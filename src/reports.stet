@@ -115,7 +115,14 @@ pub fn for_link(state: State, day: Day) -> LinkReport {
   }
 }
 
-pub data TraderReport is Json { day: Day, trader: Text, opening: Flow, periods: List<TraderLine> }
+pub data TraderReport is Json {
+  day: Day,
+  trader: Text,
+  suspended: Bool,
+  opening: Flow,
+  periods: List<TraderLine>,
+}
+
 pub data TraderLine { period: Int, starts_at: Moment, requested: Flow, allowed: Flow, cut: Cut? }
 
 // `megawatts` is how far the allowed flow is from the request, and `limit` is what the whole link
@@ -137,6 +144,7 @@ pub fn for_trader(
   }
 
   claim result.day == day and result.trader == trader and result.opening == schedule.opening
+  claim result.suspended == any name in terms.suspended { name == trader }
   claim every t, line in result.periods {
     line.period == t + 1 and line.starts_at == calendar.period_start(day, terms.period_minutes, t)
   }
@@ -170,7 +178,13 @@ pub fn for_trader(
     }
   })
 
-  TraderReport { day, trader, opening: schedule.opening, periods }
+  TraderReport {
+    day,
+    trader,
+    suspended: terms.suspended.has(trader),
+    opening: schedule.opening,
+    periods,
+  }
 }
 
 fn explain_cut(megawatts: Int, link: LinkPeriod, terms: Terms, number: Int) -> Cut {

@@ -42,13 +42,15 @@ pub spec fn is_alphabetical(names: [Text]) -> Bool {
   }
 }
 
-// Says that `wish` has this trader's own flow, share and nomination. One that's missing is 0.
+// Says that `wish` has this trader's own flow, share and nomination. One that's missing is 0, and
+// so are a suspended trader's share and request.
 pub spec fn is_wish_of(state: State, day: Day, terms: Terms, name: Text, wish: Wish) -> Bool {
+  is_suspended = terms.suspended.has(name)
   wish.opening == running_flow(state, name)
-    and wish.share == (terms.shares.get(name) else 0)
+    and wish.share == (if is_suspended { 0 } else { terms.shares.get(name) else 0 })
     and match access.contents(state.nominations.row((day, name))) {
-      some(nomination) => wish.requested == nomination.flows
-      none => wish.requested.size == terms.period_count(day)
+      some(nomination) if not is_suspended => wish.requested == nomination.flows
+      else => wish.requested.size == terms.period_count(day)
         and every flow in wish.requested { flow == 0 }
     }
 }
@@ -82,13 +84,18 @@ pub fn gather_wishes(
 
   openings = running_flows(state, operator)
   names = Set.of(terms.shares.keys() + openings.keys()).keys().sorted()
-  wishes = names.map(name => Wish {
-    opening: openings.get(name) else 0,
-    requested: match state.nominations.get((day, name)) {
-      some(stored) => access.read_as_operator(operator, stored).flows
-      none => List<Flow>.filled(terms.period_count(day), 0)
-    },
-    share: terms.shares.get(name) else 0,
+  zeros = List<Flow>.filled(terms.period_count(day), 0)
+  wishes = names.map(name => {
+    opening = openings.get(name) else 0
+    if terms.suspended.has(name) { return Wish { opening, requested: zeros, share: 0 } }
+    Wish {
+      opening,
+      requested: match state.nominations.get((day, name)) {
+        some(stored) => access.read_as_operator(operator, stored).flows
+        none => zeros
+      },
+      share: terms.shares.get(name) else 0,
+    }
   })
 
   (names, wishes)

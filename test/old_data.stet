@@ -10,7 +10,7 @@ const open = "2027-01-10"
 
 data Link is Json { periods: List<LinkLine> }
 data LinkLine { flow: Int }
-data Schedule is Json { periods: List<TraderLine> }
+data Schedule is Json { suspended: Bool, periods: List<TraderLine> }
 data TraderLine { allowed: Int }
 
 // A day has to start with the flows in `first`, and then keep the last of them.
@@ -38,6 +38,7 @@ fn main() {
   check_flows(link.periods.map(line => line.flow), [100, 200, 300, 400, 500, 600])
   check_flows(anns.periods.map(line => line.allowed), [50, 100, 150, 200])
   check_flows(bos.periods.map(line => line.allowed), [50, 100, 150, 200, 300, 400])
+  if anns.suspended or bos.suspended { panic("an old schedule shows a suspension") }
 
   terms = Terms { ..operator.get_json<Day>("/days/{open}").terms, suspended: ["bo"] }
   put(operator, "/days/{open}", json.encode(terms))
