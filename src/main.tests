@@ -649,6 +649,25 @@ test "a suspended trader gets only the ramp that the others leave" with scenario
   })
 }
 
+test "a suspension that races with a nomination and clearing either counts whole or is refused"
+    with scenarios {
+  with_market((People { operator, bo, .. }) => {
+    expect nominate(bo, tomorrow, [10]).status() == 200
+    codes = simulate(only: [], () => tasks.map_index(3, i => code_of(match i {
+      0 => suspend(operator, tomorrow, ["bo"])
+      1 => nominate(bo, tomorrow, [30])
+      else => clear(operator, tomorrow)
+    })))
+
+    expect codes is ["ok", "ok" | "suspended", "ok"] | ["cleared", "ok" | "cleared", "ok"]
+    (is_suspended, nominated) = (codes[0] == "ok", if codes[1] == "ok" { 30 } else { 10 })
+    schedule = bo.get("{tomorrow}/schedule")
+    expect schedule.json_at("suspended") == "{is_suspended}"
+    expect has_flows(schedule, "allowed", [if is_suspended { 0 } else { nominated }])
+    expect bo.get("{tomorrow}/nomination").int_at("flows.0") == nominated
+  })
+}
+
 test "no other trader can tell what Ann has nominated" with scenarios {
   two_worlds.run(with_server, worlds => {
     operator = log_in("operator")
@@ -889,6 +908,12 @@ fn Replay.set_terms(edit self, date: Int, terms: Terms) {
   expect code_of(@operator.put(path_of(date), json.encode(terms))) == @model.set_terms(date, terms)
 }
 
+// Sends a day's terms again with a new list, which may lift a suspension too.
+fn Replay.change_suspensions(edit self, edit rng: Rng, date: Int) {
+  terms = @model.terms.get(date) else return
+  @set_terms(date, Terms { ..terms, suspended: terms.shares.keys().filter(_ => rng.below(3) == 0) })
+}
+
 fn Replay.clear(edit self, date: Int) {
   expect code_of(clear(@operator, path_of(date))) == @model.clear(date)
 }
@@ -900,7 +925,7 @@ fn Replay.wait_a_day(edit self) {
 
 fn Replay.take_random_step(edit self, edit rng: Rng) {
   date = (max(@model.last_cleared, 1) + pick(edit rng, [0, 1, 1, 1, 2, 2, 3])).clamp(2, last_date)
-  match rng.below(20) {
+  match rng.below(25) {
     0..=7 => @set_terms(date, random_terms(edit rng))
     8..=14 => for i, name in market_model.traders {
       if rng.below(4) == 0 { continue }
@@ -913,6 +938,7 @@ fn Replay.take_random_step(edit self, edit rng: Rng) {
 
     // Time seldom runs ahead of clearing, or most nominations would be too late.
     17..=18 => if @model.today < @model.last_cleared or rng.below(8) == 0 { @wait_a_day() }
+    19..=23 => @change_suspensions(edit rng, date)
     else => {
       kill()
       start([])
@@ -956,7 +982,7 @@ test "six days agree with the model, whatever order their terms are set in" (see
     operator = log_in("operator")
     traders = market_model.traders.map(name => add_trader(operator, name))
     var replay = Replay { operator, traders }, rng = random.new(seed)
-    for _ in 0..120 { replay.take_random_step(edit rng) }
+    for _ in 0..150 { replay.take_random_step(edit rng) }
     replay.clear_the_rest()
     replay.compare_reports()
   })

@@ -21,7 +21,13 @@ pub data LinkLine {
   limited_by: Text?,
 }
 
-pub data TraderReport is Json { trader: Text, opening: Int, periods: List<TraderLine> }
+pub data TraderReport is Json {
+  trader: Text,
+  suspended: Bool,
+  opening: Int,
+  periods: List<TraderLine>,
+}
+
 pub data TraderLine { period: Int, starts_at: Moment, requested: Int, allowed: Int, cut: Cut? }
 pub data Cut { megawatts: Int, reason: Text, limit: Int }
 pub data Published { link: LinkReport, schedules: List<TraderReport> }
@@ -94,6 +100,7 @@ pub fn Market.set_terms(edit self, date: Int, terms: Terms) -> Text {
 pub fn Market.nominate(edit self, date: Int, name: Text, flows: List<Flow>) -> Text {
   terms = @terms.get(date) else return "not_found"
   if not terms.shares.has(name) { return "not_listed" }
+  if terms.suspended.has(name) { return "suspended" }
   if date <= @last_cleared { return "cleared" }
   if date <= @today { return "closed" }
   if flows.size != period_count(terms) { return "wrong_period_count" }
@@ -130,17 +137,28 @@ fn limit_at(limits: Limits, t: Int, previous: Int, flow: Int, requested: Int) ->
 fn Market.reports(self, date: Int) -> Published {
   (terms, limits) = (@terms[date], @limits(date))
   names = traders.filter(name => terms.shares.has(name) or @flow_of(name) != 0)
+  var nominations = copy @nominations, shares = copy terms.shares
+  for name in terms.suspended {
+    nominations[(date, name)] = List.filled(period_count(terms), 0)
+    shares[name] = 0
+  }
+
   wishes = names.map(name => Wish {
     opening: Flow(@flow_of(name)),
-    requested: @nominations.get((date, name)) else List<Flow>.filled(period_count(terms), 0),
-    share: terms.shares.get(name) else 0,
+    requested: nominations.get((date, name)) else List<Flow>.filled(period_count(terms), 0),
+    share: shares.get(name) else 0,
   })
 
   allowed = day_model.schedule(wishes, limits) else panic("accepted terms can be reached")
   midnight = time.Date { year: 2027, month: 3, day: 1 }.start_of_day() + 24h * (date - 1) - 1h
   var link = LinkReport { traders: names, periods: [] }
-  var schedules =
-    names.map(trader => TraderReport { trader, opening: @flow_of(trader), periods: [] })
+  var schedules = names.map(trader => TraderReport {
+    trader,
+    suspended: terms.suspended.has(trader),
+    opening: @flow_of(trader),
+    periods: [],
+  })
+
   var previous = names.sum(name => @flow_of(name))
   for t, possible in day_model.possible_flows(limits) {
     starts_at = midnight + 1m * (t * terms.period_minutes)

@@ -1,5 +1,5 @@
 // Runs the largest day through the built server: the most traders and reductions, the largest flows
-// and shares, and a year of later terms to look ahead through.
+// and shares, and a year of later terms to look ahead through, which suspend everyone.
 import exec
 import json { Json }
 import random
@@ -12,7 +12,7 @@ data TraderLine { requested: Int, allowed: Int, cut: json.RawJson? }
 
 const most_traders = 200
 
-fn largest_terms(names: [Text]) -> Terms {
+fn largest_terms(names: [Text], suspends_all: Bool) -> Terms {
   Terms {
     period_minutes: 15,
     capacity: Capacity { forward: largest_flow, reverse: largest_flow },
@@ -21,7 +21,7 @@ fn largest_terms(names: [Text]) -> Terms {
     }),
     ramp: Ramp { up: 30_000, down: 30_000 },
     shares: Map.of_pairs(List.filled_by(names.size, i => (names[i], 1_000_000 - i * 5_000))),
-    suspended: [],
+    suspended: if suspends_all { names } else { [] },
   }
 }
 
@@ -34,7 +34,7 @@ fn main() {
   day = built_server.next_delivery_day()
   for ahead in 0..366 {
     later = day.plus_days(ahead) else panic("there's a next year")
-    put(operator, "/days/{later}", json.encode(largest_terms(names)))
+    put(operator, "/days/{later}", json.encode(largest_terms(names, suspends_all: ahead > 0)))
   }
 
   periods = operator.get_json<Day>("/days/{day}").periods
