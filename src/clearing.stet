@@ -37,6 +37,16 @@ pub fn clear(edit state: State, operator: Staff<Text>, day: Day, now: Moment) {
     }
   }
 
+  claim every name: Text {
+    if succeeds
+        and (old state).terms.row(day) is some(offered)
+        and offered.shares.has(name)
+        and offered.suspended.has(name) {
+      access.contents(state.schedules.row((day, name))) is some(schedule)
+        and only_winds_down(running_flow(old state, name), schedule)
+    }
+  }
+
   claim if is_sound(old state) { is_sound(state) }
   claim if succeeds and is_sound(old state) {
     state.terms.row(day) is some(offered)
@@ -50,6 +60,7 @@ pub fn clear(edit state: State, operator: Staff<Text>, day: Day, now: Moment) {
     else panic("terms that can't be reached are refused when they're set")
   publish(edit state, day, clearing, now)
   proof nobody_is_harmed(old state, state, day, clearing)
+  proof suspended_wind_down(old state, state, day, terms, clearing)
   proof if is_sound(old state) { stays_sound(old state, state, day, terms, clearing) }
 }
 
@@ -64,6 +75,15 @@ spec fn is_unharmed(flow: Int, schedule: Schedule, link: LinkSchedule) -> Bool {
       some(:ramp_down) => change < 0
       some(:forward_capacity | :reverse_capacity) => true
     }
+  }
+}
+
+// Says that a trader who ended the day before at `flow` asks for nothing, and that their flow never
+// grows or changes direction. So once it's 0, it stays there.
+spec fn only_winds_down(flow: Int, schedule: Schedule) -> Bool {
+  every t, allowed in schedule.allowed {
+    previous = if t == 0 { flow } else { schedule.allowed[t - 1] }
+    schedule.requested[t] == 0 and min(previous, 0) <= allowed <= max(previous, 0)
   }
 }
 
@@ -112,6 +132,7 @@ spec fn Clearing.follows_from(self, state: State, day: Day) -> Bool {
     and terms.matches(day, @limits)
     and is_closing_range(state.terms, day, @limits.closing)
     and is_schedule(@periods, @wishes, @limits)
+    and daily.schedule(@wishes, @limits) == some(@periods)
 }
 
 fn work_out(state: State, operator: Staff<Text>, day: Day, terms: Terms) -> Clearing? {
@@ -130,6 +151,31 @@ fn work_out(state: State, operator: Staff<Text>, day: Day, terms: Terms) -> Clea
 
   periods = try daily.schedule(wishes, limits)
   Clearing { names, wishes, limits, periods }
+}
+
+// What suspended traders nominated, or whether they did, makes no difference to any schedule.
+pub proof fn suspended_nominations_are_ignored(
+  a: State,
+  b: State,
+  day: Day,
+  from_a: Clearing,
+  from_b: Clearing,
+) {
+  require identical(b, State { ..a, nominations: b.nominations })
+  require a.terms.row(day) is some(terms) and every name: Text {
+    terms.suspended.has(name)
+      or identical(a.nominations.row((day, name)), b.nominations.row((day, name)))
+  }
+
+  require from_a.follows_from(a, day), from_b.follows_from(b, day)
+  claim from_a == from_b
+
+  same_members_sorted(from_a.names, from_b.names, (x, y) => x < y)
+  prove every i, wish in from_a.wishes { wish.requested == from_b.wishes[i].requested }
+  prove from_a.wishes == from_b.wishes
+  prove from_a.limits.capacities == from_b.limits.capacities
+  look_ahead.one_closing_range(a.terms, day, from_a.limits.closing, from_b.limits.closing)
+  prove from_a.limits == from_b.limits
 }
 
 spec fn Clearing.is_link_schedule(self, link: LinkSchedule) -> Bool {

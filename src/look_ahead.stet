@@ -49,6 +49,18 @@ pub spec fn is_closing_range(
   every flow: Flow { is_inside(flow, range) == can_go_on(all_terms, day, flow) }
 }
 
+pub proof fn one_closing_range(
+  all_terms: store.Table<Day, Terms>,
+  day: Day,
+  a: Capacity,
+  b: Capacity,
+) {
+  require is_closing_range(all_terms, day, a), is_closing_range(all_terms, day, b)
+  claim a == b
+
+  prove can_go_on(all_terms, day, -a.reverse) and can_go_on(all_terms, day, -b.reverse)
+}
+
 // Returns the flows that `day` may end with.
 fn closing_range(state: State, day: Day) -> Capacity {
   claim is_closing_range(state.terms, day, result)

@@ -36,6 +36,9 @@ pub fn set_terms(edit state: State, day: Day, take terms: Terms) {
   claim succeeds == (is_acceptable and look_ahead.has_way_forward(state))
   claim if is_acceptable { identical(state.terms.row(day), some(old terms)) }
   claim state.terms.differs_only_at(old state.terms, day)
+
+  // So a suspension alters no nomination or schedule, and leaves nothing behind when it's lifted.
+  claim identical(state, State { ..old state, terms: state.terms })
   claim if succeeds and is_sound(old state) { is_sound(state) }
 
   check_not_cleared(state, day)

@@ -75,3 +75,32 @@ proof fn trader_is_unharmed(clearing: Clearing, i: Int, schedule: Schedule, link
   require clearing.is_schedule_of(i, schedule), clearing.is_link_schedule(link)
   claim is_unharmed(clearing.wishes[i].opening, schedule, link)
 }
+
+proof fn suspended_wind_down(
+  before: State,
+  after: State,
+  day: Day,
+  terms: Terms,
+  clearing: Clearing,
+) {
+  require identical(before.terms.row(day), some(terms))
+  require clearing.follows_from(before, day), clearing.is_published(after, day)
+  claim every i, name in clearing.names {
+    if terms.suspended.has(name) {
+      access.contents(after.schedules.row((day, name))) is some(schedule)
+        and only_winds_down(running_flow(before, name), schedule)
+    }
+  } by {
+    if terms.suspended.has(name)
+        and access.contents(after.schedules.row((day, name))) is some(saved) {
+      trader_winds_down(clearing, i, saved)
+    }
+  }
+}
+
+proof fn trader_winds_down(clearing: Clearing, i: Int, schedule: Schedule) {
+  require is_schedule(clearing.periods, clearing.wishes, clearing.limits),
+    0 <= i < clearing.wishes.size
+  require clearing.is_schedule_of(i, schedule), every flow in schedule.requested { flow == 0 }
+  claim only_winds_down(clearing.wishes[i].opening, schedule)
+}
