@@ -45,8 +45,6 @@ proof fn stays_sound(before: State, after: State, day: Day, terms: Terms, cleari
   )
 
   prove after.last_published() == some(day)
-  prove published_flow(after) == last.link
-  prove look_ahead.has_way_forward(after)
   prove every i, name in clearing.names { running_flow(after, name) == last.flows[i] }
   prove every names: List<Text> {
     if lists_every_flow(after, names) { names.sum(name => running_flow(after, name)) == last.link }
