@@ -30,6 +30,7 @@
 - A day's terms may have a list `suspended`, which is empty if it's left out, as in data from before it existed. Each name has to be in that day's shares and come only once, or the terms get 400 `bad_suspension`. Everyone who can read the terms sees the list as it was given.
 - A suspension is for that day alone. The operator sets or lifts it by replacing the terms.
 - A suspended trader who nominates for that day gets 403 `suspended`, ahead of `cleared`, `closed` and `wrong_period_count`. An earlier nomination is kept, they can still read it, and it counts again if the suspension is lifted before clearing.
+- Retrying a nomination from before the suspension, under its idempotency key, gets the first reply and changes nothing.
 - At clearing, a suspended trader asks for 0 in every period with a share of 0, and the reports show that request. Any flow from the day before is ramped down by the usual rules. They still get a schedule, and every trader's schedule says whether they were `suspended`.
 - Where capacity reductions overlap, the lowest applies.
 - Nothing is cleared automatically. The operator can clear a day from the start of the day before, and can still set terms for a missed day and clear it later. The ramp is still measured from the scheduled flows, whatever the link really carried.
