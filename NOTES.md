@@ -2,21 +2,24 @@
 
 ## Rules that must always hold
 1. The link's flow never exceeds its capacity, in either direction.
-2. The link's flow never changes by more than the ramp limit, including the step from the previous day.
+2. The link's flow never changes by more than the ramp limit, including the step from the previous day. The one exception is the revised flow's drop exactly to an outage's capacity. A published day's first step is measured from the revised flow when it was cleared.
 3. Traders' whole megawatts add up exactly to the link's flow.
-4. A change that eases the breached ramp limit is never trimmed on account of that limit. At midnight, a trader's change is from the flow that they themselves ended the day with.
+4. A change that eases the breached ramp limit is never trimmed on account of that limit. At midnight, a trader's change is from the revised flow that they themselves ended the day with, which for a published schedule is as it stood at clearing.
 5. Every cut has a true reason: the requests broke the limit that it names, and the link is run right up to that limit.
 6. A trader who is cut still gets at least their share of the room, rounded down. A suspended trader's share counts as 0.
-7. Only a trader can change their own nomination, no other trader can read it or their schedule, and a published schedule never changes.
+7. Only a trader can change their own nomination, no other trader can read it or their schedule, and a published schedule never changes. A cleared day's outages and revised flows are all that can change, and revised flows are as private as published ones.
 8. Terms that were accepted can always be reached when their day is cleared.
 9. What a suspended trader nominated makes no difference to anyone's schedule that day, or to the link's.
 10. Suspending never alters a nomination or a published schedule. A suspension that's lifted before clearing leaves no trace in the schedules.
 11. Rules 1 to 3 hold whoever is suspended.
+12. Rules 1 to 6 and 9 cover revised flows too, in whatever order days are cleared and outages replaced.
+13. The link's revised flow lies between 0 and its published flow, and within every outage's capacity.
+14. No outage alters a published opening, request, flow or cut, or leaves accepted terms out of reach.
 
 ## Other rules that a user would notice
 - The link starts at 0, so the service has to start on a link that's at rest.
-- Terms are refused if the link can't ramp from its published flow in time for them. There's no emergency override, so the operator has to taper the capacity.
-- Looking ahead stops at a day with no terms.
+- Terms are refused if the link can't ramp from its revised flow in time for them. Unless an outage has brought that down, the operator has to taper the capacity.
+- Looking ahead stops at a day with no terms, both when terms are set and when outages are replaced.
 - The ramp limit outranks a trader's wish to come down. One who asks for 0 can be left carrying flow until the link has ramped down.
 - Capacity goes by the same shares as the ramp, and holding a flow gives no right to keep it. So 1 MW less capacity can move a trader a long way.
 - A cut's reason outranks the secrecy of the others' combined flow. A trader may work that out from their own schedule, and with two traders it's the other one's.
@@ -33,9 +36,16 @@
 - Retrying a nomination from before the suspension, under its idempotency key, gets the first reply and changes nothing.
 - At clearing, a suspended trader asks for 0 in every period with a share of 0, and the reports show that request. Any flow from the day before is ramped down by the usual rules. They still get a schedule, and every trader's schedule says whether they were `suspended`.
 - Where capacity reductions overlap, the lowest applies.
-- Nothing is cleared automatically. The operator can clear a day from the start of the day before, and can still set terms for a missed day and clear it later. The ramp is still measured from the scheduled flows, whatever the link really carried.
-- Days that have terms are cleared in order. A day without terms can be skipped only if every trader ended the last cleared day at 0, and can't be given terms afterward.
-- Every trader can read a day's terms, including the others' names and shares.
+- Nothing is cleared automatically. The operator can clear a day from the start of the day before, and can still set terms for a missed day and clear it later. The ramp is measured from the revised flows, so hours that didn't run count as run until they're recorded as an outage.
+- Days that have terms are cleared in order. A day without terms can be skipped only if every trader's revised flow ended the last cleared day at 0, and can't be given terms afterward.
+- The operator replaces a cleared day's outages as a whole list. An outage has the form and limits of a reduction, the lowest applies, and its periods may be past or future.
+- A well-formed list of outages is refused, in this order: with 404 if the day has no published schedule, 409 `too_late` unless it's the last cleared day or the calendar day before that, 400 `no_such_period`, and 409 `unreachable`.
+- Outages are `unreachable` if accepted terms could no longer be reached, or if the following day is cleared and the link wouldn't end this one between 0 and the flow that the following day was cleared from, inclusive. Adding an outage is never unreachable.
+- Revised flows are settled by the rules of clearing, with the same shares, netting and ties. Each trader asks for their published flow, from their revised flow in the period before, across midnight too. Nothing looks ahead to an outage, and the link comes back from one within the ramp limit.
+- Only the link's revised flow is bounded by its published one. A trader's can be larger, if the ramp holds back their change, and a suspended trader's can grow again after an outage.
+- A following day that's already cleared is revised too. A trader who is left with a flow into it, but had no schedule there, joins it with a share of 0 and a published schedule of zeros, for as long as they have that flow.
+- A curtailment's size is the distance between the revised and allowed flows, whichever is larger. One for the ramp has the same explanation as a cut for the ramp.
+- Every trader can read a day's terms and outages, including the others' names and shares.
 - Only the operator adds traders. Leaving one out of a day's shares stops them from nominating for it, but not from reading its terms.
 - The operator chooses a trader's first password, and so can act as them until they change it. The operator can't reset a password, and no account is disabled or removed.
 - A day's terms list at most 200 traders and 200 reductions. A flow or a limit is at most 100,000 MW, and a share at most 1,000,000. A trader's name is 1 to 40 lower-case letters, digits or hyphens.
