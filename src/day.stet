@@ -139,31 +139,44 @@ pub fn schedule(wishes: [Wish], limits: Limits) -> List<Period>? {
   claim (result is not none) == is_inside(opening, limits.opening_range())
   claim if result is some(periods) { is_schedule(periods, wishes, limits) }
 
-  var flows = wishes.map(wish => wish.opening), periods = List<Period>()
-  if not limits.opening_range().holds(flows.sum(flow => Int(flow))) { return none }
+  if not limits.opening_range().holds(wishes.sum(wish => Int(wish.opening))) { return none }
+  settle_in_turn(wishes, limits.usable(), limits.ramp)
+}
 
-  capacities = limits.usable()
+// Says that each period is settled from the one before, under its own capacity.
+pub spec fn is_settled_in_turn(
+  periods: [Period],
+  wishes: [Wish],
+  capacities: [Capacity],
+  ramp: Ramp,
+) -> Bool {
+  periods.size == capacities.size
+    and (every wish in wishes { wish.requested.size == periods.size })
+    and (every p in periods { p.outcome.flows.size == wishes.size })
+    and every t, p in periods {
+      is_settled(p.outcome, p.positions, p.usable, ramp)
+        and p.usable == capacities[t]
+        and follows_on(periods, t, wishes)
+    }
+}
+
+// This doesn't look ahead, so the link drops at once to a capacity that's more than a step away.
+pub fn settle_in_turn(wishes: [Wish], capacities: [Capacity], ramp: Ramp) -> List<Period> {
+  require every wish in wishes { wish.requested.size == capacities.size }
+  claim is_settled_in_turn(result, wishes, capacities, ramp)
+
+  var flows = wishes.map(wish => wish.opening), periods = List<Period>()
   for t, usable in capacities {
     invariant periods.size == t and flows.size == wishes.size
     invariant flows
       == if t == 0 { wishes.map(wish => wish.opening) } else { periods[t - 1].outcome.flows }
-    invariant if t < capacities.size {
-      is_inside(flows.sum(), one_step_from(capacities[t], limits.ramp))
-    }
-
-    invariant every done, p in periods {
-      previous = if done == 0 { opening } else { periods[done - 1].outcome.link }
-      p.usable == capacities[done]
-        and is_within_limits(previous, p.outcome.link, p.usable, limits.ramp)
-    }
-
-    invariant every p in periods { is_settled(p.outcome, p.positions, p.usable, limits.ramp) }
+    invariant every p in periods { is_settled(p.outcome, p.positions, p.usable, ramp) }
 
     positions = List.filled_by(wishes.size, i => {
       Position { previous: flows[i], requested: wishes[i].requested[t], share: wishes[i].share }
     })
 
-    outcome = period.settle(positions, usable, limits.ramp)
+    outcome = period.settle(positions, usable, ramp)
     flows = outcome.flows
     periods.push(Period { positions, usable, outcome })
   }

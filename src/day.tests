@@ -34,6 +34,13 @@ test "a capacity that can't be reached in time has no schedule" {
   expect link_flows(401, 0, limits_of([600, 0])) is none
 }
 
+test "without looking ahead, the link drops to a capacity at once, and ramps back" {
+  limits = limits_of([600, 50, 600, 600])
+  wish = Wish { opening: 600, requested: List.filled(4, 600), share: 1 }
+  periods = settle_in_turn([wish], limits.capacities, limits.ramp)
+  expect periods.map(p => p.outcome.link) == [600, 50, 150, 250]
+}
+
 type SmallFlow = Int where -9 <= it <= 9
 type SmallLimit = Int where 0 <= it <= 12
 type SmallRamp = Int where 0 <= it <= 5

@@ -61,6 +61,18 @@ pub spec fn is_within_limits(previous: Int, flow: Int, capacity: Capacity, ramp:
   -capacity.reverse <= flow <= capacity.forward and -ramp.down <= flow - previous <= ramp.up
 }
 
+// Says that the link comes from outside its capacity to exactly that capacity.
+pub spec fn is_drop(previous: Int, flow: Int, capacity: Capacity) -> Bool {
+  (flow == capacity.forward and flow < previous) or (flow == -capacity.reverse and flow > previous)
+}
+
+// Says that the ramp limit would hold the link beyond both its capacity and the net request.
+// Neither clearing nor revising gets into that position.
+pub spec fn is_stranded(previous: Int, requested: Int, capacity: Capacity, ramp: Ramp) -> Bool {
+  previous - ramp.down > max(capacity.forward, requested)
+    or previous + ramp.up < min(-capacity.reverse, requested)
+}
+
 // Returns the link's allowed flow, and the limit that kept it from `requested`. If that breaks two
 // limits, only the tighter is named, since keeping to it keeps to both. The ramp wins a tie.
 fn limit_link(previous: Int, requested: Int, capacity: Capacity, ramp: Ramp) -> (Int, Limit?) {
@@ -94,7 +106,10 @@ pub spec fn is_settled(
   (previous, requested) = (positions.sum(p => p.previous), positions.sum(p => p.requested))
   outcome.flows.size == positions.size
     and outcome.flows.sum() == outcome.link
-    and is_within_limits(previous, outcome.link, capacity, ramp)
+    and (if not is_stranded(previous, requested, capacity, ramp) {
+      is_within_limits(previous, outcome.link, capacity, ramp)
+        or is_drop(previous, outcome.link, capacity)
+    })
     and match outcome.breached {
       none => every i, p in positions { outcome.flows[i] == p.requested }
       some(limit) => {
@@ -109,11 +124,14 @@ pub spec fn is_settled(
     }
 }
 
+// If the capacity is more than a step away, as in an outage, a request that's over it drops the
+// link to it at once.
 pub fn settle(positions: [Position], capacity: Capacity, ramp: Ramp) -> Outcome {
-  proved require -capacity.reverse - ramp.up
-    <= positions.sum(p => p.previous)
-    <= capacity.forward + ramp.down
+  spec before = positions.sum(p => p.previous)
   claim is_settled(result, positions, capacity, ramp)
+  claim if -capacity.reverse - ramp.up <= before <= capacity.forward + ramp.down {
+    is_within_limits(before, result.link, capacity, ramp)
+  }
 
   // A change that eases the breached ramp limit is never trimmed on account of that limit.
   claim every i, p in positions {

@@ -38,3 +38,14 @@ test "the tighter of two breached limits is named, and the ramp wins a tie" {
   expect settled(moves, Capacity { forward: 600, reverse: 0 }) == ([450, 150], :ramp_up)
   expect settled(moves, Capacity { forward: 599, reverse: 0 }) == ([300, 299], :forward_capacity)
 }
+
+test "a capacity that's more than a step away is shared out at once" {
+  positions = [
+    Position { previous: -500, requested: -450, share: 1 },
+    Position { previous: -300, requested: -300, share: 3 },
+    Position { previous: 60, requested: 60, share: 1 },
+  ]
+
+  expect settle(positions, Capacity { forward: 0, reverse: 40 }, ramp)
+    == Outcome { link: -40, flows: [-25, -75, 60], breached: :reverse_capacity }
+}
