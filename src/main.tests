@@ -668,6 +668,33 @@ test "a suspension that races with a nomination and clearing either counts whole
   })
 }
 
+// Sets a day's terms, and has Ann and Bo ask for these flows all day.
+fn open_day(people: People, day: Str, anns: Int = 200, bos: Int = 400) {
+  expect people.operator.put(day, equal_terms).status() == 200
+  expect nominate(people.ann, day, [anns]).status() == 200
+  expect nominate(people.bo, day, [bos]).status() == 200
+}
+
+// Opens and clears a day, and waits until the next can be cleared.
+fn run_day(people: People, day: Str, anns: Int = 200, bos: Int = 400) {
+  open_day(people, day, anns, bos)
+  expect clear(people.operator, day).status() == 200
+  wait(24 * hour)
+}
+
+test "with no outage, the revised flows are the published ones" with scenarios {
+  with_market(people => {
+    People { operator, ann, bo } = people
+    for day in [tomorrow, second_day] { run_day(people, day, 200, 450) }
+    expect ann.get(tomorrow).json_at("outages") == "[]"
+
+    (link, bos) = (operator.get("{tomorrow}/link"), bo.get("{second_day}/schedule"))
+    expect has_flows(link, "revised", [100, 200, 300, 400, 500, 600])
+    expect bos.int_at("revised_opening") == 400 and has_flows(bos, "revised", [400])
+    expect not link.body.contains("curtail") and not bos.body.contains("curtail")
+  })
+}
+
 test "no other trader can tell what Ann has nominated" with scenarios {
   two_worlds.run(with_server, worlds => {
     operator = log_in("operator")

@@ -1,12 +1,12 @@
-// Proves that nothing a trader can GET depends on another trader's stored nomination or schedule.
-// Nothing calls this code.
+// Proves that nothing a trader can GET depends on another trader's stored nomination, schedule or
+// revised flows. Nothing calls this code.
 import error
 import server/http { SignedIn }
 import server/private_rows { Private }
 import ./calendar { Day }
 import ./reports { TraderReport }
 import ./routes { DayResponse, NominationResponse }
-import ./state { Nomination, Schedule, State }
+import ./state { Nomination, Revision, Schedule, State }
 
 // Every GET that reads the stored data and isn't only for the operator. Add a case for each new
 // one.
@@ -39,6 +39,7 @@ pub fn others_rows_change_no_reply(
   key: (Day, Text),
   nomination: Private<Nomination>?,
   schedule: Private<Schedule>?,
+  revision: Private<Revision>?,
 ) -> ProofOnly<Bool> fails nothing {
   claim result
 
@@ -53,6 +54,11 @@ pub fn others_rows_change_no_reply(
   match schedule {
     some(row) => state.schedules.put(key, row)
     none => state.schedules.remove(key)
+  }
+
+  match revision {
+    some(row) => state.revisions.put(key, row)
+    none => state.revisions.remove(key)
   }
 
   after = outcome_of(state, caller, get, day)

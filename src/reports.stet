@@ -4,8 +4,8 @@ import json { Json }
 import ./calendar { Day }
 import ./market
 import ./period { Capacity, Flow, Limit, Megawatts, Ramp, allowance }
-import ./state { LinkPeriod, LinkSchedule, Schedule, State }
-import ./terms { Terms }
+import ./state { LinkPeriod, LinkRevision, LinkSchedule, Revision, Schedule, State }
+import ./terms { Terms, outage_capacity }
 
 pub table Reason            | explanation: Str {
   ramp_up                   | "Together, the requests would have raised the flow faster than the ramp limit allows."
@@ -14,6 +14,8 @@ pub table Reason            | explanation: Str {
   reverse_capacity          | "Together, the requests were over the link's reverse capacity."
   upcoming_forward_capacity | "The link has to ramp in time for a lower forward capacity in a later period."
   upcoming_reverse_capacity | "The link has to ramp in time for a lower reverse capacity in a later period."
+  forward_outage            | "Together, the allowed flows were over the forward capacity that an outage left."
+  reverse_outage            | "Together, the allowed flows were over the reverse capacity that an outage left."
 }
 
 // `capacity` is what the operator set for the period.
@@ -46,11 +48,29 @@ spec fn is_true_reason(
     :reverse_capacity | :upcoming_reverse_capacity => period.breached == :reverse_capacity
       and megawatts == period.usable.reverse
       and (reason == :upcoming_reverse_capacity) == (megawatts < capacity.reverse)
+    :forward_outage | :reverse_outage => false
   }
 }
 
-pub fn link_schedule(state: State, day: Day) -> LinkSchedule {
-  state.link.get(day) else fail error.not_found("That day hasn't been cleared.")
+table curtailment_reason(limit: Limit) -> Reason {
+  :ramp_up          => :ramp_up
+  :ramp_down        => :ramp_down
+  :forward_capacity => :forward_outage
+  :reverse_capacity => :reverse_outage
+}
+
+// Says that `reason` names the limit that a revised period breached, or that there's neither.
+spec fn is_true_curtailment(reason: Reason?, breached: Limit?) -> Bool {
+  (reason, breached) is (none, none)
+    | (some(:ramp_up), some(:ramp_up))
+    | (some(:ramp_down), some(:ramp_down))
+    | (some(:forward_outage), some(:forward_capacity))
+    | (some(:reverse_outage), some(:reverse_capacity))
+}
+
+pub fn link_schedules(state: State, day: Day) -> (LinkSchedule, LinkRevision) {
+  published = state.link.get(day) else fail error.not_found("That day hasn't been cleared.")
+  (published, state.revised_link(day) else panic("a cleared day has revised flows"))
 }
 
 pub data LinkReport is Json {
@@ -67,6 +87,8 @@ pub data LinkLine {
   flow: Flow,
   usable_capacity: Capacity,
   limited_by: Reason?,
+  revised: Flow,
+  curtailed_by: Reason?,
 }
 
 spec fn LinkLine.shows(self, day: Day, terms: Terms, t: Int, saved: LinkPeriod) -> Bool {
@@ -97,11 +119,19 @@ pub fn for_link(state: State, day: Day) -> LinkReport {
       and every t, line in result.periods { line.shows(day, offered, t, saved.periods[t]) }
   }
 
-  (link, terms) = (link_schedule(state, day), market.terms_for(state, day))
+  claim if succeeds and state.revised_link(day) is some(saved) {
+    every t, line in result.periods {
+      line.revised == saved.periods[t].flow
+        and is_true_curtailment(line.curtailed_by, saved.periods[t].breached)
+    }
+  }
+
+  (link, revised) = link_schedules(state, day)
+  terms = market.terms_for(state, day)
   LinkReport {
     day,
     cleared_at: link.cleared_at,
-    traders: state.schedules.all().under(day).keys().map(((_, name)) => name),
+    traders: state.traders_on(day),
     periods: List.filled_by(link.periods.size, t => LinkLine {
       period: t + 1,
       starts_at: calendar.period_start(day, terms.period_minutes, t),
@@ -111,6 +141,8 @@ pub fn for_link(state: State, day: Day) -> LinkReport {
       limited_by: link.periods[t].breached.map(limit => {
         reason_for(limit, link.periods[t].usable, terms.capacity_in(t + 1))
       }),
+      revised: revised.periods[t].flow,
+      curtailed_by: revised.periods[t].breached.map(limit => curtailment_reason(limit)),
     }),
   }
 }
@@ -120,21 +152,32 @@ pub data TraderReport is Json {
   trader: Text,
   suspended: Bool,
   opening: Flow,
+  revised_opening: Flow,
   periods: List<TraderLine>,
 }
 
-pub data TraderLine { period: Int, starts_at: Moment, requested: Flow, allowed: Flow, cut: Cut? }
+pub data TraderLine {
+  period: Int,
+  starts_at: Moment,
+  requested: Flow,
+  allowed: Flow,
+  cut: Cut?,
+  revised: Flow,
+  curtailment: Cut?,
+}
 
-// `megawatts` is how far the allowed flow is from the request, and `limit` is what the whole link
-// was held to.
+// `megawatts` is how far the allowed flow is from the request, or in a curtailment from the revised
+// flow. `limit` is what the whole link was held to.
 pub data Cut { megawatts: Int, reason: Reason, limit: Megawatts, explanation: Text }
 
 pub fn for_trader(
   day: Day,
   terms: Terms,
   link: LinkSchedule,
+  revised_link: LinkRevision,
   trader: Str,
   schedule: Schedule,
+  revision: Revision,
 ) -> TraderReport {
   claim result.periods.size == schedule.allowed.size
   claim every t, line in result.periods {
@@ -163,8 +206,24 @@ pub fn for_trader(
     }
   }
 
+  claim result.revised_opening == revision.opening
+  claim every t, line in result.periods {
+    line.revised == revision.flows[t]
+      and (line.curtailment is none) == (line.revised == line.allowed)
+  }
+
+  claim every t, line in result.periods {
+    if line.curtailment is some(cut) {
+      cut.megawatts == max(line.allowed - line.revised, line.revised - line.allowed)
+        and revised_link.periods[t].breached is some(limit)
+        and is_true_curtailment(cut.reason, limit)
+        and cut.limit == allowance(limit, outage_capacity(revised_link.outages, t + 1), terms.ramp)
+        and cut.explanation == cut.reason.explanation
+    }
+  }
+
   periods = List.filled_by(schedule.allowed.size, t => {
-    (requested, allowed) = (schedule.requested[t], schedule.allowed[t])
+    (requested, allowed, revised) = (schedule.requested[t], schedule.allowed[t], revision.flows[t])
     TraderLine {
       period: t + 1,
       starts_at: calendar.period_start(day, terms.period_minutes, t),
@@ -175,6 +234,12 @@ pub fn for_trader(
       } else {
         explain_cut((requested - allowed).abs(), link.periods[t], terms, t + 1)
       },
+      revised,
+      curtailment: if revised == allowed {
+        none
+      } else {
+        explain_curtailment((allowed - revised).abs(), revised_link, terms.ramp, t)
+      },
     }
   })
 
@@ -183,6 +248,7 @@ pub fn for_trader(
     trader,
     suspended: terms.suspended.has(trader),
     opening: schedule.opening,
+    revised_opening: revision.opening,
     periods,
   }
 }
@@ -194,6 +260,18 @@ fn explain_cut(megawatts: Int, link: LinkPeriod, terms: Terms, number: Int) -> C
     megawatts,
     reason,
     limit: limit.megawatts(link.usable, terms.ramp),
+    explanation: reason.explanation,
+  }
+}
+
+fn explain_curtailment(megawatts: Int, link: LinkRevision, ramp: Ramp, t: Int) -> Cut {
+  limit =
+    link.periods[t].breached else panic("`settle` only cuts a trader when a limit is breached")
+  reason = curtailment_reason(limit)
+  Cut {
+    megawatts,
+    reason,
+    limit: limit.megawatts(outage_capacity(link.outages, t + 1), ramp),
     explanation: reason.explanation,
   }
 }

@@ -9,8 +9,8 @@ import ./clearing
 import ./market
 import ./period { Flow }
 import ./reports { LinkReport, TraderReport }
-import ./state { database, Nomination, State }
-import ./terms { Terms }
+import ./state { database, Nomination, Revision, Schedule, State, both_schedules }
+import ./terms { Reductions, Terms }
 
 // privacy.stet lists each GET that a trader may call.
 pub fn add_routes(edit router: http.Router<Text>) {
@@ -32,6 +32,7 @@ pub data DayResponse is Json {
   periods: Int,
   is_cleared: Bool,
   terms: Terms,
+  outages: Reductions,
 }
 
 pub fn describe_day(state: State, day: Day) -> DayResponse {
@@ -42,6 +43,7 @@ pub fn describe_day(state: State, day: Day) -> DayResponse {
     periods: terms.period_count(day),
     is_cleared: state.link.has(day),
     terms,
+    outages: state.outages_on(day),
   }
 }
 
@@ -94,15 +96,30 @@ fn show_own_schedule(caller: SignedIn<Text>, request: Request, day: Day) -> Trad
 
 pub fn own_schedule(state: State, caller: SignedIn<Text>, day: Day) -> TraderReport {
   trader = access.viewer_for(state, caller)
-  link = reports.link_schedule(state, day)
-  schedule = error.found(trader.read(error.found(state.schedules.get((day, trader.name())))))
-  reports.for_trader(day, market.terms_for(state, day), link, trader.name(), schedule)
+  key = (day, trader.name())
+  published = state.schedules.get(key).map(stored => error.found(trader.read(stored)))
+  revised = state.revisions.get(key).map(stored => error.found(trader.read(stored)))
+  describe_schedule(state, day, trader.name(), published, revised)
 }
 
 fn show_schedule(operator: Staff<Text>, request: Request, day: Day, trader: Str) -> TraderReport {
   database.read(request, state => {
-    link = reports.link_schedule(state, day)
-    schedule = access.read_as_operator(operator, error.found(state.schedules.get((day, trader))))
-    reports.for_trader(day, market.terms_for(state, day), link, trader, schedule)
+    key = (day, trader)
+    published = state.schedules.get(key).map(stored => access.read_as_operator(operator, stored))
+    revised = state.revisions.get(key).map(stored => access.read_as_operator(operator, stored))
+    describe_schedule(state, day, trader, published, revised)
   })
+}
+
+fn describe_schedule(
+  state: State,
+  day: Day,
+  trader: Str,
+  published: Schedule?,
+  revised: Revision?,
+) -> TraderReport {
+  (link, revised_link) = reports.link_schedules(state, day)
+  (schedule, revision) = error.found(both_schedules(published, revised))
+  terms = market.terms_for(state, day)
+  reports.for_trader(day, terms, link, revised_link, trader, schedule, revision)
 }

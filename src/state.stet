@@ -6,7 +6,7 @@ import server/store
 import ./calendar { Day }
 import ./period { Capacity, Flow, Limit }
 import ./soundness
-import ./terms { Terms }
+import ./terms { Reductions, Terms }
 
 pub const operator_role = 1
 
@@ -47,6 +47,31 @@ fn LinkSchedule.is_sum_of(self, traders_flows: [List<Flow>]) -> Bool {
   true
 }
 
+// What the outages leave a trader with. `opening` is their revised flow at the end of the day
+// before.
+pub data Revision { opening: Flow, flows: List<Flow> } where not flows.is_empty()
+
+// A capacity that's `breached` here is an outage's.
+pub data RevisedPeriod { flow: Flow, breached: Limit? }
+
+pub data LinkRevision { outages: Reductions, periods: List<RevisedPeriod> }
+  where not periods.is_empty()
+
+// Fills in whichever of a trader's two rows is missing. Returns none if they have no part in the
+// day.
+pub fn both_schedules(published: Schedule?, revised: Revision?) -> (Schedule, Revision)? {
+  match (published, revised) {
+    (some(schedule), some(revision)) => (schedule, revision)
+    (some(schedule), none) =>
+      (schedule, Revision { opening: schedule.opening, flows: schedule.allowed })
+    (none, some(revision)) => {
+      zeros = List<Flow>.filled(revision.flows.size, 0)
+      (Schedule { opening: 0, requested: zeros, allowed: zeros }, revision)
+    }
+    (none, none) => none
+  }
+}
+
 pub type State {
   // By member id. The operator is a member too, but isn't in this table.
   pub traders: store.Table<Text, Trader, store.InMemory, TraderIndexes> = store.Table(),
@@ -56,6 +81,12 @@ pub type State {
   // These are by day and trader's name, who is also the row's owner.
   pub nominations: store.Table<(Day, Text), Private<Nomination>> = store.Table(),
   pub schedules: store.Table<(Day, Text), Private<Schedule>> = store.Table(),
+
+  // A day is in these once outages have been recorded for it or for the day before. Until then, its
+  // revised flows are the published ones. A trader who only joins a day by being left with a flow
+  // has a revision, but no row in `schedules`.
+  pub link_revisions: store.Table<Day, LinkRevision> = store.Table(),
+  pub revisions: store.Table<(Day, Text), Private<Revision>> = store.Table(),
 }
 
 pub State is store.Tables
@@ -75,6 +106,23 @@ pub fn State.is_final(self, day: Day) -> Bool {
   claim result == any cleared: Day { @link.row(cleared) is not none and day <= cleared }
 
   @last_cleared() is some(last) and day <= last
+}
+
+pub fn State.outages_on(self, day: Day) -> Reductions { @link_revisions.get(day)?.outages else [] }
+
+// Returns none if the day hasn't been cleared.
+pub fn State.revised_link(self, day: Day) -> LinkRevision? {
+  published = try @link.get(day)
+  @link_revisions.get(day) else LinkRevision {
+    outages: [],
+    periods: published.periods.map(p => RevisedPeriod { flow: p.flow, breached: none }),
+  }
+}
+
+// Returns everyone who has a published or a revised schedule, in alphabetical order.
+pub fn State.traders_on(self, day: Day) -> List<Text> {
+  keys = @schedules.all().under(day).keys() + @revisions.all().under(day).keys()
+  Set.of(keys.map(((_, name)) => name)).keys().sorted()
 }
 
 // Nothing flows on a day that has no schedule.
@@ -124,7 +172,7 @@ pub State is saved_state.Stored {
   // This runs after every change, whichever route made it. If a rule is broken, nothing is saved.
   fn rules(before: State, after: State, edit tx: Tx) {
     // A new table won't compile until it's listed here.
-    State { traders, terms, link, nominations, schedules } = after
+    State { traders, terms, link, nominations, schedules, link_revisions, revisions } = after
     is_operator = tx.role >= operator_role
 
     only_added = traders.all_changes(before.traders, (_, was, _) => is_operator and was is none)
@@ -159,8 +207,23 @@ pub State is saved_state.Stored {
       and link.all_changes(before.link, (day, _, _) => not before.is_final(day))
       and nominations.all_changes(before.nominations, ((day, _), _, _) => not before.is_final(day))
       and schedules.all_changes(before.schedules, ((day, _), _, _) => not before.is_final(day))
-    kept_stays_final = tx.keeps_rule("nothing about a cleared day changes", stays_final)
+    kept_stays_final =
+      tx.keeps_rule("only a cleared day's outages and revised flows change", stays_final)
     proved require kept_stays_final
+
+    operator_revises = link_revisions.all_changes(
+      before.link_revisions,
+      (day, _, _) => is_operator and link.has(day),
+    )
+      and revisions.all_changes(before.revisions, ((day, name), _, row) => {
+        is_operator and link_revisions.has(day) and (row is none or row?.owner == name)
+      })
+
+    kept_operator_revises = tx.keeps_rule(
+      "the operator revises a cleared day, and each trader owns their revised flows",
+      operator_revises,
+    )
+    proved require kept_operator_revises
 
     // `clear` is proved to keep these three. They also cover any other code that publishes a day.
     within_limits = link.all_changes(before.link, (day, _, _) => after.is_within_limits(day))

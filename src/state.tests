@@ -93,7 +93,38 @@ test "the operator clears a day, and each trader owns their schedule" {
   })
 }
 
-test "nothing about a cleared day changes" {
+// Saves a revision in which Ann has these flows first, and then keeps the last of them.
+fn revise(edit state: State, day: Day, first: [Flow], outages: Reductions = [], opening: Flow = 0) {
+  flows = List.filled_by(24, t => first[min(t, first.size - 1)])
+  periods = flows.map(flow => RevisedPeriod { flow, breached: none })
+  state.link_revisions.put(day, LinkRevision { outages, periods })
+  state.revisions.put((day, "ann"), Private("ann", Revision { opening, flows }))
+}
+
+test "the operator revises a cleared day, and each trader owns their revised flows" {
+  var before = with_traders()
+  publish(edit before, monday, [10])
+  expect is_allowed(before, "operator", state => revise(edit state, monday, [10]))
+  expect not is_allowed(before, "ann-id", state => revise(edit state, monday, [10]))
+  expect not is_allowed(before, "operator", state => revise(edit state, wednesday, [0]))
+
+  idle = Revision { opening: 0, flows: List.filled(24, 0) }
+  expect not is_allowed(
+    before,
+    "operator",
+    state => state.revisions.put((monday, "bo"), Private("bo", idle)),
+  )
+
+  revise(edit before, monday, [10])
+  (member_id, owner) = each(("operator", "bo"), ("operator", "ann"), ("bo-id", "bo"))
+  expect is_allowed(
+    before,
+    member_id,
+    state => state.revisions.put((monday, "bo"), Private(owner, idle)),
+  ) == (member_id == "operator" and owner == "bo")
+}
+
+test "nothing else about a cleared day changes" {
   var before = with_traders()
   publish(edit before, monday, [10])
   expect not is_allowed(before, "operator", state => publish(edit state, monday, [20]))

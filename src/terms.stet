@@ -37,22 +37,30 @@ pub Terms is Json
 
 pub fn Terms.period_count(self, day: Day) -> Int { calendar.period_count(day, @period_minutes) }
 
-// Says that `capacity` is what the operator set for this period. In each direction, it's the lowest
-// of the day's capacity and the reductions that cover the period.
-pub spec fn Terms.is_capacity_in(self, number: Int, capacity: Capacity) -> Bool {
-  covering = @reductions.filter(r => r.first_period <= number <= r.last_period)
-  capacity.forward <= @capacity.forward
-    and capacity.reverse <= @capacity.reverse
+// Says that in each direction, `capacity` is the lowest of `full` and the reductions that cover
+// this period.
+pub spec fn is_reduced(
+  capacity: Capacity,
+  full: Capacity,
+  reductions: [Reduction],
+  number: Int,
+) -> Bool {
+  covering = reductions.filter(r => r.first_period <= number <= r.last_period)
+  capacity.forward <= full.forward
+    and capacity.reverse <= full.reverse
     and (every r in covering {
       if r.forward is some(limit) { capacity.forward <= limit }
     })
     and (every r in covering {
       if r.reverse is some(limit) { capacity.reverse <= limit }
     })
-    and (capacity.forward == @capacity.forward
-      or any r in covering { r.forward == capacity.forward })
-    and (capacity.reverse == @capacity.reverse
-      or any r in covering { r.reverse == capacity.reverse })
+    and (capacity.forward == full.forward or any r in covering { r.forward == capacity.forward })
+    and (capacity.reverse == full.reverse or any r in covering { r.reverse == capacity.reverse })
+}
+
+// Says that `capacity` is what the operator set for this period.
+pub spec fn Terms.is_capacity_in(self, number: Int, capacity: Capacity) -> Bool {
+  is_reduced(capacity, @capacity, @reductions, number)
 }
 
 // Says that `limits` has this day's periods, capacities and ramp limits.
@@ -65,8 +73,22 @@ pub spec fn Terms.matches(self, day: Day, limits: Limits) -> Bool {
 pub fn Terms.capacity_in(self, number: Int) -> Capacity {
   claim @is_capacity_in(number, result)
 
-  var capacity = @capacity
-  for reduction in @reductions {
+  reduced(@capacity, @reductions, number)
+}
+
+// What a day's outages leave of a period. The terms' own capacity doesn't come into it, since the
+// published flows are within that already.
+pub fn outage_capacity(outages: [Reduction], number: Int) -> Capacity {
+  claim is_reduced(result, daily.any_flow, outages, number)
+
+  reduced(daily.any_flow, outages, number)
+}
+
+fn reduced(full: Capacity, reductions: [Reduction], number: Int) -> Capacity {
+  claim is_reduced(result, full, reductions, number)
+
+  var capacity = full
+  for reduction in reductions {
     if number < reduction.first_period or number > reduction.last_period { continue }
     if reduction.forward is some(limit) { capacity.forward = min(capacity.forward, limit) }
     if reduction.reverse is some(limit) { capacity.reverse = min(capacity.reverse, limit) }
