@@ -12,6 +12,10 @@ const market_zone = zone.parse_posix("CET-1CEST,M3.5.0,M10.5.0/3") else panic("i
 pub fn day_after(day: Day) -> time.Date { day.plus_days(1) else panic("a Day has neighbors") }
 pub fn day_before(day: Day) -> time.Date { day.plus_days(-1) else panic("a Day has neighbors") }
 
+// These return none at the ends of the range.
+pub fn next_day(day: Day) -> Day? { Day.of(day_after(day)) }
+pub fn previous_day(day: Day) -> Day? { Day.of(day_before(day)) }
+
 pub fn start_of(date: time.Date) -> Moment { market_zone.start_of_day(date) }
 
 // A day has 23 or 25 hours when the clocks change.

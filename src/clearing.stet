@@ -12,7 +12,7 @@ import ./market
 import ./soundness { is_sound, lists_every_flow, published_flow }
 import ./state { LinkPeriod, LinkSchedule, Schedule, State }
 import ./terms { Terms, safe_is_allowed }
-import ./wishes { are_wishes, gather_wishes, running_flow, running_flows, takes_part }
+import ./wishes { are_wishes, closing_flows, gather_wishes, running_flow, takes_part }
 
 pub fn clear(edit state: State, operator: Staff<Text>, day: Day, now: Moment) {
   claim succeeds == ((old state).terms.row(day) is not none and may_clear(old state, day, now))
@@ -117,7 +117,7 @@ fn check_turn(state: State, operator: Staff<Text>, day: Day, now: Moment) {
   }
 
   last = state.last_cleared() else return
-  if last != calendar.day_before(day) and not running_flows(state, operator).is_empty() {
+  if last != calendar.day_before(day) and not closing_flows(state, operator, last).is_empty() {
     fail error.conflict("Flows are running, so no day can be skipped.", code: "out_of_order")
   }
 }

@@ -18,19 +18,16 @@ pub spec fn can_go_on(all_terms: store.Table<Day, Terms>, day: Day, flow: Int) -
   }
 }
 
-// Says that the days that are still open can be scheduled from the last published flow.
+// Says that the days that are still open can be scheduled from the last revised flow.
 pub spec fn has_way_forward(state: State) -> Bool {
-  if state.last_published() is some(last) and state.link.row(last) is some(published) {
-    can_go_on(state.terms, last, published.closing())
-  }
+  if state.last_published() is some(last) { can_go_on(state.terms, last, state.link_closing(last)) }
 }
 
 pub fn can_follow_on(state: State) -> Bool {
   claim result == has_way_forward(state)
 
   last = state.last_cleared() else return true
-  published = state.link.get(last) else panic("a cleared day has a schedule")
-  closing_range(state, last).holds(published.closing())
+  closing_range(state, last).holds(state.link_closing(last))
 }
 
 pub fn limits_for(state: State, day: Day) -> Limits {

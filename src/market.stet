@@ -60,7 +60,7 @@ pub fn set_terms(edit state: State, day: Day, take terms: Terms) {
   state.terms.put(day, terms)
   if not look_ahead.can_follow_on(state) {
     fail error.conflict(
-      "The link couldn't ramp from its published flow in time for this or a later day's capacity.",
+      "The link couldn't ramp from its revised flow in time for this or a later day's capacity.",
       code: "unreachable",
     )
   }

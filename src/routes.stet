@@ -11,6 +11,7 @@ import ./period { Flow }
 import ./reports { LinkReport, TraderReport }
 import ./state { database, Nomination, Revision, Schedule, State, both_schedules }
 import ./terms { Reductions, Terms }
+import ./wishes
 
 // privacy.stet lists each GET that a trader may call.
 pub fn add_routes(edit router: http.Router<Text>) {
@@ -99,15 +100,12 @@ pub fn own_schedule(state: State, caller: SignedIn<Text>, day: Day) -> TraderRep
   key = (day, trader.name())
   published = state.schedules.get(key).map(stored => error.found(trader.read(stored)))
   revised = state.revisions.get(key).map(stored => error.found(trader.read(stored)))
-  describe_schedule(state, day, trader.name(), published, revised)
+  describe_schedule(state, day, trader.name(), both_schedules(published, revised))
 }
 
 fn show_schedule(operator: Staff<Text>, request: Request, day: Day, trader: Str) -> TraderReport {
   database.read(request, state => {
-    key = (day, trader)
-    published = state.schedules.get(key).map(stored => access.read_as_operator(operator, stored))
-    revised = state.revisions.get(key).map(stored => access.read_as_operator(operator, stored))
-    describe_schedule(state, day, trader, published, revised)
+    describe_schedule(state, day, trader, wishes.schedules_of(state, operator, day, trader))
   })
 }
 
@@ -115,11 +113,10 @@ fn describe_schedule(
   state: State,
   day: Day,
   trader: Str,
-  published: Schedule?,
-  revised: Revision?,
+  schedules: (Schedule, Revision)?,
 ) -> TraderReport {
   (link, revised_link) = reports.link_schedules(state, day)
-  (schedule, revision) = error.found(both_schedules(published, revised))
+  (schedule, revision) = error.found(schedules)
   terms = market.terms_for(state, day)
   reports.for_trader(day, terms, link, revised_link, trader, schedule, revision)
 }

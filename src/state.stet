@@ -27,17 +27,14 @@ pub TraderIndexes is store.Indexes<Text, Trader> {
 // The flow that a trader asks for in each period of a day.
 pub data Nomination { flows: List<Flow> }
 
-// What a trader was allowed on a day. `opening` is their flow at the end of the day before.
+// What a trader was allowed on a day. `opening` is their revised flow at the end of the day before,
+// as it stood at clearing.
 pub data Schedule { opening: Flow, requested: List<Flow>, allowed: List<Flow> }
   where not allowed.is_empty() and allowed.size == requested.size
-
-pub fn Schedule.closing(self) -> Flow { @allowed[@allowed.size - 1] }
 
 // `requested` is the traders' net request. See day.Period and period.Outcome for the rest.
 pub data LinkPeriod { requested: Int, flow: Flow, usable: Capacity, breached: Limit? }
 pub data LinkSchedule { cleared_at: Moment, periods: List<LinkPeriod> } where not periods.is_empty()
-
-pub fn LinkSchedule.closing(self) -> Flow { @periods[@periods.size - 1].flow }
 
 fn LinkSchedule.is_sum_of(self, traders_flows: [List<Flow>]) -> Bool {
   for t, period in @periods {
@@ -50,6 +47,8 @@ fn LinkSchedule.is_sum_of(self, traders_flows: [List<Flow>]) -> Bool {
 // What the outages leave a trader with. `opening` is their revised flow at the end of the day
 // before.
 pub data Revision { opening: Flow, flows: List<Flow> } where not flows.is_empty()
+
+pub fn Revision.closing(self) -> Flow { @flows[@flows.size - 1] }
 
 // A capacity that's `breached` here is an outage's.
 pub data RevisedPeriod { flow: Flow, breached: Limit? }
@@ -119,23 +118,24 @@ pub fn State.revised_link(self, day: Day) -> LinkRevision? {
   }
 }
 
+// The revised flow that the link ends a day with. Nothing flows on a day that has no schedule.
+pub fn State.link_closing(self, day: Day?) -> Flow {
+  revised = @revised_link(day else return 0) else return 0
+  revised.periods[revised.periods.size - 1].flow
+}
+
 // Returns everyone who has a published or a revised schedule, in alphabetical order.
 pub fn State.traders_on(self, day: Day) -> List<Text> {
   keys = @schedules.all().under(day).keys() + @revisions.all().under(day).keys()
   Set.of(keys.map(((_, name)) => name)).keys().sorted()
 }
 
-// Nothing flows on a day that has no schedule.
 fn State.is_within_limits(self, day: Day) -> Bool {
   terms = @terms.get(day) else return false
   published = @link.get(day) else return false
   if published.periods.size != terms.period_count(day) { return false }
 
-  var previous: Flow = 0
-  if Day.of(calendar.day_before(day)) is some(eve) and @link.get(eve) is some(earlier) {
-    previous = earlier.closing()
-  }
-
+  var previous = @link_closing(calendar.previous_day(day))
   for t, period in published.periods {
     if not terms.capacity_in(t + 1).holds(period.flow) { return false }
     if period.flow - previous > terms.ramp.up or previous - period.flow > terms.ramp.down {
@@ -149,16 +149,24 @@ fn State.is_within_limits(self, day: Day) -> Bool {
 }
 
 // Only the rules may call this.
-fn opened(stored: Private<Schedule>) -> Schedule {
+fn opened<T: Copy + Owned>(stored: Private<T>) -> T {
   stored.read(private_rows.read_as(stored.owner)) else panic("an owner can read their row")
 }
 
-// Picks a flow from each of a day's schedules, and returns those that aren't 0, by trader.
-fn State.nonzero_flows(self, day: Day, pick: fn(Schedule) -> Flow) -> Map<Text, Flow> {
+fn State.opened_schedules(self, day: Day, name: Str) -> (Schedule, Revision) {
+  published = @schedules.get((day, name)).map(stored => opened(stored))
+  revised = @revisions.get((day, name)).map(stored => opened(stored))
+  both_schedules(published, revised) else panic("that trader has a part in the day")
+}
+
+// Picks a flow from each trader's schedules for a day, and returns those that aren't 0.
+fn State.nonzero_flows(self, on: Day?, pick: fn(Schedule, Revision) -> Flow) -> Map<Text, Flow> {
   var flows = Map<Text, Flow>()
-  for row in @schedules.all().under(day) {
-    flow = pick(opened(row.value()))
-    if flow != 0 { flows[row.key().1] = flow }
+  day = on else return flows
+  for name in @traders_on(day) {
+    (published, revised) = @opened_schedules(day, name)
+    flow = pick(published, revised)
+    if flow != 0 { flows[name] = flow }
   }
 
   flows
@@ -237,13 +245,9 @@ pub State is saved_state.Stored {
     tx.guard_rule("the traders' flows add up to the link's", adds_up)
 
     carried_over = link.all_changes(before.link, (day, _, _) => {
-      running = match before.last_cleared() {
-        some(last) => before.nonzero_flows(last, schedule => schedule.closing())
-        none => Map<Text, Flow>()
-      }
-
-      after.nonzero_flows(day, schedule => schedule.opening) == running
-        and (running.is_empty() or before.last_cleared() == Day.of(calendar.day_before(day)))
+      running = before.nonzero_flows(before.last_cleared(), (_, revised) => revised.closing())
+      after.nonzero_flows(day, (published, _) => published.opening) == running
+        and (running.is_empty() or before.last_cleared() == calendar.previous_day(day))
     })
 
     tx.guard_rule("each trader starts a day with the flow that they had at midnight", carried_over)

@@ -2,6 +2,7 @@
 // would notice if a rule were weakened or removed.
 import time
 import ./period { Capacity, Ramp }
+import ./terms { Reduction }
 
 const monday: Day = time.Date { year: 2027, month: 3, day: 1 }
 const tuesday: Day = time.Date { year: 2027, month: 3, day: 2 }
@@ -183,4 +184,19 @@ test "each trader starts a day with the flow that they had at midnight" {
     publish(edit state, tuesday, [0])
     state.schedules.put((tuesday, "bo"), Private("bo", swapped))
   })
+}
+
+test "a day is published from the revised flows of the day before" {
+  var before = with_traders()
+  publish(edit before, monday, [100, 150])
+  revise(edit before, monday, [10], [Reduction { first_period: 1, last_period: 24, forward: 10 }])
+  expect is_allowed(before, "operator", state => publish(edit state, tuesday, [0], opening: 10))
+  bad: List<(Flow, Flow)> = [(111, 10), (100, 150)]
+  for (flow, opening) in bad {
+    expect not is_allowed(
+      before,
+      "operator",
+      state => publish(edit state, tuesday, [flow], opening),
+    )
+  }
 }

@@ -4,32 +4,55 @@ import ./access
 import ./calendar { Day }
 import ./day { Wish }
 import ./period { Flow }
-import ./state { State }
+import ./state { Revision, Schedule, State, both_schedules }
 import ./terms { Terms }
 
-// The flow that a trader ended the last cleared day with.
-pub spec fn running_flow(state: State, name: Text) -> Int {
+// The revised flow that a trader ends a day with.
+pub spec fn closing_flow(state: State, on: Day?, name: Text) -> Int {
   if name.size > Size.max_items() { return 0 }  // Only a proof's text can be that long.
-  last = state.last_published() else return 0
-  schedule = access.contents(state.schedules.row((last, name))) else return 0
+  day = on else return 0
+  if access.contents(state.revisions.row((day, name))) is some(revision) {
+    return revision.flows[revision.flows.size - 1]
+  }
+
+  schedule = access.contents(state.schedules.row((day, name))) else return 0
   schedule.allowed[schedule.allowed.size - 1]
 }
 
-// Returns the running flows that aren't 0, by trader.
-pub fn running_flows(state: State, operator: Staff<Text>) -> Map<Text, Flow> {
-  claim every name: Text { (result.get(name) else 0) == running_flow(state, name) }
+// The flow that a trader takes into the next day to be cleared.
+pub spec fn running_flow(state: State, name: Text) -> Int {
+  closing_flow(state, state.last_published(), name)
+}
+
+// Returns a trader's published and revised flows, if they have a part in the day.
+pub fn schedules_of(
+  state: State,
+  operator: Staff<Text>,
+  day: Day,
+  name: Str,
+) -> (Schedule, Revision)? {
+  both_schedules(
+    state.schedules.get((day, name)).map(stored => access.read_as_operator(operator, stored)),
+    state.revisions.get((day, name)).map(stored => access.read_as_operator(operator, stored)),
+  )
+}
+
+// Returns a day's closing flows that aren't 0, by trader.
+pub fn closing_flows(state: State, operator: Staff<Text>, on: Day?) -> Map<Text, Flow> {
+  claim every name: Text { (result.get(name) else 0) == closing_flow(state, on, name) }
   claim every _, flow in result { flow != 0 }
 
   var flows = Map<Text, Flow>()
-  last = state.last_cleared() else return flows
-  keys = state.schedules.all().under(last).keys()
-  for done, (_, name) in keys {
-    invariant every other, flow in flows { flow != 0 and flow == running_flow(state, other) }
-    invariant every key in keys[..done] { flows.has(key.1) or running_flow(state, key.1) == 0 }
+  day = on else return flows
+  names = state.traders_on(day)
+  for done, name in names {
+    invariant every other, flow in flows { flow != 0 and flow == closing_flow(state, on, other) }
+    invariant every other in names[..done] {
+      flows.has(other) or closing_flow(state, on, other) == 0
+    }
 
-    stored = state.schedules.get((last, name)) else panic("that key was just listed")
-    closing = access.read_as_operator(operator, stored).closing()
-    if closing != 0 { flows[name] = closing }
+    (_, revised) = schedules_of(state, operator, day, name) else panic("that name was just listed")
+    if revised.closing() != 0 { flows[name] = revised.closing() }
   }
 
   flows
@@ -82,7 +105,7 @@ pub fn gather_wishes(
 ) -> (List<Text>, List<Wish>) {
   claim are_wishes(state, day, terms, result.0, result.1)
 
-  openings = running_flows(state, operator)
+  openings = closing_flows(state, operator, state.last_cleared())
   names = Set.of(terms.shares.keys() + openings.keys()).keys().sorted()
   zeros = List<Flow>.filled(terms.period_count(day), 0)
   wishes = names.map(name => {
