@@ -190,9 +190,11 @@ fn column(report: Reply, field: Str, from: Int, to: Int) -> List<Int> {
   List.filled_by(to - from, i => report.int_at("periods.{from + i}.{field}"))
 }
 
-// Returns whether this field has these flows in a day's first hours, and then the last of them.
-fn has_flows(report: Reply, field: Str, first: [Int]) -> Bool {
-  column(report, field, 0, 24) == List.filled_by(24, t => first[min(t, first.size - 1)])
+// Returns whether this field has these flows from period number `from` on, and then the last of
+// them for the rest of the day.
+fn has_flows(report: Reply, field: Str, first: [Int], from: Int = 1) -> Bool {
+  column(report, field, from - 1, 24)
+    == List.filled_by(25 - from, t => first[min(t, first.size - 1)])
 }
 
 test "clearing publishes the link's schedule, and makes the day final" with scenarios {
@@ -251,8 +253,8 @@ test "days are cleared in order, and one is only skipped when nobody has a flow"
 }
 
 // Returns a period's cut as "megawatts reason limit".
-fn cut_in(schedule: Reply, t: Int) -> Text {
-  cut = "periods.{t}.cut"
+fn cut_in(schedule: Reply, t: Int, field: Str = "cut") -> Text {
+  cut = "periods.{t}.{field}"
   (megawatts, limit) = (schedule.int_at("{cut}.megawatts"), schedule.int_at("{cut}.limit"))
   reason = schedule.text_at("{cut}.reason")
   "{megawatts} {reason} {limit}"
@@ -695,6 +697,144 @@ test "with no outage, the revised flows are the published ones" with scenarios {
   })
 }
 
+fn outage(first: Int, last: Int, megawatts: Int, direction: Str = "forward") -> Text {
+  json.object()
+    .put("first_period", first)
+    .put("last_period", last)
+    .put(direction, megawatts)
+    .finish()
+}
+
+fn record(client: TestClient, day: Str, outages: [Text]) -> Reply {
+  client.put("{day}/outages", `{"outages":[` + outages.join(",") + "]}")
+}
+
+fn curtailment_in(schedule: Reply, number: Int) -> Text {
+  cut_in(schedule, number - 1, "curtailment")
+}
+
+// Returns all that can be read about these days.
+fn reports_on(people: People, days: [Str]) -> List<Text> {
+  var bodies = List<Text>()
+  for day in days {
+    bodies.push(people.ann.get(day).body)
+    bodies.push(people.operator.get("{day}/link").body)
+    for trader in [people.ann, people.bo] { bodies.push(trader.get("{day}/schedule").body) }
+  }
+
+  bodies
+}
+
+test "an outage curtails the published flows until it's withdrawn, even after a restart"
+    with scenarios {
+  with_market(people => {
+    People { operator, ann, bo } = people
+    run_day(people, tomorrow)
+    before = reports_on(people, [tomorrow])
+    link = record(operator, tomorrow, [outage(10, 12, 0)])
+
+    kill()
+    start([])
+    expect operator.get("{tomorrow}/link").body == link.body
+    expect has_flows(link, "revised", [600, 0, 0, 0, 100, 200, 300, 400, 500, 600], from: 9)
+    for number in 1..=24 {
+      line = "periods.{number - 1}"
+      match number {
+        10..=12 => expect link.text_at("{line}.curtailed_by") == "forward_outage"
+        13..=17 => expect link.text_at("{line}.curtailed_by") == "ramp_up"
+        else => expect not link.json_at(line).contains("curtailed_by")
+      }
+    }
+
+    (anns, bos) = (ann.get("{tomorrow}/schedule"), bo.get("{tomorrow}/schedule"))
+    expect has_flows(anns, "revised", [200, 0, 0, 0, 50, 100, 150, 200], from: 9)
+    expect has_flows(bos, "revised", [400, 0, 0, 0, 50, 100, 150, 200, 300, 400], from: 9)
+    expect curtailment_in(bos, 10) == "400 forward_outage 0"
+    expect curtailment_in(bos, 13) == "350 ramp_up 100"
+    expect has_flows(bos, "allowed", [400], from: 6)
+    for t in [9, 12] { expect not bos.json_at("periods.{t}").contains(`"cut"`) }
+    expect ann.get(tomorrow).json_at("outages") == "[{outage(10, 12, 0)}]"
+
+    expect record(operator, tomorrow, []).status() == 200
+    expect reports_on(people, [tomorrow]) == before
+  })
+}
+
+test "the lowest outage applies, in its own direction, and a counterflow makes room under it"
+    with scenarios {
+  with_market(people => {
+    People { operator, ann, bo } = people
+    (sign, way, other_way, ramp) =
+      each((1, "forward", "reverse", "ramp_up"), (-1, "reverse", "forward", "ramp_down"))
+    run_day(people, tomorrow, 400 * sign, -150 * sign)
+    link = operator.get("{tomorrow}/link")
+    harmless = [outage(10, 12, 100, other_way), outage(10, 10, 0, other_way)]
+    expect record(operator, tomorrow, harmless).body == link.body
+
+    outages = [outage(10, 12, 100, way), outage(10, 10, 0, way)]
+    expect record(operator, tomorrow, outages).status() == 200
+    expect ann.get(tomorrow).json_at("outages") == "[{outages[0]},{outages[1]}]"
+    expect not bo.get("{tomorrow}/schedule").body.contains("curtailment")
+
+    anns = ann.get("{tomorrow}/schedule")
+    expect has_flows(anns, "revised", [150, 250, 250, 350, 400].map(flow => flow * sign), from: 10)
+    expect curtailment_in(anns, 10) == "250 {way}_outage 0"
+    expect curtailment_in(anns, 11) == "150 {ramp} 100"
+    expect curtailment_in(anns, 12) == "150 {way}_outage 100"
+    expect curtailment_in(anns, 13) == "50 {ramp} 100"
+    expect anns.text_at("periods.9.curtailment.explanation")
+      .contains("{way} capacity that an outage")
+  })
+}
+
+test "the revised flows decide which terms can be reached, and how the next day opens"
+    with scenarios {
+  with_market(people => {
+    People { operator, ann, bo } = people
+    run_day(people, tomorrow)
+    closed = equal_terms.replace("600", "0")
+    expect is_refused(operator.put(second_day, closed), 409, "unreachable")
+    expect record(operator, tomorrow, [outage(20, 24, 0)]).status() == 200
+    expect operator.put(second_day, closed).status() == 200
+    var before = reports_on(people, [tomorrow, second_day])
+    expect is_refused(record(operator, tomorrow, []), 409, "unreachable")
+    expect reports_on(people, [tomorrow, second_day]) == before
+
+    run_day(people, second_day)
+    for trader in [ann, bo] {
+      expect trader.get("{second_day}/schedule").int_at("opening") == 0
+    }
+
+    expect has_flows(operator.get("{second_day}/link"), "flow", [100, 200, 300, 400, 500, 600])
+    expect not reports_on(people, [second_day]).any(body => body.contains("curtail"))
+
+    before = reports_on(people, [tomorrow, second_day])
+    expect is_refused(record(operator, tomorrow, [outage(20, 23, 0)]), 409, "too_late")
+    expect reports_on(people, [tomorrow, second_day]) == before
+  })
+}
+
+test "a day can be skipped only if an outage leaves every trader at 0" with scenarios {
+  with_market(people => {
+    (bos, code) = each((400, "ok"), (-50, "out_of_order"))
+    run_day(people, tomorrow, 200, bos)
+    open_day(people, third_day)
+    wait(24 * hour)
+    expect is_refused(clear(people.operator, third_day), 409, "out_of_order")
+    expect record(people.operator, tomorrow, [outage(24, 24, 0)]).status() == 200
+    expect code_of(clear(people.operator, third_day)) == code
+  })
+}
+
+test "a suspended trader's share counts as 0 in an outage" with scenarios {
+  with_market(people => {
+    suspend_bo_while_he_flows(people, 250)
+    expect record(people.operator, second_day, [outage(1, 1, 200)]).status() == 200
+    expect has_flows(people.ann.get("{second_day}/schedule"), "revised", [200, 250])
+    expect has_flows(people.bo.get("{second_day}/schedule"), "revised", [0, 50, 50, 0])
+  })
+}
+
 test "no other trader can tell what Ann has nominated" with scenarios {
   two_worlds.run(with_server, worlds => {
     operator = log_in("operator")
@@ -856,13 +996,14 @@ fn set_up_customer(name: Str) -> Customer {
 
   // The key gives the second customer's set-up the first one's answer.
   expect clear(operator.with_header("idempotency-key", "clear"), tomorrow).status() == 200
+  expect record(operator, tomorrow, [outage(22, 23, 0)]).status() == 200
   expect trader.get("{tomorrow}/schedule").status() == 200
   Customer {
     people: [trader],
     staff: [operator],
     staff_only: [
       "/traders", "PUT /days/:day", "/days/:day/clear", "/days/:day/link",
-      "/days/:day/schedules/:trader",
+      "/days/:day/schedules/:trader", "/days/:day/outages",
     ],
     leavers: [(spare, spare.new_request("POST", "/logout", ""))],
   }

@@ -6,7 +6,7 @@ import ./calendar { Day }
 import ./look_ahead
 import ./soundness { is_sound }
 import ./state { Nomination, State }
-import ./terms { Terms }
+import ./terms { Reduction, Terms }
 
 pub fn terms_for(state: State, day: Day) -> Terms {
   state.terms.get(day) else fail error.not_found("The operator hasn't set terms for that day.")
@@ -48,13 +48,7 @@ pub fn set_terms(edit state: State, day: Day, take terms: Terms) {
     code: "unknown_trader",
   )
 
-  period_count = terms.period_count(day)
-  error.check(
-    terms.reductions.all(reduction => reduction.last_period <= period_count),
-    "That day has only {period_count} periods.",
-    code: "no_such_period",
-  )
-
+  check_periods(terms.reductions, terms.period_count(day))
   check_suspended(terms)
   check_nominations(state, day, terms)
   state.terms.put(day, terms)
@@ -64,6 +58,14 @@ pub fn set_terms(edit state: State, day: Day, take terms: Terms) {
       code: "unreachable",
     )
   }
+}
+
+pub fn check_periods(reductions: [Reduction], period_count: Int) {
+  error.check(
+    reductions.all(reduction => reduction.last_period <= period_count),
+    "That day has only {period_count} periods.",
+    code: "no_such_period",
+  )
 }
 
 spec fn suspends_listed_traders_once(terms: Terms) -> Bool {

@@ -7,6 +7,7 @@ import ./access
 import ./calendar { Day }
 import ./clearing
 import ./market
+import ./outages
 import ./period { Flow }
 import ./reports { LinkReport, TraderReport }
 import ./state { database, Nomination, Revision, Schedule, State, both_schedules }
@@ -22,6 +23,7 @@ pub fn add_routes(edit router: http.Router<Text>) {
   router.read("GET /days/:day/nomination", show_nomination)
   router.write("PUT /days/:day/nomination", nominate)
   router.write("POST /days/:day/clear", clear)
+  router.write("PUT /days/:day/outages", record_outages)
   router.read("GET /days/:day/link", show_link)
   router.read("GET /days/:day/schedule", show_own_schedule)
   router.read("GET /days/:day/schedules/:trader", show_schedule)
@@ -83,6 +85,15 @@ fn nominate(caller: SignedIn<Text>, request: Request, day: Day, new: NewNominati
 fn clear(operator: Staff<Text>, request: Request, day: Day) -> Response {
   database.write(request, operator, (state, tx) => {
     clearing.clear(edit state, operator, day, tx.now)
+    http.json_of(200, reports.for_link(state, day))
+  })
+}
+
+data NewOutages is Json { outages: Reductions }
+
+fn record_outages(operator: Staff<Text>, request: Request, day: Day, new: NewOutages) -> Response {
+  database.write(request, operator, (state, _) => {
+    outages.record(edit state, operator, day, new.outages)
     http.json_of(200, reports.for_link(state, day))
   })
 }

@@ -123,3 +123,26 @@ pub fn gather_wishes(
 
   (names, wishes)
 }
+
+// For revising a cleared day, in which each trader asks for their published flow. One who has none
+// takes part if the day before leaves them with a flow.
+pub fn gather_published(
+  state: State,
+  operator: Staff<Text>,
+  day: Day,
+  terms: Terms,
+) -> (List<Text>, List<Wish>) {
+  openings = closing_flows(state, operator, calendar.previous_day(day))
+  scheduled = state.schedules.all().under(day).keys().map(((_, name)) => name)
+  names = Set.of(scheduled + openings.keys()).keys().sorted()
+  wishes = names.map(name => Wish {
+    opening: openings.get(name) else 0,
+    requested: match state.schedules.get((day, name)) {
+      some(stored) => access.read_as_operator(operator, stored).allowed
+      none => List<Flow>.filled(terms.period_count(day), 0)
+    },
+    share: if terms.suspended.has(name) { 0 } else { terms.shares.get(name) else 0 },
+  })
+
+  (names, wishes)
+}
