@@ -809,8 +809,9 @@ test "the revised flows decide which terms can be reached, and how the next day 
     expect not reports_on(people, [second_day]).any(body => body.contains("curtail"))
 
     before = reports_on(people, [tomorrow, second_day])
-    expect is_refused(record(operator, tomorrow, [outage(20, 23, 0)]), 409, "too_late")
+    expect is_refused(record(operator, tomorrow, [outage(20, 23, 0)]), 409, "unreachable")
     expect reports_on(people, [tomorrow, second_day]) == before
+    expect record(operator, tomorrow, [outage(22, 24, 0)]).status() == 200
   })
 }
 
@@ -823,6 +824,10 @@ test "a day can be skipped only if an outage leaves every trader at 0" with scen
     expect is_refused(clear(people.operator, third_day), 409, "out_of_order")
     expect record(people.operator, tomorrow, [outage(24, 24, 0)]).status() == 200
     expect code_of(clear(people.operator, third_day)) == code
+    if code == "ok" {
+      expect record(people.operator, second_day, []).status() == 404
+      expect is_refused(record(people.operator, tomorrow, []), 409, "too_late")
+    }
   })
 }
 
@@ -832,6 +837,105 @@ test "a suspended trader's share counts as 0 in an outage" with scenarios {
     expect record(people.operator, second_day, [outage(1, 1, 200)]).status() == 200
     expect has_flows(people.ann.get("{second_day}/schedule"), "revised", [200, 250])
     expect has_flows(people.bo.get("{second_day}/schedule"), "revised", [0, 50, 50, 0])
+  })
+}
+
+test "a following day is revised too, whichever day's outages come first" with scenarios {
+  with_market(people => {
+    People { operator, ann, bo } = people
+    for day in [tomorrow, second_day] { run_day(people, day) }
+    var outages = [(second_day, outage(3, 4, 150)), (tomorrow, outage(23, 24, 0))]
+    if each(false, true) { outages.reverse() }
+    for (day, given) in outages { expect record(operator, day, [given]).status() == 200 }
+
+    bos = bo.get("{second_day}/schedule")
+    expect bos.int_at("opening") == 400 and bos.int_at("revised_opening") == 0
+    expect has_flows(ann.get("{second_day}/schedule"), "revised", [50, 100, 75, 75, 125, 175, 200])
+    var link = operator.get("{second_day}/link")
+    expect has_flows(link, "revised", [100, 200, 150, 150, 250, 350, 450, 550, 600])
+
+    expect record(operator, tomorrow, []).status() == 200
+    link = operator.get("{second_day}/link")
+    expect has_flows(link, "revised", [600, 600, 150, 150, 250, 350, 450, 550, 600])
+  })
+}
+
+// Clears a day that Bo ends at 0, and a second that lists only Ann, with this ramp limit. An outage
+// then leaves Bo with a flow at midnight.
+fn leave_bo_with_a_flow(people: People, ramp: Int) {
+  People { operator, ann, bo } = people
+  open_day(people, tomorrow, 500)
+  expect nominate(bo, tomorrow, List.filled(23, -100) + [0]).status() == 200
+  only_ann = equal_terms.replace(`,"bo":1`, "").replace("100", "{ramp}")
+  expect operator.put(second_day, only_ann).status() == 200
+  expect nominate(ann, second_day, [500]).status() == 200
+  wait(24 * hour)
+  for day in [tomorrow, second_day] { expect clear(operator, day).status() == 200 }
+
+  expect bo.get("{second_day}/schedule").status() == 404
+  expect record(operator, tomorrow, [outage(23, 23, 0)]).status() == 200
+}
+
+test "a trader who is left with a flow joins the following day, until the outage is withdrawn"
+    with scenarios {
+  with_market(people => {
+    People { operator, ann, bo } = people
+    leave_bo_with_a_flow(people, 100)
+    expect has_flows(ann.get("{tomorrow}/schedule"), "revised", [100, 150], from: 23)
+    expect has_flows(bo.get("{tomorrow}/schedule"), "revised", [-100, -50], from: 23)
+    expect operator.get("{second_day}/link").json_at("traders") == `["ann","bo"]`
+    expect has_flows(ann.get("{second_day}/schedule"), "revised", [250, 350, 450, 500])
+
+    bos = bo.get("{second_day}/schedule")
+    expect bos.int_at("opening") == 0 and bos.int_at("revised_opening") == -50
+    expect has_flows(bos, "requested", [0]) and has_flows(bos, "allowed", [0])
+    expect has_flows(bos, "revised", [-50, -50, -50, 0])
+    for number in 1..=3 { expect curtailment_in(bos, number) == "50 ramp_up 100" }
+    expect operator.get("{second_day}/schedules/bo").body == bos.body
+
+    expect record(operator, tomorrow, []).status() == 200
+    expect bo.get("{second_day}/schedule").status() == 404
+    expect operator.get("{second_day}/link").json_at("traders") == `["ann"]`
+  })
+}
+
+test "a trader who joins a day, and can't ramp down in it, is cleared from that flow on the next"
+    with scenarios {
+  with_market(people => {
+    People { operator, bo, .. } = people
+    leave_bo_with_a_flow(people, 1)
+    expect operator.put(third_day, equal_terms.replace(`,"bo":1`, "")).status() == 200
+    wait(24 * hour)
+    expect clear(operator, third_day).json_at("traders") == `["ann","bo"]`
+    expect bo.get("{third_day}/schedule").int_at("opening") == -50
+  })
+}
+
+test "bad outages are refused in order, and change no report" with scenarios {
+  with_market(people => {
+    People { operator, ann, .. } = people
+    fourth_day = "/days/2027-03-05"
+    days = [tomorrow, second_day, third_day, fourth_day]
+    for day in days[..3] { run_day(people, day) }
+    open_day(people, fourth_day)
+    before = reports_on(people, days)
+
+    expect record(ann, third_day, [outage(10, 12, 0)]).status() == 403
+    too_long = [outage(24, 25, 0)]
+    expect record(operator, fourth_day, too_long).status() == 404
+    expect is_refused(record(operator, tomorrow, too_long), 409, "too_late")
+    expect is_refused(record(operator, second_day, too_long), 400, "no_such_period")
+
+    most = List.filled(200, outage(24, 24, 0))
+    malformed: List<List<Text>> = [[outage(3, 2, 0)], [outage(2, 3, -1)], most + [outage(1, 1, 0)]]
+    for outages in malformed { expect record(operator, third_day, outages).status() == 400 }
+    for body in [`{}`, `{"outages":null}`, ""] {
+      expect operator.put("{third_day}/outages", body).status() == 400
+    }
+
+    expect reports_on(people, days) == before
+    for day in [second_day, third_day] { expect record(operator, day, most[..1]).status() == 200 }
+    expect record(operator, third_day, most).status() == 200
   })
 }
 

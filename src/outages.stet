@@ -2,10 +2,12 @@
 import error
 import server/http { Staff }
 import server/private_rows { Private }
+import ./access
 import ./calendar { Day }
 import ./day as daily
 import ./look_ahead
 import ./market
+import ./period { is_up_to }
 import ./state { LinkRevision, RevisedPeriod, Revision, State }
 import ./terms { Reductions, outage_capacity }
 import ./wishes { gather_published }
@@ -13,18 +15,38 @@ import ./wishes { gather_published }
 // Replaces a cleared day's outages.
 pub fn record(edit state: State, operator: Staff<Text>, day: Day, outages: Reductions) {
   if not state.link.has(day) { fail error.not_found("That day hasn't been cleared.") }
-  if state.last_cleared() != day {
-    fail error.conflict("Only the last cleared day can be revised.", code: "too_late")
+  if not state.is_revisable(day) {
+    fail error.conflict(
+      "Only the last cleared day, and the day before it, can be revised.",
+      code: "too_late",
+    )
   }
 
   market.check_periods(outages, market.terms_for(state, day).period_count(day))
   revise(edit state, operator, day, outages)
+  if calendar.next_day(day) is some(next) and state.link.has(next) {
+    if not is_up_to(state.link_closing(day), cleared_from(state, operator, next)) {
+      fail error.conflict(
+        "The link has to end that day between 0 and the flow that the next was cleared from.",
+        code: "unreachable",
+      )
+    }
+
+    revise(edit state, operator, next, state.outages_on(next))
+  }
+
   if not look_ahead.can_follow_on(state) {
     fail error.conflict(
       "The link couldn't ramp from its revised flow in time for a later day's capacity.",
       code: "unreachable",
     )
   }
+}
+
+// The link's revised flow at the midnight before this day, as it stood when the day was cleared.
+fn cleared_from(state: State, operator: Staff<Text>, day: Day) -> Int {
+  schedules = state.schedules.all().under(day).values()
+  schedules.sum(stored => Int(access.read_as_operator(operator, stored).opening))
 }
 
 // Works out a cleared day's revised flows afresh, from those of the day before.
@@ -39,6 +61,7 @@ fn revise(edit state: State, operator: Staff<Text>, day: Day, outages: Reduction
     periods: periods.map(p => RevisedPeriod { flow: p.outcome.link, breached: p.outcome.breached }),
   })
 
+  _ = state.revisions.remove_range(:under(day))  // A trader who had joined the day may leave it.
   for i, name in names {
     revision = Revision { opening: wishes[i].opening, flows: periods.map(p => p.outcome.flows[i]) }
     state.revisions.put((day, name), Private(name, revision))

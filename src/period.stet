@@ -19,6 +19,9 @@ pub data Outcome { link: Flow, flows: List<Flow>, breached: Limit? }
 
 pub fn Capacity.holds(self, flow: Int) -> Bool { -@reverse <= flow <= @forward }
 
+// Returns whether `flow` is between 0 and `full`, inclusive, whichever direction that's in.
+pub fn is_up_to(flow: Int, full: Int) -> Bool { min(full, 0) <= flow <= max(full, 0) }
+
 // Returns whether one step from `previous` can bring the link within this capacity.
 pub fn Capacity.is_reachable(self, previous: Int, ramp: Ramp) -> Bool {
   -@reverse - ramp.up <= previous <= @forward + ramp.down

@@ -107,6 +107,11 @@ pub fn State.is_final(self, day: Day) -> Bool {
   @last_cleared() is some(last) and day <= last
 }
 
+// Returns whether this is the last cleared day, or the calendar day before that.
+pub fn State.is_revisable(self, day: Day) -> Bool {
+  @last_cleared() is some(last) and (last == day or last == calendar.day_after(day))
+}
+
 pub fn State.outages_on(self, day: Day) -> Reductions { @link_revisions.get(day)?.outages else [] }
 
 // Returns none if the day hasn't been cleared.
