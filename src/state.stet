@@ -4,9 +4,9 @@ import server/private_rows { Private }
 import server/saved_state { Tx }
 import server/store
 import ./calendar { Day }
-import ./period { Capacity, Flow, Limit }
+import ./period { Capacity, Flow, Limit, is_up_to }
 import ./soundness
-import ./terms { Reductions, Terms }
+import ./terms { Reductions, Terms, outage_capacity }
 
 pub const operator_role = 1
 
@@ -36,9 +36,9 @@ pub data Schedule { opening: Flow, requested: List<Flow>, allowed: List<Flow> }
 pub data LinkPeriod { requested: Int, flow: Flow, usable: Capacity, breached: Limit? }
 pub data LinkSchedule { cleared_at: Moment, periods: List<LinkPeriod> } where not periods.is_empty()
 
-fn LinkSchedule.is_sum_of(self, traders_flows: [List<Flow>]) -> Bool {
-  for t, period in @periods {
-    if traders_flows.sum(flows => Int(flows[t])) != period.flow { return false }
+fn is_sum_of(link_flows: [Flow], traders_flows: [List<Flow>]) -> Bool {
+  for t, flow in link_flows {
+    if traders_flows.sum(flows => Int(flows[t])) != flow { return false }
   }
 
   true
@@ -153,6 +153,23 @@ fn State.is_within_limits(self, day: Day) -> Bool {
   true
 }
 
+fn State.is_revised_within_limits(self, day: Day, revised: LinkRevision) -> Bool {
+  terms = @terms.get(day) else return false
+  published = @link.get(day) else return false
+  if revised.periods.size != published.periods.size { return false }
+
+  var previous = @link_closing(calendar.previous_day(day))
+  for t, period in revised.periods {
+    (flow, capacity) = (period.flow, outage_capacity(revised.outages, t + 1))
+    if not is_up_to(flow, published.periods[t].flow) or not capacity.holds(flow) { return false }
+    if flow - previous > terms.ramp.up and flow != -capacity.reverse { return false }
+    if previous - flow > terms.ramp.down and flow != capacity.forward { return false }
+    previous = flow
+  }
+
+  true
+}
+
 // Only the rules may call this.
 fn opened<T: Copy + Owned>(stored: Private<T>) -> T {
   stored.read(private_rows.read_as(stored.owner)) else panic("an owner can read their row")
@@ -175,6 +192,22 @@ fn State.nonzero_flows(self, on: Day?, pick: fn(Schedule, Revision) -> Flow) -> 
   }
 
   flows
+}
+
+fn State.guard_revised_flows(self, day: Day, edit tx: Tx) {
+  revised = @revised_link(day) else return
+  tx.guard_rule(
+    "the revised link keeps within its published flow, the outages and the ramp limits",
+    @is_revised_within_limits(day, revised),
+  )
+
+  flows = @traders_on(day).map(name => @opened_schedules(day, name).1.flows)
+  adds_up = is_sum_of(revised.periods.map(p => p.flow), flows)
+  tx.guard_rule("the traders' revised flows add up to the link's", adds_up)
+
+  openings = @nonzero_flows(day, (_, revision) => revision.opening)
+  closings = @nonzero_flows(calendar.previous_day(day), (_, revision) => revision.closing())
+  tx.guard_rule("each trader's revised flow carries over at midnight", openings == closings)
 }
 
 pub const database = saved_state.Database<State>.new()
@@ -224,16 +257,20 @@ pub State is saved_state.Stored {
       tx.keeps_rule("only a cleared day's outages and revised flows change", stays_final)
     proved require kept_stays_final
 
-    operator_revises = link_revisions.all_changes(
-      before.link_revisions,
-      (day, _, _) => is_operator and link.has(day),
-    )
+    may_revise = link_revisions.all_changes(before.link_revisions, (day, _, _) => {
+      is_operator and link.has(day) and before.is_revisable(day)
+    })
+
+    operator_revises = may_revise
       and revisions.all_changes(before.revisions, ((day, name), _, row) => {
-        is_operator and link_revisions.has(day) and (row is none or row?.owner == name)
+        is_operator
+          and link_revisions.has(day)
+          and before.is_revisable(day)
+          and (row is none or row?.owner == name)
       })
 
     kept_operator_revises = tx.keeps_rule(
-      "the operator revises a cleared day, and each trader owns their revised flows",
+      "the operator revises the last two days, and each trader owns their revised flows",
       operator_revises,
     )
     proved require kept_operator_revises
@@ -244,7 +281,7 @@ pub State is saved_state.Stored {
 
     adds_up = link.all_changes(before.link, (day, _, _) => {
       allowed = schedules.all().under(day).values().map(stored => opened(stored).allowed)
-      link.get(day) is some(published) and published.is_sum_of(allowed)
+      link.get(day) is some(published) and is_sum_of(published.periods.map(p => p.flow), allowed)
     })
 
     tx.guard_rule("the traders' flows add up to the link's", adds_up)
@@ -256,6 +293,14 @@ pub State is saved_state.Stored {
     })
 
     tx.guard_rule("each trader starts a day with the flow that they had at midnight", carried_over)
+
+    // The same goes for `outages.record`, and any other code that revises a day.
+    revises_nothing = link_revisions.all_changes(before.link_revisions, (_, _, _) => false)
+      and revisions.all_changes(before.revisions, (_, _, _) => false)
+    if not revises_nothing and after.last_cleared() is some(last) {
+      after.guard_revised_flows(last, edit tx)
+      if calendar.previous_day(last) is some(eve) { after.guard_revised_flows(eve, edit tx) }
+    }
 
     // Only the tests that break a rule on purpose skip this proof.
     if not tx.skips_proof {

@@ -102,7 +102,7 @@ fn revise(edit state: State, day: Day, first: [Flow], outages: Reductions = [], 
   state.revisions.put((day, "ann"), Private("ann", Revision { opening, flows }))
 }
 
-test "the operator revises a cleared day, and each trader owns their revised flows" {
+test "the operator revises the last two days, and each trader owns their revised flows" {
   var before = with_traders()
   publish(edit before, monday, [10])
   expect is_allowed(before, "operator", state => revise(edit state, monday, [10]))
@@ -123,6 +123,12 @@ test "the operator revises a cleared day, and each trader owns their revised flo
     member_id,
     state => state.revisions.put((monday, "bo"), Private(owner, idle)),
   ) == (member_id == "operator" and owner == "bo")
+
+  for day in [tuesday, wednesday] { publish(edit before, day, [10], opening: 10) }
+  harmless = Reduction { first_period: 1, last_period: 1 }
+  expect is_allowed(before, "operator", state => revise(edit state, tuesday, [10], [harmless], 10))
+  expect not is_allowed(before, "operator", state => revise(edit state, monday, [10], [harmless]))
+  expect not is_allowed(before, "operator", state => state.revisions.remove((monday, "ann")))
 }
 
 test "nothing else about a cleared day changes" {
@@ -199,4 +205,41 @@ test "a day is published from the revised flows of the day before" {
       state => publish(edit state, tuesday, [flow], opening),
     )
   }
+}
+
+test "the revised link keeps within its published flow, the outages and the ramp limits" {
+  var before = with_traders()
+  publish(edit before, monday, [100, 150, 150, 150, 70, -10, -90, -120, -120, -120])
+  outages: Reductions = [
+    Reduction { first_period: 3, last_period: 3, forward: 20 },
+    Reduction { first_period: 9, last_period: 9, reverse: 10 },
+  ]
+
+  var flows: List<Flow> = [100, 150, 20, 120, 70, -10, -90, -120, -10, -90]
+  expect is_allowed(before, "operator", state => revise(edit state, monday, flows, outages))
+
+  // Over an outage, further than it needs, too fast back, and beyond the published flow.
+  (t, bad) = each((2, 21), (8, -11), (2, 19), (8, -9), (3, 121), (9, -91), (9, 1), (1, 151))
+  flows[t] = Flow(bad)
+  expect not is_allowed(before, "operator", state => revise(edit state, monday, flows, outages))
+}
+
+test "the traders' revised flows add up to the link's" {
+  var before = with_traders()
+  publish(edit before, monday, [10])
+  revise(edit before, monday, [5])
+  expect not is_allowed(before, "operator", state => state.revisions.remove((monday, "ann")))
+}
+
+test "each trader's revised flow carries over at midnight" {
+  var before = with_traders()
+  publish(edit before, monday, [10])
+  publish(edit before, tuesday, [10], opening: 10)
+  expect not is_allowed(before, "operator", state => revise(edit state, monday, [5]))
+
+  opening: Flow = each(5, 10)
+  expect (opening == 5) == is_allowed(before, "operator", state => {
+    revise(edit state, monday, [5])
+    revise(edit state, tuesday, [10], [], opening)
+  })
 }
