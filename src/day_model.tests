@@ -1,5 +1,7 @@
 // A slow model of one day, which finds by trial what the code works out. It calls none of the code.
 import ./day { Limits, Wish }
+import ./period { Ramp }
+import ./terms { Reduction }
 
 // Returns, for each period, every link flow from which the day can be finished.
 pub fn possible_flows(limits: Limits) -> List<List<Int>> {
@@ -44,28 +46,50 @@ fn divide(room: Int, wanted: [Int], shares: [Int]) -> List<Int> {
   everyone.map(i => met[i] + rest[i])
 }
 
+// Returns every trader's flow in period `t`, given the link's, and their own in the period before.
+fn share_link(wishes: [Wish], t: Int, flows: [Int], link: Int, ramp: Ramp) -> List<Int> {
+  requested = wishes.map(wish => Int(wish.requested[t]))
+  total = requested.sum()
+  if link == total { return requested }
+
+  sign = (total - link).sign()
+  is_ramp = link == flows.sum() + if sign > 0 { ramp.up } else { -ramp.down }
+  wanted = List.filled_by(wishes.size, i => {
+    max(sign * (requested[i] - if is_ramp { flows[i] } else { 0 }), 0)
+  })
+
+  room = wanted.sum() - (total - link).abs()
+  granted = divide(room, wanted, wishes.map(wish => Int(wish.share)))
+  List.filled_by(wishes.size, i => requested[i] - sign * (wanted[i] - granted[i]))
+}
+
 // Returns every trader's flow in each period.
 pub fn schedule(wishes: [Wish], limits: Limits) -> List<List<Int>>? {
   var flows = wishes.map(wish => Int(wish.opening)), result = List<List<Int>>()
   for t, possible in possible_flows(limits) {
-    requested = wishes.map(wish => Int(wish.requested[t]))
-    (previous, total) = (flows.sum(), requested.sum())
+    (previous, total) = (flows.sum(), wishes.sum(wish => Int(wish.requested[t])))
     in_reach = possible.filter(flow => -limits.ramp.down <= flow - previous <= limits.ramp.up)
     link = try in_reach.min_by(flow => (flow - total).abs())
-    if link == total {
-      flows = requested
-    } else {
-      sign = (total - link).sign()
-      is_ramp = link == previous + if sign > 0 { limits.ramp.up } else { -limits.ramp.down }
-      wanted = List.filled_by(wishes.size, i => {
-        max(sign * (requested[i] - if is_ramp { flows[i] } else { 0 }), 0)
-      })
+    flows = share_link(wishes, t, flows, link, limits.ramp)
+    result.push(flows)
+  }
 
-      room = wanted.sum() - (total - link).abs()
-      granted = divide(room, wanted, wishes.map(wish => Int(wish.share)))
-      flows = List.filled_by(wishes.size, i => requested[i] - sign * (wanted[i] - granted[i]))
-    }
+  result
+}
 
+fn rules_out(outage: Reduction, number: Int, flow: Int) -> Bool {
+  limit = (if flow > 0 { outage.forward } else { outage.reverse }) else return false
+  outage.first_period <= number <= outage.last_period and flow.abs() > limit
+}
+
+// Returns every trader's revised flow in each period. They ask for their published flows.
+pub fn revise(wishes: [Wish], ramp: Ramp, outages: [Reduction], count: Int) -> List<List<Int>> {
+  var flows = wishes.map(wish => Int(wish.opening)), result = List<List<Int>>()
+  for t in 0..count {
+    (previous, total) = (flows.sum(), wishes.sum(wish => Int(wish.requested[t])))
+    var link = total.clamp(previous - ramp.down, previous + ramp.up)
+    while outages.any(outage => rules_out(outage, t + 1, link)) { link -= link.sign() }
+    flows = share_link(wishes, t, flows, link, ramp)
     result.push(flows)
   }
 

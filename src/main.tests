@@ -1,6 +1,6 @@
 // These tests run the real server on a simulated network, disk and clock, which starts on
 // 2027-03-01 just after 09:00 UTC.
-import json
+import json { Json }
 import random { Rng }
 import tasks
 import time
@@ -1135,6 +1135,18 @@ fn code_of(reply: Reply) -> Text {
 
 fn pick(edit rng: Rng, choices: [Megawatts]) -> Megawatts { choices[rng.below(choices.size)] }
 
+fn random_reductions(edit rng: Rng, count: Size) -> List<Reduction> {
+  List.filled_by(rng.below(3), _ => {
+    first = 1 + rng.below(count)
+    Reduction {
+      first_period: PeriodNumber(first),
+      last_period: PeriodNumber(min(first + rng.below(6), count)),
+      forward: if rng.below(3) == 0 { none } else { pick(edit rng, [0, 5, 35]) },
+      reverse: if rng.below(3) == 0 { none } else { pick(edit rng, [0, 6, 35]) },
+    }
+  })
+}
+
 // The ramps are so slow that it can take more than a day to reach a lower capacity.
 fn random_terms(edit rng: Rng) -> Terms {
   var terms = Terms {
@@ -1147,17 +1159,7 @@ fn random_terms(edit rng: Rng) -> Terms {
     shares: Map(),
   }
 
-  count = market_model.period_count(terms)
-  terms.reductions = List.filled_by(rng.below(3), _ => {
-    first = 1 + rng.below(count)
-    Reduction {
-      first_period: PeriodNumber(first),
-      last_period: PeriodNumber(min(first + rng.below(6), count)),
-      forward: if rng.below(3) == 0 { none } else { pick(edit rng, [0, 5, 35]) },
-      reverse: if rng.below(3) == 0 { none } else { pick(edit rng, [0, 6, 35]) },
-    }
-  })
-
+  terms.reductions = random_reductions(edit rng, market_model.period_count(terms))
   var listed = market_model.traders.filter(_ => rng.below(5) > 0)
   rng.shuffle(edit listed)
   terms.shares = Map.of(listed, name => (name, Share(pick(edit rng, [0, 1, 1, 3]))))
@@ -1172,6 +1174,8 @@ fn random_flows(edit rng: Rng, count: Size) -> List<Flow> {
     flow
   })
 }
+
+data Outages is Json { outages: List<Reduction> }
 
 // `traders` is in the order of the model's.
 data Replay { operator: TestClient, traders: List<TestClient>, model: Market = Market {} }
@@ -1190,6 +1194,26 @@ fn Replay.clear(edit self, date: Int) {
   expect code_of(clear(@operator, path_of(date))) == @model.clear(date)
 }
 
+// Replaces or adds to the outages of a day near the last cleared one. Many last until about
+// midnight, or a period too long.
+fn Replay.record_outages(edit self, edit rng: Rng) {
+  date = max(@model.last_cleared + 1 - pick(edit rng, [0, 1, 1, 1, 1, 2, 2, 2, 2, 3]), 2)
+  count = @model.terms.get(date).map(terms => market_model.period_count(terms)) else 24
+  var outages = random_reductions(edit rng, count)
+  for edit given in outages {
+    if rng.below(3) == 0 { continue }
+    last = count + 1 - pick(edit rng, [0, 1, 1, 1, 1, 2, 2, 3])
+    given.last_period = PeriodNumber(max(last, given.first_period))
+  }
+
+  is_added = rng.below(4) == 0
+  if is_added { outages.extend(@model.outages.get(date) else []) }
+  code = code_of(@operator.put("{path_of(date)}/outages", json.encode(Outages { outages })))
+  expect code == @model.record(date, outages)
+  if is_added { expect code != "unreachable" }
+  for shown in date..=date + 1 { @compare_reports(shown) }
+}
+
 fn Replay.wait_a_day(edit self) {
   wait(24 * hour)
   @model.today += 1
@@ -1197,7 +1221,7 @@ fn Replay.wait_a_day(edit self) {
 
 fn Replay.take_random_step(edit self, edit rng: Rng) {
   date = (max(@model.last_cleared, 1) + pick(edit rng, [0, 1, 1, 1, 2, 2, 3])).clamp(2, last_date)
-  match rng.below(25) {
+  match rng.below(30) {
     0..=7 => @set_terms(date, random_terms(edit rng))
     8..=14 => for i, name in market_model.traders {
       if rng.below(4) == 0 { continue }
@@ -1211,6 +1235,7 @@ fn Replay.take_random_step(edit self, edit rng: Rng) {
     // Time seldom runs ahead of clearing, or most nominations would be too late.
     17..=18 => if @model.today < @model.last_cleared or rng.below(8) == 0 { @wait_a_day() }
     19..=23 => @change_suspensions(edit rng, date)
+    24..=28 => @record_outages(edit rng)
     else => {
       kill()
       start([])
@@ -1220,7 +1245,7 @@ fn Replay.take_random_step(edit self, edit rng: Rng) {
 
 // Whatever terms were accepted, the operator can clear each day in turn. A day that has none gets a
 // ramp that's wide enough for any flow.
-fn Replay.clear_the_rest(edit self) {
+fn Replay.clear_the_rest(edit self, edit rng: Rng) {
   for date in max(@model.last_cleared + 1, 2)..=last_date {
     if @model.today < date { @wait_a_day() }
     if not @model.terms.has(date) {
@@ -1229,33 +1254,35 @@ fn Replay.clear_the_rest(edit self) {
 
     @clear(date)
     expect @model.last_cleared == date
+    for _ in 0..3 { @record_outages(edit rng) }
   }
 }
 
-fn Replay.compare_reports(self) {
-  for date, published in @model.published {
-    link = @operator.get("{path_of(date)}/link")
-    expect json.decode<market_model.LinkReport>(link.body) == published.link
-    for i, name in market_model.traders {
-      shown = @traders[i].get("{path_of(date)}/schedule")
-      expect @operator.get("{path_of(date)}/schedules/{name}").body == shown.body
-      match published.schedules.first_where(report => report.trader == name) {
-        some(report) => expect json.decode<market_model.TraderReport>(shown.body) == report
-        none => expect shown.status() == 404
-      }
+fn Replay.compare_reports(self, date: Int) {
+  expected = @model.revised.get(date) else return
+  link = @operator.get("{path_of(date)}/link")
+  expect json.decode<market_model.LinkReport>(link.body) == expected.link
+  expect json.decode<Outages>(@operator.get(path_of(date)).body).outages
+    == (@model.outages.get(date) else [])
+  for i, name in market_model.traders {
+    shown = @traders[i].get("{path_of(date)}/schedule")
+    expect @operator.get("{path_of(date)}/schedules/{name}").body == shown.body
+    match expected.schedules.first_where(report => report.trader == name) {
+      some(report) => expect json.decode<market_model.TraderReport>(shown.body) == report
+      none => expect shown.status() == 404
     }
   }
 }
 
-test "six days agree with the model, whatever order their terms are set in" (seed: u32)
+test "six days agree with the model, whatever order their terms and outages come in" (seed: u32)
     with scenarios {
   set_time_limit(5m)
   with_server(() => {
     operator = log_in("operator")
     traders = market_model.traders.map(name => add_trader(operator, name))
     var replay = Replay { operator, traders }, rng = random.new(seed)
-    for _ in 0..150 { replay.take_random_step(edit rng) }
-    replay.clear_the_rest()
-    replay.compare_reports()
+    for _ in 0..180 { replay.take_random_step(edit rng) }
+    replay.clear_the_rest(edit rng)
+    for date in 2..=last_date { replay.compare_reports(date) }
   })
 }

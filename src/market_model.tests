@@ -4,8 +4,8 @@ import json { Json }
 import time
 import ./day { Limits, Wish }
 import ./day_model
-import ./period { Capacity, Flow, Megawatts }
-import ./terms { Terms }
+import ./period { Capacity, Flow, Megawatts, Ramp }
+import ./terms { Reduction, Terms }
 
 // In alphabetical order.
 pub const traders: List<Text> = ["ann", "bo", "cy"]
@@ -19,16 +19,28 @@ pub data LinkLine {
   flow: Int,
   usable_capacity: Capacity,
   limited_by: Text?,
+  revised: Int? = none,
+  curtailed_by: Text? = none,
 }
 
 pub data TraderReport is Json {
   trader: Text,
   suspended: Bool,
   opening: Int,
+  revised_opening: Int? = none,
   periods: List<TraderLine>,
 }
 
-pub data TraderLine { period: Int, starts_at: Moment, requested: Int, allowed: Int, cut: Cut? }
+pub data TraderLine {
+  period: Int,
+  starts_at: Moment,
+  requested: Int,
+  allowed: Int,
+  cut: Cut?,
+  revised: Int? = none,
+  curtailment: Cut? = none,
+}
+
 pub data Cut { megawatts: Int, reason: Text, limit: Int }
 pub data Published { link: LinkReport, schedules: List<TraderReport> }
 
@@ -36,16 +48,20 @@ pub data Market {
   today: Int = 1,
   terms: Map<Int, Terms> = Map(),
   nominations: Map<(Int, Text), List<Flow>> = Map(),
-  published: Map<Int, Published> = Map(),
+  published: Map<Int, Published> = Map(),  // These leave out the revised flows.
+  outages: Map<Int, List<Reduction>> = Map(),
+  revised: Map<Int, Published> = Map(),  // The whole reports.
   last_cleared: Int = 0,
 }
 
-// The flow that a trader ended the last cleared day with.
-fn Market.flow_of(self, name: Str) -> Int {
-  last = @published.get(@last_cleared) else return 0
-  schedule = last.schedules.first_where(report => report.trader == name) else return 0
-  schedule.periods[schedule.periods.size - 1].allowed
+fn Market.closing_of(self, date: Int, name: Str) -> Int {
+  reports = @revised.get(date) else return 0
+  schedule = reports.schedules.first_where(report => report.trader == name) else return 0
+  schedule.periods[schedule.periods.size - 1].revised else panic("that report is whole")
 }
+
+// The revised flow that a trader ended the last cleared day with.
+fn Market.flow_of(self, name: Str) -> Int { @closing_of(@last_cleared, name) }
 
 pub fn period_count(terms: Terms) -> Size { 24 * 60 / terms.period_minutes }
 
@@ -80,6 +96,11 @@ fn Market.possible_openings(self, date: Int) -> Capacity {
   }
 }
 
+fn Market.can_reach_terms(self) -> Bool {
+  range = @possible_openings(@last_cleared + 1)
+  -range.reverse <= traders.sum(name => @flow_of(name)) <= range.forward
+}
+
 // This and the other actions return "ok", or the code of the refusal.
 pub fn Market.set_terms(edit self, date: Int, terms: Terms) -> Text {
   if date <= @last_cleared { return "cleared" }
@@ -90,9 +111,7 @@ pub fn Market.set_terms(edit self, date: Int, terms: Terms) -> Text {
 
   var changed = copy self
   changed.terms[date] = terms
-  (flow, range) =
-    (traders.sum(name => @flow_of(name)), changed.possible_openings(@last_cleared + 1))
-  if flow > range.forward or flow < -range.reverse { return "unreachable" }
+  if not changed.can_reach_terms() { return "unreachable" }
   self = changed
   "ok"
 }
@@ -118,7 +137,34 @@ pub fn Market.clear(edit self, date: Int) -> Text {
 
   @published[date] = @reports(date)
   @last_cleared = date
+  @revise_every_day()
   "ok"
+}
+
+pub fn Market.record(edit self, date: Int, outages: List<Reduction>) -> Text {
+  if not @published.has(date) { return "not_found" }
+  if date < @last_cleared - 1 { return "too_late" }
+  if outages.any(outage => outage.last_period > period_count(@terms[date])) {
+    return "no_such_period"
+  }
+
+  var changed = copy self
+  changed.outages[date] = outages
+  changed.revise_every_day()
+  if not changed.can_reach_terms() { return "unreachable" }
+  if @published.get(date + 1) is some(next) {
+    closing = traders.sum(name => changed.closing_of(date, name))
+    if closing * (next.schedules.sum(report => report.opening) - closing) < 0 {
+      return "unreachable"
+    }
+  }
+
+  self = changed
+  "ok"
+}
+
+fn Market.revise_every_day(edit self) {
+  for date in @published.keys() { @revised[date] = @revised_reports(date) }
 }
 
 // Names what held the link at `flow` in period `t`, and gives that limit's megawatts.
@@ -183,6 +229,66 @@ fn Market.reports(self, date: Int) -> Published {
         allowed: allowed[t][i],
         cut: if megawatts == 0 { none } else { Cut { megawatts, reason, limit } },
       })
+    }
+  }
+
+  Published { link, schedules }
+}
+
+// Names what held the link at `flow`, short of its published one, and gives that limit's megawatts.
+fn curtailed_at(ramp: Ramp, previous: Int, flow: Int, published: Int) -> (Text, Int) {
+  if flow < published {
+    if flow - previous == ramp.up { ("ramp_up", flow - previous) } else { ("forward_outage", flow) }
+  } else if previous - flow == ramp.down {
+    ("ramp_down", previous - flow)
+  } else {
+    ("reverse_outage", -flow)
+  }
+}
+
+// A trader who is left with a flow into a day has a schedule there, even if it's only zeros.
+fn Market.schedule_of(self, date: Int, trader: Text) -> TraderReport? {
+  Published { link, schedules } = @published[date]
+  if schedules.first_where(report => report.trader == trader) is some(found) { return found }
+  if @closing_of(date - 1, trader) == 0 { return none }
+  periods = link.periods.map(line => {
+    TraderLine {
+      period: line.period,
+      starts_at: line.starts_at,
+      requested: 0,
+      allowed: 0,
+      cut: none,
+    }
+  })
+
+  TraderReport { trader, suspended: false, opening: 0, periods }
+}
+
+fn Market.revised_reports(self, date: Int) -> Published {
+  terms = @terms[date]
+  var link = copy @published[date].link, shares = copy terms.shares
+  var schedules = traders.filter_map(name => @schedule_of(date, name))
+  link.traders = schedules.map(report => report.trader)
+  for name in terms.suspended { shares[name] = 0 }
+  wishes = schedules.map(report => Wish {
+    opening: Flow(@closing_of(date - 1, report.trader)),
+    requested: report.periods.map(line => Flow(line.allowed)),
+    share: shares.get(report.trader) else 0,
+  })
+
+  for i, wish in wishes { schedules[i].revised_opening = wish.opening }
+  revised = day_model.revise(wishes, terms.ramp, @outages.get(date) else [], link.periods.size)
+  var previous = wishes.sum(wish => Int(wish.opening))
+  for t, flows in revised {
+    (reason, limit) = curtailed_at(terms.ramp, previous, flows.sum(), link.periods[t].flow)
+    previous = flows.sum()
+    link.periods[t].revised = flows.sum()
+    for i, flow in flows {
+      edit line = schedules[i].periods[t]
+      line.revised = flow
+      if flow == line.allowed { continue }
+      line.curtailment = Cut { megawatts: (line.allowed - flow).abs(), reason, limit }
+      link.periods[t].curtailed_by = reason
     }
   }
 
