@@ -939,6 +939,68 @@ test "bad outages are refused in order, and change no report" with scenarios {
   })
 }
 
+test "a withdrawal can't put terms out of reach by way of the following day" with scenarios {
+  with_market(people => {
+    operator = people.operator
+    run_day(people, tomorrow)
+    open_day(people, second_day)
+    expect operator.put(second_day, equal_terms.replace("100", "1")).status() == 200
+    expect clear(operator, second_day).status() == 200
+    expect record(operator, tomorrow, [outage(24, 24, 0)]).status() == 200
+
+    // The second day adds 24 MW, and the third has to start from at most 100.
+    expect operator.put(third_day, equal_terms.replace("600", "0")).status() == 200
+    expect is_refused(record(operator, tomorrow, [outage(24, 24, 77)]), 409, "unreachable")
+    expect record(operator, tomorrow, [outage(24, 24, 76)]).status() == 200
+  })
+}
+
+test "an outage that races with clearing the next day is counted in it either way" with scenarios {
+  with_market(people => {
+    People { operator, bo, .. } = people
+    run_day(people, tomorrow)
+    open_day(people, second_day)
+    codes = simulate(only: [], () => tasks.map_index(2, i => code_of(match i {
+      0 => record(operator, tomorrow, [outage(24, 24, 0)])
+      else => clear(operator, second_day)
+    })))
+
+    expect codes == ["ok", "ok"]
+    bos = bo.get("{second_day}/schedule")
+    expect (bos.int_at("opening"), bos.int_at("periods.0.allowed")) is (0, 50) | (400, 400)
+    expect has_flows(bos, "revised", [50, 100, 150, 200, 300, 400])
+  })
+}
+
+test "of a withdrawal and terms that rely on the outage, just one wins a race" with scenarios {
+  with_market(people => {
+    operator = people.operator
+    run_day(people, tomorrow)
+    expect record(operator, tomorrow, [outage(24, 24, 0)]).status() == 200
+    codes = simulate(only: [], () => tasks.map_index(2, i => code_of(match i {
+      0 => record(operator, tomorrow, [])
+      else => operator.put(second_day, equal_terms.replace("600", "0"))
+    })))
+
+    expect codes.sorted() == ["ok", "unreachable"]
+  })
+}
+
+test "whatever fails, an outage revises both days whole or not at all" with scenarios {
+  with_market(people => {
+    days = [tomorrow, second_day]
+    for day in days { run_day(people, day) }
+    before = reports_on(people, days)
+    retrying = people.operator.with_header("idempotency-key", "trip")
+    reply = simulate(() => record(retrying, tomorrow, [outage(23, 24, 0)]))
+
+    found = reports_on(people, days)
+    expect record(retrying, tomorrow, [outage(23, 24, 0)]).status() == 200
+    expect people.bo.get("{second_day}/schedule").int_at("revised_opening") == 0
+    expect found == reports_on(people, days) or (found == before and reply.end is not :status(200))
+  })
+}
+
 test "no other trader can tell what Ann has nominated" with scenarios {
   two_worlds.run(with_server, worlds => {
     operator = log_in("operator")
@@ -986,6 +1048,32 @@ test "a cut doesn't tell a trader how much more the others asked for" with scena
     )
     expect clear(operator, tomorrow).status() == 200
     worlds.also_get(["{tomorrow}/schedule"])
+  })
+}
+
+test "an outage tells no other trader about Ann's flows, if they aren't curtailed" with scenarios {
+  two_worlds.run(with_server, worlds => {
+    operator = log_in("operator")
+    (ann, bo) = (add_trader(operator, "ann"), add_trader(operator, "bo"))
+    unlisted = add_trader(operator, "cy")
+    expect operator.put(tomorrow, usual_terms).status() == 200
+    expect nominate(bo, tomorrow, [-10]).status() == 200
+
+    // Ann is curtailed in only one of the worlds.
+    _ = worlds.secretly_either(
+      owner: ann,
+      outsiders: [bo, unlisted, anonymous()],
+      () => nominate(ann, tomorrow, [20]),
+      () => nominate(ann, tomorrow, [500]),
+    )
+    expect clear(operator, tomorrow).status() == 200
+    expect record(operator, tomorrow, [outage(10, 12, 50)]).status() == 200
+    worlds.also_get([
+      tomorrow,
+      "{tomorrow}/schedule",
+      "{tomorrow}/schedules/ann",
+      "{tomorrow}/link",
+    ])
   })
 }
 

@@ -15,6 +15,7 @@ data Session is Json { token: Text }
 pub data Day is Json { periods: Int, terms: Terms }
 pub data Nomination is Json { flows: List<Int> }
 pub data Reduction { first_period: Int, last_period: Int, forward: Int, reverse: Int }
+pub data Outages is Json { outages: List<Reduction> }
 pub data Capacity { forward: Int, reverse: Int }
 pub data Ramp { up: Int, down: Int }
 

@@ -2,16 +2,23 @@
 // 200 for a day that was then cleared, and 250 for the next. Bo nominated 400 for both.
 import io
 import json { Json }
-import ./built_server { Day, Nomination, Terms, put }
+import ./built_server { Day, Nomination, Outages, Reduction, Terms, put }
 
 const old_files = embed "data_before_suspension/"
 const cleared = "2027-01-09"
 const open = "2027-01-10"
 
 data Link is Json { periods: List<LinkLine> }
-data LinkLine { flow: Int }
-data Schedule is Json { suspended: Bool, periods: List<TraderLine> }
-data TraderLine { allowed: Int }
+data LinkLine { flow: Int, revised: Int }
+
+data Schedule is Json {
+  suspended: Bool,
+  opening: Int,
+  revised_opening: Int,
+  periods: List<TraderLine>,
+}
+
+data TraderLine { allowed: Int, revised: Int }
 
 // A day has to start with the flows in `first`, and then keep the last of them.
 fn check_flows(flows: [Int], first: [Int]) {
@@ -30,6 +37,9 @@ fn main() {
   for day in [cleared, open] {
     suspended = ann.get_json<Day>("/days/{day}").terms.suspended
     if not suspended.is_empty() { panic("old terms suspend someone") }
+    if not ann.get_json<Outages>("/days/{day}").outages.is_empty() {
+      panic("an old day has outages")
+    }
   }
 
   link = operator.get_json<Link>("/days/{cleared}/link")
@@ -44,5 +54,18 @@ fn main() {
   put(operator, "/days/{open}", json.encode(terms))
   if bo.get_json<Day>("/days/{open}").terms != terms { panic("Bo wasn't suspended") }
   check_flows(bo.get_json<Nomination>("/days/{open}/nomination").flows, [400])
+
+  if link.periods.any(line => line.revised != line.flow) { panic("the old link is revised") }
+  for schedule in [anns, bos] {
+    if schedule.revised_opening != schedule.opening
+        or schedule.periods.any(line => line.revised != line.allowed) {
+      panic("an old schedule is revised")
+    }
+  }
+
+  outage = Reduction { first_period: 4, last_period: 24, forward: 20, reverse: 0 }
+  put(operator, "/days/{cleared}/outages", json.encode(Outages { outages: [outage] }))
+  curtailed = bo.get_json<Schedule>("/days/{cleared}/schedule")
+  check_flows(curtailed.periods.map(line => line.revised), [50, 100, 150, 10])
   built_server.stop(server)
 }

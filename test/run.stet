@@ -1,14 +1,24 @@
-// Runs the largest day through the built server: the most traders and reductions, the largest flows
-// and shares, and a year of later terms to look ahead through, which suspend everyone.
+// Runs the largest day through the built server: the most traders, reductions and outages, the
+// largest flows and shares, and a year of later terms to look ahead through, which suspend
+// everyone.
 import exec
 import json { Json }
 import random
-import ./built_server { Capacity, Day, Nomination, Ramp, Reduction, Terms, largest_flow, put }
+import ./built_server {
+  Capacity, Day, Nomination, Outages, Ramp, Reduction, Terms, largest_flow, put,
+}
 
 data Link is Json { periods: List<LinkLine> }
-data LinkLine { flow: Int }
+data LinkLine { flow: Int, revised: Int }
 data Schedule is Json { periods: List<TraderLine> }
-data TraderLine { requested: Int, allowed: Int, cut: json.RawJson? }
+
+data TraderLine {
+  requested: Int,
+  allowed: Int,
+  cut: json.RawJson?,
+  revised: Int,
+  curtailment: json.RawJson?,
+}
 
 const most_traders = 200
 
@@ -48,18 +58,35 @@ fn main() {
   link = operator.post_json<Link>("/days/{day}/clear", json.object().finish())
   Console.print("Clearing took {Clock.monotonic() - began}.")
 
+  outages = List.filled_by(200, i => {
+    Reduction { first_period: 1 + i % 9, last_period: periods, forward: 7 + i, reverse: 7 + i }
+  })
+
+  tripped = Clock.monotonic()
+  put(operator, "/days/{day}/outages", json.encode(Outages { outages }))
+  Console.print("Recording the outages took {Clock.monotonic() - tripped}.")
+
   // The schedules are really on the disk.
   _ = exec.stop(server, :kill, 0s)
   server = built_server.start()
-  var totals = List.filled(periods, 0)
+  var totals = List.filled(periods, 0), revised_totals = List.filled(periods, 0)
   for trader in traders {
     for t, line in trader.get_json<Schedule>("/days/{day}/schedule").periods {
       if (line.cut is none) != (line.allowed == line.requested) { panic("a cut has no reason") }
+      if (line.curtailment is none) != (line.revised == line.allowed) {
+        panic("a curtailment has no reason")
+      }
+
       totals[t] += line.allowed
+      revised_totals[t] += line.revised
     }
   }
 
   if totals != link.periods.map(line => line.flow) { panic("the flows don't add up") }
   if totals[39].abs() > 500 { panic("the link is over its capacity") }
+
+  revised = operator.get_json<Link>("/days/{day}/link").periods.map(line => line.revised)
+  if revised_totals != revised { panic("the revised flows don't add up") }
+  if revised.any(flow => flow.abs() > 7) { panic("the link is over an outage's capacity") }
   built_server.stop(server)
 }
