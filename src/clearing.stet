@@ -6,13 +6,17 @@ import server/http { Staff }
 import server/private_rows { Private }
 import ./access
 import ./calendar { Day }
+import ./cleared_days {
+  allowed_of, closings_add_up, is_published_from, is_sound_day, opening_of, revised_of,
+}
 import ./day as daily { Limits, Period, Wish, is_schedule }
 import ./look_ahead { is_closing_range }
 import ./market
-import ./soundness { is_sound, lists_every_flow, published_flow }
+import ./soundness { is_sound, running_link_flow }
 import ./state { LinkPeriod, LinkSchedule, Schedule, State }
 import ./terms { Terms, safe_is_allowed }
-import ./wishes { are_wishes, closing_flows, gather_wishes, running_flow, takes_part }
+import ./totals { is_total, total_of }
+import ./wishes { are_wishes, closing_flow, closing_flows, gather_wishes, running_flow, takes_part }
 
 pub fn clear(edit state: State, operator: Staff<Text>, day: Day, now: Moment) {
   claim succeeds == ((old state).terms.row(day) is not none and may_clear(old state, day, now))
@@ -51,7 +55,7 @@ pub fn clear(edit state: State, operator: Staff<Text>, day: Day, now: Moment) {
   claim if succeeds and is_sound(old state) {
     state.terms.row(day) is some(offered)
       and state.link.row(day) is some(link)
-      and offered.allow(day, published_flow(old state), link.periods.map(p => p.flow))
+      and offered.allow(day, running_link_flow(old state), link.periods.map(p => p.flow))
   }
 
   terms = market.terms_for(state, day)

@@ -140,7 +140,9 @@ pub fn schedule(wishes: [Wish], limits: Limits) -> List<Period>? {
   claim if result is some(periods) { is_schedule(periods, wishes, limits) }
 
   if not limits.opening_range().holds(wishes.sum(wish => Int(wish.opening))) { return none }
-  settle_in_turn(wishes, limits.usable(), limits.ramp)
+  periods = settle_in_turn(wishes, limits.usable(), limits.ramp)
+  proof never_has_to_drop(periods, wishes, limits)
+  periods
 }
 
 // Says that each period is settled from the one before, under its own capacity.
@@ -182,4 +184,34 @@ pub fn settle_in_turn(wishes: [Wish], capacities: [Capacity], ramp: Ramp) -> Lis
   }
 
   periods
+}
+
+// The link's flow in the period before `t`.
+pub spec fn link_before(periods: [Period], t: Int, wishes: [Wish]) -> Int {
+  if t == 0 { wishes.sum(wish => wish.opening) } else { periods[t - 1].outcome.link }
+}
+
+// Each period starts from the link's flow in the one before, and nets the traders' requests.
+pub proof fn positions_add_up(
+  periods: [Period],
+  wishes: [Wish],
+  capacities: [Capacity],
+  ramp: Ramp,
+) {
+  require is_settled_in_turn(periods, wishes, capacities, ramp)
+  claim every t, p in periods {
+    p.positions.sum(position => position.previous) == link_before(periods, t, wishes)
+      and p.positions.sum(position => position.requested) == wishes.sum(wish => wish.requested[t])
+  }
+}
+
+// Having looked ahead, the link is always within a step of the next period's capacity.
+proof fn never_has_to_drop(periods: [Period], wishes: [Wish], limits: Limits) {
+  require is_settled_in_turn(periods, wishes, limits.usable(), limits.ramp)
+  require is_inside(wishes.sum(wish => wish.opening), limits.opening_range())
+  claim every t, p in periods {
+    is_within_limits(link_before(periods, t, wishes), p.outcome.link, p.usable, limits.ramp)
+  }
+
+  positions_add_up(periods, wishes, limits.usable(), limits.ramp)
 }

@@ -20,7 +20,7 @@ pub spec fn can_go_on(all_terms: store.Table<Day, Terms>, day: Day, flow: Int) -
 
 // Says that the days that are still open can be scheduled from the last revised flow.
 pub spec fn has_way_forward(state: State) -> Bool {
-  if state.last_published() is some(last) { can_go_on(state.terms, last, state.link_closing(last)) }
+  if state.last_published() is some(last) { can_go_on(state.terms, last, state.closing_flow(last)) }
 }
 
 pub fn can_follow_on(state: State) -> Bool {

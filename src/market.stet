@@ -52,6 +52,7 @@ pub fn set_terms(edit state: State, day: Day, take terms: Terms) {
   check_suspended(terms)
   check_nominations(state, day, terms)
   state.terms.put(day, terms)
+  proof if is_sound(old state) { soundness.cleared_days_stay_sound(old state, state) }
   if not look_ahead.can_follow_on(state) {
     fail error.conflict(
       "The link couldn't ramp from its revised flow in time for this or a later day's capacity.",
@@ -163,4 +164,5 @@ pub fn nominate(
   )
 
   state.nominations.put((day, trader.name()), Private(trader.name(), nomination))
+  proof if is_sound(old state) { soundness.cleared_days_stay_sound(old state, state) }
 }

@@ -1,39 +1,30 @@
-// What clearing takes for granted about the stored data. It's true of a new server, and
+// What clearing and revising take for granted about the stored data. It's true of a new server, and
 // `State.rules` has every change prove that it stays true. None of this runs.
 import ./access
 import ./calendar { Day }
+import ./cleared_days {
+  closings_add_up, day_stays_sound, is_sound_day, same_closings, same_published, same_revised,
+}
 import ./look_ahead { has_way_forward }
 import ./state { State }
-import ./wishes { is_alphabetical, running_flow }
 
 pub spec fn is_sound(state: State) -> Bool {
   has_way_forward(state)
-    and running_flows_add_up(state)
+    and cleared_days_are_sound(state)
     and nominations_fit(state)
     and only_cleared_days_have_schedules(state)
 }
 
 pub proof fn new_state_is_sound() { claim is_sound(State {}) }
 
-// The flow that the link ended the last cleared day with.
-pub spec fn published_flow(state: State) -> Int {
-  last = state.last_published() else return 0
-  link = state.link.row(last) else return 0
-  link.periods[link.periods.size - 1].flow
-}
-
-// Says that `names` has every trader who has a running flow, and has nobody twice.
-pub spec fn lists_every_flow(state: State, names: [Text]) -> Bool {
-  is_alphabetical(names) and every name: Text { names.has(name) or running_flow(state, name) == 0 }
-}
-
-pub spec fn running_flows_add_up(state: State) -> Bool {
-  every names: List<Text> {
-    if lists_every_flow(state, names) {
-      names.sum(name => running_flow(state, name)) == published_flow(state)
-    }
+pub spec fn cleared_days_are_sound(state: State) -> Bool {
+  every day: Day {
+    if state.link.row(day) is not none { is_sound_day(state, day) }
   }
 }
+
+// The revised flow that the link ended the last cleared day with.
+pub spec fn running_link_flow(state: State) -> Int { state.closing_flow(state.last_published()) }
 
 // Says that each nomination is a listed trader's, and has a flow for each of its day's periods.
 pub spec fn nominations_fit(state: State) -> Bool {
@@ -50,22 +41,35 @@ pub spec fn nominations_fit(state: State) -> Bool {
 
 pub spec fn only_cleared_days_have_schedules(state: State) -> Bool {
   every day: Day {
-    every name: Text {
-      state.schedules.row((day, name)) is none or state.link.row(day) is not none
+    if state.link.row(day) is none {
+      state.link_revisions.row(day) is none and every name: Text {
+        state.schedules.row((day, name)) is none and state.revisions.row((day, name)) is none
+      }
     }
   }
 }
 
-// Traders who have no flow make no difference to the total.
-pub proof fn same_total(state: State, a: [Text], b: [Text]) {
-  require lists_every_flow(state, a), lists_every_flow(state, b)
-  claim a.sum(name => running_flow(state, name)) == b.sum(name => running_flow(state, name))
+// The traders' flows add up to the link's at the end of any day, whether or not it was cleared.
+pub proof fn every_midnight_adds_up(state: State, day: Day?) {
+  require cleared_days_are_sound(state), only_cleared_days_have_schedules(state)
+  claim closings_add_up(state, day)
+}
 
-  filter_sum(a, name => running_flow(state, name) != 0, name => running_flow(state, name))
-  filter_sum(b, name => running_flow(state, name) != 0, name => running_flow(state, name))
-  same_members_sorted(
-    a.filter(name => running_flow(state, name) != 0),
-    b.filter(name => running_flow(state, name) != 0),
-    (x, y) => x < y,
-  )
+// A change to days that are still open leaves the cleared ones sound.
+pub proof fn cleared_days_stay_sound(before: State, after: State) {
+  require cleared_days_are_sound(before)
+  require every day: Day {
+    if before.last_published() is some(last) and day <= last {
+      same_published(before, after, day) and same_revised(before, after, day)
+    }
+  }
+
+  claim every day: Day {
+    if before.link.row(day) is not none { is_sound_day(after, day) }
+  } by {
+    calendar.neighbors_are_in_order(day)
+    prove before.last_published() is some(last) and day <= last
+    prove same_closings(before, after, calendar.previous_day(day))
+    day_stays_sound(before, after, day)
+  }
 }

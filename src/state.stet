@@ -7,6 +7,7 @@ import ./calendar { Day }
 import ./period { Capacity, Flow, Limit, is_up_to }
 import ./soundness
 import ./terms { Reductions, Terms, outage_capacity }
+import ./totals { is_alphabetical }
 
 pub const operator_role = 1
 
@@ -116,6 +117,15 @@ pub fn State.outages_on(self, day: Day) -> Reductions { @link_revisions.get(day)
 
 // Returns none if the day hasn't been cleared.
 pub fn State.revised_link(self, day: Day) -> LinkRevision? {
+  claim (result is none) == (@link.row(day) is none)
+  claim if result is some(revised) { revised.periods.map(p => p.flow) == @revised_flows(day) }
+  claim if result is some(revised) {
+    match @link_revisions.row(day) {
+      some(stored) => revised == stored
+      none => every p in revised.periods { p.breached is none }
+    }
+  }
+
   published = try @link.get(day)
   @link_revisions.get(day) else LinkRevision {
     outages: [],
@@ -123,16 +133,46 @@ pub fn State.revised_link(self, day: Day) -> LinkRevision? {
   }
 }
 
+pub spec fn State.published_flows(self, day: Day) -> [Int] {
+  published = @link.row(day) else return []
+  published.periods.map(p => p.flow)
+}
+
+pub spec fn State.revised_flows(self, day: Day) -> [Int] {
+  revised = @link_revisions.row(day) else return @published_flows(day)
+  revised.periods.map(p => p.flow)
+}
+
 // The revised flow that the link ends a day with. Nothing flows on a day that has no schedule.
+pub spec fn State.closing_flow(self, on: Day?) -> Int {
+  day = on else return 0
+  if @link.row(day) is none { return 0 }
+  flows = @revised_flows(day)
+  flows[flows.size - 1]
+}
+
 pub fn State.link_closing(self, day: Day?) -> Flow {
+  claim result == @closing_flow(day)
+
   revised = @revised_link(day else return 0) else return 0
   revised.periods[revised.periods.size - 1].flow
 }
 
 // Returns everyone who has a published or a revised schedule, in alphabetical order.
 pub fn State.traders_on(self, day: Day) -> List<Text> {
-  keys = @schedules.all().under(day).keys() + @revisions.all().under(day).keys()
-  Set.of(keys.map(((_, name)) => name)).keys().sorted()
+  claim is_alphabetical(result)
+  claim every name: Text {
+    result.has(name)
+      == (@schedules.row((day, name)) is not none or @revisions.row((day, name)) is not none)
+  }
+
+  Set.of(names_on(@schedules, day) + names_on(@revisions, day)).keys().sorted()
+}
+
+pub fn names_on<T: Copy + Owned>(rows: store.Table<(Day, Text), T>, day: Day) -> List<Text> {
+  claim every name: Text { result.has(name) == (rows.row((day, name)) is not none) }
+
+  rows.all().under(day).keys().map(((_, name)) => name)
 }
 
 fn State.is_within_limits(self, day: Day) -> Bool {

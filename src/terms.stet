@@ -106,7 +106,11 @@ pub fn Terms.limits(self, day: Day, closing: Capacity) -> Limits {
 
 // Says that this flow is within the day's capacity, and every reduction that covers the period.
 pub spec fn Terms.has_room_for(self, number: Int, flow: Int) -> Bool {
-  is_inside(flow, @capacity) and every r in @reductions {
+  is_inside(flow, @capacity) and is_within_reductions(flow, @reductions, number)
+}
+
+pub spec fn is_within_reductions(flow: Int, reductions: [Reduction], number: Int) -> Bool {
+  every r in reductions {
     if r.first_period <= number <= r.last_period {
       (if r.forward is some(limit) { flow <= limit })
         and (if r.reverse is some(limit) { -flow <= limit })

@@ -4,8 +4,9 @@ import ./access
 import ./calendar { Day }
 import ./day { Wish }
 import ./period { Flow }
-import ./state { Revision, Schedule, State, both_schedules }
+import ./state { Revision, Schedule, State, both_schedules, names_on }
 import ./terms { Terms }
+import ./totals { is_alphabetical }
 
 // The revised flow that a trader ends a day with.
 pub spec fn closing_flow(state: State, on: Day?, name: Text) -> Int {
@@ -56,13 +57,6 @@ pub fn closing_flows(state: State, operator: Staff<Text>, on: Day?) -> Map<Text,
   }
 
   flows
-}
-
-// Says that the names are in alphabetical order, and that none comes twice.
-pub spec fn is_alphabetical(names: [Text]) -> Bool {
-  every i in 0..names.size {
-    every earlier in 0..i { names[earlier] < names[i] }
-  }
 }
 
 // Says that `wish` has this trader's own flow, share and nomination. One that's missing is 0, and
@@ -124,17 +118,52 @@ pub fn gather_wishes(
   (names, wishes)
 }
 
-// For revising a cleared day, in which each trader asks for their published flow. One who has none
-// takes part if the day before leaves them with a flow.
+// Says that `wish` asks for this trader's published flows, or for 0 if they have none, from their
+// revised flow at midnight and with the share that they were cleared with.
+pub spec fn is_published_wish(
+  state: State,
+  day: Day,
+  terms: Terms,
+  name: Text,
+  wish: Wish,
+) -> Bool {
+  wish.opening == closing_flow(state, calendar.previous_day(day), name)
+    and wish.share == (if terms.suspended.has(name) { 0 } else { terms.shares.get(name) else 0 })
+    and match access.contents(state.schedules.row((day, name))) {
+      some(schedule) => wish.requested == schedule.allowed
+      none => every flow in wish.requested { flow == 0 }
+    }
+}
+
+// Says that `names` has just those who have a published schedule or are left with a flow into the
+// day, and `wishes` what each of them asks for when it's revised.
+pub spec fn are_published_wishes(
+  state: State,
+  day: Day,
+  terms: Terms,
+  names: [Text],
+  wishes: [Wish],
+) -> Bool {
+  is_alphabetical(names)
+    and (every name: Text {
+      names.has(name)
+        == (state.schedules.row((day, name)) is not none
+          or closing_flow(state, calendar.previous_day(day), name) != 0)
+    })
+    and wishes.size == names.size
+    and every i, name in names { is_published_wish(state, day, terms, name, wishes[i]) }
+}
+
 pub fn gather_published(
   state: State,
   operator: Staff<Text>,
   day: Day,
   terms: Terms,
 ) -> (List<Text>, List<Wish>) {
+  claim are_published_wishes(state, day, terms, result.0, result.1)
+
   openings = closing_flows(state, operator, calendar.previous_day(day))
-  scheduled = state.schedules.all().under(day).keys().map(((_, name)) => name)
-  names = Set.of(scheduled + openings.keys()).keys().sorted()
+  names = Set.of(names_on(state.schedules, day) + openings.keys()).keys().sorted()
   wishes = names.map(name => Wish {
     opening: openings.get(name) else 0,
     requested: match state.schedules.get((day, name)) {

@@ -3,34 +3,59 @@ part of clearing
 
 // The day is scheduled from the flow that was published for the link.
 proof fn openings_add_up(state: State, day: Day, terms: Terms, names: List<Text>, wishes: [Wish]) {
-  require soundness.running_flows_add_up(state),
-    are_wishes(state, day, terms, names, wishes),
-    names.size <= 1 << 48
-  claim wishes.sum(wish => wish.opening) == published_flow(state)
+  require is_sound(state), are_wishes(state, day, terms, names, wishes), names.size <= 1 << 48
+  claim wishes.sum(wish => wish.opening) == running_link_flow(state)
+
+  soundness.every_midnight_adds_up(state, state.last_published())
+  total_of(
+    names,
+    name => closing_flow(state, state.last_published(), name),
+    running_link_flow(state),
+  )
+}
+
+// The running flows are those of the calendar day before, since a day is only skipped from 0.
+proof fn starts_from_the_eve(state: State, day: Day) {
+  require is_sound(state), skips_no_flow(state, day), not state.is_final(day)
+
+  spec eve = calendar.previous_day(day)
+  claim running_link_flow(state) == state.closing_flow(eve)
+  claim every name: Text { running_flow(state, name) == closing_flow(state, eve, name) }
+
+  if state.last_published() != eve { is_at_rest(state) }
+}
+
+proof fn is_at_rest(state: State) {
+  require is_sound(state), every name: Text { running_flow(state, name) == 0 }
+  claim running_link_flow(state) == 0
+
+  soundness.every_midnight_adds_up(state, state.last_published())
+  total_of([], name => closing_flow(state, state.last_published(), name), running_link_flow(state))
 }
 
 // The day follows one that looked ahead to it, or else it starts from 0.
 proof fn is_in_reach(state: State, day: Day, terms: Terms, limits: Limits) {
   require is_sound(state), skips_no_flow(state, day), identical(state.terms.row(day), some(terms))
   require terms.matches(day, limits), is_closing_range(state.terms, day, limits.closing)
-  claim daily.is_inside(published_flow(state), limits.opening_range())
+  claim daily.is_inside(running_link_flow(state), limits.opening_range())
 
   if state.last_published() is some(last) and last == calendar.day_before(day) {
     look_ahead.one_day_back(state.terms, last, day, terms, limits)
   } else {
-    prove published_flow(state) == 0  // Nobody has a flow, so neither has the link.
+    is_at_rest(state)
   }
 }
 
 // The cleared day becomes the last, and it ends in its closing range.
 proof fn stays_sound(before: State, after: State, day: Day, terms: Terms, clearing: Clearing) {
-  require is_sound(before), not before.is_final(day), identical(before.terms.row(day), some(terms))
+  require is_sound(before), not before.is_final(day), skips_no_flow(before, day)
+  require identical(before.terms.row(day), some(terms))
   require clearing.follows_from(before, day),
     clearing.is_published(after, day),
     clearing.is_only_change(before, after, day)
   claim is_sound(after)
   claim after.link.row(day) is some(link)
-    and terms.allow(day, published_flow(before), link.periods.map(p => p.flow))
+    and terms.allow(day, running_link_flow(before), link.periods.map(p => p.flow))
 
   spec last = clearing.periods[clearing.periods.size - 1].outcome
   openings_add_up(before, day, terms, clearing.names, clearing.wishes)
@@ -40,16 +65,47 @@ proof fn stays_sound(before: State, after: State, day: Day, terms: Terms, cleari
     terms,
     day,
     clearing.limits,
-    published_flow(before),
+    running_link_flow(before),
     clearing.periods.map(p => p.outcome.link),
   )
 
   prove after.last_published() == some(day)
-  prove every i, name in clearing.names { running_flow(after, name) == last.flows[i] }
-  prove every names: List<Text> {
-    if lists_every_flow(after, names) { names.sum(name => running_flow(after, name)) == last.link }
+  soundness.cleared_days_stay_sound(before, after)
+  starts_from_the_eve(before, day)
+  prove cleared_days.same_closings(before, after, calendar.previous_day(day))
+  published_flows_add_up(after, day, clearing)
+  prove is_published_from(after, day, running_link_flow(before))
+  prove every name: Text { opening_of(after, day, name) == running_flow(before, name) }
+  cleared_days.unrevised_day_is_sound(after, day)
+}
+
+proof fn published_flows_add_up(state: State, day: Day, clearing: Clearing) {
+  require is_schedule(clearing.periods, clearing.wishes, clearing.limits),
+    clearing.is_published(state, day)
+  require totals.is_alphabetical(clearing.names), clearing.wishes.size == clearing.names.size
+  require every name: Text {
+    clearing.names.has(name) or state.schedules.row((day, name)) is none
+  }
+
+  claim is_total(
+    clearing.wishes.sum(wish => wish.opening),
+    name => opening_of(state, day, name),
+  ) by {
+    total_of(
+      clearing.names,
+      name => opening_of(state, day, name),
+      clearing.wishes.sum(wish => wish.opening),
+    )
+  }
+
+  claim every t, flow in state.published_flows(day) {
+    is_total(flow, name => allowed_of(state, day, name, t))
   } by {
-    soundness.same_total(after, names, clearing.names)
+    prove every i, name in clearing.names {
+      allowed_of(state, day, name, t) == clearing.periods[t].outcome.flows[i]
+    }
+
+    total_of(clearing.names, name => allowed_of(state, day, name, t), flow)
   }
 }
 
