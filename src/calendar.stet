@@ -19,12 +19,6 @@ pub fn previous_day(day: Day) -> Day? { Day.of(day_before(day)) }
 pub proof fn neighbors_are_in_order(day: Day) {
   claim if next_day(day) is some(next) { day < next and previous_day(next) == day }
   claim if previous_day(day) is some(eve) { eve < day and next_day(eve) == day }
-
-  time.epoch_day_round_trip(day)
-  time.epoch_day_is_monotonic(day, day_after(day))
-  time.epoch_day_is_monotonic(day_after(day), day)
-  time.epoch_day_is_monotonic(day, day_before(day))
-  time.epoch_day_is_monotonic(day_before(day), day)
 }
 
 pub fn start_of(date: time.Date) -> Moment { market_zone.start_of_day(date) }

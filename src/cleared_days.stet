@@ -1,7 +1,7 @@
 // What's true of every cleared day's stored flows, as part of soundness.stet. None of this runs.
 import ./access
 import ./calendar { Day, previous_day }
-import ./period { Flow, Ramp }
+import ./period { Ramp }
 import ./state { State }
 import ./terms { Reduction, is_within_reductions }
 import ./totals { is_total, same_flows }

@@ -6,9 +6,7 @@ import server/http { Staff }
 import server/private_rows { Private }
 import ./access
 import ./calendar { Day }
-import ./cleared_days {
-  allowed_of, closings_add_up, is_published_from, is_sound_day, opening_of, revised_of,
-}
+import ./cleared_days { allowed_of, is_published_from, opening_of }
 import ./day as daily { Limits, Period, Wish, is_schedule }
 import ./look_ahead { is_closing_range }
 import ./market

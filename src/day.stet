@@ -172,7 +172,6 @@ pub fn settle_in_turn(wishes: [Wish], capacities: [Capacity], ramp: Ramp) -> Lis
     invariant periods.size == t and flows.size == wishes.size
     invariant flows
       == if t == 0 { wishes.map(wish => wish.opening) } else { periods[t - 1].outcome.flows }
-    invariant every p in periods { is_settled(p.outcome, p.positions, p.usable, ramp) }
 
     positions = List.filled_by(wishes.size, i => {
       Position { previous: flows[i], requested: wishes[i].requested[t], share: wishes[i].share }

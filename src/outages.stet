@@ -14,11 +14,11 @@ import ./cleared_days {
 import ./day as daily { Period, Wish, is_settled_in_turn, link_before }
 import ./look_ahead
 import ./market
-import ./period { Capacity, Ramp, is_drop, is_settled, is_up_to, is_within_limits }
+import ./period { Capacity, Ramp, is_drop, is_up_to, is_within_limits }
 import ./soundness { is_sound }
-import ./state { LinkRevision, RevisedPeriod, Revision, State, names_on }
+import ./state { LinkRevision, RevisedPeriod, Revision, State }
 import ./terms { Reductions, is_reduced, is_within_reductions, outage_capacity }
-import ./totals { is_total, same_flows, total_of }
+import ./totals { is_total, total_of }
 import ./wishes { are_published_wishes, closing_flow, gather_published, schedules_of }
 
 // Replaces a cleared day's outages.
@@ -190,8 +190,6 @@ fn revise(edit state: State, operator: Staff<Text>, day: Day, outages: Reduction
 
   revising = work_out(state, operator, day, outages)
   save(edit state, day, revising)
-  proof calendar.neighbors_are_in_order(day)
-  proof still_follows(old state, state, day, revising)
 }
 
 fn work_out(state: State, operator: Staff<Text>, day: Day, outages: Reductions) -> Revising {

@@ -3,7 +3,7 @@
 import ./access
 import ./calendar { Day }
 import ./cleared_days {
-  closings_add_up, day_stays_sound, is_sound_day, same_closings, same_published, same_revised,
+  closings_add_up, day_stays_sound, is_sound_day, same_published, same_revised,
 }
 import ./look_ahead { has_way_forward }
 import ./state { State }
@@ -67,9 +67,6 @@ pub proof fn cleared_days_stay_sound(before: State, after: State) {
   claim every day: Day {
     if before.link.row(day) is not none { is_sound_day(after, day) }
   } by {
-    calendar.neighbors_are_in_order(day)
-    prove before.last_published() is some(last) and day <= last
-    prove same_closings(before, after, calendar.previous_day(day))
     day_stays_sound(before, after, day)
   }
 }

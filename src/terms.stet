@@ -131,8 +131,4 @@ pub proof fn safe_is_allowed(terms: Terms, day: Day, limits: Limits, opening: In
   require terms.matches(day, limits)
   claim is_safe(flows, opening, limits)
     == (terms.allow(day, opening, flows) and is_inside(flows[flows.size - 1], limits.closing))
-
-  prove every t in 0..min(flows.size, limits.capacities.size) {
-    is_inside(flows[t], limits.capacities[t]) == terms.has_room_for(t + 1, flows[t])
-  }
 }

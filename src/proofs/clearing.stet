@@ -30,7 +30,6 @@ proof fn is_at_rest(state: State) {
   claim running_link_flow(state) == 0
 
   soundness.every_midnight_adds_up(state, state.last_published())
-  total_of([], name => closing_flow(state, state.last_published(), name), running_link_flow(state))
 }
 
 // The day follows one that looked ahead to it, or else it starts from 0.

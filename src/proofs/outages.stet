@@ -6,33 +6,6 @@ proof fn stays_revised(a: State, b: State, day: Day) {
   require is_revised(a, day), same_published(a, b, day), same_revised(a, b, day)
   require same_closings(a, b, previous_day(day))
   claim is_revised(b, day)
-
-  prove every revising: Revising {
-    if revising.follows_from(a, day) and revising.is_saved(a, day) {
-      revising.follows_from(b, day) and revising.is_saved(b, day)
-    }
-  } by {
-    still_follows(a, b, day, revising)
-  }
-}
-
-proof fn still_follows(a: State, b: State, day: Day, revising: Revising) {
-  require revising.follows_from(a, day), same_published(a, b, day)
-  require same_closings(a, b, previous_day(day))
-  claim revising.follows_from(b, day)
-}
-
-// The published step was within the ramp limit. So from a flow that's nearer to 0, the ramp can
-// only hold the link short of its published flow, and never beyond it.
-proof fn one_step_is_safe(p: Period, ramp: Ramp, previous: Int, was: Int, published: Int) {
-  require is_settled(p.outcome, p.positions, p.usable, ramp)
-  require previous == p.positions.sum(position => position.previous)
-  require published == p.positions.sum(position => position.requested)
-  require is_between_zero_and(previous, was), -ramp.down <= published - was <= ramp.up
-
-  spec flow = p.outcome.link
-  claim is_between_zero_and(flow, published)
-  claim is_within_limits(previous, flow, p.usable, ramp) or is_drop(previous, flow, p.usable)
 }
 
 // Says that the traders ask for `published`, which keeps to the ramp limit from `opening`.
@@ -46,6 +19,8 @@ spec fn Revising.asks_for(self, published: [Int], opening: Int, ramp: Ramp) -> B
     }
 }
 
+// Each published step was within the ramp limit. So from a flow that's nearer to 0, the ramp can
+// only hold the link short of its published flow, and never beyond it.
 proof fn each_step_is_safe(revising: Revising, published: [Int], opening: Int, ramp: Ramp, t: Int) {
   require revising.asks_for(published, opening, ramp), 0 <= t < published.size
   decreases t
@@ -57,7 +32,6 @@ proof fn each_step_is_safe(revising: Revising, published: [Int], opening: Int, r
 
   if t > 0 { each_step_is_safe(revising, published, opening, ramp, t - 1) }
   daily.positions_add_up(revising.periods, revising.wishes, revising.capacities, ramp)
-  one_step_is_safe(p, ramp, previous, if t == 0 { opening } else { published[t - 1] }, published[t])
 }
 
 proof fn link_is_safely_revised(revising: Revising, published: [Int], opening: Int, ramp: Ramp) {
@@ -187,14 +161,8 @@ proof fn recorded_day_is_sound(before: State, after: State, day: Day) {
   claim is_sound_day(after, day)
 
   spec eve = previous_day(day)
-  calendar.neighbors_are_in_order(day)
   prove same_closings(before, after, eve)
   soundness.every_midnight_adds_up(before, eve)
-  same_flows(
-    before.closing_flow(eve),
-    name => closing_flow(before, eve, name),
-    name => closing_flow(after, eve, name),
-  )
   stays_published(before, after, day)
   revised_day_is_sound(after, day)
 }
@@ -213,7 +181,6 @@ proof fn each_day_is_sound(before: State, after: State, day: Day, other: Day) {
     // No cleared day comes after the two that may be revised.
     prove before.is_final(other)
     prove if previous_day(other) is some(eve) { not reaches(day, eve) }
-    prove same_closings(before, after, previous_day(other))
     cleared_days.day_stays_sound(before, after, other)
   }
 }
