@@ -1,6 +1,6 @@
 # Power Link Ramp Allowance
 
-An HTTP service that shares an undersea power link's ramp limit among traders. The operator sets a day's capacity, ramp limits and shares. Traders nominate the flows that they want. The operator then clears the day, and each trader gets an allowed schedule with a reason for every cut.
+An HTTP service that shares an undersea power link's ramp limit among traders. The operator sets a day's capacity, ramp limits and shares. Traders nominate the flows that they want. The operator then clears the day, and each trader gets an allowed schedule with a reason for every cut. If the cable trips, the operator records the outage, and each trader sees what it leaves them.
 
 ## Run it
     stet build
@@ -53,12 +53,13 @@ Bo's 150 MW in reverse makes room for Ann, so she gets 250 MW at once, though th
 | `POST /password` | signed in | Takes `password` and `new_password`, and returns a new `token` |
 | `POST /traders` | operator | Adds a trader, from `name` and `password` |
 | `PUT /days/:day` | operator | Sets or replaces the day's terms, including who is `suspended` |
-| `GET /days/:day` | signed in | The terms, the number of periods, and whether the day is cleared |
+| `GET /days/:day` | signed in | The terms, the number of periods, whether the day is cleared, and its `outages` |
 | `PUT`, `GET /days/:day/nomination` | trader | Their own `flows`, one for each period |
 | `POST /days/:day/clear` | operator | Works out and publishes the schedules, for good |
-| `GET /days/:day/schedule` | trader | Their own allowed flows and cuts, and whether they were `suspended` |
+| `PUT /days/:day/outages` | operator | Replaces a cleared day's `outages`, and returns its link report |
+| `GET /days/:day/schedule` | trader | Their own allowed flows and cuts, their revised flows and curtailments, and whether they were `suspended` |
 | `GET /days/:day/schedules/:trader` | operator | The same, for any trader |
-| `GET /days/:day/link` | operator | The link's flow, and what limited it |
+| `GET /days/:day/link` | operator | The link's published and revised flows, and what limited them |
 | `GET /healthz` | anyone | Whether the server is up |
 
 Flows are whole megawatts, positive forward and negative in reverse. `ramp.up` limits a rise in that signed flow from one period to the next, and `ramp.down` a fall. A day runs from midnight to midnight in Central European Time, in periods of 15, 30 or 60 minutes that are numbered from 1. Shares are relative weights. A refusal has an `error` code and a `message`, and a write can be retried safely with an `idempotency-key` header. A caller may use 1,000 keys in 24 hours. After that a new key gets 429, but a write without one still works.
@@ -70,8 +71,57 @@ While Bo is suspended, a new nomination gets 403 `suspended`. An earlier one is 
 
 Data from before this feature opens with nobody suspended. Once the data has a suspension in it, an older build refuses to start on it.
 
+## Recording an outage
+An outage has the form of a reduction, and the lowest applies. A direction that's left out isn't limited, so give both when the cable is down. Each request replaces the day's whole list, and an empty list withdraws them all. You can do this for the last cleared day and the calendar day before it, for periods that are past or still to come.
+
+**A trip.** To go on from the example above, with the cable down in periods 5 to 7:
+```sh
+as $operator -X PUT $day/outages --json '{"outages": [
+  {"first_period": 5, "last_period": 7, "forward": 0, "reverse": 0}
+]}' | jq -c '[.periods[3:10][].revised]'  # [250,0,0,0,100,200,200]
+```
+
+**One that lasts past midnight** is an outage on each day. Here it trips again in period 22, and is down until the end of the next day's period 3. Run the first day's to its last period, and repeat the outages that it already has:
+```sh
+as $operator -X PUT $day/outages --json '{"outages": [
+  {"first_period": 5, "last_period": 7, "forward": 0, "reverse": 0},
+  {"first_period": 22, "last_period": '$periods', "forward": 0, "reverse": 0}
+]}'
+```
+If the next day is already cleared, record the rest there. Until you do, the link is taken to ramp back from midnight.
+```sh
+next=$api/days/$(TZ=Europe/Stockholm date -d '2 days 12:00' +%F)
+as $operator -X PUT $next/outages --json '{"outages": [
+  {"first_period": 1, "last_period": 3, "forward": 0, "reverse": 0}
+]}'
+```
+If it isn't cleared, that gets 404. Put those periods in its terms' `reductions` instead, which the first day's outage has brought within reach.
+
+**A day that's cleared late** is published from period 1, even if the link stood still until then. Clear it, and then record the hours that didn't run. For the first nine of a day in 60-minute periods, where `$late` is its address:
+```sh
+as $operator -X POST $late/clear
+as $operator -X PUT $late/outages --json '{"outages": [
+  {"first_period": 1, "last_period": 9, "forward": 0, "reverse": 0}
+]}'
+```
+If several days were missed, record each one's before you clear the next.
+
+**What changes.** The published schedules don't. Beside them, every period has a `revised` flow, and a trader's schedule has a `revised_opening`. These are settled as in clearing, with each trader asking for their `allowed` flow. The link drops to an outage's capacity at once, and comes back within the ramp limit. Opposing flows are still netted, so traders can keep flows that cancel while the link is at 0.
+
+Where a trader's `revised` differs from `allowed`, the period has a `curtailment` in the form of a cut. Its reason is `forward_outage`, `reverse_outage`, `ramp_up` or `ramp_down`, and the link's period has it as `curtailed_by`. A following day that's already cleared is revised too, and a trader who is left with a flow into it gets a schedule there. A day that's cleared afterward opens from the revised flows.
+
+| Refusal, in this order | Why |
+|-|-|
+| 404 | The day has no published schedule |
+| 409 `too_late` | It isn't the last cleared day, or the calendar day before that |
+| 400 `no_such_period` | An outage runs past the day's last period |
+| 409 `unreachable` | Accepted terms could no longer be reached. Or the following day is cleared, and the link wouldn't end this one between 0 and the flow that the following day was cleared from. Adding an outage never gets this |
+
+Data from before this feature opens with no outages. Once a list has been recorded, an older build refuses to start on it.
+
 ## What the operator has to know
-- **The ramp is measured from scheduled flows, even on a day that's cleared late.** The service doesn't know what the link really carried.
+- **The ramp is measured from the revised flows, even on a day that's cleared late.** The service knows no more of what the link really carried than the outages that you record.
+- **Check the end of a day's outages before you clear the next.** Once the next day is cleared from a curtailed flow, the outage can't be eased so far that the link would end beyond that flow.
 - **Every day up to a planned outage needs its terms in advance.** Looking ahead stops at a day with no terms, so the link could otherwise be cleared too high to get down in time.
 - **For a lost or stolen account, suspend it on the open days that list it, and add the trader under a new name.** Put the new name in the shares, and leave the old one out of new days' terms. You can't reset a password, or disable or remove an account, so the old one can still read the terms and its own nominations and schedules.
 
@@ -95,31 +145,38 @@ Requests are netted. If the net flow fits, everyone gets what they asked for. If
 
 **Proved of clearing** (src/clearing.stet, src/wishes.stet, src/look_ahead.stet and src/terms.stet), which carries those promises from the stored terms to the saved schedules:
 - The scheduling gets exactly the capacities and ramp limits that the operator set.
-- It gets everyone who is listed or still has a flow, in alphabetical order. Each has their own nomination, share and closing flow from the day before, or 0 where they have none. A suspended trader's request and share are 0.
-- What a suspended trader nominated, or whether they did, makes no difference to anyone's schedule that day, or to the link's. Their own flow never grows or changes direction, so once it's 0 it stays there.
+- It gets everyone who is listed or still has a flow, in alphabetical order. Each has their own nomination, share and revised closing flow from the day before, or 0 where they have none. A suspended trader's request and share are 0.
+- What a suspended trader nominated, or whether they did, makes no difference to anyone's schedule that day, or to the link's. Their own published flow never grows or changes direction, so once it's 0 it stays there.
 - A day may end with any flow from which the following days' terms can be kept, as far ahead as they're set without a gap, and with no other.
 - What's saved for the link and for each trader is what was worked out. So, whoever is suspended, the saved flows add up and keep to the terms, and an easing change isn't trimmed for the ramp, even at midnight.
 - Accepted terms can always be reached when their day is cleared, in whatever order they were set and replaced.
 
-That last point, and the link's step across midnight, rest on the facts about stored data in src/soundness.stet. They're proved to hold on a new server and after every route, but aren't checked when data is loaded.
+**Proved of outages** (src/outages.stet and src/cleared_days.stet):
+- Recording them saves that day's revised flows, and a cleared following day's, as settled from the published flows, the shares, the outages and the revised flows at midnight, and not from the nominations. The promises above about easing changes, shares and running exactly at a breached limit hold for those flows too.
+- On every cleared day, in whatever order days are cleared and outages replaced, the link's revised flow lies between 0 and its published flow and within every outage's capacity, and the traders' revised flows add up to it.
+- It breaks the ramp limit only to drop exactly to an outage's capacity, across midnight too. Each trader's revised opening is their own revised closing flow of the day before.
+- No outage alters terms, a nomination or anything that was published, or leaves accepted terms out of reach.
+
+Reaching accepted terms, the link's step across midnight and the limits on revised flows rest on the facts about stored data in src/soundness.stet. They're proved to hold on a new server and after every route, but aren't checked when data is loaded.
 
 **Also proved:**
-- Terms, nominations and clearings are accepted exactly when they meet the market's rules (src/market.stet and src/clearing.stet). Terms that are otherwise valid are refused only if no schedule could reach them.
+- Terms, nominations, clearings and outages are accepted exactly when they meet the market's rules (src/market.stet, src/clearing.stet and src/outages.stet). Terms that are otherwise valid are refused only if no schedule could reach them.
 - Setting a day's terms stores them as given, and changes no other day's terms, nomination or schedule. So suspending a trader and then restoring the terms leaves nothing behind for clearing to read.
 - A trader's report says that they were suspended exactly when that day's terms do.
-- Each period in a report shows what was saved. A trader's shows a cut exactly when their allowed and requested flows differ, with its size, and the name and megawatts of the limit that was breached (src/reports.stet).
-- On every route, only the operator adds traders, sets terms and clears, only its trader changes a nomination, and nothing about a cleared day changes (src/state.stet).
-- A stored nomination or schedule can only be opened for its trader, for the operator, or by the store's own checks. Changing one makes no difference to what another trader can GET, including a refusal (src/privacy.stet). That covers the three routes listed there, and not timing, writes or clearing. A trader does learn something of the others' combined flow from their own schedule, even if they aren't cut.
+- Each period in a report shows what was saved. A trader's shows a cut exactly when their allowed and requested flows differ, with its size, and the name and megawatts of the limit that was breached. The same goes for a curtailment, when their revised and allowed flows differ (src/reports.stet).
+- On every route, only the operator adds traders, sets terms, clears and records outages, and only its trader changes a nomination. Nothing about a cleared day changes but its outages and revised flows, and those only on the last cleared day and the day before (src/state.stet).
+- A stored nomination or schedule, published or revised, can only be opened for its trader, for the operator, or by the store's own checks. Changing one makes no difference to what another trader can GET, including a refusal (src/privacy.stet). That covers the three routes listed there, and not timing, writes or clearing. A trader does learn something of the others' combined flow from their own schedule, even if they aren't cut.
 
 **Where the proofs stop:** they trust sign-in and the store, and take the calendar's day lengths and times as given. They leave out the few lines of each handler that pass the request on and pick the rows to report, and the JSON. They don't rule out other panics, which would fail the request and save nothing.
 
-**Checked on every write** (src/state.stet), whichever code makes it: a saved day keeps to its terms and to the step from the previous day, its traders' flows add up, and each trader opens with the flow that they closed with. The rules on who changes what are checked again too.
+**Checked on every write** (src/state.stet), whichever code makes it: a saved day keeps to its terms and to the step from the previous day, its traders' flows add up, and each trader opens with the revised flow that they closed with. Revised flows keep to the limits above, add up, and carry over at midnight. The rules on who changes what are checked again too.
 
 **Only tested:**
-- That unused shares are passed on in proportion, who gets an odd megawatt, and that the ramp wins a tie with capacity, against a slow model of a day.
-- The handlers and their JSON, against a slow model of the market over six days, with terms set in any order, suspensions set and lifted, and crashes in between.
+- That unused shares are passed on in proportion, who gets an odd megawatt, and that the ramp wins a tie with capacity, against a slow model of a day. The market's model does the same for revised flows.
+- The handlers and their JSON, against a slow model of the market over six days, with terms set in any order, suspensions set and lifted, outages replaced, and crashes in between.
+- That adding an outage is never unreachable, that withdrawing one restores the reports, and the list of `traders` and the schedule of zeros for one who joins a day.
 - The calendar, looking up a trader by name, each refusal's code and which comes first, and the wording of a cut's explanation.
 - That another trader's writes reveal no nomination, and that clearing shows a trader no more of the others' requests than their own allowed flows and cuts imply.
 - Crashes, races, and the largest day (test/run.stet).
-- That data from before suspension still opens (test/old_data.stet).
+- That data from before suspension and outages still opens, and takes an outage (test/old_data.stet).
 - That a trader's repeated writes don't pile up in the store, and that ten traders' can't shut out another (test/flood.stet).
