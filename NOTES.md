@@ -1,5 +1,13 @@
 # Notes
 
+## Open question
+**What should happen to a trader who comes into a day with a flow beyond their ceiling?** The ceilings ticket says that the flow stays within it. But if Bo alone is at 400 at midnight, with a ceiling of 150 and a ramp of 100, that would break rule 2. For now the older rules win: the terms are accepted, and he's allowed 300, 200 and then 150. Rule 15 has the exception, and these follow from it:
+- He shares the ramp as usual with others who are coming down (rule 6), and has no first call on unused shares. With a share of 0 or a slow ramp, he can be beyond the ceiling all day.
+- While his allowed flow is beyond the ceiling, his revised flow can go back beyond it after an outage. Holding it lower would be a curtailment with no true reason (rules 5 and 12).
+- An outage on the day before can leave him with a revised flow beyond the ceiling at midnight, though his published one is within it.
+
+Refusing such terms would leave him with no ceiling at all, and wouldn't cover a day before that's cleared or revised afterward. Cutting him on the day before would need a new reason for a cut.
+
 ## Rules that must always hold
 1. The link's flow never exceeds its capacity, in either direction.
 2. The link's flow never changes by more than the ramp limit, including the step from the previous day. The one exception is the revised flow's drop exactly to an outage's capacity. A published day's first step is measured from the revised flow when it was cleared.
@@ -15,6 +23,9 @@
 12. Rules 1 to 6 and 9 cover revised flows too, in whatever order days are cleared and outages replaced.
 13. The link's revised flow lies between 0 and its published flow, and within every outage's capacity.
 14. No outage alters a published opening, request, flow or cut, or leaves accepted terms out of reach.
+15. A trader who starts a day within their ceiling, both as published and as revised, stays within it in both directions, allowed and revised. Otherwise rules 1 to 6 and 12 outrank the ceiling. An allowed flow is then beyond it only while the ramp limit holds back its return, and never moves further out. A revised flow is never further out than both the allowed flow and the revised one before it.
+16. What a trader nominated beyond their ceiling makes no difference to anyone's schedule.
+17. A ceiling never alters a nomination. One that's lifted before clearing leaves no trace in the schedules.
 
 ## Other rules that a user would notice
 - The link starts at 0, so the service has to start on a link that's at rest.
@@ -35,6 +46,10 @@
 - A suspended trader who nominates for that day gets 403 `suspended`, ahead of `cleared`, `closed` and `wrong_period_count`. An earlier nomination is kept, they can still read it, and it counts again if the suspension is lifted before clearing.
 - Retrying a nomination from before the suspension, under its idempotency key, gets the first reply and changes nothing.
 - At clearing, a suspended trader asks for 0 in every period with a share of 0, and the reports show that request. Any flow from the day before is ramped down by the usual rules. They still get a schedule, and every trader's schedule says whether they were `suspended`.
+- A day's terms may have `ceilings`, by trader's name, each in the form and limits of `capacity`. It's empty if it's left out, as in data from before it existed, and a trader who isn't named has no ceiling. A name that isn't in that day's shares gets 400 `bad_ceiling`. Everyone who can read the terms sees them.
+- A ceiling is for that day alone, so the day before doesn't look ahead to it, and it never makes terms or outages `unreachable`. The operator sets, changes or lifts it by replacing the terms, whether or not the trader has nominated.
+- A nomination with any flow beyond the trader's ceiling gets 400 `over_ceiling`, after every other refusal. Retrying one from before the ceiling, under its idempotency key, gets the first reply and changes nothing.
+- At clearing, a nominated flow that's beyond the ceiling counts as a request for the ceiling, and the reports show that request, with no cut for the difference. The trader keeps their share. Their schedule shows the `ceiling` if they had one, even if they were suspended.
 - Where capacity reductions overlap, the lowest applies.
 - Nothing is cleared automatically. The operator can clear a day from the start of the day before, and can still set terms for a missed day and clear it later. The ramp is measured from the revised flows, so hours that didn't run count as run until they're recorded as an outage.
 - Days that have terms are cleared in order. A day without terms can be skipped only if every trader's revised flow ended the last cleared day at 0, and can't be given terms afterward.
