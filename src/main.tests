@@ -68,10 +68,17 @@ const tomorrow = "/days/2027-03-02"
 const usual_terms = `{"period_minutes":60,"capacity":{"forward":600,"reverse":500},"reductions":[],`
   + `"ramp":{"up":100,"down":100},"shares":{"ann":3,"bo":1}}`
 
-// Adds the list to these terms. A reply always shows one, even if it's empty.
+// Adds the list to these terms.
 fn suspending(names: [Text], terms: Str) -> Text {
   terms.trim_suffix("}") + `,"suspended":` + json.encode(names) + "}"
 }
+
+fn with_ceilings(ceilings: Str, terms: Str) -> Text {
+  terms.trim_suffix("}") + `,"ceilings":` + ceilings + "}"
+}
+
+// A reply always shows who is suspended and the ceilings, even if there are none.
+const usual_terms_shown = with_ceilings(`{}`, suspending([], usual_terms))
 
 fn terms_with_reduction(reduction: Str) -> Text { usual_terms.replace("[]", "[{reduction}]") }
 
@@ -90,7 +97,7 @@ fn with_market(scene: fn(People)) {
 test "the operator sets a day's terms, and traders read them" with scenarios {
   with_market((People { operator, ann, .. }) => {
     shown = ann.get(tomorrow)
-    expect shown.json_at("terms") == suspending([], usual_terms)
+    expect shown.json_at("terms") == usual_terms_shown
     expect shown.int_at("periods") == 24
       and shown.text_at("starts_at") == "2027-03-01T23:00:00.000Z"
     expect operator.put("/days/2027-03-28", usual_terms).int_at("periods") == 23
@@ -123,7 +130,7 @@ test "bad terms are refused" with scenarios {
       expect operator.put(tomorrow, bad).status() == 400
     }
 
-    expect operator.get(tomorrow).json_at("terms") == suspending([], usual_terms)
+    expect operator.get(tomorrow).json_at("terms") == usual_terms_shown
   })
 }
 
@@ -517,7 +524,7 @@ test "terms can't suspend a trader who isn't in the shares, or name one twice" w
     bad: List<List<Text>> = [["cy"], ["ann", "Bo"], [""], ["bo", "bo"], ["bo", "ann", "bo"]]
     for names in bad {
       expect is_refused(suspend(operator, tomorrow, names), 400, "bad_suspension")
-      expect operator.get(tomorrow).json_at("terms") == suspending([], usual_terms)
+      expect operator.get(tomorrow).json_at("terms") == usual_terms_shown
     }
   })
 }
@@ -534,7 +541,7 @@ test "a suspended trader's nomination can't be stranded, and clearing makes a su
 
     expect clear(operator, tomorrow).status() == 200
     expect is_refused(operator.put(tomorrow, equal_terms), 409, "cleared")
-    expect operator.get(tomorrow).json_at("terms") == terms
+    expect operator.get(tomorrow).json_at("terms") == with_ceilings(`{}`, terms)
   })
 }
 
@@ -998,6 +1005,50 @@ test "whatever fails, an outage revises both days whole or not at all" with scen
     expect record(retrying, tomorrow, [outage(23, 24, 0)]).status() == 200
     expect people.bo.get("{second_day}/schedule").int_at("revised_opening") == 0
     expect found == reports_on(people, days) or (found == before and reply.end is not :status(200))
+  })
+}
+
+const bos_ceiling = `{"forward":150,"reverse":50}`
+
+fn limit_bo(operator: TestClient, day: Str, ceiling: Str = bos_ceiling) -> Reply {
+  operator.put(day, with_ceilings(`{"bo":` + ceiling + "}", equal_terms))
+}
+
+test "everyone can read a day's ceilings, and only the operator sets them" with scenarios {
+  with_market((People { operator, ann, bo }) => {
+    expect limit_bo(bo, tomorrow).status() == 403
+    expect limit_bo(operator, tomorrow).json_at("terms.ceilings.bo") == bos_ceiling
+    for reader in [operator, ann, bo, add_trader(operator, "cy")] {
+      expect reader.get(tomorrow).json_at("terms.ceilings") == `{"bo":{"forward":150,"reverse":50}}`
+    }
+
+    expect clear(operator, tomorrow).status() == 200
+    expect is_refused(operator.put(tomorrow, equal_terms), 409, "cleared")
+  })
+}
+
+test "bad ceilings are refused, and change no terms" with scenarios {
+  with_market((People { operator, .. }) => {
+    _ = add_trader(operator, "cy")
+    for name in ["cy", "nobody", "Bo", ""] {
+      ceilings = `{"ann":LIMITS,"NAME":LIMITS}`.replace("NAME", name).replace("LIMITS", bos_ceiling)
+      refusal = operator.put(tomorrow, with_ceilings(ceilings, equal_terms))
+      expect is_refused(refusal, 400, "bad_ceiling")
+    }
+
+    for bad in [
+      bos_ceiling.replace("150", "-1"),
+      bos_ceiling.replace("150", "100001"),
+      bos_ceiling.replace(":50", ":-1"),
+      bos_ceiling.replace(":50", ":100001"),
+      `{"forward":150}`,
+      "null",
+      bos_ceiling + `,"bo":{"forward":600,"reverse":600}`,
+    ] {
+      expect limit_bo(operator, tomorrow, bad).status() == 400
+    }
+
+    expect operator.get(tomorrow).json_at("terms") == usual_terms_shown
   })
 }
 

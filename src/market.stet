@@ -24,6 +24,7 @@ spec fn are_acceptable(state: State, day: Day, terms: Terms) -> Bool {
     and (every name, _ in terms.shares { is_trader(state, name) })
     and (every reduction in terms.reductions { reduction.last_period <= terms.period_count(day) })
     and suspends_listed_traders_once(terms)
+    and (every name, _ in terms.ceilings { terms.shares.has(name) })
     and strands_nobody(state, day, terms)
 }
 
@@ -37,7 +38,8 @@ pub fn set_terms(edit state: State, day: Day, take terms: Terms) {
   claim if is_acceptable { identical(state.terms.row(day), some(old terms)) }
   claim state.terms.differs_only_at(old state.terms, day)
 
-  // So a suspension alters no nomination or schedule, and leaves nothing behind when it's lifted.
+  // So a suspension or a ceiling alters no nomination or schedule, and leaves nothing behind when
+  // it's lifted.
   claim identical(state, State { ..old state, terms: state.terms })
   claim if succeeds and is_sound(old state) { is_sound(state) }
 
@@ -50,6 +52,12 @@ pub fn set_terms(edit state: State, day: Day, take terms: Terms) {
 
   check_periods(terms.reductions, terms.period_count(day))
   check_suspended(terms)
+  error.check(
+    terms.ceilings.all((name, _) => terms.shares.has(name)),
+    "A trader with a ceiling has to be listed in that day's shares.",
+    code: "bad_ceiling",
+  )
+
   check_nominations(state, day, terms)
   state.terms.put(day, terms)
   proof if is_sound(old state) { soundness.cleared_days_stay_sound(old state, state) }

@@ -31,6 +31,7 @@ pub data Terms {
   ramp: Ramp,
   shares: Shares,
   suspended: List<Text> = [],  // Traders' names, in the order that the operator gave them.
+  ceilings: Map<Text, Capacity> = Map(),  // By trader's name. One who isn't named has no ceiling.
 }
 
 pub Terms is Json

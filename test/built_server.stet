@@ -26,6 +26,7 @@ pub data Terms is Json {
   ramp: Ramp,
   shares: Map<Text, Int>,
   suspended: List<Text>,
+  ceilings: Map<Text, Capacity>,
 }
 
 pub const largest_flow = 100_000

@@ -32,6 +32,7 @@ fn main() {
     ramp: Ramp { up: 100, down: 100 },
     shares: Map.of(names, name => (name, 1)),
     suspended: [],
+    ceilings: Map(),
   }))
 
   // When memory is short, the store holds some back for callers who have used few keys. The second

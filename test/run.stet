@@ -1,6 +1,6 @@
-// Runs the largest day through the built server: the most traders, reductions and outages, the
-// largest flows and shares, and a year of later terms to look ahead through, which suspend
-// everyone.
+// Runs the largest day through the built server: the most traders, ceilings, reductions and
+// outages, the largest flows and shares, and a year of later terms to look ahead through, which
+// suspend everyone.
 import exec
 import json { Json }
 import random
@@ -32,6 +32,10 @@ fn largest_terms(names: [Text], suspends_all: Bool) -> Terms {
     ramp: Ramp { up: 30_000, down: 30_000 },
     shares: Map.of_pairs(List.filled_by(names.size, i => (names[i], 1_000_000 - i * 5_000))),
     suspended: if suspends_all { names } else { [] },
+    ceilings: Map.of(
+      names,
+      name => (name, Capacity { forward: largest_flow, reverse: largest_flow }),
+    ),
   }
 }
 
