@@ -1052,6 +1052,63 @@ test "bad ceilings are refused, and change no terms" with scenarios {
   })
 }
 
+test "a nomination that's beyond the trader's own ceiling for that day is refused" with scenarios {
+  with_market((People { operator, ann, bo }) => {
+    expect limit_bo(operator, tomorrow).status() == 200
+    within = List.filled(12, 150) + List.filled(12, -50)
+    expect nominate(bo, tomorrow, within).status() == 200
+    for (number, flow) in [(7, 151), (24, -51)] {
+      var beyond = copy within
+      beyond[number - 1] = flow
+      expect is_refused(nominate(bo, tomorrow, beyond), 400, "over_ceiling")
+      expect bo.get("{tomorrow}/nomination").json_at("flows") == json.encode(within)
+    }
+
+    expect nominate(ann, tomorrow, [100_000]).status() == 200
+    expect operator.put(second_day, equal_terms).status() == 200
+    expect nominate(bo, second_day, [151]).status() == 200
+  })
+}
+
+test "every other refusal of a nomination comes before the ceiling's" with scenarios {
+  with_market((People { operator, bo, .. }) => {
+    terms = limit_bo(operator, tomorrow).json_at("terms")
+    expect is_refused(nominate(bo, tomorrow, [151], 23), 400, "wrong_period_count")
+    expect operator.put(tomorrow, terms.replace(`"suspended":[]`, `"suspended":["bo"]`)).status()
+      == 200
+    expect is_refused(nominate(bo, tomorrow, [151]), 403, "suspended")
+
+    expect limit_bo(operator, tomorrow).status() == 200
+    wait(24 * hour)
+    expect is_refused(nominate(bo, tomorrow, [151]), 409, "closed")
+    expect clear(operator, tomorrow).status() == 200
+    expect is_refused(nominate(bo, tomorrow, [151]), 409, "cleared")
+  })
+}
+
+test "a ceiling of 0 lets a trader nominate only zeros" with scenarios {
+  with_market((People { operator, bo, .. }) => {
+    expect limit_bo(operator, tomorrow, `{"forward":0,"reverse":0}`).status() == 200
+    expect nominate(bo, tomorrow, [0]).status() == 200
+    for flow in [1, -1] {
+      expect is_refused(nominate(bo, tomorrow, [flow]), 400, "over_ceiling")
+    }
+  })
+}
+
+test "retrying a nomination from before the ceiling gets the first reply, and changes nothing"
+    with scenarios {
+  with_market((People { operator, bo, .. }) => {
+    retrying = bo.with_header("idempotency-key", "first")
+    expect nominate(retrying, tomorrow, [600]).status() == 200
+    expect limit_bo(operator, tomorrow).status() == 200
+    expect nominate(bo, tomorrow, [50]).status() == 200
+
+    expect nominate(retrying, tomorrow, [600]).int_at("flows.0") == 600
+    expect bo.get("{tomorrow}/nomination").int_at("flows.0") == 50
+  })
+}
+
 test "no other trader can tell what Ann has nominated" with scenarios {
   two_worlds.run(with_server, worlds => {
     operator = log_in("operator")

@@ -144,7 +144,9 @@ pub fn nominate(
       and not offered.suspended.has(trader.name())
       and not state.is_final(day)
       and now < calendar.start_of(day)
-      and (old nomination).flows.size == offered.period_count(day))
+      and (old nomination).flows.size == offered.period_count(day)
+      and every flow in (old nomination).flows { offered.is_within_ceiling(trader.name(), flow) })
+  claim if fails { identical(state, old state) }
   claim if succeeds {
     access.contents(state.nominations.row((day, trader.name()))) == some(old nomination)
   }
@@ -170,6 +172,14 @@ pub fn nominate(
     "That day needs {period_count} flows, one for each period.",
     code: "wrong_period_count",
   )
+
+  if terms.ceilings.get(trader.name()) is some(ceiling) {
+    error.check(
+      nomination.flows.all(flow => ceiling.holds(flow)),
+      "Your ceiling for that day is {ceiling.forward} MW forward and {ceiling.reverse} in reverse.",
+      code: "over_ceiling",
+    )
+  }
 
   state.nominations.put((day, trader.name()), Private(trader.name(), nomination))
   proof if is_sound(old state) { soundness.cleared_days_stay_sound(old state, state) }

@@ -38,6 +38,11 @@ pub Terms is Json
 
 pub fn Terms.period_count(self, day: Day) -> Int { calendar.period_count(day, @period_minutes) }
 
+// Says that this flow is within the trader's ceiling, if they have one.
+pub spec fn Terms.is_within_ceiling(self, name: Text, flow: Int) -> Bool {
+  if @ceilings.get(name) is some(ceiling) { is_inside(flow, ceiling) }
+}
+
 // Says that in each direction, `capacity` is the lowest of `full` and the reductions that cover
 // this period.
 pub spec fn is_reduced(
