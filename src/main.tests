@@ -1109,6 +1109,148 @@ test "retrying a nomination from before the ceiling gets the first reply, and ch
   })
 }
 
+// Has Ann and Bo ask for these flows, and then sets Bo's ceiling and clears the day.
+fn run_day_with_ceiling(people: People, day: Str, anns: Int, bos: Int) {
+  open_day(people, day, anns, bos)
+  expect limit_bo(people.operator, day).status() == 200
+  expect clear(people.operator, day).status() == 200
+  wait(24 * hour)
+}
+
+test "an earlier nomination is kept, but counts only up to the ceiling" with scenarios {
+  with_market(people => {
+    People { operator, ann, bo } = people
+    nominated = each(400, 150, 9_000)
+    run_day_with_ceiling(people, tomorrow, 600, nominated)
+
+    (anns, bos) = (ann.get("{tomorrow}/schedule"), bo.get("{tomorrow}/schedule"))
+    expect has_flows(bos, "requested", [150]) and has_flows(bos, "allowed", [50, 100, 150])
+    expect cut_in(bos, 0) == "100 ramp_up 100" and cut_in(bos, 1) == "50 ramp_up 100"
+    for t in 2..24 { expect not bos.json_at("periods.{t}").contains("cut") }
+    expect has_flows(anns, "allowed", [50, 100, 150, 250, 350, 450])
+    expect cut_in(anns, 4) == "250 ramp_up 100" and cut_in(anns, 6) == "150 forward_capacity 600"
+
+    link = operator.get("{tomorrow}/link")
+    expect has_flows(link, "requested", [750])
+    expect has_flows(link, "flow", [100, 200, 300, 400, 500, 600])
+    expect bos.json_at("ceiling") == bos_ceiling and not anns.body.contains("ceiling")
+    expect operator.get("{tomorrow}/schedules/bo").body == bos.body
+    expect bo.get("{tomorrow}/nomination").json_at("flows")
+      == json.encode(List.filled(24, nominated))
+  })
+}
+
+test "a counterflow makes room only as far as its ceiling" with scenarios {
+  with_market(people => {
+    run_day_with_ceiling(people, tomorrow, 400, -150)
+    bos = people.bo.get("{tomorrow}/schedule")
+    expect has_flows(bos, "requested", [-50]) and has_flows(bos, "allowed", [-50])
+    expect not bos.body.contains("cut")
+    expect has_flows(people.ann.get("{tomorrow}/schedule"), "allowed", [150, 250, 350, 400])
+  })
+}
+
+test "a ceiling that's lifted before clearing leaves no trace" with scenarios {
+  with_market(people => {
+    People { operator, ann, bo } = people
+    open_day(people, tomorrow, 400, 400)
+    expect limit_bo(operator, tomorrow).status() == 200
+    expect operator.put(tomorrow, equal_terms).json_at("terms.ceilings") == `{}`
+    expect clear(operator, tomorrow).status() == 200
+    for trader in [ann, bo] {
+      schedule = trader.get("{tomorrow}/schedule")
+      expect has_flows(schedule, "requested", [400]) and not schedule.body.contains("ceiling")
+      expect has_flows(schedule, "allowed", [50, 100, 150, 200, 250, 300])
+    }
+  })
+}
+
+test "a ceiling holds through an outage and a restart, and ends with its day" with scenarios {
+  with_market(people => {
+    People { operator, ann, bo } = people
+    run_day_with_ceiling(people, tomorrow, 400, 400)
+    expect record(operator, tomorrow, [outage(10, 11, 0)]).status() == 200
+
+    kill()
+    start([])
+    (anns, bos) = (ann.get("{tomorrow}/schedule"), bo.get("{tomorrow}/schedule"))
+    expect has_flows(bos, "revised", [150, 0, 0, 50, 100, 150], from: 9)
+    expect has_flows(anns, "revised", [400, 0, 0, 50, 100, 150, 250, 350, 400], from: 9)
+    expect curtailment_in(bos, 10) == "150 forward_outage 0"
+
+    expect operator.put(second_day, equal_terms).status() == 200
+    expect nominate(ann, second_day, [200]).status() == 200
+    expect nominate(bo, second_day, [400]).status() == 200
+    expect clear(operator, second_day).status() == 200
+    expect has_flows(ann.get("{second_day}/schedule"), "allowed", [200])
+    expect has_flows(bo.get("{second_day}/schedule"), "allowed", [400])
+    expect bo.get("{tomorrow}/schedule").body == bos.body
+  })
+}
+
+// The next four are the cases of NOTES.md's open question.
+test "a flow from the day before is ramped back to the ceiling, and no faster than the limit"
+    with scenarios {
+  with_market(people => {
+    (flow, allowed, cut) = each(
+      (400, [300, 200, 150], "150 ramp_down 100"),
+      (-300, [-200, -100, -50], "150 ramp_up 100"),
+    )
+    run_day(people, tomorrow, 0, flow)
+    run_day_with_ceiling(people, second_day, 0, flow)
+    bos = people.bo.get("{second_day}/schedule")
+    expect bos.int_at("opening") == flow and has_flows(bos, "allowed", allowed)
+    expect cut_in(bos, 0) == cut
+  })
+}
+
+test "a trader beyond their ceiling takes nobody's share of the ramp, but uses the room they make"
+    with scenarios {
+  with_market(people => {
+    People { ann, bo, .. } = people
+    run_day(people, tomorrow)
+    is_ann_rising = each(false, true)
+    run_day_with_ceiling(people, second_day, if is_ann_rising { 350 } else { 0 }, 400)
+    (anns, bos) = (ann.get("{second_day}/schedule"), bo.get("{second_day}/schedule"))
+    if is_ann_rising {
+      expect has_flows(anns, "allowed", [350]) and has_flows(bos, "allowed", [150])
+    } else {
+      expect has_flows(anns, "allowed", [150, 100, 50, 0])
+      expect has_flows(bos, "allowed", [350, 300, 250, 200, 150])
+    }
+  })
+}
+
+test "a revised flow goes back beyond the ceiling only as far as the allowed one" with scenarios {
+  with_market(people => {
+    run_day(people, tomorrow, 0, 500)
+    run_day_with_ceiling(people, second_day, 0, 500)
+    expect record(people.operator, second_day, [outage(1, 1, 100)]).status() == 200
+    bos = people.bo.get("{second_day}/schedule")
+    expect has_flows(bos, "allowed", [400, 300, 200, 150])
+    expect has_flows(bos, "revised", [100, 200, 200, 150])
+  })
+}
+
+test "an outage is recorded even if it leaves a trader beyond the next day's ceiling"
+    with scenarios {
+  with_market(people => {
+    People { operator, ann, bo } = people
+    open_day(people, tomorrow)
+    expect nominate(ann, tomorrow, List.filled(23, 500) + [400]).status() == 200
+    expect nominate(bo, tomorrow, List.filled(23, -200) + [0]).status() == 200
+    expect clear(operator, tomorrow).status() == 200
+    wait(24 * hour)
+    run_day_with_ceiling(people, second_day, 500, 0)
+    expect record(operator, tomorrow, [outage(23, 23, 0)]).status() == 200
+
+    bos = bo.get("{second_day}/schedule")
+    expect bos.int_at("opening") == 0 and has_flows(bos, "allowed", [0])
+    expect bos.int_at("revised_opening") == -150 and has_flows(bos, "revised", [-100, -50, 0])
+    expect curtailment_in(bos, 1) == "100 ramp_up 100"
+  })
+}
+
 test "no other trader can tell what Ann has nominated" with scenarios {
   two_worlds.run(with_server, worlds => {
     operator = log_in("operator")

@@ -151,6 +151,7 @@ pub data TraderReport is Json {
   day: Day,
   trader: Text,
   suspended: Bool,
+  ceiling: Capacity?,
   opening: Flow,
   revised_opening: Flow,
   periods: List<TraderLine>,
@@ -188,6 +189,7 @@ pub fn for_trader(
 
   claim result.day == day and result.trader == trader and result.opening == schedule.opening
   claim result.suspended == any name in terms.suspended { name == trader }
+  claim result.ceiling == terms.ceilings.get(trader)
   claim every t, line in result.periods {
     line.period == t + 1 and line.starts_at == calendar.period_start(day, terms.period_minutes, t)
   }
@@ -247,6 +249,7 @@ pub fn for_trader(
     day,
     trader,
     suspended: terms.suspended.has(trader),
+    ceiling: terms.ceilings.get(trader),
     opening: schedule.opening,
     revised_opening: revision.opening,
     periods,

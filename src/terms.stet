@@ -2,7 +2,7 @@
 import json { Json }
 import ./calendar { Day, PeriodMinutes }
 import ./day as daily { Limits, is_inside, is_safe }
-import ./period { Capacity, Megawatts, Ramp }
+import ./period { Capacity, Flow, Megawatts, Ramp }
 import ./sharing { Share }
 
 pub const max_traders = 200
@@ -41,6 +41,22 @@ pub fn Terms.period_count(self, day: Day) -> Int { calendar.period_count(day, @p
 // Says that this flow is within the trader's ceiling, if they have one.
 pub spec fn Terms.is_within_ceiling(self, name: Text, flow: Int) -> Bool {
   if @ceilings.get(name) is some(ceiling) { is_inside(flow, ceiling) }
+}
+
+// What one of a trader's nominated flows counts as at clearing.
+pub spec fn Terms.request_for(self, name: Text, flow: Int) -> Int {
+  ceiling = @ceilings.get(name) else return flow
+  if is_inside(flow, ceiling) { return flow }
+  if flow > 0 { ceiling.forward } else { -ceiling.reverse }
+}
+
+// Returns what a trader's nominated flows count as, since their ceiling may have been set later.
+pub fn Terms.requests_for(self, name: Text, flows: [Flow]) -> List<Flow> {
+  claim result.size == flows.size
+  claim every t, flow in flows { result[t] == @request_for(name, flow) }
+
+  ceiling = @ceilings.get(name) else return flows
+  flows.map(flow => Flow(flow.clamp(-ceiling.reverse, ceiling.forward)))
 }
 
 // Says that in each direction, `capacity` is the lowest of `full` and the reductions that cover

@@ -59,14 +59,15 @@ pub fn closing_flows(state: State, operator: Staff<Text>, on: Day?) -> Map<Text,
   flows
 }
 
-// Says that `wish` has this trader's own flow, share and nomination. One that's missing is 0, and
-// so are a suspended trader's share and request.
+// Says that `wish` has this trader's own flow, share and nomination, up to their ceiling. One
+// that's missing is 0, and so are a suspended trader's share and request.
 pub spec fn is_wish_of(state: State, day: Day, terms: Terms, name: Text, wish: Wish) -> Bool {
   is_suspended = terms.suspended.has(name)
   wish.opening == running_flow(state, name)
     and wish.share == (if is_suspended { 0 } else { terms.shares.get(name) else 0 })
     and match access.contents(state.nominations.row((day, name))) {
-      some(nomination) if not is_suspended => wish.requested == nomination.flows
+      some(nomination) if not is_suspended => wish.requested.size == nomination.flows.size
+        and every t, flow in nomination.flows { wish.requested[t] == terms.request_for(name, flow) }
       else => wish.requested.size == terms.period_count(day)
         and every flow in wish.requested { flow == 0 }
     }
@@ -108,7 +109,7 @@ pub fn gather_wishes(
     Wish {
       opening,
       requested: match state.nominations.get((day, name)) {
-        some(stored) => access.read_as_operator(operator, stored).flows
+        some(stored) => terms.requests_for(name, access.read_as_operator(operator, stored).flows)
         none => zeros
       },
       share: terms.shares.get(name) else 0,
