@@ -1251,6 +1251,28 @@ test "an outage is recorded even if it leaves a trader beyond the next day's cei
   })
 }
 
+test "a ceiling that races with a nomination and clearing either counts whole or is refused"
+    with scenarios {
+  with_market((People { operator, bo, .. }) => {
+    expect nominate(bo, tomorrow, [-10]).status() == 200
+    codes = simulate(only: [], () => tasks.map_index(3, i => code_of(match i {
+      0 => limit_bo(operator, tomorrow)
+      1 => nominate(bo, tomorrow, [-80])
+      else => clear(operator, tomorrow)
+    })))
+
+    expect codes is ["ok", "ok" | "over_ceiling" | "cleared", "ok"]
+      | ["cleared", "ok" | "cleared", "ok"]
+    (has_ceiling, nominated) = (codes[0] == "ok", if codes[1] == "ok" { -80 } else { -10 })
+    schedule = bo.get("{tomorrow}/schedule")
+    expect schedule.body.contains("ceiling") == has_ceiling
+    expect has_flows(schedule, "allowed", [
+      if has_ceiling { max(nominated, -50) } else { nominated },
+    ])
+    expect bo.get("{tomorrow}/nomination").int_at("flows.0") == nominated
+  })
+}
+
 test "no other trader can tell what Ann has nominated" with scenarios {
   two_worlds.run(with_server, worlds => {
     operator = log_in("operator")
@@ -1393,6 +1415,9 @@ test "a trader who runs out of idempotency keys can still retry, and nominate wi
 
     one_more = ann.with_header("idempotency-key", "one more")
     expect is_refused(nominate(one_more, tomorrow, [1]), 429, "too_many")
+    ceiling = with_ceilings(`{"ann":{"forward":2,"reverse":2}}`, usual_terms)
+    expect operator.put(tomorrow, ceiling).status() == 200
+    expect is_refused(nominate(one_more, tomorrow, [3]), 429, "too_many")
     expect nominate(ann, tomorrow, [2]).status() == 200
     expect nominate(ann.with_header("idempotency-key", "7"), tomorrow, [7]).int_at("flows.0") == 7
     expect ann.get("{tomorrow}/nomination").int_at("flows.0") == 2
@@ -1528,6 +1553,21 @@ fn Replay.change_suspensions(edit self, edit rng: Rng, date: Int) {
   @set_terms(date, Terms { ..terms, suspended: terms.shares.keys().filter(_ => rng.below(3) == 0) })
 }
 
+// The same for the ceilings. A few are for a trader who isn't listed.
+fn Replay.change_ceilings(edit self, edit rng: Rng, date: Int) {
+  terms = @model.terms.get(date) else return
+  names =
+    market_model.traders.filter(name => rng.below(if terms.shares.has(name) { 2 } else { 8 }) == 0)
+  ceilings = Map.of(names, name => {
+    (
+      name,
+      Capacity { forward: pick(edit rng, [0, 4, 15, 28]), reverse: pick(edit rng, [0, 3, 16, 29]) },
+    )
+  })
+
+  @set_terms(date, Terms { ..terms, ceilings })
+}
+
 fn Replay.clear(edit self, date: Int) {
   expect code_of(clear(@operator, path_of(date))) == @model.clear(date)
 }
@@ -1559,7 +1599,7 @@ fn Replay.wait_a_day(edit self) {
 
 fn Replay.take_random_step(edit self, edit rng: Rng) {
   date = (max(@model.last_cleared, 1) + pick(edit rng, [0, 1, 1, 1, 2, 2, 3])).clamp(2, last_date)
-  match rng.below(30) {
+  match rng.below(36) {
     0..=7 => @set_terms(date, random_terms(edit rng))
     8..=14 => for i, name in market_model.traders {
       if rng.below(4) == 0 { continue }
@@ -1574,6 +1614,7 @@ fn Replay.take_random_step(edit self, edit rng: Rng) {
     17..=18 => if @model.today < @model.last_cleared or rng.below(8) == 0 { @wait_a_day() }
     19..=23 => @change_suspensions(edit rng, date)
     24..=28 => @record_outages(edit rng)
+    29..=34 => @change_ceilings(edit rng, date)
     else => {
       kill()
       start([])
@@ -1619,7 +1660,7 @@ test "six days agree with the model, whatever order their terms and outages come
     operator = log_in("operator")
     traders = market_model.traders.map(name => add_trader(operator, name))
     var replay = Replay { operator, traders }, rng = random.new(seed)
-    for _ in 0..180 { replay.take_random_step(edit rng) }
+    for _ in 0..216 { replay.take_random_step(edit rng) }
     replay.clear_the_rest(edit rng)
     for date in 2..=last_date { replay.compare_reports(date) }
   })

@@ -26,6 +26,7 @@ pub data LinkLine {
 pub data TraderReport is Json {
   trader: Text,
   suspended: Bool,
+  ceiling: Capacity? = none,
   opening: Int,
   revised_opening: Int? = none,
   periods: List<TraderLine>,
@@ -104,6 +105,7 @@ fn Market.can_reach_terms(self) -> Bool {
 // This and the other actions return "ok", or the code of the refusal.
 pub fn Market.set_terms(edit self, date: Int, terms: Terms) -> Text {
   if date <= @last_cleared { return "cleared" }
+  if terms.ceilings.keys().any(name => not terms.shares.has(name)) { return "bad_ceiling" }
   for name in traders {
     flows = @nominations.get((date, name)) else continue
     if flows.size != period_count(terms) or not terms.shares.has(name) { return "nominated" }
@@ -116,6 +118,11 @@ pub fn Market.set_terms(edit self, date: Int, terms: Terms) -> Text {
   "ok"
 }
 
+fn is_beyond_ceiling(terms: Terms, name: Str, flow: Int) -> Bool {
+  ceiling = terms.ceilings.get(name) else return false
+  flow.abs() > if flow > 0 { ceiling.forward } else { ceiling.reverse }
+}
+
 pub fn Market.nominate(edit self, date: Int, name: Text, flows: List<Flow>) -> Text {
   terms = @terms.get(date) else return "not_found"
   if not terms.shares.has(name) { return "not_listed" }
@@ -123,6 +130,7 @@ pub fn Market.nominate(edit self, date: Int, name: Text, flows: List<Flow>) -> T
   if date <= @last_cleared { return "cleared" }
   if date <= @today { return "closed" }
   if flows.size != period_count(terms) { return "wrong_period_count" }
+  if flows.any(flow => is_beyond_ceiling(terms, name, flow)) { return "over_ceiling" }
   @nominations[(date, name)] = flows
   "ok"
 }
@@ -189,6 +197,13 @@ fn Market.reports(self, date: Int) -> Published {
     shares[name] = 0
   }
 
+  for name in names {
+    edit flows = nominations.get((date, name)) else continue
+    for edit flow in flows {
+      while is_beyond_ceiling(terms, name, flow) { flow -= flow.sign() }
+    }
+  }
+
   wishes = names.map(name => Wish {
     opening: Flow(@flow_of(name)),
     requested: nominations.get((date, name)) else List<Flow>.filled(period_count(terms), 0),
@@ -201,6 +216,7 @@ fn Market.reports(self, date: Int) -> Published {
   var schedules = names.map(trader => TraderReport {
     trader,
     suspended: terms.suspended.has(trader),
+    ceiling: terms.ceilings.get(trader),
     opening: @flow_of(trader),
     periods: [],
   })

@@ -58,6 +58,13 @@ fn main() {
     put(trader, "/days/{day}/nomination", json.encode(Nomination { flows }))
   }
 
+  // Every other trader's ceiling is lowered after they've nominated.
+  var terms = largest_terms(names, suspends_all: false)
+  for i in 0..most_traders by 2 {
+    terms.ceilings[names[i]] = Capacity { forward: 60_000 + i, reverse: 40_000 + i }
+  }
+
+  put(operator, "/days/{day}", json.encode(terms))
   began = Clock.monotonic()
   link = operator.post_json<Link>("/days/{day}/clear", json.object().finish())
   Console.print("Clearing took {Clock.monotonic() - began}.")
@@ -74,11 +81,16 @@ fn main() {
   _ = exec.stop(server, :kill, 0s)
   server = built_server.start()
   var totals = List.filled(periods, 0), revised_totals = List.filled(periods, 0)
-  for trader in traders {
+  for i, trader in traders {
+    ceiling = terms.ceilings[names[i]]
     for t, line in trader.get_json<Schedule>("/days/{day}/schedule").periods {
       if (line.cut is none) != (line.allowed == line.requested) { panic("a cut has no reason") }
       if (line.curtailment is none) != (line.revised == line.allowed) {
         panic("a curtailment has no reason")
+      }
+
+      for flow in [line.requested, line.allowed, line.revised] {
+        if flow > ceiling.forward or -flow > ceiling.reverse { panic("a flow is over its ceiling") }
       }
 
       totals[t] += line.allowed
