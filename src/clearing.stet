@@ -6,10 +6,12 @@ import server/http { Staff }
 import server/private_rows { Private }
 import ./access
 import ./calendar { Day }
+import ./ceilings { ceiling_of, ceilings_are_kept, keeps_to_ceiling, never_moves_out }
 import ./cleared_days { allowed_of, is_published_from, opening_of }
 import ./day as daily { Limits, Period, Wish, is_schedule }
 import ./look_ahead { is_closing_range }
 import ./market
+import ./period { Capacity }
 import ./soundness { is_sound, running_link_flow }
 import ./state { LinkPeriod, LinkSchedule, Schedule, State }
 import ./terms { Terms, safe_is_allowed }
@@ -49,6 +51,17 @@ pub fn clear(edit state: State, operator: Staff<Text>, day: Day, now: Moment) {
     }
   }
 
+  claim every name: Text {
+    if succeeds
+        and (old state).terms.row(day) is some(offered)
+        and offered.shares.has(name)
+        and offered.ceilings.get(name) is some(ceiling) {
+      state.link.row(day) is some(link)
+        and access.contents(state.schedules.row((day, name))) is some(schedule)
+        and is_held_to(ceiling, running_flow(old state, name), schedule, link)
+    }
+  }
+
   claim if is_sound(old state) { is_sound(state) }
   claim if succeeds and is_sound(old state) {
     state.terms.row(day) is some(offered)
@@ -63,6 +76,7 @@ pub fn clear(edit state: State, operator: Staff<Text>, day: Day, now: Moment) {
   publish(edit state, day, clearing, now)
   proof nobody_is_harmed(old state, state, day, clearing)
   proof suspended_wind_down(old state, state, day, terms, clearing)
+  proof all_are_held_to_ceilings(old state, state, day, clearing)
   proof if is_sound(old state) { stays_sound(old state, state, day, terms, clearing) }
 }
 
@@ -86,6 +100,18 @@ spec fn only_winds_down(flow: Int, schedule: Schedule) -> Bool {
   every t, allowed in schedule.allowed {
     previous = if t == 0 { flow } else { schedule.allowed[t - 1] }
     schedule.requested[t] == 0 and min(previous, 0) <= allowed <= max(previous, 0)
+  }
+}
+
+// Says that a trader who ended the day before at `flow` asks for nothing beyond their ceiling.
+// Their flow is beyond it only if it was already, and the ramp limit holds back its return.
+spec fn is_held_to(ceiling: Capacity, flow: Int, schedule: Schedule, link: LinkSchedule) -> Bool {
+  schedule.allowed.size == link.periods.size and every t, allowed in schedule.allowed {
+    previous = if t == 0 { flow } else { schedule.allowed[t - 1] }
+    breached = link.periods[t].breached
+    daily.is_inside(schedule.requested[t], ceiling)
+      and (if allowed > ceiling.forward { allowed <= previous and breached == :ramp_down })
+      and (if allowed < -ceiling.reverse { allowed >= previous and breached == :ramp_up })
   }
 }
 
@@ -167,6 +193,41 @@ pub proof fn suspended_nominations_are_ignored(
   require a.terms.row(day) is some(terms) and every name: Text {
     terms.suspended.has(name)
       or identical(a.nominations.row((day, name)), b.nominations.row((day, name)))
+  }
+
+  require from_a.follows_from(a, day), from_b.follows_from(b, day)
+  claim from_a == from_b
+
+  same_members_sorted(from_a.names, from_b.names, (x, y) => x < y)
+  prove every i, wish in from_a.wishes { wish.requested == from_b.wishes[i].requested }
+  prove from_a.wishes == from_b.wishes
+  prove from_a.limits.capacities == from_b.limits.capacities
+  look_ahead.one_closing_range(a.terms, day, from_a.limits.closing, from_b.limits.closing)
+  prove from_a.limits == from_b.limits
+}
+
+// Says that two nominations differ only where both are at or beyond the same end of the ceiling.
+spec fn differ_only_beyond(ceiling: Capacity, a: [Int], b: [Int]) -> Bool {
+  a.size == b.size and every t in 0..a.size {
+    a[t] == b[t] or min(a[t], b[t]) >= ceiling.forward or max(a[t], b[t]) <= -ceiling.reverse
+  }
+}
+
+// What traders nominated beyond their ceilings makes no difference to any schedule.
+pub proof fn flows_beyond_ceilings_are_ignored(
+  a: State,
+  b: State,
+  day: Day,
+  from_a: Clearing,
+  from_b: Clearing,
+) {
+  require identical(b, State { ..a, nominations: b.nominations })
+  require every name: Text {
+    identical(a.nominations.row((day, name)), b.nominations.row((day, name)))
+      or (ceiling_of(a, day, name) is some(ceiling)
+        and access.contents(a.nominations.row((day, name))) is some(in_a)
+        and access.contents(b.nominations.row((day, name))) is some(in_b)
+        and differ_only_beyond(ceiling, in_a.flows, in_b.flows))
   }
 
   require from_a.follows_from(a, day), from_b.follows_from(b, day)

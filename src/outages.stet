@@ -6,6 +6,7 @@ import server/http { Staff }
 import server/private_rows { Private }
 import ./access
 import ./calendar { Day, next_day, previous_day }
+import ./ceilings { ceilings_are_kept, keeps_to_ceiling }
 import ./cleared_days {
   allowed_of, can_be_revised, closings_add_up, drops_to_outage, is_between_zero_and,
   is_cleared_from, is_published_from, is_safely_revised, is_sound_day, opening_of,
@@ -38,7 +39,8 @@ pub fn record(edit state: State, operator: Staff<Text>, day: Day, outages: Reduc
   // So no outage alters a published opening, request, flow or cut.
   claim changes_only_revisions(old state, state)
 
-  // This has the limits on every day's revised flows, and that accepted terms can be reached.
+  // This has the limits and ceilings on every day's revised flows, and that accepted terms can be
+  // reached.
   claim if succeeds and is_sound(old state) { is_sound(state) }
 
   if not state.link.has(day) { fail error.not_found("That day hasn't been cleared.") }

@@ -2,6 +2,7 @@
 // `State.rules` has every change prove that it stays true. None of this runs.
 import ./access
 import ./calendar { Day }
+import ./ceilings { ceilings_are_kept }
 import ./cleared_days {
   closings_add_up, day_stays_sound, is_sound_day, same_published, same_revised,
 }
@@ -11,6 +12,7 @@ import ./state { State }
 pub spec fn is_sound(state: State) -> Bool {
   has_way_forward(state)
     and cleared_days_are_sound(state)
+    and ceilings_are_kept(state)
     and nominations_fit(state)
     and only_cleared_days_have_schedules(state)
 }

@@ -76,6 +76,7 @@ proof fn stays_sound(before: State, after: State, day: Day, terms: Terms, cleari
   prove is_published_from(after, day, running_link_flow(before))
   prove every name: Text { opening_of(after, day, name) == running_flow(before, name) }
   cleared_days.unrevised_day_is_sound(after, day)
+  ceilings_stay_kept(before, after, day, clearing)
 }
 
 proof fn published_flows_add_up(state: State, day: Day, clearing: Clearing) {
@@ -156,4 +157,46 @@ proof fn trader_winds_down(clearing: Clearing, i: Int, schedule: Schedule) {
     0 <= i < clearing.wishes.size
   require clearing.is_schedule_of(i, schedule), every flow in schedule.requested { flow == 0 }
   claim only_winds_down(clearing.wishes[i].opening, schedule)
+}
+
+proof fn all_are_held_to_ceilings(before: State, after: State, day: Day, clearing: Clearing) {
+  require clearing.follows_from(before, day), clearing.is_published(after, day)
+  claim every i, name in clearing.names {
+    if ceiling_of(before, day, name) is some(ceiling) {
+      after.link.row(day) is some(link)
+        and access.contents(after.schedules.row((day, name))) is some(schedule)
+        and is_held_to(ceiling, running_flow(before, name), schedule, link)
+    }
+  } by {
+    if ceiling_of(before, day, name) is some(given)
+        and after.link.row(day) is some(saved_link)
+        and access.contents(after.schedules.row((day, name))) is some(saved) {
+      trader_is_held_to(given, clearing, i, saved, saved_link)
+    }
+  }
+}
+
+proof fn trader_is_held_to(
+  ceiling: Capacity,
+  clearing: Clearing,
+  i: Int,
+  schedule: Schedule,
+  link: LinkSchedule,
+) {
+  require is_schedule(clearing.periods, clearing.wishes, clearing.limits),
+    0 <= i < clearing.wishes.size
+  require clearing.is_schedule_of(i, schedule), clearing.is_link_schedule(link)
+  require every flow in schedule.requested { daily.is_inside(flow, ceiling) }
+  claim is_held_to(ceiling, clearing.wishes[i].opening, schedule, link)
+}
+
+proof fn ceilings_stay_kept(before: State, after: State, day: Day, clearing: Clearing) {
+  require ceilings_are_kept(before), soundness.only_cleared_days_have_schedules(before)
+  require before.link.row(day) is none
+  require clearing.follows_from(before, day),
+    clearing.is_published(after, day),
+    clearing.is_only_change(before, after, day)
+  claim ceilings_are_kept(after)
+
+  all_are_held_to_ceilings(before, after, day, clearing)
 }

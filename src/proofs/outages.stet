@@ -185,10 +185,31 @@ proof fn each_day_is_sound(before: State, after: State, day: Day, other: Day) {
   }
 }
 
+// A revised flow is between 0, the one before it and the allowed one, so it keeps to any ceiling.
+proof fn revised_day_keeps_to_ceiling(before: State, after: State, day: Day, name: Text) {
+  require keeps_to_ceiling(before, day, name), changes_only_revisions(before, after)
+  require is_revised(after, day)
+  claim keeps_to_ceiling(after, day, name)
+}
+
+proof fn ceilings_stay_kept(before: State, after: State, day: Day) {
+  require ceilings_are_kept(before), is_recorded(before, after, day)
+  claim ceilings_are_kept(after)
+
+  prove every other: Day {
+    every name: Text { keeps_to_ceiling(after, other, name) }
+  } by {
+    if reaches(day, other) and before.link.row(other) is not none {
+      revised_day_keeps_to_ceiling(before, after, other, name)
+    }
+  }
+}
+
 proof fn stays_sound(before: State, after: State, day: Day) {
   require is_sound(before), is_recorded(before, after, day), look_ahead.has_way_forward(after)
   claim is_sound(after)
 
+  ceilings_stay_kept(before, after, day)
   prove every other: Day {
     if after.link.row(other) is not none { is_sound_day(after, other) }
   } by {
