@@ -6,7 +6,7 @@ import server/http { Staff }
 import server/private_rows { Private }
 import ./access
 import ./calendar { Day }
-import ./ceilings { ceiling_of, ceilings_are_kept, keeps_to_ceiling, never_moves_out }
+import ./ceilings { ceiling_of, ceilings_are_kept }
 import ./cleared_days { allowed_of, is_published_from, opening_of }
 import ./day as daily { Limits, Period, Wish, is_schedule }
 import ./look_ahead { is_closing_range }
