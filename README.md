@@ -52,12 +52,12 @@ Bo's 150 MW in reverse makes room for Ann, so she gets 250 MW at once, though th
 | `POST /logout` | signed in | Ends the session |
 | `POST /password` | signed in | Takes `password` and `new_password`, and returns a new `token` |
 | `POST /traders` | operator | Adds a trader, from `name` and `password` |
-| `PUT /days/:day` | operator | Sets or replaces the day's terms, including who is `suspended` |
+| `PUT /days/:day` | operator | Sets or replaces the day's terms, including who is `suspended` and any `ceilings` |
 | `GET /days/:day` | signed in | The terms, the number of periods, whether the day is cleared, and its `outages` |
 | `PUT`, `GET /days/:day/nomination` | trader | Their own `flows`, one for each period |
 | `POST /days/:day/clear` | operator | Works out and publishes the schedules, for good |
 | `PUT /days/:day/outages` | operator | Replaces a cleared day's `outages`, and returns its link report |
-| `GET /days/:day/schedule` | trader | Their own allowed flows and cuts, their revised flows and curtailments, and whether they were `suspended` |
+| `GET /days/:day/schedule` | trader | Their own allowed flows and cuts, their revised flows and curtailments, whether they were `suspended`, and their `ceiling` if they had one |
 | `GET /days/:day/schedules/:trader` | operator | The same, for any trader |
 | `GET /days/:day/link` | operator | The link's published and revised flows, and what limited them |
 | `GET /healthz` | anyone | Whether the server is up |
@@ -70,6 +70,20 @@ Send the day's terms again with a list such as `"suspended": ["bo"]`, and keep B
 While Bo is suspended, a new nomination gets 403 `suspended`. An earlier one is kept, and counts again if the suspension is lifted. Otherwise he's cleared as asking for 0 with a share of 0, and any flow that he has from the day before is ramped down by the usual rules.
 
 Data from before this feature opens with nobody suspended. Once the data has a suspension in it, an older build refuses to start on it.
+
+## Setting a ceiling
+To hold a trader to a figure, send the day's terms again with `ceilings`. Each has the form of `capacity`, and is for a trader in that day's shares. In the example above, do this before you clear the day:
+```sh
+as $operator -X PUT $day --json "$(as $operator $day |
+  jq -c '.terms | .ceilings.bo = {"forward": 150, "reverse": 50}')"
+```
+It's for that day alone, and can be changed until the day is cleared. Terms are replaced whole, so sending them without it lifts it. A name that isn't in the shares gets 400 `bad_ceiling`.
+
+A new nomination from Bo with a flow above 150 or below -50 then gets 400 `over_ceiling`. An earlier one is kept as he sent it, but counts only up to the ceiling, so his schedule shows the `ceiling` and a request of -50, with no cut. His share is the same, and what he doesn't use of it goes to the others.
+
+**A ceiling doesn't override the ramp limit.** If Bo is beyond it at midnight, he's ramped back by the usual rules: on his own, from 400, he's allowed 300, 200 and then 150. It takes longer if others are coming down too, most of all if his share is small, and after an outage his revised flow can rise again as far as the allowed one. To bring him back before midnight, set the ceiling for the day before too, if that's still open. NOTES.md has this as an open question.
+
+Data from before this feature opens with no ceilings. Once the data has a ceiling in it, an older build refuses to start on it.
 
 ## Recording an outage
 An outage has the form of a reduction, and the lowest applies. A direction that's left out isn't limited, so give both when the cable is down. Each request replaces the day's whole list, and an empty list withdraws them all. You can do this for the last cleared day and the calendar day before it, for periods that are past or still to come.
@@ -145,8 +159,9 @@ Requests are netted. If the net flow fits, everyone gets what they asked for. If
 
 **Proved of clearing** (src/clearing.stet, src/wishes.stet, src/look_ahead.stet and src/terms.stet), which carries those promises from the stored terms to the saved schedules:
 - The scheduling gets exactly the capacities and ramp limits that the operator set.
-- It gets everyone who is listed or still has a flow, in alphabetical order. Each has their own nomination, share and revised closing flow from the day before, or 0 where they have none. A suspended trader's request and share are 0.
+- It gets everyone who is listed or still has a flow, in alphabetical order. Each has their own nomination, share and revised closing flow from the day before, or 0 where they have none. A suspended trader's request and share are 0. A nominated flow that's beyond a ceiling counts as the ceiling.
 - What a suspended trader nominated, or whether they did, makes no difference to anyone's schedule that day, or to the link's. Their own published flow never grows or changes direction, so once it's 0 it stays there.
+- What a trader nominated beyond their ceiling makes no difference to anyone's schedule that day, or to the link's. Their allowed flow is beyond it only if it was at least as far out in the period before, and the ramp limit was breached in the direction of its return.
 - A day may end with any flow from which the following days' terms can be kept, as far ahead as they're set without a gap, and with no other.
 - What's saved for the link and for each trader is what was worked out. So, whoever is suspended, the saved flows add up and keep to the terms, and an easing change isn't trimmed for the ramp, even at midnight.
 - Accepted terms can always be reached when their day is cleared, in whatever order they were set and replaced.
@@ -157,12 +172,16 @@ Requests are netted. If the net flow fits, everyone gets what they asked for. If
 - It breaks the ramp limit only to drop exactly to an outage's capacity, across midnight too. Each trader's revised opening is their own revised closing flow of the day before.
 - No outage alters terms, a nomination or anything that was published, or leaves accepted terms out of reach.
 
-Reaching accepted terms, the link's step across midnight and the limits on revised flows rest on the facts about stored data in src/soundness.stet. They're proved to hold on a new server and after every route, but aren't checked when data is loaded.
+**Proved of ceilings** (src/ceilings.stet), on every cleared day and whatever outages are recorded:
+- If a trader's opening is within their ceiling, so are all their allowed flows, in both directions. If their revised opening is too, so are all their revised flows.
+- Otherwise, a revised flow is beyond the ceiling only as far as the allowed flow, or the revised flow before it.
+
+Reaching accepted terms, the link's step across midnight, the ceilings and the limits on revised flows rest on the facts about stored data in src/soundness.stet. They're proved to hold on a new server and after every route, but aren't checked when data is loaded.
 
 **Also proved:**
-- Terms, nominations, clearings and outages are accepted exactly when they meet the market's rules (src/market.stet, src/clearing.stet and src/outages.stet). Terms that are otherwise valid are refused only if no schedule could reach them.
-- Setting a day's terms stores them as given, and changes no other day's terms, nomination or schedule. So suspending a trader and then restoring the terms leaves nothing behind for clearing to read.
-- A trader's report says that they were suspended exactly when that day's terms do.
+- Terms, nominations, clearings and outages are accepted exactly when they meet the market's rules (src/market.stet, src/clearing.stet and src/outages.stet). Terms that are otherwise valid are refused only if no schedule could reach them. A refused nomination changes nothing.
+- Setting a day's terms stores them as given, and changes no other day's terms, nomination or schedule. So suspending a trader or setting a ceiling, and then restoring the terms, leaves nothing behind for clearing to read.
+- A trader's report says that they were suspended exactly when that day's terms do, and shows just the ceiling that those give them.
 - Each period in a report shows what was saved. A trader's shows a cut exactly when their allowed and requested flows differ, with its size, and the name and megawatts of the limit that was breached. The same goes for a curtailment, when their revised and allowed flows differ (src/reports.stet).
 - On every route, only the operator adds traders, sets terms, clears and records outages, and only its trader changes a nomination. Nothing about a cleared day changes but its outages and revised flows, and those only on the last cleared day and the day before (src/state.stet).
 - A stored nomination or schedule, published or revised, can only be opened for its trader, for the operator, or by the store's own checks. Changing one makes no difference to what another trader can GET, including a refusal (src/privacy.stet). That covers the three routes listed there, and not timing, writes or clearing. A trader does learn something of the others' combined flow from their own schedule, even if they aren't cut.
@@ -173,10 +192,10 @@ Reaching accepted terms, the link's step across midnight and the limits on revis
 
 **Only tested:**
 - That unused shares are passed on in proportion, who gets an odd megawatt, and that the ramp wins a tie with capacity, against a slow model of a day. The market's model does the same for revised flows.
-- The handlers and their JSON, against a slow model of the market over six days, with terms set in any order, suspensions set and lifted, outages replaced, and crashes in between.
+- The handlers and their JSON, against a slow model of the market over six days, with terms set in any order, suspensions and ceilings set and lifted, outages replaced, and crashes in between.
 - That adding an outage is never unreachable, that withdrawing one restores the reports, and the list of `traders` and the schedule of zeros for one who joins a day.
 - The calendar, looking up a trader by name, each refusal's code and which comes first, and the wording of a cut's explanation.
 - That another trader's writes reveal no nomination, and that clearing shows a trader no more of the others' requests than their own allowed flows and cuts imply.
 - Crashes, races, and the largest day (test/run.stet).
-- That data from before suspension and outages still opens, and takes an outage (test/old_data.stet).
+- That data from before suspension and outages still opens, and takes an outage (test/old_data.stet), and that data from before ceilings shows the same schedules (test/before_ceilings.stet).
 - That a trader's repeated writes don't pile up in the store, and that ten traders' can't shut out another (test/flood.stet).
