@@ -1572,6 +1572,13 @@ fn Replay.clear(edit self, date: Int) {
   expect code_of(clear(@operator, path_of(date))) == @model.clear(date)
 }
 
+fn Replay.record(edit self, date: Int, outages: List<Reduction>) -> Text {
+  code = code_of(@operator.put("{path_of(date)}/outages", json.encode(Outages { outages })))
+  expect code == @model.record(date, outages)
+  for shown in date..=date + 1 { @compare_reports(shown) }
+  code
+}
+
 // Replaces or adds to the outages of a day near the last cleared one. Many last until about
 // midnight, or a period too long.
 fn Replay.record_outages(edit self, edit rng: Rng) {
@@ -1586,10 +1593,8 @@ fn Replay.record_outages(edit self, edit rng: Rng) {
 
   is_added = rng.below(4) == 0
   if is_added { outages.extend(@model.outages.get(date) else []) }
-  code = code_of(@operator.put("{path_of(date)}/outages", json.encode(Outages { outages })))
-  expect code == @model.record(date, outages)
+  code = @record(date, outages)
   if is_added { expect code != "unreachable" }
-  for shown in date..=date + 1 { @compare_reports(shown) }
 }
 
 fn Replay.wait_a_day(edit self) {
@@ -1663,5 +1668,27 @@ test "six days agree with the model, whatever order their terms and outages come
     for _ in 0..216 { replay.take_random_step(edit rng) }
     replay.clear_the_rest(edit rng)
     for date in 2..=last_date { replay.compare_reports(date) }
+  })
+}
+
+// From 8 MW, the second day could neither ramp down to its published 0 nor share out its outage.
+test "the model too refuses a withdrawal that would leave the next day with no revised flows"
+    with scenarios {
+  with_server(() => {
+    operator = log_in("operator")
+    traders = market_model.traders.map(name => add_trader(operator, name))
+    var replay = Replay { operator, traders }
+    terms = json.decode<Terms>(equal_terms.replace("600", "9").replace(`"down":100`, `"down":0`))
+    for date in 2..=3 { replay.set_terms(date, terms) }
+    expect code_of(nominate(traders[0], tomorrow, [8]))
+      == replay.model.nominate(2, "ann", List.filled(24, 8))
+    replay.wait_a_day()
+    for (date, forward) in [(2, 0), (3, 5)] {
+      replay.clear(date)
+      trip = Reduction { first_period: 24, last_period: 24, forward: Megawatts(forward) }
+      expect replay.record(date, [trip]) == "ok"
+    }
+
+    expect replay.record(2, []) == "unreachable"
   })
 }

@@ -158,8 +158,9 @@ pub fn Market.record(edit self, date: Int, outages: List<Reduction>) -> Text {
 
   var changed = copy self
   changed.outages[date] = outages
-  changed.revise_every_day()
-  if not changed.can_reach_terms() { return "unreachable" }
+  changed.revised[date] = changed.revised_reports(date)
+
+  // This comes first, since the next day may have no revised flows from such a closing flow.
   if @published.get(date + 1) is some(next) {
     closing = traders.sum(name => changed.closing_of(date, name))
     if closing * (next.schedules.sum(report => report.opening) - closing) < 0 {
@@ -167,6 +168,8 @@ pub fn Market.record(edit self, date: Int, outages: List<Reduction>) -> Text {
     }
   }
 
+  changed.revise_every_day()
+  if not changed.can_reach_terms() { return "unreachable" }
   self = changed
   "ok"
 }
