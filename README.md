@@ -149,52 +149,57 @@ Requests are netted. If the net flow fits, everyone gets what they asked for. If
 | `upcoming_forward_capacity`, `upcoming_reverse_capacity` | The same, because the link has to ramp in time for a lower capacity later that day, or on a following day whose terms are set |
 
 ## What's proved, and what's only tested
+Below, to keep to a day's terms, or to reach them, is to stay within its capacities and ramp limits. **That doesn't include its ceilings.** A trader who starts a day beyond their ceiling can stay beyond it, even all day. See "Proved of ceilings" for what does hold.
+
 **Proved of the scheduling** (src/day.stet, src/period.stet and src/sharing.stet), for any limits, requests and opening flows that it's given:
 - The link stays within capacity and the ramp limits, including the step from the opening flow.
 - Traders' whole megawatts add up exactly to the link's flow.
 - A change that eases the breached ramp limit is never trimmed on account of that limit.
-- Nobody is cut unless the net request breaks a limit, and the link then runs exactly at that limit. Looking ahead lowers the capacity only by flows from which no safe schedule could go on.
+- Nobody is cut unless the net request breaks a limit, and the link then runs exactly at that limit. Looking ahead rules out a flow only if it would force the link to break a later limit.
 - A trader who is cut keeps at least their share of the room, rounded down. A ramp cut leaves them between their previous flow and their request, and a capacity cut between 0 and their request.
-- From a link flow of up to 100,000 MW, it gives up only if no safe schedule exists.
+- It finds a schedule whenever there's one within the limits, from any link flow of up to 100,000 MW.
 
 **Proved of clearing** (src/clearing.stet, src/wishes.stet, src/look_ahead.stet and src/terms.stet), which carries those promises from the stored terms to the saved schedules:
 - The scheduling gets exactly the capacities and ramp limits that the operator set.
 - It gets everyone who is listed or still has a flow, in alphabetical order. Each has their own nomination, share and revised closing flow from the day before, or 0 where they have none. A suspended trader's request and share are 0. A nominated flow that's beyond a ceiling counts as the ceiling.
-- What a suspended trader nominated, or whether they did, makes no difference to anyone's schedule that day, or to the link's. Their own published flow never grows or changes direction, so once it's 0 it stays there.
-- What a trader nominated beyond their ceiling makes no difference to anyone's schedule that day, or to the link's. Their allowed flow is beyond it only if it was at least as far out in the period before, and the ramp limit was breached in the direction of its return.
-- A day may end with any flow from which the following days' terms can be kept, as far ahead as they're set without a gap, and with no other.
+- What a suspended trader nominated, or whether they did, makes no difference to any published schedule that day. Their own published flow never grows or changes direction that day, so once it's 0 it stays there. Their revised flow can grow again after an outage.
+- What a trader nominated beyond their ceiling makes no difference to any published schedule that day.
+- A day ends with a flow from which the following days' terms can be kept, and looking ahead holds it no lower than that needs. It looks only as far as the first day with no terms.
 - What's saved for the link and for each trader is what was worked out. So, whoever is suspended, the saved flows add up and keep to the terms, and an easing change isn't trimmed for the ramp, even at midnight.
-- Accepted terms can always be reached when their day is cleared, in whatever order they were set and replaced.
+- Accepted terms can always be reached when their day is cleared, in whatever order they were set and replaced. But if an earlier day had no terms yet, the ones that you want for that day may be refused.
 
 **Proved of outages** (src/outages.stet and src/cleared_days.stet):
-- Recording them saves that day's revised flows, and a cleared following day's, as settled from the published flows, the shares, the outages and the revised flows at midnight, and not from the nominations. The promises above about easing changes, shares and running exactly at a breached limit hold for those flows too.
+- Recording them revises that day, and the following day if it's cleared. Each trader asks for their published flow, with their share, from their revised flow at midnight. The promises above about easing changes, shares and running exactly at a breached limit hold for the revised flows too.
 - On every cleared day, in whatever order days are cleared and outages replaced, the link's revised flow lies between 0 and its published flow and within every outage's capacity, and the traders' revised flows add up to it.
 - It breaks the ramp limit only to drop exactly to an outage's capacity, across midnight too. Each trader's revised opening is their own revised closing flow of the day before.
 - No outage alters terms, a nomination or anything that was published, or leaves accepted terms out of reach.
 
 **Proved of ceilings** (src/ceilings.stet), on every cleared day and whatever outages are recorded:
 - If a trader's opening is within their ceiling, so are all their allowed flows, in both directions. If their revised opening is too, so are all their revised flows.
-- Otherwise, a revised flow is beyond the ceiling only as far as the allowed flow, or the revised flow before it.
+- If they open beyond it, their allowed flow never moves further out, and stays beyond it only while the ramp limit holds back their return (src/clearing.stet).
+- A revised flow that's beyond the ceiling is no further out than that period's allowed flow or the revised flow before it, whichever is further.
 
 Reaching accepted terms, the link's step across midnight, the ceilings and the limits on revised flows rest on the facts about stored data in src/soundness.stet. They're proved to hold on a new server and after every route, but aren't checked when data is loaded.
 
 **Also proved:**
 - Terms, nominations, clearings and outages are accepted exactly when they meet the market's rules (src/market.stet, src/clearing.stet and src/outages.stet). Terms that are otherwise valid are refused only if no schedule could reach them. A refused nomination changes nothing.
-- Setting a day's terms stores them as given, and changes no other day's terms, nomination or schedule. So suspending a trader or setting a ceiling, and then restoring the terms, leaves nothing behind for clearing to read.
+- Setting a day's terms stores them as given, and changes no nomination, no schedule and no other day's terms. So suspending a trader or setting a ceiling, and then restoring the terms, leaves nothing behind for clearing to read.
 - A trader's report says that they were suspended exactly when that day's terms do, and shows just the ceiling that those give them.
 - Each period in a report shows what was saved. A trader's shows a cut exactly when their allowed and requested flows differ, with its size, and the name and megawatts of the limit that was breached. The same goes for a curtailment, when their revised and allowed flows differ (src/reports.stet).
 - On every route, only the operator adds traders, sets terms, clears and records outages, and only its trader changes a nomination. Nothing about a cleared day changes but its outages and revised flows, and those only on the last cleared day and the day before (src/state.stet).
-- A stored nomination or schedule, published or revised, can only be opened for its trader, for the operator, or by the store's own checks. Changing one makes no difference to what another trader can GET, including a refusal (src/privacy.stet). That covers the three routes listed there, and not timing, writes or clearing. A trader does learn something of the others' combined flow from their own schedule, even if they aren't cut.
+- A stored nomination or schedule, published or revised, can only be opened for its trader, for the operator, or by the store's own checks. Changing one makes no difference to what another trader can GET, including a refusal (src/privacy.stet). That covers reading a day's terms, their own nomination and their own schedule, but not timing, writes or clearing. A trader does learn something of the others' combined flow from their own schedule, even if they aren't cut.
 
-**Where the proofs stop:** they trust sign-in and the store, and take the calendar's day lengths and times as given. They leave out the few lines of each handler that pass the request on and pick the rows to report, and the JSON. They don't rule out other panics, which would fail the request and save nothing.
+**Where the proofs stop:** they trust sign-in and the store, and take the calendar's day lengths and times as given. They leave out the few lines of each handler that pass the request on and gather what to report, and the JSON. They don't rule out other panics, which would fail the request and save nothing.
 
-**Checked on every write** (src/state.stet), whichever code makes it: a saved day keeps to its terms and to the step from the previous day, its traders' flows add up, and each trader opens with the revised flow that they closed with. Revised flows keep to the limits above, add up, and carry over at midnight. The rules on who changes what are checked again too.
+**Checked on every write** (src/state.stet), whichever code makes it: a saved day keeps to its capacities and ramp limits, including the step from the previous day, its traders' flows add up, and each trader opens with the revised flow that they closed with. Revised flows keep to the limits above, add up, and carry over at midnight. The rules on who changes what are checked again too. Ceilings aren't checked again.
 
 **Only tested:**
 - That unused shares are passed on in proportion, who gets an odd megawatt, and that the ramp wins a tie with capacity, against a slow model of a day. The market's model does the same for revised flows.
+- That a suspended trader's nomination, or the part of one that's beyond a ceiling, makes no difference to the revised flows either.
 - The handlers and their JSON, against a slow model of the market over six days, with terms set in any order, suspensions and ceilings set and lifted, outages replaced, and crashes in between.
 - That adding an outage is never unreachable, that withdrawing one restores the reports, and the list of `traders` and the schedule of zeros for one who joins a day.
 - The calendar, looking up a trader by name, each refusal's code and which comes first, and the wording of a cut's explanation.
+- That only the operator can read the link's report, which shows the traders' combined request.
 - That another trader's writes reveal no nomination, and that clearing shows a trader no more of the others' requests than their own allowed flows and cuts imply.
 - Crashes, races, and the largest day (test/run.stet).
 - That data from before suspension and outages still opens, and takes an outage (test/old_data.stet), and that data from before ceilings shows the same schedules (test/before_ceilings.stet).
