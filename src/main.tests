@@ -134,6 +134,36 @@ test "bad terms are refused" with scenarios {
   })
 }
 
+// An empty name stands for leaving out both settings.
+fn restart_with_operator(name: Str) {
+  password = if name.is_empty() { "" } else { "{name} password" }
+  start(["OPERATOR_NAME={name}", "OPERATOR_PASSWORD={password}"])
+}
+
+test "a start that adds an operator shuts out the first for good, and no other start does"
+    with scenarios {
+  with_market((People { operator, ann, .. }) => {
+    change = `{"password":"operator password","new_password":"only the thief knows"}`
+    first = as_user("operator").with_login(operator.post("/password", change))
+    for name in ["ann", "operator"] {
+      start(["OPERATOR_NAME={name}", "OPERATOR_PASSWORD=another password"])
+      expect first.put(tomorrow, usual_terms).status() == 200
+      expect ann.put(tomorrow, usual_terms).status() == 403
+    }
+
+    for name in ["second", "operator", ""] {
+      restart_with_operator(name)
+      expect first.put(tomorrow, usual_terms).status() == 401
+      expect first.get(tomorrow).status() == 401
+      login = anonymous().post("/login", `{"name":"operator","password":"only the thief knows"}`)
+      expect is_refused(login, 403, "shut_out")
+      expect anonymous().post("/login", login_body("operator")).status() == 401
+      expect log_in("second").put(tomorrow, usual_terms).status() == 200
+      expect ann.get(tomorrow).status() == 200
+    }
+  })
+}
+
 // Asks for these flows in a day's first periods, and for the last of them in the rest.
 fn nominate(trader: TestClient, day: Str, first: [Int], periods: Size = 24) -> Reply {
   flows = List.filled_by(periods, t => first[min(t, first.size - 1)])
