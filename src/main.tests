@@ -164,6 +164,40 @@ test "a start that adds an operator shuts out the first for good, and no other s
   })
 }
 
+fn expect_shut_out(name: Str, sessions: [TestClient]) {
+  expect is_refused(anonymous().post("/login", login_body(name)), 403, "shut_out")
+  for (method, route) in scenarios.served_routes() {
+    if route is "/login" | "/healthz" { continue }
+    path = route.replace(":day", "2027-03-02").replace(":trader", "ann")
+    for session in sessions { expect session.call(method, path, "").status() == 401 }
+  }
+}
+
+test "after any starts, the traders and the latest operator are let in, and nobody else" (seed: u32)
+    with scenarios {
+  set_time_limit(2m)
+  with_market((People { operator, ann, .. }) => {
+    var operators: List<(Text, List<TestClient>)> = [("operator", [operator, log_in("operator")])]
+    var rng = random.new(seed)
+    for _ in 0..6 {
+      name = ["", "ann", "operator", "second", "third", "fourth"][rng.below(6)]
+      if rng.below(2) == 0 { scenarios.power_loss() }
+      restart_with_operator(name)
+      if name != "" and name != "ann" and not operators.any(((used, _)) => used == name) {
+        operators.push((name, [log_in(name), log_in(name)]))
+      }
+
+      latest = operators.size - 1
+      for (replaced, sessions) in operators[..latest] { expect_shut_out(replaced, sessions) }
+      for session in operators[latest].1 {
+        expect session.put(tomorrow, usual_terms).status() == 200
+      }
+
+      for trader in [ann, log_in("bo")] { expect nominate(trader, tomorrow, [1]).status() == 200 }
+    }
+  })
+}
+
 // Asks for these flows in a day's first periods, and for the last of them in the rest.
 fn nominate(trader: TestClient, day: Str, first: [Int], periods: Size = 24) -> Reply {
   flows = List.filled_by(periods, t => first[min(t, first.size - 1)])
