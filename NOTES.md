@@ -26,6 +26,7 @@ Refusing such terms would leave him with no ceiling at all, and wouldn't cover a
 15. A trader who starts a day within their ceiling, both as published and as revised, stays within it in both directions, allowed and revised. Otherwise rules 1 to 6 and 12 outrank the ceiling. An allowed flow is then beyond it only while the ramp limit holds back its return, and never moves further out. A revised flow is never further out than both the allowed flow and the revised one before it.
 16. What a trader nominated beyond their ceiling makes no difference to anyone's schedule.
 17. A ceiling never alters a nomination. One that's lifted before clearing leaves no trace in the schedules.
+18. An operator who has been replaced can never read or change anything again. A start that adds an operator replaces every earlier one, and a start that adds nobody replaces nobody.
 
 ## Other rules that a user would notice
 - The link starts at 0, so the service has to start on a link that's at rest.
@@ -62,6 +63,6 @@ Refusing such terms would leave him with no ceiling at all, and wouldn't cover a
 - A curtailment's size is the distance between the revised and allowed flows, whichever is larger. One for the ramp has the same explanation as a cut for the ramp.
 - Every trader can read a day's terms and outages, including the others' names and shares.
 - Only the operator adds traders. Leaving one out of a day's shares stops them from nominating for it, but not from reading its terms.
-- The operator chooses a trader's first password, and so can act as them until they change it. The operator can't reset a password, and no account is disabled or removed.
+- The operator chooses a trader's first password, and so can act as them until they change it. The operator can't reset a password, and no trader's account is disabled or removed.
 - A day's terms list at most 200 traders and 200 reductions. A flow or a limit is at most 100,000 MW, and a share at most 1,000,000. A trader's name is 1 to 40 lower-case letters, digits or hyphens.
 - Every day's data is kept, in memory as well as on disk.

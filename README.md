@@ -133,11 +133,22 @@ Where a trader's `revised` differs from `allowed`, the period has a `curtailment
 
 Data from before this feature opens with no outages. Once a list has been recorded, an older build refuses to start on it.
 
+## Replacing the operator
+`OPERATOR_PASSWORD` only sets a new name's first password. For a name that's been used it's ignored, so a restart never resets a password. If the operator's password is lost or stolen:
+1. Stop the server, and start it on the same data with a name that no operator or trader has had:
+
+       OPERATOR_NAME=second OPERATOR_PASSWORD='another long password' tmp/main
+
+2. **Log in under the new name, to be sure that it was added.** If the name is taken or the password is too weak, the server still starts, but adds nobody and shuts out nobody.
+3. Check the open days' terms, and the last two cleared days' outages. What a thief did stays done, and any trader that they added can still log in, so leave those out of the shares, or suspend them where they've nominated.
+
+Every earlier operator is then shut out for good. Their tokens get 401 and their logins 403 `shut_out`, even after a start with an old name or with neither setting. Traders keep their passwords and tokens.
+
 ## What the operator has to know
 - **The ramp is measured from the revised flows, even on a day that's cleared late.** The service knows no more of what the link really carried than the outages that you record.
 - **Check the end of a day's outages before you clear the next.** Once the next day is cleared from a curtailed flow, the outage can't be eased so far that the link would end beyond that flow.
 - **Every day up to a planned outage needs its terms in advance.** Looking ahead stops at a day with no terms, so the link could otherwise be cleared too high to get down in time.
-- **For a lost or stolen account, suspend it on the open days that list it, and add the trader under a new name.** Put the new name in the shares, and leave the old one out of new days' terms. You can't reset a password, or disable or remove an account, so the old one can still read the terms and its own nominations and schedules.
+- **For a trader's lost or stolen account, suspend it on the open days that list it, and add the trader under a new name.** Put the new name in the shares, and leave the old one out of new days' terms. You can't reset a password, or disable or remove an account, so the old one can still read the terms and its own nominations and schedules.
 
 ## How a period is settled
 Requests are netted. If the net flow fits, everyone gets what they asked for. If not, the link runs exactly at the tightest limit. Traders who ease that limit get all they asked for, which adds to the room. The others divide the room by share, and what one doesn't need goes to the rest.
@@ -201,6 +212,7 @@ Reaching accepted terms, the link's step across midnight, the ceilings and the l
 - The calendar, looking up a trader by name, each refusal's code and which comes first, and the wording of a cut's explanation.
 - That only the operator can read the link's report, which shows the traders' combined request.
 - That another trader's writes reveal no nomination, and that clearing shows a trader no more of the others' requests than their own allowed flows and cuts imply.
+- That an operator who has been replaced is shut out of every route, whatever starts follow, and that nobody else is.
 - Crashes, races, and the largest day (test/run.stet).
 - That data from before suspension and outages still opens, and takes an outage (test/old_data.stet), and that data from before ceilings shows the same schedules (test/before_ceilings.stet).
 - That a trader's repeated writes don't pile up in the store, and that ten traders' can't shut out another (test/flood.stet).

@@ -8,3 +8,5 @@ limits src/main.stet
   may edit ($DATA or data) including $MORE_DATA
   // A change that skipped its proof could break what soundness.stet says of the data.
   nobody may use saved_state.Tx.skip_proof
+  // An operator who has been replaced stays shut out.
+  nobody may use members.enable

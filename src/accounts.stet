@@ -1,10 +1,10 @@
-// Logging in, and adding traders. Nobody signs up by themselves.
+// Logging in, and adding the operator and traders. Nobody signs up by themselves.
 import json { Json }
 import server/account
 import server/http { Anyone, Created, NoLimit, Reply, Request, Response, SignedIn, Staff }
 import server/members
 import server/verbs { Verbs }
-import ./state { database, Trader, TraderName }
+import ./state { database, operator_role, Trader, TraderName }
 
 pub fn add_routes(edit router: http.Router<Text>) {
   router.write("POST /logout", log_out)
@@ -15,6 +15,25 @@ pub fn add_routes(edit router: http.Router<Text>) {
     group.write("POST /password", change_password)
     group.write("POST /traders", add_trader)
   })
+}
+
+// If OPERATOR_NAME is a name that has never been used, adds that operator, and shuts out every
+// earlier one in the same change.
+pub fn appoint_operator() {
+  members.add_admin_from_env_with(
+    "OPERATOR_NAME",
+    "OPERATOR_PASSWORD",
+    database,
+    operator_role,
+    (draft, added) => {
+      for member in draft.tx.members.list().items {
+        if member.role < operator_role or member.id == added.id { continue }
+
+        // Whoever can start the server outranks any operator.
+        members.disable(edit draft.tx, member.id, members.allowed_by_app(), database)
+      }
+    },
+  )
 }
 
 // server/members limits the rate of logins itself.
