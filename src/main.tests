@@ -1010,6 +1010,36 @@ test "bad outages are refused in order, and change no report" with scenarios {
   })
 }
 
+test "an outage or a reduction with no direction is refused, and changes nothing" with scenarios {
+  with_market(people => {
+    operator = people.operator
+    run_day(people, tomorrow)
+    open_day(people, second_day)
+    expect record(operator, tomorrow, [outage(5, 7, 0)]).status() == 200
+    before = reports_on(people, [tomorrow, second_day])
+
+    (empty, good) = (`{"first_period":10,"last_period":12}`, outage(10, 12, 0, "reverse"))
+    bad: List<(Text, Text)> = [
+      (empty, "no_direction"),
+      ("{good},{empty}", "no_direction"),
+      (empty.replace("}", `,"forward":null,"reverse":null}`), "no_direction"),
+      (empty.replace("12", "25"), "no_such_period"),
+      ("{empty},{outage(24, 25, 0)}", "no_such_period"),
+    ]
+
+    for (entries, code) in bad {
+      expect is_refused(record(operator, tomorrow, [entries]), 400, code)
+      terms = terms_with_reduction(entries)
+      expect is_refused(operator.put(second_day, terms), 400, code)
+      expect is_refused(operator.put(second_day, suspending(["nobody"], terms)), 400, code)
+    }
+
+    expect reports_on(people, [tomorrow, second_day]) == before
+    expect record(operator, tomorrow, [good]).status() == 200
+    expect operator.put(second_day, terms_with_reduction(good)).status() == 200
+  })
+}
+
 test "a withdrawal can't put terms out of reach by way of the following day" with scenarios {
   with_market(people => {
     operator = people.operator
