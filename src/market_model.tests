@@ -102,9 +102,14 @@ fn Market.can_reach_terms(self) -> Bool {
   -range.reverse <= traders.sum(name => @flow_of(name)) <= range.forward
 }
 
+fn lacks_direction(entries: [Reduction]) -> Bool {
+  entries.any(entry => (entry.forward, entry.reverse) is (none, none))
+}
+
 // This and the other actions return "ok", or the code of the refusal.
 pub fn Market.set_terms(edit self, date: Int, terms: Terms) -> Text {
   if date <= @last_cleared { return "cleared" }
+  if lacks_direction(terms.reductions) { return "no_direction" }
   if terms.ceilings.keys().any(name => not terms.shares.has(name)) { return "bad_ceiling" }
   for name in traders {
     flows = @nominations.get((date, name)) else continue
@@ -155,6 +160,8 @@ pub fn Market.record(edit self, date: Int, outages: List<Reduction>) -> Text {
   if outages.any(outage => outage.last_period > period_count(@terms[date])) {
     return "no_such_period"
   }
+
+  if lacks_direction(outages) { return "no_direction" }
 
   var changed = copy self
   changed.outages[date] = outages

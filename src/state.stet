@@ -210,6 +210,10 @@ fn State.is_revised_within_limits(self, day: Day, revised: LinkRevision) -> Bool
   true
 }
 
+fn all_limit_something(reductions: Reductions) -> Bool {
+  reductions.all(reduction => (reduction.forward else reduction.reverse) is not none)
+}
+
 // Only the rules may call this.
 fn opened<T: Copy + Owned>(stored: Private<T>) -> T {
   stored.read(private_rows.read_as(stored.owner)) else panic("an owner can read their row")
@@ -314,6 +318,20 @@ pub State is saved_state.Stored {
       operator_revises,
     )
     proved require kept_operator_revises
+
+    // This isn't a `where` on Reduction, since older data may break it. Revising a day saves the
+    // outages that it already had again.
+    have_directions = terms.all_changes(before.terms, (_, _, row) => {
+      all_limit_something(row?.reductions else [])
+    })
+      and link_revisions.all_changes(before.link_revisions, (day, _, _) => {
+        after.outages_on(day) == before.outages_on(day)
+          or all_limit_something(after.outages_on(day))
+      })
+
+    kept_have_directions =
+      tx.keeps_rule("each new reduction or outage limits a direction", have_directions)
+    proved require kept_have_directions
 
     // `clear` is proved to keep these three. They also cover any other code that publishes a day.
     within_limits = link.all_changes(before.link, (day, _, _) => after.is_within_limits(day))

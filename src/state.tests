@@ -1,7 +1,7 @@
 // These tests break each rule in `State.rules` on purpose. The routes never do, so nothing else
 // would notice if a rule were weakened or removed.
 import time
-import ./period { Capacity, Ramp }
+import ./period { Capacity, Megawatts, Ramp }
 import ./terms { Reduction }
 
 const monday: Day = time.Date { year: 2027, month: 3, day: 1 }
@@ -125,10 +125,26 @@ test "the operator revises the last two days, and each trader owns their revised
   ) == (member_id == "operator" and owner == "bo")
 
   for day in [tuesday, wednesday] { publish(edit before, day, [10], opening: 10) }
-  harmless = Reduction { first_period: 1, last_period: 1 }
+  harmless = Reduction { first_period: 1, last_period: 1, forward: 150 }
   expect is_allowed(before, "operator", state => revise(edit state, tuesday, [10], [harmless], 10))
   expect not is_allowed(before, "operator", state => revise(edit state, monday, [10], [harmless]))
   expect not is_allowed(before, "operator", state => state.revisions.remove((monday, "ann")))
+}
+
+test "each new reduction or outage limits a direction" {
+  (forward, backward): (Megawatts?, Megawatts?) = (each(none, 150), each(none, 0))
+  entries: Reductions = [Reduction { first_period: 1, last_period: 1, forward, reverse: backward }]
+  is_good = forward is not none or backward is not none
+  var before = with_traders()
+  publish(edit before, monday, [10])
+  reduced = Terms { ..hourly, reductions: entries }
+  expect is_allowed(before, "operator", state => state.terms.put(tuesday, reduced)) == is_good
+  expect is_allowed(before, "operator", state => revise(edit state, monday, [10], entries))
+    == is_good
+
+  // One that's stored already can stay.
+  revise(edit before, monday, [10], entries)
+  expect is_allowed(before, "operator", state => revise(edit state, monday, [5], entries))
 }
 
 test "nothing else about a cleared day changes" {
