@@ -52,10 +52,11 @@ Refusing such terms would leave him with no ceiling at all, and wouldn't cover a
 - A nomination with any flow beyond the trader's ceiling gets 400 `over_ceiling`, after every other refusal. Retrying one from before the ceiling, under its idempotency key, gets the first reply and changes nothing.
 - At clearing, a nominated flow that's beyond the ceiling counts as a request for the ceiling, and the reports show that request, with no cut for the difference. The trader keeps their share. Their schedule shows the `ceiling` if they had one, even if they were suspended.
 - Where capacity reductions overlap, the lowest applies.
+- A reduction or an outage with neither direction gets 400 `no_direction`, straight after the whole list is checked for `no_such_period`. One that's already stored is still shown and limits nothing, but has to be dropped or mended when its terms or its list are sent again.
 - Nothing is cleared automatically. The operator can clear a day from the start of the day before, and can still set terms for a missed day and clear it later. The ramp is measured from the revised flows, so hours that didn't run count as run until they're recorded as an outage.
 - Days that have terms are cleared in order. A day without terms can be skipped only if every trader's revised flow ended the last cleared day at 0, and can't be given terms afterward.
 - The operator replaces a cleared day's outages as a whole list. An outage has the form and limits of a reduction, the lowest applies, and its periods may be past or future.
-- A well-formed list of outages is refused, in this order: with 404 if the day has no published schedule, 409 `too_late` unless it's the last cleared day or the calendar day before that, 400 `no_such_period`, and 409 `unreachable`.
+- A well-formed list of outages is refused, in this order: with 404 if the day has no published schedule, 409 `too_late` unless it's the last cleared day or the calendar day before that, 400 `no_such_period`, 400 `no_direction`, and 409 `unreachable`.
 - Outages are `unreachable` if accepted terms could no longer be reached, or if the following day is cleared and the link wouldn't end this one between 0 and the flow that the following day was cleared from, inclusive. Adding an outage is never unreachable.
 - Revised flows are settled by the rules of clearing, with the same shares, netting and ties. Each trader asks for their published flow, from their revised flow in the period before, across midnight too. Nothing looks ahead to an outage, and the link comes back from one within the ramp limit.
 - Only the link's revised flow is bounded by its published one. A trader's can be larger, if the ramp holds back their change, and a suspended trader's can grow again after an outage.

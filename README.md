@@ -86,7 +86,7 @@ A new nomination from Bo with a flow above 150 or below -50 then gets 400 `over_
 Data from before this feature opens with no ceilings. Once the data has a ceiling in it, an older build refuses to start on it.
 
 ## Recording an outage
-An outage has the form of a reduction, and the lowest applies. A direction that's left out isn't limited, so give both when the cable is down. Each request replaces the day's whole list, and an empty list withdraws them all. You can do this for the last cleared day and the calendar day before it, for periods that are past or still to come.
+An outage has the form of a reduction, and the lowest applies. A direction that's left out isn't limited, so give both when the cable is down. An entry with neither is refused, here and in a day's terms. Each request replaces the day's whole list, and an empty list withdraws them all. You can do this for the last cleared day and the calendar day before it, for periods that are past or still to come.
 
 **A trip.** To go on from the example above, with the cable down in periods 5 to 7:
 ```sh
@@ -129,6 +129,7 @@ Where a trader's `revised` differs from `allowed`, the period has a `curtailment
 | 404 | The day has no published schedule |
 | 409 `too_late` | It isn't the last cleared day, or the calendar day before that |
 | 400 `no_such_period` | An outage runs past the day's last period |
+| 400 `no_direction` | An outage has neither `forward` nor `reverse`. Null counts as left out |
 | 409 `unreachable` | Accepted terms could no longer be reached. Or the following day is cleared, and the link wouldn't end this one between 0 and the flow that the following day was cleared from. Adding an outage never gets this |
 
 Data from before this feature opens with no outages. Once a list has been recorded, an older build refuses to start on it.
@@ -198,11 +199,12 @@ Reaching accepted terms, the link's step across midnight, the ceilings and the l
 - A trader's report says that they were suspended exactly when that day's terms do, and shows just the ceiling that those give them.
 - Each period in a report shows what was saved. A trader's shows a cut exactly when their allowed and requested flows differ, with its size, and the name and megawatts of the limit that was breached. The same goes for a curtailment, when their revised and allowed flows differ (src/reports.stet).
 - On every route, only the operator adds traders, sets terms, clears and records outages, and only its trader changes a nomination. Nothing about a cleared day changes but its outages and revised flows, and those only on the last cleared day and the day before (src/state.stet).
+- No route stores a new reduction or outage that has neither direction (src/state.stet).
 - A stored nomination or schedule, published or revised, can only be opened for its trader, for the operator, or by the store's own checks. Changing one makes no difference to what another trader can GET, including a refusal (src/privacy.stet). That covers reading a day's terms, their own nomination and their own schedule, but not timing, writes or clearing. A trader does learn something of the others' combined flow from their own schedule, even if they aren't cut.
 
 **Where the proofs stop:** they trust sign-in and the store, and take the calendar's day lengths and times as given. They leave out the few lines of each handler that pass the request on and gather what to report, and the JSON. They don't rule out other panics, which would fail the request and save nothing.
 
-**Checked on every write** (src/state.stet), whichever code makes it: a saved day keeps to its capacities and ramp limits, including the step from the previous day, its traders' flows add up, and each trader opens with the revised flow that they closed with. Revised flows keep to the limits above, add up, and carry over at midnight. The rules on who changes what are checked again too. Ceilings aren't checked again.
+**Checked on every write** (src/state.stet), whichever code makes it: a saved day keeps to its capacities and ramp limits, including the step from the previous day, its traders' flows add up, and each trader opens with the revised flow that they closed with. Revised flows keep to the limits above, add up, and carry over at midnight. The rules on who changes what, and on giving a direction, are checked again too. Ceilings aren't checked again.
 
 **Only tested:**
 - That unused shares are passed on in proportion, who gets an odd megawatt, and that the ramp wins a tie with capacity, against a slow model of a day. The market's model does the same for revised flows.

@@ -22,7 +22,7 @@ pub fn check_not_cleared(state: State, day: Day) {
 spec fn are_acceptable(state: State, day: Day, terms: Terms) -> Bool {
   not state.is_final(day)
     and (every name, _ in terms.shares { is_trader(state, name) })
-    and (every reduction in terms.reductions { reduction.last_period <= terms.period_count(day) })
+    and (every reduction in terms.reductions { reduction.is_acceptable(terms.period_count(day)) })
     and suspends_listed_traders_once(terms)
     and (every name, _ in terms.ceilings { terms.shares.has(name) })
     and strands_nobody(state, day, terms)
@@ -50,7 +50,7 @@ pub fn set_terms(edit state: State, day: Day, take terms: Terms) {
     code: "unknown_trader",
   )
 
-  check_periods(terms.reductions, terms.period_count(day))
+  check_reductions(terms.reductions, terms.period_count(day))
   check_suspended(terms)
   error.check(
     terms.ceilings.all((name, _) => terms.shares.has(name)),
@@ -69,11 +69,16 @@ pub fn set_terms(edit state: State, day: Day, take terms: Terms) {
   }
 }
 
-pub fn check_periods(reductions: [Reduction], period_count: Int) {
+pub fn check_reductions(reductions: [Reduction], period_count: Int) {
   error.check(
     reductions.all(reduction => reduction.last_period <= period_count),
     "That day has only {period_count} periods.",
     code: "no_such_period",
+  )
+  error.check(
+    reductions.all(reduction => reduction.forward is not none or reduction.reverse is not none),
+    "Each reduction or outage needs a forward capacity, a reverse one or both.",
+    code: "no_direction",
   )
 }
 

@@ -51,7 +51,7 @@ pub fn record(edit state: State, operator: Staff<Text>, day: Day, outages: Reduc
     )
   }
 
-  market.check_periods(outages, market.terms_for(state, day).period_count(day))
+  market.check_reductions(outages, market.terms_for(state, day).period_count(day))
   revise(edit state, operator, day, outages)
   proof calendar.neighbors_are_in_order(day)
   if next_day(day) is some(next) and state.link.has(next) {
@@ -82,7 +82,7 @@ spec fn are_acceptable(state: State, day: Day, outages: Reductions) -> Bool {
   state.link.row(day) is not none
     and (state.last_published() == day or state.last_published() == next_day(day))
     and state.terms.row(day) is some(terms)
-    and every outage in outages { outage.last_period <= terms.period_count(day) }
+    and every outage in outages { outage.is_acceptable(terms.period_count(day)) }
 }
 
 // Says that if the next day is cleared, the link ends this one between 0 and the flow that the next

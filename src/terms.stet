@@ -19,6 +19,11 @@ pub data Reduction {
   reverse: Megawatts? = none,
 } where first_period <= last_period, "can't end before it starts"
 
+// Says that the operator may send this for a day that has so many periods.
+pub spec fn Reduction.is_acceptable(self, period_count: Int) -> Bool {
+  @last_period <= period_count and not (@forward is none and @reverse is none)
+}
+
 pub type Reductions = List<Reduction> where it.size <= 200, "can have at most 200 items"
 
 // By trader's name. Only those who are listed may submit flows for the day.
