@@ -415,15 +415,15 @@ test "an odd megawatt goes to the first name, however the shares are listed" wit
   })
 }
 
-test "a trader who is no longer listed gets only the ramp that the others leave" with scenarios {
+test "a trader who is no longer listed comes down before the others" with scenarios {
   with_market((People { operator, ann, bo }) => {
     for trader in [ann, bo] { expect nominate(trader, tomorrow, [250]).status() == 200 }
     expect operator.put(second_day, usual_terms.replace(`"ann":3,`, "")).status() == 200
     wait(24 * hour)
     for day in [tomorrow, second_day] { expect clear(operator, day).status() == 200 }
 
-    expect column(bo.get("{second_day}/schedule"), "allowed", 0, 5) == [150, 50, 0, 0, 0]
-    expect column(ann.get("{second_day}/schedule"), "allowed", 0, 5) == [250, 250, 200, 100, 0]
+    expect column(ann.get("{second_day}/schedule"), "allowed", 0, 5) == [150, 50, 0, 0, 0]
+    expect column(bo.get("{second_day}/schedule"), "allowed", 0, 5) == [250, 250, 200, 100, 0]
   })
 }
 
@@ -713,12 +713,30 @@ test "a suspended trader's flow from the day before is ramped down" with scenari
   })
 }
 
-test "a suspended trader gets only the ramp that the others leave" with scenarios {
+test "a suspended trader comes down before the others" with scenarios {
   with_market(people => {
     suspend_bo_while_he_flows(people, 0)
     People { ann, bo, .. } = people
-    expect has_flows(ann.get("{second_day}/schedule"), "allowed", [100, 0])
-    expect has_flows(bo.get("{second_day}/schedule"), "allowed", [400, 400, 300, 200, 100, 0])
+    expect has_flows(bo.get("{second_day}/schedule"), "allowed", [300, 200, 100, 0])
+    expect has_flows(ann.get("{second_day}/schedule"), "allowed", [200, 200, 200, 200, 100, 0])
+  })
+}
+
+test "a trader who is suspended or left out is off the link before another builds a flow"
+    with scenarios {
+  with_market(people => {
+    People { operator, ann, bo } = people
+    run_day(people, tomorrow, 0, -600)
+    terms = each(suspending(["bo"], equal_terms), equal_terms.replace(`,"bo":1`, ""))
+    expect operator.put(second_day, terms).status() == 200
+    expect nominate(ann, second_day, [1_200]).status() == 200
+    expect clear(operator, second_day).status() == 200
+
+    (anns, bos) = (ann.get("{second_day}/schedule"), bo.get("{second_day}/schedule"))
+    expect has_flows(bos, "allowed", [-500, -400, -300, -200, -100, 0])
+    expect has_flows(anns, "allowed", [0, 0, 0, 0, 0, 0, 100, 200, 300, 400, 500, 600])
+    for t in 0..6 { expect cut_in(anns, t) == "1200 ramp_up 100" }
+    expect not bos.body.contains("ceiling")
   })
 }
 
@@ -955,13 +973,12 @@ test "a trader who is left with a flow joins the following day, until the outage
     expect has_flows(ann.get("{tomorrow}/schedule"), "revised", [100, 150], from: 23)
     expect has_flows(bo.get("{tomorrow}/schedule"), "revised", [-100, -50], from: 23)
     expect operator.get("{second_day}/link").json_at("traders") == `["ann","bo"]`
-    expect has_flows(ann.get("{second_day}/schedule"), "revised", [250, 350, 450, 500])
+    expect has_flows(ann.get("{second_day}/schedule"), "revised", [200, 300, 400, 500])
 
     bos = bo.get("{second_day}/schedule")
     expect bos.int_at("opening") == 0 and bos.int_at("revised_opening") == -50
     expect has_flows(bos, "requested", [0]) and has_flows(bos, "allowed", [0])
-    expect has_flows(bos, "revised", [-50, -50, -50, 0])
-    for number in 1..=3 { expect curtailment_in(bos, number) == "50 ramp_up 100" }
+    expect has_flows(bos, "revised", [0]) and not bos.body.contains("curtailment")
     expect operator.get("{second_day}/schedules/bo").body == bos.body
 
     expect record(operator, tomorrow, []).status() == 200
@@ -975,10 +992,15 @@ test "a trader who joins a day, and can't ramp down in it, is cleared from that 
   with_market(people => {
     People { operator, bo, .. } = people
     leave_bo_with_a_flow(people, 1)
+    bos = bo.get("{second_day}/schedule")
+    for number in 1..=24 {
+      expect curtailment_in(bos, number) == "{50 - number} ramp_up 1"
+    }
+
     expect operator.put(third_day, equal_terms.replace(`,"bo":1`, "")).status() == 200
     wait(24 * hour)
     expect clear(operator, third_day).json_at("traders") == `["ann","bo"]`
-    expect bo.get("{third_day}/schedule").int_at("opening") == -50
+    expect bo.get("{third_day}/schedule").int_at("opening") == -26
   })
 }
 
