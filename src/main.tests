@@ -1304,7 +1304,6 @@ test "a ceiling holds through an outage and a restart, and ends with its day" wi
   })
 }
 
-// The next four are the cases of NOTES.md's open question.
 test "a flow from the day before is ramped back to the ceiling, and no faster than the limit"
     with scenarios {
   with_market(people => {
@@ -1320,7 +1319,7 @@ test "a flow from the day before is ramped back to the ceiling, and no faster th
   })
 }
 
-test "a trader beyond their ceiling takes nobody's share of the ramp, but uses the room they make"
+test "a trader beyond their ceiling comes back first, and uses the room that others make"
     with scenarios {
   with_market(people => {
     People { ann, bo, .. } = people
@@ -1331,9 +1330,54 @@ test "a trader beyond their ceiling takes nobody's share of the ramp, but uses t
     if is_ann_rising {
       expect has_flows(anns, "allowed", [350]) and has_flows(bos, "allowed", [150])
     } else {
-      expect has_flows(anns, "allowed", [150, 100, 50, 0])
-      expect has_flows(bos, "allowed", [350, 300, 250, 200, 150])
+      expect has_flows(anns, "allowed", [200, 200, 150, 50, 0])
+      expect has_flows(bos, "allowed", [300, 200, 150])
     }
+  })
+}
+
+test "a return needs no share" with scenarios {
+  with_market(people => {
+    People { operator, ann, bo } = people
+    run_day(people, tomorrow)
+    open_day(people, second_day, -600, 150)
+    terms = limit_bo(operator, second_day).json_at("terms").replace(`"bo":1`, `"bo":0`)
+    expect operator.put(second_day, terms).status() == 200
+    expect clear(operator, second_day).status() == 200
+
+    (anns, bos) = (ann.get("{second_day}/schedule"), bo.get("{second_day}/schedule"))
+    expect has_flows(bos, "allowed", [300, 200, 150])
+    expect has_flows(anns, "allowed", [200, 200, 150, 50, -50, -150, -250, -350, -450, -550, -600])
+  })
+}
+
+test "a return ends at the ceiling, and the rest of that change goes by share" with scenarios {
+  with_market(people => {
+    People { ann, bo, .. } = people
+    run_day(people, tomorrow, 300, 240)
+    run_day_with_ceiling(people, second_day, 0, 0)
+    expect has_flows(bo.get("{second_day}/schedule"), "allowed", [145, 95, 45, 0])
+    expect has_flows(ann.get("{second_day}/schedule"), "allowed", [295, 245, 195, 140, 40, 0])
+  })
+}
+
+test "returns divide the ramp equally, and what one doesn't need goes to the rest" with scenarios {
+  with_market(people => {
+    People { operator, ann, bo } = people
+    cy = add_trader(operator, "cy")
+    open_day(people, tomorrow, 100, 400)
+    open_day(people, second_day, 0, 150)
+    monday = equal_terms.replace(`"bo":1`, `"bo":1,"cy":1`)
+    tuesday = with_ceilings(`{"bo":` + bos_ceiling + "}", monday.replace(`"bo":1`, `"bo":5`))
+    expect operator.put(tomorrow, monday).status() == 200
+    expect operator.put(second_day, suspending(["cy"], tuesday)).status() == 200
+    expect nominate(cy, tomorrow, [80]).status() == 200
+    wait(24 * hour)
+    for day in [tomorrow, second_day] { expect clear(operator, day).status() == 200 }
+
+    expect has_flows(bo.get("{second_day}/schedule"), "allowed", [350, 280, 180, 150])
+    expect has_flows(cy.get("{second_day}/schedule"), "allowed", [30, 0])
+    expect has_flows(ann.get("{second_day}/schedule"), "allowed", [100, 100, 100, 30, 0])
   })
 }
 
@@ -1362,8 +1406,12 @@ test "an outage is recorded even if it leaves a trader beyond the next day's cei
 
     bos = bo.get("{second_day}/schedule")
     expect bos.int_at("opening") == 0 and has_flows(bos, "allowed", [0])
-    expect bos.int_at("revised_opening") == -150 and has_flows(bos, "revised", [-100, -50, 0])
-    expect curtailment_in(bos, 1) == "100 ramp_up 100"
+    expect bos.int_at("revised_opening") == -150 and has_flows(bos, "revised", [-50, 0])
+    expect curtailment_in(bos, 1) == "50 ramp_up 100"
+
+    anns = ann.get("{second_day}/schedule")
+    expect anns.int_at("revised_opening") == 250
+      and has_flows(anns, "revised", [250, 300, 400, 500])
   })
 }
 
