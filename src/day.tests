@@ -45,7 +45,14 @@ type SmallFlow = Int where -9 <= it <= 9
 type SmallLimit = Int where 0 <= it <= 12
 type SmallRamp = Int where 0 <= it <= 5
 type SmallShare = Int where 0 <= it <= 4
-data SmallTrader { opening: SmallFlow, requested: [SmallFlow; 4], share: SmallShare }
+type SmallCeiling = Int where 0 <= it <= 5
+
+data SmallTrader {
+  opening: SmallFlow,
+  requested: [SmallFlow; 4],
+  share: SmallShare,
+  ceiling: (SmallCeiling, SmallCeiling)?,
+}
 
 test "a day's schedule agrees with the model" (
   traders: [SmallTrader; 4],
@@ -57,6 +64,7 @@ test "a day's schedule agrees with the model" (
     opening: trader.opening,
     requested: trader.requested.map(flow => Flow(flow)),
     share: trader.share,
+    ceiling: trader.ceiling.map(pair => Capacity { forward: pair.0, reverse: pair.1 }),
   })
 
   limits = Limits {

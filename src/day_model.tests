@@ -46,6 +46,17 @@ fn divide(room: Int, wanted: [Int], shares: [Int]) -> List<Int> {
   everyone.map(i => met[i] + rest[i])
 }
 
+// Counts the first steps of a change that each bring a flow nearer to the trader's ceiling.
+fn return_of(wish: Wish, previous: Int, step: Int, steps: Int) -> Int {
+  ceiling = wish.ceiling else return 0
+  for taken in 0..steps {
+    flow = previous + step * taken
+    if flow.sign() == step or -ceiling.reverse <= flow <= ceiling.forward { return taken }
+  }
+
+  steps
+}
+
 // Returns every trader's flow in period `t`, given the link's, and their own in the period before.
 fn share_link(wishes: [Wish], t: Int, flows: [Int], link: Int, ramp: Ramp) -> List<Int> {
   requested = wishes.map(wish => Int(wish.requested[t]))
@@ -59,7 +70,18 @@ fn share_link(wishes: [Wish], t: Int, flows: [Int], link: Int, ramp: Ramp) -> Li
   })
 
   room = wanted.sum() - (total - link).abs()
-  granted = divide(room, wanted, wishes.map(wish => Int(wish.share)))
+  var granted = List.filled_by(wishes.size, i => {
+    if is_ramp { return_of(wishes[i], flows[i], sign, wanted[i]) } else { 0 }
+  })
+
+  if granted.sum() > room {
+    granted = divide(room, granted, wishes.map(_ => 1))
+  } else {
+    rest = List.filled_by(wishes.size, i => wanted[i] - granted[i])
+    parts = divide(room - granted.sum(), rest, wishes.map(wish => Int(wish.share)))
+    for i, part in parts { granted[i] += part }
+  }
+
   List.filled_by(wishes.size, i => requested[i] - sign * (wanted[i] - granted[i]))
 }
 

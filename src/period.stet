@@ -12,7 +12,9 @@ pub data Ramp { up: Megawatts, down: Megawatts }
 
 pub type Limit = ramp_up | ramp_down | forward_capacity | reverse_capacity
 
-pub data Position { previous: Flow, requested: Flow, share: Share }
+// A trader's return is the part of their requested change that brings them back toward `ceiling`
+// from beyond it.
+pub data Position { previous: Flow, requested: Flow, share: Share, ceiling: Capacity? = none }
 
 // `flows` is in the order of the positions. `breached` is the reason for every cut in the period.
 pub data Outcome { link: Flow, flows: List<Flow>, breached: Limit? }
@@ -92,11 +94,40 @@ pub spec fn room_under(limit: Limit, megawatts: Int, positions: [Position]) -> I
   megawatts + positions.sum(p => max(-usage(limit, p.previous, p.requested), 0))
 }
 
-// Says that a trader who eases the limit isn't cut. Anyone else loses only what pushes against it,
-// and keeps at least their share of the room.
-pub spec fn is_fair(limit: Limit, p: Position, flow: Int, room: Int, all_shares: Int) -> Bool {
+// How much nearer to their ceiling a trader asks to come, where that pushes against this limit.
+pub spec fn return_under(limit: Limit, p: Position) -> Int {
+  ceiling = p.ceiling else return 0
+  match limit {
+    :ramp_up => max(min(p.requested, -ceiling.reverse) - p.previous, 0)
+    :ramp_down => max(p.previous - max(p.requested, ceiling.forward), 0)
+    :forward_capacity | :reverse_capacity => 0
+  }
+}
+
+// Says that a trader who eases the limit isn't cut, and that anyone else loses only what pushes
+// against it. If the returns don't all fit, they divide the room equally, and nothing else gets
+// any. Otherwise a trader keeps their return, and at least their share of what's left.
+pub spec fn is_fair(
+  limit: Limit,
+  p: Position,
+  flow: Int,
+  room: Int,
+  positions: [Position],
+) -> Bool {
   (asked, kept) = (usage(limit, p.previous, p.requested), usage(limit, p.previous, flow))
-  flow == p.requested or (0 <= kept < asked and covers_share(kept, room, p.share, all_shares))
+  if asked <= 0 { return flow == p.requested }
+
+  own_return = return_under(limit, p)
+  left = room - positions.sum(other => return_under(limit, other))
+  returners = positions.sum(other => min(return_under(limit, other), 1))
+  all_shares = positions.sum(other => other.share)
+  0 <= kept <= asked
+    and if left < 0 {
+      kept == own_return or (kept < own_return and covers_share(kept, room, 1, returners))
+    } else {
+      kept == asked
+        or (kept >= own_return and covers_share(kept - own_return, left, p.share, all_shares))
+    }
 }
 
 // Says all that's promised of one period.
@@ -120,11 +151,25 @@ pub spec fn is_settled(
         room = room_under(limit, megawatts, positions)
         usage(limit, previous, requested) > megawatts
           and usage(limit, previous, outcome.link) == megawatts
-          and every i, p in positions {
-            is_fair(limit, p, outcome.flows[i], room, positions.sum(other => other.share))
-          }
+          and every i, p in positions { is_fair(limit, p, outcome.flows[i], room, positions) }
       }
     }
+}
+
+// The link's flow follows from the traders' totals alone, however its room is divided among them.
+pub proof fn link_follows_the_totals(
+  outcome: Outcome,
+  positions: [Position],
+  capacity: Capacity,
+  ramp: Ramp,
+) {
+  spec (previous, requested) = (positions.sum(p => p.previous), positions.sum(p => p.requested))
+  spec ramped = min(max(requested, previous - ramp.down), previous + ramp.up)
+
+  require is_settled(outcome, positions, capacity, ramp)
+  require not is_stranded(previous, requested, capacity, ramp)
+
+  claim outcome.link == min(max(ramped, -capacity.reverse), capacity.forward)
 }
 
 // If the capacity is more than a step away, as in an outage, a request that's over it drops the
@@ -144,6 +189,16 @@ pub fn settle(positions: [Position], capacity: Capacity, ramp: Ramp) -> Outcome 
   claim every i, p in positions {
     if result.breached == :ramp_down and p.requested >= p.previous {
       result.flows[i] == p.requested
+    }
+  }
+
+  // While the ramp limit holds back a return, no other kind of change gets any of its room.
+  claim every i, p in positions {
+    if result.breached is some(limit)
+        and 0 <= usage(limit, p.previous, result.flows[i]) < return_under(limit, p) {
+      every j, other in positions {
+        usage(limit, other.previous, result.flows[j]) <= return_under(limit, other)
+      }
     }
   }
 
@@ -170,13 +225,7 @@ fn trim(positions: [Position], limit: Limit, megawatts: Megawatts) -> List<Flow>
   proved require usage(limit, previous, positions.sum(p => p.requested)) > megawatts
   claim result.size == positions.size and usage(limit, previous, result.sum()) == megawatts
   claim every i, p in positions {
-    is_fair(
-      limit,
-      p,
-      result[i],
-      room_under(limit, megawatts, positions),
-      positions.sum(other => other.share),
-    )
+    is_fair(limit, p, result[i], room_under(limit, megawatts, positions), positions)
   }
 
   bids =

@@ -48,6 +48,19 @@ pub spec fn Terms.is_within_ceiling(self, name: Text, flow: Int) -> Bool {
   if @ceilings.get(name) is some(ceiling) { is_inside(flow, ceiling) }
 }
 
+// Returns the ceiling that a trader's flow is brought back to ahead of other changes.
+pub fn Terms.ceiling_for_returns(self, name: Text) -> Capacity? {
+  // The other claims call this too, so they wouldn't notice a slip in it.
+  claim if @shares.has(name) and not @suspended.has(name) {
+    result == @ceilings.get(name)
+  } else {
+    result is some(ceiling) and ceiling.forward == 0 and ceiling.reverse == 0
+  }
+
+  if @suspended.has(name) or not @shares.has(name) { return Capacity { forward: 0, reverse: 0 } }
+  @ceilings.get(name)
+}
+
 // What one of a trader's nominated flows counts as at clearing.
 pub spec fn Terms.request_for(self, name: Text, flow: Int) -> Int {
   ceiling = @ceilings.get(name) else return flow

@@ -65,6 +65,7 @@ pub spec fn is_wish_of(state: State, day: Day, terms: Terms, name: Text, wish: W
   is_suspended = terms.suspended.has(name)
   wish.opening == running_flow(state, name)
     and wish.share == (if is_suspended { 0 } else { terms.shares.get(name) else 0 })
+    and wish.ceiling == terms.ceiling_for_returns(name)
     and match access.contents(state.nominations.row((day, name))) {
       some(nomination) if not is_suspended => wish.requested.size == nomination.flows.size
         and every t, flow in nomination.flows { wish.requested[t] == terms.request_for(name, flow) }
@@ -104,8 +105,8 @@ pub fn gather_wishes(
   names = Set.of(terms.shares.keys() + openings.keys()).keys().sorted()
   zeros = List<Flow>.filled(terms.period_count(day), 0)
   wishes = names.map(name => {
-    opening = openings.get(name) else 0
-    if terms.suspended.has(name) { return Wish { opening, requested: zeros, share: 0 } }
+    (opening, ceiling) = (openings.get(name) else 0, terms.ceiling_for_returns(name))
+    if terms.suspended.has(name) { return Wish { opening, requested: zeros, share: 0, ceiling } }
     Wish {
       opening,
       requested: match state.nominations.get((day, name)) {
@@ -113,6 +114,7 @@ pub fn gather_wishes(
         none => zeros
       },
       share: terms.shares.get(name) else 0,
+      ceiling,
     }
   })
 
@@ -120,7 +122,7 @@ pub fn gather_wishes(
 }
 
 // Says that `wish` asks for this trader's published flows, or for 0 if they have none, from their
-// revised flow at midnight and with the share that they were cleared with.
+// revised flow at midnight and with the share and ceiling that they were cleared with.
 pub spec fn is_published_wish(
   state: State,
   day: Day,
@@ -130,6 +132,7 @@ pub spec fn is_published_wish(
 ) -> Bool {
   wish.opening == closing_flow(state, calendar.previous_day(day), name)
     and wish.share == (if terms.suspended.has(name) { 0 } else { terms.shares.get(name) else 0 })
+    and wish.ceiling == terms.ceiling_for_returns(name)
     and match access.contents(state.schedules.row((day, name))) {
       some(schedule) => wish.requested == schedule.allowed
       none => every flow in wish.requested { flow == 0 }
@@ -172,6 +175,7 @@ pub fn gather_published(
       none => List<Flow>.filled(terms.period_count(day), 0)
     },
     share: if terms.suspended.has(name) { 0 } else { terms.shares.get(name) else 0 },
+    ceiling: terms.ceiling_for_returns(name),
   })
 
   (names, wishes)
