@@ -1,32 +1,26 @@
 # Notes
 
-## Open question
-**What should happen to a trader who comes into a day with a flow beyond their ceiling?** The ceilings ticket says that the flow stays within it. But if Bo alone is at 400 at midnight, with a ceiling of 150 and a ramp of 100, that would break rule 2. For now the older rules win: the terms are accepted, and he's allowed 300, 200 and then 150. Rule 15 has the exception, and these follow from it:
-- He shares the ramp as usual with others who are coming down (rule 6), and has no first call on unused shares. With a share of 0 or a slow ramp, he can be beyond the ceiling all day.
-- While his allowed flow is beyond the ceiling, his revised flow can go back beyond it after an outage. Holding it lower would be a curtailment with no true reason (rules 5 and 12).
-- An outage on the day before can leave him with a revised flow beyond the ceiling at midnight, though his published one is within it.
-
-Refusing such terms would leave him with no ceiling at all, and wouldn't cover a day before that's cleared or revised afterward. Cutting him on the day before would need a new reason for a cut.
-
 ## Rules that must always hold
 1. The link's flow never exceeds its capacity, in either direction.
 2. The link's flow never changes by more than the ramp limit, including the step from the previous day. The one exception is the revised flow's drop exactly to an outage's capacity. A published day's first step is measured from the revised flow when it was cleared.
 3. Traders' whole megawatts add up exactly to the link's flow.
 4. A change that eases the breached ramp limit is never trimmed on account of that limit. At midnight, a trader's change is from the revised flow that they themselves ended the day with, which for a published schedule is as it stood at clearing.
 5. Every cut has a true reason: the requests broke the limit that it names, and the link is run right up to that limit.
-6. A trader who is cut still gets at least their share of the room, rounded down. A suspended trader's share counts as 0.
+6. A trader who is cut still gets at least their share of the room that the returns leave, rounded down. A suspended trader's share counts as 0.
 7. Only a trader can change their own nomination, no other trader can read it or their schedule, and a published schedule never changes. A cleared day's outages and revised flows are all that can change, and revised flows are as private as published ones.
 8. Terms that were accepted can always be reached when their day is cleared.
 9. What a suspended trader nominated makes no difference to anyone's schedule that day, or to the link's.
 10. Suspending never alters a nomination or a published schedule. A suspension that's lifted before clearing leaves no trace in the schedules.
 11. Rules 1 to 3 hold whoever is suspended.
-12. Rules 1 to 6 and 9 cover revised flows too, in whatever order days are cleared and outages replaced.
+12. Rules 1 to 6, 9, 19 and 20 cover revised flows too, in whatever order days are cleared and outages replaced.
 13. The link's revised flow lies between 0 and its published flow, and within every outage's capacity.
 14. No outage alters a published opening, request, flow or cut, or leaves accepted terms out of reach.
 15. A trader who starts a day within their ceiling, both as published and as revised, stays within it in both directions, allowed and revised. Otherwise rules 1 to 6 and 12 outrank the ceiling. An allowed flow is then beyond it only while the ramp limit holds back its return, and never moves further out. A revised flow is never further out than both the allowed flow and the revised one before it.
 16. What a trader nominated beyond their ceiling makes no difference to anyone's schedule.
 17. A ceiling never alters a nomination. One that's lifted before clearing leaves no trace in the schedules.
 18. An operator who has been replaced can never read or change anything again. A start that adds an operator replaces every earlier one, and a start that adds nobody replaces nobody.
+19. While the ramp limit holds back a return, no other kind of change gets any of that limit's room. A return is the part of a trader's requested change that brings their previous flow back toward their ceiling from beyond it. For this, one who is suspended, or isn't in the day's shares, has a ceiling of 0.
+20. The link's flow follows from the traders' total flow and total request alone, however its room is divided among them.
 
 ## Other rules that a user would notice
 - The link starts at 0, so the service has to start on a link that's at rest.
@@ -36,6 +30,7 @@ Refusing such terms would leave him with no ceiling at all, and wouldn't cover a
 - Capacity goes by the same shares as the ramp, and holding a flow gives no right to keep it. So 1 MW less capacity can move a trader a long way.
 - A cut's reason outranks the secrecy of the others' combined flow. A trader may work that out from their own schedule, and with two traders it's the other one's.
 - If the net request breaks both the ramp limit and the capacity, the tighter one is the reason for every cut in that period, and the ramp wins a tie. A capacity cut can fall on a trader who is easing the ramp.
+- Returns that don't all fit divide the ramp's room equally, whatever their shares, and what one doesn't need goes to the rest. The rest of a returning trader's change goes by share, and so does a capacity or an outage.
 - An odd megawatt goes to the largest remainder, and among equals to the first name in alphabetical order.
 - Traders with a share of 0 divide equally whatever the others leave, up to the whole link.
 - Only a trader who is listed in a day's shares may nominate for it. One who submits nothing asks for 0. One who isn't listed, but has a flow from the day before, asks for 0 with a share of 0. Anyone else has no schedule that day.
@@ -46,9 +41,10 @@ Refusing such terms would leave him with no ceiling at all, and wouldn't cover a
 - A suspension is for that day alone. The operator sets or lifts it by replacing the terms.
 - A suspended trader who nominates for that day gets 403 `suspended`, ahead of `cleared`, `closed` and `wrong_period_count`. An earlier nomination is kept, they can still read it, and it counts again if the suspension is lifted before clearing.
 - Retrying a nomination from before the suspension, under its idempotency key, gets the first reply and changes nothing.
-- At clearing, a suspended trader asks for 0 in every period with a share of 0, and the reports show that request. Any flow from the day before is ramped down by the usual rules. They still get a schedule, and every trader's schedule says whether they were `suspended`.
+- At clearing, a suspended trader asks for 0 in every period with a share of 0, and the reports show that request. Any flow from the day before is ramped down as a return. They still get a schedule, and every trader's schedule says whether they were `suspended`.
 - A day's terms may have `ceilings`, by trader's name, each in the form and limits of `capacity`. It's empty if it's left out, as in data from before it existed, and a trader who isn't named has no ceiling. A name that isn't in that day's shares gets 400 `bad_ceiling`. Everyone who can read the terms sees them.
 - A ceiling is for that day alone, so the day before doesn't look ahead to it, and it never makes terms or outages `unreachable`. The operator sets, changes or lifts it by replacing the terms, whether or not the trader has nominated.
+- An outage on the day before can leave a trader's revised flow beyond their ceiling. After an outage on the day itself, it can rise beyond the ceiling again, as far as the allowed flow.
 - A nomination with any flow beyond the trader's ceiling gets 400 `over_ceiling`, after every other refusal. Retrying one from before the ceiling, under its idempotency key, gets the first reply and changes nothing.
 - At clearing, a nominated flow that's beyond the ceiling counts as a request for the ceiling, and the reports show that request, with no cut for the difference. The trader keeps their share. Their schedule shows the `ceiling` if they had one, even if they were suspended.
 - Where capacity reductions overlap, the lowest applies.

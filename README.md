@@ -67,7 +67,7 @@ Flows are whole megawatts, positive forward and negative in reverse. `ramp.up` l
 ## Suspending a trader
 Send the day's terms again with a list such as `"suspended": ["bo"]`, and keep Bo in the shares. It's for that day alone, and can be changed until the day is cleared. Terms are replaced whole, so sending them without the list lifts the suspension.
 
-While Bo is suspended, a new nomination gets 403 `suspended`. An earlier one is kept, and counts again if the suspension is lifted. Otherwise he's cleared as asking for 0 with a share of 0, and any flow that he has from the day before is ramped down by the usual rules.
+While Bo is suspended, a new nomination gets 403 `suspended`. An earlier one is kept, and counts again if the suspension is lifted. Otherwise he's cleared as asking for 0 with a share of 0, and any flow that he has from the day before is ramped down to 0 as a return, ahead of other changes. So is the flow of a trader who is left out of the shares.
 
 Data from before this feature opens with nobody suspended. Once the data has a suspension in it, an older build refuses to start on it.
 
@@ -81,7 +81,7 @@ It's for that day alone, and can be changed until the day is cleared. Terms are 
 
 A new nomination from Bo with a flow above 150 or below -50 then gets 400 `over_ceiling`. An earlier one is kept as he sent it, but counts only up to the ceiling, so his schedule shows the `ceiling` and a request of -50, with no cut. His share is the same, and what he doesn't use of it goes to the others.
 
-**A ceiling doesn't override the ramp limit.** If Bo is beyond it at midnight, he's ramped back by the usual rules: on his own, from 400, he's allowed 300, 200 and then 150. It takes longer if others are coming down too, most of all if his share is small, and after an outage his revised flow can rise again as far as the allowed one. To bring him back before midnight, set the ceiling for the day before too, if that's still open. NOTES.md has this as an open question.
+**A ceiling doesn't override the ramp limit.** If Bo is beyond it at midnight, his return gets the ramp first, whatever his share: from 400, he's allowed 300, 200 and then 150. Only other traders' returns can slow that. An outage can leave his revised flow beyond the ceiling, or let it rise again as far as the allowed one. To bring him back before midnight, set the ceiling for the day before too, if that's still open.
 
 Data from before this feature opens with no ceilings. Once the data has a ceiling in it, an older build refuses to start on it.
 
@@ -154,6 +154,8 @@ Every earlier operator is then shut out for good. Their tokens get 401 and their
 ## How a period is settled
 Requests are netted. If the net flow fits, everyone gets what they asked for. If not, the link runs exactly at the tightest limit. Traders who ease that limit get all they asked for, which adds to the room. The others divide the room by share, and what one doesn't need goes to the rest.
 
+Under a ramp limit, returns come first. A *return* is the part of a trader's change that brings them back toward their ceiling from beyond it, or toward 0 if they're suspended or aren't in the day's shares. If the returns don't all fit, they divide the room equally, and what one doesn't need goes to the rest. Otherwise what they leave goes by share to the remaining changes.
+
 | A cut's `reason` | What was divided |
 |-|-|
 | `ramp_up`, `ramp_down` | The changes from each trader's allowed flow in the period before |
@@ -168,12 +170,14 @@ Below, to keep to a day's terms, or to reach them, is to stay within its capacit
 - Traders' whole megawatts add up exactly to the link's flow.
 - A change that eases the breached ramp limit is never trimmed on account of that limit.
 - Nobody is cut unless the net request breaks a limit, and the link then runs exactly at that limit. Looking ahead rules out a flow only if it would force the link to break a later limit.
-- A trader who is cut keeps at least their share of the room, rounded down. A ramp cut leaves them between their previous flow and their request, and a capacity cut between 0 and their request.
+- While the ramp limit holds back a return, no other kind of change gets any of that limit's room, and a return that's held back gets at least an equal part of it, rounded down.
+- The link's flow follows from the traders' totals alone, however its room is divided.
+- A trader who is cut keeps at least their share of the room that the returns leave, rounded down. A ramp cut leaves them between their previous flow and their request, and a capacity cut between 0 and their request.
 - It finds a schedule whenever there's one within the limits, from any link flow of up to 100,000 MW.
 
 **Proved of clearing** (src/clearing.stet, src/wishes.stet, src/look_ahead.stet and src/terms.stet), which carries those promises from the stored terms to the saved schedules:
 - The scheduling gets exactly the capacities and ramp limits that the operator set.
-- It gets everyone who is listed or still has a flow, in alphabetical order. Each has their own nomination, share and revised closing flow from the day before, or 0 where they have none. A suspended trader's request and share are 0. A nominated flow that's beyond a ceiling counts as the ceiling.
+- It gets everyone who is listed or still has a flow, in alphabetical order. Each has their own nomination, share and revised closing flow from the day before, or 0 where they have none. A suspended trader's request and share are 0. A nominated flow that's beyond a ceiling counts as the ceiling. A return is to the trader's own ceiling, or to 0 if they're suspended or not listed.
 - What a suspended trader nominated, or whether they did, makes no difference to any published schedule that day. Their own published flow never grows or changes direction that day, so once it's 0 it stays there. Their revised flow can grow again after an outage.
 - What a trader nominated beyond their ceiling makes no difference to any published schedule that day.
 - A day ends with a flow from which the following days' terms can be kept, and looking ahead holds it no lower than that needs. It looks only as far as the first day with no terms.
@@ -181,7 +185,7 @@ Below, to keep to a day's terms, or to reach them, is to stay within its capacit
 - Accepted terms can always be reached when their day is cleared, in whatever order they were set and replaced. But if an earlier day had no terms yet, the ones that you want for that day may be refused.
 
 **Proved of outages** (src/outages.stet and src/cleared_days.stet):
-- Recording them revises that day, and the following day if it's cleared. Each trader asks for their published flow, with their share, from their revised flow at midnight. The promises above about easing changes, shares and running exactly at a breached limit hold for the revised flows too.
+- Recording them revises that day, and the following day if it's cleared. Each trader asks for their published flow, with their share and ceiling, from their revised flow at midnight. The promises above about easing changes, returns, shares and running exactly at a breached limit hold for the revised flows too.
 - On every cleared day, in whatever order days are cleared and outages replaced, the link's revised flow lies between 0 and its published flow and within every outage's capacity, and the traders' revised flows add up to it.
 - It breaks the ramp limit only to drop exactly to an outage's capacity, across midnight too. Each trader's revised opening is their own revised closing flow of the day before.
 - No outage alters terms, a nomination or anything that was published, or leaves accepted terms out of reach.
@@ -207,7 +211,7 @@ Reaching accepted terms, the link's step across midnight, the ceilings and the l
 **Checked on every write** (src/state.stet), whichever code makes it: a saved day keeps to its capacities and ramp limits, including the step from the previous day, its traders' flows add up, and each trader opens with the revised flow that they closed with. Revised flows keep to the limits above, add up, and carry over at midnight. The rules on who changes what, and on giving a direction, are checked again too. Ceilings aren't checked again.
 
 **Only tested:**
-- That unused shares are passed on in proportion, who gets an odd megawatt, and that the ramp wins a tie with capacity, against a slow model of a day. The market's model does the same for revised flows.
+- That unused shares are passed on in proportion, and equally among returns, who gets an odd megawatt, and that the ramp wins a tie with capacity, against a slow model of a day. The market's model does the same for revised flows.
 - That a suspended trader's nomination, or the part of one that's beyond a ceiling, makes no difference to the revised flows either.
 - The handlers and their JSON, against a slow model of the market over six days, with terms set in any order, suspensions and ceilings set and lifted, outages replaced, and crashes in between.
 - That adding an outage is never unreachable, that withdrawing one restores the reports, and the list of `traders` and the schedule of zeros for one who joins a day.

@@ -46,6 +46,18 @@ fn Limit.load(self, previous: Flow, flow: Flow) -> Int {
   }
 }
 
+// How much of this limit a trader's return would use.
+fn Limit.return_load(self, p: Position) -> Size {
+  ceiling = p.ceiling else return 0
+  beyond = match self {
+    :ramp_up => -ceiling.reverse - p.previous
+    :ramp_down => p.previous - ceiling.forward
+    :forward_capacity | :reverse_capacity => return 0
+  }
+
+  max(min(beyond, @load(p.previous, p.requested)), 0)
+}
+
 // The claims' own version of `load`, so that one slip can't change both.
 pub spec fn usage(limit: Limit, previous: Int, flow: Int) -> Int {
   start = if limit is :ramp_up | :ramp_down { previous } else { 0 }
@@ -231,7 +243,7 @@ fn trim(positions: [Position], limit: Limit, megawatts: Megawatts) -> List<Flow>
   bids =
     positions.map(p => Bid { wanted: max(limit.load(p.previous, p.requested), 0), share: p.share })
   freed = positions.sum(p => max(-limit.load(p.previous, p.requested), 0))
-  granted = sharing.share_out(megawatts + freed, bids)
+  granted = serve_returns_first(megawatts + freed, bids, positions.map(p => limit.return_load(p)))
   List.filled_by(positions.size, i => {
     cut = bids[i].wanted - granted[i]
     Flow(match limit {
@@ -239,4 +251,16 @@ fn trim(positions: [Position], limit: Limit, megawatts: Megawatts) -> List<Flow>
       :ramp_down | :reverse_capacity => positions[i].requested + cut
     })
   })
+}
+
+// Returns what each bid is granted. `returns` has the part of each that's a return.
+fn serve_returns_first(room: Int, bids: [Bid], returns: [Size]) -> List<Int> {
+  left = room - returns.sum(size => Int(size))
+  if left < 0 {
+    return sharing.share_out(room, returns.map(wanted => Bid { wanted, share: min(wanted, 1) }))
+  }
+
+  rest = List.filled_by(bids.size, i => Bid { ..bids[i], wanted: bids[i].wanted - returns[i] })
+  granted = sharing.share_out(left, rest)
+  List.filled_by(bids.size, i => returns[i] + granted[i])
 }
