@@ -403,7 +403,8 @@ test "each trader starts from their own flow, so an easing change at midnight is
   })
 }
 
-test "an odd megawatt goes to the first name, however the shares are listed" with scenarios {
+test "a day's first odd megawatt goes to the first name, however the shares are listed"
+    with scenarios {
   with_market((People { operator, ann, bo }) => {
     terms = usual_terms.replace(`"ann":3,"bo":1`, each(`"ann":1,"bo":1`, `"bo":1,"ann":1`))
     expect operator.put(tomorrow, terms.replace(`"up":100`, `"up":101`)).status() == 200
@@ -567,6 +568,7 @@ test "whatever fails, a day is cleared whole or not at all" with scenarios {
 }
 
 const equal_terms = usual_terms.replace("500", "600").replace(`"ann":3`, `"ann":1`)
+const three_equals = equal_terms.replace(`"bo":1`, `"bo":1,"cy":1`)
 
 fn suspend(operator: TestClient, day: Str, names: [Text]) -> Reply {
   operator.put(day, suspending(names, equal_terms))
@@ -1367,9 +1369,8 @@ test "returns divide the ramp equally, and what one doesn't need goes to the res
     cy = add_trader(operator, "cy")
     open_day(people, tomorrow, 100, 400)
     open_day(people, second_day, 0, 150)
-    monday = equal_terms.replace(`"bo":1`, `"bo":1,"cy":1`)
-    tuesday = with_ceilings(`{"bo":` + bos_ceiling + "}", monday.replace(`"bo":1`, `"bo":5`))
-    expect operator.put(tomorrow, monday).status() == 200
+    tuesday = with_ceilings(`{"bo":` + bos_ceiling + "}", three_equals.replace(`"bo":1`, `"bo":5`))
+    expect operator.put(tomorrow, three_equals).status() == 200
     expect operator.put(second_day, suspending(["cy"], tuesday)).status() == 200
     expect nominate(cy, tomorrow, [80]).status() == 200
     wait(24 * hour)
@@ -1434,6 +1435,77 @@ test "a ceiling that races with a nomination and clearing either counts whole or
       if has_ceiling { max(nominated, -50) } else { nominated },
     ])
     expect bo.get("{tomorrow}/nomination").int_at("flows.0") == nominated
+  })
+}
+
+// Has these traders ask for the same flow all day, and clears it.
+fn clear_equals(operator: TestClient, traders: [TestClient], day: Str, terms: Str, flow: Int) {
+  periods = Size(operator.put(day, terms).int_at("periods"))
+  for trader in traders {
+    expect nominate(trader, day, [flow], periods).status() == 200
+  }
+
+  expect clear(operator, day).status() == 200
+}
+
+test "equal traders take turns at the ramp's odd megawatts, and revised flows count their own"
+    with scenarios {
+  with_market((People { operator, ann, bo }) => {
+    traders = [ann, bo, add_trader(operator, "cy")]
+    clear_equals(operator, traders, tomorrow, three_equals, 200)
+    expect record(operator, tomorrow, [outage(10, 10, 0)]).status() == 200
+    for i, flows in [
+      [34, 67, 100, 134, 167, 200],
+      [33, 67, 100, 133, 167, 200],
+      [33, 66, 100, 133, 166, 200],
+    ] {
+      schedule = traders[i].get("{tomorrow}/schedule")
+      expect has_flows(schedule, "allowed", flows)
+      expect has_flows(schedule, "revised", flows, from: 11)
+    }
+  })
+}
+
+test "a capacity's odd megawatts stay put, and each day's turns start afresh" with scenarios {
+  with_market((People { operator, ann, bo }) => {
+    traders = [ann, bo, add_trader(operator, "cy")]
+    terms = three_equals.replace("600", "500")
+    clear_equals(operator, traders, tomorrow, terms, 200)
+    for i, flow in [167, 167, 166] {
+      expect has_flows(traders[i].get("{tomorrow}/schedule"), "allowed", [flow], from: 5)
+    }
+
+    wait(24 * hour)
+    clear_equals(operator, traders, second_day, terms, 0)
+    for i, flows in [[133, 100, 67, 33, 0], [134, 100, 67, 34, 0], [133, 100, 66, 33, 0]] {
+      expect has_flows(traders[i].get("{second_day}/schedule"), "allowed", flows)
+    }
+  })
+}
+
+test "forty equal traders rise together, on a ramp of less than a megawatt each" with scenarios {
+  with_server(() => {
+    operator = log_in("operator")
+    names = List.filled_by(40, i => "trader-{i.zero_pad(2)}")
+    traders = names.map(name => add_trader(operator, name))
+    terms = Terms {
+      period_minutes: 15,
+      capacity: Capacity { forward: 600, reverse: 600 },
+      ramp: Ramp { up: 25, down: 25 },
+      shares: Map.of(names, name => (name, Share(1))),
+    }
+
+    clear_equals(operator, traders, tomorrow, json.encode(terms), 100)
+    schedules = traders.map(trader => {
+      json.decode<market_model.TraderReport>(trader.get("{tomorrow}/schedule").body)
+    })
+
+    for number in 1..=96 {
+      flows = schedules.map(schedule => schedule.periods[number - 1].allowed).sorted()
+      expect flows[39] - flows[0] <= 1
+      if number == 8 { expect flows == List.filled(40, 5) }
+      if number >= 24 { expect flows == List.filled(40, 15) }
+    }
   })
 }
 
