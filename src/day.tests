@@ -54,19 +54,22 @@ data SmallTrader {
   ceiling: (SmallCeiling, SmallCeiling)?,
 }
 
+fn wish_of(trader: SmallTrader) -> Wish {
+  Wish {
+    opening: trader.opening,
+    requested: trader.requested.map(flow => Flow(flow)),
+    share: trader.share,
+    ceiling: trader.ceiling.map(pair => Capacity { forward: pair.0, reverse: pair.1 }),
+  }
+}
+
 test "a day's schedule agrees with the model" (
   traders: [SmallTrader; 4],
   capacities: [(SmallLimit, SmallLimit); 4],
   ramp: (SmallRamp, SmallRamp),
   closing: (SmallLimit, SmallLimit),
 ) {
-  wishes = traders.map(trader => Wish {
-    opening: trader.opening,
-    requested: trader.requested.map(flow => Flow(flow)),
-    share: trader.share,
-    ceiling: trader.ceiling.map(pair => Capacity { forward: pair.0, reverse: pair.1 }),
-  })
-
+  wishes = traders.map(trader => wish_of(trader))
   limits = Limits {
     capacities: capacities.map(pair => Capacity { forward: pair.0, reverse: pair.1 }),
     ramp: Ramp { up: ramp.0, down: ramp.1 },
@@ -76,4 +79,20 @@ test "a day's schedule agrees with the model" (
   flows = schedule(wishes, limits)
     .map(periods => periods.map(p => p.outcome.flows.map(flow => Int(flow))))
   expect flows == day_model.schedule(wishes, limits)
+}
+
+type Crowd = Int where 2 <= it <= 7
+
+// This covers returns and shares of 0 too.
+test "traders who are alike stay within a megawatt of each other as they ramp to a flow" (
+  trader: SmallTrader,
+  crowd: Crowd,
+  ramp: (SmallRamp, SmallRamp),
+) {
+  wish = Wish { ..wish_of(trader), requested: List<Flow>.filled(24, trader.requested[0]) }
+  capacities = List.filled(24, any_flow)
+  for p in settle_in_turn(List.filled(crowd, wish), capacities, Ramp { up: ramp.0, down: ramp.1 }) {
+    flows = p.outcome.flows.sorted()
+    expect flows[crowd - 1] - flows[0] <= 1
+  }
 }

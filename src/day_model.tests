@@ -23,8 +23,9 @@ pub fn possible_flows(limits: Limits) -> List<List<Int>> {
   possible
 }
 
-// Tries every rate until one uses up the room, and then rounds up the largest remainders.
-fn divide(room: Int, wanted: [Int], shares: [Int]) -> List<Int> {
+// Tries every rate until one uses up the room, and then rounds up the largest remainders. `turns`
+// has a trader's index for each time that they've been rounded up.
+fn divide(room: Int, wanted: [Int], shares: [Int], edit turns: List<Int>) -> List<Int> {
   everyone = List.filled_by(wanted.size, i => i)
   for per in 1..=shares.sum() {
     for rate in 0..=room {
@@ -32,8 +33,10 @@ fn divide(room: Int, wanted: [Int], shares: [Int]) -> List<Int> {
       if exact.sum() != room * per { continue }
 
       var parts = exact.map(part => part / per)
-      for i in everyone.sorted_by(j => -(exact[j] % per)) {
-        if parts.sum() < room { parts[i] += 1 }
+      queue = everyone.sorted_by(j => (-(exact[j] % per), turns.count(had => had == j), j))
+      for i in queue[..room - parts.sum()] {
+        parts[i] += 1
+        turns.push(i)
       }
 
       return parts
@@ -42,7 +45,8 @@ fn divide(room: Int, wanted: [Int], shares: [Int]) -> List<Int> {
 
   // Those who have shares can't use it all.
   met = everyone.map(i => if shares[i] > 0 { wanted[i] } else { 0 })
-  rest = divide(room - met.sum(), everyone.map(i => wanted[i] - met[i]), shares.map(_ => 1))
+  rest =
+    divide(room - met.sum(), everyone.map(i => wanted[i] - met[i]), shares.map(_ => 1), edit turns)
   everyone.map(i => met[i] + rest[i])
 }
 
@@ -58,7 +62,14 @@ fn return_of(wish: Wish, previous: Int, step: Int, steps: Int) -> Int {
 }
 
 // Returns every trader's flow in period `t`, given the link's, and their own in the period before.
-fn share_link(wishes: [Wish], t: Int, flows: [Int], link: Int, ramp: Ramp) -> List<Int> {
+fn share_link(
+  wishes: [Wish],
+  t: Int,
+  flows: [Int],
+  link: Int,
+  ramp: Ramp,
+  edit turns: List<Int>,
+) -> List<Int> {
   requested = wishes.map(wish => Int(wish.requested[t]))
   total = requested.sum()
   if link == total { return requested }
@@ -74,11 +85,13 @@ fn share_link(wishes: [Wish], t: Int, flows: [Int], link: Int, ramp: Ramp) -> Li
     if is_ramp { return_of(wishes[i], flows[i], sign, wanted[i]) } else { 0 }
   })
 
+  var forgotten = List<Int>()
+  edit counted = if is_ramp { turns } else { forgotten }
   if granted.sum() > room {
-    granted = divide(room, granted, wishes.map(_ => 1))
+    granted = divide(room, granted, wishes.map(_ => 1), edit counted)
   } else {
     rest = List.filled_by(wishes.size, i => wanted[i] - granted[i])
-    parts = divide(room - granted.sum(), rest, wishes.map(wish => Int(wish.share)))
+    parts = divide(room - granted.sum(), rest, wishes.map(wish => Int(wish.share)), edit counted)
     for i, part in parts { granted[i] += part }
   }
 
@@ -87,12 +100,12 @@ fn share_link(wishes: [Wish], t: Int, flows: [Int], link: Int, ramp: Ramp) -> Li
 
 // Returns every trader's flow in each period.
 pub fn schedule(wishes: [Wish], limits: Limits) -> List<List<Int>>? {
-  var flows = wishes.map(wish => Int(wish.opening)), result = List<List<Int>>()
+  var flows = wishes.map(wish => Int(wish.opening)), result = List<List<Int>>(), turns = List<Int>()
   for t, possible in possible_flows(limits) {
     (previous, total) = (flows.sum(), wishes.sum(wish => Int(wish.requested[t])))
     in_reach = possible.filter(flow => -limits.ramp.down <= flow - previous <= limits.ramp.up)
     link = try in_reach.min_by(flow => (flow - total).abs())
-    flows = share_link(wishes, t, flows, link, limits.ramp)
+    flows = share_link(wishes, t, flows, link, limits.ramp, edit turns)
     result.push(flows)
   }
 
@@ -106,12 +119,12 @@ fn rules_out(outage: Reduction, number: Int, flow: Int) -> Bool {
 
 // Returns every trader's revised flow in each period. They ask for their published flows.
 pub fn revise(wishes: [Wish], ramp: Ramp, outages: [Reduction], count: Int) -> List<List<Int>> {
-  var flows = wishes.map(wish => Int(wish.opening)), result = List<List<Int>>()
+  var flows = wishes.map(wish => Int(wish.opening)), result = List<List<Int>>(), turns = List<Int>()
   for t in 0..count {
     (previous, total) = (flows.sum(), wishes.sum(wish => Int(wish.requested[t])))
     var link = total.clamp(previous - ramp.down, previous + ramp.up)
     while outages.any(outage => rules_out(outage, t + 1, link)) { link -= link.sign() }
-    flows = share_link(wishes, t, flows, link, ramp)
+    flows = share_link(wishes, t, flows, link, ramp, edit turns)
     result.push(flows)
   }
 
