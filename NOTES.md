@@ -31,7 +31,8 @@
 - A cut's reason outranks the secrecy of the others' combined flow. A trader may work that out from their own schedule, and with two traders it's the other one's.
 - If the net request breaks both the ramp limit and the capacity, the tighter one is the reason for every cut in that period, and the ramp wins a tie. A capacity cut can fall on a trader who is easing the ramp.
 - Returns that don't all fit divide the ramp's room equally, whatever their shares, and what one doesn't need goes to the rest. The rest of a returning trader's change goes by share, and so does a capacity or an outage.
-- An odd megawatt goes to the largest remainder, and among equals to the first name in alphabetical order.
+- An odd megawatt goes to the largest remainder. Under a ramp limit, a tie goes to whoever has had the fewest under either ramp limit so far that day, tied for or not, and then to the first name in alphabetical order. That includes dividing among returns, and among shares of 0. Revised flows keep their own count.
+- Under a capacity or an outage, a tie for an odd megawatt goes to the first name, and none is counted.
 - Traders with a share of 0 divide equally whatever the others leave, up to the whole link.
 - Only a trader who is listed in a day's shares may nominate for it. One who submits nothing asks for 0. One who isn't listed, but has a flow from the day before, asks for 0 with a share of 0. Anyone else has no schedule that day.
 - The step across midnight is held to the new day's ramp limit.

@@ -156,6 +156,8 @@ Requests are netted. If the net flow fits, everyone gets what they asked for. If
 
 Under a ramp limit, returns come first. A *return* is the part of a trader's change that brings them back toward their ceiling from beyond it, or toward 0 if they're suspended or aren't in the day's shares. If the returns don't all fit, they divide the room equally, and what one doesn't need goes to the rest. Otherwise what they leave goes by share to the remaining changes.
 
+An odd megawatt goes to the largest remainder. Under a ramp limit, equals take turns: it goes to whoever has had the fewest that day, and then alphabetically. Under a capacity or an outage it goes alphabetically, so that steady flows stay steady.
+
 | A cut's `reason` | What was divided |
 |-|-|
 | `ramp_up`, `ramp_down` | The changes from each trader's allowed flow in the period before |
@@ -211,7 +213,7 @@ Reaching accepted terms, the link's step across midnight, the ceilings and the l
 **Checked on every write** (src/state.stet), whichever code makes it: a saved day keeps to its capacities and ramp limits, including the step from the previous day, its traders' flows add up, and each trader opens with the revised flow that they closed with. Revised flows keep to the limits above, add up, and carry over at midnight. The rules on who changes what, and on giving a direction, are checked again too. Ceilings aren't checked again.
 
 **Only tested:**
-- That unused shares are passed on in proportion, and equally among returns, who gets an odd megawatt, and that the ramp wins a tie with capacity, against a slow model of a day. The market's model does the same for revised flows.
+- That unused shares are passed on in proportion, and equally among returns, whose turn it is for an odd megawatt, and that the ramp wins a tie with capacity, against a slow model of a day. The market's model does the same for revised flows.
 - That a suspended trader's nomination, or the part of one that's beyond a ceiling, makes no difference to the revised flows either.
 - The handlers and their JSON, against a slow model of the market over six days, with terms set in any order, suspensions and ceilings set and lifted, outages replaced, and crashes in between.
 - That adding an outage is never unreachable, that withdrawing one restores the reports, and the list of `traders` and the schedule of zeros for one who joins a day.

@@ -169,6 +169,7 @@ pub fn settle_in_turn(wishes: [Wish], capacities: [Capacity], ramp: Ramp) -> Lis
   claim is_settled_in_turn(result, wishes, capacities, ramp)
 
   var flows = wishes.map(wish => wish.opening), periods = List<Period>()
+  var odd_counts = List.filled(wishes.size, 0)
   for t, usable in capacities {
     invariant periods.size == t and flows.size == wishes.size
     invariant flows
@@ -179,7 +180,7 @@ pub fn settle_in_turn(wishes: [Wish], capacities: [Capacity], ramp: Ramp) -> Lis
       Position { previous: flows[i], requested: requested[t], share, ceiling }
     })
 
-    outcome = period.settle(positions, usable, ramp)
+    outcome = period.settle(positions, usable, ramp, edit odd_counts)
     flows = outcome.flows
     periods.push(Period { positions, usable, outcome })
   }

@@ -185,8 +185,14 @@ pub proof fn link_follows_the_totals(
 }
 
 // If the capacity is more than a step away, as in an outage, a request that's over it drops the
-// link to it at once.
-pub fn settle(positions: [Position], capacity: Capacity, ramp: Ramp) -> Outcome {
+// link to it at once. `odd_counts` has how many odd megawatts each trader has had under either ramp
+// limit so far that day.
+pub fn settle(
+  positions: [Position],
+  capacity: Capacity,
+  ramp: Ramp,
+  edit odd_counts: [Int],
+) -> Outcome {
   spec before = positions.sum(p => p.previous)
   claim is_settled(result, positions, capacity, ramp)
   claim if -capacity.reverse - ramp.up <= before <= capacity.forward + ramp.down {
@@ -224,7 +230,7 @@ pub fn settle(positions: [Position], capacity: Capacity, ramp: Ramp) -> Outcome 
   (link, breached) = limit_link(previous, requested, capacity, ramp)
   flows = match breached {
     none => positions.map(p => p.requested)
-    some(limit) => trim(positions, limit, limit.megawatts(capacity, ramp))
+    some(limit) => trim(positions, limit, limit.megawatts(capacity, ramp), edit odd_counts)
   }
 
   Outcome { link, flows, breached }
@@ -232,7 +238,12 @@ pub fn settle(positions: [Position], capacity: Capacity, ramp: Ramp) -> Outcome 
 
 // Cuts the traders who push against `limit`, until together with the others they use exactly
 // `megawatts` of it.
-fn trim(positions: [Position], limit: Limit, megawatts: Megawatts) -> List<Flow> {
+fn trim(
+  positions: [Position],
+  limit: Limit,
+  megawatts: Megawatts,
+  edit odd_counts: [Int],
+) -> List<Flow> {
   spec previous = positions.sum(p => p.previous)
   proved require usage(limit, previous, positions.sum(p => p.requested)) > megawatts
   claim result.size == positions.size and usage(limit, previous, result.sum()) == megawatts
@@ -243,7 +254,12 @@ fn trim(positions: [Position], limit: Limit, megawatts: Megawatts) -> List<Flow>
   bids =
     positions.map(p => Bid { wanted: max(limit.load(p.previous, p.requested), 0), share: p.share })
   freed = positions.sum(p => max(-limit.load(p.previous, p.requested), 0))
-  granted = serve_returns_first(megawatts + freed, bids, positions.map(p => limit.return_load(p)))
+  returns = positions.map(p => limit.return_load(p))
+
+  // A capacity's odd megawatts don't take turns, so that steady flows stay steady.
+  var no_history = List.filled(positions.size, 0)
+  edit counts = if limit is :ramp_up | :ramp_down { odd_counts } else { no_history[..] }
+  granted = serve_returns_first(megawatts + freed, bids, returns, edit counts)
   List.filled_by(positions.size, i => {
     cut = bids[i].wanted - granted[i]
     Flow(match limit {
@@ -254,13 +270,19 @@ fn trim(positions: [Position], limit: Limit, megawatts: Megawatts) -> List<Flow>
 }
 
 // Returns what each bid is granted. `returns` has the part of each that's a return.
-fn serve_returns_first(room: Int, bids: [Bid], returns: [Size]) -> List<Int> {
+fn serve_returns_first(
+  room: Int,
+  bids: [Bid],
+  returns: [Size],
+  edit odd_counts: [Int],
+) -> List<Int> {
   left = room - returns.sum(size => Int(size))
   if left < 0 {
-    return sharing.share_out(room, returns.map(wanted => Bid { wanted, share: min(wanted, 1) }))
+    equals = returns.map(wanted => Bid { wanted, share: min(wanted, 1) })
+    return sharing.share_out(room, equals, edit odd_counts)
   }
 
   rest = List.filled_by(bids.size, i => Bid { ..bids[i], wanted: bids[i].wanted - returns[i] })
-  granted = sharing.share_out(left, rest)
+  granted = sharing.share_out(left, rest, edit odd_counts)
   List.filled_by(bids.size, i => returns[i] + granted[i])
 }

@@ -1,11 +1,17 @@
 const roomy = Capacity { forward: 1000, reverse: 1000 }
 const ramp = Ramp { up: 100, down: 60 }
 
+// Settles a day's first period.
+fn settle_first(positions: [Position], capacity: Capacity) -> Outcome {
+  var odd_counts = List.filled(positions.size, 0)
+  settle(positions, capacity, ramp, edit odd_counts)
+}
+
 // Settles traders with equal shares, each given as a previous and a requested flow.
 fn settled(moves: [(Flow, Flow)], capacity: Capacity = roomy) -> (List<Flow>, Limit?) {
   positions = moves.map(((previous, requested)) => Position { previous, requested, share: 1 })
   if not capacity.is_reachable(positions.sum(p => Int(p.previous)), ramp) { panic("a bad test") }
-  outcome = settle(positions, capacity, ramp)
+  outcome = settle_first(positions, capacity)
   expect outcome.link == outcome.flows.sum(flow => Int(flow))
   (outcome.flows, outcome.breached)
 }
@@ -46,6 +52,6 @@ test "a capacity that's more than a step away is shared out at once" {
     Position { previous: 60, requested: 60, share: 1 },
   ]
 
-  expect settle(positions, Capacity { forward: 0, reverse: 40 }, ramp)
+  expect settle_first(positions, Capacity { forward: 0, reverse: 40 })
     == Outcome { link: -40, flows: [-25, -75, 60], breached: :reverse_capacity }
 }

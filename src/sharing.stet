@@ -11,7 +11,8 @@ pub spec fn covers_share(granted: Int, room: Int, share: Int, all_shares: Int) -
 }
 
 // Returns what each bid is granted. Those with no share divide equally what the others leave.
-pub fn share_out(room: Int, bids: [Bid]) -> List<Int> {
+// `odd_counts` has how many odd megawatts each bidder has had, and this adds those that it gives.
+pub fn share_out(room: Int, bids: [Bid], edit odd_counts: [Int]) -> List<Int> {
   proved require 0 <= room < bids.sum(bid => bid.wanted)
   claim result.size == bids.size and result.sum() == room
   claim every i, bid in bids { 0 <= result[i] <= bid.wanted }
@@ -21,14 +22,14 @@ pub fn share_out(room: Int, bids: [Bid]) -> List<Int> {
 
   holders = bids.map(bid => Bid { ..bid, wanted: if bid.share > 0 { bid.wanted } else { 0 } })
   held = holders.sum(bid => bid.wanted)
-  if room < held { return divide(room, holders) }
+  if room < held { return divide(room, holders, edit odd_counts) }
 
   others = bids.map(bid => Bid { wanted: if bid.share > 0 { 0 } else { bid.wanted }, share: 1 })
-  leftovers = divide(room - held, others)
+  leftovers = divide(room - held, others, edit odd_counts)
   List.filled_by(bids.size, i => holders[i].wanted + leftovers[i])
 }
 
-fn divide(room: Int, bids: [Bid]) -> List<Int> {
+fn divide(room: Int, bids: [Bid], edit odd_counts: [Int]) -> List<Int> {
   proved require 0 <= room < bids.sum(bid => bid.wanted)
   proved require every bid in bids { bid.share > 0 or bid.wanted == 0 }
   claim result.size == bids.size and result.sum() == room
@@ -38,7 +39,7 @@ fn divide(room: Int, bids: [Bid]) -> List<Int> {
   }
 
   rate = clearing_rate(room, bids)
-  round_to_total(bids.map(bid => rate.numerator_for(bid)), rate.shares, room)
+  round_to_total(bids.map(bid => rate.numerator_for(bid)), rate.shares, room, edit odd_counts)
 }
 
 // So many megawatts for every so many shares. It's a fraction so that nothing is rounded early.
@@ -112,8 +113,13 @@ proof fn stays_within(rate: Rate, raised: Rate, amount: Int, share: Int) {
 }
 
 // Rounds each fraction up or down, so that they still add up to `total`. The largest remainders are
-// rounded up, and the first of equal ones.
-fn round_to_total(numerators: [Int], denominator: Int, total: Int) -> List<Int> {
+// rounded up. Among equal ones, it's whoever has had the fewest odd megawatts, and then the first.
+fn round_to_total(
+  numerators: [Int],
+  denominator: Int,
+  total: Int,
+  edit odd_counts: [Int],
+) -> List<Int> {
   proved require denominator > 0 and numerators.sum() == total * denominator
   proved require every numerator in numerators { numerator >= 0 }
   claim result.size == numerators.size and result.sum() == total
@@ -124,6 +130,7 @@ fn round_to_total(numerators: [Int], denominator: Int, total: Int) -> List<Int> 
   var wholes = numerators.map(numerator => numerator / denominator)
   var remainders = numerators.map(numerator => numerator % denominator)
   var missing = total - wholes.sum()
+  bidders = List.filled_by(numerators.size, i => i)
   while missing > 0 {
     invariant missing >= 0 and missing == total - wholes.sum()
     invariant remainders.sum() == missing * denominator
@@ -132,9 +139,11 @@ fn round_to_total(numerators: [Int], denominator: Int, total: Int) -> List<Int> 
         and -denominator < remainders[i] < denominator
     }
 
-    largest = remainders.find_max_by(remainder => remainder) else panic("something is missing")
+    largest =
+      bidders.find_max_by(i => (remainders[i], -odd_counts[i])) else panic("something is missing")
     wholes[largest] += 1
     remainders[largest] -= denominator
+    odd_counts[largest] += 1
     missing -= 1
   }
 
