@@ -143,7 +143,7 @@ Data from before this feature opens with no outages. Once a list has been record
 2. **Log in under the new name, to be sure that it was added.** If the name is taken or the password is too weak, the server still starts, but adds nobody and shuts out nobody.
 3. Check the open days' terms, and the last two cleared days' outages. What a thief did stays done, and any trader that they added can still log in, so leave those out of the shares, or suspend them where they've nominated.
 
-Every earlier operator is then shut out for good. Their tokens get 401 and their logins 403 `shut_out`, even after a start with an old name or with neither setting. Traders keep their passwords and tokens.
+Every earlier operator is then shut out for good. Their tokens get 401 and their logins 403 `shut_out`, even after a start with an old name or with neither setting. Traders keep their passwords and tokens. If data from an older build has several operators, they all keep their access until you follow these steps.
 
 ## What the operator has to know
 - **The ramp is measured from the revised flows, even on a day that's cleared late.** The service knows no more of what the link really carried than the outages that you record.
@@ -157,6 +157,8 @@ Requests are netted. If the net flow fits, everyone gets what they asked for. If
 Under a ramp limit, returns come first. A *return* is the part of a trader's change that brings them back toward their ceiling from beyond it, or toward 0 if they're suspended or aren't in the day's shares. If the returns don't all fit, they divide the room equally, and what one doesn't need goes to the rest. Otherwise what they leave goes by share to the remaining changes.
 
 An odd megawatt goes to the largest remainder. Under a ramp limit, equals take turns: it goes to whoever has had the fewest that day, and then alphabetically. Under a capacity or an outage it goes alphabetically, so that steady flows stay steady.
+
+Days that an older build cleared keep their published schedules, even where these rules would give another answer. Their revised flows only change when replacing outages revises them.
 
 | A cut's `reason` | What was divided |
 |-|-|
@@ -223,4 +225,5 @@ Reaching accepted terms, the link's step across midnight, the ceilings and the l
 - That an operator who has been replaced is shut out of every route, whatever starts follow, and that nobody else is.
 - Crashes, races, and the largest day (test/run.stet).
 - That data from before suspension and outages still opens, and takes an outage (test/old_data.stet), and that data from before ceilings shows the same schedules (test/before_ceilings.stet).
+- That data from before returns keeps its schedules, even with entries that have no direction, and that a new operator shuts out both of its old ones (test/before_returns.stet).
 - That a trader's repeated writes don't pile up in the store, and that ten traders' can't shut out another (test/flood.stet).

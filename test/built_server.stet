@@ -33,14 +33,14 @@ pub const largest_flow = 100_000
 const password = "a long password"
 
 // Starts the server, and waits until it says that it's ready. `memory` is its memory limit.
-pub fn start(memory: Setting = "1G") -> exec.Child {
+pub fn start(memory: Setting = "1G", operator: Setting = "operator") -> exec.Child {
   program = settings.program("PROGRAM") else panic("PROGRAM isn't set")
   options = exec.Start {
     output: :pipe,
     error: :inherit,
     overrides: exec.any_environment(),
     settings: [
-      exec.EnvVar { name: "OPERATOR_NAME", value: "operator" },
+      exec.EnvVar { name: "OPERATOR_NAME", value: operator },
       exec.EnvVar { name: "OPERATOR_PASSWORD", value: password },
       exec.EnvVar { name: "STET_MEMORY", value: memory },
     ],

@@ -1,0 +1,3 @@
+
+2758840334 9233 9 3 6706
+
