@@ -48,6 +48,8 @@ fn Limit.load(self, previous: Flow, flow: Flow) -> Int {
 
 // How much of this limit a trader's return would use.
 fn Limit.return_load(self, p: Position) -> Size {
+  claim result == return_under(self, p)
+
   ceiling = p.ceiling else return 0
   beyond = match self {
     :ramp_up => -ceiling.reverse - p.previous
@@ -260,13 +262,28 @@ fn trim(
   var no_history = List.filled(positions.size, 0)
   edit counts = if limit is :ramp_up | :ramp_down { odd_counts } else { no_history[..] }
   granted = serve_returns_first(megawatts + freed, bids, returns, edit counts)
-  List.filled_by(positions.size, i => {
+  prove bids.sum(bid => bid.wanted) - freed
+      == usage(limit, previous, positions.sum(p => p.requested)) by {
+    cases limit
+  }
+
+  prove returns.sum() == positions.sum(p => return_under(limit, p))
+  prove returns.sum(size => min(size, 1)) == positions.sum(p => min(return_under(limit, p), 1))
+  prove bids.sum(bid => bid.share) == positions.sum(p => p.share)
+  prove megawatts + freed == room_under(limit, megawatts, positions)
+  flows = List.filled_by(positions.size, i => {
     cut = bids[i].wanted - granted[i]
     Flow(match limit {
       :ramp_up | :forward_capacity => positions[i].requested - cut
       :ramp_down | :reverse_capacity => positions[i].requested + cut
     })
   })
+
+  spec (requested, total_cut) =
+    (positions.sum(p => p.requested), bids.sum(bid => bid.wanted) - granted.sum())
+  prove if limit is :ramp_up | :forward_capacity { flows.sum() == requested - total_cut }
+  prove if limit is :ramp_down | :reverse_capacity { flows.sum() == requested + total_cut }
+  flows
 }
 
 // Returns what each bid is granted. `returns` has the part of each that's a return.
@@ -276,6 +293,23 @@ fn serve_returns_first(
   returns: [Size],
   edit odd_counts: [Int],
 ) -> List<Int> {
+  spec returning = returns.sum()
+  proved require returns.size == bids.size and every i, bid in bids { returns[i] <= bid.wanted }
+  proved require 0 <= room < bids.sum(bid => bid.wanted)
+  claim result.size == bids.size and result.sum() == room
+  claim every i, bid in bids { 0 <= result[i] <= bid.wanted }
+  claim every i, bid in bids {
+    own = returns[i]
+    if room < returning {
+      result[i] == own
+        or (result[i] < own and covers_share(result[i], room, 1, returns.sum(size => min(size, 1))))
+    } else {
+      result[i] == bid.wanted
+        or (result[i] >= own
+          and covers_share(result[i] - own, room - returning, bid.share, bids.sum(b => b.share)))
+    }
+  }
+
   left = room - returns.sum(size => Int(size))
   if left < 0 {
     equals = returns.map(wanted => Bid { wanted, share: min(wanted, 1) })

@@ -112,8 +112,7 @@ proof fn stays_within(rate: Rate, raised: Rate, amount: Int, share: Int) {
   claim amount * raised.shares <= raised.megawatts * share
 }
 
-// Rounds each fraction up or down, so that they still add up to `total`. The largest remainders are
-// rounded up. Among equal ones, it's whoever has had the fewest odd megawatts, and then the first.
+// Rounds each fraction up or down, so that they still add up to `total`.
 fn round_to_total(
   numerators: [Int],
   denominator: Int,
@@ -130,7 +129,12 @@ fn round_to_total(
   var wholes = numerators.map(numerator => numerator / denominator)
   var remainders = numerators.map(numerator => numerator % denominator)
   var missing = total - wholes.sum()
-  bidders = List.filled_by(numerators.size, i => i)
+  proof sum_scaled(
+    numerators,
+    denominator,
+    n => n / denominator,
+    n => n / denominator * denominator,
+  )
   while missing > 0 {
     invariant missing >= 0 and missing == total - wholes.sum()
     invariant remainders.sum() == missing * denominator
@@ -139,8 +143,7 @@ fn round_to_total(
         and -denominator < remainders[i] < denominator
     }
 
-    largest =
-      bidders.find_max_by(i => (remainders[i], -odd_counts[i])) else panic("something is missing")
+    largest = next_in_line(remainders, odd_counts)
     wholes[largest] += 1
     remainders[largest] -= denominator
     odd_counts[largest] += 1
@@ -148,4 +151,18 @@ fn round_to_total(
   }
 
   wholes
+}
+
+// Returns the position of the largest remainder. Among equal ones, it's whoever has had the fewest
+// odd megawatts, and then the first.
+fn next_in_line(remainders: [Int], odd_counts: [Int]) -> Int {
+  claim every remainder in remainders { remainder <= remainders[result] }
+
+  var next = 0
+  for i, remainder in remainders {
+    if remainder < remainders[next] { continue }
+    if remainder > remainders[next] or odd_counts[i] < odd_counts[next] { next = i }
+  }
+
+  next
 }
