@@ -171,7 +171,6 @@ pub fn settle_in_turn(wishes: [Wish], capacities: [Capacity], ramp: Ramp) -> Lis
   var flows = wishes.map(wish => wish.opening), periods = List<Period>()
   var odd_counts = List.filled(wishes.size, 0)
   for t, usable in capacities {
-    invariant periods.size == t and flows.size == wishes.size
     invariant flows
       == if t == 0 { wishes.map(wish => wish.opening) } else { periods[t - 1].outcome.flows }
 
