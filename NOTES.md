@@ -1,5 +1,8 @@
 # Notes
 
+## Open question
+**Should rises and falls count their odd megawatts separately?** They share one count, so when the link swings, one trader can get every odd megawatt up and another every one down. Under a ramp of 25, two equal traders who ask for 100 and -100 in turn end 24 periods at 12 and -12.
+
 ## Rules that must always hold
 1. The link's flow never exceeds its capacity, in either direction.
 2. The link's flow never changes by more than the ramp limit, including the step from the previous day. The one exception is the revised flow's drop exactly to an outage's capacity. A published day's first step is measured from the revised flow when it was cleared.
