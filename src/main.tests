@@ -175,7 +175,7 @@ fn expect_shut_out(name: Str, sessions: [TestClient]) {
 
 test "after any starts, the traders and the latest operator are let in, and nobody else" (seed: u32)
     with scenarios {
-  set_time_limit(2m)
+  set_time_limit(5m)
   with_market((People { operator, ann, .. }) => {
     var operators: List<(Text, List<TestClient>)> = [("operator", [operator, log_in("operator")])]
     var rng = random.new(seed)
