@@ -11,32 +11,22 @@ import server/two_worlds
 import ./calendar { PeriodMinutes }
 import ./market_model { Market }
 import ./period { Capacity, Flow, Megawatts, Ramp }
+import ./scenes/helpers {
+  People, add_trader, bos_ceiling, clear, code_of, column, curtailment_in, cut_in, equal_terms,
+  has_flows, is_refused, limit_bo, log_in, login_body, nominate, open_day, outage, path_of, record,
+  reports_on, run_day, run_day_with_ceiling, second_day, suspend, suspend_bo_while_he_flows,
+  suspending, terms_with_reduction, third_day, three_equals, tomorrow, usual_terms,
+  usual_terms_shown, with_ceilings, with_market,
+}
 import ./sharing { Share }
 import ./terms { PeriodNumber, Reduction, Terms }
 
-fn with_server(scene: fn()) {
+pub fn with_server(scene: fn()) {
   scenarios.run(
     main,
     settings: ["OPERATOR_NAME=operator", "OPERATOR_PASSWORD=operator password"],
     scene,
   )
-}
-
-fn login_body(name: Str) -> Text {
-  json.object().put("name", name).put("password", "{name} password").finish()
-}
-
-fn log_in(name: Str) -> TestClient {
-  as_user(name).with_login(anonymous().post("/login", login_body(name)))
-}
-
-fn add_trader(operator: TestClient, name: Str) -> TestClient {
-  expect operator.post("/traders", login_body(name)).status() == 201
-  log_in(name)
-}
-
-fn is_refused(reply: Reply, status: Int, code: Str) -> Bool {
-  reply.status() == status and reply.text_at("error") == code
 }
 
 test "only the operator adds traders, and they survive a crash" with scenarios {
@@ -60,37 +50,6 @@ test "a trader can replace the password that the operator gave them" with scenar
     expect ann.post("/password", change).status() == 200
     expect anonymous().post("/login", login_body("ann")).status() == 401
     expect anonymous().post("/login", `{"name":"ann","password":"only ann knows"}`).status() == 200
-  })
-}
-
-const tomorrow = "/days/2027-03-02"
-
-const usual_terms = `{"period_minutes":60,"capacity":{"forward":600,"reverse":500},"reductions":[],`
-  + `"ramp":{"up":100,"down":100},"shares":{"ann":3,"bo":1}}`
-
-// Adds the list to these terms.
-fn suspending(names: [Text], terms: Str) -> Text {
-  terms.trim_suffix("}") + `,"suspended":` + json.encode(names) + "}"
-}
-
-fn with_ceilings(ceilings: Str, terms: Str) -> Text {
-  terms.trim_suffix("}") + `,"ceilings":` + ceilings + "}"
-}
-
-// A reply always shows who is suspended and the ceilings, even if there are none.
-const usual_terms_shown = with_ceilings(`{}`, suspending([], usual_terms))
-
-fn terms_with_reduction(reduction: Str) -> Text { usual_terms.replace("[]", "[{reduction}]") }
-
-data People { operator: TestClient, ann: TestClient, bo: TestClient }
-
-// Runs a scene in which Ann and Bo are traders, and tomorrow has the usual terms.
-fn with_market(scene: fn(People)) {
-  with_server(() => {
-    operator = log_in("operator")
-    (ann, bo) = (add_trader(operator, "ann"), add_trader(operator, "bo"))
-    expect operator.put(tomorrow, usual_terms).status() == 200
-    scene(People { operator, ann, bo })
   })
 }
 
@@ -198,12 +157,6 @@ test "after any starts, the traders and the latest operator are let in, and nobo
   })
 }
 
-// Asks for these flows in a day's first periods, and for the last of them in the rest.
-fn nominate(trader: TestClient, day: Str, first: [Int], periods: Size = 24) -> Reply {
-  flows = List.filled_by(periods, t => first[min(t, first.size - 1)])
-  trader.put("{day}/nomination", json.object().put("flows", flows).finish())
-}
-
 test "a trader's latest nomination is kept, and only they see it" with scenarios {
   with_market((People { operator, ann, bo }) => {
     expect nominate(ann, tomorrow, [100]).status() == 200
@@ -247,25 +200,6 @@ test "new terms can't strand a nomination" with scenarios {
     expect is_refused(operator.put(tomorrow, usual_terms.replace(`,"bo":1`, "")), 409, "nominated")
     expect operator.put(tomorrow, usual_terms.replace(`"ann":3,"bo":1`, `"bo":0`)).status() == 200
   })
-}
-
-const second_day = "/days/2027-03-03"
-const third_day = "/days/2027-03-04"
-
-fn path_of(date: Int) -> Text { "/days/2027-03-{date.zero_pad(2)}" }
-
-fn clear(operator: TestClient, day: Str) -> Reply { operator.post("{day}/clear", "") }
-
-// Returns a field of each of these periods, which are counted from 0.
-fn column(report: Reply, field: Str, from: Int, to: Int) -> List<Int> {
-  List.filled_by(to - from, i => report.int_at("periods.{from + i}.{field}"))
-}
-
-// Returns whether this field has these flows from period number `from` on, and then the last of
-// them for the rest of the day.
-fn has_flows(report: Reply, field: Str, first: [Int], from: Int = 1) -> Bool {
-  column(report, field, from - 1, 24)
-    == List.filled_by(25 - from, t => first[min(t, first.size - 1)])
 }
 
 test "clearing publishes the link's schedule, and makes the day final" with scenarios {
@@ -321,14 +255,6 @@ test "days are cleared in order, and one is only skipped when nobody has a flow"
       expect clear(operator, day).status() == 200
     }
   })
-}
-
-// Returns a period's cut as "megawatts reason limit".
-fn cut_in(schedule: Reply, t: Int, field: Str = "cut") -> Text {
-  cut = "periods.{t}.{field}"
-  (megawatts, limit) = (schedule.int_at("{cut}.megawatts"), schedule.int_at("{cut}.limit"))
-  reason = schedule.text_at("{cut}.reason")
-  "{megawatts} {reason} {limit}"
 }
 
 test "each trader gets their schedule, with a reason for every cut" with scenarios {
@@ -567,13 +493,6 @@ test "whatever fails, a day is cleared whole or not at all" with scenarios {
   })
 }
 
-const equal_terms = usual_terms.replace("500", "600").replace(`"ann":3`, `"ann":1`)
-const three_equals = equal_terms.replace(`"bo":1`, `"bo":1,"cy":1`)
-
-fn suspend(operator: TestClient, day: Str, names: [Text]) -> Reply {
-  operator.put(day, suspending(names, equal_terms))
-}
-
 test "the terms show everyone who is suspended, in the order given" with scenarios {
   with_market((People { operator, ann, bo }) => {
     expect suspend(ann, tomorrow, ["bo"]).status() == 403
@@ -685,23 +604,6 @@ test "a suspended trader makes no room for the others, even after a restart" wit
   })
 }
 
-// Clears a day that ends with Ann at 200 and Bo at 400, and then a second on which he's suspended.
-fn suspend_bo_while_he_flows(people: People, anns_request: Int) {
-  People { operator, ann, bo } = people
-  for (day, request) in [(tomorrow, 200), (second_day, anns_request)] {
-    expect operator.put(day, equal_terms).status() == 200
-    expect nominate(ann, day, [request]).status() == 200
-    expect nominate(bo, day, [400]).status() == 200
-  }
-
-  expect clear(operator, tomorrow).status() == 200
-  published = bo.get("{tomorrow}/schedule")
-  expect suspend(operator, second_day, ["bo"]).status() == 200
-  wait(24 * hour)
-  expect clear(operator, second_day).status() == 200
-  expect bo.get("{tomorrow}/schedule").body == published.body
-}
-
 test "a suspended trader's flow from the day before is ramped down" with scenarios {
   with_market(people => {
     suspend_bo_while_he_flows(people, 250)
@@ -761,20 +663,6 @@ test "a suspension that races with a nomination and clearing either counts whole
   })
 }
 
-// Sets a day's terms, and has Ann and Bo ask for these flows all day.
-fn open_day(people: People, day: Str, anns: Int = 200, bos: Int = 400) {
-  expect people.operator.put(day, equal_terms).status() == 200
-  expect nominate(people.ann, day, [anns]).status() == 200
-  expect nominate(people.bo, day, [bos]).status() == 200
-}
-
-// Opens and clears a day, and waits until the next can be cleared.
-fn run_day(people: People, day: Str, anns: Int = 200, bos: Int = 400) {
-  open_day(people, day, anns, bos)
-  expect clear(people.operator, day).status() == 200
-  wait(24 * hour)
-}
-
 test "with no outage, the revised flows are the published ones" with scenarios {
   with_market(people => {
     People { operator, ann, bo } = people
@@ -786,34 +674,6 @@ test "with no outage, the revised flows are the published ones" with scenarios {
     expect bos.int_at("revised_opening") == 400 and has_flows(bos, "revised", [400])
     expect not link.body.contains("curtail") and not bos.body.contains("curtail")
   })
-}
-
-fn outage(first: Int, last: Int, megawatts: Int, direction: Str = "forward") -> Text {
-  json.object()
-    .put("first_period", first)
-    .put("last_period", last)
-    .put(direction, megawatts)
-    .finish()
-}
-
-fn record(client: TestClient, day: Str, outages: [Text]) -> Reply {
-  client.put("{day}/outages", `{"outages":[` + outages.join(",") + "]}")
-}
-
-fn curtailment_in(schedule: Reply, number: Int) -> Text {
-  cut_in(schedule, number - 1, "curtailment")
-}
-
-// Returns all that can be read about these days.
-fn reports_on(people: People, days: [Str]) -> List<Text> {
-  var bodies = List<Text>()
-  for day in days {
-    bodies.push(people.ann.get(day).body)
-    bodies.push(people.operator.get("{day}/link").body)
-    for trader in [people.ann, people.bo] { bodies.push(trader.get("{day}/schedule").body) }
-  }
-
-  bodies
 }
 
 test "an outage curtails the published flows until it's withdrawn, even after a restart"
@@ -1126,12 +986,6 @@ test "whatever fails, an outage revises both days whole or not at all" with scen
   })
 }
 
-const bos_ceiling = `{"forward":150,"reverse":50}`
-
-fn limit_bo(operator: TestClient, day: Str, ceiling: Str = bos_ceiling) -> Reply {
-  operator.put(day, with_ceilings(`{"bo":` + ceiling + "}", equal_terms))
-}
-
 test "everyone can read a day's ceilings, and only the operator sets them" with scenarios {
   with_market((People { operator, ann, bo }) => {
     expect limit_bo(bo, tomorrow).status() == 403
@@ -1225,14 +1079,6 @@ test "retrying a nomination from before the ceiling gets the first reply, and ch
     expect nominate(retrying, tomorrow, [600]).int_at("flows.0") == 600
     expect bo.get("{tomorrow}/nomination").int_at("flows.0") == 50
   })
-}
-
-// Has Ann and Bo ask for these flows, and then sets Bo's ceiling and clears the day.
-fn run_day_with_ceiling(people: People, day: Str, anns: Int, bos: Int) {
-  open_day(people, day, anns, bos)
-  expect limit_bo(people.operator, day).status() == 200
-  expect clear(people.operator, day).status() == 200
-  wait(24 * hour)
 }
 
 test "an earlier nomination is kept, but counts only up to the ceiling" with scenarios {
@@ -1727,10 +1573,6 @@ test "no sequence of requests breaks a rule" (seed: request_search.Seed) with sc
 // The rest plays several days on the server and on a slow model, and compares every answer.
 
 const last_date = 7
-
-fn code_of(reply: Reply) -> Text {
-  if reply.status() == 200 { "ok" } else { reply.text_at("error") }
-}
 
 fn pick(edit rng: Rng, choices: [Megawatts]) -> Megawatts { choices[rng.below(choices.size)] }
 
