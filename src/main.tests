@@ -13,10 +13,10 @@ import ./market_model { Market }
 import ./period { Capacity, Flow, Megawatts, Ramp }
 import ./scenes/helpers {
   People, add_trader, bos_ceiling, clear, code_of, column, curtailment_in, cut_in, equal_terms,
-  has_flows, is_refused, limit_bo, log_in, login_body, nominate, open_day, outage, path_of, record,
-  reports_on, run_day, run_day_with_ceiling, second_day, suspend, suspend_bo_while_he_flows,
-  suspending, terms_with_reduction, third_day, three_equals, tomorrow, usual_terms,
-  usual_terms_shown, with_ceilings, with_market,
+  has_flows, in_period, is_refused, limit_bo, log_in, login_body, nominate, open_day, outage,
+  path_of, record, reports_on, run_day, run_day_with_ceiling, second_day, suspend,
+  suspend_bo_while_he_flows, suspending, terms_with_reduction, third_day, three_equals, tomorrow,
+  usual_terms, usual_terms_shown, with_ceilings, with_market,
 }
 import ./sharing { Share }
 import ./terms { PeriodNumber, Reduction, Terms }
@@ -210,10 +210,10 @@ test "clearing publishes the link's schedule, and makes the day final" with scen
     expect clear(ann, tomorrow).status() == 403
 
     link = clear(operator, tomorrow)
-    expect column(link, "flow", 0, 4) == [100, 200, 250, 250]
+    expect column(link, "flow", from: 1, to: 4) == [100, 200, 250, 250]
     expect link.is_time_near("cleared_at", 0s)
-    expect link.text_at("periods.1.limited_by") == "ramp_up"
-    expect link.text_at("periods.1.starts_at") == "2027-03-02T00:00:00.000Z"
+    expect in_period(link, 2).text_at("limited_by") == "ramp_up"
+    expect in_period(link, 2).text_at("starts_at") == "2027-03-02T00:00:00.000Z"
     expect operator.get("{tomorrow}/link").body == link.body
     expect ann.get(tomorrow).json_at("is_cleared") == "true"
 
@@ -232,7 +232,7 @@ test "the ramp limit applies across midnight, even to a trader who is no longer 
     expect is_refused(clear(operator, second_day), 409, "too_early")
 
     wait(24 * hour)
-    expect column(clear(operator, second_day), "flow", 0, 4) == [150, 50, 0, 0]
+    expect column(clear(operator, second_day), "flow", from: 1, to: 4) == [150, 50, 0, 0]
   })
 }
 
@@ -265,12 +265,12 @@ test "each trader gets their schedule, with a reason for every cut" with scenari
     expect clear(operator, tomorrow).status() == 200
 
     (anns, bos) = (ann.get("{tomorrow}/schedule"), bo.get("{tomorrow}/schedule"))
-    expect column(anns, "allowed", 0, 6) == [75, 250, 300, 200, 100, 0]
-    expect column(bos, "allowed", 0, 3) == [25, -50, -50]
-    expect cut_in(anns, 0) == "125 ramp_up 100" and cut_in(bos, 0) == "75 ramp_up 100"
-    expect cut_in(anns, 3) == "200 ramp_down 100"
-    expect not anns.json_at("periods.2").contains("cut")
-      and not bos.json_at("periods.1").contains("cut")
+    expect column(anns, "allowed", from: 1, to: 6) == [75, 250, 300, 200, 100, 0]
+    expect column(bos, "allowed", from: 1, to: 3) == [25, -50, -50]
+    expect cut_in(anns, 1) == "125 ramp_up 100" and cut_in(bos, 1) == "75 ramp_up 100"
+    expect cut_in(anns, 4) == "200 ramp_down 100"
+    expect not in_period(anns, 3).body.contains("cut")
+      and not in_period(bos, 2).body.contains("cut")
 
     expect operator.get("{tomorrow}/schedules/ann").body == anns.body
     expect operator.get("{tomorrow}/schedules/cy").status() == 404
@@ -285,16 +285,18 @@ test "a cut says whether it's for this period's capacity or a later one's" with 
     terms = terms_with_reduction(outage.replace("WAY", direction))
     expect operator.put(tomorrow, terms).status() == 200
     expect nominate(ann, tomorrow, [200 * sign]).status() == 200
-    expect clear(operator, tomorrow).text_at("periods.2.limited_by")
+    expect in_period(clear(operator, tomorrow), 3).text_at("limited_by")
       == "upcoming_{direction}_capacity"
 
     schedule = ann.get("{tomorrow}/schedule")
-    expect column(schedule, "allowed", 0, 6)
+    expect column(schedule, "allowed", from: 1, to: 6)
       == [100, 200, 150, 50, 150, 200].map(flow => flow * sign)
-    expect cut_in(schedule, 2) == "50 upcoming_{direction}_capacity 150"
-    expect cut_in(schedule, 3) == "150 {direction}_capacity 50"
-    expect schedule.text_at("periods.2.cut.explanation").contains("{direction} capacity in a later")
-    expect schedule.text_at("periods.3.cut.explanation").contains("over the link's {direction}")
+    expect cut_in(schedule, 3) == "50 upcoming_{direction}_capacity 150"
+    expect cut_in(schedule, 4) == "150 {direction}_capacity 50"
+    expect in_period(schedule, 3)
+      .text_at("cut.explanation")
+      .contains("{direction} capacity in a later")
+    expect in_period(schedule, 4).text_at("cut.explanation").contains("over the link's {direction}")
   })
 }
 
@@ -305,9 +307,9 @@ test "a ramp cut names the limit for its own direction" with scenarios {
     expect clear(operator, tomorrow).status() == 200
 
     schedule = ann.get("{tomorrow}/schedule")
-    expect cut_in(schedule, 0) == "50 ramp_up 100" and cut_in(schedule, 1) == "40 ramp_down 60"
-    expect schedule.text_at("periods.0.cut.explanation").contains("raised the flow faster")
-    expect schedule.text_at("periods.1.cut.explanation").contains("lowered the flow faster")
+    expect cut_in(schedule, 1) == "50 ramp_up 100" and cut_in(schedule, 2) == "40 ramp_down 60"
+    expect in_period(schedule, 1).text_at("cut.explanation").contains("raised the flow faster")
+    expect in_period(schedule, 2).text_at("cut.explanation").contains("lowered the flow faster")
   })
 }
 
@@ -324,8 +326,8 @@ test "each trader starts from their own flow, so an easing change at midnight is
 
     (anns, bos) = (ann.get("{second_day}/schedule"), bo.get("{second_day}/schedule"))
     expect anns.int_at("opening") == 200 and bos.int_at("opening") == -120
-    expect column(anns, "allowed", 0, 3) == [150, 150, 150]
-    expect column(bos, "allowed", 0, 3) == [30, 130, 200]
+    expect column(anns, "allowed", from: 1, to: 3) == [150, 150, 150]
+    expect column(bos, "allowed", from: 1, to: 3) == [30, 130, 200]
   })
 }
 
@@ -337,8 +339,8 @@ test "a day's first odd megawatt goes to the first name, however the shares are 
     for trader in [bo, ann] { expect nominate(trader, tomorrow, [300]).status() == 200 }
     expect clear(operator, tomorrow).status() == 200
 
-    expect ann.get("{tomorrow}/schedule").int_at("periods.0.allowed") == 51
-    expect bo.get("{tomorrow}/schedule").int_at("periods.0.allowed") == 50
+    expect in_period(ann.get("{tomorrow}/schedule"), 1).int_at("allowed") == 51
+    expect in_period(bo.get("{tomorrow}/schedule"), 1).int_at("allowed") == 50
   })
 }
 
@@ -349,8 +351,9 @@ test "a trader who is no longer listed comes down before the others" with scenar
     wait(24 * hour)
     for day in [tomorrow, second_day] { expect clear(operator, day).status() == 200 }
 
-    expect column(ann.get("{second_day}/schedule"), "allowed", 0, 5) == [150, 50, 0, 0, 0]
-    expect column(bo.get("{second_day}/schedule"), "allowed", 0, 5) == [250, 250, 200, 100, 0]
+    expect column(ann.get("{second_day}/schedule"), "allowed", from: 1, to: 5) == [150, 50, 0, 0, 0]
+    expect column(bo.get("{second_day}/schedule"), "allowed", from: 1, to: 5)
+      == [250, 250, 200, 100, 0]
   })
 }
 
@@ -362,10 +365,10 @@ test "the link's report shows the net request, and the capacity that could be us
     expect nominate(bo, tomorrow, [-150, -100]).status() == 200
 
     link = clear(operator, tomorrow)
-    expect column(link, "requested", 0, 4) == [250, 300, 300, 300]
-    expect column(link, "flow", 0, 4) == [100, 150, 50, 150]
-    expect column(link, "usable_capacity.forward", 0, 4) == [250, 150, 50, 600]
-    expect column(link, "usable_capacity.reverse", 0, 4) == [220, 120, 20, 500]
+    expect column(link, "requested", from: 1, to: 4) == [250, 300, 300, 300]
+    expect column(link, "flow", from: 1, to: 4) == [100, 150, 50, 150]
+    expect column(link, "usable_capacity.forward", from: 1, to: 4) == [250, 150, 50, 600]
+    expect column(link, "usable_capacity.reverse", from: 1, to: 4) == [220, 120, 20, 500]
   })
 }
 
@@ -380,10 +383,10 @@ test "both reports time their periods by the day's terms, even as the clocks cha
     expect clear(operator, tomorrow).status() == 200
 
     for report in [clear(operator, day), ann.get("{day}/schedule")] {
-      expect column(report, "period", 0, report.int_at("periods.size"))
+      expect column(report, "period", from: 1, to: report.int_at("periods.size"))
         == List.filled_by(count, t => t + 1)
-      expect report.text_at("periods.0.starts_at") == "2027-03-27T23:00:00.000Z"
-      expect report.text_at("periods.{count - 1}.starts_at") == "2027-03-28T{last_start}:00.000Z"
+      expect in_period(report, 1).text_at("starts_at") == "2027-03-27T23:00:00.000Z"
+      expect in_period(report, count).text_at("starts_at") == "2027-03-28T{last_start}:00.000Z"
     }
   })
 }
@@ -394,12 +397,12 @@ test "a day ramps down in time for an outage on a later day" with scenarios {
     expect operator.put(second_day, usual_terms.replace(`"down":100`, `"down":10`)).status() == 200
     expect operator.put(third_day, usual_terms.replace("600", "0")).status() == 200
     expect nominate(ann, tomorrow, [600]).status() == 200
-    expect column(clear(operator, tomorrow), "flow", 20, 24) == [600, 540, 440, 340]
-    expect cut_in(ann.get("{tomorrow}/schedule"), 23) == "260 upcoming_forward_capacity 340"
+    expect column(clear(operator, tomorrow), "flow", from: 21, to: 24) == [600, 540, 440, 340]
+    expect cut_in(ann.get("{tomorrow}/schedule"), 24) == "260 upcoming_forward_capacity 340"
 
     wait(48 * hour)
-    expect clear(operator, second_day).int_at("periods.23.flow") == 100
-    expect clear(operator, third_day).int_at("periods.0.flow") == 0
+    expect in_period(clear(operator, second_day), 24).int_at("flow") == 100
+    expect in_period(clear(operator, third_day), 1).int_at("flow") == 0
   })
 }
 
@@ -418,7 +421,7 @@ test "the link ramps for as many days as it takes to reach an outage" with scena
 
     wait(5 * 24 * hour)
     for i, closing in [97, 73, 49, 25, 1, 0] {
-      expect clear(operator, path_of(2 + i)).int_at("periods.23.flow") == closing * sign
+      expect in_period(clear(operator, path_of(2 + i)), 24).int_at("flow") == closing * sign
     }
   })
 }
@@ -450,7 +453,7 @@ test "looking ahead stops at a day with no terms, which then has to bridge the g
   with_market((People { operator, ann, .. }) => {
     expect operator.put(third_day, usual_terms.replace("600", "0")).status() == 200
     expect nominate(ann, tomorrow, [600]).status() == 200
-    expect clear(operator, tomorrow).int_at("periods.23.flow") == 600
+    expect in_period(clear(operator, tomorrow), 24).int_at("flow") == 600
 
     // The second day's own capacity is in reach, but its ramp is too slow for the third's.
     refusal = operator.put(second_day, usual_terms.replace(`"down":100`, `"down":20`))
@@ -470,7 +473,7 @@ test "a nomination that races with clearing is either scheduled or refused" with
 
     expect statuses[2..].sorted() == [200, 409]
     for i, trader in [ann, bo] {
-      allowed = trader.get("{tomorrow}/schedule").int_at("periods.0.allowed")
+      allowed = in_period(trader.get("{tomorrow}/schedule"), 1).int_at("allowed")
       expect (statuses[i], allowed) is (200, 30) | (409, 0)
     }
   })
@@ -488,8 +491,8 @@ test "whatever fails, a day is cleared whole or not at all" with scenarios {
     for trader in [ann, bo] { expect trader.get("{tomorrow}/schedule").status() == status }
 
     expect clear(retrying, tomorrow).status() == 200
-    expect ann.get("{tomorrow}/schedule").int_at("periods.0.allowed") == 75
-    expect bo.get("{tomorrow}/schedule").int_at("periods.0.allowed") == 25
+    expect in_period(ann.get("{tomorrow}/schedule"), 1).int_at("allowed") == 75
+    expect in_period(bo.get("{tomorrow}/schedule"), 1).int_at("allowed") == 25
   })
 }
 
@@ -582,7 +585,7 @@ test "a suspended trader asks for 0, and keeps their nomination" with scenarios 
     expect has_flows(clear(operator, tomorrow), "requested", [200])
 
     (anns, bos) = (ann.get("{tomorrow}/schedule"), bo.get("{tomorrow}/schedule"))
-    expect has_flows(anns, "allowed", [100, 200]) and cut_in(anns, 0) == "100 ramp_up 100"
+    expect has_flows(anns, "allowed", [100, 200]) and cut_in(anns, 1) == "100 ramp_up 100"
     expect anns.json_at("suspended") == "false" and bos.json_at("suspended") == "true"
     expect has_flows(bos, "requested", [0]) and has_flows(bos, "allowed", [0])
     expect not bos.body.contains("cut")
@@ -611,7 +614,10 @@ test "a suspended trader's flow from the day before is ramped down" with scenari
     (anns, bos) = (ann.get("{second_day}/schedule"), bo.get("{second_day}/schedule"))
     expect has_flows(anns, "allowed", [250]) and not anns.body.contains("cut")
     expect bos.int_at("opening") == 400 and has_flows(bos, "allowed", [250, 150, 50, 0])
-    for t, cut in [250, 150, 50] { expect cut_in(bos, t) == "{cut} ramp_down 100" }
+    for (number, cut) in [(1, 250), (2, 150), (3, 50)] {
+      expect cut_in(bos, number) == "{cut} ramp_down 100"
+    }
+
     expect has_flows(operator.get("{second_day}/link"), "flow", [500, 400, 300, 250])
     expect bo.get("{tomorrow}/schedule").json_at("suspended") == "false"
   })
@@ -639,7 +645,7 @@ test "a trader who is suspended or left out is off the link before another build
     (anns, bos) = (ann.get("{second_day}/schedule"), bo.get("{second_day}/schedule"))
     expect has_flows(bos, "allowed", [-500, -400, -300, -200, -100, 0])
     expect has_flows(anns, "allowed", [0, 0, 0, 0, 0, 0, 100, 200, 300, 400, 500, 600])
-    for t in 0..6 { expect cut_in(anns, t) == "1200 ramp_up 100" }
+    for number in 1..=6 { expect cut_in(anns, number) == "1200 ramp_up 100" }
     expect not bos.body.contains("ceiling")
   })
 }
@@ -689,11 +695,11 @@ test "an outage curtails the published flows until it's withdrawn, even after a 
     expect operator.get("{tomorrow}/link").body == link.body
     expect has_flows(link, "revised", [600, 0, 0, 0, 100, 200, 300, 400, 500, 600], from: 9)
     for number in 1..=24 {
-      line = "periods.{number - 1}"
+      line = in_period(link, number)
       match number {
-        10..=12 => expect link.text_at("{line}.curtailed_by") == "forward_outage"
-        13..=17 => expect link.text_at("{line}.curtailed_by") == "ramp_up"
-        else => expect not link.json_at(line).contains("curtailed_by")
+        10..=12 => expect line.text_at("curtailed_by") == "forward_outage"
+        13..=17 => expect line.text_at("curtailed_by") == "ramp_up"
+        else => expect not line.body.contains("curtailed_by")
       }
     }
 
@@ -703,7 +709,7 @@ test "an outage curtails the published flows until it's withdrawn, even after a 
     expect curtailment_in(bos, 10) == "400 forward_outage 0"
     expect curtailment_in(bos, 13) == "350 ramp_up 100"
     expect has_flows(bos, "allowed", [400], from: 6)
-    for t in [9, 12] { expect not bos.json_at("periods.{t}").contains(`"cut"`) }
+    for number in [10, 13] { expect not in_period(bos, number).body.contains(`"cut"`) }
     expect ann.get(tomorrow).json_at("outages") == "[{outage(10, 12, 0)}]"
 
     expect record(operator, tomorrow, []).status() == 200
@@ -733,7 +739,8 @@ test "the lowest outage applies, in its own direction, and a counterflow makes r
     expect curtailment_in(anns, 11) == "150 {ramp} 100"
     expect curtailment_in(anns, 12) == "150 {way}_outage 100"
     expect curtailment_in(anns, 13) == "50 {ramp} 100"
-    expect anns.text_at("periods.9.curtailment.explanation")
+    expect in_period(anns, 10)
+      .text_at("curtailment.explanation")
       .contains("{way} capacity that an outage")
   })
 }
@@ -952,7 +959,7 @@ test "an outage that races with clearing the next day is counted in it either wa
 
     expect codes == ["ok", "ok"]
     bos = bo.get("{second_day}/schedule")
-    expect (bos.int_at("opening"), bos.int_at("periods.0.allowed")) is (0, 50) | (400, 400)
+    expect (bos.int_at("opening"), in_period(bos, 1).int_at("allowed")) is (0, 50) | (400, 400)
     expect has_flows(bos, "revised", [50, 100, 150, 200, 300, 400])
   })
 }
@@ -1089,10 +1096,10 @@ test "an earlier nomination is kept, but counts only up to the ceiling" with sce
 
     (anns, bos) = (ann.get("{tomorrow}/schedule"), bo.get("{tomorrow}/schedule"))
     expect has_flows(bos, "requested", [150]) and has_flows(bos, "allowed", [50, 100, 150])
-    expect cut_in(bos, 0) == "100 ramp_up 100" and cut_in(bos, 1) == "50 ramp_up 100"
-    for t in 2..24 { expect not bos.json_at("periods.{t}").contains("cut") }
+    expect cut_in(bos, 1) == "100 ramp_up 100" and cut_in(bos, 2) == "50 ramp_up 100"
+    for number in 3..=24 { expect not in_period(bos, number).body.contains("cut") }
     expect has_flows(anns, "allowed", [50, 100, 150, 250, 350, 450])
-    expect cut_in(anns, 4) == "250 ramp_up 100" and cut_in(anns, 6) == "150 forward_capacity 600"
+    expect cut_in(anns, 5) == "250 ramp_up 100" and cut_in(anns, 7) == "150 forward_capacity 600"
 
     link = operator.get("{tomorrow}/link")
     expect has_flows(link, "requested", [750])
@@ -1163,7 +1170,7 @@ test "a flow from the day before is ramped back to the ceiling, and no faster th
     run_day_with_ceiling(people, second_day, 0, flow)
     bos = people.bo.get("{second_day}/schedule")
     expect bos.int_at("opening") == flow and has_flows(bos, "allowed", allowed)
-    expect cut_in(bos, 0) == cut
+    expect cut_in(bos, 1) == cut
   })
 }
 

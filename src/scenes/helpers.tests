@@ -1,5 +1,6 @@
 // What the scenes in this folder share. A scene runs the real server on a simulated network, disk
-// and clock, which starts on 2027-03-01 just after 09:00 UTC.
+// and clock, which starts on 2027-03-01 just after 09:00 UTC. Every helper numbers periods from 1,
+// as the API does.
 import json
 import server/scenarios { Reply, TestClient, anonymous, as_user, hour, wait }
 import ../main { with_server }
@@ -146,28 +147,36 @@ pub fn code_of(reply: Reply) -> Text {
   if reply.status() == 200 { "ok" } else { reply.text_at("error") }
 }
 
-// Returns a field of each of these periods, which are counted from 0.
-pub fn column(report: Reply, field: Str, from: Int, to: Int) -> List<Int> {
-  List.filled_by(to - from, i => report.int_at("periods.{from + i}.{field}"))
+// Returns one period of a report, to be read as a reply is.
+pub fn in_period(report: Reply, number: Int) -> Reply {
+  Reply { ..report, body: report.json_at("periods.{number - 1}") }
 }
 
-// Returns whether this field has these flows from period number `from` on, and then the last of
-// them for the rest of the day.
+// Returns a field of each of these periods, inclusive.
+pub fn column(report: Reply, field: Str, from: Int, to: Int) -> List<Int> {
+  List.filled_by(to - from + 1, i => in_period(report, from + i).int_at(field))
+}
+
+// Returns whether this field has these flows from period `from` on, and then the last of them
+// for the rest of the day.
 pub fn has_flows(report: Reply, field: Str, first: [Int], from: Int = 1) -> Bool {
-  column(report, field, from - 1, 24)
+  column(report, field, from, to: 24)
     == List.filled_by(25 - from, t => first[min(t, first.size - 1)])
 }
 
-// Returns a period's cut as "megawatts reason limit".
-pub fn cut_in(schedule: Reply, t: Int, field: Str = "cut") -> Text {
-  cut = "periods.{t}.{field}"
-  (megawatts, limit) = (schedule.int_at("{cut}.megawatts"), schedule.int_at("{cut}.limit"))
-  reason = schedule.text_at("{cut}.reason")
+// Returns "megawatts reason limit".
+fn describe_cut(line: Reply, field: Str) -> Text {
+  (megawatts, limit) = (line.int_at("{field}.megawatts"), line.int_at("{field}.limit"))
+  reason = line.text_at("{field}.reason")
   "{megawatts} {reason} {limit}"
 }
 
+pub fn cut_in(schedule: Reply, number: Int) -> Text {
+  describe_cut(in_period(schedule, number), "cut")
+}
+
 pub fn curtailment_in(schedule: Reply, number: Int) -> Text {
-  cut_in(schedule, number - 1, "curtailment")
+  describe_cut(in_period(schedule, number), "curtailment")
 }
 
 // Returns all that can be read about these days.
