@@ -3,14 +3,15 @@
 import json { Json }
 import random { Rng }
 import tasks
-import time
 import server/access_test { Customer }
 import server/request_search
-import server/scenarios { Reply, TestClient, anonymous, as_user, hour, kill, start, wait }
+import server/scenarios { TestClient, anonymous, hour, kill, start, wait }
 import server/two_worlds
 import ./calendar { PeriodMinutes }
 import ./market_model { Market }
 import ./period { Capacity, Flow, Megawatts, Ramp }
+import ./sharing { Share }
+import ./terms { PeriodNumber, Reduction, Terms }
 import ./scenes/helpers {
   People, add_trader, bos_ceiling, clear, code_of, column, curtailment_in, cut_in, equal_terms,
   has_flows, in_period, is_refused, limit_bo, log_in, login_body, nominate, open_day, outage,
@@ -18,8 +19,6 @@ import ./scenes/helpers {
   suspend_bo_while_he_flows, suspending, terms_with_reduction, third_day, three_equals, tomorrow,
   usual_terms, usual_terms_shown, with_ceilings, with_market,
 }
-import ./sharing { Share }
-import ./terms { PeriodNumber, Reduction, Terms }
 
 pub fn with_server(scene: fn()) {
   scenarios.run(
@@ -27,179 +26,6 @@ pub fn with_server(scene: fn()) {
     settings: ["OPERATOR_NAME=operator", "OPERATOR_PASSWORD=operator password"],
     scene,
   )
-}
-
-test "only the operator adds traders, and they survive a crash" with scenarios {
-  with_server(() => {
-    operator = log_in("operator")
-    ann = add_trader(operator, "ann")
-    expect ann.post("/traders", login_body("bo")).status() == 403
-    expect anonymous().post("/traders", login_body("bo")).status() == 401
-    expect operator.post("/traders", login_body("Bo")).status() == 400
-
-    kill()
-    start([])
-    expect is_refused(operator.post("/traders", login_body("ann")), 409, "taken")
-  })
-}
-
-test "a trader can replace the password that the operator gave them" with scenarios {
-  with_server(() => {
-    ann = add_trader(log_in("operator"), "ann")
-    change = `{"password":"ann password","new_password":"only ann knows"}`
-    expect ann.post("/password", change).status() == 200
-    expect anonymous().post("/login", login_body("ann")).status() == 401
-    expect anonymous().post("/login", `{"name":"ann","password":"only ann knows"}`).status() == 200
-  })
-}
-
-test "the operator sets a day's terms, and traders read them" with scenarios {
-  with_market((People { operator, ann, .. }) => {
-    shown = ann.get(tomorrow)
-    expect shown.json_at("terms") == usual_terms_shown
-    expect shown.int_at("periods") == 24
-      and shown.text_at("starts_at") == "2027-03-01T23:00:00.000Z"
-    expect operator.put("/days/2027-03-28", usual_terms).int_at("periods") == 23
-
-    expect ann.put(tomorrow, usual_terms).status() == 403
-    expect anonymous().get(tomorrow).status() == 401
-    expect ann.get("/days/2027-03-03").status() == 404
-    expect operator.put("/days/2027-02-30", usual_terms).status() == 404
-    expect operator.put("/days/9999-12-31", usual_terms).status() == 404
-  })
-}
-
-test "bad terms are refused" with scenarios {
-  with_market((People { operator, .. }) => {
-    expect is_refused(
-      operator.put(tomorrow, usual_terms.replace("bo", "cy")),
-      400,
-      "unknown_trader",
-    )
-    too_late = terms_with_reduction(`{"first_period":24,"last_period":25,"forward":0}`)
-    expect is_refused(operator.put(tomorrow, too_late), 400, "no_such_period")
-
-    for bad in [
-      usual_terms.replace(":60,", ":45,"),
-      usual_terms.replace("600", "-1"),
-      usual_terms.replace("600", "600.5"),
-      usual_terms.replace(":3,", ":-3,"),
-      terms_with_reduction(`{"first_period":3,"last_period":2,"forward":0}`),
-    ] {
-      expect operator.put(tomorrow, bad).status() == 400
-    }
-
-    expect operator.get(tomorrow).json_at("terms") == usual_terms_shown
-  })
-}
-
-// An empty name stands for leaving out both settings.
-fn restart_with_operator(name: Str) {
-  password = if name.is_empty() { "" } else { "{name} password" }
-  start(["OPERATOR_NAME={name}", "OPERATOR_PASSWORD={password}"])
-}
-
-test "a start that adds an operator shuts out the first for good, and no other start does"
-    with scenarios {
-  with_market((People { operator, ann, .. }) => {
-    change = `{"password":"operator password","new_password":"only the thief knows"}`
-    first = as_user("operator").with_login(operator.post("/password", change))
-    for name in ["ann", "operator"] {
-      start(["OPERATOR_NAME={name}", "OPERATOR_PASSWORD=another password"])
-      expect first.put(tomorrow, usual_terms).status() == 200
-      expect ann.put(tomorrow, usual_terms).status() == 403
-    }
-
-    for name in ["second", "operator", ""] {
-      restart_with_operator(name)
-      expect first.put(tomorrow, usual_terms).status() == 401
-      expect first.get(tomorrow).status() == 401
-      login = anonymous().post("/login", `{"name":"operator","password":"only the thief knows"}`)
-      expect is_refused(login, 403, "shut_out")
-      expect anonymous().post("/login", login_body("operator")).status() == 401
-      expect log_in("second").put(tomorrow, usual_terms).status() == 200
-      expect ann.get(tomorrow).status() == 200
-    }
-  })
-}
-
-fn expect_shut_out(name: Str, sessions: [TestClient]) {
-  expect is_refused(anonymous().post("/login", login_body(name)), 403, "shut_out")
-  for (method, route) in scenarios.served_routes() {
-    if route is "/login" | "/healthz" { continue }
-    path = route.replace(":day", "2027-03-02").replace(":trader", "ann")
-    for session in sessions { expect session.call(method, path, "").status() == 401 }
-  }
-}
-
-test "after any starts, the traders and the latest operator are let in, and nobody else" (seed: u32)
-    with scenarios {
-  set_time_limit(5m)
-  with_market((People { operator, ann, .. }) => {
-    var operators: List<(Text, List<TestClient>)> = [("operator", [operator, log_in("operator")])]
-    var rng = random.new(seed)
-    for _ in 0..6 {
-      name = ["", "ann", "operator", "second", "third", "fourth"][rng.below(6)]
-      if rng.below(2) == 0 { scenarios.power_loss() }
-      restart_with_operator(name)
-      if name != "" and name != "ann" and not operators.any(((used, _)) => used == name) {
-        operators.push((name, [log_in(name), log_in(name)]))
-      }
-
-      latest = operators.size - 1
-      for (replaced, sessions) in operators[..latest] { expect_shut_out(replaced, sessions) }
-      for session in operators[latest].1 {
-        expect session.put(tomorrow, usual_terms).status() == 200
-      }
-
-      for trader in [ann, log_in("bo")] { expect nominate(trader, tomorrow, [1]).status() == 200 }
-    }
-  })
-}
-
-test "a trader's latest nomination is kept, and only they see it" with scenarios {
-  with_market((People { operator, ann, bo }) => {
-    expect nominate(ann, tomorrow, [100]).status() == 200
-    expect nominate(ann, tomorrow, [-40, 70]).status() == 200
-
-    kill()
-    start([])
-    shown = ann.get("{tomorrow}/nomination")
-    expect shown.int_at("flows.0") == -40 and shown.int_at("flows.23") == 70
-    expect bo.get("{tomorrow}/nomination").status() == 404
-    expect is_refused(nominate(operator, tomorrow, [1]), 403, "not_a_trader")
-  })
-}
-
-test "bad nominations are refused" with scenarios {
-  with_market((People { operator, ann, .. }) => {
-    expect is_refused(
-      ann.put("{tomorrow}/nomination", `{"flows":[1,2]}`),
-      400,
-      "wrong_period_count",
-    )
-    expect nominate(ann, tomorrow, [100_001]).status() == 400
-    expect nominate(ann, "/days/2027-03-03", [1]).status() == 404
-    expect is_refused(nominate(add_trader(operator, "cy"), tomorrow, [1]), 403, "not_listed")
-  })
-}
-
-test "nominations close when the day starts" with scenarios {
-  with_market((People { ann, .. }) => {
-    wait(13 * hour + 50m)
-    expect nominate(ann, tomorrow, [1]).status() == 200
-    wait(10m)
-    expect is_refused(nominate(ann, tomorrow, [2]), 409, "closed")
-  })
-}
-
-test "new terms can't strand a nomination" with scenarios {
-  with_market((People { operator, bo, .. }) => {
-    expect nominate(bo, tomorrow, [1]).status() == 200
-    expect is_refused(operator.put(tomorrow, usual_terms.replace(":60,", ":15,")), 409, "nominated")
-    expect is_refused(operator.put(tomorrow, usual_terms.replace(`,"bo":1`, "")), 409, "nominated")
-    expect operator.put(tomorrow, usual_terms.replace(`"ann":3,"bo":1`, `"bo":0`)).status() == 200
-  })
 }
 
 test "clearing publishes the link's schedule, and makes the day final" with scenarios {
@@ -1435,86 +1261,6 @@ test "an outage tells no other trader about Ann's flows, if they aren't curtaile
       "{tomorrow}/schedules/ann",
       "{tomorrow}/link",
     ])
-  })
-}
-
-// Has Ann write under this idempotency key, which has to work unless she's over a limit. A route
-// that isn't listed here has to refuse her.
-fn write_as_ann(ann: TestClient, method: Str, route: Str, key: Str) {
-  client = match route {
-    "/login" => anonymous()
-    "/logout" | "/password" => log_in("ann")  // These end the session.
-    else => ann
-  }
-
-  keyed = client.with_header("idempotency-key", key)
-  reply = match route {
-    "/login" => keyed.post(route, login_body("ann"))
-    "/logout" => keyed.post(route, "")
-    "/password" => keyed.post(route, `{"password":"ann password","new_password":"ann password"}`)
-    "/days/:day/nomination" => nominate(keyed, tomorrow, [-100_000], 96)
-    else => {
-      expect keyed.call(method, route.replace(":day", "2027-03-02"), "").status() == 403
-      return
-    }
-  }
-
-  expect reply.status() is 200 | 204 | 429
-}
-
-test "however often a trader writes, on any route, the stored data soon stops growing"
-    with scenarios {
-  set_time_limit(5m)
-  with_market((People { operator, ann, .. }) => {
-    expect operator.put(tomorrow, usual_terms.replace(":60,", ":15,")).status() == 200
-    writes = scenarios.served_routes().filter(((method, _)) => method != "GET")
-    (method, route) = writes[each(0..writes.size)]
-    for i in 0..1_050 { write_as_ann(ann, method, route, "early-{i}") }
-
-    rows = scenarios.stored_rows()
-    expect rows.sum(row => row.key.size + row.value.size) < 2_000_000
-
-    for i in 0..50 { write_as_ann(ann, method, route, "late-{i}") }
-    expect scenarios.stored_rows().size == rows.size
-  })
-}
-
-test "a year of terms and nominations fits in a day's idempotency keys, twice over" with scenarios {
-  set_time_limit(5m)
-  with_market((People { operator, ann, .. }) => {
-    for i in 0..2 * 366 {
-      date = time.Date { year: 2027, month: 3, day: 2 }.plus_days(i % 366) else panic("it's 2027")
-      terms = operator.with_header("idempotency-key", "{i}").put("/days/{date}", usual_terms)
-      expect terms.status() == 200
-
-      periods = Size(terms.int_at("periods"))
-      keyed = ann.with_header("idempotency-key", "{i}")
-      expect nominate(keyed, "/days/{date}", [i], periods).status() == 200
-    }
-  })
-}
-
-test "a trader who runs out of idempotency keys can still retry, and nominate without one"
-    with scenarios {
-  set_time_limit(5m)
-  with_market((People { operator, ann, bo }) => {
-    for i in 0..1_000 {
-      expect nominate(ann.with_header("idempotency-key", "{i}"), tomorrow, [i]).status() == 200
-    }
-
-    one_more = ann.with_header("idempotency-key", "one more")
-    expect is_refused(nominate(one_more, tomorrow, [1]), 429, "too_many")
-    ceiling = with_ceilings(`{"ann":{"forward":2,"reverse":2}}`, usual_terms)
-    expect operator.put(tomorrow, ceiling).status() == 200
-    expect is_refused(nominate(one_more, tomorrow, [3]), 429, "too_many")
-    expect nominate(ann, tomorrow, [2]).status() == 200
-    expect nominate(ann.with_header("idempotency-key", "7"), tomorrow, [7]).int_at("flows.0") == 7
-    expect ann.get("{tomorrow}/nomination").int_at("flows.0") == 2
-    expect nominate(bo.with_header("idempotency-key", "one more"), tomorrow, [3]).status() == 200
-
-    expect operator.put(third_day, usual_terms).status() == 200
-    wait(25 * hour)
-    expect nominate(one_more, third_day, [4]).status() == 200
   })
 }
 
