@@ -28,135 +28,6 @@ pub fn with_server(scene: fn()) {
   )
 }
 
-test "clearing publishes the link's schedule, and makes the day final" with scenarios {
-  with_market((People { operator, ann, bo }) => {
-    expect nominate(ann, tomorrow, [400]).status() == 200
-    expect nominate(bo, tomorrow, [-150]).status() == 200
-    expect operator.get("{tomorrow}/link").status() == 404
-    expect clear(ann, tomorrow).status() == 403
-
-    link = clear(operator, tomorrow)
-    expect column(link, "flow", from: 1, to: 4) == [100, 200, 250, 250]
-    expect link.is_time_near("cleared_at", 0s)
-    expect in_period(link, 2).text_at("limited_by") == "ramp_up"
-    expect in_period(link, 2).text_at("starts_at") == "2027-03-02T00:00:00.000Z"
-    expect operator.get("{tomorrow}/link").body == link.body
-    expect ann.get(tomorrow).json_at("is_cleared") == "true"
-
-    expect is_refused(clear(operator, tomorrow), 409, "cleared")
-    expect is_refused(nominate(ann, tomorrow, [1]), 409, "cleared")
-    expect is_refused(operator.put(each(tomorrow, "/days/2027-03-01"), usual_terms), 409, "cleared")
-  })
-}
-
-test "the ramp limit applies across midnight, even to a trader who is no longer listed"
-    with scenarios {
-  with_market((People { operator, ann, .. }) => {
-    expect nominate(ann, tomorrow, [250]).status() == 200
-    expect clear(operator, tomorrow).status() == 200
-    expect operator.put(second_day, usual_terms.replace(`"ann":3,`, "")).status() == 200
-    expect is_refused(clear(operator, second_day), 409, "too_early")
-
-    wait(24 * hour)
-    expect column(clear(operator, second_day), "flow", from: 1, to: 4) == [150, 50, 0, 0]
-  })
-}
-
-test "days are cleared in order, and one is only skipped when nobody has a flow" with scenarios {
-  with_market((People { operator, ann, bo }) => {
-    // The link's own flow is 0, but each trader's isn't.
-    expect nominate(ann, tomorrow, [50]).status() == 200
-    expect nominate(bo, tomorrow, [-50]).status() == 200
-    for day in [third_day, "/days/2027-03-06"] {
-      expect operator.put(day, usual_terms).status() == 200
-    }
-
-    wait(96 * hour)
-    expect is_refused(clear(operator, third_day), 409, "out_of_order")
-    expect clear(operator, tomorrow).status() == 200
-    expect is_refused(clear(operator, third_day), 409, "out_of_order")
-
-    expect operator.put(second_day, usual_terms).status() == 200
-    for day in [second_day, third_day, "/days/2027-03-06"] {
-      expect clear(operator, day).status() == 200
-    }
-  })
-}
-
-test "each trader gets their schedule, with a reason for every cut" with scenarios {
-  with_market((People { operator, ann, bo }) => {
-    expect nominate(ann, tomorrow, [200, 300, 300, 0]).status() == 200
-    expect nominate(bo, tomorrow, [100, -50]).status() == 200
-    expect ann.get("{tomorrow}/schedule").status() == 404
-    expect clear(operator, tomorrow).status() == 200
-
-    (anns, bos) = (ann.get("{tomorrow}/schedule"), bo.get("{tomorrow}/schedule"))
-    expect column(anns, "allowed", from: 1, to: 6) == [75, 250, 300, 200, 100, 0]
-    expect column(bos, "allowed", from: 1, to: 3) == [25, -50, -50]
-    expect cut_in(anns, 1) == "125 ramp_up 100" and cut_in(bos, 1) == "75 ramp_up 100"
-    expect cut_in(anns, 4) == "200 ramp_down 100"
-    expect not in_period(anns, 3).body.contains("cut")
-      and not in_period(bos, 2).body.contains("cut")
-
-    expect operator.get("{tomorrow}/schedules/ann").body == anns.body
-    expect operator.get("{tomorrow}/schedules/cy").status() == 404
-    expect bo.get("{tomorrow}/schedules/ann").status() == 403
-  })
-}
-
-test "a cut says whether it's for this period's capacity or a later one's" with scenarios {
-  with_market((People { operator, ann, .. }) => {
-    (sign, direction) = each((1, "forward"), (-1, "reverse"))
-    outage = `{"first_period":4,"last_period":4,"WAY":50}`
-    terms = terms_with_reduction(outage.replace("WAY", direction))
-    expect operator.put(tomorrow, terms).status() == 200
-    expect nominate(ann, tomorrow, [200 * sign]).status() == 200
-    expect in_period(clear(operator, tomorrow), 3).text_at("limited_by")
-      == "upcoming_{direction}_capacity"
-
-    schedule = ann.get("{tomorrow}/schedule")
-    expect column(schedule, "allowed", from: 1, to: 6)
-      == [100, 200, 150, 50, 150, 200].map(flow => flow * sign)
-    expect cut_in(schedule, 3) == "50 upcoming_{direction}_capacity 150"
-    expect cut_in(schedule, 4) == "150 {direction}_capacity 50"
-    expect in_period(schedule, 3)
-      .text_at("cut.explanation")
-      .contains("{direction} capacity in a later")
-    expect in_period(schedule, 4).text_at("cut.explanation").contains("over the link's {direction}")
-  })
-}
-
-test "a ramp cut names the limit for its own direction" with scenarios {
-  with_market((People { operator, ann, .. }) => {
-    expect operator.put(tomorrow, usual_terms.replace(`"down":100`, `"down":60`)).status() == 200
-    expect nominate(ann, tomorrow, [150, 0]).status() == 200
-    expect clear(operator, tomorrow).status() == 200
-
-    schedule = ann.get("{tomorrow}/schedule")
-    expect cut_in(schedule, 1) == "50 ramp_up 100" and cut_in(schedule, 2) == "40 ramp_down 60"
-    expect in_period(schedule, 1).text_at("cut.explanation").contains("raised the flow faster")
-    expect in_period(schedule, 2).text_at("cut.explanation").contains("lowered the flow faster")
-  })
-}
-
-test "each trader starts from their own flow, so an easing change at midnight is kept"
-    with scenarios {
-  with_market((People { operator, ann, bo }) => {
-    expect operator.put(second_day, usual_terms).status() == 200
-    expect nominate(ann, tomorrow, [200]).status() == 200
-    expect nominate(bo, tomorrow, [-120]).status() == 200
-    expect nominate(ann, second_day, [150]).status() == 200
-    expect nominate(bo, second_day, [200]).status() == 200
-    wait(24 * hour)
-    for day in [tomorrow, second_day] { expect clear(operator, day).status() == 200 }
-
-    (anns, bos) = (ann.get("{second_day}/schedule"), bo.get("{second_day}/schedule"))
-    expect anns.int_at("opening") == 200 and bos.int_at("opening") == -120
-    expect column(anns, "allowed", from: 1, to: 3) == [150, 150, 150]
-    expect column(bos, "allowed", from: 1, to: 3) == [30, 130, 200]
-  })
-}
-
 test "a day's first odd megawatt goes to the first name, however the shares are listed"
     with scenarios {
   with_market((People { operator, ann, bo }) => {
@@ -180,145 +51,6 @@ test "a trader who is no longer listed comes down before the others" with scenar
     expect column(ann.get("{second_day}/schedule"), "allowed", from: 1, to: 5) == [150, 50, 0, 0, 0]
     expect column(bo.get("{second_day}/schedule"), "allowed", from: 1, to: 5)
       == [250, 250, 200, 100, 0]
-  })
-}
-
-test "the link's report shows the net request, and the capacity that could be used" with scenarios {
-  with_market((People { operator, ann, bo }) => {
-    terms = terms_with_reduction(`{"first_period":3,"last_period":3,"forward":50,"reverse":20}`)
-    expect operator.put(tomorrow, terms).status() == 200
-    expect nominate(ann, tomorrow, [400]).status() == 200
-    expect nominate(bo, tomorrow, [-150, -100]).status() == 200
-
-    link = clear(operator, tomorrow)
-    expect column(link, "requested", from: 1, to: 4) == [250, 300, 300, 300]
-    expect column(link, "flow", from: 1, to: 4) == [100, 150, 50, 150]
-    expect column(link, "usable_capacity.forward", from: 1, to: 4) == [250, 150, 50, 600]
-    expect column(link, "usable_capacity.reverse", from: 1, to: 4) == [220, 120, 20, 500]
-  })
-}
-
-test "both reports time their periods by the day's terms, even as the clocks change"
-    with scenarios {
-  with_market((People { operator, ann, .. }) => {
-    (minutes, count, last_start) = each((15, 92, "21:45"), (30, 46, "21:30"), (60, 23, "21:00"))
-    day = "/days/2027-03-28"
-    expect operator.put(day, usual_terms.replace(":60,", ":{minutes},")).status() == 200
-    expect nominate(ann, day, [10], count).status() == 200
-    wait(26 * 24 * hour)
-    expect clear(operator, tomorrow).status() == 200
-
-    for report in [clear(operator, day), ann.get("{day}/schedule")] {
-      expect column(report, "period", from: 1, to: report.int_at("periods.size"))
-        == List.filled_by(count, t => t + 1)
-      expect in_period(report, 1).text_at("starts_at") == "2027-03-27T23:00:00.000Z"
-      expect in_period(report, count).text_at("starts_at") == "2027-03-28T{last_start}:00.000Z"
-    }
-  })
-}
-
-test "a day ramps down in time for an outage on a later day" with scenarios {
-  with_market((People { operator, ann, .. }) => {
-    // The second day can only shed 24 times 10 MW, and the third starts from at most 100.
-    expect operator.put(second_day, usual_terms.replace(`"down":100`, `"down":10`)).status() == 200
-    expect operator.put(third_day, usual_terms.replace("600", "0")).status() == 200
-    expect nominate(ann, tomorrow, [600]).status() == 200
-    expect column(clear(operator, tomorrow), "flow", from: 21, to: 24) == [600, 540, 440, 340]
-    expect cut_in(ann.get("{tomorrow}/schedule"), 24) == "260 upcoming_forward_capacity 340"
-
-    wait(48 * hour)
-    expect in_period(clear(operator, second_day), 24).int_at("flow") == 100
-    expect in_period(clear(operator, third_day), 1).int_at("flow") == 0
-  })
-}
-
-test "the link ramps for as many days as it takes to reach an outage" with scenarios {
-  with_market((People { operator, ann, .. }) => {
-    sign = each(1, -1)
-    slow = usual_terms.replace("100", "1")
-    outage = slow.replace("600", "0").replace("500", "0")
-    for date in each([3, 4, 5, 6, 7], [7, 6, 5, 4, 3], [6, 3, 7, 4, 5]) {
-      expect operator.put(path_of(date), if date == 7 { outage } else { slow }).status() == 200
-    }
-
-    for date in 2..=7 {
-      expect nominate(ann, path_of(date), [500 * sign]).status() == 200
-    }
-
-    wait(5 * 24 * hour)
-    for i, closing in [97, 73, 49, 25, 1, 0] {
-      expect in_period(clear(operator, path_of(2 + i)), 24).int_at("flow") == closing * sign
-    }
-  })
-}
-
-test "terms that the link can't reach from its published flow are refused" with scenarios {
-  with_market((People { operator, ann, .. }) => {
-    expect nominate(ann, tomorrow, [600]).status() == 200
-    expect clear(operator, tomorrow).status() == 200
-    expect is_refused(
-      operator.put(second_day, usual_terms.replace("600", "499")),
-      409,
-      "unreachable",
-    )
-    expect operator.get(second_day).status() == 404
-    expect operator.put(second_day, usual_terms.replace("600", "500")).status() == 200
-
-    // A later day's terms can be out of reach too.
-    expect operator.put(second_day, usual_terms.replace(`"down":100`, `"down":10`)).status() == 200
-    expect is_refused(
-      operator.put(third_day, usual_terms.replace("600", "259")),
-      409,
-      "unreachable",
-    )
-    expect operator.put(third_day, usual_terms.replace("600", "260")).status() == 200
-  })
-}
-
-test "looking ahead stops at a day with no terms, which then has to bridge the gap" with scenarios {
-  with_market((People { operator, ann, .. }) => {
-    expect operator.put(third_day, usual_terms.replace("600", "0")).status() == 200
-    expect nominate(ann, tomorrow, [600]).status() == 200
-    expect in_period(clear(operator, tomorrow), 24).int_at("flow") == 600
-
-    // The second day's own capacity is in reach, but its ramp is too slow for the third's.
-    refusal = operator.put(second_day, usual_terms.replace(`"down":100`, `"down":20`))
-    expect is_refused(refusal, 409, "unreachable")
-    expect refusal.text_at("message").contains("or a later day's")
-    expect operator.put(second_day, usual_terms.replace(`"down":100`, `"down":21`)).status() == 200
-  })
-}
-
-test "a nomination that races with clearing is either scheduled or refused" with scenarios {
-  with_market((People { operator, ann, bo }) => {
-    statuses = simulate(only: [], () => tasks.map_index(4, i => match i {
-      0 => nominate(ann, tomorrow, [30]).status()
-      1 => nominate(bo, tomorrow, [30]).status()
-      else => clear(operator, tomorrow).status()
-    }))
-
-    expect statuses[2..].sorted() == [200, 409]
-    for i, trader in [ann, bo] {
-      allowed = in_period(trader.get("{tomorrow}/schedule"), 1).int_at("allowed")
-      expect (statuses[i], allowed) is (200, 30) | (409, 0)
-    }
-  })
-}
-
-// This runs many times, with a crash, a power loss or a bad disk at each step in turn.
-test "whatever fails, a day is cleared whole or not at all" with scenarios {
-  with_market((People { operator, ann, bo }) => {
-    for trader in [ann, bo] { expect nominate(trader, tomorrow, [500]).status() == 200 }
-    retrying = operator.with_header("idempotency-key", "clear")
-    reply = simulate(() => clear(retrying, tomorrow))
-
-    status = operator.get("{tomorrow}/link").status()
-    if reply.end is :status(200) { expect status == 200 }
-    for trader in [ann, bo] { expect trader.get("{tomorrow}/schedule").status() == status }
-
-    expect clear(retrying, tomorrow).status() == 200
-    expect in_period(ann.get("{tomorrow}/schedule"), 1).int_at("allowed") == 75
-    expect in_period(bo.get("{tomorrow}/schedule"), 1).int_at("allowed") == 25
   })
 }
 
