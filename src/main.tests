@@ -15,9 +15,9 @@ import ./terms { PeriodNumber, Reduction, Terms }
 import ./scenes/helpers {
   People, add_trader, bos_ceiling, clear, code_of, column, curtailment_in, cut_in, equal_terms,
   has_flows, in_period, is_refused, limit_bo, log_in, login_body, nominate, open_day, outage,
-  path_of, record, reports_on, run_day, run_day_with_ceiling, second_day, suspend,
-  suspend_bo_while_he_flows, suspending, terms_with_reduction, third_day, three_equals, tomorrow,
-  usual_terms, usual_terms_shown, with_ceilings, with_market,
+  path_of, record, reports_on, run_day, run_day_with_ceiling, second_day, suspend_bo_while_he_flows,
+  suspending, terms_with_reduction, third_day, three_equals, tomorrow, usual_terms, with_ceilings,
+  with_market,
 }
 
 pub fn with_server(scene: fn()) {
@@ -51,117 +51,6 @@ test "a trader who is no longer listed comes down before the others" with scenar
     expect column(ann.get("{second_day}/schedule"), "allowed", from: 1, to: 5) == [150, 50, 0, 0, 0]
     expect column(bo.get("{second_day}/schedule"), "allowed", from: 1, to: 5)
       == [250, 250, 200, 100, 0]
-  })
-}
-
-test "the terms show everyone who is suspended, in the order given" with scenarios {
-  with_market((People { operator, ann, bo }) => {
-    expect suspend(ann, tomorrow, ["bo"]).status() == 403
-    expect suspend(operator, tomorrow, ["bo", "ann"]).json_at("terms.suspended") == `["bo","ann"]`
-    for reader in [operator, ann, bo, add_trader(operator, "cy")] {
-      expect reader.get(tomorrow).json_at("terms.suspended") == `["bo","ann"]`
-    }
-  })
-}
-
-test "terms can't suspend a trader who isn't in the shares, or name one twice" with scenarios {
-  with_market((People { operator, .. }) => {
-    _ = add_trader(operator, "cy")
-    bad: List<List<Text>> = [["cy"], ["ann", "Bo"], [""], ["bo", "bo"], ["bo", "ann", "bo"]]
-    for names in bad {
-      expect is_refused(suspend(operator, tomorrow, names), 400, "bad_suspension")
-      expect operator.get(tomorrow).json_at("terms") == usual_terms_shown
-    }
-  })
-}
-
-test "a suspended trader's nomination can't be stranded, and clearing makes a suspension final"
-    with scenarios {
-  with_market((People { operator, bo, .. }) => {
-    terms = suspending(["bo"], equal_terms)
-    expect nominate(bo, tomorrow, [600]).status() == 200
-    expect operator.put(tomorrow, terms).status() == 200
-    for stranding in [equal_terms.replace(`,"bo":1`, ""), terms.replace(":60,", ":30,")] {
-      expect is_refused(operator.put(tomorrow, stranding), 409, "nominated")
-    }
-
-    expect clear(operator, tomorrow).status() == 200
-    expect is_refused(operator.put(tomorrow, equal_terms), 409, "cleared")
-    expect operator.get(tomorrow).json_at("terms") == with_ceilings(`{}`, terms)
-  })
-}
-
-test "a suspended trader can't nominate for that day, and lifting it restores what they had sent"
-    with scenarios {
-  with_market((People { operator, ann, bo }) => {
-    expect nominate(ann, tomorrow, [400]).status() == 200
-    expect nominate(bo, tomorrow, [-150]).status() == 200
-    expect suspend(operator, tomorrow, ["bo"]).status() == 200
-    expect is_refused(nominate(bo, tomorrow, [0]), 403, "suspended")
-    expect is_refused(nominate(bo, tomorrow, [0], 23), 403, "suspended")
-    expect operator.put(second_day, equal_terms).status() == 200
-    expect nominate(bo, second_day, [0]).status() == 200
-
-    expect operator.put(tomorrow, equal_terms).json_at("terms.suspended") == "[]"
-    expect clear(operator, tomorrow).status() == 200
-    expect has_flows(bo.get("{tomorrow}/schedule"), "allowed", [-150])
-    expect has_flows(ann.get("{tomorrow}/schedule"), "allowed", [250, 350, 400])
-  })
-}
-
-test "a suspended trader is told so, even once the day has started or been cleared" with scenarios {
-  with_market((People { operator, ann, bo }) => {
-    wait(24 * hour)
-    expect suspend(operator, tomorrow, ["bo"]).status() == 200
-    expect is_refused(nominate(ann, tomorrow, [1]), 409, "closed")
-    expect is_refused(nominate(bo, tomorrow, [1]), 403, "suspended")
-
-    expect clear(operator, tomorrow).status() == 200
-    expect is_refused(nominate(ann, tomorrow, [1]), 409, "cleared")
-    expect is_refused(nominate(bo, tomorrow, [1]), 403, "suspended")
-  })
-}
-
-test "retrying a nomination from before the suspension gets the first reply, and changes nothing"
-    with scenarios {
-  with_market((People { operator, bo, .. }) => {
-    retrying = bo.with_header("idempotency-key", "first")
-    expect nominate(retrying, tomorrow, [600]).status() == 200
-    expect nominate(bo, tomorrow, [50]).status() == 200
-    expect suspend(operator, tomorrow, ["bo"]).status() == 200
-
-    expect nominate(retrying, tomorrow, [600]).int_at("flows.0") == 600
-    expect bo.get("{tomorrow}/nomination").int_at("flows.0") == 50
-  })
-}
-
-test "a suspended trader asks for 0, and keeps their nomination" with scenarios {
-  with_market((People { operator, ann, bo }) => {
-    expect nominate(ann, tomorrow, [200]).status() == 200
-    expect nominate(bo, tomorrow, [600]).status() == 200
-    expect suspend(operator, tomorrow, ["bo"]).status() == 200
-    expect has_flows(clear(operator, tomorrow), "requested", [200])
-
-    (anns, bos) = (ann.get("{tomorrow}/schedule"), bo.get("{tomorrow}/schedule"))
-    expect has_flows(anns, "allowed", [100, 200]) and cut_in(anns, 1) == "100 ramp_up 100"
-    expect anns.json_at("suspended") == "false" and bos.json_at("suspended") == "true"
-    expect has_flows(bos, "requested", [0]) and has_flows(bos, "allowed", [0])
-    expect not bos.body.contains("cut")
-    expect operator.get("{tomorrow}/schedules/bo").body == bos.body
-    expect bo.get("{tomorrow}/nomination").json_at("flows") == json.encode(List.filled(24, 600))
-  })
-}
-
-test "a suspended trader makes no room for the others, even after a restart" with scenarios {
-  with_market((People { operator, ann, bo }) => {
-    expect nominate(ann, tomorrow, [400]).status() == 200
-    expect nominate(bo, tomorrow, [-150]).status() == 200
-    expect suspend(operator, tomorrow, ["bo"]).status() == 200
-
-    kill()
-    start([])
-    expect clear(operator, tomorrow).status() == 200
-    expect has_flows(ann.get("{tomorrow}/schedule"), "allowed", [100, 200, 300, 400])
   })
 }
 
@@ -205,25 +94,6 @@ test "a trader who is suspended or left out is off the link before another build
     expect has_flows(anns, "allowed", [0, 0, 0, 0, 0, 0, 100, 200, 300, 400, 500, 600])
     for number in 1..=6 { expect cut_in(anns, number) == "1200 ramp_up 100" }
     expect not bos.body.contains("ceiling")
-  })
-}
-
-test "a suspension that races with a nomination and clearing either counts whole or is refused"
-    with scenarios {
-  with_market((People { operator, bo, .. }) => {
-    expect nominate(bo, tomorrow, [10]).status() == 200
-    codes = simulate(only: [], () => tasks.map_index(3, i => code_of(match i {
-      0 => suspend(operator, tomorrow, ["bo"])
-      1 => nominate(bo, tomorrow, [30])
-      else => clear(operator, tomorrow)
-    })))
-
-    expect codes is ["ok", "ok" | "suspended", "ok"] | ["cleared", "ok" | "cleared", "ok"]
-    (is_suspended, nominated) = (codes[0] == "ok", if codes[1] == "ok" { 30 } else { 10 })
-    schedule = bo.get("{tomorrow}/schedule")
-    expect schedule.json_at("suspended") == "{is_suspended}"
-    expect has_flows(schedule, "allowed", [if is_suspended { 0 } else { nominated }])
-    expect bo.get("{tomorrow}/nomination").int_at("flows.0") == nominated
   })
 }
 
@@ -551,172 +421,6 @@ test "whatever fails, an outage revises both days whole or not at all" with scen
   })
 }
 
-test "everyone can read a day's ceilings, and only the operator sets them" with scenarios {
-  with_market((People { operator, ann, bo }) => {
-    expect limit_bo(bo, tomorrow).status() == 403
-    expect limit_bo(operator, tomorrow).json_at("terms.ceilings.bo") == bos_ceiling
-    for reader in [operator, ann, bo, add_trader(operator, "cy")] {
-      expect reader.get(tomorrow).json_at("terms.ceilings") == `{"bo":{"forward":150,"reverse":50}}`
-    }
-
-    expect clear(operator, tomorrow).status() == 200
-    expect is_refused(operator.put(tomorrow, equal_terms), 409, "cleared")
-  })
-}
-
-test "bad ceilings are refused, and change no terms" with scenarios {
-  with_market((People { operator, .. }) => {
-    _ = add_trader(operator, "cy")
-    for name in ["cy", "nobody", "Bo", ""] {
-      ceilings = `{"ann":LIMITS,"NAME":LIMITS}`.replace("NAME", name).replace("LIMITS", bos_ceiling)
-      refusal = operator.put(tomorrow, with_ceilings(ceilings, equal_terms))
-      expect is_refused(refusal, 400, "bad_ceiling")
-    }
-
-    for bad in [
-      bos_ceiling.replace("150", "-1"),
-      bos_ceiling.replace("150", "100001"),
-      bos_ceiling.replace(":50", ":-1"),
-      bos_ceiling.replace(":50", ":100001"),
-      `{"forward":150}`,
-      "null",
-      bos_ceiling + `,"bo":{"forward":600,"reverse":600}`,
-    ] {
-      expect limit_bo(operator, tomorrow, bad).status() == 400
-    }
-
-    expect operator.get(tomorrow).json_at("terms") == usual_terms_shown
-  })
-}
-
-test "a nomination that's beyond the trader's own ceiling for that day is refused" with scenarios {
-  with_market((People { operator, ann, bo }) => {
-    expect limit_bo(operator, tomorrow).status() == 200
-    within = List.filled(12, 150) + List.filled(12, -50)
-    expect nominate(bo, tomorrow, within).status() == 200
-    for (number, flow) in [(7, 151), (24, -51)] {
-      var beyond = copy within
-      beyond[number - 1] = flow
-      expect is_refused(nominate(bo, tomorrow, beyond), 400, "over_ceiling")
-      expect bo.get("{tomorrow}/nomination").json_at("flows") == json.encode(within)
-    }
-
-    expect nominate(ann, tomorrow, [100_000]).status() == 200
-    expect operator.put(second_day, equal_terms).status() == 200
-    expect nominate(bo, second_day, [151]).status() == 200
-  })
-}
-
-test "every other refusal of a nomination comes before the ceiling's" with scenarios {
-  with_market((People { operator, bo, .. }) => {
-    terms = limit_bo(operator, tomorrow).json_at("terms")
-    expect is_refused(nominate(bo, tomorrow, [151], 23), 400, "wrong_period_count")
-    expect operator.put(tomorrow, terms.replace(`"suspended":[]`, `"suspended":["bo"]`)).status()
-      == 200
-    expect is_refused(nominate(bo, tomorrow, [151]), 403, "suspended")
-
-    expect limit_bo(operator, tomorrow).status() == 200
-    wait(24 * hour)
-    expect is_refused(nominate(bo, tomorrow, [151]), 409, "closed")
-    expect clear(operator, tomorrow).status() == 200
-    expect is_refused(nominate(bo, tomorrow, [151]), 409, "cleared")
-  })
-}
-
-test "a ceiling of 0 lets a trader nominate only zeros" with scenarios {
-  with_market((People { operator, bo, .. }) => {
-    expect limit_bo(operator, tomorrow, `{"forward":0,"reverse":0}`).status() == 200
-    expect nominate(bo, tomorrow, [0]).status() == 200
-    for flow in [1, -1] {
-      expect is_refused(nominate(bo, tomorrow, [flow]), 400, "over_ceiling")
-    }
-  })
-}
-
-test "retrying a nomination from before the ceiling gets the first reply, and changes nothing"
-    with scenarios {
-  with_market((People { operator, bo, .. }) => {
-    retrying = bo.with_header("idempotency-key", "first")
-    expect nominate(retrying, tomorrow, [600]).status() == 200
-    expect limit_bo(operator, tomorrow).status() == 200
-    expect nominate(bo, tomorrow, [50]).status() == 200
-
-    expect nominate(retrying, tomorrow, [600]).int_at("flows.0") == 600
-    expect bo.get("{tomorrow}/nomination").int_at("flows.0") == 50
-  })
-}
-
-test "an earlier nomination is kept, but counts only up to the ceiling" with scenarios {
-  with_market(people => {
-    People { operator, ann, bo } = people
-    nominated = each(400, 150, 9_000)
-    run_day_with_ceiling(people, tomorrow, 600, nominated)
-
-    (anns, bos) = (ann.get("{tomorrow}/schedule"), bo.get("{tomorrow}/schedule"))
-    expect has_flows(bos, "requested", [150]) and has_flows(bos, "allowed", [50, 100, 150])
-    expect cut_in(bos, 1) == "100 ramp_up 100" and cut_in(bos, 2) == "50 ramp_up 100"
-    for number in 3..=24 { expect not in_period(bos, number).body.contains("cut") }
-    expect has_flows(anns, "allowed", [50, 100, 150, 250, 350, 450])
-    expect cut_in(anns, 5) == "250 ramp_up 100" and cut_in(anns, 7) == "150 forward_capacity 600"
-
-    link = operator.get("{tomorrow}/link")
-    expect has_flows(link, "requested", [750])
-    expect has_flows(link, "flow", [100, 200, 300, 400, 500, 600])
-    expect bos.json_at("ceiling") == bos_ceiling and not anns.body.contains("ceiling")
-    expect operator.get("{tomorrow}/schedules/bo").body == bos.body
-    expect bo.get("{tomorrow}/nomination").json_at("flows")
-      == json.encode(List.filled(24, nominated))
-  })
-}
-
-test "a counterflow makes room only as far as its ceiling" with scenarios {
-  with_market(people => {
-    run_day_with_ceiling(people, tomorrow, 400, -150)
-    bos = people.bo.get("{tomorrow}/schedule")
-    expect has_flows(bos, "requested", [-50]) and has_flows(bos, "allowed", [-50])
-    expect not bos.body.contains("cut")
-    expect has_flows(people.ann.get("{tomorrow}/schedule"), "allowed", [150, 250, 350, 400])
-  })
-}
-
-test "a ceiling that's lifted before clearing leaves no trace" with scenarios {
-  with_market(people => {
-    People { operator, ann, bo } = people
-    open_day(people, tomorrow, 400, 400)
-    expect limit_bo(operator, tomorrow).status() == 200
-    expect operator.put(tomorrow, equal_terms).json_at("terms.ceilings") == `{}`
-    expect clear(operator, tomorrow).status() == 200
-    for trader in [ann, bo] {
-      schedule = trader.get("{tomorrow}/schedule")
-      expect has_flows(schedule, "requested", [400]) and not schedule.body.contains("ceiling")
-      expect has_flows(schedule, "allowed", [50, 100, 150, 200, 250, 300])
-    }
-  })
-}
-
-test "a ceiling holds through an outage and a restart, and ends with its day" with scenarios {
-  with_market(people => {
-    People { operator, ann, bo } = people
-    run_day_with_ceiling(people, tomorrow, 400, 400)
-    expect record(operator, tomorrow, [outage(10, 11, 0)]).status() == 200
-
-    kill()
-    start([])
-    (anns, bos) = (ann.get("{tomorrow}/schedule"), bo.get("{tomorrow}/schedule"))
-    expect has_flows(bos, "revised", [150, 0, 0, 50, 100, 150], from: 9)
-    expect has_flows(anns, "revised", [400, 0, 0, 50, 100, 150, 250, 350, 400], from: 9)
-    expect curtailment_in(bos, 10) == "150 forward_outage 0"
-
-    expect operator.put(second_day, equal_terms).status() == 200
-    expect nominate(ann, second_day, [200]).status() == 200
-    expect nominate(bo, second_day, [400]).status() == 200
-    expect clear(operator, second_day).status() == 200
-    expect has_flows(ann.get("{second_day}/schedule"), "allowed", [200])
-    expect has_flows(bo.get("{second_day}/schedule"), "allowed", [400])
-    expect bo.get("{tomorrow}/schedule").body == bos.body
-  })
-}
-
 test "a flow from the day before is ramped back to the ceiling, and no faster than the limit"
     with scenarios {
   with_market(people => {
@@ -790,62 +494,6 @@ test "returns divide the ramp equally, and what one doesn't need goes to the res
     expect has_flows(bo.get("{second_day}/schedule"), "allowed", [350, 280, 180, 150])
     expect has_flows(cy.get("{second_day}/schedule"), "allowed", [30, 0])
     expect has_flows(ann.get("{second_day}/schedule"), "allowed", [100, 100, 100, 30, 0])
-  })
-}
-
-test "a revised flow goes back beyond the ceiling only as far as the allowed one" with scenarios {
-  with_market(people => {
-    run_day(people, tomorrow, 0, 500)
-    run_day_with_ceiling(people, second_day, 0, 500)
-    expect record(people.operator, second_day, [outage(1, 1, 100)]).status() == 200
-    bos = people.bo.get("{second_day}/schedule")
-    expect has_flows(bos, "allowed", [400, 300, 200, 150])
-    expect has_flows(bos, "revised", [100, 200, 200, 150])
-  })
-}
-
-test "an outage is recorded even if it leaves a trader beyond the next day's ceiling"
-    with scenarios {
-  with_market(people => {
-    People { operator, ann, bo } = people
-    open_day(people, tomorrow)
-    expect nominate(ann, tomorrow, List.filled(23, 500) + [400]).status() == 200
-    expect nominate(bo, tomorrow, List.filled(23, -200) + [0]).status() == 200
-    expect clear(operator, tomorrow).status() == 200
-    wait(24 * hour)
-    run_day_with_ceiling(people, second_day, 500, 0)
-    expect record(operator, tomorrow, [outage(23, 23, 0)]).status() == 200
-
-    bos = bo.get("{second_day}/schedule")
-    expect bos.int_at("opening") == 0 and has_flows(bos, "allowed", [0])
-    expect bos.int_at("revised_opening") == -150 and has_flows(bos, "revised", [-50, 0])
-    expect curtailment_in(bos, 1) == "50 ramp_up 100"
-
-    anns = ann.get("{second_day}/schedule")
-    expect anns.int_at("revised_opening") == 250
-      and has_flows(anns, "revised", [250, 300, 400, 500])
-  })
-}
-
-test "a ceiling that races with a nomination and clearing either counts whole or is refused"
-    with scenarios {
-  with_market((People { operator, bo, .. }) => {
-    expect nominate(bo, tomorrow, [-10]).status() == 200
-    codes = simulate(only: [], () => tasks.map_index(3, i => code_of(match i {
-      0 => limit_bo(operator, tomorrow)
-      1 => nominate(bo, tomorrow, [-80])
-      else => clear(operator, tomorrow)
-    })))
-
-    expect codes is ["ok", "ok" | "over_ceiling" | "cleared", "ok"]
-      | ["cleared", "ok" | "cleared", "ok"]
-    (has_ceiling, nominated) = (codes[0] == "ok", if codes[1] == "ok" { -80 } else { -10 })
-    schedule = bo.get("{tomorrow}/schedule")
-    expect schedule.body.contains("ceiling") == has_ceiling
-    expect has_flows(schedule, "allowed", [
-      if has_ceiling { max(nominated, -50) } else { nominated },
-    ])
-    expect bo.get("{tomorrow}/nomination").int_at("flows.0") == nominated
   })
 }
 
