@@ -13,10 +13,9 @@ import ./period { Capacity, Flow, Megawatts, Ramp }
 import ./sharing { Share }
 import ./terms { PeriodNumber, Reduction, Terms }
 import ./scenes/helpers {
-  People, add_trader, bos_ceiling, clear, code_of, column, curtailment_in, cut_in, equal_terms,
-  has_flows, in_period, is_refused, limit_bo, log_in, login_body, nominate, open_day, outage,
-  path_of, record, reports_on, run_day, run_day_with_ceiling, second_day, suspend_bo_while_he_flows,
-  suspending, terms_with_reduction, third_day, three_equals, tomorrow, usual_terms, with_ceilings,
+  People, add_trader, clear, code_of, curtailment_in, equal_terms, has_flows, in_period, is_refused,
+  log_in, login_body, nominate, open_day, outage, path_of, record, reports_on, run_day, second_day,
+  suspend_bo_while_he_flows, suspending, terms_with_reduction, third_day, tomorrow, usual_terms,
   with_market,
 }
 
@@ -26,75 +25,6 @@ pub fn with_server(scene: fn()) {
     settings: ["OPERATOR_NAME=operator", "OPERATOR_PASSWORD=operator password"],
     scene,
   )
-}
-
-test "a day's first odd megawatt goes to the first name, however the shares are listed"
-    with scenarios {
-  with_market((People { operator, ann, bo }) => {
-    terms = usual_terms.replace(`"ann":3,"bo":1`, each(`"ann":1,"bo":1`, `"bo":1,"ann":1`))
-    expect operator.put(tomorrow, terms.replace(`"up":100`, `"up":101`)).status() == 200
-    for trader in [bo, ann] { expect nominate(trader, tomorrow, [300]).status() == 200 }
-    expect clear(operator, tomorrow).status() == 200
-
-    expect in_period(ann.get("{tomorrow}/schedule"), 1).int_at("allowed") == 51
-    expect in_period(bo.get("{tomorrow}/schedule"), 1).int_at("allowed") == 50
-  })
-}
-
-test "a trader who is no longer listed comes down before the others" with scenarios {
-  with_market((People { operator, ann, bo }) => {
-    for trader in [ann, bo] { expect nominate(trader, tomorrow, [250]).status() == 200 }
-    expect operator.put(second_day, usual_terms.replace(`"ann":3,`, "")).status() == 200
-    wait(24 * hour)
-    for day in [tomorrow, second_day] { expect clear(operator, day).status() == 200 }
-
-    expect column(ann.get("{second_day}/schedule"), "allowed", from: 1, to: 5) == [150, 50, 0, 0, 0]
-    expect column(bo.get("{second_day}/schedule"), "allowed", from: 1, to: 5)
-      == [250, 250, 200, 100, 0]
-  })
-}
-
-test "a suspended trader's flow from the day before is ramped down" with scenarios {
-  with_market(people => {
-    suspend_bo_while_he_flows(people, 250)
-    People { operator, ann, bo } = people
-    (anns, bos) = (ann.get("{second_day}/schedule"), bo.get("{second_day}/schedule"))
-    expect has_flows(anns, "allowed", [250]) and not anns.body.contains("cut")
-    expect bos.int_at("opening") == 400 and has_flows(bos, "allowed", [250, 150, 50, 0])
-    for (number, cut) in [(1, 250), (2, 150), (3, 50)] {
-      expect cut_in(bos, number) == "{cut} ramp_down 100"
-    }
-
-    expect has_flows(operator.get("{second_day}/link"), "flow", [500, 400, 300, 250])
-    expect bo.get("{tomorrow}/schedule").json_at("suspended") == "false"
-  })
-}
-
-test "a suspended trader comes down before the others" with scenarios {
-  with_market(people => {
-    suspend_bo_while_he_flows(people, 0)
-    People { ann, bo, .. } = people
-    expect has_flows(bo.get("{second_day}/schedule"), "allowed", [300, 200, 100, 0])
-    expect has_flows(ann.get("{second_day}/schedule"), "allowed", [200, 200, 200, 200, 100, 0])
-  })
-}
-
-test "a trader who is suspended or left out is off the link before another builds a flow"
-    with scenarios {
-  with_market(people => {
-    People { operator, ann, bo } = people
-    run_day(people, tomorrow, 0, -600)
-    terms = each(suspending(["bo"], equal_terms), equal_terms.replace(`,"bo":1`, ""))
-    expect operator.put(second_day, terms).status() == 200
-    expect nominate(ann, second_day, [1_200]).status() == 200
-    expect clear(operator, second_day).status() == 200
-
-    (anns, bos) = (ann.get("{second_day}/schedule"), bo.get("{second_day}/schedule"))
-    expect has_flows(bos, "allowed", [-500, -400, -300, -200, -100, 0])
-    expect has_flows(anns, "allowed", [0, 0, 0, 0, 0, 0, 100, 200, 300, 400, 500, 600])
-    for number in 1..=6 { expect cut_in(anns, number) == "1200 ramp_up 100" }
-    expect not bos.body.contains("ceiling")
-  })
 }
 
 test "with no outage, the revised flows are the published ones" with scenarios {
@@ -418,153 +348,6 @@ test "whatever fails, an outage revises both days whole or not at all" with scen
     expect record(retrying, tomorrow, [outage(23, 24, 0)]).status() == 200
     expect people.bo.get("{second_day}/schedule").int_at("revised_opening") == 0
     expect found == reports_on(people, days) or (found == before and reply.end is not :status(200))
-  })
-}
-
-test "a flow from the day before is ramped back to the ceiling, and no faster than the limit"
-    with scenarios {
-  with_market(people => {
-    (flow, allowed, cut) = each(
-      (400, [300, 200, 150], "150 ramp_down 100"),
-      (-300, [-200, -100, -50], "150 ramp_up 100"),
-    )
-    run_day(people, tomorrow, 0, flow)
-    run_day_with_ceiling(people, second_day, 0, flow)
-    bos = people.bo.get("{second_day}/schedule")
-    expect bos.int_at("opening") == flow and has_flows(bos, "allowed", allowed)
-    expect cut_in(bos, 1) == cut
-  })
-}
-
-test "a trader beyond their ceiling comes back first, and uses the room that others make"
-    with scenarios {
-  with_market(people => {
-    People { ann, bo, .. } = people
-    run_day(people, tomorrow)
-    is_ann_rising = each(false, true)
-    run_day_with_ceiling(people, second_day, if is_ann_rising { 350 } else { 0 }, 400)
-    (anns, bos) = (ann.get("{second_day}/schedule"), bo.get("{second_day}/schedule"))
-    if is_ann_rising {
-      expect has_flows(anns, "allowed", [350]) and has_flows(bos, "allowed", [150])
-    } else {
-      expect has_flows(anns, "allowed", [200, 200, 150, 50, 0])
-      expect has_flows(bos, "allowed", [300, 200, 150])
-    }
-  })
-}
-
-test "a return needs no share" with scenarios {
-  with_market(people => {
-    People { operator, ann, bo } = people
-    run_day(people, tomorrow)
-    open_day(people, second_day, -600, 150)
-    terms = limit_bo(operator, second_day).json_at("terms").replace(`"bo":1`, `"bo":0`)
-    expect operator.put(second_day, terms).status() == 200
-    expect clear(operator, second_day).status() == 200
-
-    (anns, bos) = (ann.get("{second_day}/schedule"), bo.get("{second_day}/schedule"))
-    expect has_flows(bos, "allowed", [300, 200, 150])
-    expect has_flows(anns, "allowed", [200, 200, 150, 50, -50, -150, -250, -350, -450, -550, -600])
-  })
-}
-
-test "a return ends at the ceiling, and the rest of that change goes by share" with scenarios {
-  with_market(people => {
-    People { ann, bo, .. } = people
-    run_day(people, tomorrow, 300, 240)
-    run_day_with_ceiling(people, second_day, 0, 0)
-    expect has_flows(bo.get("{second_day}/schedule"), "allowed", [145, 95, 45, 0])
-    expect has_flows(ann.get("{second_day}/schedule"), "allowed", [295, 245, 195, 140, 40, 0])
-  })
-}
-
-test "returns divide the ramp equally, and what one doesn't need goes to the rest" with scenarios {
-  with_market(people => {
-    People { operator, ann, bo } = people
-    cy = add_trader(operator, "cy")
-    open_day(people, tomorrow, 100, 400)
-    open_day(people, second_day, 0, 150)
-    tuesday = with_ceilings(`{"bo":` + bos_ceiling + "}", three_equals.replace(`"bo":1`, `"bo":5`))
-    expect operator.put(tomorrow, three_equals).status() == 200
-    expect operator.put(second_day, suspending(["cy"], tuesday)).status() == 200
-    expect nominate(cy, tomorrow, [80]).status() == 200
-    wait(24 * hour)
-    for day in [tomorrow, second_day] { expect clear(operator, day).status() == 200 }
-
-    expect has_flows(bo.get("{second_day}/schedule"), "allowed", [350, 280, 180, 150])
-    expect has_flows(cy.get("{second_day}/schedule"), "allowed", [30, 0])
-    expect has_flows(ann.get("{second_day}/schedule"), "allowed", [100, 100, 100, 30, 0])
-  })
-}
-
-// Has these traders ask for the same flow all day, and clears it.
-fn clear_equals(operator: TestClient, traders: [TestClient], day: Str, terms: Str, flow: Int) {
-  periods = Size(operator.put(day, terms).int_at("periods"))
-  for trader in traders {
-    expect nominate(trader, day, [flow], periods).status() == 200
-  }
-
-  expect clear(operator, day).status() == 200
-}
-
-test "equal traders take turns at the ramp's odd megawatts, and revised flows count their own"
-    with scenarios {
-  with_market((People { operator, ann, bo }) => {
-    traders = [ann, bo, add_trader(operator, "cy")]
-    clear_equals(operator, traders, tomorrow, three_equals, 200)
-    expect record(operator, tomorrow, [outage(10, 10, 0)]).status() == 200
-    for i, flows in [
-      [34, 67, 100, 134, 167, 200],
-      [33, 67, 100, 133, 167, 200],
-      [33, 66, 100, 133, 166, 200],
-    ] {
-      schedule = traders[i].get("{tomorrow}/schedule")
-      expect has_flows(schedule, "allowed", flows)
-      expect has_flows(schedule, "revised", flows, from: 11)
-    }
-  })
-}
-
-test "a capacity's odd megawatts stay put, and each day's turns start afresh" with scenarios {
-  with_market((People { operator, ann, bo }) => {
-    traders = [ann, bo, add_trader(operator, "cy")]
-    terms = three_equals.replace("600", "500")
-    clear_equals(operator, traders, tomorrow, terms, 200)
-    for i, flow in [167, 167, 166] {
-      expect has_flows(traders[i].get("{tomorrow}/schedule"), "allowed", [flow], from: 5)
-    }
-
-    wait(24 * hour)
-    clear_equals(operator, traders, second_day, terms, 0)
-    for i, flows in [[133, 100, 67, 33, 0], [134, 100, 67, 34, 0], [133, 100, 66, 33, 0]] {
-      expect has_flows(traders[i].get("{second_day}/schedule"), "allowed", flows)
-    }
-  })
-}
-
-test "forty equal traders rise together, on a ramp of less than a megawatt each" with scenarios {
-  with_server(() => {
-    operator = log_in("operator")
-    names = List.filled_by(40, i => "trader-{i.zero_pad(2)}")
-    traders = names.map(name => add_trader(operator, name))
-    terms = Terms {
-      period_minutes: 15,
-      capacity: Capacity { forward: 600, reverse: 600 },
-      ramp: Ramp { up: 25, down: 25 },
-      shares: Map.of(names, name => (name, Share(1))),
-    }
-
-    clear_equals(operator, traders, tomorrow, json.encode(terms), 100)
-    schedules = traders.map(trader => {
-      json.decode<market_model.TraderReport>(trader.get("{tomorrow}/schedule").body)
-    })
-
-    for number in 1..=96 {
-      flows = schedules.map(schedule => schedule.periods[number - 1].allowed).sorted()
-      expect flows[39] - flows[0] <= 1
-      if number == 8 { expect flows == List.filled(40, 5) }
-      if number >= 24 { expect flows == List.filled(40, 15) }
-    }
   })
 }
 

@@ -1,0 +1,96 @@
+// Who gets a megawatt that the shares leave over.
+import json
+import server/scenarios { TestClient, hour, wait }
+import ../main { with_server }
+import ../market_model
+import ../period { Capacity, Ramp }
+import ../sharing { Share }
+import ../terms { Terms }
+import ./helpers {
+  People, add_trader, clear, has_flows, in_period, log_in, nominate, outage, record, second_day,
+  three_equals, tomorrow, usual_terms, with_market,
+}
+
+test "a day's first odd megawatt goes to the first name, however the shares are listed"
+    with scenarios {
+  with_market((People { operator, ann, bo }) => {
+    terms = usual_terms.replace(`"ann":3,"bo":1`, each(`"ann":1,"bo":1`, `"bo":1,"ann":1`))
+    expect operator.put(tomorrow, terms.replace(`"up":100`, `"up":101`)).status() == 200
+    for trader in [bo, ann] { expect nominate(trader, tomorrow, [300]).status() == 200 }
+    expect clear(operator, tomorrow).status() == 200
+
+    expect in_period(ann.get("{tomorrow}/schedule"), 1).int_at("allowed") == 51
+    expect in_period(bo.get("{tomorrow}/schedule"), 1).int_at("allowed") == 50
+  })
+}
+
+// Has these traders ask for the same flow all day, and clears it.
+fn clear_equals(operator: TestClient, traders: [TestClient], day: Str, terms: Str, flow: Int) {
+  periods = Size(operator.put(day, terms).int_at("periods"))
+  for trader in traders {
+    expect nominate(trader, day, [flow], periods).status() == 200
+  }
+
+  expect clear(operator, day).status() == 200
+}
+
+test "equal traders take turns at the ramp's odd megawatts, and revised flows count their own"
+    with scenarios {
+  with_market((People { operator, ann, bo }) => {
+    traders = [ann, bo, add_trader(operator, "cy")]
+    clear_equals(operator, traders, tomorrow, three_equals, 200)
+    expect record(operator, tomorrow, [outage(10, 10, 0)]).status() == 200
+    for i, flows in [
+      [34, 67, 100, 134, 167, 200],
+      [33, 67, 100, 133, 167, 200],
+      [33, 66, 100, 133, 166, 200],
+    ] {
+      schedule = traders[i].get("{tomorrow}/schedule")
+      expect has_flows(schedule, "allowed", flows)
+      expect has_flows(schedule, "revised", flows, from: 11)
+    }
+  })
+}
+
+test "a capacity's odd megawatts stay put, and each day's turns start afresh" with scenarios {
+  with_market((People { operator, ann, bo }) => {
+    traders = [ann, bo, add_trader(operator, "cy")]
+    terms = three_equals.replace("600", "500")
+    clear_equals(operator, traders, tomorrow, terms, 200)
+    for i, flow in [167, 167, 166] {
+      expect has_flows(traders[i].get("{tomorrow}/schedule"), "allowed", [flow], from: 5)
+    }
+
+    wait(24 * hour)
+    clear_equals(operator, traders, second_day, terms, 0)
+    for i, flows in [[133, 100, 67, 33, 0], [134, 100, 67, 34, 0], [133, 100, 66, 33, 0]] {
+      expect has_flows(traders[i].get("{second_day}/schedule"), "allowed", flows)
+    }
+  })
+}
+
+test "forty equal traders rise together, on a ramp of less than a megawatt each" with scenarios {
+  with_server(() => {
+    operator = log_in("operator")
+    names = List.filled_by(40, i => "trader-{i.zero_pad(2)}")
+    traders = names.map(name => add_trader(operator, name))
+    terms = Terms {
+      period_minutes: 15,
+      capacity: Capacity { forward: 600, reverse: 600 },
+      ramp: Ramp { up: 25, down: 25 },
+      shares: Map.of(names, name => (name, Share(1))),
+    }
+
+    clear_equals(operator, traders, tomorrow, json.encode(terms), 100)
+    schedules = traders.map(trader => {
+      json.decode<market_model.TraderReport>(trader.get("{tomorrow}/schedule").body)
+    })
+
+    for number in 1..=96 {
+      flows = schedules.map(schedule => schedule.periods[number - 1].allowed).sorted()
+      expect flows[39] - flows[0] <= 1
+      if number == 8 { expect flows == List.filled(40, 5) }
+      if number >= 24 { expect flows == List.filled(40, 15) }
+    }
+  })
+}
