@@ -3,7 +3,8 @@ import random
 import server/scenarios { TestClient, anonymous, as_user, kill, start }
 import ../main { with_server }
 import ./helpers {
-  People, add_trader, is_refused, log_in, login_body, nominate, tomorrow, usual_terms, with_market,
+  People, add_trader, is_refused, log_in, login_body, nominate, set_terms, tomorrow, unequal_terms,
+  with_market,
 }
 
 test "only the operator adds traders, and they survive a crash" with scenarios {
@@ -43,18 +44,18 @@ test "a start that adds an operator shuts out the first for good, and no other s
     first = as_user("operator").with_login(operator.post("/password", change))
     for name in ["ann", "operator"] {
       start(["OPERATOR_NAME={name}", "OPERATOR_PASSWORD=another password"])
-      expect first.put(tomorrow, usual_terms).status() == 200
-      expect ann.put(tomorrow, usual_terms).status() == 403
+      expect set_terms(first, tomorrow, unequal_terms).status() == 200
+      expect set_terms(ann, tomorrow, unequal_terms).status() == 403
     }
 
     for name in ["second", "operator", ""] {
       restart_with_operator(name)
-      expect first.put(tomorrow, usual_terms).status() == 401
+      expect set_terms(first, tomorrow, unequal_terms).status() == 401
       expect first.get(tomorrow).status() == 401
       login = anonymous().post("/login", `{"name":"operator","password":"only the thief knows"}`)
       expect is_refused(login, 403, "shut_out")
       expect anonymous().post("/login", login_body("operator")).status() == 401
-      expect log_in("second").put(tomorrow, usual_terms).status() == 200
+      expect set_terms(log_in("second"), tomorrow, unequal_terms).status() == 200
       expect ann.get(tomorrow).status() == 200
     }
   })
@@ -86,7 +87,7 @@ test "after any starts, the traders and the latest operator are let in, and nobo
       latest = operators.size - 1
       for (replaced, sessions) in operators[..latest] { expect_shut_out(replaced, sessions) }
       for session in operators[latest].1 {
-        expect session.put(tomorrow, usual_terms).status() == 200
+        expect set_terms(session, tomorrow, unequal_terms).status() == 200
       }
 
       for trader in [ann, log_in("bo")] { expect nominate(trader, tomorrow, [1]).status() == 200 }

@@ -8,11 +8,17 @@ import ../market_model { Market }
 import ../period { Capacity, Flow, Megawatts, Ramp }
 import ../sharing { Share }
 import ../terms { PeriodNumber, Reduction, Terms }
-import ./helpers {
-  add_trader, clear, code_of, equal_terms, log_in, nominate, path_of, tomorrow, usual_terms,
-}
+import ./helpers { add_trader, clear, code_of, log_in, nominate, path_of, tomorrow }
 
 const last_date = 7
+
+// This ramp is wide enough for any flow here.
+const easy_terms = Terms {
+  period_minutes: 60,
+  capacity: Capacity { forward: 9, reverse: 9 },
+  ramp: Ramp { up: 100, down: 100 },
+  shares: Map.of_pairs([("ann", 3), ("bo", 1)]),
+}
 
 fn pick(edit rng: Rng, choices: [Megawatts]) -> Megawatts { choices[rng.below(choices.size)] }
 
@@ -145,14 +151,11 @@ fn Replay.take_random_step(edit self, edit rng: Rng) {
   }
 }
 
-// Whatever terms were accepted, the operator can clear each day in turn. A day that has none gets a
-// ramp that's wide enough for any flow.
+// Whatever terms were accepted, the operator can clear each day in turn.
 fn Replay.clear_the_rest(edit self, edit rng: Rng) {
   for date in max(@model.last_cleared + 1, 2)..=last_date {
     if @model.today < date { @wait_a_day() }
-    if not @model.terms.has(date) {
-      @set_terms(date, json.decode<Terms>(usual_terms.replace("600", "9").replace("500", "9")))
-    }
+    if not @model.terms.has(date) { @set_terms(date, easy_terms) }
 
     @clear(date)
     expect @model.last_cleared == date
@@ -196,7 +199,12 @@ test "the model too refuses a withdrawal that would leave the next day with no r
     operator = log_in("operator")
     traders = market_model.traders.map(name => add_trader(operator, name))
     var replay = Replay { operator, traders }
-    terms = json.decode<Terms>(equal_terms.replace("600", "9").replace(`"down":100`, `"down":0`))
+    terms = Terms {
+      ..easy_terms,
+      ramp: Ramp { up: 100, down: 0 },
+      shares: Map.of_pairs([("ann", 1), ("bo", 1)]),
+    }
+
     for date in 2..=3 { replay.set_terms(date, terms) }
     expect code_of(nominate(traders[0], tomorrow, [8]))
       == replay.model.nominate(2, "ann", List.filled(24, 8))

@@ -3,21 +3,22 @@ import json
 import tasks
 import server/scenarios { hour, kill, start, wait }
 import ./helpers {
-  People, add_trader, bos_ceiling, clear, code_of, curtailment_in, cut_in, equal_terms, has_flows,
-  in_period, is_refused, limit_bo, nominate, open_day, outage, record, run_day,
-  run_day_with_ceiling, second_day, tomorrow, usual_terms_shown, with_ceilings, with_market,
+  Capacity, People, Terms, add_trader, as_shown, bos_ceiling, clear, code_of, curtailment_in,
+  cut_in, equal_terms, has_flows, in_period, is_refused, limit_bo, nominate, open_day, outage,
+  record, run_day, run_day_with_ceiling, second_day, set_terms, tomorrow, unequal_terms,
+  with_market,
 }
 
 test "everyone can read a day's ceilings, and only the operator sets them" with scenarios {
   with_market((People { operator, ann, bo }) => {
     expect limit_bo(bo, tomorrow).status() == 403
-    expect limit_bo(operator, tomorrow).json_at("terms.ceilings.bo") == bos_ceiling
+    expect limit_bo(operator, tomorrow).json_at("terms.ceilings.bo") == json.encode(bos_ceiling)
     for reader in [operator, ann, bo, add_trader(operator, "cy")] {
       expect reader.get(tomorrow).json_at("terms.ceilings") == `{"bo":{"forward":150,"reverse":50}}`
     }
 
     expect clear(operator, tomorrow).status() == 200
-    expect is_refused(operator.put(tomorrow, equal_terms), 409, "cleared")
+    expect is_refused(set_terms(operator, tomorrow, equal_terms), 409, "cleared")
   })
 }
 
@@ -25,24 +26,32 @@ test "bad ceilings are refused, and change no terms" with scenarios {
   with_market((People { operator, .. }) => {
     _ = add_trader(operator, "cy")
     for name in ["cy", "nobody", "Bo", ""] {
-      ceilings = `{"ann":LIMITS,"NAME":LIMITS}`.replace("NAME", name).replace("LIMITS", bos_ceiling)
-      refusal = operator.put(tomorrow, with_ceilings(ceilings, equal_terms))
-      expect is_refused(refusal, 400, "bad_ceiling")
+      terms = Terms {
+        ..equal_terms,
+        ceilings: Map.of_pairs([("ann", bos_ceiling), (name, bos_ceiling)]),
+      }
+
+      expect is_refused(set_terms(operator, tomorrow, terms), 400, "bad_ceiling")
     }
 
-    for bad in [
-      bos_ceiling.replace("150", "-1"),
-      bos_ceiling.replace("150", "100001"),
-      bos_ceiling.replace(":50", ":-1"),
-      bos_ceiling.replace(":50", ":100001"),
-      `{"forward":150}`,
-      "null",
-      bos_ceiling + `,"bo":{"forward":600,"reverse":600}`,
+    for bad in [-1, 100_001] {
+      expect limit_bo(operator, tomorrow, Capacity { forward: bad, reverse: 50 }).status() == 400
+      expect limit_bo(operator, tomorrow, Capacity { forward: 150, reverse: bad }).status() == 400
+    }
+
+    for malformed in [
+      `{"bo":{"forward":150}}`,
+      `{"bo":null}`,
+      `{"bo":{"forward":150,"reverse":50},"bo":{"forward":600,"reverse":600}}`,
     ] {
-      expect limit_bo(operator, tomorrow, bad).status() == 400
+      body = `{"period_minutes":60,"capacity":{"forward":600,"reverse":600},"reductions":[],`
+        + `"ramp":{"up":100,"down":100},"shares":{"ann":1,"bo":1},"ceilings":`
+        + malformed
+        + "}"
+      expect operator.put(tomorrow, body).status() == 400
     }
 
-    expect operator.get(tomorrow).json_at("terms") == usual_terms_shown
+    expect operator.get(tomorrow).json_at("terms") == as_shown(unequal_terms)
   })
 }
 
@@ -59,17 +68,16 @@ test "a nomination that's beyond the trader's own ceiling for that day is refuse
     }
 
     expect nominate(ann, tomorrow, [100_000]).status() == 200
-    expect operator.put(second_day, equal_terms).status() == 200
+    expect set_terms(operator, second_day, equal_terms).status() == 200
     expect nominate(bo, second_day, [151]).status() == 200
   })
 }
 
 test "every other refusal of a nomination comes before the ceiling's" with scenarios {
   with_market((People { operator, bo, .. }) => {
-    terms = limit_bo(operator, tomorrow).json_at("terms")
+    terms = json.decode_strict<Terms>(limit_bo(operator, tomorrow).json_at("terms"))
     expect is_refused(nominate(bo, tomorrow, [151], 23), 400, "wrong_period_count")
-    expect operator.put(tomorrow, terms.replace(`"suspended":[]`, `"suspended":["bo"]`)).status()
-      == 200
+    expect set_terms(operator, tomorrow, Terms { ..terms, suspended: ["bo"] }).status() == 200
     expect is_refused(nominate(bo, tomorrow, [151]), 403, "suspended")
 
     expect limit_bo(operator, tomorrow).status() == 200
@@ -82,7 +90,7 @@ test "every other refusal of a nomination comes before the ceiling's" with scena
 
 test "a ceiling of 0 lets a trader nominate only zeros" with scenarios {
   with_market((People { operator, bo, .. }) => {
-    expect limit_bo(operator, tomorrow, `{"forward":0,"reverse":0}`).status() == 200
+    expect limit_bo(operator, tomorrow, Capacity { forward: 0, reverse: 0 }).status() == 200
     expect nominate(bo, tomorrow, [0]).status() == 200
     for flow in [1, -1] {
       expect is_refused(nominate(bo, tomorrow, [flow]), 400, "over_ceiling")
@@ -119,7 +127,7 @@ test "an earlier nomination is kept, but counts only up to the ceiling" with sce
     link = operator.get("{tomorrow}/link")
     expect has_flows(link, "requested", [750])
     expect has_flows(link, "flow", [100, 200, 300, 400, 500, 600])
-    expect bos.json_at("ceiling") == bos_ceiling and not anns.body.contains("ceiling")
+    expect bos.json_at("ceiling") == json.encode(bos_ceiling) and not anns.body.contains("ceiling")
     expect operator.get("{tomorrow}/schedules/bo").body == bos.body
     expect bo.get("{tomorrow}/nomination").json_at("flows")
       == json.encode(List.filled(24, nominated))
@@ -141,7 +149,7 @@ test "a ceiling that's lifted before clearing leaves no trace" with scenarios {
     People { operator, ann, bo } = people
     open_day(people, tomorrow, 400, 400)
     expect limit_bo(operator, tomorrow).status() == 200
-    expect operator.put(tomorrow, equal_terms).json_at("terms.ceilings") == `{}`
+    expect set_terms(operator, tomorrow, equal_terms).json_at("terms.ceilings") == `{}`
     expect clear(operator, tomorrow).status() == 200
     for trader in [ann, bo] {
       schedule = trader.get("{tomorrow}/schedule")
@@ -155,7 +163,7 @@ test "a ceiling holds through an outage and a restart, and ends with its day" wi
   with_market(people => {
     People { operator, ann, bo } = people
     run_day_with_ceiling(people, tomorrow, 400, 400)
-    expect record(operator, tomorrow, [outage(10, 11, 0)]).status() == 200
+    expect record(operator, tomorrow, [outage(from: 10, to: 11, forward: 0)]).status() == 200
 
     kill()
     start([])
@@ -164,7 +172,7 @@ test "a ceiling holds through an outage and a restart, and ends with its day" wi
     expect has_flows(anns, "revised", [400, 0, 0, 50, 100, 150, 250, 350, 400], from: 9)
     expect curtailment_in(bos, 10) == "150 forward_outage 0"
 
-    expect operator.put(second_day, equal_terms).status() == 200
+    expect set_terms(operator, second_day, equal_terms).status() == 200
     expect nominate(ann, second_day, [200]).status() == 200
     expect nominate(bo, second_day, [400]).status() == 200
     expect clear(operator, second_day).status() == 200
@@ -178,7 +186,8 @@ test "a revised flow goes back beyond the ceiling only as far as the allowed one
   with_market(people => {
     run_day(people, tomorrow, 0, 500)
     run_day_with_ceiling(people, second_day, 0, 500)
-    expect record(people.operator, second_day, [outage(1, 1, 100)]).status() == 200
+    expect record(people.operator, second_day, [outage(from: 1, to: 1, forward: 100)]).status()
+      == 200
     bos = people.bo.get("{second_day}/schedule")
     expect has_flows(bos, "allowed", [400, 300, 200, 150])
     expect has_flows(bos, "revised", [100, 200, 200, 150])
@@ -195,7 +204,7 @@ test "an outage is recorded even if it leaves a trader beyond the next day's cei
     expect clear(operator, tomorrow).status() == 200
     wait(24 * hour)
     run_day_with_ceiling(people, second_day, 500, 0)
-    expect record(operator, tomorrow, [outage(23, 23, 0)]).status() == 200
+    expect record(operator, tomorrow, [outage(from: 23, to: 23, forward: 0)]).status() == 200
 
     bos = bo.get("{second_day}/schedule")
     expect bos.int_at("opening") == 0 and has_flows(bos, "allowed", [0])

@@ -2,8 +2,8 @@
 import tasks
 import server/scenarios { hour, wait }
 import ./helpers {
-  People, clear, column, in_period, is_refused, nominate, second_day, third_day, tomorrow,
-  usual_terms, with_market,
+  People, Terms, clear, column, equal_shares, in_period, is_refused, nominate, second_day,
+  set_terms, third_day, tomorrow, unequal_terms, with_market,
 }
 
 test "clearing publishes the link's schedule, and makes the day final" with scenarios {
@@ -23,7 +23,11 @@ test "clearing publishes the link's schedule, and makes the day final" with scen
 
     expect is_refused(clear(operator, tomorrow), 409, "cleared")
     expect is_refused(nominate(ann, tomorrow, [1]), 409, "cleared")
-    expect is_refused(operator.put(each(tomorrow, "/days/2027-03-01"), usual_terms), 409, "cleared")
+    expect is_refused(
+      set_terms(operator, each(tomorrow, "/days/2027-03-01"), unequal_terms),
+      409,
+      "cleared",
+    )
   })
 }
 
@@ -33,7 +37,7 @@ test "days are cleared in order, and one is only skipped when nobody has a flow"
     expect nominate(ann, tomorrow, [50]).status() == 200
     expect nominate(bo, tomorrow, [-50]).status() == 200
     for day in [third_day, "/days/2027-03-06"] {
-      expect operator.put(day, usual_terms).status() == 200
+      expect set_terms(operator, day, unequal_terms).status() == 200
     }
 
     wait(96 * hour)
@@ -41,7 +45,7 @@ test "days are cleared in order, and one is only skipped when nobody has a flow"
     expect clear(operator, tomorrow).status() == 200
     expect is_refused(clear(operator, third_day), 409, "out_of_order")
 
-    expect operator.put(second_day, usual_terms).status() == 200
+    expect set_terms(operator, second_day, unequal_terms).status() == 200
     for day in [second_day, third_day, "/days/2027-03-06"] {
       expect clear(operator, day).status() == 200
     }
@@ -53,7 +57,8 @@ test "the ramp limit applies across midnight, even to a trader who is no longer 
   with_market((People { operator, ann, .. }) => {
     expect nominate(ann, tomorrow, [250]).status() == 200
     expect clear(operator, tomorrow).status() == 200
-    expect operator.put(second_day, usual_terms.replace(`"ann":3,`, "")).status() == 200
+    only_bo = Terms { ..unequal_terms, shares: equal_shares(["bo"]) }
+    expect set_terms(operator, second_day, only_bo).status() == 200
     expect is_refused(clear(operator, second_day), 409, "too_early")
 
     wait(24 * hour)
@@ -64,7 +69,7 @@ test "the ramp limit applies across midnight, even to a trader who is no longer 
 test "each trader starts from their own flow, so an easing change at midnight is kept"
     with scenarios {
   with_market((People { operator, ann, bo }) => {
-    expect operator.put(second_day, usual_terms).status() == 200
+    expect set_terms(operator, second_day, unequal_terms).status() == 200
     expect nominate(ann, tomorrow, [200]).status() == 200
     expect nominate(bo, tomorrow, [-120]).status() == 200
     expect nominate(ann, second_day, [150]).status() == 200

@@ -4,7 +4,10 @@ import server/access_test { Customer }
 import server/request_search
 import server/scenarios { hour, wait }
 import ../main { with_server }
-import ./helpers { clear, log_in, login_body, nominate, outage, record, tomorrow, usual_terms }
+import ./helpers {
+  Terms, clear, log_in, login_body, nominate, outage, path_of, record, set_terms, tomorrow,
+  unequal_terms,
+}
 
 // Both customers trade on the same days, so their accounts and the terms come first. The scene
 // starts two days on, so that some days can be cleared and others are still open.
@@ -15,9 +18,9 @@ fn with_two_customers(scene: fn()) {
       expect operator.post("/traders", login_body(name)).status() == 201
     }
 
-    terms = usual_terms.replace("ann", names[0]).replace("bo", names[1])
+    terms = Terms { ..unequal_terms, shares: Map.of_pairs([(names[0], 3), (names[1], 1)]) }
     for date in 2..=6 {
-      expect operator.put("/days/2027-03-0{date}", terms).status() == 200
+      expect set_terms(operator, path_of(date), terms).status() == 200
     }
 
     for name in names {
@@ -35,12 +38,12 @@ fn set_up_customer(name: Str) -> Customer {
 
   (operator, trader, spare) = (log_in("operator"), log_in(name), log_in(name))
   for date in 5..=6 {
-    expect nominate(trader, "/days/2027-03-0{date}", [-200]).status() == 200
+    expect nominate(trader, path_of(date), [-200]).status() == 200
   }
 
   // The key gives the second customer's set-up the first one's answer.
   expect clear(operator.with_header("idempotency-key", "clear"), tomorrow).status() == 200
-  expect record(operator, tomorrow, [outage(22, 23, 0)]).status() == 200
+  expect record(operator, tomorrow, [outage(from: 22, to: 23, forward: 0)]).status() == 200
   expect trader.get("{tomorrow}/schedule").status() == 200
   Customer {
     people: [trader],

@@ -1,7 +1,7 @@
 // What the scenes in this folder share. A scene runs the real server on a simulated network, disk
 // and clock, which starts on 2027-03-01 just after 09:00 UTC. Every helper numbers periods from 1,
 // as the API does.
-import json
+import json { Json }
 import server/scenarios { Reply, TestClient, anonymous, as_user, hour, wait }
 import ../main { with_server }
 
@@ -15,36 +15,67 @@ pub fn path_of(date: Int) -> Text { "/days/2027-03-{date.zero_pad(2)}" }
 
 // Terms
 
-pub const usual_terms =
-  `{"period_minutes":60,"capacity":{"forward":600,"reverse":500},"reductions":[],`
-    + `"ramp":{"up":100,"down":100},"shares":{"ann":3,"bo":1}}`
+// These aren't the server's own types, so that a scene can send a value that's out of range, leave
+// a field out by giving none, and notice if the server renames one.
+pub data Capacity is Json { forward: Int, reverse: Int }
+pub data Ramp { up: Int, down: Int }
 
-pub const equal_terms = usual_terms.replace("500", "600").replace(`"ann":3`, `"ann":1`)
-
-pub const three_equals = equal_terms.replace(`"bo":1`, `"bo":1,"cy":1`)
-
-// Adds the list to these terms.
-pub fn suspending(names: [Text], terms: Str) -> Text {
-  terms.trim_suffix("}") + `,"suspended":` + json.encode(names) + "}"
+pub data Reduction is Json {
+  first_period: Int,
+  last_period: Int,
+  forward: Int? = none,
+  reverse: Int? = none,
 }
 
-pub fn with_ceilings(ceilings: Str, terms: Str) -> Text {
-  terms.trim_suffix("}") + `,"ceilings":` + ceilings + "}"
+pub data Terms is Json {
+  period_minutes: Int,
+  capacity: Capacity,
+  reductions: List<Reduction> = [],
+  ramp: Ramp,
+  shares: Map<Text, Int>,
+  suspended: List<Text>? = none,
+  ceilings: Map<Text, Capacity>? = none,
 }
 
-// A reply always shows who is suspended and the ceilings, even if there are none.
-pub const usual_terms_shown = with_ceilings(`{}`, suspending([], usual_terms))
+pub const equal_terms = Terms {
+  period_minutes: 60,
+  capacity: Capacity { forward: 600, reverse: 600 },
+  ramp: Ramp { up: 100, down: 100 },
+  shares: Map.of_pairs([("ann", 1), ("bo", 1)]),
+}
 
-pub fn terms_with_reduction(reduction: Str) -> Text { usual_terms.replace("[]", "[{reduction}]") }
+// Under these, a mix-up of the two traders or the two directions shows.
+pub const unequal_terms = Terms {
+  ..equal_terms,
+  capacity: Capacity { forward: 600, reverse: 500 },
+  shares: Map.of_pairs([("ann", 3), ("bo", 1)]),
+}
 
-pub const bos_ceiling = `{"forward":150,"reverse":50}`
+pub const bos_ceiling = Capacity { forward: 150, reverse: 50 }
 
-pub fn outage(first: Int, last: Int, megawatts: Int, direction: Str = "forward") -> Text {
-  json.object()
-    .put("first_period", first)
-    .put("last_period", last)
-    .put(direction, megawatts)
-    .finish()
+pub fn equal_shares(names: [Text]) -> Map<Text, Int> { Map.of(names, name => (name, 1)) }
+
+// A reply always shows who is suspended and the ceilings, even if they were left out.
+pub fn as_shown(terms: Terms) -> Text {
+  json.encode(Terms {
+    ..terms,
+    suspended: terms.suspended else List<Text>(),
+    ceilings: terms.ceilings else Map<Text, Capacity>(),
+  })
+}
+
+// Returns a reduction or an outage. `direction` is "forward" or "reverse".
+pub fn one_way(direction: Str, from: Int, to: Int, megawatts: Int) -> Reduction {
+  periods = Reduction { first_period: from, last_period: to }
+  match direction {
+    "forward" => Reduction { ..periods, forward: megawatts }
+    "reverse" => Reduction { ..periods, reverse: megawatts }
+    else => panic("that isn't a direction")
+  }
+}
+
+pub fn outage(from: Int, to: Int, forward: Int) -> Reduction {
+  Reduction { first_period: from, last_period: to, forward }
 }
 
 // People
@@ -64,24 +95,30 @@ pub fn add_trader(operator: TestClient, name: Str) -> TestClient {
 
 pub data People { operator: TestClient, ann: TestClient, bo: TestClient }
 
-// Runs a scene in which Ann and Bo are traders, and tomorrow has the usual terms.
+// Runs a scene in which Ann and Bo are traders, and tomorrow has `unequal_terms`.
 pub fn with_market(scene: fn(People)) {
   with_server(() => {
     operator = log_in("operator")
     (ann, bo) = (add_trader(operator, "ann"), add_trader(operator, "bo"))
-    expect operator.put(tomorrow, usual_terms).status() == 200
+    expect set_terms(operator, tomorrow, unequal_terms).status() == 200
     scene(People { operator, ann, bo })
   })
 }
 
 // Requests
 
-pub fn suspend(operator: TestClient, day: Str, names: [Text]) -> Reply {
-  operator.put(day, suspending(names, equal_terms))
+pub fn set_terms(client: TestClient, day: Str, terms: Terms) -> Reply {
+  client.put(day, json.encode(terms))
 }
 
-pub fn limit_bo(operator: TestClient, day: Str, ceiling: Str = bos_ceiling) -> Reply {
-  operator.put(day, with_ceilings(`{"bo":` + ceiling + "}", equal_terms))
+// Sets `equal_terms`, with these traders suspended.
+pub fn suspend(client: TestClient, day: Str, names: List<Text>) -> Reply {
+  set_terms(client, day, Terms { ..equal_terms, suspended: names })
+}
+
+// Sets `equal_terms`, with a ceiling for Bo.
+pub fn limit_bo(client: TestClient, day: Str, ceiling: Capacity = bos_ceiling) -> Reply {
+  set_terms(client, day, Terms { ..equal_terms, ceilings: Map.of_pairs([("bo", ceiling)]) })
 }
 
 // Asks for these flows in a day's first periods, and for the last of them in the rest.
@@ -92,15 +129,15 @@ pub fn nominate(trader: TestClient, day: Str, first: [Int], periods: Size = 24) 
 
 pub fn clear(operator: TestClient, day: Str) -> Reply { operator.post("{day}/clear", "") }
 
-pub fn record(client: TestClient, day: Str, outages: [Text]) -> Reply {
-  client.put("{day}/outages", `{"outages":[` + outages.join(",") + "]}")
+pub fn record(client: TestClient, day: Str, outages: [Reduction]) -> Reply {
+  client.put("{day}/outages", json.object().put("outages", copy outages).finish())
 }
 
 // Whole days
 
 // Sets a day's terms, and has Ann and Bo ask for these flows all day.
 pub fn open_day(people: People, day: Str, anns: Int = 200, bos: Int = 400) {
-  expect people.operator.put(day, equal_terms).status() == 200
+  expect set_terms(people.operator, day, equal_terms).status() == 200
   expect nominate(people.ann, day, [anns]).status() == 200
   expect nominate(people.bo, day, [bos]).status() == 200
 }
@@ -124,7 +161,7 @@ pub fn run_day_with_ceiling(people: People, day: Str, anns: Int, bos: Int) {
 pub fn suspend_bo_while_he_flows(people: People, anns_request: Int) {
   People { operator, ann, bo } = people
   for (day, request) in [(tomorrow, 200), (second_day, anns_request)] {
-    expect operator.put(day, equal_terms).status() == 200
+    expect set_terms(operator, day, equal_terms).status() == 200
     expect nominate(ann, day, [request]).status() == 200
     expect nominate(bo, day, [400]).status() == 200
   }

@@ -2,8 +2,8 @@
 import time
 import server/scenarios { TestClient, anonymous, hour, wait }
 import ./helpers {
-  People, is_refused, log_in, login_body, nominate, third_day, tomorrow, usual_terms, with_ceilings,
-  with_market,
+  Capacity, People, Terms, is_refused, log_in, login_body, nominate, set_terms, third_day, tomorrow,
+  unequal_terms, with_market,
 }
 
 test "a year of terms and nominations fits in a day's idempotency keys, twice over" with scenarios {
@@ -11,7 +11,8 @@ test "a year of terms and nominations fits in a day's idempotency keys, twice ov
   with_market((People { operator, ann, .. }) => {
     for i in 0..2 * 366 {
       date = time.Date { year: 2027, month: 3, day: 2 }.plus_days(i % 366) else panic("it's 2027")
-      terms = operator.with_header("idempotency-key", "{i}").put("/days/{date}", usual_terms)
+      terms =
+        set_terms(operator.with_header("idempotency-key", "{i}"), "/days/{date}", unequal_terms)
       expect terms.status() == 200
 
       periods = Size(terms.int_at("periods"))
@@ -31,15 +32,15 @@ test "a trader who runs out of idempotency keys can still retry, and nominate wi
 
     one_more = ann.with_header("idempotency-key", "one more")
     expect is_refused(nominate(one_more, tomorrow, [1]), 429, "too_many")
-    ceiling = with_ceilings(`{"ann":{"forward":2,"reverse":2}}`, usual_terms)
-    expect operator.put(tomorrow, ceiling).status() == 200
+    ceilings: Map<Text, Capacity> = Map.of_pairs([("ann", Capacity { forward: 2, reverse: 2 })])
+    expect set_terms(operator, tomorrow, Terms { ..unequal_terms, ceilings }).status() == 200
     expect is_refused(nominate(one_more, tomorrow, [3]), 429, "too_many")
     expect nominate(ann, tomorrow, [2]).status() == 200
     expect nominate(ann.with_header("idempotency-key", "7"), tomorrow, [7]).int_at("flows.0") == 7
     expect ann.get("{tomorrow}/nomination").int_at("flows.0") == 2
     expect nominate(bo.with_header("idempotency-key", "one more"), tomorrow, [3]).status() == 200
 
-    expect operator.put(third_day, usual_terms).status() == 200
+    expect set_terms(operator, third_day, unequal_terms).status() == 200
     wait(25 * hour)
     expect nominate(one_more, third_day, [4]).status() == 200
   })
@@ -73,7 +74,8 @@ test "however often a trader writes, on any route, the stored data soon stops gr
     with scenarios {
   set_time_limit(5m)
   with_market((People { operator, ann, .. }) => {
-    expect operator.put(tomorrow, usual_terms.replace(":60,", ":15,")).status() == 200
+    terms = Terms { ..unequal_terms, period_minutes: 15 }
+    expect set_terms(operator, tomorrow, terms).status() == 200
     writes = scenarios.served_routes().filter(((method, _)) => method != "GET")
     (method, route) = writes[each(0..writes.size)]
     for i in 0..1_050 { write_as_ann(ann, method, route, "early-{i}") }

@@ -3,19 +3,29 @@ import json
 import server/scenarios { TestClient, hour, wait }
 import ../main { with_server }
 import ../market_model
-import ../period { Capacity, Ramp }
-import ../sharing { Share }
-import ../terms { Terms }
 import ./helpers {
-  People, add_trader, clear, has_flows, in_period, log_in, nominate, outage, record, second_day,
-  three_equals, tomorrow, usual_terms, with_market,
+  Capacity, People, Ramp, Terms, add_trader, clear, equal_shares, equal_terms, has_flows, in_period,
+  log_in, nominate, outage, record, second_day, set_terms, tomorrow, unequal_terms, with_market,
+}
+
+const three_equals = Terms { ..equal_terms, shares: equal_shares(["ann", "bo", "cy"]) }
+
+// Has these traders ask for the same flow all day, and clears it.
+fn clear_equals(operator: TestClient, traders: [TestClient], day: Str, terms: Terms, flow: Int) {
+  periods = Size(set_terms(operator, day, terms).int_at("periods"))
+  for trader in traders {
+    expect nominate(trader, day, [flow], periods).status() == 200
+  }
+
+  expect clear(operator, day).status() == 200
 }
 
 test "a day's first odd megawatt goes to the first name, however the shares are listed"
     with scenarios {
   with_market((People { operator, ann, bo }) => {
-    terms = usual_terms.replace(`"ann":3,"bo":1`, each(`"ann":1,"bo":1`, `"bo":1,"ann":1`))
-    expect operator.put(tomorrow, terms.replace(`"up":100`, `"up":101`)).status() == 200
+    shares = each(equal_shares(["ann", "bo"]), equal_shares(["bo", "ann"]))
+    terms = Terms { ..unequal_terms, ramp: Ramp { up: 101, down: 100 }, shares }
+    expect set_terms(operator, tomorrow, terms).status() == 200
     for trader in [bo, ann] { expect nominate(trader, tomorrow, [300]).status() == 200 }
     expect clear(operator, tomorrow).status() == 200
 
@@ -24,22 +34,12 @@ test "a day's first odd megawatt goes to the first name, however the shares are 
   })
 }
 
-// Has these traders ask for the same flow all day, and clears it.
-fn clear_equals(operator: TestClient, traders: [TestClient], day: Str, terms: Str, flow: Int) {
-  periods = Size(operator.put(day, terms).int_at("periods"))
-  for trader in traders {
-    expect nominate(trader, day, [flow], periods).status() == 200
-  }
-
-  expect clear(operator, day).status() == 200
-}
-
 test "equal traders take turns at the ramp's odd megawatts, and revised flows count their own"
     with scenarios {
   with_market((People { operator, ann, bo }) => {
     traders = [ann, bo, add_trader(operator, "cy")]
     clear_equals(operator, traders, tomorrow, three_equals, 200)
-    expect record(operator, tomorrow, [outage(10, 10, 0)]).status() == 200
+    expect record(operator, tomorrow, [outage(from: 10, to: 10, forward: 0)]).status() == 200
     for i, flows in [
       [34, 67, 100, 134, 167, 200],
       [33, 67, 100, 133, 167, 200],
@@ -55,7 +55,7 @@ test "equal traders take turns at the ramp's odd megawatts, and revised flows co
 test "a capacity's odd megawatts stay put, and each day's turns start afresh" with scenarios {
   with_market((People { operator, ann, bo }) => {
     traders = [ann, bo, add_trader(operator, "cy")]
-    terms = three_equals.replace("600", "500")
+    terms = Terms { ..three_equals, capacity: Capacity { forward: 500, reverse: 500 } }
     clear_equals(operator, traders, tomorrow, terms, 200)
     for i, flow in [167, 167, 166] {
       expect has_flows(traders[i].get("{tomorrow}/schedule"), "allowed", [flow], from: 5)
@@ -78,10 +78,10 @@ test "forty equal traders rise together, on a ramp of less than a megawatt each"
       period_minutes: 15,
       capacity: Capacity { forward: 600, reverse: 600 },
       ramp: Ramp { up: 25, down: 25 },
-      shares: Map.of(names, name => (name, Share(1))),
+      shares: equal_shares(names),
     }
 
-    clear_equals(operator, traders, tomorrow, json.encode(terms), 100)
+    clear_equals(operator, traders, tomorrow, terms, 100)
     schedules = traders.map(trader => {
       json.decode<market_model.TraderReport>(trader.get("{tomorrow}/schedule").body)
     })

@@ -1,10 +1,12 @@
 // Recording outages, and the revised flows that they leave.
+import json
 import tasks
-import server/scenarios { hour, kill, start, wait }
+import server/scenarios { TestClient, hour, kill, start, wait }
 import ./helpers {
-  People, clear, code_of, curtailment_in, equal_terms, has_flows, in_period, is_refused, nominate,
-  open_day, outage, record, reports_on, run_day, second_day, suspend_bo_while_he_flows, suspending,
-  terms_with_reduction, third_day, tomorrow, with_market,
+  Capacity, People, Ramp, Reduction, Terms, clear, code_of, curtailment_in, equal_shares,
+  equal_terms, has_flows, in_period, is_refused, nominate, one_way, open_day, outage, record,
+  reports_on, run_day, second_day, set_terms, suspend_bo_while_he_flows, third_day, tomorrow,
+  unequal_terms, with_market,
 }
 
 test "with no outage, the revised flows are the published ones" with scenarios {
@@ -26,7 +28,7 @@ test "an outage curtails the published flows until it's withdrawn, even after a 
     People { operator, ann, bo } = people
     run_day(people, tomorrow)
     before = reports_on(people, [tomorrow])
-    link = record(operator, tomorrow, [outage(10, 12, 0)])
+    link = record(operator, tomorrow, [outage(from: 10, to: 12, forward: 0)])
 
     kill()
     start([])
@@ -48,7 +50,8 @@ test "an outage curtails the published flows until it's withdrawn, even after a 
     expect curtailment_in(bos, 13) == "350 ramp_up 100"
     expect has_flows(bos, "allowed", [400], from: 6)
     for number in [10, 13] { expect not in_period(bos, number).body.contains(`"cut"`) }
-    expect ann.get(tomorrow).json_at("outages") == "[{outage(10, 12, 0)}]"
+    expect ann.get(tomorrow).json_at("outages")
+      == `[{"first_period":10,"last_period":12,"forward":0}]`
 
     expect record(operator, tomorrow, []).status() == 200
     expect reports_on(people, [tomorrow]) == before
@@ -63,12 +66,18 @@ test "the lowest outage applies, in its own direction, and a counterflow makes r
       each((1, "forward", "reverse", "ramp_up"), (-1, "reverse", "forward", "ramp_down"))
     run_day(people, tomorrow, 400 * sign, -150 * sign)
     link = operator.get("{tomorrow}/link")
-    harmless = [outage(10, 12, 100, other_way), outage(10, 10, 0, other_way)]
+    harmless = [
+      one_way(other_way, from: 10, to: 12, megawatts: 100),
+      one_way(other_way, from: 10, to: 10, megawatts: 0),
+    ]
     expect record(operator, tomorrow, harmless).body == link.body
 
-    outages = [outage(10, 12, 100, way), outage(10, 10, 0, way)]
+    outages = [
+      one_way(way, from: 10, to: 12, megawatts: 100),
+      one_way(way, from: 10, to: 10, megawatts: 0),
+    ]
     expect record(operator, tomorrow, outages).status() == 200
-    expect ann.get(tomorrow).json_at("outages") == "[{outages[0]},{outages[1]}]"
+    expect ann.get(tomorrow).json_at("outages") == json.encode(outages)
     expect not bo.get("{tomorrow}/schedule").body.contains("curtailment")
 
     anns = ann.get("{tomorrow}/schedule")
@@ -86,7 +95,8 @@ test "the lowest outage applies, in its own direction, and a counterflow makes r
 test "a suspended trader's share counts as 0 in an outage" with scenarios {
   with_market(people => {
     suspend_bo_while_he_flows(people, 250)
-    expect record(people.operator, second_day, [outage(1, 1, 200)]).status() == 200
+    expect record(people.operator, second_day, [outage(from: 1, to: 1, forward: 200)]).status()
+      == 200
     expect has_flows(people.ann.get("{second_day}/schedule"), "revised", [200, 250])
     expect has_flows(people.bo.get("{second_day}/schedule"), "revised", [0, 50, 50, 0])
   })
@@ -101,14 +111,18 @@ test "bad outages are refused in order, and change no report" with scenarios {
     open_day(people, fourth_day)
     before = reports_on(people, days)
 
-    expect record(ann, third_day, [outage(10, 12, 0)]).status() == 403
-    too_long = [outage(24, 25, 0)]
+    expect record(ann, third_day, [outage(from: 10, to: 12, forward: 0)]).status() == 403
+    too_long = [outage(from: 24, to: 25, forward: 0)]
     expect record(operator, fourth_day, too_long).status() == 404
     expect is_refused(record(operator, tomorrow, too_long), 409, "too_late")
     expect is_refused(record(operator, second_day, too_long), 400, "no_such_period")
 
-    most = List.filled(200, outage(24, 24, 0))
-    malformed: List<List<Text>> = [[outage(3, 2, 0)], [outage(2, 3, -1)], most + [outage(1, 1, 0)]]
+    most = List.filled(200, outage(from: 24, to: 24, forward: 0))
+    malformed: List<List<Reduction>> = [
+      [outage(from: 3, to: 2, forward: 0)],
+      [outage(from: 2, to: 3, forward: -1)],
+      most + [outage(from: 1, to: 1, forward: 0)],
+    ]
     for outages in malformed { expect record(operator, third_day, outages).status() == 400 }
     for body in [`{}`, `{"outages":null}`, ""] {
       expect operator.put("{third_day}/outages", body).status() == 400
@@ -120,33 +134,43 @@ test "bad outages are refused in order, and change no report" with scenarios {
   })
 }
 
+// Sends a JSON list as tomorrow's outages, and as the second day's reductions, with and without a
+// bad suspension. It's text so that it can have nulls.
+fn expect_entries_refused(operator: TestClient, entries: Str, code: Str) {
+  expect is_refused(operator.put("{tomorrow}/outages", `{"outages":` + entries + "}"), 400, code)
+  for ending in ["}", `,"suspended":["nobody"]}`] {
+    terms = `{"period_minutes":60,"capacity":{"forward":600,"reverse":500},`
+      + `"ramp":{"up":100,"down":100},"shares":{"ann":3,"bo":1},"reductions":`
+    expect is_refused(operator.put(second_day, terms + entries + ending), 400, code)
+  }
+}
+
 test "an outage or a reduction with no direction is refused, and changes nothing" with scenarios {
   with_market(people => {
     operator = people.operator
     run_day(people, tomorrow)
     open_day(people, second_day)
-    expect record(operator, tomorrow, [outage(5, 7, 0)]).status() == 200
+    expect record(operator, tomorrow, [outage(from: 5, to: 7, forward: 0)]).status() == 200
     before = reports_on(people, [tomorrow, second_day])
 
-    (empty, good) = (`{"first_period":10,"last_period":12}`, outage(10, 12, 0, "reverse"))
-    bad: List<(Text, Text)> = [
-      (empty, "no_direction"),
-      ("{good},{empty}", "no_direction"),
-      (empty.replace("}", `,"forward":null,"reverse":null}`), "no_direction"),
-      (empty.replace("12", "25"), "no_such_period"),
-      ("{empty},{outage(24, 25, 0)}", "no_such_period"),
+    empty = Reduction { first_period: 10, last_period: 12 }
+    good = Reduction { ..empty, reverse: 0 }
+    bad: List<(List<Reduction>, Text)> = [
+      ([empty], "no_direction"),
+      ([good, empty], "no_direction"),
+      ([Reduction { ..empty, last_period: 25 }], "no_such_period"),
+      ([empty, outage(from: 24, to: 25, forward: 0)], "no_such_period"),
     ]
 
-    for (entries, code) in bad {
-      expect is_refused(record(operator, tomorrow, [entries]), 400, code)
-      terms = terms_with_reduction(entries)
-      expect is_refused(operator.put(second_day, terms), 400, code)
-      expect is_refused(operator.put(second_day, suspending(["nobody"], terms)), 400, code)
-    }
+    for (entries, code) in bad { expect_entries_refused(operator, json.encode(entries), code) }
+
+    with_nulls = `[{"first_period":10,"last_period":12,"forward":null,"reverse":null}]`
+    expect_entries_refused(operator, with_nulls, "no_direction")
 
     expect reports_on(people, [tomorrow, second_day]) == before
     expect record(operator, tomorrow, [good]).status() == 200
-    expect operator.put(second_day, terms_with_reduction(good)).status() == 200
+    reduced = Terms { ..unequal_terms, reductions: [good] }
+    expect set_terms(operator, second_day, reduced).status() == 200
   })
 }
 
@@ -155,10 +179,10 @@ test "the revised flows decide which terms can be reached, and how the next day 
   with_market(people => {
     People { operator, ann, bo } = people
     run_day(people, tomorrow)
-    closed = equal_terms.replace("600", "0")
-    expect is_refused(operator.put(second_day, closed), 409, "unreachable")
-    expect record(operator, tomorrow, [outage(20, 24, 0)]).status() == 200
-    expect operator.put(second_day, closed).status() == 200
+    closed = Terms { ..equal_terms, capacity: Capacity { forward: 0, reverse: 0 } }
+    expect is_refused(set_terms(operator, second_day, closed), 409, "unreachable")
+    expect record(operator, tomorrow, [outage(from: 20, to: 24, forward: 0)]).status() == 200
+    expect set_terms(operator, second_day, closed).status() == 200
     var before = reports_on(people, [tomorrow, second_day])
     expect is_refused(record(operator, tomorrow, []), 409, "unreachable")
     expect reports_on(people, [tomorrow, second_day]) == before
@@ -172,9 +196,13 @@ test "the revised flows decide which terms can be reached, and how the next day 
     expect not reports_on(people, [second_day]).any(body => body.contains("curtail"))
 
     before = reports_on(people, [tomorrow, second_day])
-    expect is_refused(record(operator, tomorrow, [outage(20, 23, 0)]), 409, "unreachable")
+    expect is_refused(
+      record(operator, tomorrow, [outage(from: 20, to: 23, forward: 0)]),
+      409,
+      "unreachable",
+    )
     expect reports_on(people, [tomorrow, second_day]) == before
-    expect record(operator, tomorrow, [outage(22, 24, 0)]).status() == 200
+    expect record(operator, tomorrow, [outage(from: 22, to: 24, forward: 0)]).status() == 200
   })
 }
 
@@ -185,7 +213,7 @@ test "a day can be skipped only if an outage leaves every trader at 0" with scen
     open_day(people, third_day)
     wait(24 * hour)
     expect is_refused(clear(people.operator, third_day), 409, "out_of_order")
-    expect record(people.operator, tomorrow, [outage(24, 24, 0)]).status() == 200
+    expect record(people.operator, tomorrow, [outage(from: 24, to: 24, forward: 0)]).status() == 200
     expect code_of(clear(people.operator, third_day)) == code
     if code == "ok" {
       expect record(people.operator, second_day, []).status() == 404
@@ -198,7 +226,10 @@ test "a following day is revised too, whichever day's outages come first" with s
   with_market(people => {
     People { operator, ann, bo } = people
     for day in [tomorrow, second_day] { run_day(people, day) }
-    var outages = [(second_day, outage(3, 4, 150)), (tomorrow, outage(23, 24, 0))]
+    var outages = [
+      (second_day, outage(from: 3, to: 4, forward: 150)),
+      (tomorrow, outage(from: 23, to: 24, forward: 0)),
+    ]
     if each(false, true) { outages.reverse() }
     for (day, given) in outages { expect record(operator, day, [given]).status() == 200 }
 
@@ -220,21 +251,26 @@ fn leave_bo_with_a_flow(people: People, ramp: Int) {
   People { operator, ann, bo } = people
   open_day(people, tomorrow, 500)
   expect nominate(bo, tomorrow, List.filled(23, -100) + [0]).status() == 200
-  only_ann = equal_terms.replace(`,"bo":1`, "").replace("100", "{ramp}")
-  expect operator.put(second_day, only_ann).status() == 200
+  only_ann = Terms {
+    ..equal_terms,
+    ramp: Ramp { up: ramp, down: ramp },
+    shares: equal_shares(["ann"]),
+  }
+
+  expect set_terms(operator, second_day, only_ann).status() == 200
   expect nominate(ann, second_day, [500]).status() == 200
   wait(24 * hour)
   for day in [tomorrow, second_day] { expect clear(operator, day).status() == 200 }
 
   expect bo.get("{second_day}/schedule").status() == 404
-  expect record(operator, tomorrow, [outage(23, 23, 0)]).status() == 200
+  expect record(operator, tomorrow, [outage(from: 23, to: 23, forward: 0)]).status() == 200
 }
 
 test "a trader who is left with a flow joins the following day, until the outage is withdrawn"
     with scenarios {
   with_market(people => {
     People { operator, ann, bo } = people
-    leave_bo_with_a_flow(people, 100)
+    leave_bo_with_a_flow(people, ramp: 100)
     expect has_flows(ann.get("{tomorrow}/schedule"), "revised", [100, 150], from: 23)
     expect has_flows(bo.get("{tomorrow}/schedule"), "revised", [-100, -50], from: 23)
     expect operator.get("{second_day}/link").json_at("traders") == `["ann","bo"]`
@@ -256,13 +292,14 @@ test "a trader who joins a day, and can't ramp down in it, is cleared from that 
     with scenarios {
   with_market(people => {
     People { operator, bo, .. } = people
-    leave_bo_with_a_flow(people, 1)
+    leave_bo_with_a_flow(people, ramp: 1)
     bos = bo.get("{second_day}/schedule")
     for number in 1..=24 {
       expect curtailment_in(bos, number) == "{50 - number} ramp_up 1"
     }
 
-    expect operator.put(third_day, equal_terms.replace(`,"bo":1`, "")).status() == 200
+    only_ann = Terms { ..equal_terms, shares: equal_shares(["ann"]) }
+    expect set_terms(operator, third_day, only_ann).status() == 200
     wait(24 * hour)
     expect clear(operator, third_day).json_at("traders") == `["ann","bo"]`
     expect bo.get("{third_day}/schedule").int_at("opening") == -26
@@ -274,14 +311,20 @@ test "a withdrawal can't put terms out of reach by way of the following day" wit
     operator = people.operator
     run_day(people, tomorrow)
     open_day(people, second_day)
-    expect operator.put(second_day, equal_terms.replace("100", "1")).status() == 200
+    slow = Terms { ..equal_terms, ramp: Ramp { up: 1, down: 1 } }
+    expect set_terms(operator, second_day, slow).status() == 200
     expect clear(operator, second_day).status() == 200
-    expect record(operator, tomorrow, [outage(24, 24, 0)]).status() == 200
+    expect record(operator, tomorrow, [outage(from: 24, to: 24, forward: 0)]).status() == 200
 
     // The second day adds 24 MW, and the third has to start from at most 100.
-    expect operator.put(third_day, equal_terms.replace("600", "0")).status() == 200
-    expect is_refused(record(operator, tomorrow, [outage(24, 24, 77)]), 409, "unreachable")
-    expect record(operator, tomorrow, [outage(24, 24, 76)]).status() == 200
+    closed = Terms { ..equal_terms, capacity: Capacity { forward: 0, reverse: 0 } }
+    expect set_terms(operator, third_day, closed).status() == 200
+    expect is_refused(
+      record(operator, tomorrow, [outage(from: 24, to: 24, forward: 77)]),
+      409,
+      "unreachable",
+    )
+    expect record(operator, tomorrow, [outage(from: 24, to: 24, forward: 76)]).status() == 200
   })
 }
 
@@ -291,7 +334,7 @@ test "an outage that races with clearing the next day is counted in it either wa
     run_day(people, tomorrow)
     open_day(people, second_day)
     codes = simulate(only: [], () => tasks.map_index(2, i => code_of(match i {
-      0 => record(operator, tomorrow, [outage(24, 24, 0)])
+      0 => record(operator, tomorrow, [outage(from: 24, to: 24, forward: 0)])
       else => clear(operator, second_day)
     })))
 
@@ -306,10 +349,11 @@ test "of a withdrawal and terms that rely on the outage, just one wins a race" w
   with_market(people => {
     operator = people.operator
     run_day(people, tomorrow)
-    expect record(operator, tomorrow, [outage(24, 24, 0)]).status() == 200
+    expect record(operator, tomorrow, [outage(from: 24, to: 24, forward: 0)]).status() == 200
+    closed = Terms { ..equal_terms, capacity: Capacity { forward: 0, reverse: 0 } }
     codes = simulate(only: [], () => tasks.map_index(2, i => code_of(match i {
       0 => record(operator, tomorrow, [])
-      else => operator.put(second_day, equal_terms.replace("600", "0"))
+      else => set_terms(operator, second_day, closed)
     })))
 
     expect codes.sorted() == ["ok", "unreachable"]
@@ -322,10 +366,10 @@ test "whatever fails, an outage revises both days whole or not at all" with scen
     for day in days { run_day(people, day) }
     before = reports_on(people, days)
     retrying = people.operator.with_header("idempotency-key", "trip")
-    reply = simulate(() => record(retrying, tomorrow, [outage(23, 24, 0)]))
+    reply = simulate(() => record(retrying, tomorrow, [outage(from: 23, to: 24, forward: 0)]))
 
     found = reports_on(people, days)
-    expect record(retrying, tomorrow, [outage(23, 24, 0)]).status() == 200
+    expect record(retrying, tomorrow, [outage(from: 23, to: 24, forward: 0)]).status() == 200
     expect people.bo.get("{second_day}/schedule").int_at("revised_opening") == 0
     expect found == reports_on(people, days) or (found == before and reply.end is not :status(200))
   })

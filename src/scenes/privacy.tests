@@ -3,13 +3,15 @@
 import server/scenarios { anonymous }
 import server/two_worlds
 import ../main { with_server }
-import ./helpers { add_trader, clear, log_in, nominate, outage, record, tomorrow, usual_terms }
+import ./helpers {
+  add_trader, clear, log_in, nominate, outage, record, set_terms, tomorrow, unequal_terms,
+}
 
 test "no other trader can tell what Ann has nominated" with scenarios {
   two_worlds.run(with_server, worlds => {
     operator = log_in("operator")
     (ann, bo) = (add_trader(operator, "ann"), add_trader(operator, "bo"))
-    expect operator.put(tomorrow, usual_terms).status() == 200
+    expect set_terms(operator, tomorrow, unequal_terms).status() == 200
     _ = worlds.secretly(owner: ann, outsiders: [bo, anonymous()], () => nominate(ann, tomorrow, [
       70,
     ]))
@@ -21,7 +23,7 @@ test "clearing tells no other trader about Ann's flows, if they aren't cut" with
     operator = log_in("operator")
     (ann, bo) = (add_trader(operator, "ann"), add_trader(operator, "bo"))
     unlisted = add_trader(operator, "cy")
-    expect operator.put(tomorrow, usual_terms).status() == 200
+    expect set_terms(operator, tomorrow, unequal_terms).status() == 200
     expect nominate(bo, tomorrow, [-10]).status() == 200
 
     // Ann breaches the ramp limit in only one of the worlds.
@@ -40,7 +42,7 @@ test "a cut doesn't tell a trader how much more the others asked for" with scena
   two_worlds.run(with_server, worlds => {
     operator = log_in("operator")
     (ann, bo) = (add_trader(operator, "ann"), add_trader(operator, "bo"))
-    expect operator.put(tomorrow, usual_terms).status() == 200
+    expect set_terms(operator, tomorrow, unequal_terms).status() == 200
     expect nominate(bo, tomorrow, [900]).status() == 200
 
     // In both worlds, the two of them are held to their shares of the ramp and then the capacity.
@@ -60,7 +62,7 @@ test "an outage tells no other trader about Ann's flows, if they aren't curtaile
     operator = log_in("operator")
     (ann, bo) = (add_trader(operator, "ann"), add_trader(operator, "bo"))
     unlisted = add_trader(operator, "cy")
-    expect operator.put(tomorrow, usual_terms).status() == 200
+    expect set_terms(operator, tomorrow, unequal_terms).status() == 200
     expect nominate(bo, tomorrow, [-10]).status() == 200
 
     // Ann is curtailed in only one of the worlds.
@@ -71,7 +73,7 @@ test "an outage tells no other trader about Ann's flows, if they aren't curtaile
       () => nominate(ann, tomorrow, [500]),
     )
     expect clear(operator, tomorrow).status() == 200
-    expect record(operator, tomorrow, [outage(10, 12, 50)]).status() == 200
+    expect record(operator, tomorrow, [outage(from: 10, to: 12, forward: 50)]).status() == 200
     worlds.also_get([
       tomorrow,
       "{tomorrow}/schedule",

@@ -1,8 +1,8 @@
 // What a trader's schedule and the link's report show of a cleared day.
 import server/scenarios { hour, wait }
 import ./helpers {
-  People, clear, column, cut_in, in_period, nominate, outage, terms_with_reduction, tomorrow,
-  usual_terms, with_market,
+  People, Ramp, Reduction, Terms, clear, column, cut_in, in_period, nominate, one_way, set_terms,
+  tomorrow, unequal_terms, with_market,
 }
 
 test "each trader gets their schedule, with a reason for every cut" with scenarios {
@@ -29,9 +29,9 @@ test "each trader gets their schedule, with a reason for every cut" with scenari
 test "a cut says whether it's for this period's capacity or a later one's" with scenarios {
   with_market((People { operator, ann, .. }) => {
     (sign, direction) = each((1, "forward"), (-1, "reverse"))
-    outage = `{"first_period":4,"last_period":4,"WAY":50}`
-    terms = terms_with_reduction(outage.replace("WAY", direction))
-    expect operator.put(tomorrow, terms).status() == 200
+    reduction = one_way(direction, from: 4, to: 4, megawatts: 50)
+    terms = Terms { ..unequal_terms, reductions: [reduction] }
+    expect set_terms(operator, tomorrow, terms).status() == 200
     expect nominate(ann, tomorrow, [200 * sign]).status() == 200
     expect in_period(clear(operator, tomorrow), 3).text_at("limited_by")
       == "upcoming_{direction}_capacity"
@@ -50,7 +50,8 @@ test "a cut says whether it's for this period's capacity or a later one's" with 
 
 test "a ramp cut names the limit for its own direction" with scenarios {
   with_market((People { operator, ann, .. }) => {
-    expect operator.put(tomorrow, usual_terms.replace(`"down":100`, `"down":60`)).status() == 200
+    terms = Terms { ..unequal_terms, ramp: Ramp { up: 100, down: 60 } }
+    expect set_terms(operator, tomorrow, terms).status() == 200
     expect nominate(ann, tomorrow, [150, 0]).status() == 200
     expect clear(operator, tomorrow).status() == 200
 
@@ -63,8 +64,12 @@ test "a ramp cut names the limit for its own direction" with scenarios {
 
 test "the link's report shows the net request, and the capacity that could be used" with scenarios {
   with_market((People { operator, ann, bo }) => {
-    terms = terms_with_reduction(`{"first_period":3,"last_period":3,"forward":50,"reverse":20}`)
-    expect operator.put(tomorrow, terms).status() == 200
+    terms = Terms {
+      ..unequal_terms,
+      reductions: [Reduction { first_period: 3, last_period: 3, forward: 50, reverse: 20 }],
+    }
+
+    expect set_terms(operator, tomorrow, terms).status() == 200
     expect nominate(ann, tomorrow, [400]).status() == 200
     expect nominate(bo, tomorrow, [-150, -100]).status() == 200
 
@@ -81,7 +86,8 @@ test "both reports time their periods by the day's terms, even as the clocks cha
   with_market((People { operator, ann, .. }) => {
     (minutes, count, last_start) = each((15, 92, "21:45"), (30, 46, "21:30"), (60, 23, "21:00"))
     day = "/days/2027-03-28"
-    expect operator.put(day, usual_terms.replace(":60,", ":{minutes},")).status() == 200
+    terms = Terms { ..unequal_terms, period_minutes: minutes }
+    expect set_terms(operator, day, terms).status() == 200
     expect nominate(ann, day, [10], count).status() == 200
     wait(26 * 24 * hour)
     expect clear(operator, tomorrow).status() == 200

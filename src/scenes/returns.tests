@@ -1,16 +1,18 @@
 // A trader who starts a day beyond their ceiling, or with a flow though they're suspended or aren't
 // listed, gets the ramp first.
+import json
 import server/scenarios { hour, wait }
 import ./helpers {
-  People, add_trader, bos_ceiling, clear, column, cut_in, equal_terms, has_flows, limit_bo,
-  nominate, open_day, run_day, run_day_with_ceiling, second_day, suspend_bo_while_he_flows,
-  suspending, three_equals, tomorrow, usual_terms, with_ceilings, with_market,
+  People, Terms, add_trader, bos_ceiling, clear, column, cut_in, equal_shares, equal_terms,
+  has_flows, limit_bo, nominate, open_day, run_day, run_day_with_ceiling, second_day, set_terms,
+  suspend_bo_while_he_flows, tomorrow, unequal_terms, with_market,
 }
 
 test "a trader who is no longer listed comes down before the others" with scenarios {
   with_market((People { operator, ann, bo }) => {
     for trader in [ann, bo] { expect nominate(trader, tomorrow, [250]).status() == 200 }
-    expect operator.put(second_day, usual_terms.replace(`"ann":3,`, "")).status() == 200
+    only_bo = Terms { ..unequal_terms, shares: equal_shares(["bo"]) }
+    expect set_terms(operator, second_day, only_bo).status() == 200
     wait(24 * hour)
     for day in [tomorrow, second_day] { expect clear(operator, day).status() == 200 }
 
@@ -50,8 +52,11 @@ test "a trader who is suspended or left out is off the link before another build
   with_market(people => {
     People { operator, ann, bo } = people
     run_day(people, tomorrow, 0, -600)
-    terms = each(suspending(["bo"], equal_terms), equal_terms.replace(`,"bo":1`, ""))
-    expect operator.put(second_day, terms).status() == 200
+    terms = each(
+      Terms { ..equal_terms, suspended: ["bo"] },
+      Terms { ..equal_terms, shares: equal_shares(["ann"]) },
+    )
+    expect set_terms(operator, second_day, terms).status() == 200
     expect nominate(ann, second_day, [1_200]).status() == 200
     expect clear(operator, second_day).status() == 200
 
@@ -100,8 +105,9 @@ test "a return needs no share" with scenarios {
     People { operator, ann, bo } = people
     run_day(people, tomorrow)
     open_day(people, second_day, -600, 150)
-    terms = limit_bo(operator, second_day).json_at("terms").replace(`"bo":1`, `"bo":0`)
-    expect operator.put(second_day, terms).status() == 200
+    limited = json.decode_strict<Terms>(limit_bo(operator, second_day).json_at("terms"))
+    terms = Terms { ..limited, shares: Map.of_pairs([("ann", 1), ("bo", 0)]) }
+    expect set_terms(operator, second_day, terms).status() == 200
     expect clear(operator, second_day).status() == 200
 
     (anns, bos) = (ann.get("{second_day}/schedule"), bo.get("{second_day}/schedule"))
@@ -126,9 +132,16 @@ test "returns divide the ramp equally, and what one doesn't need goes to the res
     cy = add_trader(operator, "cy")
     open_day(people, tomorrow, 100, 400)
     open_day(people, second_day, 0, 150)
-    tuesday = with_ceilings(`{"bo":` + bos_ceiling + "}", three_equals.replace(`"bo":1`, `"bo":5`))
-    expect operator.put(tomorrow, three_equals).status() == 200
-    expect operator.put(second_day, suspending(["cy"], tuesday)).status() == 200
+    first_terms = Terms { ..equal_terms, shares: equal_shares(["ann", "bo", "cy"]) }
+    expect set_terms(operator, tomorrow, first_terms).status() == 200
+    second_terms = Terms {
+      ..equal_terms,
+      shares: Map.of_pairs([("ann", 1), ("bo", 5), ("cy", 1)]),
+      suspended: ["cy"],
+      ceilings: Map.of_pairs([("bo", bos_ceiling)]),
+    }
+
+    expect set_terms(operator, second_day, second_terms).status() == 200
     expect nominate(cy, tomorrow, [80]).status() == 200
     wait(24 * hour)
     for day in [tomorrow, second_day] { expect clear(operator, day).status() == 200 }

@@ -3,8 +3,8 @@ import json
 import tasks
 import server/scenarios { hour, kill, start, wait }
 import ./helpers {
-  People, add_trader, clear, code_of, cut_in, equal_terms, has_flows, is_refused, nominate,
-  second_day, suspend, suspending, tomorrow, usual_terms_shown, with_ceilings, with_market,
+  People, Terms, add_trader, as_shown, clear, code_of, cut_in, equal_shares, equal_terms, has_flows,
+  is_refused, nominate, second_day, set_terms, suspend, tomorrow, unequal_terms, with_market,
 }
 
 test "the terms show everyone who is suspended, in the order given" with scenarios {
@@ -23,7 +23,7 @@ test "terms can't suspend a trader who isn't in the shares, or name one twice" w
     bad: List<List<Text>> = [["cy"], ["ann", "Bo"], [""], ["bo", "bo"], ["bo", "ann", "bo"]]
     for names in bad {
       expect is_refused(suspend(operator, tomorrow, names), 400, "bad_suspension")
-      expect operator.get(tomorrow).json_at("terms") == usual_terms_shown
+      expect operator.get(tomorrow).json_at("terms") == as_shown(unequal_terms)
     }
   })
 }
@@ -31,16 +31,17 @@ test "terms can't suspend a trader who isn't in the shares, or name one twice" w
 test "a suspended trader's nomination can't be stranded, and clearing makes a suspension final"
     with scenarios {
   with_market((People { operator, bo, .. }) => {
-    terms = suspending(["bo"], equal_terms)
+    terms = Terms { ..equal_terms, suspended: ["bo"] }
     expect nominate(bo, tomorrow, [600]).status() == 200
-    expect operator.put(tomorrow, terms).status() == 200
-    for stranding in [equal_terms.replace(`,"bo":1`, ""), terms.replace(":60,", ":30,")] {
-      expect is_refused(operator.put(tomorrow, stranding), 409, "nominated")
+    expect set_terms(operator, tomorrow, terms).status() == 200
+    only_ann = Terms { ..equal_terms, shares: equal_shares(["ann"]) }
+    for stranding in [only_ann, Terms { ..terms, period_minutes: 30 }] {
+      expect is_refused(set_terms(operator, tomorrow, stranding), 409, "nominated")
     }
 
     expect clear(operator, tomorrow).status() == 200
-    expect is_refused(operator.put(tomorrow, equal_terms), 409, "cleared")
-    expect operator.get(tomorrow).json_at("terms") == with_ceilings(`{}`, terms)
+    expect is_refused(set_terms(operator, tomorrow, equal_terms), 409, "cleared")
+    expect operator.get(tomorrow).json_at("terms") == as_shown(terms)
   })
 }
 
@@ -52,10 +53,10 @@ test "a suspended trader can't nominate for that day, and lifting it restores wh
     expect suspend(operator, tomorrow, ["bo"]).status() == 200
     expect is_refused(nominate(bo, tomorrow, [0]), 403, "suspended")
     expect is_refused(nominate(bo, tomorrow, [0], 23), 403, "suspended")
-    expect operator.put(second_day, equal_terms).status() == 200
+    expect set_terms(operator, second_day, equal_terms).status() == 200
     expect nominate(bo, second_day, [0]).status() == 200
 
-    expect operator.put(tomorrow, equal_terms).json_at("terms.suspended") == "[]"
+    expect set_terms(operator, tomorrow, equal_terms).json_at("terms.suspended") == "[]"
     expect clear(operator, tomorrow).status() == 200
     expect has_flows(bo.get("{tomorrow}/schedule"), "allowed", [-150])
     expect has_flows(ann.get("{tomorrow}/schedule"), "allowed", [250, 350, 400])
