@@ -39,7 +39,7 @@ fn restart_with_operator(name: Str) {
 
 test "a start that adds an operator shuts out the first for good, and no other start does"
     with scenarios {
-  with_market((People { operator, ann, .. }) => {
+  with_market(unequal_terms, (People { operator, ann, .. }) => {
     change = `{"password":"operator password","new_password":"only the thief knows"}`
     first = as_user("operator").with_login(operator.post("/password", change))
     for name in ["ann", "operator"] {
@@ -73,7 +73,7 @@ fn expect_shut_out(name: Str, sessions: [TestClient]) {
 test "after any starts, the traders and the latest operator are let in, and nobody else" (seed: u32)
     with scenarios {
   set_time_limit(5m)
-  with_market((People { operator, ann, .. }) => {
+  with_market(unequal_terms, (People { operator, ann, .. }) => {
     var operators: List<(Text, List<TestClient>)> = [("operator", [operator, log_in("operator")])]
     var rng = random.new(seed)
     for _ in 0..6 {

@@ -10,7 +10,7 @@ import ./helpers {
 }
 
 test "everyone can read a day's ceilings, and only the operator sets them" with scenarios {
-  with_market((People { operator, ann, bo }) => {
+  with_market(equal_terms, (People { operator, ann, bo }) => {
     expect limit_bo(bo, tomorrow).status() == 403
     expect limit_bo(operator, tomorrow).json_at("terms.ceilings.bo") == json.encode(bos_ceiling)
     for reader in [operator, ann, bo, add_trader(operator, "cy")] {
@@ -23,7 +23,7 @@ test "everyone can read a day's ceilings, and only the operator sets them" with 
 }
 
 test "bad ceilings are refused, and change no terms" with scenarios {
-  with_market((People { operator, .. }) => {
+  with_market(unequal_terms, (People { operator, .. }) => {
     _ = add_trader(operator, "cy")
     for name in ["cy", "nobody", "Bo", ""] {
       terms = Terms {
@@ -56,7 +56,7 @@ test "bad ceilings are refused, and change no terms" with scenarios {
 }
 
 test "a nomination that's beyond the trader's own ceiling for that day is refused" with scenarios {
-  with_market((People { operator, ann, bo }) => {
+  with_market(equal_terms, (People { operator, ann, bo }) => {
     expect limit_bo(operator, tomorrow).status() == 200
     within = List.filled(12, 150) + List.filled(12, -50)
     expect nominate(bo, tomorrow, within).status() == 200
@@ -74,7 +74,7 @@ test "a nomination that's beyond the trader's own ceiling for that day is refuse
 }
 
 test "every other refusal of a nomination comes before the ceiling's" with scenarios {
-  with_market((People { operator, bo, .. }) => {
+  with_market(equal_terms, (People { operator, bo, .. }) => {
     terms = json.decode_strict<Terms>(limit_bo(operator, tomorrow).json_at("terms"))
     expect is_refused(nominate(bo, tomorrow, [151], 23), 400, "wrong_period_count")
     expect set_terms(operator, tomorrow, Terms { ..terms, suspended: ["bo"] }).status() == 200
@@ -89,7 +89,7 @@ test "every other refusal of a nomination comes before the ceiling's" with scena
 }
 
 test "a ceiling of 0 lets a trader nominate only zeros" with scenarios {
-  with_market((People { operator, bo, .. }) => {
+  with_market(equal_terms, (People { operator, bo, .. }) => {
     expect limit_bo(operator, tomorrow, Capacity { forward: 0, reverse: 0 }).status() == 200
     expect nominate(bo, tomorrow, [0]).status() == 200
     for flow in [1, -1] {
@@ -100,7 +100,7 @@ test "a ceiling of 0 lets a trader nominate only zeros" with scenarios {
 
 test "retrying a nomination from before the ceiling gets the first reply, and changes nothing"
     with scenarios {
-  with_market((People { operator, bo, .. }) => {
+  with_market(equal_terms, (People { operator, bo, .. }) => {
     retrying = bo.with_header("idempotency-key", "first")
     expect nominate(retrying, tomorrow, [600]).status() == 200
     expect limit_bo(operator, tomorrow).status() == 200
@@ -112,10 +112,10 @@ test "retrying a nomination from before the ceiling gets the first reply, and ch
 }
 
 test "an earlier nomination is kept, but counts only up to the ceiling" with scenarios {
-  with_market(people => {
+  with_market(equal_terms, people => {
     People { operator, ann, bo } = people
     nominated = each(400, 150, 9_000)
-    run_day_with_ceiling(people, tomorrow, 600, nominated)
+    run_day_with_ceiling(people, tomorrow, anns: 600, bos: nominated)
 
     (anns, bos) = (ann.get("{tomorrow}/schedule"), bo.get("{tomorrow}/schedule"))
     expect has_flows(bos, "requested", [150]) and has_flows(bos, "allowed", [50, 100, 150])
@@ -135,8 +135,8 @@ test "an earlier nomination is kept, but counts only up to the ceiling" with sce
 }
 
 test "a counterflow makes room only as far as its ceiling" with scenarios {
-  with_market(people => {
-    run_day_with_ceiling(people, tomorrow, 400, -150)
+  with_market(equal_terms, people => {
+    run_day_with_ceiling(people, tomorrow, anns: 400, bos: -150)
     bos = people.bo.get("{tomorrow}/schedule")
     expect has_flows(bos, "requested", [-50]) and has_flows(bos, "allowed", [-50])
     expect not bos.body.contains("cut")
@@ -145,9 +145,9 @@ test "a counterflow makes room only as far as its ceiling" with scenarios {
 }
 
 test "a ceiling that's lifted before clearing leaves no trace" with scenarios {
-  with_market(people => {
+  with_market(equal_terms, people => {
     People { operator, ann, bo } = people
-    open_day(people, tomorrow, 400, 400)
+    open_day(people, tomorrow, anns: 400, bos: 400)
     expect limit_bo(operator, tomorrow).status() == 200
     expect set_terms(operator, tomorrow, equal_terms).json_at("terms.ceilings") == `{}`
     expect clear(operator, tomorrow).status() == 200
@@ -160,9 +160,9 @@ test "a ceiling that's lifted before clearing leaves no trace" with scenarios {
 }
 
 test "a ceiling holds through an outage and a restart, and ends with its day" with scenarios {
-  with_market(people => {
+  with_market(equal_terms, people => {
     People { operator, ann, bo } = people
-    run_day_with_ceiling(people, tomorrow, 400, 400)
+    run_day_with_ceiling(people, tomorrow, anns: 400, bos: 400)
     expect record(operator, tomorrow, [outage(from: 10, to: 11, forward: 0)]).status() == 200
 
     kill()
@@ -183,9 +183,9 @@ test "a ceiling holds through an outage and a restart, and ends with its day" wi
 }
 
 test "a revised flow goes back beyond the ceiling only as far as the allowed one" with scenarios {
-  with_market(people => {
-    run_day(people, tomorrow, 0, 500)
-    run_day_with_ceiling(people, second_day, 0, 500)
+  with_market(equal_terms, people => {
+    run_day(people, tomorrow, anns: 0, bos: 500)
+    run_day_with_ceiling(people, second_day, anns: 0, bos: 500)
     expect record(people.operator, second_day, [outage(from: 1, to: 1, forward: 100)]).status()
       == 200
     bos = people.bo.get("{second_day}/schedule")
@@ -196,14 +196,14 @@ test "a revised flow goes back beyond the ceiling only as far as the allowed one
 
 test "an outage is recorded even if it leaves a trader beyond the next day's ceiling"
     with scenarios {
-  with_market(people => {
+  with_market(equal_terms, people => {
     People { operator, ann, bo } = people
-    open_day(people, tomorrow)
+    open_day(people, tomorrow, anns: 200, bos: 400)
     expect nominate(ann, tomorrow, List.filled(23, 500) + [400]).status() == 200
     expect nominate(bo, tomorrow, List.filled(23, -200) + [0]).status() == 200
     expect clear(operator, tomorrow).status() == 200
     wait(24 * hour)
-    run_day_with_ceiling(people, second_day, 500, 0)
+    run_day_with_ceiling(people, second_day, anns: 500, bos: 0)
     expect record(operator, tomorrow, [outage(from: 23, to: 23, forward: 0)]).status() == 200
 
     bos = bo.get("{second_day}/schedule")
@@ -219,7 +219,7 @@ test "an outage is recorded even if it leaves a trader beyond the next day's cei
 
 test "a ceiling that races with a nomination and clearing either counts whole or is refused"
     with scenarios {
-  with_market((People { operator, bo, .. }) => {
+  with_market(equal_terms, (People { operator, bo, .. }) => {
     expect nominate(bo, tomorrow, [-10]).status() == 200
     codes = simulate(only: [], () => tasks.map_index(3, i => code_of(match i {
       0 => limit_bo(operator, tomorrow)

@@ -7,7 +7,7 @@ import ./helpers {
 }
 
 test "clearing publishes the link's schedule, and makes the day final" with scenarios {
-  with_market((People { operator, ann, bo }) => {
+  with_market(unequal_terms, (People { operator, ann, bo }) => {
     expect nominate(ann, tomorrow, [400]).status() == 200
     expect nominate(bo, tomorrow, [-150]).status() == 200
     expect operator.get("{tomorrow}/link").status() == 404
@@ -32,7 +32,7 @@ test "clearing publishes the link's schedule, and makes the day final" with scen
 }
 
 test "days are cleared in order, and one is only skipped when nobody has a flow" with scenarios {
-  with_market((People { operator, ann, bo }) => {
+  with_market(unequal_terms, (People { operator, ann, bo }) => {
     // The link's own flow is 0, but each trader's isn't.
     expect nominate(ann, tomorrow, [50]).status() == 200
     expect nominate(bo, tomorrow, [-50]).status() == 200
@@ -54,7 +54,7 @@ test "days are cleared in order, and one is only skipped when nobody has a flow"
 
 test "the ramp limit applies across midnight, even to a trader who is no longer listed"
     with scenarios {
-  with_market((People { operator, ann, .. }) => {
+  with_market(unequal_terms, (People { operator, ann, .. }) => {
     expect nominate(ann, tomorrow, [250]).status() == 200
     expect clear(operator, tomorrow).status() == 200
     only_bo = Terms { ..unequal_terms, shares: equal_shares(["bo"]) }
@@ -68,7 +68,7 @@ test "the ramp limit applies across midnight, even to a trader who is no longer 
 
 test "each trader starts from their own flow, so an easing change at midnight is kept"
     with scenarios {
-  with_market((People { operator, ann, bo }) => {
+  with_market(unequal_terms, (People { operator, ann, bo }) => {
     expect set_terms(operator, second_day, unequal_terms).status() == 200
     expect nominate(ann, tomorrow, [200]).status() == 200
     expect nominate(bo, tomorrow, [-120]).status() == 200
@@ -85,7 +85,7 @@ test "each trader starts from their own flow, so an easing change at midnight is
 }
 
 test "a nomination that races with clearing is either scheduled or refused" with scenarios {
-  with_market((People { operator, ann, bo }) => {
+  with_market(unequal_terms, (People { operator, ann, bo }) => {
     statuses = simulate(only: [], () => tasks.map_index(4, i => match i {
       0 => nominate(ann, tomorrow, [30]).status()
       1 => nominate(bo, tomorrow, [30]).status()
@@ -102,7 +102,7 @@ test "a nomination that races with clearing is either scheduled or refused" with
 
 // This runs many times, with a crash, a power loss or a bad disk at each step in turn.
 test "whatever fails, a day is cleared whole or not at all" with scenarios {
-  with_market((People { operator, ann, bo }) => {
+  with_market(unequal_terms, (People { operator, ann, bo }) => {
     for trader in [ann, bo] { expect nominate(trader, tomorrow, [500]).status() == 200 }
     retrying = operator.with_header("idempotency-key", "clear")
     reply = simulate(() => clear(retrying, tomorrow))

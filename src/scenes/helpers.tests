@@ -37,6 +37,7 @@ pub data Terms is Json {
   ceilings: Map<Text, Capacity>? = none,
 }
 
+// Ann and Bo have the same share, and both directions have the same capacity.
 pub const equal_terms = Terms {
   period_minutes: 60,
   capacity: Capacity { forward: 600, reverse: 600 },
@@ -95,15 +96,16 @@ pub fn add_trader(operator: TestClient, name: Str) -> TestClient {
 
 pub data People { operator: TestClient, ann: TestClient, bo: TestClient }
 
-// Runs a scene in which Ann and Bo are traders, and tomorrow has `unequal_terms`.
-pub fn with_market(scene: fn(People)) {
-  with_server(() => {
-    operator = log_in("operator")
-    (ann, bo) = (add_trader(operator, "ann"), add_trader(operator, "bo"))
-    expect set_terms(operator, tomorrow, unequal_terms).status() == 200
-    scene(People { operator, ann, bo })
-  })
+// Adds Ann and Bo as traders, and sets tomorrow's terms.
+pub fn open_market(terms: Terms) -> People {
+  operator = log_in("operator")
+  (ann, bo) = (add_trader(operator, "ann"), add_trader(operator, "bo"))
+  expect set_terms(operator, tomorrow, terms).status() == 200
+  People { operator, ann, bo }
 }
+
+// Runs a scene on a new server, where Ann and Bo are traders and tomorrow has these terms.
+pub fn with_market(terms: Terms, scene: fn(People)) { with_server(() => scene(open_market(terms))) }
 
 // Requests
 
@@ -135,15 +137,15 @@ pub fn record(client: TestClient, day: Str, outages: [Reduction]) -> Reply {
 
 // Whole days
 
-// Sets a day's terms, and has Ann and Bo ask for these flows all day.
-pub fn open_day(people: People, day: Str, anns: Int = 200, bos: Int = 400) {
+// Gives a day `equal_terms`, and has Ann and Bo ask for these flows all day.
+pub fn open_day(people: People, day: Str, anns: Int, bos: Int) {
   expect set_terms(people.operator, day, equal_terms).status() == 200
   expect nominate(people.ann, day, [anns]).status() == 200
   expect nominate(people.bo, day, [bos]).status() == 200
 }
 
 // Opens and clears a day, and waits until the next can be cleared.
-pub fn run_day(people: People, day: Str, anns: Int = 200, bos: Int = 400) {
+pub fn run_day(people: People, day: Str, anns: Int, bos: Int) {
   open_day(people, day, anns, bos)
   expect clear(people.operator, day).status() == 200
   wait(24 * hour)

@@ -8,7 +8,7 @@ import ./helpers {
 
 test "a year of terms and nominations fits in a day's idempotency keys, twice over" with scenarios {
   set_time_limit(5m)
-  with_market((People { operator, ann, .. }) => {
+  with_market(unequal_terms, (People { operator, ann, .. }) => {
     for i in 0..2 * 366 {
       date = time.Date { year: 2027, month: 3, day: 2 }.plus_days(i % 366) else panic("it's 2027")
       terms =
@@ -25,7 +25,7 @@ test "a year of terms and nominations fits in a day's idempotency keys, twice ov
 test "a trader who runs out of idempotency keys can still retry, and nominate without one"
     with scenarios {
   set_time_limit(5m)
-  with_market((People { operator, ann, bo }) => {
+  with_market(unequal_terms, (People { operator, ann, bo }) => {
     for i in 0..1_000 {
       expect nominate(ann.with_header("idempotency-key", "{i}"), tomorrow, [i]).status() == 200
     }
@@ -73,7 +73,7 @@ fn write_as_ann(ann: TestClient, method: Str, route: Str, key: Str) {
 test "however often a trader writes, on any route, the stored data soon stops growing"
     with scenarios {
   set_time_limit(5m)
-  with_market((People { operator, ann, .. }) => {
+  with_market(unequal_terms, (People { operator, ann, .. }) => {
     terms = Terms { ..unequal_terms, period_minutes: 15 }
     expect set_terms(operator, tomorrow, terms).status() == 200
     writes = scenarios.served_routes().filter(((method, _)) => method != "GET")

@@ -10,7 +10,7 @@ fn with_forward_capacity(forward: Int) -> Terms {
 }
 
 test "a day ramps down in time for an outage on a later day" with scenarios {
-  with_market((People { operator, ann, .. }) => {
+  with_market(unequal_terms, (People { operator, ann, .. }) => {
     // The second day can only shed 24 times 10 MW, and the third starts from at most 100.
     slow = Terms { ..unequal_terms, ramp: Ramp { up: 100, down: 10 } }
     expect set_terms(operator, second_day, slow).status() == 200
@@ -26,7 +26,7 @@ test "a day ramps down in time for an outage on a later day" with scenarios {
 }
 
 test "the link ramps for as many days as it takes to reach an outage" with scenarios {
-  with_market((People { operator, ann, .. }) => {
+  with_market(unequal_terms, (People { operator, ann, .. }) => {
     sign = each(1, -1)
     slow = Terms { ..unequal_terms, ramp: Ramp { up: 1, down: 1 } }
     closed = Terms { ..slow, capacity: Capacity { forward: 0, reverse: 0 } }
@@ -47,7 +47,7 @@ test "the link ramps for as many days as it takes to reach an outage" with scena
 }
 
 test "terms that the link can't reach from its published flow are refused" with scenarios {
-  with_market((People { operator, ann, .. }) => {
+  with_market(unequal_terms, (People { operator, ann, .. }) => {
     expect nominate(ann, tomorrow, [600]).status() == 200
     expect clear(operator, tomorrow).status() == 200
     expect is_refused(
@@ -71,7 +71,7 @@ test "terms that the link can't reach from its published flow are refused" with 
 }
 
 test "looking ahead stops at a day with no terms, which then has to bridge the gap" with scenarios {
-  with_market((People { operator, ann, .. }) => {
+  with_market(unequal_terms, (People { operator, ann, .. }) => {
     expect set_terms(operator, third_day, with_forward_capacity(0)).status() == 200
     expect nominate(ann, tomorrow, [600]).status() == 200
     expect in_period(clear(operator, tomorrow), 24).int_at("flow") == 600

@@ -1,9 +1,9 @@
 // Sending and reading nominations.
 import server/scenarios { hour, kill, start, wait }
-import ./helpers { People, add_trader, is_refused, nominate, tomorrow, with_market }
+import ./helpers { People, add_trader, is_refused, nominate, tomorrow, unequal_terms, with_market }
 
 test "a trader's latest nomination is kept, and only they see it" with scenarios {
-  with_market((People { operator, ann, bo }) => {
+  with_market(unequal_terms, (People { operator, ann, bo }) => {
     expect nominate(ann, tomorrow, [100]).status() == 200
     expect nominate(ann, tomorrow, [-40, 70]).status() == 200
 
@@ -17,7 +17,7 @@ test "a trader's latest nomination is kept, and only they see it" with scenarios
 }
 
 test "bad nominations are refused" with scenarios {
-  with_market((People { operator, ann, .. }) => {
+  with_market(unequal_terms, (People { operator, ann, .. }) => {
     expect is_refused(
       ann.put("{tomorrow}/nomination", `{"flows":[1,2]}`),
       400,
@@ -30,7 +30,7 @@ test "bad nominations are refused" with scenarios {
 }
 
 test "nominations close when the day starts" with scenarios {
-  with_market((People { ann, .. }) => {
+  with_market(unequal_terms, (People { ann, .. }) => {
     wait(13 * hour + 50m)
     expect nominate(ann, tomorrow, [1]).status() == 200
     wait(10m)

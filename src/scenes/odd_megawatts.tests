@@ -22,7 +22,7 @@ fn clear_equals(operator: TestClient, traders: [TestClient], day: Str, terms: Te
 
 test "a day's first odd megawatt goes to the first name, however the shares are listed"
     with scenarios {
-  with_market((People { operator, ann, bo }) => {
+  with_market(unequal_terms, (People { operator, ann, bo }) => {
     shares = each(equal_shares(["ann", "bo"]), equal_shares(["bo", "ann"]))
     terms = Terms { ..unequal_terms, ramp: Ramp { up: 101, down: 100 }, shares }
     expect set_terms(operator, tomorrow, terms).status() == 200
@@ -36,7 +36,7 @@ test "a day's first odd megawatt goes to the first name, however the shares are 
 
 test "equal traders take turns at the ramp's odd megawatts, and revised flows count their own"
     with scenarios {
-  with_market((People { operator, ann, bo }) => {
+  with_market(equal_terms, (People { operator, ann, bo }) => {
     traders = [ann, bo, add_trader(operator, "cy")]
     clear_equals(operator, traders, tomorrow, three_equals, 200)
     expect record(operator, tomorrow, [outage(from: 10, to: 10, forward: 0)]).status() == 200
@@ -53,7 +53,7 @@ test "equal traders take turns at the ramp's odd megawatts, and revised flows co
 }
 
 test "a capacity's odd megawatts stay put, and each day's turns start afresh" with scenarios {
-  with_market((People { operator, ann, bo }) => {
+  with_market(equal_terms, (People { operator, ann, bo }) => {
     traders = [ann, bo, add_trader(operator, "cy")]
     terms = Terms { ..three_equals, capacity: Capacity { forward: 500, reverse: 500 } }
     clear_equals(operator, traders, tomorrow, terms, 200)

@@ -10,9 +10,9 @@ import ./helpers {
 }
 
 test "with no outage, the revised flows are the published ones" with scenarios {
-  with_market(people => {
+  with_market(equal_terms, people => {
     People { operator, ann, bo } = people
-    for day in [tomorrow, second_day] { run_day(people, day, 200, 450) }
+    for day in [tomorrow, second_day] { run_day(people, day, anns: 200, bos: 450) }
     expect ann.get(tomorrow).json_at("outages") == "[]"
 
     (link, bos) = (operator.get("{tomorrow}/link"), bo.get("{second_day}/schedule"))
@@ -24,9 +24,9 @@ test "with no outage, the revised flows are the published ones" with scenarios {
 
 test "an outage curtails the published flows until it's withdrawn, even after a restart"
     with scenarios {
-  with_market(people => {
+  with_market(equal_terms, people => {
     People { operator, ann, bo } = people
-    run_day(people, tomorrow)
+    run_day(people, tomorrow, anns: 200, bos: 400)
     before = reports_on(people, [tomorrow])
     link = record(operator, tomorrow, [outage(from: 10, to: 12, forward: 0)])
 
@@ -60,11 +60,11 @@ test "an outage curtails the published flows until it's withdrawn, even after a 
 
 test "the lowest outage applies, in its own direction, and a counterflow makes room under it"
     with scenarios {
-  with_market(people => {
+  with_market(equal_terms, people => {
     People { operator, ann, bo } = people
     (sign, way, other_way, ramp) =
       each((1, "forward", "reverse", "ramp_up"), (-1, "reverse", "forward", "ramp_down"))
-    run_day(people, tomorrow, 400 * sign, -150 * sign)
+    run_day(people, tomorrow, anns: 400 * sign, bos: -150 * sign)
     link = operator.get("{tomorrow}/link")
     harmless = [
       one_way(other_way, from: 10, to: 12, megawatts: 100),
@@ -93,8 +93,8 @@ test "the lowest outage applies, in its own direction, and a counterflow makes r
 }
 
 test "a suspended trader's share counts as 0 in an outage" with scenarios {
-  with_market(people => {
-    suspend_bo_while_he_flows(people, 250)
+  with_market(equal_terms, people => {
+    suspend_bo_while_he_flows(people, anns_request: 250)
     expect record(people.operator, second_day, [outage(from: 1, to: 1, forward: 200)]).status()
       == 200
     expect has_flows(people.ann.get("{second_day}/schedule"), "revised", [200, 250])
@@ -103,12 +103,12 @@ test "a suspended trader's share counts as 0 in an outage" with scenarios {
 }
 
 test "bad outages are refused in order, and change no report" with scenarios {
-  with_market(people => {
+  with_market(equal_terms, people => {
     People { operator, ann, .. } = people
     fourth_day = "/days/2027-03-05"
     days = [tomorrow, second_day, third_day, fourth_day]
-    for day in days[..3] { run_day(people, day) }
-    open_day(people, fourth_day)
+    for day in days[..3] { run_day(people, day, anns: 200, bos: 400) }
+    open_day(people, fourth_day, anns: 200, bos: 400)
     before = reports_on(people, days)
 
     expect record(ann, third_day, [outage(from: 10, to: 12, forward: 0)]).status() == 403
@@ -146,10 +146,10 @@ fn expect_entries_refused(operator: TestClient, entries: Str, code: Str) {
 }
 
 test "an outage or a reduction with no direction is refused, and changes nothing" with scenarios {
-  with_market(people => {
+  with_market(equal_terms, people => {
     operator = people.operator
-    run_day(people, tomorrow)
-    open_day(people, second_day)
+    run_day(people, tomorrow, anns: 200, bos: 400)
+    open_day(people, second_day, anns: 200, bos: 400)
     expect record(operator, tomorrow, [outage(from: 5, to: 7, forward: 0)]).status() == 200
     before = reports_on(people, [tomorrow, second_day])
 
@@ -176,9 +176,9 @@ test "an outage or a reduction with no direction is refused, and changes nothing
 
 test "the revised flows decide which terms can be reached, and how the next day opens"
     with scenarios {
-  with_market(people => {
+  with_market(equal_terms, people => {
     People { operator, ann, bo } = people
-    run_day(people, tomorrow)
+    run_day(people, tomorrow, anns: 200, bos: 400)
     closed = Terms { ..equal_terms, capacity: Capacity { forward: 0, reverse: 0 } }
     expect is_refused(set_terms(operator, second_day, closed), 409, "unreachable")
     expect record(operator, tomorrow, [outage(from: 20, to: 24, forward: 0)]).status() == 200
@@ -187,7 +187,7 @@ test "the revised flows decide which terms can be reached, and how the next day 
     expect is_refused(record(operator, tomorrow, []), 409, "unreachable")
     expect reports_on(people, [tomorrow, second_day]) == before
 
-    run_day(people, second_day)
+    run_day(people, second_day, anns: 200, bos: 400)
     for trader in [ann, bo] {
       expect trader.get("{second_day}/schedule").int_at("opening") == 0
     }
@@ -207,10 +207,10 @@ test "the revised flows decide which terms can be reached, and how the next day 
 }
 
 test "a day can be skipped only if an outage leaves every trader at 0" with scenarios {
-  with_market(people => {
+  with_market(equal_terms, people => {
     (bos, code) = each((400, "ok"), (-50, "out_of_order"))
-    run_day(people, tomorrow, 200, bos)
-    open_day(people, third_day)
+    run_day(people, tomorrow, anns: 200, bos: bos)
+    open_day(people, third_day, anns: 200, bos: 400)
     wait(24 * hour)
     expect is_refused(clear(people.operator, third_day), 409, "out_of_order")
     expect record(people.operator, tomorrow, [outage(from: 24, to: 24, forward: 0)]).status() == 200
@@ -223,9 +223,9 @@ test "a day can be skipped only if an outage leaves every trader at 0" with scen
 }
 
 test "a following day is revised too, whichever day's outages come first" with scenarios {
-  with_market(people => {
+  with_market(equal_terms, people => {
     People { operator, ann, bo } = people
-    for day in [tomorrow, second_day] { run_day(people, day) }
+    for day in [tomorrow, second_day] { run_day(people, day, anns: 200, bos: 400) }
     var outages = [
       (second_day, outage(from: 3, to: 4, forward: 150)),
       (tomorrow, outage(from: 23, to: 24, forward: 0)),
@@ -249,7 +249,7 @@ test "a following day is revised too, whichever day's outages come first" with s
 // then leaves Bo with a flow at midnight.
 fn leave_bo_with_a_flow(people: People, ramp: Int) {
   People { operator, ann, bo } = people
-  open_day(people, tomorrow, 500)
+  open_day(people, tomorrow, anns: 500, bos: 400)
   expect nominate(bo, tomorrow, List.filled(23, -100) + [0]).status() == 200
   only_ann = Terms {
     ..equal_terms,
@@ -268,7 +268,7 @@ fn leave_bo_with_a_flow(people: People, ramp: Int) {
 
 test "a trader who is left with a flow joins the following day, until the outage is withdrawn"
     with scenarios {
-  with_market(people => {
+  with_market(equal_terms, people => {
     People { operator, ann, bo } = people
     leave_bo_with_a_flow(people, ramp: 100)
     expect has_flows(ann.get("{tomorrow}/schedule"), "revised", [100, 150], from: 23)
@@ -290,7 +290,7 @@ test "a trader who is left with a flow joins the following day, until the outage
 
 test "a trader who joins a day, and can't ramp down in it, is cleared from that flow on the next"
     with scenarios {
-  with_market(people => {
+  with_market(equal_terms, people => {
     People { operator, bo, .. } = people
     leave_bo_with_a_flow(people, ramp: 1)
     bos = bo.get("{second_day}/schedule")
@@ -307,10 +307,10 @@ test "a trader who joins a day, and can't ramp down in it, is cleared from that 
 }
 
 test "a withdrawal can't put terms out of reach by way of the following day" with scenarios {
-  with_market(people => {
+  with_market(equal_terms, people => {
     operator = people.operator
-    run_day(people, tomorrow)
-    open_day(people, second_day)
+    run_day(people, tomorrow, anns: 200, bos: 400)
+    open_day(people, second_day, anns: 200, bos: 400)
     slow = Terms { ..equal_terms, ramp: Ramp { up: 1, down: 1 } }
     expect set_terms(operator, second_day, slow).status() == 200
     expect clear(operator, second_day).status() == 200
@@ -329,10 +329,10 @@ test "a withdrawal can't put terms out of reach by way of the following day" wit
 }
 
 test "an outage that races with clearing the next day is counted in it either way" with scenarios {
-  with_market(people => {
+  with_market(equal_terms, people => {
     People { operator, bo, .. } = people
-    run_day(people, tomorrow)
-    open_day(people, second_day)
+    run_day(people, tomorrow, anns: 200, bos: 400)
+    open_day(people, second_day, anns: 200, bos: 400)
     codes = simulate(only: [], () => tasks.map_index(2, i => code_of(match i {
       0 => record(operator, tomorrow, [outage(from: 24, to: 24, forward: 0)])
       else => clear(operator, second_day)
@@ -346,9 +346,9 @@ test "an outage that races with clearing the next day is counted in it either wa
 }
 
 test "of a withdrawal and terms that rely on the outage, just one wins a race" with scenarios {
-  with_market(people => {
+  with_market(equal_terms, people => {
     operator = people.operator
-    run_day(people, tomorrow)
+    run_day(people, tomorrow, anns: 200, bos: 400)
     expect record(operator, tomorrow, [outage(from: 24, to: 24, forward: 0)]).status() == 200
     closed = Terms { ..equal_terms, capacity: Capacity { forward: 0, reverse: 0 } }
     codes = simulate(only: [], () => tasks.map_index(2, i => code_of(match i {
@@ -361,9 +361,9 @@ test "of a withdrawal and terms that rely on the outage, just one wins a race" w
 }
 
 test "whatever fails, an outage revises both days whole or not at all" with scenarios {
-  with_market(people => {
+  with_market(equal_terms, people => {
     days = [tomorrow, second_day]
-    for day in days { run_day(people, day) }
+    for day in days { run_day(people, day, anns: 200, bos: 400) }
     before = reports_on(people, days)
     retrying = people.operator.with_header("idempotency-key", "trip")
     reply = simulate(() => record(retrying, tomorrow, [outage(from: 23, to: 24, forward: 0)]))

@@ -4,26 +4,21 @@ import server/scenarios { anonymous }
 import server/two_worlds
 import ../main { with_server }
 import ./helpers {
-  add_trader, clear, log_in, nominate, outage, record, set_terms, tomorrow, unequal_terms,
+  People, add_trader, clear, nominate, open_market, outage, record, tomorrow, unequal_terms,
 }
 
 test "no other trader can tell what Ann has nominated" with scenarios {
   two_worlds.run(with_server, worlds => {
-    operator = log_in("operator")
-    (ann, bo) = (add_trader(operator, "ann"), add_trader(operator, "bo"))
-    expect set_terms(operator, tomorrow, unequal_terms).status() == 200
-    _ = worlds.secretly(owner: ann, outsiders: [bo, anonymous()], () => nominate(ann, tomorrow, [
-      70,
-    ]))
+    People { ann, bo, .. } = open_market(unequal_terms)
+    outsiders = [bo, anonymous()]
+    _ = worlds.secretly(owner: ann, outsiders, () => nominate(ann, tomorrow, [70]))
   })
 }
 
 test "clearing tells no other trader about Ann's flows, if they aren't cut" with scenarios {
   two_worlds.run(with_server, worlds => {
-    operator = log_in("operator")
-    (ann, bo) = (add_trader(operator, "ann"), add_trader(operator, "bo"))
+    People { operator, ann, bo } = open_market(unequal_terms)
     unlisted = add_trader(operator, "cy")
-    expect set_terms(operator, tomorrow, unequal_terms).status() == 200
     expect nominate(bo, tomorrow, [-10]).status() == 200
 
     // Ann breaches the ramp limit in only one of the worlds.
@@ -40,9 +35,7 @@ test "clearing tells no other trader about Ann's flows, if they aren't cut" with
 
 test "a cut doesn't tell a trader how much more the others asked for" with scenarios {
   two_worlds.run(with_server, worlds => {
-    operator = log_in("operator")
-    (ann, bo) = (add_trader(operator, "ann"), add_trader(operator, "bo"))
-    expect set_terms(operator, tomorrow, unequal_terms).status() == 200
+    People { operator, ann, bo } = open_market(unequal_terms)
     expect nominate(bo, tomorrow, [900]).status() == 200
 
     // In both worlds, the two of them are held to their shares of the ramp and then the capacity.
@@ -59,10 +52,8 @@ test "a cut doesn't tell a trader how much more the others asked for" with scena
 
 test "an outage tells no other trader about Ann's flows, if they aren't curtailed" with scenarios {
   two_worlds.run(with_server, worlds => {
-    operator = log_in("operator")
-    (ann, bo) = (add_trader(operator, "ann"), add_trader(operator, "bo"))
+    People { operator, ann, bo } = open_market(unequal_terms)
     unlisted = add_trader(operator, "cy")
-    expect set_terms(operator, tomorrow, unequal_terms).status() == 200
     expect nominate(bo, tomorrow, [-10]).status() == 200
 
     // Ann is curtailed in only one of the worlds.

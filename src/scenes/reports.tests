@@ -6,7 +6,7 @@ import ./helpers {
 }
 
 test "each trader gets their schedule, with a reason for every cut" with scenarios {
-  with_market((People { operator, ann, bo }) => {
+  with_market(unequal_terms, (People { operator, ann, bo }) => {
     expect nominate(ann, tomorrow, [200, 300, 300, 0]).status() == 200
     expect nominate(bo, tomorrow, [100, -50]).status() == 200
     expect ann.get("{tomorrow}/schedule").status() == 404
@@ -27,7 +27,7 @@ test "each trader gets their schedule, with a reason for every cut" with scenari
 }
 
 test "a cut says whether it's for this period's capacity or a later one's" with scenarios {
-  with_market((People { operator, ann, .. }) => {
+  with_market(unequal_terms, (People { operator, ann, .. }) => {
     (sign, direction) = each((1, "forward"), (-1, "reverse"))
     reduction = one_way(direction, from: 4, to: 4, megawatts: 50)
     terms = Terms { ..unequal_terms, reductions: [reduction] }
@@ -49,7 +49,7 @@ test "a cut says whether it's for this period's capacity or a later one's" with 
 }
 
 test "a ramp cut names the limit for its own direction" with scenarios {
-  with_market((People { operator, ann, .. }) => {
+  with_market(unequal_terms, (People { operator, ann, .. }) => {
     terms = Terms { ..unequal_terms, ramp: Ramp { up: 100, down: 60 } }
     expect set_terms(operator, tomorrow, terms).status() == 200
     expect nominate(ann, tomorrow, [150, 0]).status() == 200
@@ -63,7 +63,7 @@ test "a ramp cut names the limit for its own direction" with scenarios {
 }
 
 test "the link's report shows the net request, and the capacity that could be used" with scenarios {
-  with_market((People { operator, ann, bo }) => {
+  with_market(unequal_terms, (People { operator, ann, bo }) => {
     terms = Terms {
       ..unequal_terms,
       reductions: [Reduction { first_period: 3, last_period: 3, forward: 50, reverse: 20 }],
@@ -83,7 +83,7 @@ test "the link's report shows the net request, and the capacity that could be us
 
 test "both reports time their periods by the day's terms, even as the clocks change"
     with scenarios {
-  with_market((People { operator, ann, .. }) => {
+  with_market(unequal_terms, (People { operator, ann, .. }) => {
     (minutes, count, last_start) = each((15, 92, "21:45"), (30, 46, "21:30"), (60, 23, "21:00"))
     day = "/days/2027-03-28"
     terms = Terms { ..unequal_terms, period_minutes: minutes }

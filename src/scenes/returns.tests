@@ -9,7 +9,7 @@ import ./helpers {
 }
 
 test "a trader who is no longer listed comes down before the others" with scenarios {
-  with_market((People { operator, ann, bo }) => {
+  with_market(unequal_terms, (People { operator, ann, bo }) => {
     for trader in [ann, bo] { expect nominate(trader, tomorrow, [250]).status() == 200 }
     only_bo = Terms { ..unequal_terms, shares: equal_shares(["bo"]) }
     expect set_terms(operator, second_day, only_bo).status() == 200
@@ -23,8 +23,8 @@ test "a trader who is no longer listed comes down before the others" with scenar
 }
 
 test "a suspended trader's flow from the day before is ramped down" with scenarios {
-  with_market(people => {
-    suspend_bo_while_he_flows(people, 250)
+  with_market(equal_terms, people => {
+    suspend_bo_while_he_flows(people, anns_request: 250)
     People { operator, ann, bo } = people
     (anns, bos) = (ann.get("{second_day}/schedule"), bo.get("{second_day}/schedule"))
     expect has_flows(anns, "allowed", [250]) and not anns.body.contains("cut")
@@ -39,8 +39,8 @@ test "a suspended trader's flow from the day before is ramped down" with scenari
 }
 
 test "a suspended trader comes down before the others" with scenarios {
-  with_market(people => {
-    suspend_bo_while_he_flows(people, 0)
+  with_market(equal_terms, people => {
+    suspend_bo_while_he_flows(people, anns_request: 0)
     People { ann, bo, .. } = people
     expect has_flows(bo.get("{second_day}/schedule"), "allowed", [300, 200, 100, 0])
     expect has_flows(ann.get("{second_day}/schedule"), "allowed", [200, 200, 200, 200, 100, 0])
@@ -49,9 +49,9 @@ test "a suspended trader comes down before the others" with scenarios {
 
 test "a trader who is suspended or left out is off the link before another builds a flow"
     with scenarios {
-  with_market(people => {
+  with_market(equal_terms, people => {
     People { operator, ann, bo } = people
-    run_day(people, tomorrow, 0, -600)
+    run_day(people, tomorrow, anns: 0, bos: -600)
     terms = each(
       Terms { ..equal_terms, suspended: ["bo"] },
       Terms { ..equal_terms, shares: equal_shares(["ann"]) },
@@ -70,13 +70,13 @@ test "a trader who is suspended or left out is off the link before another build
 
 test "a flow from the day before is ramped back to the ceiling, and no faster than the limit"
     with scenarios {
-  with_market(people => {
+  with_market(equal_terms, people => {
     (flow, allowed, cut) = each(
       (400, [300, 200, 150], "150 ramp_down 100"),
       (-300, [-200, -100, -50], "150 ramp_up 100"),
     )
-    run_day(people, tomorrow, 0, flow)
-    run_day_with_ceiling(people, second_day, 0, flow)
+    run_day(people, tomorrow, anns: 0, bos: flow)
+    run_day_with_ceiling(people, second_day, anns: 0, bos: flow)
     bos = people.bo.get("{second_day}/schedule")
     expect bos.int_at("opening") == flow and has_flows(bos, "allowed", allowed)
     expect cut_in(bos, 1) == cut
@@ -85,11 +85,12 @@ test "a flow from the day before is ramped back to the ceiling, and no faster th
 
 test "a trader beyond their ceiling comes back first, and uses the room that others make"
     with scenarios {
-  with_market(people => {
+  with_market(equal_terms, people => {
     People { ann, bo, .. } = people
-    run_day(people, tomorrow)
+    run_day(people, tomorrow, anns: 200, bos: 400)
     is_ann_rising = each(false, true)
-    run_day_with_ceiling(people, second_day, if is_ann_rising { 350 } else { 0 }, 400)
+    anns_request = if is_ann_rising { 350 } else { 0 }
+    run_day_with_ceiling(people, second_day, anns: anns_request, bos: 400)
     (anns, bos) = (ann.get("{second_day}/schedule"), bo.get("{second_day}/schedule"))
     if is_ann_rising {
       expect has_flows(anns, "allowed", [350]) and has_flows(bos, "allowed", [150])
@@ -101,10 +102,10 @@ test "a trader beyond their ceiling comes back first, and uses the room that oth
 }
 
 test "a return needs no share" with scenarios {
-  with_market(people => {
+  with_market(equal_terms, people => {
     People { operator, ann, bo } = people
-    run_day(people, tomorrow)
-    open_day(people, second_day, -600, 150)
+    run_day(people, tomorrow, anns: 200, bos: 400)
+    open_day(people, second_day, anns: -600, bos: 150)
     limited = json.decode_strict<Terms>(limit_bo(operator, second_day).json_at("terms"))
     terms = Terms { ..limited, shares: Map.of_pairs([("ann", 1), ("bo", 0)]) }
     expect set_terms(operator, second_day, terms).status() == 200
@@ -117,21 +118,21 @@ test "a return needs no share" with scenarios {
 }
 
 test "a return ends at the ceiling, and the rest of that change goes by share" with scenarios {
-  with_market(people => {
+  with_market(equal_terms, people => {
     People { ann, bo, .. } = people
-    run_day(people, tomorrow, 300, 240)
-    run_day_with_ceiling(people, second_day, 0, 0)
+    run_day(people, tomorrow, anns: 300, bos: 240)
+    run_day_with_ceiling(people, second_day, anns: 0, bos: 0)
     expect has_flows(bo.get("{second_day}/schedule"), "allowed", [145, 95, 45, 0])
     expect has_flows(ann.get("{second_day}/schedule"), "allowed", [295, 245, 195, 140, 40, 0])
   })
 }
 
 test "returns divide the ramp equally, and what one doesn't need goes to the rest" with scenarios {
-  with_market(people => {
+  with_market(equal_terms, people => {
     People { operator, ann, bo } = people
     cy = add_trader(operator, "cy")
-    open_day(people, tomorrow, 100, 400)
-    open_day(people, second_day, 0, 150)
+    open_day(people, tomorrow, anns: 100, bos: 400)
+    open_day(people, second_day, anns: 0, bos: 150)
     first_terms = Terms { ..equal_terms, shares: equal_shares(["ann", "bo", "cy"]) }
     expect set_terms(operator, tomorrow, first_terms).status() == 200
     second_terms = Terms {

@@ -8,7 +8,7 @@ import ./helpers {
 }
 
 test "the terms show everyone who is suspended, in the order given" with scenarios {
-  with_market((People { operator, ann, bo }) => {
+  with_market(equal_terms, (People { operator, ann, bo }) => {
     expect suspend(ann, tomorrow, ["bo"]).status() == 403
     expect suspend(operator, tomorrow, ["bo", "ann"]).json_at("terms.suspended") == `["bo","ann"]`
     for reader in [operator, ann, bo, add_trader(operator, "cy")] {
@@ -18,7 +18,7 @@ test "the terms show everyone who is suspended, in the order given" with scenari
 }
 
 test "terms can't suspend a trader who isn't in the shares, or name one twice" with scenarios {
-  with_market((People { operator, .. }) => {
+  with_market(unequal_terms, (People { operator, .. }) => {
     _ = add_trader(operator, "cy")
     bad: List<List<Text>> = [["cy"], ["ann", "Bo"], [""], ["bo", "bo"], ["bo", "ann", "bo"]]
     for names in bad {
@@ -30,7 +30,7 @@ test "terms can't suspend a trader who isn't in the shares, or name one twice" w
 
 test "a suspended trader's nomination can't be stranded, and clearing makes a suspension final"
     with scenarios {
-  with_market((People { operator, bo, .. }) => {
+  with_market(equal_terms, (People { operator, bo, .. }) => {
     terms = Terms { ..equal_terms, suspended: ["bo"] }
     expect nominate(bo, tomorrow, [600]).status() == 200
     expect set_terms(operator, tomorrow, terms).status() == 200
@@ -47,7 +47,7 @@ test "a suspended trader's nomination can't be stranded, and clearing makes a su
 
 test "a suspended trader can't nominate for that day, and lifting it restores what they had sent"
     with scenarios {
-  with_market((People { operator, ann, bo }) => {
+  with_market(equal_terms, (People { operator, ann, bo }) => {
     expect nominate(ann, tomorrow, [400]).status() == 200
     expect nominate(bo, tomorrow, [-150]).status() == 200
     expect suspend(operator, tomorrow, ["bo"]).status() == 200
@@ -64,7 +64,7 @@ test "a suspended trader can't nominate for that day, and lifting it restores wh
 }
 
 test "a suspended trader is told so, even once the day has started or been cleared" with scenarios {
-  with_market((People { operator, ann, bo }) => {
+  with_market(equal_terms, (People { operator, ann, bo }) => {
     wait(24 * hour)
     expect suspend(operator, tomorrow, ["bo"]).status() == 200
     expect is_refused(nominate(ann, tomorrow, [1]), 409, "closed")
@@ -78,7 +78,7 @@ test "a suspended trader is told so, even once the day has started or been clear
 
 test "retrying a nomination from before the suspension gets the first reply, and changes nothing"
     with scenarios {
-  with_market((People { operator, bo, .. }) => {
+  with_market(equal_terms, (People { operator, bo, .. }) => {
     retrying = bo.with_header("idempotency-key", "first")
     expect nominate(retrying, tomorrow, [600]).status() == 200
     expect nominate(bo, tomorrow, [50]).status() == 200
@@ -90,7 +90,7 @@ test "retrying a nomination from before the suspension gets the first reply, and
 }
 
 test "a suspended trader asks for 0, and keeps their nomination" with scenarios {
-  with_market((People { operator, ann, bo }) => {
+  with_market(equal_terms, (People { operator, ann, bo }) => {
     expect nominate(ann, tomorrow, [200]).status() == 200
     expect nominate(bo, tomorrow, [600]).status() == 200
     expect suspend(operator, tomorrow, ["bo"]).status() == 200
@@ -107,7 +107,7 @@ test "a suspended trader asks for 0, and keeps their nomination" with scenarios 
 }
 
 test "a suspended trader makes no room for the others, even after a restart" with scenarios {
-  with_market((People { operator, ann, bo }) => {
+  with_market(equal_terms, (People { operator, ann, bo }) => {
     expect nominate(ann, tomorrow, [400]).status() == 200
     expect nominate(bo, tomorrow, [-150]).status() == 200
     expect suspend(operator, tomorrow, ["bo"]).status() == 200
@@ -121,7 +121,7 @@ test "a suspended trader makes no room for the others, even after a restart" wit
 
 test "a suspension that races with a nomination and clearing either counts whole or is refused"
     with scenarios {
-  with_market((People { operator, bo, .. }) => {
+  with_market(equal_terms, (People { operator, bo, .. }) => {
     expect nominate(bo, tomorrow, [10]).status() == 200
     codes = simulate(only: [], () => tasks.map_index(3, i => code_of(match i {
       0 => suspend(operator, tomorrow, ["bo"])

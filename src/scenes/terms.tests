@@ -6,7 +6,7 @@ import ./helpers {
 }
 
 test "the operator sets a day's terms, and traders read them" with scenarios {
-  with_market((People { operator, ann, .. }) => {
+  with_market(unequal_terms, (People { operator, ann, .. }) => {
     shown = ann.get(tomorrow)
     expect shown.json_at("terms")
       == `{"period_minutes":60,"capacity":{"forward":600,"reverse":500},"reductions":[],`
@@ -24,7 +24,7 @@ test "the operator sets a day's terms, and traders read them" with scenarios {
 }
 
 test "bad terms are refused" with scenarios {
-  with_market((People { operator, .. }) => {
+  with_market(unequal_terms, (People { operator, .. }) => {
     with_stranger = Terms { ..unequal_terms, shares: Map.of_pairs([("ann", 3), ("cy", 1)]) }
     expect is_refused(set_terms(operator, tomorrow, with_stranger), 400, "unknown_trader")
     too_late = Terms {
@@ -54,7 +54,7 @@ test "bad terms are refused" with scenarios {
 }
 
 test "new terms can't strand a nomination" with scenarios {
-  with_market((People { operator, bo, .. }) => {
+  with_market(unequal_terms, (People { operator, bo, .. }) => {
     expect nominate(bo, tomorrow, [1]).status() == 200
     quarter_hours = Terms { ..unequal_terms, period_minutes: 15 }
     expect is_refused(set_terms(operator, tomorrow, quarter_hours), 409, "nominated")
