@@ -3,8 +3,8 @@ import random
 import server/scenarios { TestClient, anonymous, as_user, kill, start }
 import ../main { with_server }
 import ./helpers {
-  People, add_trader, is_refused, log_in, login_body, nominate, set_terms, tomorrow, unequal_terms,
-  with_market,
+  People, add_trader, equal_terms, is_refused, log_in, login_body, nominate, set_terms, tomorrow,
+  unequal_terms, with_market,
 }
 
 test "only the operator adds traders, and they survive a crash" with scenarios {
@@ -28,6 +28,20 @@ test "a trader can replace the password that the operator gave them" with scenar
     expect ann.post("/password", change).status() == 200
     expect anonymous().post("/login", login_body("ann")).status() == 401
     expect anonymous().post("/login", `{"name":"ann","password":"only ann knows"}`).status() == 200
+  })
+}
+
+test "logging out ends one session, and a new password ends all of that trader's" with scenarios {
+  with_market(equal_terms, (People { ann, bo, .. }) => {
+    (first, second, third) = (ann, log_in("ann"), log_in("ann"))
+    expect first.post("/logout", "").status() == 204
+    expect first.get(tomorrow).status() == 401
+    for session in [second, third] { expect session.get(tomorrow).status() == 200 }
+
+    change = `{"password":"ann password","new_password":"only ann knows"}`
+    renewed = as_user("ann").with_login(second.post("/password", change))
+    for session in [second, third] { expect session.get(tomorrow).status() == 401 }
+    for session in [renewed, bo] { expect session.get(tomorrow).status() == 200 }
   })
 }
 
@@ -58,6 +72,18 @@ test "a start that adds an operator shuts out the first for good, and no other s
       expect set_terms(log_in("second"), tomorrow, unequal_terms).status() == 200
       expect ann.get(tomorrow).status() == 200
     }
+  })
+}
+
+test "a start with a weak password adds no operator, and shuts out nobody" with scenarios {
+  with_market(equal_terms, (People { operator, .. }) => {
+    start(["OPERATOR_NAME=second", "OPERATOR_PASSWORD=x"])
+    expect anonymous().post("/login", `{"name":"second","password":"x"}`).status() == 401
+    expect set_terms(operator, tomorrow, equal_terms).status() == 200
+
+    restart_with_operator("second")
+    expect set_terms(log_in("second"), tomorrow, equal_terms).status() == 200
+    expect set_terms(operator, tomorrow, equal_terms).status() == 401
   })
 }
 

@@ -2,8 +2,8 @@
 import tasks
 import server/scenarios { hour, wait }
 import ./helpers {
-  People, Terms, clear, column, equal_shares, in_period, is_refused, nominate, second_day,
-  set_terms, third_day, tomorrow, unequal_terms, with_market,
+  People, Ramp, Terms, clear, column, cut_in, equal_shares, equal_terms, in_period, is_refused,
+  nominate, run_day, second_day, set_terms, third_day, tomorrow, unequal_terms, with_market,
 }
 
 test "clearing publishes the link's schedule, and makes the day final" with scenarios {
@@ -63,6 +63,20 @@ test "the ramp limit applies across midnight, even to a trader who is no longer 
 
     wait(24 * hour)
     expect column(clear(operator, second_day), "flow", from: 1, to: 4) == [150, 50, 0, 0]
+  })
+}
+
+test "the step across midnight is held to the new day's ramp limit" with scenarios {
+  with_market(equal_terms, people => {
+    People { operator, ann, .. } = people
+    run_day(people, tomorrow, anns: 600, bos: 0)
+    faster = Terms { ..equal_terms, period_minutes: 15, ramp: Ramp { up: 250, down: 250 } }
+    expect set_terms(operator, second_day, faster).status() == 200
+    expect clear(operator, second_day).status() == 200
+
+    anns = ann.get("{second_day}/schedule")
+    expect column(anns, "allowed", from: 1, to: 96) == [350, 100] + List.filled(94, 0)
+    expect cut_in(anns, 1) == "350 ramp_down 250"
   })
 }
 

@@ -4,8 +4,9 @@ import server/scenarios { TestClient, hour, wait }
 import ../main { with_server }
 import ../market_model
 import ./helpers {
-  Capacity, People, Ramp, Terms, add_trader, clear, equal_shares, equal_terms, has_flows, in_period,
-  log_in, nominate, outage, record, second_day, set_terms, tomorrow, unequal_terms, with_market,
+  Capacity, People, Ramp, Terms, add_trader, clear, column, equal_shares, equal_terms, has_flows,
+  in_period, log_in, nominate, outage, record, second_day, set_terms, tomorrow, unequal_terms,
+  with_market,
 }
 
 const three_equals = Terms { ..equal_terms, shares: equal_shares(["ann", "bo", "cy"]) }
@@ -66,6 +67,22 @@ test "a capacity's odd megawatts stay put, and each day's turns start afresh" wi
     for i, flows in [[133, 100, 67, 33, 0], [134, 100, 67, 34, 0], [133, 100, 66, 33, 0]] {
       expect has_flows(traders[i].get("{second_day}/schedule"), "allowed", flows)
     }
+  })
+}
+
+test "rises and falls share one count, so equal traders drift apart as the link swings"
+    with scenarios {
+  terms = Terms { ..equal_terms, ramp: Ramp { up: 25, down: 25 } }
+  with_market(terms, (People { operator, ann, bo }) => {
+    swings = List.filled_by(24, t => if t % 2 == 0 { 100 } else { -100 })
+    for trader in [ann, bo] { expect nominate(trader, tomorrow, swings).status() == 200 }
+    expect clear(operator, tomorrow).status() == 200
+
+    (anns, bos) = (ann.get("{tomorrow}/schedule"), bo.get("{tomorrow}/schedule"))
+    expect column(anns, "allowed", from: 1, to: 4) == [13, 1, 14, 2]
+    expect column(bos, "allowed", from: 1, to: 4) == [12, -1, 11, -2]
+    expect in_period(anns, 24).int_at("allowed") == 12
+    expect in_period(bos, 24).int_at("allowed") == -12
   })
 }
 

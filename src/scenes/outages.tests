@@ -2,11 +2,12 @@
 import json
 import tasks
 import server/scenarios { TestClient, hour, kill, start, wait }
+import ../main { with_server }
 import ./helpers {
-  Capacity, People, Ramp, Reduction, Terms, clear, code_of, curtailment_in, equal_shares,
-  equal_terms, has_flows, in_period, is_refused, nominate, one_way, open_day, outage, record,
-  reports_on, run_day, second_day, set_terms, suspend_bo_while_he_flows, third_day, tomorrow,
-  unequal_terms, with_market,
+  Capacity, People, Ramp, Reduction, Terms, add_trader, clear, code_of, column, curtailment_in,
+  equal_shares, equal_terms, has_flows, in_period, is_refused, log_in, nominate, one_way, open_day,
+  outage, record, reports_on, run_day, second_day, set_terms, suspend_bo_while_he_flows, third_day,
+  tomorrow, unequal_terms, with_market,
 }
 
 test "with no outage, the revised flows are the published ones" with scenarios {
@@ -99,6 +100,27 @@ test "a suspended trader's share counts as 0 in an outage" with scenarios {
       == 200
     expect has_flows(people.ann.get("{second_day}/schedule"), "revised", [200, 250])
     expect has_flows(people.bo.get("{second_day}/schedule"), "revised", [0, 50, 50, 0])
+  })
+}
+
+test "an outage can be in the last period of the longest day" with scenarios {
+  with_server(() => {
+    wait(243 * 24 * hour)  // until 2027-10-30
+    (operator, day) = (log_in("operator"), "/days/2027-10-31")
+    ann = add_trader(operator, "ann")
+    _ = add_trader(operator, "bo")
+    expect set_terms(operator, day, Terms { ..equal_terms, period_minutes: 15 }).status() == 200
+    expect is_refused(nominate(ann, day, [300], periods: 96), 400, "wrong_period_count")
+    expect nominate(ann, day, [300], periods: 100).status() == 200
+    expect clear(operator, day).status() == 200
+    expect record(operator, day, [outage(from: 100, to: 100, forward: 50)]).status() == 200
+
+    anns = ann.get("{day}/schedule")
+    expect in_period(anns, 1).text_at("starts_at") == "2027-10-30T22:00:00.000Z"
+    expect in_period(anns, 100).text_at("starts_at") == "2027-10-31T22:45:00.000Z"
+    expect column(anns, "allowed", from: 1, to: 100) == [100, 200] + List.filled(98, 300)
+    expect column(anns, "revised", from: 1, to: 100) == [100, 200] + List.filled(97, 300) + [50]
+    expect curtailment_in(anns, 100) == "250 forward_outage 50"
   })
 }
 
@@ -203,6 +225,27 @@ test "the revised flows decide which terms can be reached, and how the next day 
     )
     expect reports_on(people, [tomorrow, second_day]) == before
     expect record(operator, tomorrow, [outage(from: 22, to: 24, forward: 0)]).status() == 200
+  })
+}
+
+test "an outage that ran to midnight by mistake can be corrected, but for its last period"
+    with scenarios {
+  with_market(equal_terms, people => {
+    People { operator, bo, .. } = people
+    run_day(people, tomorrow, anns: 0, bos: 600)
+    expect record(operator, tomorrow, [outage(from: 5, to: 24, forward: 0)]).status() == 200
+    run_day(people, second_day, anns: 0, bos: 600)
+    following = bo.get("{second_day}/schedule")
+
+    meant = outage(from: 5, to: 7, forward: 0)
+    expect is_refused(record(operator, tomorrow, [meant]), 409, "unreachable")
+    at_midnight = outage(from: 24, to: 24, forward: 0)
+    expect record(operator, tomorrow, [meant, at_midnight]).status() == 200
+
+    bos = bo.get("{tomorrow}/schedule")
+    expect column(bos, "revised", from: 7, to: 12) == [0, 100, 200, 300, 400, 500]
+    expect column(bos, "revised", from: 13, to: 24) == List.filled(11, 600) + [0]
+    expect bo.get("{second_day}/schedule").body == following.body
   })
 }
 

@@ -101,6 +101,27 @@ test "a trader beyond their ceiling comes back first, and uses the room that oth
   })
 }
 
+test "a suspended trader returns to 0, though their schedule shows a ceiling too" with scenarios {
+  with_market(equal_terms, people => {
+    People { operator, ann, bo } = people
+    run_day(people, tomorrow, anns: 200, bos: 400)
+    open_day(people, second_day, anns: 0, bos: 400)
+    terms = Terms {
+      ..equal_terms,
+      suspended: ["bo"],
+      ceilings: Map.of_pairs([("bo", bos_ceiling)]),
+    }
+
+    expect set_terms(operator, second_day, terms).status() == 200
+    expect clear(operator, second_day).status() == 200
+
+    (anns, bos) = (ann.get("{second_day}/schedule"), bo.get("{second_day}/schedule"))
+    expect has_flows(bos, "allowed", [300, 200, 100, 0])
+    expect has_flows(anns, "allowed", [200, 200, 200, 200, 100, 0])
+    expect bos.json_at("suspended") == "true" and bos.json_at("ceiling") == json.encode(bos_ceiling)
+  })
+}
+
 test "a return needs no share" with scenarios {
   with_market(equal_terms, people => {
     People { operator, ann, bo } = people

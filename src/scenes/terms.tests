@@ -1,8 +1,9 @@
 // Setting and reading a day's terms.
+import json
 import server/scenarios { anonymous }
 import ./helpers {
-  Capacity, People, Reduction, Terms, as_shown, is_refused, nominate, set_terms, tomorrow,
-  unequal_terms, with_market,
+  Capacity, People, Ramp, Reduction, Terms, as_shown, equal_terms, is_refused, nominate, set_terms,
+  tomorrow, unequal_terms, with_market,
 }
 
 test "the operator sets a day's terms, and traders read them" with scenarios {
@@ -50,6 +51,15 @@ test "bad terms are refused" with scenarios {
       + `"reductions":[],"ramp":{"up":100,"down":100},"shares":{"ann":3,"bo":1}}`
     expect operator.put(tomorrow, with_fraction).status() == 400
     expect operator.get(tomorrow).json_at("terms") == as_shown(unequal_terms)
+  })
+}
+
+test "terms may take 64 KiB, and no more" with scenarios {
+  with_market(equal_terms, (People { operator, .. }) => {
+    expect operator.put(tomorrow, json.encode(equal_terms).pad_end(65_536)).status() == 200
+    slower = Terms { ..equal_terms, ramp: Ramp { up: 50, down: 50 } }
+    expect is_refused(operator.put(tomorrow, json.encode(slower).pad_end(65_537)), 413, "too_large")
+    expect operator.get(tomorrow).json_at("terms") == as_shown(equal_terms)
   })
 }
 
