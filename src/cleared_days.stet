@@ -5,7 +5,7 @@ import ./period { Ramp }
 import ./state { State }
 import ./terms { Reduction, is_within_reductions }
 import ./totals { is_total, same_flows }
-import ./wishes { closing_flow }
+import ./wishes { trader_closing }
 
 // The claims' own version of `is_up_to`.
 pub spec fn is_between_zero_and(flow: Int, full: Int) -> Bool {
@@ -78,7 +78,7 @@ pub spec fn is_published_from(state: State, day: Day, opening: Int) -> Bool {
 }
 
 pub spec fn closings_add_up(state: State, day: Day?) -> Bool {
-  is_total(state.closing_flow(day), name => closing_flow(state, day, name))
+  is_total(state.link_closing_spec(day), name => trader_closing(state, day, name))
 }
 
 // Says that a day's revised flows are safe, add up, and go on from those of the day before.
@@ -87,7 +87,7 @@ pub spec fn revised_flows_hold(state: State, day: Day) -> Bool {
   state.terms.row(day) is some(terms)
     and is_safely_revised(
       flows,
-      state.closing_flow(eve),
+      state.link_closing_spec(eve),
       state.published_flows(day),
       state.outages_on(day),
       terms.ramp,
@@ -95,7 +95,7 @@ pub spec fn revised_flows_hold(state: State, day: Day) -> Bool {
     and (every t, flow in flows { is_total(flow, name => revised_of(state, day, name, t)) })
     and closings_add_up(state, day)
     and every name: Text {
-      revised_opening_of(state, day, name) == closing_flow(state, eve, name)
+      revised_opening_of(state, day, name) == trader_closing(state, eve, name)
     }
 }
 
@@ -103,7 +103,7 @@ pub spec fn revised_flows_hold(state: State, day: Day) -> Bool {
 pub spec fn can_be_revised(state: State, day: Day) -> Bool {
   any opening: Int {
     is_published_from(state, day, opening)
-      and is_between_zero_and(state.closing_flow(previous_day(day)), opening)
+      and is_between_zero_and(state.link_closing_spec(previous_day(day)), opening)
   }
 }
 
@@ -126,8 +126,8 @@ pub spec fn same_revised(a: State, b: State, day: Day) -> Bool {
 }
 
 pub spec fn same_closings(a: State, b: State, day: Day?) -> Bool {
-  a.closing_flow(day) == b.closing_flow(day)
-    and every name: Text { closing_flow(a, day, name) == closing_flow(b, day, name) }
+  a.link_closing_spec(day) == b.link_closing_spec(day)
+    and every name: Text { trader_closing(a, day, name) == trader_closing(b, day, name) }
 }
 
 proof fn stays_published_from(a: State, b: State, day: Day, opening: Int) {
@@ -159,9 +159,9 @@ pub proof fn day_stays_sound(a: State, b: State, day: Day) {
 
   stays_published(a, b, day)
   same_flows(
-    a.closing_flow(day),
-    name => closing_flow(a, day, name),
-    name => closing_flow(b, day, name),
+    a.link_closing_spec(day),
+    name => trader_closing(a, day, name),
+    name => trader_closing(b, day, name),
   )
   prove every t, flow in b.revised_flows(day) {
     is_total(flow, name => revised_of(b, day, name, t))
@@ -174,11 +174,11 @@ pub proof fn day_stays_sound(a: State, b: State, day: Day) {
 pub proof fn unrevised_day_is_sound(state: State, day: Day) {
   spec (flows, eve) = (state.published_flows(day), previous_day(day))
 
-  require is_published_from(state, day, state.closing_flow(eve)),
+  require is_published_from(state, day, state.link_closing_spec(eve)),
     state.link_revisions.row(day) is none
   require every name: Text {
     state.revisions.row((day, name)) is none
-      and opening_of(state, day, name) == closing_flow(state, eve, name)
+      and opening_of(state, day, name) == trader_closing(state, eve, name)
       and if access.contents(state.schedules.row((day, name))) is some(schedule) {
         schedule.allowed.size == flows.size
       }
@@ -190,7 +190,7 @@ pub proof fn unrevised_day_is_sound(state: State, day: Day) {
   same_flows(
     flows[last],
     name => allowed_of(state, day, name, last),
-    name => closing_flow(state, day, name),
+    name => trader_closing(state, day, name),
   )
   prove every t, flow in flows { is_total(flow, name => revised_of(state, day, name, t)) } by {
     same_flows(

@@ -12,11 +12,13 @@ import ./day as daily { Limits, Period, Wish, is_schedule }
 import ./look_ahead { is_closing_range }
 import ./market
 import ./period { Capacity }
-import ./soundness { is_sound, running_link_flow }
+import ./soundness { is_sound }
 import ./state { LinkPeriod, LinkSchedule, Schedule, State }
 import ./terms { Terms, safe_is_allowed }
 import ./totals { is_total, total_of }
-import ./wishes { are_wishes, closing_flow, closing_flows, gather_wishes, running_flow, takes_part }
+import ./wishes {
+  are_wishes, gather_wishes, last_trader_closing, takes_part, trader_closing, trader_closings,
+}
 
 pub fn clear(edit state: State, operator: Staff<Text>, day: Day, now: Moment) {
   claim succeeds == ((old state).terms.row(day) is not none and may_clear(old state, day, now))
@@ -37,7 +39,7 @@ pub fn clear(edit state: State, operator: Staff<Text>, day: Day, now: Moment) {
         and takes_part(old state, offered, name) {
       state.link.row(day) is some(link)
         and access.contents(state.schedules.row((day, name))) is some(schedule)
-        and is_unharmed(running_flow(old state, name), schedule, link)
+        and is_unharmed(last_trader_closing(old state, name), schedule, link)
     }
   }
 
@@ -47,7 +49,7 @@ pub fn clear(edit state: State, operator: Staff<Text>, day: Day, now: Moment) {
         and offered.shares.has(name)
         and offered.suspended.has(name) {
       access.contents(state.schedules.row((day, name))) is some(schedule)
-        and only_winds_down(running_flow(old state, name), schedule)
+        and only_winds_down(last_trader_closing(old state, name), schedule)
     }
   }
 
@@ -58,7 +60,7 @@ pub fn clear(edit state: State, operator: Staff<Text>, day: Day, now: Moment) {
         and offered.ceilings.get(name) is some(ceiling) {
       state.link.row(day) is some(link)
         and access.contents(state.schedules.row((day, name))) is some(schedule)
-        and is_held_to(ceiling, running_flow(old state, name), schedule, link)
+        and is_held_to(ceiling, last_trader_closing(old state, name), schedule, link)
     }
   }
 
@@ -66,7 +68,7 @@ pub fn clear(edit state: State, operator: Staff<Text>, day: Day, now: Moment) {
   claim if succeeds and is_sound(old state) {
     state.terms.row(day) is some(offered)
       and state.link.row(day) is some(link)
-      and offered.allow(day, running_link_flow(old state), link.periods.map(p => p.flow))
+      and offered.allow(day, (old state).last_link_closing(), link.periods.map(p => p.flow))
   }
 
   terms = market.terms_for(state, day)
@@ -128,7 +130,7 @@ spec fn may_clear(state: State, day: Day, now: Moment) -> Bool {
 // Nothing flows on a day with no schedule, so one can only be skipped if nobody has a flow.
 spec fn skips_no_flow(state: State, day: Day) -> Bool {
   state.last_published() is some(last) and last == calendar.day_before(day)
-    or every name: Text { running_flow(state, name) == 0 }
+    or every name: Text { last_trader_closing(state, name) == 0 }
 }
 
 fn check_turn(state: State, operator: Staff<Text>, day: Day, now: Moment) {
@@ -145,7 +147,7 @@ fn check_turn(state: State, operator: Staff<Text>, day: Day, now: Moment) {
   }
 
   last = state.last_cleared() else return
-  if last != calendar.day_before(day) and not closing_flows(state, operator, last).is_empty() {
+  if last != calendar.day_before(day) and not trader_closings(state, operator, last).is_empty() {
     fail error.conflict("Flows are running, so no day can be skipped.", code: "out_of_order")
   }
 }
@@ -153,12 +155,12 @@ fn check_turn(state: State, operator: Staff<Text>, day: Day, now: Moment) {
 // `wishes`, and each period's flows, are in the order of `names`.
 data Clearing { names: List<Text>, wishes: List<Wish>, limits: Limits, periods: List<Period> }
 
-// Says that this is the schedule for the stored terms, nominations and running flows.
+// Says that this is the schedule for the stored terms, nominations and last closing flows.
 spec fn Clearing.follows_from(self, state: State, day: Day) -> Bool {
   state.terms.row(day) is some(terms)
     and are_wishes(state, day, terms, @names, @wishes)
     and terms.matches(day, @limits)
-    and is_closing_range(state.terms, day, @limits.closing)
+    and is_closing_range(state.terms, day, @limits.closing_range)
     and is_schedule(@periods, @wishes, @limits)
     and daily.schedule(@wishes, @limits) == some(@periods)
 }
@@ -202,7 +204,9 @@ pub proof fn suspended_nominations_are_ignored(
   prove every i, wish in from_a.wishes { wish.requested == from_b.wishes[i].requested }
   prove from_a.wishes == from_b.wishes
   prove from_a.limits.capacities == from_b.limits.capacities
-  look_ahead.one_closing_range(a.terms, day, from_a.limits.closing, from_b.limits.closing)
+  look_ahead.one_closing_range(
+    a.terms, day, from_a.limits.closing_range, from_b.limits.closing_range,
+  )
   prove from_a.limits == from_b.limits
 }
 
@@ -237,7 +241,9 @@ pub proof fn flows_beyond_ceilings_are_ignored(
   prove every i, wish in from_a.wishes { wish.requested == from_b.wishes[i].requested }
   prove from_a.wishes == from_b.wishes
   prove from_a.limits.capacities == from_b.limits.capacities
-  look_ahead.one_closing_range(a.terms, day, from_a.limits.closing, from_b.limits.closing)
+  look_ahead.one_closing_range(
+    a.terms, day, from_a.limits.closing_range, from_b.limits.closing_range,
+  )
   prove from_a.limits == from_b.limits
 }
 

@@ -3,8 +3,8 @@ import ./period { Capacity, Flow, Outcome, Position, Ramp, is_settled, is_within
 import ./sharing { Share }
 
 // `capacities` has one item for each period. The last period's flow also has to be within
-// `closing`, so that the next day can follow on from it.
-pub data Limits { capacities: List<Capacity>, ramp: Ramp, closing: Capacity }
+// `closing_range`, so that the next day can follow on from it.
+pub data Limits { capacities: List<Capacity>, ramp: Ramp, closing_range: Capacity }
   where not capacities.is_empty()
 
 // One trader's flow in the last period of the day before, and what they ask for in each of today's.
@@ -30,7 +30,7 @@ pub spec fn is_inside(flow: Int, capacity: Capacity) -> Bool {
 // Says that the link could carry these flows, one for each period, after a flow of `opening`.
 pub spec fn is_safe(flows: [Int], opening: Int, limits: Limits) -> Bool {
   flows.size == limits.capacities.size
-    and is_inside(flows[flows.size - 1], limits.closing)
+    and is_inside(flows[flows.size - 1], limits.closing_range)
     and every t, flow in flows {
       is_within_limits(
         if t == 0 { opening } else { flows[t - 1] },
@@ -44,8 +44,18 @@ pub spec fn is_safe(flows: [Int], opening: Int, limits: Limits) -> Bool {
 // Says that `usable[t]` is as much of period t's capacity as leaves a way to the next period's.
 pub spec fn is_usable_at(usable: [Capacity], t: Int, limits: Limits) -> Bool {
   is_last = t == usable.size - 1
-  forward = if is_last { limits.closing.forward } else { usable[t + 1].forward + limits.ramp.down }
-  backward = if is_last { limits.closing.reverse } else { usable[t + 1].reverse + limits.ramp.up }
+  forward = if is_last {
+    limits.closing_range.forward
+  } else {
+    usable[t + 1].forward + limits.ramp.down
+  }
+
+  backward = if is_last {
+    limits.closing_range.reverse
+  } else {
+    usable[t + 1].reverse + limits.ramp.up
+  }
+
   usable[t].forward == min(limits.capacities[t].forward, forward)
     and usable[t].reverse == min(limits.capacities[t].reverse, backward)
 }
@@ -56,10 +66,10 @@ pub fn Limits.usable(self) -> List<Capacity> {
   claim result.size == @capacities.size
   claim every t in 0..result.size { is_usable_at(result, t, self) }
 
-  var usable = copy @capacities, allowed_by_next = @closing
+  var usable = copy @capacities, allowed_by_next = @closing_range
   for t, capacity in reverse @capacities {
     invariant allowed_by_next
-      == if t == usable.size { @closing } else { one_step_from(usable[t], @ramp) }
+      == if t == usable.size { @closing_range } else { one_step_from(usable[t], @ramp) }
 
     usable[t] = Capacity {
       forward: min(capacity.forward, allowed_by_next.forward),

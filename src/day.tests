@@ -1,10 +1,10 @@
 import ./day_model
 
-fn limits_of(forward: [period.Megawatts], closing: Capacity = any_flow) -> Limits {
+fn limits_of(forward: [period.Megawatts], closing_range: Capacity = any_flow) -> Limits {
   Limits {
     capacities: forward.map(megawatts => Capacity { forward: megawatts, reverse: 500 }),
     ramp: Ramp { up: 100, down: 200 },
-    closing,
+    closing_range,
   }
 }
 
@@ -67,13 +67,13 @@ test "a day's schedule agrees with the model" (
   traders: [SmallTrader; 4],
   capacities: [(SmallLimit, SmallLimit); 4],
   ramp: (SmallRamp, SmallRamp),
-  closing: (SmallLimit, SmallLimit),
+  closing_range: (SmallLimit, SmallLimit),
 ) {
   wishes = traders.map(trader => wish_of(trader))
   limits = Limits {
     capacities: capacities.map(pair => Capacity { forward: pair.0, reverse: pair.1 }),
     ramp: Ramp { up: ramp.0, down: ramp.1 },
-    closing: Capacity { forward: closing.0, reverse: closing.1 },
+    closing_range: Capacity { forward: closing_range.0, reverse: closing_range.1 },
   }
 
   flows = schedule(wishes, limits)

@@ -10,7 +10,7 @@ pub fn possible_flows(limits: Limits) -> List<List<Int>> {
     var flows = List<Int>()
     for flow in -Int(capacity.reverse)..=capacity.forward {
       can_go_on = match possible.first() {
-        none => -limits.closing.reverse <= flow <= limits.closing.forward
+        none => -limits.closing_range.reverse <= flow <= limits.closing_range.forward
         some(next) => next.any(later => -limits.ramp.down <= later - flow <= limits.ramp.up)
       }
 

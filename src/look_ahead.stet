@@ -20,7 +20,9 @@ pub spec fn can_go_on(all_terms: store.Table<Day, Terms>, day: Day, flow: Int) -
 
 // Says that the days that are still open can be scheduled from the last revised flow.
 pub spec fn has_way_forward(state: State) -> Bool {
-  if state.last_published() is some(last) { can_go_on(state.terms, last, state.closing_flow(last)) }
+  if state.last_published() is some(last) {
+    can_go_on(state.terms, last, state.link_closing_spec(last))
+  }
 }
 
 pub fn can_follow_on(state: State) -> Bool {
@@ -32,7 +34,7 @@ pub fn can_follow_on(state: State) -> Bool {
 
 pub fn limits_for(state: State, day: Day) -> Limits {
   claim state.terms.row(day) is some(terms) and terms.matches(day, result)
-  claim is_closing_range(state.terms, day, result.closing)
+  claim is_closing_range(state.terms, day, result.closing_range)
 
   terms_on(state, day).limits(day, closing_range(state, day))
 }
@@ -69,16 +71,16 @@ fn closing_range(state: State, day: Day) -> Capacity {
     days.push(next)
   }
 
-  var closing = daily.any_flow
+  var range = daily.any_flow
   for i in reverse 1..days.size {
-    invariant is_closing_range(state.terms, days[i - 1], closing)
+    invariant is_closing_range(state.terms, days[i - 1], range)
 
-    limits = terms_on(state, days[i]).limits(days[i], closing)
+    limits = terms_on(state, days[i]).limits(days[i], range)
     proof one_day_back(state.terms, days[i - 1], days[i], terms_on(state, days[i]), limits)
-    closing = limits.opening_range()
+    range = limits.opening_range()
   }
 
-  closing
+  range
 }
 
 // A day may end with just the flows that the next can start from.
@@ -90,7 +92,7 @@ pub proof fn one_day_back(
   limits: Limits,
 ) {
   require next == calendar.day_after(day), identical(all_terms.row(next), some(terms))
-  require terms.matches(next, limits), is_closing_range(all_terms, next, limits.closing)
+  require terms.matches(next, limits), is_closing_range(all_terms, next, limits.closing_range)
   claim is_closing_range(all_terms, day, limits.opening_range())
 
   prove every flow: Flow {

@@ -85,7 +85,11 @@ fn span_of(flows: [Int]) -> Capacity {
 
 fn Market.limits(self, date: Int) -> Limits {
   terms = @terms[date]
-  Limits { capacities: capacities(terms), ramp: terms.ramp, closing: @possible_openings(date + 1) }
+  Limits {
+    capacities: capacities(terms),
+    ramp: terms.ramp,
+    closing_range: @possible_openings(date + 1),
+  }
 }
 
 fn Market.possible_openings(self, date: Int) -> Capacity {

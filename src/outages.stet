@@ -20,7 +20,7 @@ import ./soundness { is_sound }
 import ./state { LinkRevision, RevisedPeriod, Revision, State }
 import ./terms { Reductions, is_reduced, is_within_reductions, outage_capacity }
 import ./totals { is_total, total_of }
-import ./wishes { are_published_wishes, closing_flow, gather_published, schedules_of }
+import ./wishes { are_published_wishes, gather_published, schedules_of, trader_closing }
 
 // Replaces a cleared day's outages.
 pub fn record(edit state: State, operator: Staff<Text>, day: Day, outages: Reductions) {
@@ -91,7 +91,7 @@ spec fn leads_into_next_day(state: State, day: Day) -> Bool {
   if next_day(day) is some(next) and state.link.row(next) is not none {
     every opening: Int {
       if is_cleared_from(state, next, opening) {
-        is_between_zero_and(state.closing_flow(day), opening)
+        is_between_zero_and(state.link_closing_spec(day), opening)
       }
     }
   }

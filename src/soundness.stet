@@ -25,9 +25,6 @@ pub spec fn cleared_days_are_sound(state: State) -> Bool {
   }
 }
 
-// The revised flow that the link ended the last cleared day with.
-pub spec fn running_link_flow(state: State) -> Int { state.closing_flow(state.last_published()) }
-
 // Says that each nomination is a listed trader's, and has a flow for each of its day's periods.
 pub spec fn nominations_fit(state: State) -> Bool {
   every day: Day {

@@ -144,19 +144,22 @@ pub spec fn State.revised_flows(self, day: Day) -> [Int] {
 }
 
 // The revised flow that the link ends a day with. Nothing flows on a day that has no schedule.
-pub spec fn State.closing_flow(self, on: Day?) -> Int {
+pub fn State.link_closing(self, day: Day?) -> Flow {
+  claim result == @link_closing_spec(day)
+
+  revised = @revised_link(day else return 0) else return 0
+  revised.periods[revised.periods.size - 1].flow
+}
+
+pub spec fn State.link_closing_spec(self, on: Day?) -> Int {
   day = on else return 0
   if @link.row(day) is none { return 0 }
   flows = @revised_flows(day)
   flows[flows.size - 1]
 }
 
-pub fn State.link_closing(self, day: Day?) -> Flow {
-  claim result == @closing_flow(day)
-
-  revised = @revised_link(day else return 0) else return 0
-  revised.periods[revised.periods.size - 1].flow
-}
+// The flow that the link takes into the next day to be cleared.
+pub spec fn State.last_link_closing(self) -> Int { @link_closing_spec(@last_published()) }
 
 // Returns everyone who has a published or a revised schedule, in alphabetical order.
 pub fn State.traders_on(self, day: Day) -> List<Text> {
@@ -345,9 +348,9 @@ pub State is saved_state.Stored {
     tx.guard_rule("the traders' flows add up to the link's", adds_up)
 
     carried_over = link.all_changes(before.link, (day, _, _) => {
-      running = before.nonzero_flows(before.last_cleared(), (_, revised) => revised.closing())
-      after.nonzero_flows(day, (published, _) => published.opening) == running
-        and (running.is_empty() or before.last_cleared() == calendar.previous_day(day))
+      closings = before.nonzero_flows(before.last_cleared(), (_, revised) => revised.closing())
+      after.nonzero_flows(day, (published, _) => published.opening) == closings
+        and (closings.is_empty() or before.last_cleared() == calendar.previous_day(day))
     })
 
     tx.guard_rule("each trader starts a day with the flow that they had at midnight", carried_over)

@@ -137,11 +137,11 @@ fn reduced(full: Capacity, reductions: [Reduction], number: Int) -> Capacity {
   capacity
 }
 
-pub fn Terms.limits(self, day: Day, closing: Capacity) -> Limits {
-  claim @matches(day, result) and result.closing == closing
+pub fn Terms.limits(self, day: Day, closing_range: Capacity) -> Limits {
+  claim @matches(day, result) and result.closing_range == closing_range
 
   capacities = List.filled_by(@period_count(day), index => @capacity_in(index + 1))
-  Limits { capacities, ramp: @ramp, closing }
+  Limits { capacities, ramp: @ramp, closing_range }
 }
 
 // Says that this flow is within the day's capacity, and every reduction that covers the period.
@@ -170,5 +170,5 @@ pub spec fn Terms.allow(self, day: Day, opening: Int, flows: [Int]) -> Bool {
 pub proof fn safe_is_allowed(terms: Terms, day: Day, limits: Limits, opening: Int, flows: [Int]) {
   require terms.matches(day, limits)
   claim is_safe(flows, opening, limits)
-    == (terms.allow(day, opening, flows) and is_inside(flows[flows.size - 1], limits.closing))
+    == (terms.allow(day, opening, flows) and is_inside(flows[flows.size - 1], limits.closing_range))
 }

@@ -9,7 +9,7 @@ import ./terms { Terms }
 import ./totals { is_alphabetical }
 
 // The revised flow that a trader ends a day with.
-pub spec fn closing_flow(state: State, on: Day?, name: Text) -> Int {
+pub spec fn trader_closing(state: State, on: Day?, name: Text) -> Int {
   if name.size > Size.max_items() { return 0 }  // Only a proof's text can be that long.
   day = on else return 0
   if access.contents(state.revisions.row((day, name))) is some(revision) {
@@ -21,8 +21,8 @@ pub spec fn closing_flow(state: State, on: Day?, name: Text) -> Int {
 }
 
 // The flow that a trader takes into the next day to be cleared.
-pub spec fn running_flow(state: State, name: Text) -> Int {
-  closing_flow(state, state.last_published(), name)
+pub spec fn last_trader_closing(state: State, name: Text) -> Int {
+  trader_closing(state, state.last_published(), name)
 }
 
 // Returns a trader's published and revised flows, if they have a part in the day.
@@ -39,17 +39,17 @@ pub fn schedules_of(
 }
 
 // Returns a day's closing flows that aren't 0, by trader.
-pub fn closing_flows(state: State, operator: Staff<Text>, on: Day?) -> Map<Text, Flow> {
-  claim every name: Text { (result.get(name) else 0) == closing_flow(state, on, name) }
+pub fn trader_closings(state: State, operator: Staff<Text>, on: Day?) -> Map<Text, Flow> {
+  claim every name: Text { (result.get(name) else 0) == trader_closing(state, on, name) }
   claim every _, flow in result { flow != 0 }
 
   var flows = Map<Text, Flow>()
   day = on else return flows
   names = state.traders_on(day)
   for done, name in names {
-    invariant every other, flow in flows { flow != 0 and flow == closing_flow(state, on, other) }
+    invariant every other, flow in flows { flow != 0 and flow == trader_closing(state, on, other) }
     invariant every other in names[..done] {
-      flows.has(other) or closing_flow(state, on, other) == 0
+      flows.has(other) or trader_closing(state, on, other) == 0
     }
 
     (_, revised) = schedules_of(state, operator, day, name) else panic("that name was just listed")
@@ -63,7 +63,7 @@ pub fn closing_flows(state: State, operator: Staff<Text>, on: Day?) -> Map<Text,
 // that's missing is 0, and so are a suspended trader's share and request.
 pub spec fn is_wish_of(state: State, day: Day, terms: Terms, name: Text, wish: Wish) -> Bool {
   is_suspended = terms.suspended.has(name)
-  wish.opening == running_flow(state, name)
+  wish.opening == last_trader_closing(state, name)
     and wish.share == (if is_suspended { 0 } else { terms.shares.get(name) else 0 })
     and wish.ceiling == terms.ceiling_for_returns(name)
     and match access.contents(state.nominations.row((day, name))) {
@@ -76,7 +76,7 @@ pub spec fn is_wish_of(state: State, day: Day, terms: Terms, name: Text, wish: W
 
 // A trader who isn't listed today still has to be ramped down from yesterday's flow.
 pub spec fn takes_part(state: State, terms: Terms, name: Text) -> Bool {
-  terms.shares.has(name) or running_flow(state, name) != 0
+  terms.shares.has(name) or last_trader_closing(state, name) != 0
 }
 
 // Says that `names` has just those who take part in the day, and `wishes` what each of them wants.
@@ -101,7 +101,7 @@ pub fn gather_wishes(
 ) -> (List<Text>, List<Wish>) {
   claim are_wishes(state, day, terms, result.0, result.1)
 
-  openings = closing_flows(state, operator, state.last_cleared())
+  openings = trader_closings(state, operator, state.last_cleared())
   names = Set.of(terms.shares.keys() + openings.keys()).keys().sorted()
   zeros = List<Flow>.filled(terms.period_count(day), 0)
   wishes = names.map(name => {
@@ -130,7 +130,7 @@ pub spec fn is_published_wish(
   name: Text,
   wish: Wish,
 ) -> Bool {
-  wish.opening == closing_flow(state, calendar.previous_day(day), name)
+  wish.opening == trader_closing(state, calendar.previous_day(day), name)
     and wish.share == (if terms.suspended.has(name) { 0 } else { terms.shares.get(name) else 0 })
     and wish.ceiling == terms.ceiling_for_returns(name)
     and match access.contents(state.schedules.row((day, name))) {
@@ -152,7 +152,7 @@ pub spec fn are_published_wishes(
     and (every name: Text {
       names.has(name)
         == (state.schedules.row((day, name)) is not none
-          or closing_flow(state, calendar.previous_day(day), name) != 0)
+          or trader_closing(state, calendar.previous_day(day), name) != 0)
     })
     and wishes.size == names.size
     and every i, name in names { is_published_wish(state, day, terms, name, wishes[i]) }
@@ -166,7 +166,7 @@ pub fn gather_published(
 ) -> (List<Text>, List<Wish>) {
   claim are_published_wishes(state, day, terms, result.0, result.1)
 
-  openings = closing_flows(state, operator, calendar.previous_day(day))
+  openings = trader_closings(state, operator, calendar.previous_day(day))
   names = Set.of(names_on(state.schedules, day) + openings.keys()).keys().sorted()
   wishes = names.map(name => Wish {
     opening: openings.get(name) else 0,

@@ -4,30 +4,32 @@ part of clearing
 // The day is scheduled from the flow that was published for the link.
 proof fn openings_add_up(state: State, day: Day, terms: Terms, names: List<Text>, wishes: [Wish]) {
   require is_sound(state), are_wishes(state, day, terms, names, wishes), names.size <= 1 << 48
-  claim wishes.sum(wish => wish.opening) == running_link_flow(state)
+  claim wishes.sum(wish => wish.opening) == state.last_link_closing()
 
   soundness.every_midnight_adds_up(state, state.last_published())
   total_of(
     names,
-    name => closing_flow(state, state.last_published(), name),
-    running_link_flow(state),
+    name => trader_closing(state, state.last_published(), name),
+    state.last_link_closing(),
   )
 }
 
-// The running flows are those of the calendar day before, since a day is only skipped from 0.
+// The last closing flows are those of the calendar day before, since a day is only skipped from 0.
 proof fn starts_from_the_eve(state: State, day: Day) {
   require is_sound(state), skips_no_flow(state, day), not state.is_final(day)
 
   spec eve = calendar.previous_day(day)
-  claim running_link_flow(state) == state.closing_flow(eve)
-  claim every name: Text { running_flow(state, name) == closing_flow(state, eve, name) }
+  claim state.last_link_closing() == state.link_closing_spec(eve)
+  claim every name: Text {
+    last_trader_closing(state, name) == trader_closing(state, eve, name)
+  }
 
   if state.last_published() != eve { is_at_rest(state) }
 }
 
 proof fn is_at_rest(state: State) {
-  require is_sound(state), every name: Text { running_flow(state, name) == 0 }
-  claim running_link_flow(state) == 0
+  require is_sound(state), every name: Text { last_trader_closing(state, name) == 0 }
+  claim state.last_link_closing() == 0
 
   soundness.every_midnight_adds_up(state, state.last_published())
 }
@@ -35,8 +37,8 @@ proof fn is_at_rest(state: State) {
 // The day follows one that looked ahead to it, or else it starts from 0.
 proof fn is_in_reach(state: State, day: Day, terms: Terms, limits: Limits) {
   require is_sound(state), skips_no_flow(state, day), identical(state.terms.row(day), some(terms))
-  require terms.matches(day, limits), is_closing_range(state.terms, day, limits.closing)
-  claim daily.is_inside(running_link_flow(state), limits.opening_range())
+  require terms.matches(day, limits), is_closing_range(state.terms, day, limits.closing_range)
+  claim daily.is_inside(state.last_link_closing(), limits.opening_range())
 
   if state.last_published() is some(last) and last == calendar.day_before(day) {
     look_ahead.one_day_back(state.terms, last, day, terms, limits)
@@ -54,7 +56,7 @@ proof fn stays_sound(before: State, after: State, day: Day, terms: Terms, cleari
     clearing.is_only_change(before, after, day)
   claim is_sound(after)
   claim after.link.row(day) is some(link)
-    and terms.allow(day, running_link_flow(before), link.periods.map(p => p.flow))
+    and terms.allow(day, before.last_link_closing(), link.periods.map(p => p.flow))
 
   spec last = clearing.periods[clearing.periods.size - 1].outcome
   openings_add_up(before, day, terms, clearing.names, clearing.wishes)
@@ -64,7 +66,7 @@ proof fn stays_sound(before: State, after: State, day: Day, terms: Terms, cleari
     terms,
     day,
     clearing.limits,
-    running_link_flow(before),
+    before.last_link_closing(),
     clearing.periods.map(p => p.outcome.link),
   )
 
@@ -73,8 +75,11 @@ proof fn stays_sound(before: State, after: State, day: Day, terms: Terms, cleari
   starts_from_the_eve(before, day)
   prove cleared_days.same_closings(before, after, calendar.previous_day(day))
   published_flows_add_up(after, day, clearing)
-  prove is_published_from(after, day, running_link_flow(before))
-  prove every name: Text { opening_of(after, day, name) == running_flow(before, name) }
+  prove is_published_from(after, day, before.last_link_closing())
+  prove every name: Text {
+    opening_of(after, day, name) == last_trader_closing(before, name)
+  }
+
   cleared_days.unrevised_day_is_sound(after, day)
   ceilings_stay_kept(before, after, day, clearing)
 }
@@ -114,7 +119,7 @@ proof fn nobody_is_harmed(before: State, after: State, day: Day, clearing: Clear
   claim every i, name in clearing.names {
     after.link.row(day) is some(link)
       and access.contents(after.schedules.row((day, name))) is some(schedule)
-      and is_unharmed(running_flow(before, name), schedule, link)
+      and is_unharmed(last_trader_closing(before, name), schedule, link)
   } by {
     if after.link.row(day) is some(saved_link)
         and access.contents(after.schedules.row((day, name))) is some(saved) {
@@ -142,7 +147,7 @@ proof fn suspended_wind_down(
   claim every i, name in clearing.names {
     if terms.suspended.has(name) {
       access.contents(after.schedules.row((day, name))) is some(schedule)
-        and only_winds_down(running_flow(before, name), schedule)
+        and only_winds_down(last_trader_closing(before, name), schedule)
     }
   } by {
     if terms.suspended.has(name)
@@ -165,7 +170,7 @@ proof fn all_are_held_to_ceilings(before: State, after: State, day: Day, clearin
     if ceiling_of(before, day, name) is some(ceiling) {
       after.link.row(day) is some(link)
         and access.contents(after.schedules.row((day, name))) is some(schedule)
-        and is_held_to(ceiling, running_flow(before, name), schedule, link)
+        and is_held_to(ceiling, last_trader_closing(before, name), schedule, link)
     }
   } by {
     if ceiling_of(before, day, name) is some(given)

@@ -66,8 +66,8 @@ proof fn wishes_add_up(state: State, day: Day, revising: Revising, opening: Int)
   require revising.follows_from(state, day), is_published_from(state, day, opening)
   require closings_add_up(state, eve)
 
-  claim revising.wishes.sum(wish => wish.opening) == state.closing_flow(eve) by {
-    total_of(revising.names, name => closing_flow(state, eve, name), state.closing_flow(eve))
+  claim revising.wishes.sum(wish => wish.opening) == state.link_closing_spec(eve) by {
+    total_of(revising.names, name => trader_closing(state, eve, name), state.link_closing_spec(eve))
   }
 
   claim every t, flow in state.published_flows(day) {
@@ -96,8 +96,8 @@ proof fn saved_flows_add_up(state: State, day: Day, revising: Revising) {
 
   claim closings_add_up(state, day) by {
     spec last = revising.periods[revising.periods.size - 1].outcome
-    prove every i, name in revising.names { closing_flow(state, day, name) == last.flows[i] }
-    total_of(revising.names, name => closing_flow(state, day, name), last.link)
+    prove every i, name in revising.names { trader_closing(state, day, name) == last.flows[i] }
+    total_of(revising.names, name => trader_closing(state, day, name), last.link)
   }
 }
 
@@ -106,7 +106,7 @@ proof fn saved_flows_hold(state: State, day: Day, revising: Revising, opening: I
 
   require revising.follows_from(state, day), revising.is_saved(state, day)
   require is_published_from(state, day, opening), closings_add_up(state, eve)
-  require is_between_zero_and(state.closing_flow(eve), opening)
+  require is_between_zero_and(state.link_closing_spec(eve), opening)
 
   claim revised_flows_hold(state, day)
 
@@ -129,7 +129,7 @@ proof fn revised_day_is_sound(state: State, day: Day) {
       if revising.follows_from(state, day)
           and revising.is_saved(state, day)
           and is_published_from(state, day, opening)
-          and is_between_zero_and(state.closing_flow(previous_day(day)), opening) {
+          and is_between_zero_and(state.link_closing_spec(previous_day(day)), opening) {
         revised_flows_hold(state, day)
       }
     }
