@@ -3,7 +3,6 @@
 import ./access
 import ./calendar { Day }
 import ./cleared_days { allowed_of, opening_of, revised_of, revised_opening_of }
-import ./day as daily { is_inside }
 import ./period { Capacity }
 import ./state { Revision, Schedule, State }
 
@@ -53,11 +52,11 @@ pub spec fn ceilings_are_kept(state: State) -> Bool {
 // A trader who starts a day within their ceiling stays within it, whatever outages are recorded.
 pub proof fn stays_within_ceiling(state: State, day: Day, name: Text, ceiling: Capacity, t: Int) {
   require ceilings_are_kept(state), ceiling_of(state, day, name) == ceiling
-  require is_inside(opening_of(state, day, name), ceiling)
+  require ceiling.holds_spec(opening_of(state, day, name))
   decreases t
-  claim is_inside(allowed_of(state, day, name, t), ceiling)
-  claim if is_inside(revised_opening_of(state, day, name), ceiling) {
-    is_inside(revised_of(state, day, name, t), ceiling)
+  claim ceiling.holds_spec(allowed_of(state, day, name, t))
+  claim if ceiling.holds_spec(revised_opening_of(state, day, name)) {
+    ceiling.holds_spec(revised_of(state, day, name, t))
   }
 
   if t > 0 { stays_within_ceiling(state, day, name, ceiling, t - 1) }

@@ -1,16 +1,11 @@
 // What's true of every cleared day's stored flows, as part of soundness.stet. None of this runs.
 import ./access
 import ./calendar { Day, previous_day }
-import ./period { Ramp }
+import ./period { Ramp, is_up_to_spec }
 import ./state { State }
 import ./terms { Reduction, is_within_reductions }
 import ./totals { is_total, same_flows }
 import ./wishes { trader_closing }
-
-// The claims' own version of `is_up_to`.
-pub spec fn is_between_zero_and(flow: Int, full: Int) -> Bool {
-  0 <= flow <= full or full <= flow <= 0
-}
 
 // Says that the link comes from beyond an outage's capacity to exactly that capacity.
 pub spec fn drops_to_outage(previous: Int, flow: Int, outages: [Reduction], number: Int) -> Bool {
@@ -31,7 +26,7 @@ pub spec fn is_safely_revised(
 ) -> Bool {
   revised.size == published.size and every t, flow in revised {
     previous = if t == 0 { opening } else { revised[t - 1] }
-    is_between_zero_and(flow, published[t])
+    is_up_to_spec(flow, published[t])
       and is_within_reductions(flow, outages, t + 1)
       and (-ramp.down <= flow - previous <= ramp.up
         or drops_to_outage(previous, flow, outages, t + 1))
@@ -103,7 +98,7 @@ pub spec fn revised_flows_hold(state: State, day: Day) -> Bool {
 pub spec fn can_be_revised(state: State, day: Day) -> Bool {
   any opening: Int {
     is_published_from(state, day, opening)
-      and is_between_zero_and(state.link_closing_spec(previous_day(day)), opening)
+      and is_up_to_spec(state.link_closing_spec(previous_day(day)), opening)
   }
 }
 

@@ -111,7 +111,7 @@ spec fn is_held_to(ceiling: Capacity, flow: Int, schedule: Schedule, link: LinkS
   schedule.allowed.size == link.periods.size and every t, allowed in schedule.allowed {
     previous = if t == 0 { flow } else { schedule.allowed[t - 1] }
     breached = link.periods[t].breached
-    daily.is_inside(schedule.requested[t], ceiling)
+    ceiling.holds_spec(schedule.requested[t])
       and (if allowed > ceiling.forward { allowed <= previous and breached == :ramp_down })
       and (if allowed < -ceiling.reverse { allowed >= previous and breached == :ramp_up })
   }
@@ -129,7 +129,7 @@ spec fn may_clear(state: State, day: Day, now: Moment) -> Bool {
 
 // Nothing flows on a day with no schedule, so one can only be skipped if nobody has a flow.
 spec fn skips_no_flow(state: State, day: Day) -> Bool {
-  state.last_published() is some(last) and last == calendar.day_before(day)
+  state.last_cleared_spec() is some(last) and last == calendar.day_before(day)
     or every name: Text { last_trader_closing(state, name) == 0 }
 }
 

@@ -23,14 +23,10 @@ fn one_step_from(target: Capacity, ramp: Ramp) -> Capacity {
   }
 }
 
-pub spec fn is_inside(flow: Int, capacity: Capacity) -> Bool {
-  -capacity.reverse <= flow <= capacity.forward
-}
-
 // Says that the link could carry these flows, one for each period, after a flow of `opening`.
 pub spec fn is_safe(flows: [Int], opening: Int, limits: Limits) -> Bool {
   flows.size == limits.capacities.size
-    and is_inside(flows[flows.size - 1], limits.closing_range)
+    and limits.closing_range.holds_spec(flows[flows.size - 1])
     and every t, flow in flows {
       is_within_limits(
         if t == 0 { opening } else { flows[t - 1] },
@@ -89,8 +85,8 @@ pub fn Limits.opening_range(self) -> Capacity { one_step_from(@usable()[0], @ram
 // capacities, and starts within the opening range.
 pub proof fn only_the_impossible_is_ruled_out(limits: Limits, opening: Flow, flows: [Int]) {
   require is_safe(flows, opening, limits)
-  claim every t, flow in flows { is_inside(flow, limits.usable()[t]) }
-  claim is_inside(opening, limits.opening_range())
+  claim every t, flow in flows { limits.usable()[t].holds_spec(flow) }
+  claim limits.opening_range().holds_spec(opening)
 }
 
 // The link's flows, if it ramps from `opening` toward 0 as fast as it may.
@@ -111,12 +107,12 @@ spec fn step_toward_zero(flow: Int, ramp: Ramp) -> Int {
 
 // From every flow in the opening range, there's a safe schedule.
 pub proof fn the_rest_is_possible(limits: Limits, opening: Int) {
-  require is_inside(opening, limits.opening_range())
+  require limits.opening_range().holds_spec(opening)
 
   spec flows = toward_zero(opening, limits.ramp, limits.capacities.size)
   claim is_safe(flows, opening, limits)
 
-  prove every t in 0..flows.size { is_inside(flows[t], limits.usable()[t]) }
+  prove every t in 0..flows.size { limits.usable()[t].holds_spec(flows[t]) }
 }
 
 // Says that period `t` starts from each trader's flow in the period before, and their request.
@@ -147,7 +143,7 @@ pub spec fn is_schedule(periods: [Period], wishes: [Wish], limits: Limits) -> Bo
 pub fn schedule(wishes: [Wish], limits: Limits) -> List<Period>? {
   require every wish in wishes { wish.requested.size == limits.capacities.size }
   spec opening = wishes.sum(wish => wish.opening)
-  claim (result is not none) == is_inside(opening, limits.opening_range())
+  claim (result is not none) == limits.opening_range().holds_spec(opening)
   claim if result is some(periods) { is_schedule(periods, wishes, limits) }
 
   if not limits.opening_range().holds(wishes.sum(wish => Int(wish.opening))) { return none }
@@ -219,7 +215,7 @@ pub proof fn positions_add_up(
 // Having looked ahead, the link is always within a step of the next period's capacity.
 proof fn never_has_to_drop(periods: [Period], wishes: [Wish], limits: Limits) {
   require is_settled_in_turn(periods, wishes, limits.usable(), limits.ramp)
-  require is_inside(wishes.sum(wish => wish.opening), limits.opening_range())
+  require limits.opening_range().holds_spec(wishes.sum(wish => wish.opening))
   claim every t, p in periods {
     is_within_limits(link_before(periods, t, wishes), p.outcome.link, p.usable, limits.ramp)
   }

@@ -1,7 +1,7 @@
 // Looks ahead across midnight, so that no day ends with a flow that leaves a later one no schedule.
 import server/store
 import ./calendar { Day }
-import ./day as daily { Limits, is_inside }
+import ./day as daily { Limits }
 import ./period { Capacity, Flow }
 import ./state { State }
 import ./terms { Terms, safe_is_allowed }
@@ -20,7 +20,7 @@ pub spec fn can_go_on(all_terms: store.Table<Day, Terms>, day: Day, flow: Int) -
 
 // Says that the days that are still open can be scheduled from the last revised flow.
 pub spec fn has_way_forward(state: State) -> Bool {
-  if state.last_published() is some(last) {
+  if state.last_cleared_spec() is some(last) {
     can_go_on(state.terms, last, state.link_closing_spec(last))
   }
 }
@@ -45,7 +45,7 @@ pub spec fn is_closing_range(
   day: Day,
   range: Capacity,
 ) -> Bool {
-  every flow: Flow { is_inside(flow, range) == can_go_on(all_terms, day, flow) }
+  every flow: Flow { range.holds_spec(flow) == can_go_on(all_terms, day, flow) }
 }
 
 pub proof fn one_closing_range(
@@ -96,7 +96,7 @@ pub proof fn one_day_back(
   claim is_closing_range(all_terms, day, limits.opening_range())
 
   prove every flow: Flow {
-    if is_inside(flow, limits.opening_range()) { can_go_on(all_terms, day, flow) }
+    if limits.opening_range().holds_spec(flow) { can_go_on(all_terms, day, flow) }
   } by {
     spec flows = daily.toward_zero(flow, limits.ramp, limits.capacities.size)
     daily.the_rest_is_possible(limits, flow)
@@ -106,7 +106,7 @@ pub proof fn one_day_back(
   prove every flow: Flow {
     every flows: List<Int> {
       if terms.allow(next, flow, flows) and can_go_on(all_terms, next, flows[flows.size - 1]) {
-        is_inside(flow, limits.opening_range())
+        limits.opening_range().holds_spec(flow)
       }
     }
   } by {

@@ -8,14 +8,14 @@ import ./access
 import ./calendar { Day, next_day, previous_day }
 import ./ceilings { ceilings_are_kept, keeps_to_ceiling }
 import ./cleared_days {
-  allowed_of, can_be_revised, closings_add_up, drops_to_outage, is_between_zero_and,
-  is_cleared_from, is_published_from, is_safely_revised, is_sound_day, opening_of,
-  revised_flows_hold, revised_of, same_closings, same_published, same_revised, stays_published,
+  allowed_of, can_be_revised, closings_add_up, drops_to_outage, is_cleared_from, is_published_from,
+  is_safely_revised, is_sound_day, opening_of, revised_flows_hold, revised_of, same_closings,
+  same_published, same_revised, stays_published,
 }
 import ./day as daily { Period, Wish, is_settled_in_turn, link_before }
 import ./look_ahead
 import ./market
-import ./period { Capacity, Ramp, is_drop, is_up_to, is_within_limits }
+import ./period { Capacity, Ramp, is_drop, is_up_to, is_up_to_spec, is_within_limits }
 import ./soundness { is_sound }
 import ./state { LinkRevision, RevisedPeriod, Revision, State }
 import ./terms { Reductions, is_reduced, is_within_reductions, outage_capacity }
@@ -80,7 +80,7 @@ pub fn record(edit state: State, operator: Staff<Text>, day: Day, outages: Reduc
 // Says that nothing is wrong with these outages, unless they put a later day out of reach.
 spec fn are_acceptable(state: State, day: Day, outages: Reductions) -> Bool {
   state.link.row(day) is not none
-    and (state.last_published() == day or state.last_published() == next_day(day))
+    and (state.last_cleared_spec() == day or state.last_cleared_spec() == next_day(day))
     and state.terms.row(day) is some(terms)
     and every outage in outages { outage.is_acceptable(terms.period_count(day)) }
 }
@@ -91,7 +91,7 @@ spec fn leads_into_next_day(state: State, day: Day) -> Bool {
   if next_day(day) is some(next) and state.link.row(next) is not none {
     every opening: Int {
       if is_cleared_from(state, next, opening) {
-        is_between_zero_and(state.link_closing_spec(day), opening)
+        is_up_to_spec(state.link_closing_spec(day), opening)
       }
     }
   }

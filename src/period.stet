@@ -1,4 +1,7 @@
 // Decides every trader's flow in one period, given their flows in the period before.
+//
+// Here and in the other modules, `f_spec` is the claims' twin of `f`, and comes straight after it.
+// They're written separately so that one slip can't change both, so don't merge them.
 import ./sharing { Bid, Share, covers_share }
 
 // Megawatts, which are positive in the link's forward direction and negative in reverse.
@@ -20,9 +23,11 @@ pub data Position { previous: Flow, requested: Flow, share: Share, ceiling: Capa
 pub data Outcome { link: Flow, flows: List<Flow>, breached: Limit? }
 
 pub fn Capacity.holds(self, flow: Int) -> Bool { -@reverse <= flow <= @forward }
+pub spec fn Capacity.holds_spec(self, flow: Int) -> Bool { -@reverse <= flow <= @forward }
 
 // Returns whether `flow` is between 0 and `full`, inclusive, whichever direction that's in.
 pub fn is_up_to(flow: Int, full: Int) -> Bool { min(full, 0) <= flow <= max(full, 0) }
+pub spec fn is_up_to_spec(flow: Int, full: Int) -> Bool { 0 <= flow <= full or full <= flow <= 0 }
 
 // Returns whether one step from `previous` can bring the link within this capacity.
 pub fn Capacity.is_reachable(self, previous: Int, ramp: Ramp) -> Bool {
@@ -36,6 +41,15 @@ pub table Limit.megawatts(self, capacity: Capacity, ramp: Ramp) -> Megawatts {
   :reverse_capacity | _ | _ => capacity.reverse
 }
 
+pub spec fn Limit.megawatts_spec(self, capacity: Capacity, ramp: Ramp) -> Int {
+  match self {
+    :ramp_up => ramp.up
+    :ramp_down => ramp.down
+    :forward_capacity => capacity.forward
+    :reverse_capacity => capacity.reverse
+  }
+}
+
 // How much of this limit a flow uses. It's negative for one that makes room for others.
 fn Limit.load(self, previous: Flow, flow: Flow) -> Int {
   match self {
@@ -46,9 +60,14 @@ fn Limit.load(self, previous: Flow, flow: Flow) -> Int {
   }
 }
 
+pub spec fn Limit.load_spec(self, previous: Int, flow: Int) -> Int {
+  start = if self is :ramp_up | :ramp_down { previous } else { 0 }
+  if self is :ramp_up | :forward_capacity { flow - start } else { start - flow }
+}
+
 // How much of this limit a trader's return would use.
 fn Limit.return_load(self, p: Position) -> Size {
-  claim result == return_under(self, p)
+  claim result == @return_load_spec(p)
 
   ceiling = p.ceiling else return 0
   beyond = match self {
@@ -60,19 +79,12 @@ fn Limit.return_load(self, p: Position) -> Size {
   max(min(beyond, @load(p.previous, p.requested)), 0)
 }
 
-// The claims' own version of `load`, so that one slip can't change both.
-pub spec fn usage(limit: Limit, previous: Int, flow: Int) -> Int {
-  start = if limit is :ramp_up | :ramp_down { previous } else { 0 }
-  if limit is :ramp_up | :forward_capacity { flow - start } else { start - flow }
-}
-
-// The claims' own version of `megawatts`, for the same reason.
-pub spec fn allowance(limit: Limit, capacity: Capacity, ramp: Ramp) -> Int {
-  match limit {
-    :ramp_up => ramp.up
-    :ramp_down => ramp.down
-    :forward_capacity => capacity.forward
-    :reverse_capacity => capacity.reverse
+pub spec fn Limit.return_load_spec(self, p: Position) -> Int {
+  ceiling = p.ceiling else return 0
+  match self {
+    :ramp_up => max(min(p.requested, -ceiling.reverse) - p.previous, 0)
+    :ramp_down => max(p.previous - max(p.requested, ceiling.forward), 0)
+    :forward_capacity | :reverse_capacity => 0
   }
 }
 
@@ -105,17 +117,7 @@ fn limit_link(previous: Int, requested: Int, capacity: Capacity, ramp: Ramp) -> 
 
 // What the traders who push against a limit have to share: the limit, and what the others free.
 pub spec fn room_under(limit: Limit, megawatts: Int, positions: [Position]) -> Int {
-  megawatts + positions.sum(p => max(-usage(limit, p.previous, p.requested), 0))
-}
-
-// How much nearer to their ceiling a trader asks to come, where that pushes against this limit.
-pub spec fn return_under(limit: Limit, p: Position) -> Int {
-  ceiling = p.ceiling else return 0
-  match limit {
-    :ramp_up => max(min(p.requested, -ceiling.reverse) - p.previous, 0)
-    :ramp_down => max(p.previous - max(p.requested, ceiling.forward), 0)
-    :forward_capacity | :reverse_capacity => 0
-  }
+  megawatts + positions.sum(p => max(-limit.load_spec(p.previous, p.requested), 0))
 }
 
 // Says that a trader who eases the limit isn't cut, and that anyone else loses only what pushes
@@ -128,12 +130,12 @@ pub spec fn is_fair(
   room: Int,
   positions: [Position],
 ) -> Bool {
-  (asked, kept) = (usage(limit, p.previous, p.requested), usage(limit, p.previous, flow))
+  (asked, kept) = (limit.load_spec(p.previous, p.requested), limit.load_spec(p.previous, flow))
   if asked <= 0 { return flow == p.requested }
 
-  own_return = return_under(limit, p)
-  left = room - positions.sum(other => return_under(limit, other))
-  returners = positions.sum(other => min(return_under(limit, other), 1))
+  own_return = limit.return_load_spec(p)
+  left = room - positions.sum(other => limit.return_load_spec(other))
+  returners = positions.sum(other => min(limit.return_load_spec(other), 1))
   all_shares = positions.sum(other => other.share)
   0 <= kept <= asked
     and if left < 0 {
@@ -161,10 +163,10 @@ pub spec fn is_settled(
     and match outcome.breached {
       none => every i, p in positions { outcome.flows[i] == p.requested }
       some(limit) => {
-        megawatts = allowance(limit, capacity, ramp)
+        megawatts = limit.megawatts_spec(capacity, ramp)
         room = room_under(limit, megawatts, positions)
-        usage(limit, previous, requested) > megawatts
-          and usage(limit, previous, outcome.link) == megawatts
+        limit.load_spec(previous, requested) > megawatts
+          and limit.load_spec(previous, outcome.link) == megawatts
           and every i, p in positions { is_fair(limit, p, outcome.flows[i], room, positions) }
       }
     }
@@ -215,9 +217,9 @@ pub fn settle(
   // While the ramp limit holds back a return, no other kind of change gets any of its room.
   claim every i, p in positions {
     if result.breached is some(limit)
-        and 0 <= usage(limit, p.previous, result.flows[i]) < return_under(limit, p) {
+        and 0 <= limit.load_spec(p.previous, result.flows[i]) < limit.return_load_spec(p) {
       every j, other in positions {
-        usage(limit, other.previous, result.flows[j]) <= return_under(limit, other)
+        limit.load_spec(other.previous, result.flows[j]) <= limit.return_load_spec(other)
       }
     }
   }
@@ -247,8 +249,8 @@ fn trim(
   edit odd_counts: [Int],
 ) -> List<Flow> {
   spec previous = positions.sum(p => p.previous)
-  proved require usage(limit, previous, positions.sum(p => p.requested)) > megawatts
-  claim result.size == positions.size and usage(limit, previous, result.sum()) == megawatts
+  proved require limit.load_spec(previous, positions.sum(p => p.requested)) > megawatts
+  claim result.size == positions.size and limit.load_spec(previous, result.sum()) == megawatts
   claim every i, p in positions {
     is_fair(limit, p, result[i], room_under(limit, megawatts, positions), positions)
   }
@@ -263,12 +265,12 @@ fn trim(
   edit counts = if limit is :ramp_up | :ramp_down { odd_counts } else { no_history[..] }
   granted = serve_returns_first(megawatts + freed, bids, returns, edit counts)
   prove bids.sum(bid => bid.wanted) - freed
-      == usage(limit, previous, positions.sum(p => p.requested)) by {
+      == limit.load_spec(previous, positions.sum(p => p.requested)) by {
     cases limit
   }
 
-  prove returns.sum() == positions.sum(p => return_under(limit, p))
-  prove returns.sum(size => min(size, 1)) == positions.sum(p => min(return_under(limit, p), 1))
+  prove returns.sum() == positions.sum(p => limit.return_load_spec(p))
+  prove returns.sum(size => min(size, 1)) == positions.sum(p => min(limit.return_load_spec(p), 1))
   prove bids.sum(bid => bid.share) == positions.sum(p => p.share)
   prove megawatts + freed == room_under(limit, megawatts, positions)
   flows = List.filled_by(positions.size, i => {

@@ -3,7 +3,7 @@ import error
 import json { Json }
 import ./calendar { Day }
 import ./market
-import ./period { Capacity, Flow, Limit, Megawatts, Ramp, allowance }
+import ./period { Capacity, Flow, Limit, Megawatts, Ramp }
 import ./state { LinkPeriod, LinkRevision, LinkSchedule, Revision, Schedule, State }
 import ./terms { Terms, outage_capacity }
 
@@ -99,7 +99,7 @@ spec fn LinkLine.shows(self, day: Day, terms: Terms, t: Int, saved: LinkPeriod) 
       (none, none) => true
       (some(reason), some(limit)) => is_true_reason(
         reason,
-        allowance(limit, saved.usable, terms.ramp),
+        limit.megawatts_spec(saved.usable, terms.ramp),
         saved,
         terms.capacity_in(t + 1),
         terms.ramp,
@@ -219,7 +219,8 @@ pub fn for_trader(
       cut.megawatts == max(line.allowed - line.revised, line.revised - line.allowed)
         and revised_link.periods[t].breached is some(limit)
         and is_true_curtailment(cut.reason, limit)
-        and cut.limit == allowance(limit, outage_capacity(revised_link.outages, t + 1), terms.ramp)
+        and cut.limit
+          == limit.megawatts_spec(outage_capacity(revised_link.outages, t + 1), terms.ramp)
         and cut.explanation == cut.reason.explanation
     }
   }

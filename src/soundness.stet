@@ -58,7 +58,7 @@ pub proof fn every_midnight_adds_up(state: State, day: Day?) {
 pub proof fn cleared_days_stay_sound(before: State, after: State) {
   require cleared_days_are_sound(before)
   require every day: Day {
-    if before.last_published() is some(last) and day <= last {
+    if before.last_cleared_spec() is some(last) and day <= last {
       same_published(before, after, day) and same_revised(before, after, day)
     }
   }

@@ -91,14 +91,14 @@ pub type State {
 
 pub State is store.Tables
 
-// The claims' version of `last_cleared`, which a proof knows to return.
-pub spec fn State.last_published(self) -> Day? { @link.entries().last().map(entry => entry.0) }
-
 pub fn State.last_cleared(self) -> Day? {
-  claim result == @last_published()
+  claim result == @last_cleared_spec()
 
   @link.all().reversed().limit(1).keys().first()
 }
+
+// Unlike its twin, a proof knows this to return.
+pub spec fn State.last_cleared_spec(self) -> Day? { @link.entries().last().map(entry => entry.0) }
 
 // Days are cleared in order, so one that was skipped is final too.
 pub fn State.is_final(self, day: Day) -> Bool {
@@ -159,7 +159,7 @@ pub spec fn State.link_closing_spec(self, on: Day?) -> Int {
 }
 
 // The flow that the link takes into the next day to be cleared.
-pub spec fn State.last_link_closing(self) -> Int { @link_closing_spec(@last_published()) }
+pub spec fn State.last_link_closing(self) -> Int { @link_closing_spec(@last_cleared_spec()) }
 
 // Returns everyone who has a published or a revised schedule, in alphabetical order.
 pub fn State.traders_on(self, day: Day) -> List<Text> {

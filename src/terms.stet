@@ -1,7 +1,7 @@
 // What the operator sets for a day.
 import json { Json }
 import ./calendar { Day, PeriodMinutes }
-import ./day as daily { Limits, is_inside, is_safe }
+import ./day as daily { Limits, is_safe }
 import ./period { Capacity, Flow, Megawatts, Ramp }
 import ./sharing { Share }
 
@@ -45,7 +45,7 @@ pub fn Terms.period_count(self, day: Day) -> Int { calendar.period_count(day, @p
 
 // Says that this flow is within the trader's ceiling, if they have one.
 pub spec fn Terms.is_within_ceiling(self, name: Text, flow: Int) -> Bool {
-  if @ceilings.get(name) is some(ceiling) { is_inside(flow, ceiling) }
+  if @ceilings.get(name) is some(ceiling) { ceiling.holds_spec(flow) }
 }
 
 // Returns the ceiling that a trader's flow is brought back to ahead of other changes.
@@ -64,7 +64,7 @@ pub fn Terms.ceiling_for_returns(self, name: Text) -> Capacity? {
 // What one of a trader's nominated flows counts as at clearing.
 pub spec fn Terms.request_for(self, name: Text, flow: Int) -> Int {
   ceiling = @ceilings.get(name) else return flow
-  if is_inside(flow, ceiling) { return flow }
+  if ceiling.holds_spec(flow) { return flow }
   if flow > 0 { ceiling.forward } else { -ceiling.reverse }
 }
 
@@ -146,7 +146,7 @@ pub fn Terms.limits(self, day: Day, closing_range: Capacity) -> Limits {
 
 // Says that this flow is within the day's capacity, and every reduction that covers the period.
 pub spec fn Terms.has_room_for(self, number: Int, flow: Int) -> Bool {
-  is_inside(flow, @capacity) and is_within_reductions(flow, @reductions, number)
+  @capacity.holds_spec(flow) and is_within_reductions(flow, @reductions, number)
 }
 
 pub spec fn is_within_reductions(flow: Int, reductions: [Reduction], number: Int) -> Bool {
@@ -170,5 +170,5 @@ pub spec fn Terms.allow(self, day: Day, opening: Int, flows: [Int]) -> Bool {
 pub proof fn safe_is_allowed(terms: Terms, day: Day, limits: Limits, opening: Int, flows: [Int]) {
   require terms.matches(day, limits)
   claim is_safe(flows, opening, limits)
-    == (terms.allow(day, opening, flows) and is_inside(flows[flows.size - 1], limits.closing_range))
+    == (terms.allow(day, opening, flows) and limits.closing_range.holds_spec(flows[flows.size - 1]))
 }

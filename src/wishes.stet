@@ -22,7 +22,7 @@ pub spec fn trader_closing(state: State, on: Day?, name: Text) -> Int {
 
 // The flow that a trader takes into the next day to be cleared.
 pub spec fn last_trader_closing(state: State, name: Text) -> Int {
-  trader_closing(state, state.last_published(), name)
+  trader_closing(state, state.last_cleared_spec(), name)
 }
 
 // Returns a trader's published and revised flows, if they have a part in the day.

@@ -6,10 +6,10 @@ proof fn openings_add_up(state: State, day: Day, terms: Terms, names: List<Text>
   require is_sound(state), are_wishes(state, day, terms, names, wishes), names.size <= 1 << 48
   claim wishes.sum(wish => wish.opening) == state.last_link_closing()
 
-  soundness.every_midnight_adds_up(state, state.last_published())
+  soundness.every_midnight_adds_up(state, state.last_cleared_spec())
   total_of(
     names,
-    name => trader_closing(state, state.last_published(), name),
+    name => trader_closing(state, state.last_cleared_spec(), name),
     state.last_link_closing(),
   )
 }
@@ -24,23 +24,23 @@ proof fn starts_from_the_eve(state: State, day: Day) {
     last_trader_closing(state, name) == trader_closing(state, eve, name)
   }
 
-  if state.last_published() != eve { is_at_rest(state) }
+  if state.last_cleared_spec() != eve { is_at_rest(state) }
 }
 
 proof fn is_at_rest(state: State) {
   require is_sound(state), every name: Text { last_trader_closing(state, name) == 0 }
   claim state.last_link_closing() == 0
 
-  soundness.every_midnight_adds_up(state, state.last_published())
+  soundness.every_midnight_adds_up(state, state.last_cleared_spec())
 }
 
 // The day follows one that looked ahead to it, or else it starts from 0.
 proof fn is_in_reach(state: State, day: Day, terms: Terms, limits: Limits) {
   require is_sound(state), skips_no_flow(state, day), identical(state.terms.row(day), some(terms))
   require terms.matches(day, limits), is_closing_range(state.terms, day, limits.closing_range)
-  claim daily.is_inside(state.last_link_closing(), limits.opening_range())
+  claim limits.opening_range().holds_spec(state.last_link_closing())
 
-  if state.last_published() is some(last) and last == calendar.day_before(day) {
+  if state.last_cleared_spec() is some(last) and last == calendar.day_before(day) {
     look_ahead.one_day_back(state.terms, last, day, terms, limits)
   } else {
     is_at_rest(state)
@@ -70,7 +70,7 @@ proof fn stays_sound(before: State, after: State, day: Day, terms: Terms, cleari
     clearing.periods.map(p => p.outcome.link),
   )
 
-  prove after.last_published() == some(day)
+  prove after.last_cleared_spec() == some(day)
   soundness.cleared_days_stay_sound(before, after)
   starts_from_the_eve(before, day)
   prove cleared_days.same_closings(before, after, calendar.previous_day(day))
@@ -191,7 +191,7 @@ proof fn trader_is_held_to(
   require is_schedule(clearing.periods, clearing.wishes, clearing.limits),
     0 <= i < clearing.wishes.size
   require clearing.is_schedule_of(i, schedule), clearing.is_link_schedule(link)
-  require every flow in schedule.requested { daily.is_inside(flow, ceiling) }
+  require every flow in schedule.requested { ceiling.holds_spec(flow) }
   claim is_held_to(ceiling, clearing.wishes[i].opening, schedule, link)
 }
 

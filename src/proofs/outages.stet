@@ -11,7 +11,7 @@ proof fn stays_revised(a: State, b: State, day: Day) {
 // Says that the traders ask for `published`, which keeps to the ramp limit from `opening`.
 spec fn Revising.asks_for(self, published: [Int], opening: Int, ramp: Ramp) -> Bool {
   is_settled_in_turn(@periods, @wishes, @capacities, ramp)
-    and is_between_zero_and(@wishes.sum(wish => wish.opening), opening)
+    and is_up_to_spec(@wishes.sum(wish => wish.opening), opening)
     and published.size == @periods.size
     and every t, flow in published {
       flow == @wishes.sum(wish => wish.requested[t])
@@ -26,7 +26,7 @@ proof fn each_step_is_safe(revising: Revising, published: [Int], opening: Int, r
   decreases t
 
   spec (p, previous) = (revising.periods[t], link_before(revising.periods, t, revising.wishes))
-  claim is_between_zero_and(p.outcome.link, published[t])
+  claim is_up_to_spec(p.outcome.link, published[t])
   claim is_within_limits(previous, p.outcome.link, p.usable, ramp)
     or is_drop(previous, p.outcome.link, p.usable)
 
@@ -38,7 +38,7 @@ proof fn link_is_safely_revised(revising: Revising, published: [Int], opening: I
   spec start = revising.wishes.sum(wish => wish.opening)
 
   require revising.asks_for(published, opening, ramp), revising.has_outages_capacities()
-  require daily.is_inside(start, daily.any_flow)
+  require daily.any_flow.holds_spec(start)
 
   claim is_safely_revised(
     revising.periods.map(p => p.outcome.link),
@@ -50,7 +50,7 @@ proof fn link_is_safely_revised(revising: Revising, published: [Int], opening: I
 
   prove every t, p in revising.periods {
     (previous, flow) = (link_before(revising.periods, t, revising.wishes), p.outcome.link)
-    is_between_zero_and(flow, published[t])
+    is_up_to_spec(flow, published[t])
       and is_within_reductions(flow, revising.outages, t + 1)
       and (-ramp.down <= flow - previous <= ramp.up
         or drops_to_outage(previous, flow, revising.outages, t + 1))
@@ -106,7 +106,7 @@ proof fn saved_flows_hold(state: State, day: Day, revising: Revising, opening: I
 
   require revising.follows_from(state, day), revising.is_saved(state, day)
   require is_published_from(state, day, opening), closings_add_up(state, eve)
-  require is_between_zero_and(state.link_closing_spec(eve), opening)
+  require is_up_to_spec(state.link_closing_spec(eve), opening)
 
   claim revised_flows_hold(state, day)
 
@@ -129,7 +129,7 @@ proof fn revised_day_is_sound(state: State, day: Day) {
       if revising.follows_from(state, day)
           and revising.is_saved(state, day)
           and is_published_from(state, day, opening)
-          and is_between_zero_and(state.link_closing_spec(previous_day(day)), opening) {
+          and is_up_to_spec(state.link_closing_spec(previous_day(day)), opening) {
         revised_flows_hold(state, day)
       }
     }
