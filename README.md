@@ -206,13 +206,13 @@ Reaching accepted terms, the link's step across midnight, the ceilings and the l
 - Setting a day's terms stores them as given, and changes no nomination, no schedule and no other day's terms. So suspending a trader or setting a ceiling, and then restoring the terms, leaves nothing behind for clearing to read.
 - A trader's report says that they were suspended exactly when that day's terms do, and shows just the ceiling that those give them.
 - Each period in a report shows what was saved. A trader's shows a cut exactly when their allowed and requested flows differ, with its size, and the name and megawatts of the limit that was breached. The same goes for a curtailment, when their revised and allowed flows differ (src/reports.stet).
-- On every route, only the operator adds traders, sets terms, clears and records outages, and only its trader changes a nomination. Nothing about a cleared day changes but its outages and revised flows, and those only on the last cleared day and the day before (src/state.stet).
-- No route stores a new reduction or outage that has neither direction (src/state.stet).
+- On every route, only the operator adds traders, sets terms, clears and records outages, and only its trader changes a nomination. Nothing about a cleared day changes but its outages and revised flows, and those only on the last cleared day and the day before (src/state/rules.stet).
+- No route stores a new reduction or outage that has neither direction (src/state/rules.stet).
 - A stored nomination or schedule, published or revised, can only be opened for its trader, for the operator, or by the store's own checks. Changing one makes no difference to what another trader can GET, including a refusal (src/privacy.stet). That covers reading a day's terms, their own nomination and their own schedule, but not timing, writes or clearing. A trader does learn something of the others' combined flow from their own schedule, even if they aren't cut.
 
 **Where the proofs stop:** they trust sign-in and the store, and take the calendar's day lengths and times as given. They leave out the few lines of each handler that pass the request on and gather what to report, and the JSON. They don't rule out other panics, which would fail the request and save nothing.
 
-**Checked on every write** (src/state.stet), whichever code makes it: a saved day keeps to its capacities and ramp limits, including the step from the previous day, its traders' flows add up, and each trader opens with the revised flow that they closed with. Revised flows keep to the limits above, add up, and carry over at midnight. The rules on who changes what, and on giving a direction, are checked again too. Ceilings aren't checked again.
+**Checked on every write** (src/state/rules.stet), whichever code makes it: a saved day keeps to its capacities and ramp limits, including the step from the previous day, its traders' flows add up, and each trader opens with the revised flow that they closed with. Revised flows keep to the limits above, add up, and carry over at midnight. The rules on who changes what, and on giving a direction, are checked again too. Ceilings aren't checked again.
 
 **Only tested:**
 - That unused shares are passed on in proportion, and equally among returns, whose turn it is for an odd megawatt, and that the ramp wins a tie with capacity, against a slow model of a day. The market's model does the same for revised flows.

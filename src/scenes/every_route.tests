@@ -62,7 +62,7 @@ test "each route keeps traders apart" with scenarios {
   access_test.run(with_two_customers, set_up_customer, [:shared("GET /days/:day")])
 }
 
-// This sends generated requests, and fails if one breaks a rule in state.stet or causes a panic.
+// This sends generated requests, and fails if one breaks one of `State.rules` or causes a panic.
 test "no sequence of requests breaks a rule" (seed: request_search.Seed) with scenarios {
   set_time_limit(5m)
   request_search.run(with_two_customers, seed, set_up_customer)

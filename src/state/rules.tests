@@ -1,8 +1,8 @@
 // These tests break each rule in `State.rules` on purpose. The routes never do, so nothing else
 // would notice if a rule were weakened or removed.
 import time
-import ./period { Capacity, Megawatts, Ramp }
-import ./terms { Reduction }
+import ../period { Capacity, Megawatts, Ramp }
+import ../terms { Reduction }
 
 const monday: Day = time.Date { year: 2027, month: 3, day: 1 }
 const tuesday: Day = time.Date { year: 2027, month: 3, day: 2 }
