@@ -8,7 +8,13 @@ pub data Limits { capacities: List<Capacity>, ramp: Ramp, closing_range: Capacit
   where not capacities.is_empty()
 
 // One trader's flow in the last period of the day before, and what they ask for in each of today's.
-pub data Wish { opening: Flow, requested: List<Flow>, share: Share, ceiling: Capacity? = none }
+// See period.Position for `return_target`.
+pub data Wish {
+  opening: Flow,
+  requested: List<Flow>,
+  share: Share,
+  return_target: Capacity? = none,
+}
 
 // `usable` is the period's capacity, or less if the link has to ramp toward a lower one.
 pub data Period { positions: List<Position>, usable: Capacity, outcome: Outcome }
@@ -121,7 +127,7 @@ pub spec fn follows_on(periods: [Period], t: Int, wishes: [Wish]) -> Bool {
     position = periods[t].positions[i]
     position.requested == wish.requested[t]
       and position.share == wish.share
-      and position.ceiling == wish.ceiling
+      and position.return_target == wish.return_target
       and position.previous == if t == 0 { wish.opening } else { periods[t - 1].outcome.flows[i] }
   }
 }
@@ -181,8 +187,8 @@ pub fn settle_in_turn(wishes: [Wish], capacities: [Capacity], ramp: Ramp) -> Lis
       == if t == 0 { wishes.map(wish => wish.opening) } else { periods[t - 1].outcome.flows }
 
     positions = List.filled_by(wishes.size, i => {
-      Wish { requested, share, ceiling, .. } = wishes[i]
-      Position { previous: flows[i], requested: requested[t], share, ceiling }
+      Wish { requested, share, return_target, .. } = wishes[i]
+      Position { previous: flows[i], requested: requested[t], share, return_target }
     })
 
     outcome = period.settle(positions, usable, ramp, edit odd_counts)

@@ -45,13 +45,13 @@ type SmallFlow = Int where -9 <= it <= 9
 type SmallLimit = Int where 0 <= it <= 12
 type SmallRamp = Int where 0 <= it <= 5
 type SmallShare = Int where 0 <= it <= 4
-type SmallCeiling = Int where 0 <= it <= 5
+type SmallTarget = Int where 0 <= it <= 5
 
 data SmallTrader {
   opening: SmallFlow,
   requested: [SmallFlow; 4],
   share: SmallShare,
-  ceiling: (SmallCeiling, SmallCeiling)?,
+  return_target: (SmallTarget, SmallTarget)?,
 }
 
 fn wish_of(trader: SmallTrader) -> Wish {
@@ -59,7 +59,7 @@ fn wish_of(trader: SmallTrader) -> Wish {
     opening: trader.opening,
     requested: trader.requested.map(flow => Flow(flow)),
     share: trader.share,
-    ceiling: trader.ceiling.map(pair => Capacity { forward: pair.0, reverse: pair.1 }),
+    return_target: trader.return_target.map(pair => Capacity { forward: pair.0, reverse: pair.1 }),
   }
 }
 

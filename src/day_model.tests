@@ -50,12 +50,12 @@ fn divide(room: Int, wanted: [Int], shares: [Int], edit turns: List<Int>) -> Lis
   everyone.map(i => met[i] + rest[i])
 }
 
-// Counts the first steps of a change that each bring a flow nearer to the trader's ceiling.
+// Counts the first steps of a change that each bring a flow nearer to the trader's return target.
 fn return_of(wish: Wish, previous: Int, step: Int, steps: Int) -> Int {
-  ceiling = wish.ceiling else return 0
+  target = wish.return_target else return 0
   for taken in 0..steps {
     flow = previous + step * taken
-    if flow.sign() == step or -ceiling.reverse <= flow <= ceiling.forward { return taken }
+    if flow.sign() == step or -target.reverse <= flow <= target.forward { return taken }
   }
 
   steps

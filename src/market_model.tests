@@ -202,7 +202,7 @@ fn limit_at(limits: Limits, t: Int, previous: Int, flow: Int, requested: Int) ->
   }
 }
 
-fn ceiling_to_return_to(terms: Terms, name: Text) -> Capacity? {
+fn return_target_of(terms: Terms, name: Text) -> Capacity? {
   may_trade = terms.shares.has(name) and not terms.suspended.has(name)
   if may_trade { terms.ceilings.get(name) } else { Capacity { forward: 0, reverse: 0 } }
 }
@@ -227,7 +227,7 @@ fn Market.reports(self, date: Int) -> Published {
     opening: Flow(@flow_of(name)),
     requested: nominations.get((date, name)) else List<Flow>.filled(period_count(terms), 0),
     share: shares.get(name) else 0,
-    ceiling: ceiling_to_return_to(terms, name),
+    return_target: return_target_of(terms, name),
   })
 
   allowed = day_model.schedule(wishes, limits) else panic("accepted terms can be reached")
@@ -310,7 +310,7 @@ fn Market.revised_reports(self, date: Int) -> Published {
     opening: Flow(@closing_of(date - 1, report.trader)),
     requested: report.periods.map(line => Flow(line.allowed)),
     share: shares.get(report.trader) else 0,
-    ceiling: ceiling_to_return_to(terms, report.trader),
+    return_target: return_target_of(terms, report.trader),
   })
 
   for i, wish in wishes { schedules[i].revised_opening = wish.opening }

@@ -15,9 +15,9 @@ pub data Ramp { up: Megawatts, down: Megawatts }
 
 pub type Limit = ramp_up | ramp_down | forward_capacity | reverse_capacity
 
-// A trader's return is the part of their requested change that brings them back toward `ceiling`
-// from beyond it.
-pub data Position { previous: Flow, requested: Flow, share: Share, ceiling: Capacity? = none }
+// A trader's return is the part of their requested change that brings them back toward
+// `return_target` from beyond it. One who has no target has no return.
+pub data Position { previous: Flow, requested: Flow, share: Share, return_target: Capacity? = none }
 
 // `flows` is in the order of the positions. `breached` is the reason for every cut in the period.
 pub data Outcome { link: Flow, flows: List<Flow>, breached: Limit? }
@@ -28,11 +28,6 @@ pub spec fn Capacity.holds_spec(self, flow: Int) -> Bool { -@reverse <= flow <= 
 // Returns whether `flow` is between 0 and `full`, inclusive, whichever direction that's in.
 pub fn is_up_to(flow: Int, full: Int) -> Bool { min(full, 0) <= flow <= max(full, 0) }
 pub spec fn is_up_to_spec(flow: Int, full: Int) -> Bool { 0 <= flow <= full or full <= flow <= 0 }
-
-// Returns whether one step from `previous` can bring the link within this capacity.
-pub fn Capacity.is_reachable(self, previous: Int, ramp: Ramp) -> Bool {
-  -@reverse - ramp.up <= previous <= @forward + ramp.down
-}
 
 pub table Limit.megawatts(self, capacity: Capacity, ramp: Ramp) -> Megawatts {
   :ramp_up          | _ | _ => ramp.up
@@ -69,10 +64,10 @@ pub spec fn Limit.load_spec(self, previous: Int, flow: Int) -> Int {
 fn Limit.return_load(self, p: Position) -> Size {
   claim result == @return_load_spec(p)
 
-  ceiling = p.ceiling else return 0
+  target = p.return_target else return 0
   beyond = match self {
-    :ramp_up => -ceiling.reverse - p.previous
-    :ramp_down => p.previous - ceiling.forward
+    :ramp_up => -target.reverse - p.previous
+    :ramp_down => p.previous - target.forward
     :forward_capacity | :reverse_capacity => return 0
   }
 
@@ -80,10 +75,10 @@ fn Limit.return_load(self, p: Position) -> Size {
 }
 
 pub spec fn Limit.return_load_spec(self, p: Position) -> Int {
-  ceiling = p.ceiling else return 0
+  target = p.return_target else return 0
   match self {
-    :ramp_up => max(min(p.requested, -ceiling.reverse) - p.previous, 0)
-    :ramp_down => max(p.previous - max(p.requested, ceiling.forward), 0)
+    :ramp_up => max(min(p.requested, -target.reverse) - p.previous, 0)
+    :ramp_down => max(p.previous - max(p.requested, target.forward), 0)
     :forward_capacity | :reverse_capacity => 0
   }
 }

@@ -7,10 +7,12 @@ fn settle_first(positions: [Position], capacity: Capacity) -> Outcome {
   settle(positions, capacity, ramp, edit odd_counts)
 }
 
-// Settles traders with equal shares, each given as a previous and a requested flow.
+// Settles traders with equal shares, each given as a previous and a requested flow. The link has
+// to be within a step of the capacity.
 fn settled(moves: [(Flow, Flow)], capacity: Capacity = roomy) -> (List<Flow>, Limit?) {
   positions = moves.map(((previous, requested)) => Position { previous, requested, share: 1 })
-  if not capacity.is_reachable(positions.sum(p => Int(p.previous)), ramp) { panic("a bad test") }
+  link_before = positions.sum(p => Int(p.previous))
+  expect -capacity.reverse - ramp.up <= link_before <= capacity.forward + ramp.down
   outcome = settle_first(positions, capacity)
   expect outcome.link == outcome.flows.sum(flow => Int(flow))
   (outcome.flows, outcome.breached)

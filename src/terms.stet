@@ -48,13 +48,24 @@ pub spec fn Terms.is_within_ceiling(self, name: Text, flow: Int) -> Bool {
   if @ceilings.get(name) is some(ceiling) { ceiling.holds_spec(flow) }
 }
 
-// Returns the ceiling that a trader's flow is brought back to ahead of other changes.
-pub fn Terms.ceiling_for_returns(self, name: Text) -> Capacity? {
+// Returns what a trader's share counts as, which is 0 if they're suspended or aren't listed.
+pub fn Terms.share_for(self, name: Text) -> Share {
+  if @suspended.has(name) { return 0 }
+  @shares.get(name) else 0
+}
+
+pub spec fn Terms.share_for_spec(self, name: Text) -> Int {
+  if @shares.get(name) is some(share) and not @suspended.has(name) { share } else { 0 }
+}
+
+// Returns the range that a trader's flow is brought back to ahead of other changes. That's their
+// ceiling, or 0 if they're suspended or aren't listed, whatever ceiling the terms show.
+pub fn Terms.return_target_for(self, name: Text) -> Capacity? {
   // The other claims call this too, so they wouldn't notice a slip in it.
   claim if @shares.has(name) and not @suspended.has(name) {
     result == @ceilings.get(name)
   } else {
-    result is some(ceiling) and ceiling.forward == 0 and ceiling.reverse == 0
+    result is some(target) and target.forward == 0 and target.reverse == 0
   }
 
   if @suspended.has(name) or not @shares.has(name) { return Capacity { forward: 0, reverse: 0 } }

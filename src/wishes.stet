@@ -59,13 +59,23 @@ pub fn trader_closings(state: State, operator: Staff<Text>, on: Day?) -> Map<Tex
   flows
 }
 
+// A trader has the same share and return target in clearing and in revising.
+fn wish_under(terms: Terms, name: Text, opening: Flow, take requested: List<Flow>) -> Wish {
+  Wish {
+    opening,
+    requested,
+    share: terms.share_for(name),
+    return_target: terms.return_target_for(name),
+  }
+}
+
 // Says that `wish` has this trader's own flow, share and nomination, up to their ceiling. One
 // that's missing is 0, and so are a suspended trader's share and request.
 pub spec fn is_wish_of(state: State, day: Day, terms: Terms, name: Text, wish: Wish) -> Bool {
   is_suspended = terms.suspended.has(name)
   wish.opening == last_trader_closing(state, name)
-    and wish.share == (if is_suspended { 0 } else { terms.shares.get(name) else 0 })
-    and wish.ceiling == terms.ceiling_for_returns(name)
+    and wish.share == terms.share_for_spec(name)
+    and wish.return_target == terms.return_target_for(name)
     and match access.contents(state.nominations.row((day, name))) {
       some(nomination) if not is_suspended => wish.requested.size == nomination.flows.size
         and every t, flow in nomination.flows { wish.requested[t] == terms.request_for(name, flow) }
@@ -105,24 +115,20 @@ pub fn gather_wishes(
   names = Set.of(terms.shares.keys() + openings.keys()).keys().sorted()
   zeros = List<Flow>.filled(terms.period_count(day), 0)
   wishes = names.map(name => {
-    (opening, ceiling) = (openings.get(name) else 0, terms.ceiling_for_returns(name))
-    if terms.suspended.has(name) { return Wish { opening, requested: zeros, share: 0, ceiling } }
-    Wish {
-      opening,
-      requested: match state.nominations.get((day, name)) {
-        some(stored) => terms.requests_for(name, access.read_as_operator(operator, stored).flows)
-        none => zeros
-      },
-      share: terms.shares.get(name) else 0,
-      ceiling,
+    requested = match state.nominations.get((day, name)) {
+      some(stored) if not terms.suspended.has(name) =>
+        terms.requests_for(name, access.read_as_operator(operator, stored).flows)
+      else => zeros
     }
+
+    wish_under(terms, name, openings.get(name) else 0, requested)
   })
 
   (names, wishes)
 }
 
 // Says that `wish` asks for this trader's published flows, or for 0 if they have none, from their
-// revised flow at midnight and with the share and ceiling that they were cleared with.
+// revised flow at midnight and with the share and return target that they were cleared with.
 pub spec fn is_published_wish(
   state: State,
   day: Day,
@@ -131,8 +137,8 @@ pub spec fn is_published_wish(
   wish: Wish,
 ) -> Bool {
   wish.opening == trader_closing(state, calendar.previous_day(day), name)
-    and wish.share == (if terms.suspended.has(name) { 0 } else { terms.shares.get(name) else 0 })
-    and wish.ceiling == terms.ceiling_for_returns(name)
+    and wish.share == terms.share_for_spec(name)
+    and wish.return_target == terms.return_target_for(name)
     and match access.contents(state.schedules.row((day, name))) {
       some(schedule) => wish.requested == schedule.allowed
       none => every flow in wish.requested { flow == 0 }
@@ -168,14 +174,13 @@ pub fn gather_published(
 
   openings = trader_closings(state, operator, calendar.previous_day(day))
   names = Set.of(names_on(state.schedules, day) + openings.keys()).keys().sorted()
-  wishes = names.map(name => Wish {
-    opening: openings.get(name) else 0,
-    requested: match state.schedules.get((day, name)) {
+  wishes = names.map(name => {
+    requested = match state.schedules.get((day, name)) {
       some(stored) => access.read_as_operator(operator, stored).allowed
       none => List<Flow>.filled(terms.period_count(day), 0)
-    },
-    share: if terms.suspended.has(name) { 0 } else { terms.shares.get(name) else 0 },
-    ceiling: terms.ceiling_for_returns(name),
+    }
+
+    wish_under(terms, name, openings.get(name) else 0, requested)
   })
 
   (names, wishes)
