@@ -2,6 +2,8 @@
 //
 // Here and in the other modules, `f_spec` is the claims' twin of `f`, and comes straight after it.
 // They're written separately so that one slip can't change both, so don't merge them.
+part proofs/period
+
 import ./sharing { Bid, Share, covers_share }
 
 // Megawatts, which are positive in the link's forward direction and negative in reverse.
@@ -130,10 +132,11 @@ pub spec fn is_fair(
 
   own_return = limit.return_load_spec(p)
   left = room - positions.sum(other => limit.return_load_spec(other))
-  returners = positions.sum(other => min(limit.return_load_spec(other), 1))
+  returners = positions.count(other => limit.return_load_spec(other) > 0)
   all_shares = positions.sum(other => other.share)
   0 <= kept <= asked
     and if left < 0 {
+      // An equal part is one share, out of one for each returner.
       kept == own_return or (kept < own_return and covers_share(kept, room, 1, returners))
     } else {
       kept == asked
@@ -248,39 +251,39 @@ fn trim(
   claim result.size == positions.size and limit.load_spec(previous, result.sum()) == megawatts
   claim every i, p in positions {
     is_fair(limit, p, result[i], room_under(limit, megawatts, positions), positions)
-  }
-
-  bids =
-    positions.map(p => Bid { wanted: max(limit.load(p.previous, p.requested), 0), share: p.share })
-  freed = positions.sum(p => max(-limit.load(p.previous, p.requested), 0))
-  returns = positions.map(p => limit.return_load(p))
-
-  // A capacity's odd megawatts don't take turns, so that steady flows stay steady.
-  var no_history = List.filled(positions.size, 0)
-  edit counts = if limit is :ramp_up | :ramp_down { odd_counts } else { no_history[..] }
-  granted = serve_returns_first(megawatts + freed, bids, returns, edit counts)
-  prove bids.sum(bid => bid.wanted) - freed
-      == limit.load_spec(previous, positions.sum(p => p.requested)) by {
+  } by {
     cases limit
   }
 
-  prove returns.sum() == positions.sum(p => limit.return_load_spec(p))
-  prove returns.sum(size => min(size, 1)) == positions.sum(p => min(limit.return_load_spec(p), 1))
-  prove bids.sum(bid => bid.share) == positions.sum(p => p.share)
-  prove megawatts + freed == room_under(limit, megawatts, positions)
-  flows = List.filled_by(positions.size, i => {
-    cut = bids[i].wanted - granted[i]
-    Flow(match limit {
-      :ramp_up | :forward_capacity => positions[i].requested - cut
-      :ramp_down | :reverse_capacity => positions[i].requested + cut
-    })
-  })
+  bids = positions.map(p => limit.bid_of(p))
+  return_loads = positions.map(p => limit.return_load(p))
+  room = megawatts + positions.sum(p => limit.freed_by(p))
+  proof bids_add_up(positions, limit, megawatts, bids, return_loads, room)
+  granted = match limit {
+    :ramp_up | :ramp_down => serve_returns_first(room, bids, return_loads, edit odd_counts)
 
-  spec (requested, total_cut) =
-    (positions.sum(p => p.requested), bids.sum(bid => bid.wanted) - granted.sum())
-  prove if limit is :ramp_up | :forward_capacity { flows.sum() == requested - total_cut }
-  prove if limit is :ramp_down | :reverse_capacity { flows.sum() == requested + total_cut }
+    // A capacity has no returns. Its odd megawatts don't take turns, so steady flows stay steady.
+    :forward_capacity | :reverse_capacity => sharing.share_out_without_turns(room, bids)
+  }
+
+  flows = List.filled_by(positions.size, i => limit.cut(positions[i], bids[i].wanted - granted[i]))
+  proof cuts_add_up(positions, limit, bids, granted, flows)
   flows
+}
+
+// A trader who pushes against a limit bids for its room, and one who eases it frees some.
+fn Limit.bid_of(self, p: Position) -> Bid {
+  Bid { wanted: max(@load(p.previous, p.requested), 0), share: p.share }
+}
+
+fn Limit.freed_by(self, p: Position) -> Int { max(-@load(p.previous, p.requested), 0) }
+
+// Returns the flow that uses so many megawatts less of this limit than the trader's request does.
+fn Limit.cut(self, p: Position, megawatts: Int) -> Flow {
+  Flow(match self {
+    :ramp_up | :forward_capacity => p.requested - megawatts
+    :ramp_down | :reverse_capacity => p.requested + megawatts
+  })
 }
 
 // Returns what each bid is granted. `returns` has the part of each that's a return.
@@ -291,6 +294,7 @@ fn serve_returns_first(
   edit odd_counts: [Int],
 ) -> List<Int> {
   spec returning = returns.sum()
+  spec returners = returns.count(size => size > 0)
   proved require returns.size == bids.size and every i, bid in bids { returns[i] <= bid.wanted }
   proved require 0 <= room < bids.sum(bid => bid.wanted)
   claim result.size == bids.size and result.sum() == room
@@ -298,8 +302,7 @@ fn serve_returns_first(
   claim every i, bid in bids {
     own = returns[i]
     if room < returning {
-      result[i] == own
-        or (result[i] < own and covers_share(result[i], room, 1, returns.sum(size => min(size, 1))))
+      result[i] == own or (result[i] < own and covers_share(result[i], room, 1, returners))
     } else {
       result[i] == bid.wanted
         or (result[i] >= own
@@ -309,7 +312,8 @@ fn serve_returns_first(
 
   left = room - returns.sum(size => Int(size))
   if left < 0 {
-    equals = returns.map(wanted => Bid { wanted, share: min(wanted, 1) })
+    // The returns divide the room equally, so each has one share, and nobody else has any.
+    equals = returns.map(wanted => Bid { wanted, share: if wanted > 0 { 1 } else { 0 } })
     return sharing.share_out(room, equals, edit odd_counts)
   }
 

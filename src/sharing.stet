@@ -29,6 +29,14 @@ pub fn share_out(room: Int, bids: [Bid], edit odd_counts: [Int]) -> List<Int> {
   List.filled_by(bids.size, i => holders[i].wanted + leftovers[i])
 }
 
+// The same, as if nobody had had an odd megawatt yet. So among equal remainders, the first gets it.
+pub fn share_out_without_turns(room: Int, bids: [Bid]) -> List<Int> {
+  proved require 0 <= room < bids.sum(bid => bid.wanted)
+
+  var odd_counts = List.filled(bids.size, 0)
+  share_out(room, bids, edit odd_counts)
+}
+
 fn divide(room: Int, bids: [Bid], edit odd_counts: [Int]) -> List<Int> {
   proved require 0 <= room < bids.sum(bid => bid.wanted)
   proved require every bid in bids { bid.share > 0 or bid.wanted == 0 }

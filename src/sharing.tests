@@ -2,25 +2,20 @@ fn bids_of(pairs: [(Size, Share)]) -> List<Bid> {
   pairs.map(((wanted, share)) => Bid { wanted, share })
 }
 
-fn share_afresh(room: Int, bids: [Bid]) -> List<Int> {
-  var odd_counts = List.filled(bids.size, 0)
-  share_out(room, bids, edit odd_counts)
-}
-
 test "room is divided by share" {
-  expect share_afresh(100, bids_of([(500, 3), (500, 1)])) == [75, 25]
+  expect share_out_without_turns(100, bids_of([(500, 3), (500, 1)])) == [75, 25]
 }
 
 test "an unused share goes to the others, by their shares" {
-  expect share_afresh(100, bids_of([(10, 4), (500, 2), (500, 1)])) == [10, 60, 30]
+  expect share_out_without_turns(100, bids_of([(10, 4), (500, 2), (500, 1)])) == [10, 60, 30]
 
   // The second bid is only within its share once the first has left some.
-  expect share_afresh(90, bids_of([(0, 1), (40, 1), (500, 1)])) == [0, 40, 50]
+  expect share_out_without_turns(90, bids_of([(0, 1), (40, 1), (500, 1)])) == [0, 40, 50]
 }
 
 test "an odd megawatt goes to the largest remainder, and then to the first" {
-  expect share_afresh(10, bids_of([(50, 1), (50, 2)])) == [3, 7]
-  expect share_afresh(11, bids_of([(50, 1), (50, 1), (50, 1)])) == [4, 4, 3]
+  expect share_out_without_turns(10, bids_of([(50, 1), (50, 2)])) == [3, 7]
+  expect share_out_without_turns(11, bids_of([(50, 1), (50, 1), (50, 1)])) == [4, 4, 3]
 }
 
 test "every odd megawatt is counted, but the count only decides among equal remainders" {
@@ -34,8 +29,8 @@ test "every odd megawatt is counted, but the count only decides among equal rema
 }
 
 test "bids with no share get only what the others leave" {
-  expect share_afresh(30, bids_of([(50, 0), (30, 1)])) == [0, 30]
-  expect share_afresh(40, bids_of([(50, 0), (30, 1), (50, 0)])) == [5, 30, 5]
+  expect share_out_without_turns(30, bids_of([(50, 0), (30, 1)])) == [0, 30]
+  expect share_out_without_turns(40, bids_of([(50, 0), (30, 1), (50, 0)])) == [5, 30, 5]
 }
 
 type Small = Int where 0 <= it <= 12
@@ -47,7 +42,7 @@ test "nobody who is left short has over a megawatt less for their share than ano
   bids = pairs.map(((wanted, share)) => Bid { wanted, share })
   if room >= bids.sum(bid => bid.wanted) { return }
 
-  granted = share_afresh(room, bids)
+  granted = share_out_without_turns(room, bids)
   expect granted.sum() == room
   for i, short in bids {
     if granted[i] == short.wanted or short.share == 0 { continue }
