@@ -1,5 +1,5 @@
 // Clearing turns a day's nominations into published schedules, which are final.
-part proofs/clearing
+part proofs/clearing, proofs/ignored_nominations
 
 import error
 import server/http { Staff }
@@ -17,7 +17,8 @@ import ./state { LinkPeriod, LinkSchedule, Schedule, State }
 import ./terms { Terms, safe_is_allowed }
 import ./totals { is_total, total_of }
 import ./wishes {
-  are_wishes, gather_wishes, last_trader_closing, takes_part, trader_closing, trader_closings,
+  are_wishes, gather_wishes, is_wish_of, last_trader_closing, takes_part, trader_closing,
+  trader_closings,
 }
 
 pub fn clear(edit state: State, operator: Staff<Text>, day: Day, now: Moment) {
@@ -181,70 +182,6 @@ fn work_out(state: State, operator: Staff<Text>, day: Day, terms: Terms) -> Clea
 
   periods = try daily.schedule(wishes, limits)
   Clearing { names, wishes, limits, periods }
-}
-
-// What suspended traders nominated, or whether they did, makes no difference to any schedule.
-pub proof fn suspended_nominations_are_ignored(
-  a: State,
-  b: State,
-  day: Day,
-  from_a: Clearing,
-  from_b: Clearing,
-) {
-  require identical(b, State { ..a, nominations: b.nominations })
-  require a.terms.row(day) is some(terms) and every name: Text {
-    terms.suspended.has(name)
-      or identical(a.nominations.row((day, name)), b.nominations.row((day, name)))
-  }
-
-  require from_a.follows_from(a, day), from_b.follows_from(b, day)
-  claim from_a == from_b
-
-  same_members_sorted(from_a.names, from_b.names, (x, y) => x < y)
-  prove every i, wish in from_a.wishes { wish.requested == from_b.wishes[i].requested }
-  prove from_a.wishes == from_b.wishes
-  prove from_a.limits.capacities == from_b.limits.capacities
-  look_ahead.one_closing_range(
-    a.terms, day, from_a.limits.closing_range, from_b.limits.closing_range,
-  )
-  prove from_a.limits == from_b.limits
-}
-
-// Says that two nominations differ only where both are at or beyond the same end of the ceiling.
-spec fn differ_only_beyond(ceiling: Capacity, a: [Int], b: [Int]) -> Bool {
-  a.size == b.size and every t in 0..a.size {
-    a[t] == b[t] or min(a[t], b[t]) >= ceiling.forward or max(a[t], b[t]) <= -ceiling.reverse
-  }
-}
-
-// What traders nominated beyond their ceilings makes no difference to any schedule.
-pub proof fn flows_beyond_ceilings_are_ignored(
-  a: State,
-  b: State,
-  day: Day,
-  from_a: Clearing,
-  from_b: Clearing,
-) {
-  require identical(b, State { ..a, nominations: b.nominations })
-  require every name: Text {
-    identical(a.nominations.row((day, name)), b.nominations.row((day, name)))
-      or (ceiling_of(a, day, name) is some(ceiling)
-        and access.contents(a.nominations.row((day, name))) is some(in_a)
-        and access.contents(b.nominations.row((day, name))) is some(in_b)
-        and differ_only_beyond(ceiling, in_a.flows, in_b.flows))
-  }
-
-  require from_a.follows_from(a, day), from_b.follows_from(b, day)
-  claim from_a == from_b
-
-  same_members_sorted(from_a.names, from_b.names, (x, y) => x < y)
-  prove every i, wish in from_a.wishes { wish.requested == from_b.wishes[i].requested }
-  prove from_a.wishes == from_b.wishes
-  prove from_a.limits.capacities == from_b.limits.capacities
-  look_ahead.one_closing_range(
-    a.terms, day, from_a.limits.closing_range, from_b.limits.closing_range,
-  )
-  prove from_a.limits == from_b.limits
 }
 
 spec fn Clearing.is_link_schedule(self, link: LinkSchedule) -> Bool {

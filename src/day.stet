@@ -132,32 +132,6 @@ pub spec fn follows_on(periods: [Period], t: Int, wishes: [Wish]) -> Bool {
   }
 }
 
-// Says all that's promised of one day.
-pub spec fn is_schedule(periods: [Period], wishes: [Wish], limits: Limits) -> Bool {
-  is_safe(periods.map(p => p.outcome.link), wishes.sum(wish => wish.opening), limits)
-    and (every wish in wishes { wish.requested.size == periods.size })
-    and (every p in periods { p.outcome.flows.size == wishes.size })
-    and every t, p in periods {
-      is_settled(p.outcome, p.positions, p.usable, limits.ramp)
-        and p.usable == limits.usable()[t]
-        and follows_on(periods, t, wishes)
-    }
-}
-
-// Returns none if no schedule can get from the traders' opening flows to the day's capacity in
-// time.
-pub fn schedule(wishes: [Wish], limits: Limits) -> List<Period>? {
-  require every wish in wishes { wish.requested.size == limits.capacities.size }
-  spec opening = wishes.sum(wish => wish.opening)
-  claim (result is not none) == limits.opening_range().holds_spec(opening)
-  claim if result is some(periods) { is_schedule(periods, wishes, limits) }
-
-  if not limits.opening_range().holds(wishes.sum(wish => Int(wish.opening))) { return none }
-  periods = settle_in_turn(wishes, limits.usable(), limits.ramp)
-  proof never_has_to_drop(periods, wishes, limits)
-  periods
-}
-
 // Says that each period is settled from the one before, under its own capacity.
 pub spec fn is_settled_in_turn(
   periods: [Period],
@@ -173,6 +147,26 @@ pub spec fn is_settled_in_turn(
         and p.usable == capacities[t]
         and follows_on(periods, t, wishes)
     }
+}
+
+// Says all that's promised of one day.
+pub spec fn is_schedule(periods: [Period], wishes: [Wish], limits: Limits) -> Bool {
+  is_safe(periods.map(p => p.outcome.link), wishes.sum(wish => wish.opening), limits)
+    and is_settled_in_turn(periods, wishes, limits.usable(), limits.ramp)
+}
+
+// Returns none if no schedule can get from the traders' opening flows to the day's capacity in
+// time.
+pub fn schedule(wishes: [Wish], limits: Limits) -> List<Period>? {
+  require every wish in wishes { wish.requested.size == limits.capacities.size }
+  spec opening = wishes.sum(wish => wish.opening)
+  claim (result is not none) == limits.opening_range().holds_spec(opening)
+  claim if result is some(periods) { is_schedule(periods, wishes, limits) }
+
+  if not limits.opening_range().holds(wishes.sum(wish => Int(wish.opening))) { return none }
+  periods = settle_in_turn(wishes, limits.usable(), limits.ramp)
+  proof never_has_to_drop(periods, wishes, limits)
+  periods
 }
 
 // This doesn't look ahead, so the link drops at once to a capacity that's more than a step away.
