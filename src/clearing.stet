@@ -77,9 +77,7 @@ pub fn clear(edit state: State, operator: Staff<Text>, day: Day, now: Moment) {
   clearing = work_out(state, operator, day, terms)
     else panic("terms that can't be reached are refused when they're set")
   publish(edit state, day, clearing, now)
-  proof nobody_is_harmed(old state, state, day, clearing)
-  proof suspended_wind_down(old state, state, day, terms, clearing)
-  proof all_are_held_to_ceilings(old state, state, day, clearing)
+  proof promises_are_kept(old state, state, day, terms, clearing)
   proof if is_sound(old state) { stays_sound(old state, state, day, terms, clearing) }
 }
 

@@ -81,7 +81,7 @@ proof fn stays_sound(before: State, after: State, day: Day, terms: Terms, cleari
   }
 
   cleared_days.unrevised_day_is_sound(after, day)
-  ceilings_stay_kept(before, after, day, clearing)
+  ceilings_stay_kept(before, after, day, terms, clearing)
 }
 
 proof fn published_flows_add_up(state: State, day: Day, clearing: Clearing) {
@@ -114,28 +114,22 @@ proof fn published_flows_add_up(state: State, day: Day, clearing: Clearing) {
   }
 }
 
-proof fn nobody_is_harmed(before: State, after: State, day: Day, clearing: Clearing) {
-  require clearing.follows_from(before, day), clearing.is_published(after, day)
-  claim every i, name in clearing.names {
-    after.link.row(day) is some(link)
-      and access.contents(after.schedules.row((day, name))) is some(schedule)
-      and is_unharmed(last_trader_closing(before, name), schedule, link)
-  } by {
-    if after.link.row(day) is some(saved_link)
-        and access.contents(after.schedules.row((day, name))) is some(saved) {
-      trader_is_unharmed(clearing, i, saved, saved_link)
+// Says all that `clear` promises of one trader's saved schedule, after a flow of `opening`.
+spec fn keeps_promises(
+  terms: Terms,
+  name: Text,
+  opening: Int,
+  schedule: Schedule,
+  link: LinkSchedule,
+) -> Bool {
+  is_unharmed(opening, schedule, link)
+    and (if terms.suspended.has(name) { only_winds_down(opening, schedule) })
+    and if terms.ceilings.get(name) is some(ceiling) {
+      is_held_to(ceiling, opening, schedule, link)
     }
-  }
 }
 
-proof fn trader_is_unharmed(clearing: Clearing, i: Int, schedule: Schedule, link: LinkSchedule) {
-  require is_schedule(clearing.periods, clearing.wishes, clearing.limits),
-    0 <= i < clearing.wishes.size
-  require clearing.is_schedule_of(i, schedule), clearing.is_link_schedule(link)
-  claim is_unharmed(clearing.wishes[i].opening, schedule, link)
-}
-
-proof fn suspended_wind_down(
+proof fn promises_are_kept(
   before: State,
   after: State,
   day: Day,
@@ -145,44 +139,21 @@ proof fn suspended_wind_down(
   require identical(before.terms.row(day), some(terms))
   require clearing.follows_from(before, day), clearing.is_published(after, day)
   claim every i, name in clearing.names {
-    if terms.suspended.has(name) {
-      access.contents(after.schedules.row((day, name))) is some(schedule)
-        and only_winds_down(last_trader_closing(before, name), schedule)
-    }
+    after.link.row(day) is some(link)
+      and access.contents(after.schedules.row((day, name))) is some(schedule)
+      and keeps_promises(terms, name, last_trader_closing(before, name), schedule, link)
   } by {
-    if terms.suspended.has(name)
+    if after.link.row(day) is some(saved_link)
         and access.contents(after.schedules.row((day, name))) is some(saved) {
-      trader_winds_down(clearing, i, saved)
+      promises_are_kept_to(terms, name, clearing, i, saved, saved_link)
     }
   }
 }
 
-proof fn trader_winds_down(clearing: Clearing, i: Int, schedule: Schedule) {
-  require is_schedule(clearing.periods, clearing.wishes, clearing.limits),
-    0 <= i < clearing.wishes.size
-  require clearing.is_schedule_of(i, schedule), every flow in schedule.requested { flow == 0 }
-  claim only_winds_down(clearing.wishes[i].opening, schedule)
-}
-
-proof fn all_are_held_to_ceilings(before: State, after: State, day: Day, clearing: Clearing) {
-  require clearing.follows_from(before, day), clearing.is_published(after, day)
-  claim every i, name in clearing.names {
-    if ceiling_of(before, day, name) is some(ceiling) {
-      after.link.row(day) is some(link)
-        and access.contents(after.schedules.row((day, name))) is some(schedule)
-        and is_held_to(ceiling, last_trader_closing(before, name), schedule, link)
-    }
-  } by {
-    if ceiling_of(before, day, name) is some(given)
-        and after.link.row(day) is some(saved_link)
-        and access.contents(after.schedules.row((day, name))) is some(saved) {
-      trader_is_held_to(given, clearing, i, saved, saved_link)
-    }
-  }
-}
-
-proof fn trader_is_held_to(
-  ceiling: Capacity,
+// The promises follow from how each period is settled, and from what the trader counts as asking.
+proof fn promises_are_kept_to(
+  terms: Terms,
+  name: Text,
   clearing: Clearing,
   i: Int,
   schedule: Schedule,
@@ -191,17 +162,26 @@ proof fn trader_is_held_to(
   require is_schedule(clearing.periods, clearing.wishes, clearing.limits),
     0 <= i < clearing.wishes.size
   require clearing.is_schedule_of(i, schedule), clearing.is_link_schedule(link)
-  require every flow in schedule.requested { ceiling.holds_spec(flow) }
-  claim is_held_to(ceiling, clearing.wishes[i].opening, schedule, link)
+  require every flow in schedule.requested {
+    terms.is_within_ceiling(name, flow) and if terms.suspended.has(name) { flow == 0 }
+  }
+
+  claim keeps_promises(terms, name, clearing.wishes[i].opening, schedule, link)
 }
 
-proof fn ceilings_stay_kept(before: State, after: State, day: Day, clearing: Clearing) {
+proof fn ceilings_stay_kept(
+  before: State,
+  after: State,
+  day: Day,
+  terms: Terms,
+  clearing: Clearing,
+) {
   require ceilings_are_kept(before), soundness.only_cleared_days_have_schedules(before)
-  require before.link.row(day) is none
+  require before.link.row(day) is none, identical(before.terms.row(day), some(terms))
   require clearing.follows_from(before, day),
     clearing.is_published(after, day),
     clearing.is_only_change(before, after, day)
   claim ceilings_are_kept(after)
 
-  all_are_held_to_ceilings(before, after, day, clearing)
+  promises_are_kept(before, after, day, terms, clearing)
 }
