@@ -223,7 +223,7 @@ Reaching accepted terms, the link's step across midnight, the ceilings and the l
 - That only the operator can read the link's report, which shows the traders' combined request.
 - That another trader's writes reveal no nomination, and that clearing shows a trader no more of the others' requests than their own allowed flows and cuts imply.
 - That an operator who has been replaced is shut out of every route, whatever starts follow, and that nobody else is.
-- Crashes, races, and the largest day (test/run.stet).
-- That data from before suspension and outages still opens, and takes an outage (test/old_data.stet), and that data from before ceilings shows the same schedules (test/before_ceilings.stet).
+- Crashes, races, and the largest day (test/largest_day.stet).
+- That data from before suspension and outages still opens, and takes an outage (test/before_suspension.stet), and that data from before ceilings shows the same schedules (test/before_ceilings.stet).
 - That data from before returns keeps its schedules, even with entries that have no direction, and that a new operator shuts out both of its old ones (test/before_returns.stet).
 - That a trader's repeated writes don't pile up in the store, and that ten traders' can't shut out another (test/flood.stet).

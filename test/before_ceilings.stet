@@ -1,9 +1,9 @@
 // Opens data that the last build without ceilings wrote, and compares the schedules with the ones
 // that it showed, so don't regenerate either. Ann nominated 200 for two days, and Bo 400. The first
 // was cleared and had an outage, and Ann is suspended for the second.
-import io
 import json
 import ./built_server { Capacity, Day, Nomination, Terms, put }
+import ./stored_samples
 
 const old_files = embed "data_before_ceilings/"
 const old_schedules = embed "schedules_before_ceilings/"
@@ -11,9 +11,7 @@ const cleared = "2027-01-09"
 const open = "2027-01-10"
 
 fn main() {
-  io.make_folders("data")
-  for (name, contents) in old_files { io.save("data/{name}", contents) }
-
+  stored_samples.unpack(old_files)
   server = built_server.start()
   (operator, bo) = (built_server.log_in("operator"), built_server.log_in("bo"))
   for day in [cleared, open] {
@@ -29,10 +27,6 @@ fn main() {
     panic("Bo's nomination has changed")
   }
 
-  for (file, schedule) in old_schedules {
-    trader = built_server.log_in(file.trim_suffix(".json"))
-    if trader.get("/days/{cleared}/schedule").body != schedule { panic("a schedule has changed") }
-  }
-
+  stored_samples.check_schedules(cleared, old_schedules)
   built_server.stop(server)
 }

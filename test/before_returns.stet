@@ -5,10 +5,10 @@
 // There are two operators. Ann ends Monday at 200 and Bo at 400. On Tuesday he's suspended, and she
 // comes down first. Wednesday is open, and she has nominated 250. One of Tuesday's outages has no
 // direction, and neither has Wednesday's reduction.
-import io
-import json { Json }
+import json
 import web
-import ./built_server { Outages, put }
+import ./built_server { Link, Outages, put }
+import ./stored_samples
 
 const old_files = embed "data_before_returns/"
 const old_schedules = embed "schedules_before_returns/"
@@ -16,13 +16,10 @@ const monday = "2027-01-04"
 const tuesday = "2027-01-05"
 const wednesday = "2027-01-06"
 
-data Link is Json { periods: List<LinkLine> }
-data LinkLine { flow: Int }
-
 fn check_old_days() {
-  for (file, schedule) in old_schedules {
-    trader = built_server.log_in(file.trim_suffix(".json"))
-    if trader.get("/days/{tuesday}/schedule").body != schedule { panic("a schedule has changed") }
+  stored_samples.check_schedules(tuesday, old_schedules)
+  for name in ["ann", "bo"] {
+    trader = built_server.log_in(name)
     for day in [tuesday, wednesday] {
       if not trader.get("/days/{day}").body.contains(`{"first_period":10,"last_period":12}`) {
         panic("an entry with no direction was lost")
@@ -32,9 +29,7 @@ fn check_old_days() {
 }
 
 fn main() {
-  io.make_folders("data")
-  for (name, contents) in old_files { io.save("data/{name}", contents) }
-
+  stored_samples.unpack(old_files)
   var server = built_server.start()
   (first, second) = (built_server.log_in("operator"), built_server.log_in("second"))
   check_old_days()

@@ -29,6 +29,24 @@ pub data Terms is Json {
   ceilings: Map<Text, Capacity>,
 }
 
+pub data Link is Json { periods: List<LinkLine> }
+pub data LinkLine { flow: Int, revised: Int }
+
+pub data Schedule is Json {
+  suspended: Bool,
+  opening: Int,
+  revised_opening: Int,
+  periods: List<TraderLine>,
+}
+
+pub data TraderLine {
+  requested: Int,
+  allowed: Int,
+  cut: json.RawJson?,
+  revised: Int,
+  curtailment: json.RawJson?,
+}
+
 pub const largest_flow = 100_000
 const password = "a long password"
 

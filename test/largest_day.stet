@@ -2,22 +2,10 @@
 // outages, the largest flows and shares, and a year of later terms to look ahead through, which
 // suspend everyone.
 import exec
-import json { Json }
+import json
 import random
 import ./built_server {
-  Capacity, Day, Nomination, Outages, Ramp, Reduction, Terms, largest_flow, put,
-}
-
-data Link is Json { periods: List<LinkLine> }
-data LinkLine { flow: Int, revised: Int }
-data Schedule is Json { periods: List<TraderLine> }
-
-data TraderLine {
-  requested: Int,
-  allowed: Int,
-  cut: json.RawJson?,
-  revised: Int,
-  curtailment: json.RawJson?,
+  Capacity, Day, Link, Nomination, Outages, Ramp, Reduction, Schedule, Terms, largest_flow, put,
 }
 
 const most_traders = 200

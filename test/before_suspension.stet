@@ -1,24 +1,12 @@
 // Opens data that the last build without suspension wrote, so don't regenerate it. Ann nominated
 // 200 for a day that was then cleared, and 250 for the next. Bo nominated 400 for both.
-import io
-import json { Json }
-import ./built_server { Day, Nomination, Outages, Reduction, Terms, put }
+import json
+import ./built_server { Day, Link, Nomination, Outages, Reduction, Schedule, Terms, put }
+import ./stored_samples
 
 const old_files = embed "data_before_suspension/"
 const cleared = "2027-01-09"
 const open = "2027-01-10"
-
-data Link is Json { periods: List<LinkLine> }
-data LinkLine { flow: Int, revised: Int }
-
-data Schedule is Json {
-  suspended: Bool,
-  opening: Int,
-  revised_opening: Int,
-  periods: List<TraderLine>,
-}
-
-data TraderLine { allowed: Int, revised: Int }
 
 // A day has to start with the flows in `first`, and then keep the last of them.
 fn check_flows(flows: [Int], first: [Int]) {
@@ -28,9 +16,7 @@ fn check_flows(flows: [Int], first: [Int]) {
 }
 
 fn main() {
-  io.make_folders("data")
-  for (name, contents) in old_files { io.save("data/{name}", contents) }
-
+  stored_samples.unpack(old_files)
   server = built_server.start()
   operator = built_server.log_in("operator")
   (ann, bo) = (built_server.log_in("ann"), built_server.log_in("bo"))
