@@ -1,5 +1,5 @@
-// A slow model of the whole market, written from NOTES.md. It calls none of the code. A date is a
-// day of March 2027, before the clocks change.
+// A slow model of the whole market, written from README.md and NOTES.md. It calls none of the code.
+// A date is a day of March 2027, before the clocks change.
 import json { Json }
 import time
 import ./day { Limits, Wish }
