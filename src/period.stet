@@ -251,8 +251,6 @@ fn trim(
   claim result.size == positions.size and limit.load_spec(previous, result.sum()) == megawatts
   claim every i, p in positions {
     is_fair(limit, p, result[i], room_under(limit, megawatts, positions), positions)
-  } by {
-    cases limit
   }
 
   bids = positions.map(p => limit.bid_of(p))

@@ -20,10 +20,7 @@ proof fn bids_add_up(
 
   spec (previous, requested) = (positions.sum(p => p.previous), positions.sum(p => p.requested))
   claim room == room_under(limit, megawatts, positions)
-  claim bids.sum(bid => bid.wanted) - room == limit.load_spec(previous, requested) - megawatts by {
-    cases limit
-  }
-
+  claim bids.sum(bid => bid.wanted) - room == limit.load_spec(previous, requested) - megawatts
   claim bids.sum(bid => bid.share) == positions.sum(p => p.share)
   claim return_loads.sum() == positions.sum(p => limit.return_load_spec(p))
   claim return_loads.count(size => size > 0) == positions.count(p => limit.return_load_spec(p) > 0)
